@@ -25,3 +25,8 @@
 .sign-in-again > .row { order: -1 }
 .sign-in-again::backdrop { background: var(--background) }
 fieldset[name=code] { display: contents }
+
+/* Organizing */
+.subnav { display: flex; gap: 1.5rem; border-bottom: 1px solid var(--border) }
+.subnav a { padding-block: .5rem; color: var(--muted-foreground); font-weight: 500; text-decoration: none }
+.subnav a[aria-current] { color: var(--foreground); box-shadow: 0 2px var(--primary) }

@@ -32,6 +32,13 @@ test "only organizers can tell what a shopper's email address is" with scenarios
   })
 }
 
+const only_for_organizers: List<Text> = [
+  "/_calls/people/*",
+  "/_calls/stores/add",
+  "/_calls/stores/update",
+  "/_calls/stores/set_retired",
+]
+
 // List what a lower role may use after `except`, so that a route that's added later is refused too.
 const only_for_admins = """
   /_calls/people/* except /_calls/people/list /_calls/people/invite /_calls/people/withdraw
@@ -48,7 +55,7 @@ fn set_up_users(name: Str) -> Customer {
   Customer {
     people: [user],
     staff: [copy admin, copy clerk],  // They may see every user's data.
-    staff_only: ["/_calls/people/*", "/_calls/stores/add"],
+    staff_only: only_for_organizers,
     refused: [(signed_out, "/_calls/account/my_name"), (clerk, only_for_admins)],
     leavers: [(leaver, admin.new_call(Server.people.set_disabled(leaver_id, true)))],
   }

@@ -36,8 +36,11 @@ pub view Shell(children: view()) in Layout {
       <a class="brand" href="/"><Icon name={icons.shopping_basket}/>"Price Book"</a>
       <nav>
         <NavLink section=""><Icon name={icons.store}/>"Stores"</NavLink>
+        if @is_organizer {
+          <NavLink section="organize"><Icon name={icons.clipboard_pen}/>"Organize"</NavLink>
+        }
       </nav>
-      <div class="row"><AccountMenu name={@name} is_organizer={@is_organizer}/></div>
+      <div class="row"><AccountMenu name={@name}/></div>
     </header>
     <main class="flow">children()</main>
   </div>
@@ -53,14 +56,13 @@ view NavLink(section: Str, children: view()) {
   </a>
 }
 
-view AccountMenu(name: Str, is_organizer: Bool) {
+view AccountMenu(name: Str) {
   <menus.Menu class="ghost" aria-label="Account menu">
     view label() {
       <Avatar name={name}/>
       <span class="wide-only own-name">{name}</span>
     }
     <menus.MenuLink href="/account">"Your account"</menus.MenuLink>
-    if is_organizer { <menus.MenuLink href="/people">"People"</menus.MenuLink> }
     <menus.MenuItem on.click={Server.sign_out("/")}>"Sign out"</menus.MenuItem>
   </menus.Menu>
 }
@@ -68,3 +70,10 @@ view AccountMenu(name: Str, is_organizer: Bool) {
 // An input and its label. If what's typed is refused, Stet puts the reason after the label, inside
 // the div.
 pub view Field(label: Str, ...input) {<div><label>{label} <input .../></label></div>}
+
+pub view FormButtons(accept: Str, on.cancel) {
+  <footer>
+    <button type="button" on.click={on.cancel()}>"Cancel"</button>
+    <button class="primary">{accept}</button>
+  </footer>
+}
