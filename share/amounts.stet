@@ -1,0 +1,45 @@
+// Amounts of groceries, in the units that are printed on packs.
+
+pub type Measure = weight | volume | count
+
+// Sizes are in steps so small that US and metric units are both whole numbers of them. Nothing is
+// rounded, so three 16 oz packs cover 3 lb exactly, and 453 g falls short of 1 lb.
+const gram = 1_600_000
+const ounce = 45_359_237
+const milliliter = 16_000_000
+const fluid_ounce = 473_176_473
+
+pub type UnitSize = Int where 1 <= it <= 128 * fluid_ounce
+
+pub table Unit | label: Str | measure: Measure | size: UnitSize {
+  oz           | "oz"       | :weight          | ounce
+  lb           | "lb"       | :weight          | 16 * ounce
+  g            | "g"        | :weight          | gram
+  kg           | "kg"       | :weight          | 1_000 * gram
+  fl_oz        | "fl oz"    | :volume          | fluid_ounce
+  pint         | "pt"       | :volume          | 16 * fluid_ounce
+  quart        | "qt"       | :volume          | 32 * fluid_ounce
+  gallon       | "gal"      | :volume          | 128 * fluid_ounce
+  ml           | "mL"       | :volume          | milliliter
+  liter        | "L"        | :volume          | 1_000 * milliliter
+  count        | "ct"       | :count           | 1
+  dozen        | "dozen"    | :count           | 12
+}
+
+pub fn Measure.units(self) -> List<Unit> { Unit.all.filter(unit => unit.measure == self) }
+
+pub type Hundredths = Decimal(2)
+pub type Quantity = Hundredths where 0.1 <= it <= 9_999, "Enter a number from 0.1 to 9,999."
+
+pub data Amount { quantity: Quantity, unit: Unit }
+
+// Two amounts of the same measure can be compared by their sizes.
+pub type ExactSize = Size where it >= 1
+
+pub fn Amount.size(self) -> ExactSize { @quantity.units * @unit.size }
+
+// As in "1.5 lb".
+pub fn Amount.label(self) -> Text {
+  number = @quantity.text()
+  "{number.strip_suffix(".00") else number.strip_suffix("0") else number} {@unit.label}"
+}
