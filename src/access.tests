@@ -13,6 +13,7 @@ test "each route keeps users apart" with scenarios {
     :shared("/_calls/account/join"),
     :shared("/_calls/reset/*"),
     :shared("/_calls/stores/list"),
+    :shared("/_calls/staples/list"),
   ])
 }
 
@@ -37,6 +38,9 @@ const only_for_organizers: List<Text> = [
   "/_calls/stores/add",
   "/_calls/stores/update",
   "/_calls/stores/set_retired",
+  "/_calls/staples/add",
+  "/_calls/staples/update",
+  "/_calls/staples/set_retired",
 ]
 
 // List what a lower role may use after `except`, so that a route that's added later is refused too.

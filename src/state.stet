@@ -3,6 +3,8 @@
 import server/members
 import server/saved_state
 import server/store
+import ../share/aisles { Aisle }
+import ../share/amounts { Amount, Measure }
 import ./roles { Role }
 
 // A form shows the message that follows each `where`.
@@ -17,10 +19,16 @@ pub type Address = Text where it.char_count() <= 80, "Keep the address to 80 cha
 // A retired store keeps its reports, but takes no more, and is left out of every comparison.
 pub data Store { name: Name, address: Address, is_retired: Bool = false }
 
+// `usual` is the amount that a list starts with, and unit prices are shown in its unit.
+pub data Staple { name: Name, aisle: Aisle, usual: Amount, is_retired: Bool = false }
+
+pub fn Staple.measure(self) -> Measure { @usual.unit.measure }
+
 pub type State {
   // By user id. Show these to others, and not email addresses.
   pub names: store.Table<Text, UserName> = store.Table(),
-  pub stores: store.Table<Text, Store> = store.Table(),  // by id
+  pub stores: store.Table<Text, Store> = store.Table(),    // by id
+  pub staples: store.Table<Text, Staple> = store.Table(),  // by id
 }
 
 pub State is store.Tables
@@ -47,7 +55,7 @@ pub State is saved_state.Stored {
   // nothing is saved. To add a rule, copy one of these, and test it in state.tests.
   fn rules(before: State, after: State, edit tx: saved_state.Tx) {
     // A new table won't compile until it's listed here. Give it a rule, or write `name: _`.
-    State { names, stores } = after
+    State { names, stores, staples } = after
 
     is_organizer = tx.role >= Role.organizer.rank()
 
@@ -55,8 +63,18 @@ pub State is saved_state.Stored {
     tx.guard_rule("only an organizer can set someone else's name", only_own_name or is_organizer)
 
     same_catalog = stores.all_changes(before.stores, (_, _, _) => false)
+      and staples.all_changes(before.staples, (_, _, _) => false)
     kept_catalog =
       tx.keeps_rule("only an organizer lists stores and staples", is_organizer or same_catalog)
     proved require kept_catalog
+
+    // Private lists may have amounts of a staple, and nobody can look to see whether any does.
+    same_measures = staples.all_changes(before.staples, (_, old_staple, new_staple) => {
+      previous = old_staple else return true
+      new_staple is some(current) and current.measure() == previous.measure()
+    })
+
+    kept_measures = tx.keeps_rule("a staple is never deleted, and keeps its measure", same_measures)
+    proved require kept_measures
   }
 }

@@ -1,10 +1,16 @@
 // These tests break each rule in `State.rules` on purpose. The mutations never do, so nothing else
 // would notice if a rule were weakened or removed. The same works for a rule that you add.
 
-// Returns whether the rules let `user_id` make this edit, starting from a State with one store.
+const pound = Amount { quantity: 1, unit: :lb }
+const liter = Amount { quantity: 1, unit: :liter }
+const rice = Staple { name: "Rice", aisle: :pantry, usual: pound }
+
+// Returns whether the rules let `user_id` make this edit, starting from a State with one store and
+// one staple.
 fn is_allowed(user_id: Str, role: Int = 0, make_edit: fn(edit State)) -> Bool {
   var before = State {}
   before.stores.insert("mart", Store { name: "Mart", address: "" })
+  before.staples.insert("rice", rice)
   var after = copy before, tx = saved_state.fake_tx(user_id, Moment.epoch(), role)
   make_edit(edit after)
   saved_state.run_rules(before, after, edit tx)
@@ -22,4 +28,16 @@ test "only an organizer lists, changes or removes a store" {
   expect is_allowed("bo", Role.organizer.rank(), current => current.stores.put(id, renamed))
   expect not is_allowed("bo", current => current.stores.put(id, renamed))
   expect not is_allowed("bo", current => current.stores.remove("mart"))
+}
+
+test "only an organizer lists or changes a staple" {
+  (id, renamed) = (each("rice", "new"), Staple { ..rice, name: "Oats" })
+  expect is_allowed("bo", Role.organizer.rank(), current => current.staples.put(id, renamed))
+  expect not is_allowed("bo", current => current.staples.put(id, renamed))
+}
+
+test "a staple is never deleted, and keeps its measure" {
+  by_volume = Staple { ..rice, usual: liter }
+  expect not is_allowed("bo", Role.admin.rank(), current => current.staples.put("rice", by_volume))
+  expect not is_allowed("bo", Role.admin.rank(), current => current.staples.remove("rice"))
 }

@@ -13,6 +13,9 @@ pub view Organize(children: view()) in Shell {
       <a href="/organize" aria-current={if @section == "" { "page" }}>
         "Local stores"
       </a>
+      <a href="/organize/staples" aria-current={if @section == "staples" { "page" }}>
+        "Staples"
+      </a>
       <a href="/organize/people" aria-current={if @section == "people" { "page" }}>
         "People"
       </a>
