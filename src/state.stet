@@ -5,6 +5,7 @@ import server/saved_state
 import server/store
 import ../share/aisles { Aisle }
 import ../share/amounts { Amount, Measure }
+import ../share/money { Price }
 import ./roles { Role }
 
 // A form shows the message that follows each `where`.
@@ -24,14 +25,46 @@ pub data Staple { name: Name, aisle: Aisle, usual: Amount, is_retired: Bool = fa
 
 pub fn Staple.measure(self) -> Measure { @usual.unit.measure }
 
+// What a neighbor saw on a shelf. With no price, it says that the pack is no longer sold there.
+pub data Report {
+  store_id: Text,
+  staple_id: Text,
+  pack: Amount,
+  price: Price?,
+  reporter_id: Text,
+  reported_at: Moment,
+}
+
+pub data ReportIndexes {
+  shelf: store.Index<(Text, Text, Moment)>,
+  staple: store.Index<(Text, Moment)>,
+}
+
+pub ReportIndexes is store.Indexes<Text, Report> {
+  fn add_keys(edit self, _id: Text, report: Report) {
+    @shelf.add((report.store_id, report.staple_id, report.reported_at))
+    @staple.add((report.staple_id, report.reported_at))
+  }
+}
+
 pub type State {
   // By user id. Show these to others, and not email addresses.
   pub names: store.Table<Text, UserName> = store.Table(),
-  pub stores: store.Table<Text, Store> = store.Table(),    // by id
-  pub staples: store.Table<Text, Staple> = store.Table(),  // by id
+  pub stores: store.Table<Text, Store> = store.Table(),                                   // by id
+  pub staples: store.Table<Text, Staple> = store.Table(),                                 // by id
+  pub reports: store.Table<Text, Report, store.InMemory, ReportIndexes> = store.Table(),  // by id
 }
 
 pub State is store.Tables
+
+// The reports of one staple at one store, oldest first.
+pub fn State.shelf(self, store_id: Str, staple_id: Str, since: Moment) -> List<Report> {
+  @reports
+    .all_by(it => it.shelf)
+    .under((store_id, staple_id))
+    .from((store_id, staple_id, since))
+    .values()
+}
 
 pub const database = saved_state.Database<State>.new()
 
@@ -55,7 +88,7 @@ pub State is saved_state.Stored {
   // nothing is saved. To add a rule, copy one of these, and test it in state.tests.
   fn rules(before: State, after: State, edit tx: saved_state.Tx) {
     // A new table won't compile until it's listed here. Give it a rule, or write `name: _`.
-    State { names, stores, staples } = after
+    State { names, stores, staples, reports } = after
 
     is_organizer = tx.role >= Role.organizer.rank()
 
@@ -76,5 +109,32 @@ pub State is saved_state.Stored {
 
     kept_measures = tx.keeps_rule("a staple is never deleted, and keeps its measure", same_measures)
     proved require kept_measures
+
+    are_honest = reports.all_changes(before.reports, (_, old_report, new_report) => {
+      added = new_report else return true
+      old_report is none and added.reporter_id == tx.user_id and added.reported_at <= tx.now
+    })
+
+    kept_honest = tx.keeps_rule("nobody forges, postdates or edits a report", are_honest)
+    proved require kept_honest
+
+    only_own_reports =
+      reports.all_old_rows(before.reports, report => report.reporter_id == tx.user_id)
+    kept_reports = tx.keeps_rule(
+      "only its reporter or an organizer removes a report",
+      only_own_reports or is_organizer,
+    )
+    proved require kept_reports
+
+    fit_the_book = reports.all_changes(before.reports, (_, _, new_report) => {
+      added = new_report else return true
+      stores.has(added.store_id)
+        and staples.get(added.staple_id) is some(staple)
+        and staple.measure() == added.pack.unit.measure
+    })
+
+    kept_fit =
+      tx.keeps_rule("a report is of a listed store and staple, in its measure", fit_the_book)
+    proved require kept_fit
   }
 }

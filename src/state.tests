@@ -5,12 +5,21 @@ const pound = Amount { quantity: 1, unit: :lb }
 const liter = Amount { quantity: 1, unit: :liter }
 const rice = Staple { name: "Rice", aisle: :pantry, usual: pound }
 
-// Returns whether the rules let `user_id` make this edit, starting from a State with one store and
-// one staple.
+const anns_report = Report {
+  store_id: "mart",
+  staple_id: "rice",
+  pack: pound,
+  price: 1.00,
+  reporter_id: "ann",
+  reported_at: Moment.epoch(),
+}
+
+// Returns whether the rules let `user_id` make this edit, once Ann has reported rice at the Mart.
 fn is_allowed(user_id: Str, role: Int = 0, make_edit: fn(edit State)) -> Bool {
   var before = State {}
   before.stores.insert("mart", Store { name: "Mart", address: "" })
   before.staples.insert("rice", rice)
+  before.reports.insert("1", anns_report)
   var after = copy before, tx = saved_state.fake_tx(user_id, Moment.epoch(), role)
   make_edit(edit after)
   saved_state.run_rules(before, after, edit tx)
@@ -40,4 +49,28 @@ test "a staple is never deleted, and keeps its measure" {
   by_volume = Staple { ..rice, usual: liter }
   expect not is_allowed("bo", Role.admin.rank(), current => current.staples.put("rice", by_volume))
   expect not is_allowed("bo", Role.admin.rank(), current => current.staples.remove("rice"))
+}
+
+test "nobody forges, postdates or edits a report" {
+  postdated = Report { ..anns_report, reported_at: Moment.epoch() + 1s }
+  edited = Report { ..anns_report, price: 2.00 }
+  expect is_allowed("ann", current => current.reports.put("2", anns_report))
+  expect not is_allowed("bo", Role.admin.rank(), current => current.reports.put("2", anns_report))
+  expect not is_allowed("ann", current => current.reports.put("2", postdated))
+  expect not is_allowed("ann", current => current.reports.put("1", edited))
+}
+
+test "only its reporter or an organizer removes a report" {
+  expect is_allowed("ann", current => current.reports.remove("1"))
+  expect is_allowed("bo", Role.organizer.rank(), current => current.reports.remove("1"))
+  expect not is_allowed("bo", current => current.reports.remove("1"))
+}
+
+test "a report is of a listed store and staple, in its measure" {
+  misfit = each(
+    Report { ..anns_report, store_id: "deli" },
+    Report { ..anns_report, staple_id: "oats" },
+    Report { ..anns_report, pack: liter },
+  )
+  expect not is_allowed("ann", current => current.reports.put("2", misfit))
 }

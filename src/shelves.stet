@@ -1,0 +1,77 @@
+// What's on a shelf now, going by its reports. A shelf is one staple at one store, and each
+// function here takes its reports oldest first.
+import ../share/amounts { Amount }
+import ../share/money { Price }
+import ./state { Report }
+
+const day = 24h
+
+// How long a price counts.
+pub const month = day * 30
+
+// How long a price is still shown, so that neighbors can check it and bring it up to date.
+pub const half_year = day * 180
+
+// A pack that can be bought at a price from the last month.
+pub data Offer { pack: Amount, price: Price }
+
+pub fn is_fresh(reported_at: Moment, now: Moment) -> Bool { now - reported_at <= month }
+
+// 16 oz and 1 lb are the same pack, so a report of one replaces a report of the other.
+fn is_replaced(reports: [Report], at: Size) -> Bool {
+  require at < reports.size
+
+  reports[at + 1..].any(later => later.pack.size() == reports[at].pack.size())
+}
+
+// The last report of each pack size, however old it is.
+pub fn latest(reports: [Report]) -> List<Report> {
+  claim every found in result {
+    any at in 0..reports.size { found == reports[at] and is_last_word(reports, at) }
+  }
+
+  claim every at in 0..reports.size {
+    if is_last_word(reports, at) { result.has(reports[at]) }
+  }
+
+  var kept = List<Report>()
+  for at, report in reports {
+    if not is_replaced(reports, at) { kept.push(report) }
+  }
+
+  kept
+}
+
+pub fn offers(reports: [Report], now: Moment) -> List<Offer> {
+  // Every offer comes from the last report of its size, which is at most 30 days old.
+  claim every offer in result {
+    any at in 0..reports.size { vouches_for(reports, at, offer, now) }
+  }
+
+  // And no such report is overlooked.
+  claim every at in 0..reports.size {
+    every offer: Offer {
+      if vouches_for(reports, at, offer, now) { result.has(offer) }
+    }
+  }
+
+  latest(reports).filter_map(report => offer_in(report, now))
+}
+
+fn offer_in(report: Report, now: Moment) -> Offer? {
+  if not is_fresh(report.reported_at, now) { return none }
+  Offer { pack: report.pack, price: try report.price }
+}
+
+spec fn is_last_word(reports: [Report], at: Int) -> Bool {
+  0 <= at < reports.size and every later in at + 1..reports.size {
+    reports[later].pack.size() != reports[at].pack.size()
+  }
+}
+
+spec fn vouches_for(reports: [Report], at: Int, offer: Offer, now: Moment) -> Bool {
+  is_last_word(reports, at)
+    and reports[at].pack == offer.pack
+    and reports[at].price == offer.price
+    and now - reports[at].reported_at <= 720h
+}
