@@ -38,6 +38,9 @@ pub type ExactSize = Size where it >= 1
 
 pub fn Amount.size(self) -> ExactSize { @quantity.units * @unit.size }
 
+// Half a dozen is fine, but half an egg isn't.
+pub fn Amount.splits_an_item(self) -> Bool { @unit.measure == :count and @size() % 100 != 0 }
+
 // As in "1.5 lb".
 pub fn Amount.label(self) -> Text {
   number = @quantity.text()

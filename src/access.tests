@@ -1,9 +1,12 @@
 import server/access_test { Customer }
-import server/scenarios { anonymous }
+import server/scenarios { TestClient, anonymous }
 import server/two_worlds
 import ./account { joined, signed_in }
 import ./main { play }
 import ./people { invited }
+import ./reports { report }
+import ./staples { add_staple, amount }
+import ./stores { add_store }
 
 // This fails if a shopper can see or change what's another's, or use what's only for organizers. It
 // finds each export by itself, so list here whatever is meant to be shared.
@@ -14,6 +17,10 @@ test "each route keeps users apart" with scenarios {
     :shared("/_calls/reset/*"),
     :shared("/_calls/stores/list"),
     :shared("/_calls/staples/list"),
+    :shared("/_calls/reports/history"),
+    // The stores and staples are a common catalog.
+    :shared_input("/_calls/*", "store_id"),
+    :shared_input("/_calls/*", "staple_id"),
   ])
 }
 
@@ -56,6 +63,9 @@ fn set_up_users(name: Str) -> Customer {
   expect signed_out.post("/_calls/sign_out", "").status() == 204
   ((clerk, _), (leaver, leaver_id)) =
     (invited("clerk-{name}", :organizer), invited("left-{name}", :organizer))
+  (store, staple) = add_store_and_staple(admin)
+  _ = report(user, store, staple, amount(1, :lb), 1.00)
+  _ = user.send(Server.reports.mark_gone(store, staple, amount(2, :lb)))
   Customer {
     people: [user],
     staff: [copy admin, copy clerk],  // They may see every user's data.
@@ -63,4 +73,10 @@ fn set_up_users(name: Str) -> Customer {
     refused: [(signed_out, "/_calls/account/my_name"), (clerk, only_for_admins)],
     leavers: [(leaver, admin.new_call(Server.people.set_disabled(leaver_id, true)))],
   }
+}
+
+// These belong to everyone, so their names are numbered, and have no user's name in them.
+fn add_store_and_staple(admin: TestClient) -> (Text, Text) {
+  number = admin.send(Server.stores.list()).size
+  (add_store(admin, "Store {number}"), add_staple(admin, "Staple {number}", :lb))
 }

@@ -16,6 +16,23 @@ fn Staple.new(id: Str, saved: state.Staple) -> Staple {
   Staple { id, details, is_retired: saved.is_retired }
 }
 
+pub fn Staple.check_active(self) {
+  if @is_retired {
+    fail calls.invalid("An organizer has retired {@details.name}.")
+  }
+}
+
+pub fn Staple.check_amount(self, amount: Amount) {
+  measure = @details.usual.unit.measure
+  if amount.unit.measure != measure {
+    fail calls.invalid("Measure {@details.name} by {measure.name}.")
+  }
+
+  if amount.splits_an_item() {
+    fail calls.invalid("Enter a whole number of {@details.name}.")
+  }
+}
+
 // Every staple by aisle and then by name, including those that are retired.
 pub fn all(db: State) -> List<Staple> {
   var found = db.staples.all().map(row => Staple(row.key(), row.value()))
@@ -47,6 +64,7 @@ fn save(edit db: State, id: Str, details: Details, is_retired: Bool) {
     )
   }
 
+  Staple { id, details, is_retired }.check_amount(usual)
   if not is_retired { check_name_is_free(db, id, name) }
   db.staples.put(id, state.Staple { name, aisle, usual, is_retired })
 }

@@ -13,6 +13,12 @@ fn Store.new(id: Str, saved: state.Store) -> Store {
   Store { id, details, is_retired: saved.is_retired }
 }
 
+pub fn Store.check_active(self) {
+  if @is_retired {
+    fail calls.invalid("An organizer has retired {@details.name}.")
+  }
+}
+
 // Every store by name, including those that are retired.
 fn all(db: State) -> List<Store> {
   var found = db.stores.all().map(row => Store(row.key(), row.value()))

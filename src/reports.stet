@@ -1,0 +1,104 @@
+// Reporting prices, and taking a report back.
+import calls
+import server/backend { Tx, User }
+import ../share/amounts { Amount }
+import ../share/money { Price }
+import ./access
+import ./account
+import ./shelves
+import ./staples
+import ./state { Report, State }
+import ./stores
+
+const history_size = 200
+const max_sizes = 12
+
+pub data Sighting { pack: Amount, price: Price }
+
+pub data PastReport {
+  key id: Text,
+  store: Text,
+  pack: Amount,
+  price: Price?,
+  reporter: Text,
+  reported_at: Moment,
+  may_remove: Bool,
+}
+
+// A staple's newest reports, at every store.
+export query history(user: User, db: State, staple_id: Text) -> List<PastReport> {
+  newest = db.reports.all_by(it => it.staple).under(staple_id).reversed().limit(history_size)
+  newest.to_list().map(((id, report)) => PastReport {
+    id,
+    store: stores.find(db, report.store_id).details.name,
+    pack: report.pack,
+    price: report.price,
+    reporter: account.name_of(db, report.reporter_id),
+    reported_at: report.reported_at,
+    may_remove: access.may_remove(user, report),
+  })
+}
+
+// Returns the report's id, with which it can be taken back.
+export mutation add(
+  edit db: State,
+  edit tx: Tx,
+  store_id: Text,
+  staple_id: Text,
+  sighting: Sighting,
+) -> Text {
+  save(edit db, edit tx, store_id, staple_id, sighting.pack, sighting.price)
+}
+
+// Without this, a pack that has shrunk would be bought in its old size for another month.
+export mutation mark_gone(
+  edit db: State,
+  edit tx: Tx,
+  store_id: Text,
+  staple_id: Text,
+  pack: Amount,
+) -> Text {
+  save(edit db, edit tx, store_id, staple_id, pack, none)
+}
+
+// The pack's previous report then counts again. Reports are never edited, so an id is enough to say
+// which one the person saw.
+export mutation remove(user: User, edit db: State, id: Text) {
+  report = db.reports.get(id) else return
+  if not access.may_remove(user, report) {
+    fail calls.forbidden("Only its reporter or an organizer can remove a report.")
+  }
+
+  db.reports.remove(id)
+}
+
+fn save(
+  edit db: State,
+  edit tx: Tx,
+  store_id: Str,
+  staple_id: Str,
+  pack: Amount,
+  price: Price?,
+) -> Text {
+  (store, staple) = (stores.find(db, store_id), staples.find(db, staple_id))
+  store.check_active()
+  staple.check_active()
+  staple.check_amount(pack)
+  check_room(db, store_id, staple_id, pack, tx.now)
+
+  id = tx.new_id()
+  report = Report { store_id, staple_id, pack, price, reporter_id: tx.user_id, reported_at: tx.now }
+  db.reports.insert(id, report)
+  id
+}
+
+// Every list with this staple searches the shelf's sizes, so one prankster could slow them all.
+fn check_room(db: State, store_id: Str, staple_id: Str, pack: Amount, now: Moment) {
+  recent = db.shelf(store_id, staple_id, since: now - shelves.month)
+  sizes = Set.of(recent.map(report => report.pack.size()))
+  if sizes.size >= max_sizes and not sizes.has(pack.size()) {
+    fail calls.invalid(
+      "{max_sizes} sizes have already been reported here this month. Ask an organizer to remove the wrong ones."
+    )
+  }
+}

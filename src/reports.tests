@@ -1,0 +1,104 @@
+import tasks
+import server/scenarios { TestClient, anonymous, kill, start }
+import ./account { joined, signed_in }
+import ./main { play }
+import ./staples { add_staple, amount }
+import ./stores { add_store }
+
+with scenarios
+
+pub fn report(
+  shopper: TestClient,
+  store_id: Str,
+  staple_id: Str,
+  pack: Amount,
+  price: Price,
+) -> Text {
+  shopper.send(Server.reports.add(store_id, staple_id, Sighting { pack, price }))
+}
+
+// Lists one store and one staple, and returns their ids.
+pub fn mart_and_rice() -> (Text, Text) {
+  admin = signed_in("admin")
+  (add_store(admin, "Mart"), add_staple(admin, "Rice", :lb))
+}
+
+const pound = amount(1, :lb)
+
+test "a report can be removed by just those who are offered that" {
+  play(() => {
+    ((mart, rice), ann) = (mart_and_rice(), joined("ann"))
+    for (person, is_allowed) in [
+      (copy ann, true),
+      (signed_in("admin"), true),
+      (joined("bo"), false),
+    ] {
+      id = report(ann, mart, rice, pound, 1.00)
+      expect person.send(Server.reports.history(rice))[0].may_remove == is_allowed
+      expect (person.send(Server.reports.remove(id)) fails e and e.kind is :forbidden) != is_allowed
+      expect ann.send(Server.reports.history(rice)).is_empty() == is_allowed
+    }
+  })
+}
+
+test "a report that makes no sense is refused, with the reason" {
+  play(() => {
+    ((mart, rice), ann, admin) = (mart_and_rice(), joined("ann"), signed_in("admin"))
+    eggs = add_staple(admin, "Eggs", :dozen)
+    expect report(anonymous(), mart, rice, pound, 1.00) fails e and e.kind is :signed_out
+    expect report(ann, rice, rice, pound, 1.00) fails e
+      and e.message == "That store isn't in the price book."
+    expect report(ann, mart, mart, pound, 1.00) fails e
+      and e.message == "That staple isn't in the price book."
+    expect report(ann, mart, rice, amount(1, :liter), 1.00) fails e
+      and e.message == "Measure Rice by weight."
+    expect report(ann, mart, eggs, amount(2.5, :count), 1.00) fails e
+      and e.message == "Enter a whole number of Eggs."
+    _ = report(ann, mart, eggs, amount(1.5, :dozen), 1.00)
+
+    admin.send(Server.staples.set_retired(rice, true))
+    expect report(ann, mart, rice, pound, 1.00) fails e
+      and e.message == "An organizer has retired Rice."
+    admin.send(Server.stores.set_retired(mart, true))
+    expect report(ann, mart, eggs, amount(1, :dozen), 1.00) fails e
+      and e.message == "An organizer has retired Mart."
+  })
+}
+
+test "a shelf with twelve sizes takes new prices, but no more sizes" {
+  play(() => {
+    ((mart, rice), ann) = (mart_and_rice(), joined("ann"))
+    for pounds in 1..=12 {
+      _ = report(ann, mart, rice, amount(pound.quantity * pounds, :lb), 1.00)
+    }
+
+    expect report(ann, mart, rice, amount(13, :lb), 1.00) fails e
+      and e.message.starts_with("12 sizes")
+    _ = report(ann, mart, rice, amount(16, :oz), 2.00)
+  })
+}
+
+test "neighbors who report at the same moment are all recorded" {
+  play(() => {
+    (mart, rice) = mart_and_rice()
+    shoppers = ["ann", "bo", "cy"].map(name => joined(name))
+    simulate(only: [], () => {
+      _ = tasks.map_index(3, i => report(shoppers[i], mart, rice, pound, 1.00))
+    })
+
+    reporters = shoppers[0].send(Server.reports.history(rice)).map(past => past.reporter)
+    expect reporters.sorted() == ["ann", "bo", "cy"]
+  })
+}
+
+test "a report is saved once, even if it's sent again after a restart" {
+  play(() => {
+    ((mart, rice), ann) = (mart_and_rice(), joined("ann"))
+    same_call = ann.with_header("idempotency-key", "first-report")
+    id = report(same_call, mart, rice, pound, 1.00)
+    kill()
+    start([])
+    expect report(same_call, mart, rice, pound, 1.00) == id
+    expect ann.send(Server.reports.history(rice)).size == 1
+  })
+}
