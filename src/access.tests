@@ -42,6 +42,7 @@ test "only organizers can tell what a shopper's email address is" with scenarios
 
 const only_for_organizers: List<Text> = [
   "/_calls/people/*",
+  "/_calls/sample/load",
   "/_calls/stores/add",
   "/_calls/stores/update",
   "/_calls/stores/set_retired",

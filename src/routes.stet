@@ -6,6 +6,7 @@ import ./account_mail
 import ./people
 import ./reports
 import ./reset
+import ./sample
 import ./staples
 import ./state { database }
 import ./stores
@@ -23,6 +24,7 @@ pub fn add(edit router: backend.Router) {
   people.add_routes(edit router)
   reports.add_routes(edit router)
   reset.add_routes(edit router)
+  sample.add_routes(edit router)
   staples.add_routes(edit router)
   stores.add_routes(edit router)
   backend.add_sign_out(edit router, database)

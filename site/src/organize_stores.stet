@@ -1,6 +1,8 @@
 // Where an organizer lists the neighborhood's stores.
 import editing { Draft }
 import widgets/dialog { Dialog }
+import ../../src/sample
+import ../../src/staples
 import ../../src/stores { Details, Store }
 import ./layout { Field, FormButtons }
 import ./organize { CatalogRow, Organize }
@@ -15,9 +17,7 @@ view OrganizeStores() at "/organize" in Organize {
     <p class="muted">"A retired store is left out of every comparison, until you restore it."</p>
     <button class="primary end" on.click={@is_adding = true}>"Add a store"</button>
   </div>
-  if @listed.is_empty() {
-    <p class="empty">"Add the stores that your neighbors shop at."</p>
-  }
+  if @listed.is_empty() { <NoStores/> }
   <ul class="list">
     for store in @listed {
       <CatalogRow
@@ -33,6 +33,18 @@ view OrganizeStores() at "/organize" in Organize {
   if @listed.first_where(it => it.id == @edited_id) is some(store) {
     <StoreEditor store={store} on.close={@edited_id = none}/>
   }
+}
+
+view NoStores() {
+  live groceries = Server.staples.list()
+
+  <div class="empty">
+    <p>"Add the stores that your neighbors shop at."</p>
+    if @groceries?.size == 0 {
+      <p>"Or try the app with four made-up stores, which you can retire afterward."</p>
+      <button on.click={await Server.sample.load()}>"Load sample data"</button>
+    }
+  </div>
 }
 
 view NewStore(on.close) {
