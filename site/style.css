@@ -11,6 +11,12 @@
 .brand svg { color: var(--primary-text) }
 .own-name { max-width: 10rem; overflow: hidden; text-overflow: ellipsis }
 .short-form { max-width: 28rem }
+.field-pair { display: grid; grid-template-columns: 1fr 7rem; gap: .75rem; align-items: start }
+
+/* Stores */
+.store-cards { display: grid; grid-template-columns: repeat(auto-fill, minmax(min(21rem, 100%), 1fr)); gap: 1rem; padding: 0 }
+.store-cards label { color: var(--muted-foreground); font-weight: 400 }
+.shelves { padding: 0; list-style: none }
 
 /* Signing in */
 .welcome { display: grid; grid-template-columns: repeat(auto-fit, minmax(min(20rem, 100%), 1fr)); gap: 2.5rem; align-content: center; align-items: center; max-width: 60rem; min-height: 100dvh; margin-inline: auto; padding: 1.5rem }

@@ -18,6 +18,7 @@ test "each route keeps users apart" with scenarios {
     :shared("/_calls/stores/list"),
     :shared("/_calls/staples/list"),
     :shared("/_calls/reports/history"),
+    :shared("/_calls/price_book/*"),
     // The stores and staples are a common catalog.
     :shared_input("/_calls/*", "store_id"),
     :shared_input("/_calls/*", "staple_id"),

@@ -4,6 +4,7 @@ import server/http
 import ./account
 import ./account_mail
 import ./people
+import ./price_book
 import ./reports
 import ./reset
 import ./sample
@@ -22,6 +23,7 @@ pub fn config() -> http.Config {
 pub fn add(edit router: backend.Router) {
   account.add_routes(edit router)
   people.add_routes(edit router)
+  price_book.add_routes(edit router)
   reports.add_routes(edit router)
   reset.add_routes(edit router)
   sample.add_routes(edit router)

@@ -2,7 +2,7 @@
 // function here takes its reports oldest first.
 import ../share/amounts { Amount }
 import ../share/money { Price }
-import ./state { Report }
+import ./state { Report, State }
 
 const day = 24h
 
@@ -56,6 +56,10 @@ pub fn offers(reports: [Report], now: Moment) -> List<Offer> {
   }
 
   latest(reports).filter_map(report => offer_in(report, now))
+}
+
+pub fn offers_at(db: State, store_id: Str, staple_id: Str, now: Moment) -> List<Offer> {
+  offers(db.shelf(store_id, staple_id, since: now - month), now)
 }
 
 fn offer_in(report: Report, now: Moment) -> Offer? {

@@ -11,7 +11,7 @@ pub fn add_store(organizer: TestClient, name: Str) -> Text {
 test "a newcomer sees the stores by name, until they sign out" with scenarios, test_tabs {
   play(() => {
     for name in ["Mart", "corner shop", "Deli"] { _ = add_store(signed_in("admin"), name) }
-    tab = open_tab("/")
+    tab = open_tab("/stores")
     join_by_form(tab, "ann")
     expect tab.texts(css("li h2")) == ["corner shop", "Deli", "Mart"]
     tab.click("Account menu")

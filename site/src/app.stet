@@ -4,6 +4,7 @@ import calls { CallError }
 import site
 import ./account_screen
 import ./layout { Layout }
+import ./list_screen
 import ./organize_staples
 import ./organize_stores
 import ./people_screen

@@ -35,7 +35,7 @@ pub view Shell(children: view()) in Layout {
     <header>
       <a class="brand" href="/"><Icon name={icons.shopping_basket}/>"Price Book"</a>
       <nav>
-        <NavLink section=""><Icon name={icons.store}/>"Stores"</NavLink>
+        <NavLink section="stores"><Icon name={icons.store}/>"Stores"</NavLink>
         if @is_organizer {
           <NavLink section="organize"><Icon name={icons.clipboard_pen}/>"Organize"</NavLink>
         }
@@ -76,4 +76,16 @@ pub view FormButtons(accept: Str, on.cancel) {
     <button type="button" on.click={on.cancel()}>"Cancel"</button>
     <button class="primary">{accept}</button>
   </footer>
+}
+
+pub view EmptyBook() {
+  live is_organizer = Server.account.is_organizer()
+
+  <div class="empty">
+    <Icon name={icons.book_open}/>
+    <p>"An organizer has to list some stores and staples first."</p>
+    if @is_organizer == true {
+      <a class="button primary" href="/organize">"Set up the price book"</a>
+    }
+  </div>
 }

@@ -1,0 +1,85 @@
+import test_tabs { BrowserTab, css }
+import server/scenarios { becomes_true, wait }
+import ./account { joined, signed_in }
+import ./main { play }
+import ./reports { mart_and_rice, report }
+import ./staples { add_staple, amount }
+
+with scenarios, test_tabs
+
+const pound = amount(1, :lb)
+
+fn tags(tab: BrowserTab) -> List<Text> {
+  tab.texts(css(".tag .price, .tag .pack, .tag .unit-price"))
+}
+
+test "a shopper reports a pack, changes its price, and undoes that" {
+  play(() => {
+    _ = mart_and_rice()
+    tab = joined("ann").open_tab("/stores")
+    tab.click("Report prices at Mart")
+    tab.click("Add a pack of Rice at Mart")
+    tab.type("Pack size", "32")
+    tab.type("Unit", "oz")
+    tab.type("Price of one pack ($)", "0")
+    tab.click("Report price")
+    expect tab.is_visible("Enter a price from $0.01 to $999.99.")
+    tab.type("Price of one pack ($)", "2.5")
+    expect tab.is_visible("That's $1.25/lb.")
+    tab.click("Report price")
+    expect tags(tab) == ["$2.50", "32 oz", "$1.25/lb"]
+
+    tab.click("Change 32 oz of Rice at Mart")
+    tab.type("Price of one pack ($)", "1.99")
+    tab.click("Report price")
+    expect tags(tab) == ["$1.99", "32 oz", "99.5¢/lb"]
+    tab.click("Undo")
+    expect tags(tab) == ["$2.50", "32 oz", "$1.25/lb"]
+
+    tab.click("Change 32 oz of Rice at Mart")
+    tab.click("No longer sold")
+    expect tags(tab).is_empty() and not tab.is_visible("Report price")
+  })
+}
+
+test "a price stops counting after a month, until a neighbor says that it's the same" {
+  play(() => {
+    (mart, rice) = mart_and_rice()
+    _ = add_staple(signed_in("admin"), "Oats", :lb)
+    _ = report(joined("ann"), mart, rice, pound, 1.50)
+    wait(24h * 31)
+    tab = joined("bo").open_tab("/stores")
+    expect tab.has_text(css("main"), "0 of 2 staples priced")
+    tab.click("Report prices at Mart")
+    expect tags(tab) == ["$1.50", "1 lb", "Too old to count"]
+      and tab.has_text(css(".byline"), "· ann")
+    tab.click("Same price for 1 lb of Rice at Mart")
+    expect tags(tab) == ["$1.50", "1 lb", "$1.50/lb"] and tab.has_text(css(".byline"), "· bo")
+    tab.click("Stores")
+    expect tab.has_text(css("main"), "1 of 2 staples priced")
+  })
+}
+
+test "a report is saved once, whatever the network does" {
+  play(() => {
+    ((mart, rice), ann) = (mart_and_rice(), joined("ann"))
+    _ = report(ann, mart, rice, pound, 1.50)
+    tab = ann.open_tab("/stores/{mart}")
+    tab.set_network(each(:lost_request(1), :lost_reply(1), :repeat(5s)))
+    tab.click("Same price for 1 lb of Rice at Mart")
+    wait(45s)
+    expect ann.send(Server.reports.history(rice)).size == 2
+  })
+}
+
+test "a shopper is told if a staple is retired while their report is on its way" {
+  play(() => {
+    ((mart, rice), ann, admin) = (mart_and_rice(), joined("ann"), signed_in("admin"))
+    _ = report(ann, mart, rice, pound, 1.50)
+    tab = ann.open_tab("/stores/{mart}")
+    tab.set_network(:late_request(2s))
+    tab.click("Same price for 1 lb of Rice at Mart")
+    admin.send(Server.staples.set_retired(rice, true))
+    expect becomes_true(10s, () => tab.has_text(css("body"), "An organizer has retired Rice."))
+  })
+}
