@@ -6,9 +6,13 @@
   --radius: 10px;
   --font-size: 15px;
   --font-heading: "Iowan Old Style", Charter, "Bitstream Charter", Georgia, serif;
+  --tint: color-mix(in oklab, var(--primary) 11%, var(--background));
+  --tag: light-dark(#fff8dc, #2b2717);
+  --tag-edge: light-dark(#ecd98f, #554b22);
 }
 
 .brand svg { color: var(--primary-text) }
+mark { margin-inline: -.375rem; padding: .1875rem .375rem; border-radius: 6px; background: var(--tint); color: var(--primary-text); font-weight: 600 }
 .own-name { max-width: 10rem; overflow: hidden; text-overflow: ellipsis }
 .short-form { max-width: 28rem }
 .field-pair { display: grid; grid-template-columns: 1fr 7rem; gap: .75rem; align-items: start }

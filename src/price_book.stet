@@ -59,3 +59,30 @@ export query at_store(_: User, db: State, now: Now, store_id: Text) -> StoreShel
   store.check_active()
   StoreShelves { store, shelves: staples.active(db).map(staple => Shelf(db, store, staple, now)) }
 }
+
+pub data StapleShelves { staple: Staple, shelves: List<Shelf> }
+
+export query of_staple(_: User, db: State, now: Now, staple_id: Text) -> StapleShelves {
+  staple = staples.find(db, staple_id)
+  staple.check_active()
+  StapleShelves { staple, shelves: stores.active(db).map(store => Shelf(db, store, staple, now)) }
+}
+
+// `lowest` has each store's lowest unit price from the last month, in the order of the stores.
+pub data UnitPrices { staple: Staple, lowest: List<UnitPrice?> }
+pub data Overview { stores: List<Store>, rows: List<UnitPrices> }
+
+export query overview(_: User, db: State, now: Now) -> Overview {
+  compared = stores.active(db)
+  rows = staples.active(db).map(staple => UnitPrices {
+    staple,
+    lowest: compared.map(store => lowest_unit_price(db, store, staple, now)),
+  })
+
+  Overview { stores: compared, rows }
+}
+
+fn lowest_unit_price(db: State, store: Store, staple: Staple, now: Moment) -> UnitPrice? {
+  offers = shelves.offers_at(db, store.id, staple.id, now)
+  offers.map(offer => money.unit_price(offer.price, offer.pack, staple.details.usual.unit)).min()
+}

@@ -4,6 +4,7 @@ import ./account { joined, signed_in }
 import ./main { play }
 import ./reports { mart_and_rice, report }
 import ./staples { add_staple, amount }
+import ./stores { add_store }
 
 with scenarios, test_tabs
 
@@ -81,5 +82,41 @@ test "a shopper is told if a staple is retired while their report is on its way"
     tab.click("Same price for 1 lb of Rice at Mart")
     admin.send(Server.staples.set_retired(rice, true))
     expect becomes_true(10s, () => tab.has_text(css("body"), "An organizer has retired Rice."))
+  })
+}
+
+test "the book has each store's best fresh unit price, and marks the lowest" {
+  play(() => {
+    ((mart, rice), admin) = (mart_and_rice(), signed_in("admin"))
+    (deli, barn) = (add_store(admin, "Deli"), add_store(admin, "Barn"))
+    _ = report(admin, barn, rice, pound, 0.10)
+    wait(24h * 31)
+    ann = joined("ann")
+    _ = report(ann, mart, rice, pound, 2.00)
+    _ = report(ann, mart, rice, amount(5, :lb), 6.00)
+    _ = report(ann, deli, rice, pound, 1.50)
+    tab = ann.open_tab("/prices")
+    expect tab.texts(css("thead th")) == ["Staple", "Aisle", "Barn", "Deli", "Mart"]
+    expect tab.texts(css("tbody tr > *")) == ["Rice", "Pantry", "No price", "$1.50/lb", "$1.20/lb"]
+    expect tab.texts(css("mark")) == ["$1.20/lb"]
+
+    _ = report(joined("bo"), deli, rice, pound, 1.10)
+    expect becomes_true(10s, () => tab.texts(css("mark")) == ["$1.10/lb"])
+  })
+}
+
+test "an organizer removes a wrong report, and the price before it counts again" {
+  play(() => {
+    ((mart, rice), ann) = (mart_and_rice(), joined("ann"))
+    _ = report(ann, mart, rice, pound, 1.50)
+    _ = report(joined("bo"), mart, rice, pound, 0.15)
+    expect not ann.open_tab("/prices/{rice}").is_visible("Remove bo's report of 1 lb at Mart")
+
+    tab = signed_in("admin").open_tab("/prices")
+    tab.click("Rice")
+    expect tab.texts(css("tbody tr > *"))[..5] == ["Mart", "1 lb", "$0.15", "bo", "Mar 1, 2027"]
+    tab.click("Remove bo's report of 1 lb at Mart")
+    tab.click("Remove it")
+    expect tags(tab) == ["$1.50", "1 lb", "$1.50/lb"]
   })
 }

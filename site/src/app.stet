@@ -8,8 +8,10 @@ import ./list_screen
 import ./organize_staples
 import ./organize_stores
 import ./people_screen
+import ./prices_screen
 import ./reset_screens
 import ./sign_in { Welcome }
+import ./staple_screen
 import ./stores_screen
 
 // The page's settings, which an ordinary app leaves as they are.

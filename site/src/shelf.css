@@ -1,5 +1,6 @@
 .shelf { display: grid; grid-template-columns: 11rem 1fr; gap: .5rem 1rem; padding-block: .625rem }
 h3 { padding-top: .5rem; font-family: var(--font-sans); font-size: 1rem; overflow-wrap: anywhere }
+h3 :global(a) { color: inherit; text-decoration-color: var(--border) }
 .tags { display: grid; grid-template-columns: repeat(auto-fill, minmax(10.25rem, 1fr)); gap: .625rem }
 
 .tag { display: grid; gap: .125rem; padding: .625rem; border: 1px solid var(--tag-edge); border-radius: var(--radius); background: var(--tag) }

@@ -49,7 +49,9 @@ view StoreScreen(id: Text) at "/stores/{id}" in Shell {
       <h2>{aisle.label}</h2>
       <ul class="shelves">
         for shelf in shelves key shelf.staple.id {
-          <ShelfRow shelf={shelf}>{shelf.staple.details.name}</ShelfRow>
+          <ShelfRow shelf={shelf}>
+            <a href="/prices/{shelf.staple.id}">{shelf.staple.details.name}</a>
+          </ShelfRow>
         }
       </ul>
     </section>

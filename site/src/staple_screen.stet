@@ -1,0 +1,94 @@
+// One staple's packs at every store, and the reports behind them.
+import fields
+import locale
+import extra/data_table { DataTable, column }
+import widgets/dialog
+import ../../share/money { Price, dollars }
+import ../../src/price_book
+import ../../src/reports { PastReport }
+import ./layout { Shell }
+import ./shelf { ShelfRow }
+
+view StapleScreen(id: Text) at "/prices/{id}" in Shell {
+  live found = await Server.price_book.of_staple(id)
+  live history = await Server.reports.history(id)
+
+  <title>{@found.staple.details.name}</title>
+  <header>
+    <hgroup><h1>{@found.staple.details.name}</h1><p>{@found.staple.details.aisle.label}</p></hgroup>
+  </header>
+  <ul class="shelves">
+    for shelf in @found.shelves key shelf.store.id {
+      <ShelfRow shelf={shelf}>
+        <a href="/stores/{shelf.store.id}">{shelf.store.details.name}</a>
+      </ShelfRow>
+    }
+  </ul>
+  <section>
+    <h2>"Latest reports"</h2>
+    <History history={@history}/>
+  </section>
+}
+
+data Row {
+  id: Text,
+  store: Text,
+  pack: Text,
+  price: Price?,
+  reporter: Text,
+  reported_at: Moment,
+  may_remove: Bool,
+}
+
+Row is fields.Fields
+
+fn Row.new(report: PastReport) -> Row {
+  PastReport { id, store, pack, price, reporter, reported_at, may_remove } = report
+  Row { id, store, pack: pack.label(), price, reporter, reported_at, may_remove }
+}
+
+view History(history: [PastReport]) {
+  live rows = history.map(report => Row(report))
+  live columns = [
+    column("store", "Store", filter: true),
+    column("pack", "Pack", sortable: false),
+    column("price", "Price"),
+    column("reporter", "Reported by"),
+    column("reported_at", "Date"),
+    data_table.actions_column("Remove", width: 104),
+  ]
+  live table = data_table.table(@rows, row => row.id, @columns)
+
+  <DataTable table={@table} label="Latest reports" empty="Nobody has reported this yet.">
+    view cell(row, field) {
+      match field {
+        "price" => if row.price is some(price) { {dollars(price)} } else { "No longer sold" }
+        "reported_at" => "{locale.moment_date(row.reported_at)}"
+        "actions" => if row.may_remove { <RemoveButton row={row}/> }
+        else => "{@table.cell_text(row, field)}"
+      }
+    }
+  </DataTable>
+}
+
+view RemoveButton(row: Row) {
+  live subject = "{row.reporter}'s report of {row.pack} at {row.store}"
+
+  <button
+    class="ghost small"
+    aria-label="Remove {@subject}"
+    on.click={
+      detail = "The pack's price will be the latest one that's left."
+      if await dialog.confirm(
+        "Remove {@subject}?",
+        detail,
+        accept: "Remove it",
+        is_destructive: true,
+      ) {
+        await Server.reports.remove(row.id)
+      }
+    }
+  >
+    "Remove"
+  </button>
+}
