@@ -41,8 +41,10 @@ pub fn Amount.size(self) -> ExactSize { @quantity.units * @unit.size }
 // Half a dozen is fine, but half an egg isn't.
 pub fn Amount.splits_an_item(self) -> Bool { @unit.measure == :count and @size() % 100 != 0 }
 
-// As in "1.5 lb".
-pub fn Amount.label(self) -> Text {
-  number = @quantity.text()
-  "{number.strip_suffix(".00") else number.strip_suffix("0") else number} {@unit.label}"
+// The quantity with no needless zeros, as in "1.5".
+pub fn Amount.number(self) -> Text {
+  digits = @quantity.text()
+  digits.strip_suffix(".00") else digits.strip_suffix("0") else digits
 }
+
+pub fn Amount.label(self) -> Text { "{@number()} {@unit.label}" }

@@ -11,11 +11,17 @@
   --tag-edge: light-dark(#ecd98f, #554b22);
 }
 
-.brand svg { color: var(--primary-text) }
 mark { margin-inline: -.375rem; padding: .1875rem .375rem; border-radius: 6px; background: var(--tint); color: var(--primary-text); font-weight: 600 }
 .own-name { max-width: 10rem; overflow: hidden; text-overflow: ellipsis }
 .short-form { max-width: 28rem }
 .field-pair { display: grid; grid-template-columns: 1fr 7rem; gap: .75rem; align-items: start }
+
+/* My list */
+.list-and-costs { display: grid; grid-template-columns: minmax(0, 26rem) minmax(0, 1fr); gap: 2rem; align-items: start }
+
+@media (max-width: 56rem) {
+  .list-and-costs { grid-template-columns: minmax(0, 1fr) }
+}
 
 /* Stores */
 .store-cards { display: grid; grid-template-columns: repeat(auto-fill, minmax(min(21rem, 100%), 1fr)); gap: 1rem; padding: 0 }

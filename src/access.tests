@@ -7,6 +7,7 @@ import ./people { invited }
 import ./reports { report }
 import ./staples { add_staple, amount }
 import ./stores { add_store }
+import ./lists
 
 // This fails if a shopper can see or change what's another's, or use what's only for organizers. It
 // finds each export by itself, so list here whatever is meant to be shared.
@@ -26,8 +27,7 @@ test "each route keeps users apart" with scenarios {
 }
 
 // The test above lets a `:shared` route send anything. This one plays a scene twice, changing only
-// a secret, and fails if any route then sends an outsider something different. Copy it for each
-// thing that your app hides, such as a private title or a bid.
+// a secret, and fails if any route then sends an outsider something different.
 test "only organizers can tell what a shopper's email address is" with scenarios {
   set_time_limit(5m)
   two_worlds.run(play, worlds => {
@@ -37,6 +37,21 @@ test "only organizers can tell what a shopper's email address is" with scenarios
       outsiders: [bo, anonymous()],
       () => admin.post_call(Server.people.invite("Ann", "ann@example.com", :shopper)),
       () => admin.post_call(Server.people.invite("Ann", "amy@example.com", :shopper)),
+    )
+  })
+}
+
+test "nobody else can tell what's on a list, not even an admin" with scenarios {
+  set_time_limit(5m)
+  two_worlds.run(play, worlds => {
+    (admin, ann, bo) = (signed_in("admin"), joined("ann"), joined("bo"))
+    (store, staple) = add_store_and_staple(admin)
+    _ = report(bo, store, staple, amount(1, :lb), 1.00)
+    bo.send(Server.lists.add(staple, amount(2, :lb)))
+    _ = worlds.secretly(
+      owner: ann,
+      outsiders: [bo, admin, anonymous()],
+      () => ann.post_call(Server.lists.add(staple, amount(3, :lb))),
     )
   })
 }
@@ -68,6 +83,8 @@ fn set_up_users(name: Str) -> Customer {
   (store, staple) = add_store_and_staple(admin)
   _ = report(user, store, staple, amount(1, :lb), 1.00)
   _ = user.send(Server.reports.mark_gone(store, staple, amount(2, :lb)))
+  user.send(Server.lists.add(staple, amount(3, :lb)))
+  user.send(Server.lists.set_amount(staple, amount(4, :lb)))
   Customer {
     people: [user],
     staff: [copy admin, copy clerk],  // They may see every user's data.

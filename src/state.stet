@@ -1,11 +1,12 @@
 // What the server saves, and the rules that it follows. Rows are held in memory, and each change is
 // synced to a log on disk before the reply is sent.
 import server/members
+import server/private_rows { Private }
 import server/saved_state
 import server/store
 import ../share/aisles { Aisle }
 import ../share/amounts { Amount, Measure }
-import ../share/money { Price }
+import ../share/money { Price, Usd }
 import ./roles { Role }
 
 // A form shows the message that follows each `where`.
@@ -47,12 +48,22 @@ pub ReportIndexes is store.Indexes<Text, Report> {
   }
 }
 
+pub type Saving = Usd where 0 <= it <= 999.99, "Enter an amount from $0 to $999.99."
+
+pub data Need { amount: Amount, is_in_cart: Bool = false }
+
+// `needs` is by staple id. `least_saving` is what an extra stop has to save to be worth the trip.
+pub data ShoppingList { needs: Map<Text, Need> = Map(), least_saving: Saving = 5.00 }
+
 pub type State {
   // By user id. Show these to others, and not email addresses.
   pub names: store.Table<Text, UserName> = store.Table(),
   pub stores: store.Table<Text, Store> = store.Table(),                                   // by id
   pub staples: store.Table<Text, Staple> = store.Table(),                                 // by id
   pub reports: store.Table<Text, Report, store.InMemory, ReportIndexes> = store.Table(),  // by id
+
+  // By user id. A whole list is one row, since keys and counts of rows aren't private.
+  pub lists: store.Table<Text, Private<ShoppingList>> = store.Table(),
 }
 
 pub State is store.Tables
@@ -88,12 +99,19 @@ pub State is saved_state.Stored {
   // nothing is saved. To add a rule, copy one of these, and test it in state.tests.
   fn rules(before: State, after: State, edit tx: saved_state.Tx) {
     // A new table won't compile until it's listed here. Give it a rule, or write `name: _`.
-    State { names, stores, staples, reports } = after
+    State { names, stores, staples, reports, lists } = after
 
     is_organizer = tx.role >= Role.organizer.rank()
 
     only_own_name = names.all_changes(before.names, (member_id, _, _) => member_id == tx.user_id)
     tx.guard_rule("only an organizer can set someone else's name", only_own_name or is_organizer)
+
+    only_own_list = lists.all_changes(before.lists, (user_id, _, new_list) => {
+      user_id == tx.user_id and (new_list is none or new_list?.owner == user_id)
+    })
+
+    kept_lists = tx.keeps_rule("only its owner changes a list", only_own_list)
+    proved require kept_lists
 
     same_catalog = stores.all_changes(before.stores, (_, _, _) => false)
       and staples.all_changes(before.staples, (_, _, _) => false)

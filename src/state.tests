@@ -74,3 +74,14 @@ test "a report is of a listed store and staple, in its measure" {
   )
   expect not is_allowed("ann", current => current.reports.put("2", misfit))
 }
+
+test "only its owner changes a list" {
+  (anns, bos) = (Private("ann", ShoppingList {}), Private("bo", ShoppingList {}))
+  expect is_allowed("ann", current => current.lists.put("ann", anns))
+  expect not is_allowed(
+    "bo",
+    Role.admin.rank(),
+    current => current.lists.put("ann", each(anns, bos)),
+  )
+  expect not is_allowed("ann", current => current.lists.put("ann", bos))
+}

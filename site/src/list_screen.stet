@@ -1,7 +1,23 @@
-// The first screen.
-import ./layout { Shell }
+// The first screen: a shopper's list, and what it costs.
+import icons { Icon }
+import ../../src/lists
+import ../../src/staples
+import ./layout { EmptyBook, Shell }
+import ./list_editor { ListEditor }
 
 view ListScreen() at "/" in Shell {
-  <h1>"Welcome"</h1>
-  <a href="/stores">"Report a price"</a>
+  live items = await Server.lists.mine()
+  live catalog = await Server.staples.list()
+
+  <title>"My list"</title>
+  <header>
+    <hgroup><h1>"My list"</h1><p><Icon name={icons.lock}/>" Only you can see it."</p></hgroup>
+  </header>
+  if @catalog.is_empty() {
+    <EmptyBook/>
+  } else {
+    <div class="list-and-costs">
+      <div class="card stack"><ListEditor items={@items} catalog={@catalog}/></div>
+    </div>
+  }
 }

@@ -1,0 +1,114 @@
+// Adding staples to one's own list, and saying how much of each is needed.
+import icons { Icon }
+import text_search
+import widgets/combobox { Combobox }
+import widgets/toasts
+import ../../share/amounts { Amount, Hundredths, Quantity }
+import ../../src/lists { Item }
+import ../../src/staples { Staple }
+
+const suggestion_count = 8
+
+pub view ListEditor(items: [Item], catalog: [Staple]) {
+  live unlisted = catalog.filter(
+    staple => not staple.is_retired and not items.any(item => item.staple.id == staple.id)
+  )
+
+  <StaplePicker unlisted={@unlisted}/>
+  if not items.is_empty() {
+    <ul class="items" tabindex="-1">
+      for item in items key item.staple.id { <ItemRow item={item}/> }
+    </ul>
+  }
+  <div class="row suggestions">
+    for staple in @unlisted[..min(suggestion_count, @unlisted.size)] {
+      <button
+        class="small"
+        aria-label="Add {staple.details.name}"
+        on.click={await Server.lists.add(staple.id, staple.details.usual)}
+      >
+        <Icon name={icons.plus}/>{staple.details.name}
+      </button>
+    }
+  </div>
+}
+
+view StaplePicker(unlisted: [Staple]) {
+  var typed = ""
+  live matches = unlisted.filter(staple => text_search.contains(staple.details.name, @typed))
+
+  <Combobox
+    aria-label="Add a staple"
+    placeholder="Add a staple…"
+    mode={:auto_highlight}
+    text={@typed}
+    options={@matches}
+    no_options="No other staple matches. An organizer can add one."
+    on.input={@typed = value}
+    on.pick={
+      @typed = ""
+      Server.lists.add(value.id, value.details.usual)
+    }
+  >
+    view row(staple) { {staple.details.name} }
+  </Combobox>
+}
+
+view ItemRow(item: Item) {
+  live id = item.staple.id
+  live name = item.staple.details.name
+
+  // The fields show what's being saved until the server replies. If it refuses, they go back.
+  live amount = Server.lists.set_amount.pending_for(@id)?.amount else item.amount
+
+  var mistyped: Text? = none
+
+  fn set_quantity(typed: Str) {
+    if Hundredths.read(typed.trim()) is some(number) and Quantity.of(number) is some(quantity) {
+      @mistyped = none
+      Server.lists.set_amount(@id, Amount { ..@amount, quantity })
+    } else {
+      @mistyped = typed
+    }
+  }
+
+  <li class="item">
+    <span class="name">
+      {@name}
+      if item.staple.is_retired { " " <span class="badge warning">"Retired"</span> }
+    </span>
+    <input
+      aria-label="Amount of {@name}"
+      inputmode="decimal"
+      aria-invalid={@mistyped is not none}
+      value={@mistyped else @amount.number()}
+      on.change={set_quantity(value)}
+    />
+    <select
+      aria-label="Unit of {@name}"
+      value={@amount.unit}
+      on.change={Server.lists.set_amount(@id, Amount { ..@amount, unit: value })}
+    >
+      for unit in item.amount.unit.measure.units() key unit {
+        <option value={unit.name}>{unit.label}</option>
+      }
+    </select>
+    <button class="ghost icon" aria-label="Remove {@name}" on.click={remove(item)}>
+      <Icon name={icons.x}/>
+    </button>
+    if @mistyped is not none {
+      <small class="field-error" role="alert">"Enter a number from 0.1 to 9,999."</small>
+    }
+  </li>
+}
+
+// This is outside the row, which is gone before its toast is.
+action remove(item: Item) {
+  overlap if running
+
+  await Server.lists.remove(item.staple.id)
+  if item.staple.is_retired { return }
+  if await toasts.show_with_button("{item.staple.details.name} removed.", "Undo") {
+    await Server.lists.add(item.staple.id, item.amount)
+  }
+}

@@ -1,0 +1,64 @@
+// A shopper's own list. No export here takes an owner, so there's no way to ask for someone else's.
+import calls
+import server/backend { Tx, User }
+import server/private_rows { Private }
+import ../share/amounts { Amount }
+import ./access
+import ./staples { Staple }
+import ./state { Need, ShoppingList, State }
+
+pub type Saving = state.Saving
+
+pub data Item { staple: Staple, amount: Amount, is_in_cart: Bool }
+
+// The user's items, by aisle. A retired staple stays on a list until its owner removes it.
+pub fn items_of(db: State, user: User) -> List<Item> {
+  list = access.own_list(db, user)
+  staples.all(db).filter_map(staple => {
+    Need { amount, is_in_cart } = try list.needs.get(staple.id)
+    some(Item { staple, amount, is_in_cart })
+  })
+}
+
+fn save(edit db: State, tx: Tx, take list: ShoppingList) {
+  db.lists.put(tx.user_id, Private(tx.user_id, list))
+}
+
+fn need_in(list: ShoppingList, staple_id: Str) -> Need {
+  list.needs.get(staple_id) else fail calls.invalid("That's no longer on your list.")
+}
+
+export query mine(user: User, db: State) -> List<Item> { items_of(db, user) }
+
+export mutation add(user: User, edit db: State, edit tx: Tx, staple_id: Text, amount: Amount) {
+  staple = staples.find(db, staple_id)
+  staple.check_active()
+  staple.check_amount(amount)
+
+  // If another device has added it meanwhile, the amount that was chosen there stands.
+  var list = access.own_list(db, user)
+  if list.needs.has(staple_id) { return }
+  list.needs[staple_id] = Need { amount }
+  save(edit db, tx, list)
+}
+
+// This takes the item out of the cart, since what's there may no longer be enough.
+export mutation set_amount(
+  user: User,
+  edit db: State,
+  edit tx: Tx,
+  staple_id: Text,
+  amount: Amount,
+) {
+  staples.find(db, staple_id).check_amount(amount)
+  var list = access.own_list(db, user)
+  if need_in(list, staple_id).amount == amount { return }
+  list.needs[staple_id] = Need { amount }
+  save(edit db, tx, list)
+}
+
+export mutation remove(user: User, edit db: State, edit tx: Tx, staple_id: Text) {
+  var list = access.own_list(db, user)
+  _ = list.needs.swap_remove(staple_id)
+  save(edit db, tx, list)
+}

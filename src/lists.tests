@@ -1,0 +1,87 @@
+import tasks
+import test_tabs { css }
+import server/scenarios { TestClient, kill, start }
+import ./account { joined, signed_in }
+import ./main { play }
+import ./reports { mart_and_rice }
+import ./staples { add_staple, amount }
+import ./sample
+
+with scenarios
+
+fn saved(shopper: TestClient) -> List<Text> {
+  shopper.send(Server.lists.mine()).map(item => "{item.amount.label()} {item.staple.details.name}")
+}
+
+test "a shopper adds staples, changes an amount, removes one and undoes that" with test_tabs {
+  play(() => {
+    signed_in("admin").send(Server.sample.load())
+    ann = joined("ann")
+    tab = ann.open_tab("/")
+    tab.type("Add a staple", "milk")
+    tab.press("enter")
+    tab.click("Add Apples")
+    expect tab.texts(css(".item .name")) == ["Apples", "Whole milk"]
+      and not tab.is_visible("Add Apples")
+    expect tab.value("Amount of Apples") == "1"
+
+    tab.type("Amount of Whole milk", "lots")
+    tab.press("tab")
+    expect tab.is_visible("Enter a number from 0.1 to 9,999.")
+    tab.type("Amount of Whole milk", "2.5")
+    tab.type("Unit of Whole milk", "liter")
+    expect saved(ann) == ["1 lb Apples", "2.5 L Whole milk"]
+    expect not tab.is_visible("Enter a number from 0.1 to 9,999.")
+
+    tab.click("Remove Whole milk")
+    expect saved(ann) == ["1 lb Apples"]
+    tab.click("Undo")
+    expect saved(ann) == ["1 lb Apples", "2.5 L Whole milk"]
+  })
+}
+
+test "each shopper has their own list, which lasts through a restart" {
+  play(() => {
+    ((_, rice), ann, bo) = (mart_and_rice(), joined("ann"), joined("bo"))
+    ann.send(Server.lists.add(rice, amount(3, :lb)))
+    expect bo.send(Server.lists.set_amount(rice, amount(9, :lb))) fails e
+      and e.message == "That's no longer on your list."
+    bo.send(Server.lists.remove(rice))
+    bo.send(Server.lists.add(rice, amount(1, :kg)))
+    kill()
+    start([])
+    expect saved(ann) == ["3 lb Rice"]
+      and saved(bo) == ["1 kg Rice"]
+      and saved(signed_in("admin")).is_empty()
+  })
+}
+
+test "a list takes no amount in the wrong measure, and no retired staple" {
+  play(() => {
+    ((_, rice), ann) = (mart_and_rice(), joined("ann"))
+    expect ann.send(Server.lists.add(rice, amount(1, :liter))) fails e
+      and e.message == "Measure Rice by weight."
+    ann.send(Server.lists.add(rice, amount(3, :lb)))
+    expect ann.send(Server.lists.set_amount(rice, amount(1, :liter))) fails e
+      and e.message == "Measure Rice by weight."
+
+    signed_in("admin").send(Server.staples.set_retired(rice, true))
+    expect joined("bo").send(Server.lists.add(rice, amount(1, :lb))) fails e
+      and e.message == "An organizer has retired Rice."
+    expect saved(ann) == ["3 lb Rice"]
+  })
+}
+
+test "two devices can add at once, and adding again doesn't change an amount" {
+  play(() => {
+    (admin, ann) = (signed_in("admin"), joined("ann"))
+    ids = ["Oats", "Rice"].map(name => add_staple(admin, name, :lb))
+    devices = [copy ann, signed_in("ann")]
+    simulate(only: [], () => {
+      _ = tasks.map_index(2, i => devices[i].post_call(Server.lists.add(ids[i], amount(3, :lb))))
+    })
+
+    ann.send(Server.lists.add(ids[0], amount(1, :lb)))
+    expect saved(ann) == ["3 lb Oats", "3 lb Rice"]
+  })
+}
