@@ -1,0 +1,181 @@
+// The cheapest way to cover an amount with whole packs from one shelf.
+import ../share/amounts { Amount }
+import ../share/money { Usd }
+import ./shelves { Offer }
+
+pub data Purchase { offer: Offer, count: Size }
+pub data Basket { purchases: List<Purchase> = [], cost: Usd = 0 }
+
+// Returns none if there's nothing on the shelf.
+pub fn cheapest_basket(offers: [Offer], needed: Amount) -> Basket? {
+  claim (result is none) == offers.is_empty()
+  claim if result is some(basket) {
+    is_honest(basket, offers, needed.size())
+      and beats_each_size(basket.cost, offers, needed.size())
+      and beats_each_mix(basket.cost, offers, needed.size(), mix_limit(offers.size))
+  }
+
+  if offers.is_empty() { return none }
+
+  // The best value goes last, where the search takes as many packs as it needs.
+  by_value = offers.sorted_by(
+    offer => (-money.unit_price(offer.price, offer.pack, needed.unit).units, offer.pack.size())
+  )
+  search(by_value, needed.size(), mix_limit(offers.size))
+}
+
+// How many packs of each size are tried in a mix. It keeps a search to about 3,000 mixes, however
+// large the amount is.
+table mix_limit(size_count: Size) -> Size {
+  0..=2  => 500
+  3      => 40
+  4      => 12
+  5      => 6
+  6      => 4
+  7..=8  => 2
+  9..=12 => 1
+  else   => 0
+}
+
+// Tries each number of the first pack, and covers what's left with the others.
+fn search(offers: [Offer], needed: Size, limit: Size) -> Basket {
+  require not offers.is_empty()
+  claim is_honest(result, offers, needed)
+  claim beats_each_size(result.cost, offers, needed)
+  claim beats_each_mix(result.cost, offers, needed, limit)
+
+  (first, size) = (offers[0], offers[0].pack.size())
+  enough = needed.ceil_div(size)
+  var best = Basket {}.plus(first, enough)
+  proof first_alone_is_best(offers, needed, limit, enough, best.cost)
+  if offers.size == 1 or needed == 0 { return best }
+
+  // In a tie, the basket with fewer packs of the poorer value wins.
+  for count in reverse 0..min(enough, limit + 1) {
+    invariant is_honest(best, offers, needed)
+    invariant beats_size(best.cost, first, needed)
+    invariant if count == 0 { beats_each_size(best.cost, offers[1..], needed) }
+    invariant beats_mixes_from(count, best.cost, offers, needed, limit)
+
+    rest = search(offers[1..], needed - count * size, limit)
+    proof one_more_count_is_tried(offers, needed, limit, count, rest.cost, best.cost)
+    mix = rest.plus(first, count)
+    if mix.cost <= best.cost { best = mix }
+  }
+
+  best
+}
+
+fn Basket.plus(take self, offer: Offer, count: Size) -> Basket {
+  if count > 0 { @purchases.push(Purchase { offer, count }) }
+  @cost += offer.price * count
+  self
+}
+
+// ## What the claims mean
+
+// The basket has enough, all in packs that are on offer, and costs what those add up to.
+spec fn is_honest(basket: Basket, offers: [Offer], needed: Int) -> Bool {
+  basket.purchases.sum(bought => bought.count * bought.offer.pack.size()) >= needed
+    and basket.purchases.sum(bought => bought.count * bought.offer.price.units) == basket.cost.units
+    and every bought in basket.purchases { bought.count > 0 and offers.has(bought.offer) }
+}
+
+// No number of this pack covers the amount for less.
+spec fn beats_size(cost: Usd, offer: Offer, needed: Int) -> Bool {
+  every count: Size {
+    if count * offer.pack.size() >= needed { cost.units <= count * offer.price.units }
+  }
+}
+
+spec fn beats_each_size(cost: Usd, offers: [Offer], needed: Int) -> Bool {
+  every offer in offers { beats_size(cost, offer, needed) }
+}
+
+// How many packs of each offer someone might buy.
+type Mix = Map<Offer, Size>
+
+// No mix with up to `limit` packs of each size covers the amount for less.
+spec fn beats_each_mix(cost: Usd, offers: [Offer], needed: Int, limit: Int) -> Bool {
+  every mix: Mix {
+    if is_within(mix, limit) and size_of(mix, offers) >= needed {
+      cost.units <= cents_of(mix, offers)
+    }
+  }
+}
+
+spec fn packs_in(mix: Mix, offer: Offer) -> Size { mix.get(offer) else 0 }
+
+spec fn is_within(mix: Mix, limit: Int) -> Bool {
+  every _, count in mix { count <= limit }
+}
+
+spec fn size_of(mix: Mix, offers: [Offer]) -> Int {
+  offers.sum(offer => packs_in(mix, offer) * offer.pack.size())
+}
+
+spec fn cents_of(mix: Mix, offers: [Offer]) -> Int {
+  offers.sum(offer => packs_in(mix, offer) * offer.price.units)
+}
+
+// ## The proof of the search
+
+// This is `beats_each_mix`, for the mixes that have at least `fewest` of the first pack.
+spec fn beats_mixes_from(fewest: Int, cost: Usd, offers: [Offer], needed: Int, limit: Int) -> Bool {
+  offers.size > 0 and every mix: Mix {
+    if packs_in(mix, offers[0]) >= fewest
+        and is_within(mix, limit)
+        and size_of(mix, offers) >= needed {
+      cost.units <= cents_of(mix, offers)
+    }
+  }
+}
+
+proof fn splits_off_first(mix: Mix, offers: [Offer]) {
+  require offers.size > 0
+  claim size_of(mix, offers)
+    == packs_in(mix, offers[0]) * offers[0].pack.size() + size_of(mix, offers[1..])
+  claim cents_of(mix, offers)
+    == packs_in(mix, offers[0]) * offers[0].price.units + cents_of(mix, offers[1..])
+  claim cents_of(mix, offers[1..]) >= 0
+}
+
+proof fn first_alone_is_best(offers: [Offer], needed: Size, limit: Size, enough: Size, cost: Usd) {
+  require offers.size > 0 and (enough - 1) * offers[0].pack.size() < needed
+  require cost.units == enough * offers[0].price.units
+  claim beats_size(cost, offers[0], needed)
+  claim beats_mixes_from(min(enough, limit + 1), cost, offers, needed, limit)
+
+  prove every mix: Mix {
+    if packs_in(mix, offers[0]) >= enough { cost.units <= cents_of(mix, offers) }
+  } by {
+    splits_off_first(mix, offers)
+  }
+}
+
+proof fn one_more_count_is_tried(
+  offers: [Offer],
+  needed: Size,
+  limit: Size,
+  count: Size,
+  rest: Usd,
+  best: Usd,
+) {
+  require offers.size > 0 and beats_mixes_from(count + 1, best, offers, needed, limit)
+  require beats_each_mix(rest, offers[1..], needed - count * offers[0].pack.size(), limit)
+  claim every cost: Usd {
+    if cost <= best and cost.units <= rest.units + count * offers[0].price.units {
+      beats_mixes_from(count, cost, offers, needed, limit)
+    }
+  }
+
+  prove every mix: Mix {
+    if packs_in(mix, offers[0]) == count
+        and is_within(mix, limit)
+        and size_of(mix, offers) >= needed {
+      rest.units + count * offers[0].price.units <= cents_of(mix, offers)
+    }
+  } by {
+    splits_off_first(mix, offers)
+  }
+}

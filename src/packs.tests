@@ -1,0 +1,58 @@
+import ../share/amounts { Hundredths, Quantity, Unit }
+import ../share/money { Price }
+import ./staples { amount }
+
+fn offer(quantity: Quantity, unit: Unit, price: Price) -> Offer {
+  Offer { pack: amount(quantity, unit), price }
+}
+
+fn bought(offers: [Offer], quantity: Quantity, unit: Unit) -> Text {
+  basket = cheapest_basket(offers, amount(quantity, unit)) else return "nothing"
+  packs = basket.purchases.map(it => "{it.count} × {it.offer.pack.label()}")
+  "{packs.join(" + ")} = {basket.cost}"
+}
+
+test "a part of a pack is rounded up, and an exact fit isn't" {
+  rice = [offer(16, :oz, 1.10)]
+  expect bought(rice, 3, :lb) == "3 × 16 oz = 3.30"
+  expect bought(rice, 3.01, :lb) == "4 × 16 oz = 4.40"
+  expect bought(rice, 453, :g) == "1 × 16 oz = 1.10"
+  expect bought(rice, 454, :g) == "2 × 16 oz = 2.20"
+  expect bought([], 1, :lb) == "nothing"
+}
+
+test "sizes are mixed, or a larger pack is bought, when that's cheaper" {
+  eggs = [offer(1, :dozen, 3.00), offer(6, :count, 2.00)]
+  expect bought(eggs, 6, :count) == "1 × 6 ct = 2.00"
+  expect bought(eggs, 7, :count) == "1 × 1 dozen = 3.00"
+  expect bought(eggs, 18, :count) == "1 × 1 dozen + 1 × 6 ct = 5.00"
+  expect bought(eggs, 9_990, :count) == "832 × 1 dozen + 1 × 6 ct = 2498.00"
+}
+
+test "at the same cost, one large pack beats two small ones" {
+  expect bought([offer(2, :lb, 2.00), offer(1, :lb, 1.00)], 2, :lb) == "1 × 2 lb = 2.00"
+}
+
+test "the largest amount is covered quickly by the smallest packs" {
+  drops = List.filled_by(each(1..=12), i => offer(Hundredths.units(10 + i), :ml, 999.99))
+  basket = cheapest_basket(drops, amount(9_999, :gallon)) else never
+  expect basket.purchases.sum(it => it.count * it.offer.pack.size())
+    >= amount(9_999, :gallon).size()
+}
+
+type Ounces = Int where 1 <= it <= 40
+type Cents = Int where 1 <= it <= 500
+
+test "the cost agrees with a table that's filled in an ounce at a time" (
+  shelf: [(Ounces, Cents); 3],
+  needed: Ounces,
+) {
+  var least: List<Int> = [0]
+  for ounces in 1..=needed {
+    least.push(shelf.map(((size, cents)) => cents + least[max(0, ounces - size)]).min() else never)
+  }
+
+  offers = shelf.map(((size, cents)) => offer(Hundredths.units(size * 100), :oz, Usd.units(cents)))
+  expect cheapest_basket(offers, amount(Hundredths.units(needed * 100), :oz))?.cost
+    == Usd.units(least[needed])
+}
