@@ -1,0 +1,148 @@
+// Choosing where to shop: the cheapest store, the cheapest pair, and whether the extra stop pays.
+import ../share/money { Usd }
+
+// What one item of a list costs, by store id. A store with no price from the last month is absent.
+pub type Costs = Map<Text, Usd>
+
+// A visit to two stores, or to one if they're the same. `bought_at` has the store for each item.
+pub data Trip { first: Text, second: Text, bought_at: List<Text>, total: Usd }
+
+// Buys each item wherever it's cheaper, or at the first store in a tie. Returns none if neither
+// store has a price for some item.
+pub fn plan(items: [Costs], first: Text, second: Text) -> Trip? {
+  claim (result is not none) == covers(items, first, second)
+  claim if result is some(trip) {
+    trip.first == first and trip.second == second and is_sound(trip, items)
+  }
+
+  var trip = Trip { first, second, bought_at: [], total: 0 }
+  for at, costs in items {
+    invariant trip.first == first and trip.second == second and is_sound(trip, items[..at])
+
+    (store, cost) = try cheaper_of(costs, first, second)
+    trip.bought_at.push(store)
+    trip.total += cost
+  }
+
+  trip
+}
+
+fn cheaper_of(costs: Costs, first: Text, second: Text) -> (Text, Usd)? {
+  match (costs.get(first), costs.get(second)) {
+    (some(here), some(there)) if there < here => (second, there)
+    (some(here), _) => (first, here)
+    (none, some(there)) => (second, there)
+    (none, none) => none
+  }
+}
+
+// In a tie, the earlier store wins.
+pub fn cheapest_store(items: [Costs], stores: [Text]) -> Trip? {
+  claim if result is some(trip) {
+    trip.first == trip.second and stores.has(trip.first) and is_sound(trip, items)
+  }
+
+  claim every store in stores { is_no_worse(result, items, store, store) }
+
+  // A store can't win by having no price for something.
+  claim if result is some(trip) {
+    every costs in items { costs.has(trip.first) }
+  }
+
+  stores.filter_map(store => plan(items, store, store)).min_by(trip => trip.total)
+}
+
+// In a tie, the pair with the earlier stores wins.
+pub fn cheapest_pair(items: [Costs], stores: [Text]) -> Trip? {
+  claim if result is some(trip) {
+    stores.has(trip.first) and stores.has(trip.second) and is_sound(trip, items)
+  }
+
+  claim every i in 0..stores.size {
+    every j in i + 1..stores.size { is_no_worse(result, items, stores[i], stores[j]) }
+  }
+
+  // Nor can a pair.
+  claim if result is some(trip) {
+    every costs in items { costs.has(trip.first) or costs.has(trip.second) }
+  }
+
+  var best: Trip? = none
+  for i in 0..stores.size {
+    for j in i + 1..stores.size {
+      trip = plan(items, stores[i], stores[j]) else continue
+      if best is some(earlier) and earlier.total <= trip.total { continue }
+      best = trip
+    }
+  }
+
+  best
+}
+
+pub type Verdict =
+  | not_covered      // No store or pair has a price for everything.
+  | needs_two_stops  // Only a pair does.
+  | saves_nothing
+  | not_worth_it(saving: Usd)
+  | worth_it(saving: Usd)
+
+// Judges the extra stop by the totals of the cheapest store and the cheapest pair.
+pub fn verdict(one_stop: Usd?, two_stops: Usd?, least_saving: Usd) -> Verdict {
+  claim if result is :worth_it(saving) | :not_worth_it(saving) {
+    one_stop is some(alone) and two_stops is some(paired) and saving == alone - paired
+  }
+
+  claim (result is :worth_it(_))
+    == (one_stop is some(alone)
+      and two_stops is some(paired)
+      and paired < alone
+      and paired + least_saving <= alone)
+
+  // Nobody is sent to a second store for nothing.
+  claim if result is :worth_it(saving) { saving > 0 }
+
+  match (one_stop, two_stops) {
+    (none, none) => :not_covered
+    (none, some(_)) => :needs_two_stops
+    (some(alone), some(paired)) if paired < alone => {
+      saving = alone - paired
+      if saving >= least_saving { :worth_it(saving) } else { :not_worth_it(saving) }
+    }
+    else => :saves_nothing
+  }
+}
+
+// ## What the claims mean
+
+spec fn covers(items: [Costs], first: Text, second: Text) -> Bool {
+  every costs in items { costs.has(first) or costs.has(second) }
+}
+
+spec fn least_cents(costs: Costs, first: Text, second: Text) -> Int {
+  (here, there) = (costs.get(first)?.units, costs.get(second)?.units)
+  min(here else there else 0, there else here else 0)
+}
+
+spec fn least_total(items: [Costs], first: Text, second: Text) -> Int {
+  items.sum(costs => least_cents(costs, first, second))
+}
+
+// Each item is bought at one of the trip's stores that has a price for it, and the lower price.
+spec fn is_sound(trip: Trip, items: [Costs]) -> Bool {
+  trip.total.units == least_total(items, trip.first, trip.second)
+    and trip.bought_at.size == items.size
+    and every at in 0..items.size {
+      (trip.bought_at[at] == trip.first or trip.bought_at[at] == trip.second)
+        and items[at].get(trip.bought_at[at])?.units
+          == least_cents(items[at], trip.first, trip.second)
+    }
+}
+
+// If these stores cover the list, then a trip was found, and it costs no more than they do.
+spec fn is_no_worse(found: Trip?, items: [Costs], first: Text, second: Text) -> Bool {
+  if covers(items, first, second) {
+    found is some(trip) and trip.total.units <= least_total(items, first, second)
+  } else {
+    true
+  }
+}
