@@ -7,6 +7,7 @@
   --font-size: 15px;
   --font-heading: "Iowan Old Style", Charter, "Bitstream Charter", Georgia, serif;
   --tint: color-mix(in oklab, var(--primary) 11%, var(--background));
+  --second-stop: #e9a23b;
   --tag: light-dark(#fff8dc, #2b2717);
   --tag-edge: light-dark(#ecd98f, #554b22);
 }

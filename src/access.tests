@@ -4,16 +4,16 @@ import server/two_worlds
 import ./account { joined, signed_in }
 import ./main { play }
 import ./people { invited }
-import ./reports { report }
-import ./staples { add_staple, amount }
-import ./stores { add_store }
+import ./reports { mart_and_rice, report }
+import ./staples { amount }
+import ./stores
 import ./lists
 
 // This fails if a shopper can see or change what's another's, or use what's only for organizers. It
 // finds each export by itself, so list here whatever is meant to be shared.
 test "each route keeps users apart" with scenarios {
   set_time_limit(5m)
-  access_test.run(play, set_up_users, [
+  access_test.run(play_with_catalog, set_up_users, [
     :shared("/_calls/account/join"),
     :shared("/_calls/reset/*"),
     :shared("/_calls/stores/list"),
@@ -30,7 +30,7 @@ test "each route keeps users apart" with scenarios {
 // a secret, and fails if any route then sends an outsider something different.
 test "only organizers can tell what a shopper's email address is" with scenarios {
   set_time_limit(5m)
-  two_worlds.run(play, worlds => {
+  two_worlds.run(play_with_catalog, worlds => {
     (admin, (bo, _)) = (signed_in("admin"), invited("bo"))
     _ = worlds.secretly_either(
       owner: admin,
@@ -43,9 +43,9 @@ test "only organizers can tell what a shopper's email address is" with scenarios
 
 test "nobody else can tell what's on a list, not even an admin" with scenarios {
   set_time_limit(5m)
-  two_worlds.run(play, worlds => {
+  two_worlds.run(play_with_catalog, worlds => {
     (admin, ann, bo) = (signed_in("admin"), joined("ann"), joined("bo"))
-    (store, staple) = add_store_and_staple(admin)
+    (store, staple) = common_store_and_staple(admin)
     _ = report(bo, store, staple, amount(1, :lb), 1.00)
     bo.send(Server.lists.add(staple, amount(2, :lb)))
     _ = worlds.secretly(
@@ -80,7 +80,7 @@ fn set_up_users(name: Str) -> Customer {
   expect signed_out.post("/_calls/sign_out", "").status() == 204
   ((clerk, _), (leaver, leaver_id)) =
     (invited("clerk-{name}", :organizer), invited("left-{name}", :organizer))
-  (store, staple) = add_store_and_staple(admin)
+  (store, staple) = common_store_and_staple(admin)
   _ = report(user, store, staple, amount(1, :lb), 1.00)
   _ = user.send(Server.reports.mark_gone(store, staple, amount(2, :lb)))
   user.send(Server.lists.add(staple, amount(3, :lb)))
@@ -94,8 +94,14 @@ fn set_up_users(name: Str) -> Customer {
   }
 }
 
-// These belong to everyone, so their names are numbered, and have no user's name in them.
-fn add_store_and_staple(admin: TestClient) -> (Text, Text) {
-  number = admin.send(Server.stores.list()).size
-  (add_store(admin, "Store {number}"), add_staple(admin, "Staple {number}", :lb))
+// Runs a scene on a server with one store and one staple, which all its users share.
+fn play_with_catalog(scene: fn()) {
+  play(() => {
+    _ = mart_and_rice()
+    scene()
+  })
+}
+
+fn common_store_and_staple(admin: TestClient) -> (Text, Text) {
+  (admin.send(Server.stores.list())[0].id, admin.send(Server.staples.list())[0].id)
 }

@@ -3,6 +3,7 @@ import server/backend
 import server/http
 import ./account
 import ./account_mail
+import ./comparison
 import ./lists
 import ./people
 import ./price_book
@@ -23,6 +24,7 @@ pub fn config() -> http.Config {
 // A file's add_routes serves its queries and mutations.
 pub fn add(edit router: backend.Router) {
   account.add_routes(edit router)
+  comparison.add_routes(edit router)
   lists.add_routes(edit router)
   people.add_routes(edit router)
   price_book.add_routes(edit router)

@@ -1,0 +1,80 @@
+// A bar for what the list costs at each store, and one for the cheapest pair.
+import locale
+import ../../share/money { Usd, dollars }
+import ../../src/comparison { Comparison, Route, StoreCost }
+
+const most_names = 3
+
+pub view CostChart(compared: Comparison) {
+  live longest =
+    max(compared.costs.map(cost => cost.total).max() else 0, compared.two_stops?.total else 0)
+  live cheapest_id = compared.one_stop?.stops.first()?.store.id
+
+  <div class="stack">
+    <h2>"What your list costs"</h2>
+    <ul class="chart">
+      if compared.two_stops is some(route) { <PairBar route={route} longest={@longest}/> }
+      for cost in compared.costs key cost.store.id {
+        <StoreBar cost={cost} is_cheapest={cost.store.id == @cheapest_id} longest={@longest}/>
+      }
+    </ul>
+    <small class="muted">
+      "In whole packs, at the latest prices that neighbors reported in the last 30 days."
+    </small>
+  </div>
+}
+
+view PairBar(route: Route, longest: Usd) {
+  <li class="pair">
+    <p>
+      <span class="name">{route.stops.map(stop => stop.store.details.name).join(" + ")}</span>
+      <span class="badge success">"Cheapest pair"</span>
+      <strong>{dollars(route.total)}</strong>
+    </p>
+    <div class="track">
+      for stop in route.stops key stop.store.id { <Bar amount={stop.total} longest={longest}/> }
+    </div>
+    <small>
+      {route.stops.map(stop => "{dollars(stop.total)} at {stop.store.details.name}").join(", ")}
+    </small>
+  </li>
+}
+
+view StoreBar(cost: StoreCost, is_cheapest: Bool, longest: Usd) {
+  live is_partial = not cost.unpriced.is_empty()
+
+  <li class.cheapest={is_cheapest} class.partial={@is_partial}>
+    <p>
+      <a class="name" href="/stores/{cost.store.id}">{cost.store.details.name}</a>
+      if is_cheapest { <span class="badge">"Cheapest store"</span> }
+      <strong>
+        if cost.total == 0 {
+          "No prices"
+        } else if @is_partial {
+          "{dollars(cost.total)} for part of it"
+        } else {
+          {dollars(cost.total)}
+        }
+      </strong>
+    </p>
+    <div class="track"><Bar amount={cost.total} longest={longest}/></div>
+    if @is_partial {
+      <small>"No recent price for {some_names(cost.unpriced)}"</small>
+    }
+  </li>
+}
+
+view Bar(amount: Usd, longest: Usd) {
+  if amount == 0 { return }
+
+  percent = (F64(amount.units) / F64(longest.units) * 1_000.0).round() / 10.0
+
+  <div class="bar" style.width="{percent}%"></div>
+}
+
+// As in "Rice, Oats, and 4 more".
+pub fn some_names(names: [Text]) -> Text {
+  if names.size <= most_names { return locale.list(names) }
+  shown = names[..most_names - 1]
+  locale.list(shown + ["{names.size - shown.size} more"])
+}

@@ -1,0 +1,128 @@
+import test_tabs { BrowserTab, css }
+import server/scenarios { TestClient, becomes_true, wait }
+import ./account { joined, signed_in }
+import ./main { play }
+import ./reports { report }
+import ./staples { add_staple, amount }
+import ./stores { add_store }
+
+with scenarios, test_tabs
+
+data Town {
+  ann: TestClient,
+  barn: Text,
+  deli: Text,
+  mart: Text,
+  eggs: Text,
+  milk: Text,
+  rice: Text,
+}
+
+// Ann needs 18 eggs, a gallon of milk and 3 lb of rice. The Mart is the cheapest store, but isn't
+// in the cheapest pair.
+//
+//           Barn              Deli                     Mart
+//   Eggs    no price          3.00 + 2.00 = 5.00       2 × 3.50 = 7.00
+//   Milk    2.50              2 × 3.00 = 6.00          4.00
+//   Rice    2 × 0.75 = 1.50   3 × 3.00 = 9.00          5.00
+//   Total   4.00              20.00                    16.00
+fn set_up_town() -> Town {
+  (admin, ann) = (signed_in("admin"), joined("ann"))
+  (mart, barn, deli) =
+    (add_store(admin, "Mart"), add_store(admin, "Barn"), add_store(admin, "Deli"))
+  eggs = add_staple(admin, "Eggs", :count)
+  milk = add_staple(admin, "Milk", :gallon)
+  rice = add_staple(admin, "Rice", :lb)
+  _ = report(ann, deli, eggs, amount(1, :dozen), 3.00)
+  _ = report(ann, deli, eggs, amount(6, :count), 2.00)
+  _ = report(ann, mart, eggs, amount(12, :count), 3.50)
+  _ = report(ann, barn, milk, amount(1, :gallon), 2.50)
+  _ = report(ann, deli, milk, amount(2, :liter), 3.00)
+  _ = report(ann, mart, milk, amount(1, :gallon), 4.00)
+  _ = report(ann, barn, rice, amount(2, :lb), 0.75)
+  _ = report(ann, deli, rice, amount(16, :oz), 3.00)
+  _ = report(ann, mart, rice, amount(5, :lb), 5.00)
+  ann.send(Server.lists.add(rice, amount(3, :lb)))
+  ann.send(Server.lists.add(eggs, amount(18, :count)))
+  ann.send(Server.lists.add(milk, amount(1, :gallon)))
+  Town { ann, barn, deli, mart, eggs, milk, rice }
+}
+
+// Each bar's name, badge and total.
+fn chart(tab: BrowserTab) -> List<Text> {
+  List.filled_by(tab.count(css(".chart li")), i => {
+    tab.texts(css(".chart li:nth-child({i + 1}) p > *")).join(" | ")
+  })
+}
+
+test "the chart has each store's cost in whole packs, drawn to scale" {
+  play(() => {
+    tab = set_up_town().ann.open_tab("/")
+    expect chart(tab) == [
+      "Deli + Barn | Cheapest pair | $9.00",
+      "Mart | Cheapest store | $16.00",
+      "Deli | $20.00",
+      "Barn | $4.00 for part of it",
+    ]
+    expect tab.texts(css(".chart small"))
+      == ["$5.00 at Deli, $4.00 at Barn", "No recent price for Eggs"]
+
+    for (row, part, percent) in [(1, 1, 25), (1, 2, 20), (2, 1, 80), (3, 1, 100), (4, 1, 20)] {
+      style = tab.attribute(css(".chart li:nth-child({row}) .bar:nth-child({part})"), "style")
+      expect (style else "").contains("width: {percent}%")
+    }
+  })
+}
+
+test "the chart follows a changed amount, and a neighbor's higher price" {
+  play(() => {
+    town = set_up_town()
+    tab = town.ann.open_tab("/")
+    tab.type("Amount of Rice", "5.5")
+    tab.press("tab")
+    expect chart(tab)[..2]
+      == ["Deli + Barn | Cheapest pair | $9.75", "Mart | Cheapest store | $21.00"]
+
+    _ = report(joined("bo"), town.mart, town.rice, amount(80, :oz), 9.50)
+    expect becomes_true(
+      10s,
+      () => chart(tab)[1..3] == ["Deli | Cheapest store | $29.00", "Mart | $30.00"],
+    )
+  })
+}
+
+test "a store is no longer the cheapest once one of its prices is over a month old" {
+  play(() => {
+    town = set_up_town()
+    wait(24h * 30 - 5m)
+    ann = signed_in("ann")
+    expect ann.send(Server.comparison.mine())?.verdict == :worth_it(7.00)
+    for staple in [(town.milk, amount(1, :gallon)), (town.rice, amount(3, :lb))] {
+      _ = report(ann, town.mart, staple.0, staple.1, 1.00)
+      _ = report(ann, town.deli, staple.0, staple.1, 6.00)
+    }
+
+    _ = report(ann, town.deli, town.eggs, amount(12, :count), 4.00)
+    tab = ann.open_tab("/")
+    expect chart(tab).has("Mart | Cheapest store | $9.00")
+    wait(6m)
+    expect chart(tab) == [
+      "Deli + Mart | Cheapest pair | $10.00",
+      "Deli | Cheapest store | $20.00",
+      "Mart | $2.00 for part of it",
+      "Barn | No prices",
+    ]
+  })
+}
+
+test "a retired store leaves the chart, but a retired staple is still counted" {
+  play(() => {
+    (town, admin) = (set_up_town(), signed_in("admin"))
+    admin.send(Server.stores.set_retired(town.barn, true))
+    admin.send(Server.staples.set_retired(town.rice, true))
+    tab = town.ann.open_tab("/")
+    expect chart(tab)
+      == ["Mart + Deli | Cheapest pair | $14.00", "Mart | Cheapest store | $16.00", "Deli | $20.00"]
+    expect tab.is_visible("Retired")
+  })
+}
