@@ -18,6 +18,12 @@ mark { margin-inline: -.375rem; padding: .1875rem .375rem; border-radius: 6px; b
 .field-pair { display: grid; grid-template-columns: 1fr 7rem; gap: .75rem; align-items: start }
 
 /* My list */
+.verdict { display: flex; flex-wrap: wrap; align-items: center; gap: 1rem; min-height: 8.25rem; padding: 1.25rem 1.5rem; border-radius: calc(var(--radius) * 1.5); background: var(--tint) }
+.verdict.unanswered { background: var(--tag) }
+.verdict > div { display: grid; flex: 1 1 20rem; gap: .25rem }
+.verdict > div > h2 { font-family: var(--font-heading); font-size: clamp(1.375rem, 3vw, 1.875rem); line-height: 1.2 }
+.verdict > div > p { margin: 0 }
+.verdict > div > small { color: var(--muted-foreground) }
 .list-and-costs { display: grid; grid-template-columns: minmax(0, 26rem) minmax(0, 1fr); gap: 2rem; align-items: start }
 
 @media (max-width: 56rem) {

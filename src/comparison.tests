@@ -126,3 +126,63 @@ test "a retired store leaves the chart, but a retired staple is still counted" {
     expect tab.is_visible("Retired")
   })
 }
+
+fn verdict(tab: BrowserTab) -> List<Text> { tab.texts(css(".verdict h2, .verdict p")) }
+
+test "whether a stop is worth it depends on what the shopper asks of it" {
+  play(() => {
+    tab = set_up_town().ann.open_tab("/")
+    expect verdict(tab) == [
+      "Worth the trip: a second stop saves $7.00",
+      "It's $9.00 at Deli and Barn, or $16.00 at Mart alone.",
+    ]
+
+    tab.click("Change that")
+    tab.type("It has to save at least ($)", "-1")
+    tab.click("Save")
+    expect tab.is_visible("Enter an amount from $0 to $999.99.")
+    tab.type("It has to save at least ($)", "7.01")
+    tab.click("Save")
+    expect verdict(tab)[0] == "Not worth the trip: a second stop saves only $7.00"
+    expect tab.has_text(css(".verdict"), "at least $7.01.")
+  })
+}
+
+test "no pair is named if one store is as cheap" {
+  play(() => {
+    tab = set_up_town().ann.open_tab("/")
+    tab.click("Remove Eggs")
+    expect verdict(tab) == ["One stop is enough: a second saves nothing", "It's $4.00 at Barn."]
+    expect chart(tab) == ["Barn | Cheapest store | $4.00", "Mart | $9.00", "Deli | $15.00"]
+  })
+}
+
+test "as packs go, first no store is the cheapest, and then no pair" {
+  play(() => {
+    Town { ann, deli, mart, eggs, milk, .. } = set_up_town()
+    _ = ann.send(Server.reports.mark_gone(mart, eggs, amount(12, :count)))
+    _ = ann.send(Server.reports.mark_gone(deli, milk, amount(2, :liter)))
+    tab = ann.open_tab("/")
+    expect verdict(tab) == [
+      "This list takes two stops",
+      "It's $9.00 at Deli and Barn. No one store has a recent price for everything.",
+    ]
+    expect tab.texts(css(".chart .badge")) == ["Cheapest pair"]
+
+    _ = ann.send(Server.reports.mark_gone(deli, eggs, amount(12, :count)))
+    _ = ann.send(Server.reports.mark_gone(deli, eggs, amount(6, :count)))
+    tab.reload()
+    expect verdict(tab)[1].starts_with("No store has a price from the last month for Eggs.")
+    expect tab.count(css(".chart .badge")) == 0
+  })
+}
+
+test "an empty book and an empty list each say what to do next" {
+  play(() => {
+    tab = joined("bo").open_tab("/")
+    expect tab.is_visible("An organizer has to list some stores and staples first.")
+    _ = set_up_town()
+    tab.reload()
+    expect verdict(tab)[0] == "What do you need?" and chart(tab).is_empty()
+  })
+}

@@ -1,5 +1,5 @@
 // A shopper's own list. No export here takes an owner, so there's no way to ask for someone else's.
-import calls
+import calls { Edit }
 import server/backend { Tx, User }
 import server/private_rows { Private }
 import ../share/amounts { Amount }
@@ -61,4 +61,16 @@ export mutation remove(user: User, edit db: State, edit tx: Tx, staple_id: Text)
   var list = access.own_list(db, user)
   _ = list.needs.swap_remove(staple_id)
   save(edit db, tx, list)
+}
+
+export mutation set_least_saving(
+  user: User,
+  edit db: State,
+  edit tx: Tx,
+  change: Edit<Saving>,
+) -> Saving {
+  list = access.own_list(db, user)
+  least_saving = change.over(list.least_saving)
+  save(edit db, tx, ShoppingList { ..list, least_saving })
+  least_saving
 }

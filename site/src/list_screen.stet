@@ -6,6 +6,7 @@ import ../../src/staples
 import ./cost_chart { CostChart }
 import ./layout { EmptyBook, Shell }
 import ./list_editor { ListEditor }
+import ./verdict { VerdictBanner }
 
 view ListScreen() at "/" in Shell {
   live items = await Server.lists.mine()
@@ -19,6 +20,18 @@ view ListScreen() at "/" in Shell {
   if @catalog.is_empty() {
     <EmptyBook/>
   } else {
+    if @compared is some(compared) {
+      <VerdictBanner compared={compared}/>
+    } else {
+      <div class="verdict">
+        <div>
+          <h2>"What do you need?"</h2>
+          <p>
+            "Add a few staples to see what they cost at each store, and whether a second stop pays."
+          </p>
+        </div>
+      </div>
+    }
     <div class="list-and-costs">
       <div class="card stack"><ListEditor items={@items} catalog={@catalog}/></div>
       if @compared is some(compared) { <CostChart compared={compared}/> }
