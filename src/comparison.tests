@@ -1,3 +1,4 @@
+import calls { Edit }
 import test_tabs { BrowserTab, css }
 import server/scenarios { TestClient, becomes_true, wait }
 import ./account { joined, signed_in }
@@ -47,6 +48,8 @@ fn set_up_town() -> Town {
   ann.send(Server.lists.add(milk, amount(1, :gallon)))
   Town { ann, barn, deli, mart, eggs, milk, rice }
 }
+
+// ## The chart
 
 // Each bar's name, badge and total.
 fn chart(tab: BrowserTab) -> List<Text> {
@@ -127,6 +130,8 @@ test "a retired store leaves the chart, but a retired staple is still counted" {
   })
 }
 
+// ## The verdict
+
 fn verdict(tab: BrowserTab) -> List<Text> { tab.texts(css(".verdict h2, .verdict p")) }
 
 test "whether a stop is worth it depends on what the shopper asks of it" {
@@ -184,5 +189,65 @@ test "an empty book and an empty list each say what to do next" {
     _ = set_up_town()
     tab.reload()
     expect verdict(tab)[0] == "What do you need?" and chart(tab).is_empty()
+  })
+}
+
+// ## The trip
+
+fn receipt(tab: BrowserTab, number: Int) -> Text {
+  within = ".receipt:nth-child({number})"
+  tab.texts(css("{within} h2, {within} .what > *, {within} .cost, {within} .total > *")).join(" | ")
+}
+
+test "the trip says which packs to buy at each stop" {
+  play(() => {
+    tab = set_up_town().ann.open_tab("/")
+    tab.click("See what to buy")
+    expect tab.texts(css("[role=tab]")) == ["One stop: $16.00", "Two stops: $9.00"]
+    expect receipt(tab, 1)
+      == "Deli | Eggs (18 ct) | 1 × 1 dozen at $3.00 | 1 × 6 ct at $2.00 | $5.00 | 1 item | $5.00"
+    expect receipt(tab, 2)
+      == "Barn | Milk (1 gal) | 1 × 1 gal at $2.50 | $2.50"
+        + " | Rice (3 lb) | 2 × 2 lb at $0.75 | $1.50 | 2 items | $4.00"
+
+    tab.click("One stop: $16.00")
+    tab.reload()
+    expect tab.texts(css(".receipt h2, .receipt .cost, .total strong"))
+      == ["Mart", "$7.00", "$4.00", "$5.00", "$16.00"]
+  })
+}
+
+test "the trip has one stop at first if the second isn't worth it" {
+  play(() => {
+    ann = set_up_town().ann
+    _ = ann.send(Server.lists.set_least_saving(Edit.of(5.00, 10.00)))
+    expect ann.open_tab("/trip").texts(css(".receipt h2")) == ["Mart"]
+  })
+}
+
+test "the table has each item's cost at each store" {
+  play(() => {
+    tab = set_up_town().ann.open_tab("/trip")
+    expect tab.texts(css("tr > *")).chunks(5).map(cells => cells.join(" | ")) == [
+      "Staple | You need | Mart | Deli | Barn",
+      "Eggs | 18 ct | $7.00 | $5.00 | No price",
+      "Milk | 1 gal | $4.00 | $6.00 | $2.50",
+      "Rice | 3 lb | $5.00 | $9.00 | $1.50",
+    ]
+    expect tab.texts(css("mark")) == ["$5.00", "$2.50", "$1.50"]
+  })
+}
+
+test "a checked box lasts until its amount changes, or all are unchecked" {
+  play(() => {
+    town = set_up_town()
+    tab = town.ann.open_tab("/trip")
+    tab.click("Eggs in the cart")
+    tab.click("Rice in the cart")
+    town.ann.send(Server.lists.set_amount(town.rice, amount(4, :lb)))
+    tab.reload()
+    expect tab.texts(css(".in-cart b")) == ["Eggs"] and tab.is_checked("Eggs in the cart")
+    tab.click("Uncheck all")
+    expect not tab.is_checked("Eggs in the cart") and tab.count(css(".pick")) == 3
   })
 }

@@ -74,3 +74,22 @@ export mutation set_least_saving(
   save(edit db, tx, ShoppingList { ..list, least_saving })
   least_saving
 }
+
+export mutation set_in_cart(
+  user: User,
+  edit db: State,
+  edit tx: Tx,
+  staple_id: Text,
+  is_in_cart: Bool,
+) {
+  var list = access.own_list(db, user)
+  list.needs[staple_id] = Need { ..need_in(list, staple_id), is_in_cart }
+  save(edit db, tx, list)
+}
+
+// The list itself stays, for the next trip.
+export mutation empty_cart(user: User, edit db: State, edit tx: Tx) {
+  var list = access.own_list(db, user)
+  for _, edit need in list.needs { need.is_in_cart = false }
+  save(edit db, tx, list)
+}

@@ -13,6 +13,7 @@ import ./reset_screens
 import ./sign_in { Welcome }
 import ./staple_screen
 import ./stores_screen
+import ./trip_screen
 
 // The page's settings, which an ordinary app leaves as they are.
 const config = site.Config {}

@@ -21,7 +21,11 @@ view ListScreen() at "/" in Shell {
     <EmptyBook/>
   } else {
     if @compared is some(compared) {
-      <VerdictBanner compared={compared}/>
+      <VerdictBanner compared={compared}>
+        <a class="button primary" href="/trip">
+          if compared.verdict is :not_covered { "See what's missing" } else { "See what to buy" }
+        </a>
+      </VerdictBanner>
     } else {
       <div class="verdict">
         <div>

@@ -1,0 +1,14 @@
+.receipt { display: grid; gap: .75rem; border-top: 5px solid var(--primary); break-inside: avoid }
+.receipt + .receipt { border-top-color: var(--second-stop) }
+ul { margin: 0; padding: 0; list-style: none }
+li { margin: 0; border-top: 1px dashed var(--border) }
+
+.pick { display: flex; align-items: start; gap: .75rem; width: 100%; padding-block: .5rem; font-size: 1em; cursor: pointer }
+.what { display: grid; flex: 1; overflow-wrap: anywhere }
+.what b { font-weight: 600 }
+.what small { font-size: .9em }
+.in-cart .what, .in-cart .cost { color: var(--muted-foreground); text-decoration: line-through }
+.cost, .total { font-variant-numeric: tabular-nums }
+
+.total { display: flex; align-items: baseline; justify-content: space-between; margin: 0; padding-top: .625rem; border-top: 2px solid var(--foreground) }
+.total strong { font-size: 1.375rem }
