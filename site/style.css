@@ -12,31 +12,39 @@
   --tag-edge: light-dark(#ecd98f, #554b22);
 }
 
-mark { margin-inline: -.375rem; padding: .1875rem .375rem; border-radius: 6px; background: var(--tint); color: var(--primary-text); font-weight: 600 }
+mark { padding: .1875rem .375rem; border-radius: 6px; background: var(--tint); color: var(--primary-text); font-weight: 600 }
 .own-name { max-width: 10rem; overflow: hidden; text-overflow: ellipsis }
 .short-form { max-width: 28rem }
 .field-pair { display: grid; grid-template-columns: 1fr 7rem; gap: .75rem; align-items: start }
+
+/* On a phone, a row with a column for each store becomes a card, whose labels are stores' names. */
+.by-store td::before { min-width: 11rem }
 
 /* My list */
 .verdict { display: flex; flex-wrap: wrap; align-items: center; gap: 1rem; min-height: 8.25rem; padding: 1.25rem 1.5rem; border-radius: calc(var(--radius) * 1.5); background: var(--tint) }
 .verdict.unanswered { background: var(--tag) }
 .verdict > div { display: grid; flex: 1 1 20rem; gap: .25rem }
-.verdict > div > h2 { font-family: var(--font-heading); font-size: clamp(1.375rem, 3vw, 1.875rem); line-height: 1.2 }
+.verdict > div > h2 { margin: 0 0 .25rem; font-family: var(--font-heading); font-size: clamp(1.375rem, 3vw, 1.875rem); line-height: 1.2 }
 .verdict > div > p { margin: 0 }
 .verdict > div > small { color: var(--muted-foreground) }
-.list-and-costs { display: grid; grid-template-columns: minmax(0, 26rem) minmax(0, 1fr); gap: 2rem; align-items: start }
+.list-and-costs { display: grid; grid-template-columns: minmax(0, 26rem) minmax(0, 1fr); gap: 1rem; align-items: start }
 
 @media (max-width: 56rem) {
   .list-and-costs { grid-template-columns: minmax(0, 1fr) }
 }
 
+/* My trip */
+.receipts { display: grid; grid-template-columns: repeat(auto-fill, minmax(min(24rem, 100%), 1fr)); gap: 1rem; align-items: start }
+
 /* Stores */
-.store-cards { display: grid; grid-template-columns: repeat(auto-fill, minmax(min(21rem, 100%), 1fr)); gap: 1rem; padding: 0 }
+.aisle > h2 { color: var(--primary-text); font-size: .875rem; letter-spacing: .06em; text-transform: uppercase }
+.store-cards { display: grid; grid-template-columns: repeat(auto-fill, minmax(min(24rem, 100%), 1fr)); gap: 1rem; padding: 0 }
 .store-cards label { color: var(--muted-foreground); font-weight: 400 }
 .shelves { padding: 0; list-style: none }
 
 /* Signing in */
 .welcome { display: grid; grid-template-columns: repeat(auto-fit, minmax(min(20rem, 100%), 1fr)); gap: 2.5rem; align-content: center; align-items: center; max-width: 60rem; min-height: 100dvh; margin-inline: auto; padding: 1.5rem }
+.welcome .brand { display: flex; align-items: center; gap: .5rem; color: var(--primary-text); font-size: 1.125rem; font-weight: 600 }
 .welcome h1 { font-size: clamp(2rem, 5vw, 3.25rem); line-height: 1.1 }
 .welcome ul { display: grid; gap: .75rem; padding: 0; color: var(--muted-foreground) }
 .welcome li { display: flex; gap: .75rem }

@@ -10,7 +10,7 @@ pub view CostChart(compared: Comparison) {
     max(compared.costs.map(cost => cost.total).max() else 0, compared.two_stops?.total else 0)
   live cheapest_id = compared.one_stop?.stops.first()?.store.id
 
-  <div class="stack">
+  <div class="card stack costs">
     <h2>"What your list costs"</h2>
     <ul class="chart">
       if compared.two_stops is some(route) { <PairBar route={route} longest={@longest}/> }

@@ -21,7 +21,7 @@ pub view ItemCosts(compared: Comparison) {
     [column("name", "Staple"), column("amount", "You need", sortable: false)] + @store_columns
   live table = data_table.table(@rows, row => row.id, @columns)
 
-  <data_table.Table table={@table} label="Item by item" class="pin-first">
+  <data_table.Table table={@table} label="Item by item" class="pin-first by-store">
     view cell(row, field) {
       match field {
         "name" => <a class="row-link" href="/prices/{row.id}">{row.name}</a>

@@ -36,6 +36,7 @@ pub view Shell(children: view()) in Layout {
       <a class="brand" href="/"><Icon name={icons.shopping_basket}/>"Price Book"</a>
       <nav>
         <NavLink section=""><Icon name={icons.list_checks}/>"My list"</NavLink>
+        <NavLink section="trip"><Icon name={icons.route}/>"My trip"</NavLink>
         <NavLink section="prices"><Icon name={icons.tag}/>"Prices"</NavLink>
         <NavLink section="stores"><Icon name={icons.store}/>"Stores"</NavLink>
         if @is_organizer {

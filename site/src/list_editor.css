@@ -1,3 +1,4 @@
+.picker { display: grid }
 .items { margin: 0; padding: 0; outline: none }
 .item { display: grid; grid-template-columns: 1fr 4.25rem 5.5rem auto; gap: .25rem .375rem; align-items: center; padding-block: .375rem; border-bottom: 1px solid var(--border) }
 .item input, .item select { width: 100%; min-width: 0 }

@@ -14,7 +14,7 @@ pub view ListEditor(items: [Item], catalog: [Staple]) {
     staple => not staple.is_retired and not items.any(item => item.staple.id == staple.id)
   )
 
-  <StaplePicker unlisted={@unlisted}/>
+  <div class="picker"><StaplePicker unlisted={@unlisted}/></div>
   if not items.is_empty() {
     <ul class="items" tabindex="-1">
       for item in items key item.staple.id { <ItemRow item={item}/> }

@@ -34,7 +34,7 @@ view PricesScreen() at "/prices" in Shell {
   if @book.stores.is_empty() or @rows.is_empty() {
     <EmptyBook/>
   } else {
-    <DataTable table={@table} label="Unit prices" class="pin-first">
+    <DataTable table={@table} label="Unit prices" class="pin-first by-store">
       view cell(row, field) {
         match field {
           "name" => <a class="row-link" href="/prices/{row.id}">{row.name}</a>

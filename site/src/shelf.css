@@ -4,13 +4,14 @@ h3 :global(a) { color: inherit; text-decoration-color: var(--border) }
 .tags { display: grid; grid-template-columns: repeat(auto-fill, minmax(10.25rem, 1fr)); gap: .625rem }
 
 .tag { display: grid; gap: .125rem; padding: .625rem; border: 1px solid var(--tag-edge); border-radius: var(--radius); background: var(--tag) }
-.tag p { display: flex; flex-wrap: wrap; align-items: baseline; justify-content: space-between; gap: 0 .5rem }
+.tag p { display: flex; flex-wrap: wrap; align-items: baseline; justify-content: space-between; gap: 0 .5rem; margin: 0 }
 .tag small { color: var(--muted-foreground) }
 .price { font-size: 1.375rem; font-variant-numeric: tabular-nums }
 .pack { font-weight: 600 }
 .byline { overflow: hidden; text-overflow: ellipsis; white-space: nowrap }
 .tag-buttons { display: flex; gap: .375rem; margin-top: .375rem }
-.tag-buttons button { flex: 1; gap: .25rem; padding-inline: .25rem }
+.tag-buttons button { flex: 1; gap: .25rem; padding-inline: .25rem; border: 1px solid var(--border) }
+.tag-buttons button:not(:hover) { background: var(--card) }
 
 .stale { border-color: var(--border); background: var(--muted) }
 .stale .price { color: var(--muted-foreground); font-weight: 400 }

@@ -45,7 +45,7 @@ view StoreScreen(id: Text) at "/stores/{id}" in Shell {
   for aisle in Aisle.all {
     shelves = @found.shelves.filter(shelf => shelf.staple.details.aisle == aisle)
     if shelves.is_empty() { continue }
-    <section>
+    <section class="aisle">
       <h2>{aisle.label}</h2>
       <ul class="shelves">
         for shelf in shelves key shelf.staple.id {
