@@ -37,6 +37,7 @@ mark { padding: .1875rem .375rem; border-radius: 6px; background: var(--tint); c
 .receipts { display: grid; grid-template-columns: repeat(auto-fill, minmax(min(24rem, 100%), 1fr)); gap: 1rem; align-items: start }
 
 /* Stores */
+.shelf-search { width: min(22rem, 100%) }
 .aisle > h2 { color: var(--primary-text); font-size: .875rem; letter-spacing: .06em; text-transform: uppercase }
 .store-cards { display: grid; grid-template-columns: repeat(auto-fill, minmax(min(24rem, 100%), 1fr)); gap: 1rem; padding: 0 }
 .store-cards label { color: var(--muted-foreground); font-weight: 400 }

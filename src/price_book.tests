@@ -120,3 +120,26 @@ test "an organizer removes a wrong report, and the price before it counts again"
     expect tags(tab) == ["$1.50", "1 lb", "$1.50/lb"]
   })
 }
+
+test "a store's shelves are by aisle, and can be searched" {
+  play(() => {
+    (mart, _) = mart_and_rice()
+    _ = add_staple(signed_in("admin"), "Yams", :lb, :produce)
+    tab = joined("ann").open_tab("/stores/{mart}")
+    expect tab.texts(css("main h2, main h3")) == ["Produce", "Yams", "Pantry", "Rice"]
+    tab.type("Find a staple", "ric")
+    expect tab.texts(css("main h2, main h3")) == ["Pantry", "Rice"]
+    tab.type("Find a staple", "caviar")
+    expect tab.is_visible("No staple matches. An organizer can add one.")
+  })
+}
+
+test "an old link to a retired store or staple says what happened" {
+  play(() => {
+    ((mart, rice), admin) = (mart_and_rice(), signed_in("admin"))
+    admin.send(Server.stores.set_retired(mart, true))
+    admin.send(Server.staples.set_retired(rice, true))
+    expect admin.open_tab("/stores/{mart}").is_visible("An organizer has retired Mart.")
+    expect admin.open_tab("/prices/{rice}").is_visible("An organizer has retired Rice.")
+  })
+}

@@ -1,4 +1,5 @@
 // The neighborhood's stores, and one store's shelves, for a shopper who is standing in it.
+import text_search
 import ../../share/aisles { Aisle }
 import ../../src/price_book { Coverage }
 import ./layout { EmptyBook, Shell }
@@ -34,16 +35,29 @@ view StoreCard(coverage: Coverage) {
   </li>
 }
 
-view StoreScreen(id: Text) at "/stores/{id}" in Shell {
+view StoreScreen(id: Text, edit search: Text = "") at "/stores/{id}" in Shell {
   live found = await Server.price_book.at_store(id)
+  live matches =
+    @found.shelves.filter(shelf => text_search.contains(shelf.staple.details.name, @search))
 
   <title>{@found.store.details.name}</title>
   <header>
     <hgroup><h1>{@found.store.details.name}</h1><p>{@found.store.details.address}</p></hgroup>
+    <input
+      type="search"
+      class="shelf-search"
+      aria-label="Find a staple"
+      placeholder="Find a staple"
+      value={edit @search}
+    />
   </header>
-  if @found.shelves.is_empty() { <EmptyBook/> }
+  if @found.shelves.is_empty() {
+    <EmptyBook/>
+  } else if @matches.is_empty() {
+    <p class="empty">"No staple matches. An organizer can add one."</p>
+  }
   for aisle in Aisle.all {
-    shelves = @found.shelves.filter(shelf => shelf.staple.details.aisle == aisle)
+    shelves = @matches.filter(shelf => shelf.staple.details.aisle == aisle)
     if shelves.is_empty() { continue }
     <section class="aisle">
       <h2>{aisle.label}</h2>
