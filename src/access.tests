@@ -58,6 +58,7 @@ test "nobody else can tell what's on a list, not even an admin" with scenarios {
 
 const only_for_organizers: List<Text> = [
   "/_calls/people/*",
+  "/_calls/reports/remove_all_by",
   "/_calls/sample/load",
   "/_calls/stores/add",
   "/_calls/stores/update",

@@ -1,6 +1,6 @@
 // Reporting prices, and taking a report back.
 import calls
-import server/backend { Tx, User }
+import server/backend { Staff, Tx, User }
 import ../share/amounts { Amount }
 import ../share/money { Price }
 import ./access
@@ -70,6 +70,16 @@ export mutation remove(user: User, edit db: State, id: Text) {
   }
 
   db.reports.remove(id)
+}
+
+// Cleans up after a prankster. They have to be disabled first, so that one slip can't erase a
+// helpful neighbor's work.
+export mutation remove_all_by(_: Staff, edit db: State, edit tx: Tx, reporter_id: Text) {
+  if tx.members.get(reporter_id)?.disabled != true {
+    fail calls.invalid("Disable their account before you remove all their reports.")
+  }
+
+  for id in db.reports.all_with_key(it => it.reporter, reporter_id).keys() { db.reports.remove(id) }
 }
 
 fn save(

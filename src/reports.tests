@@ -1,7 +1,9 @@
 import tasks
+import test_tabs
 import server/scenarios { TestClient, anonymous, kill, start }
 import ./account { joined, signed_in }
 import ./main { play }
+import ./people { invited }
 import ./staples { add_staple, amount }
 import ./stores { add_store }
 
@@ -100,5 +102,22 @@ test "a report is saved once, even if it's sent again after a restart" {
     start([])
     expect report(same_call, mart, rice, pound, 1.00) == id
     expect ann.send(Server.reports.history(rice)).size == 1
+  })
+}
+
+test "an organizer disables a prankster, and then removes just their reports" with test_tabs {
+  play(() => {
+    ((mart, rice), ann, admin) = (mart_and_rice(), joined("ann"), signed_in("admin"))
+    (mal, mal_id) = invited("mal")
+    for shopper in [copy mal, copy ann, mal] { _ = report(shopper, mart, rice, pound, 1.00) }
+    expect admin.send(Server.reports.remove_all_by(mal_id)) fails e
+      and e.message.starts_with("Disable their account")
+
+    tab = admin.open_tab("/organize/people")
+    tab.click("Disable mal@example.com")
+    expect ann.send(Server.reports.remove_all_by(mal_id)) fails e and e.kind is :forbidden
+    tab.click("Remove the reports of mal@example.com")
+    tab.click("Remove them")
+    expect ann.send(Server.reports.history(rice)).map(past => past.reporter) == ["ann"]
   })
 }

@@ -39,12 +39,14 @@ pub data Report {
 pub data ReportIndexes {
   shelf: store.Index<(Text, Text, Moment)>,
   staple: store.Index<(Text, Moment)>,
+  reporter: store.Index<Text>,
 }
 
 pub ReportIndexes is store.Indexes<Text, Report> {
   fn add_keys(edit self, _id: Text, report: Report) {
     @shelf.add((report.store_id, report.staple_id, report.reported_at))
     @staple.add((report.staple_id, report.reported_at))
+    @reporter.add(report.reporter_id)
   }
 }
 

@@ -1,6 +1,9 @@
 // The organizers' list of accounts. Anyone else is refused, and gets the error page.
+import widgets/dialog
+import widgets/toasts
 import ../../src/account
 import ../../src/people { Person }
+import ../../src/reports
 import ../../src/roles { Role }
 import ./layout { Field }
 import ./organize { Organize }
@@ -63,6 +66,7 @@ view PersonRow(person: Person, is_admin: Bool) {
       >
         {verb}
       </button>
+      if person.is_disabled { <RemoveReports person={person}/> }
       if person.is_invited {
         <button
           aria-label="Delete {person.email}"
@@ -73,4 +77,24 @@ view PersonRow(person: Person, is_admin: Bool) {
       }
     }
   </li>
+}
+
+view RemoveReports(person: Person) {
+  <button
+    aria-label="Remove the reports of {person.email}"
+    on.click={
+      question = "Remove every price that {person.name} has reported?"
+      if await dialog.confirm(
+        question,
+        "This can't be undone.",
+        accept: "Remove them",
+        is_destructive: true,
+      ) {
+        await Server.reports.remove_all_by(person.id)
+        toasts.show("{person.name}'s reports have been removed.")
+      }
+    }
+  >
+    "Remove their reports"
+  </button>
 }
