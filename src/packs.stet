@@ -40,6 +40,7 @@ table mix_limit(size_count: Size) -> Size {
 // Tries each number of the first pack, and covers what's left with the others.
 fn search(offers: [Offer], needed: Size, limit: Size) -> Basket {
   require not offers.is_empty()
+  claim terminates
   claim is_honest(result, offers, needed)
   claim beats_each_size(result.cost, offers, needed)
   claim beats_each_mix(result.cost, offers, needed, limit)

@@ -41,7 +41,7 @@ view TripScreen(edit stops: Stops? = none) at "/trip" in Shell {
   }
 }
 
-fn route_with(compared: Comparison, stops: Stops) -> Route? {
+fn route_with(compared: Comparison, stops: Stops) -> read Route? {
   if stops is :one { compared.one_stop } else { compared.two_stops }
 }
 
