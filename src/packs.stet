@@ -58,6 +58,7 @@ fn search(offers: [Offer], needed: Size, limit: Size) -> Basket {
     invariant if count == 0 { beats_each_size(best.cost, offers[1..], needed) }
     invariant beats_mixes_from(count, best.cost, offers, needed, limit)
 
+    // allow(deep-input): it goes one deeper for each size, and a shelf has at most twelve.
     rest = search(offers[1..], needed - count * size, limit)
     proof one_more_count_is_tried(offers, needed, limit, count, rest.cost, best.cost)
     mix = rest.plus(first, count)
