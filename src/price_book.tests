@@ -143,3 +143,19 @@ test "an old link to a retired store or staple says what happened" {
     expect admin.open_tab("/prices/{rice}").is_visible("An organizer has retired Rice.")
   })
 }
+
+test "a retired staple is no longer counted, shown or suggested" {
+  play(() => {
+    ((mart, rice), admin) = (mart_and_rice(), signed_in("admin"))
+    _ = add_staple(admin, "Oats", :lb)
+    _ = report(admin, mart, rice, pound, 1.50)
+    admin.send(Server.staples.set_retired(rice, true))
+    tab = admin.open_tab("/stores")
+    expect tab.has_text(css("main"), "0 of 1 staple priced")
+    addresses: List<Text> = ["/", "/prices", "/stores/{mart}"]
+    for address in addresses {
+      tab.visit(address)
+      expect tab.has_text(css("main"), "Oats") and not tab.has_text(css("main"), "Rice")
+    }
+  })
+}
