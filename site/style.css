@@ -17,6 +17,9 @@ mark { padding: .1875rem .375rem; border-radius: 6px; background: var(--tint); c
 .short-form { max-width: 28rem }
 .field-pair { display: grid; grid-template-columns: 1fr 7rem; gap: .75rem; align-items: start }
 
+/* This keeps a toast clear of the menu at the foot of a phone. */
+.toasts { --toasts-inset: auto 1rem 4.75rem auto }
+
 /* On a phone, a row with a column for each store becomes a card, whose labels are stores' names. */
 .by-store td::before { min-width: 11rem }
 
