@@ -17,7 +17,7 @@ Open http://127.0.0.1:8081 and sign in. Under Organize, list your stores and sta
 - **Lists are private.** Nothing that someone else puts on their list changes the list or the comparison that you're sent (src/privacy.stet). Only one function can open a list, and only for its owner. That no other reply gives one away is only tested.
 - **No mutation breaks the rules on saved data** (src/state.stet). Only its owner changes a list, and only an organizer changes stores and staples. A staple is never deleted, and keeps its measure. Nobody forges, postdates or edits a report, only its reporter or an organizer removes one, and it's of a listed store and staple, in that staple's measure.
 - **Prices are the latest, and recent** (src/shelves.stet). Given a shelf's reports in order, a pack is on offer exactly if the last report of its size has a price and is at most 30 days old. Fetching those reports in order is only tested.
-- **Whole packs cover each amount** (src/packs.stet). They're all on offer, and the cost is their sum. No one size covers it for less, and nor does any mix within the limits in NOTES.md. Converting between units is only tested.
+- **Whole packs cover each amount** (src/packs.stet). They're all on offer, and the cost is their sum. No one size covers it for less, and nor does any mix that keeps each size within the search's own `mix_limit`, which is 40 packs on a shelf of three sizes. Converting between units is only tested.
 - **The cheapest store and pair have a price for everything** (src/trips.stet). Given each item's cost at each store, no other store or pair that prices the whole list costs less, and one is found whenever there is one. Each item is bought where it's cheaper.
 - **A saving is the difference between the two totals,** and a stop is called worth it exactly when it saves something, and at least what the shopper asks.
 
