@@ -98,6 +98,17 @@ pub fn verdict(one_stop: Usd?, two_stops: Usd?, least_saving: Usd) -> Verdict {
       and paired < alone
       and paired + least_saving <= alone)
 
+  claim (result is :not_worth_it(_))
+    == (one_stop is some(alone)
+      and two_stops is some(paired)
+      and paired < alone < paired + least_saving)
+
+  claim (result is :saves_nothing)
+    == (one_stop is some(alone) and if two_stops is some(paired) { alone <= paired })
+
+  claim (result is :needs_two_stops) == (one_stop is none and two_stops is not none)
+  claim (result is :not_covered) == (one_stop is none and two_stops is none)
+
   // Nobody is sent to a second store for nothing.
   claim if result is :worth_it(saving) { saving > 0 }
 
