@@ -38,7 +38,7 @@ The brief leaves these open. Each has the answer that the app gives today.
 - When a report is removed, the one before it is the latest again. A staple's page lists its last 200 reports.
 - A disabled person's reports still count, until an organizer removes them, which they can do all at once.
 - A store takes reports of at most 12 sizes of one staple in any month.
-- Each size is tried alone, in any number. A mix has any number of the best-value size, and of each other size up to 500 packs if the shelf has 2 sizes, 40 for 3, 12 for 4, 6 for 5, 4 for 6, 2 for 7 or 8, and 1 for more.
+- Each size is tried alone, in any number. A mix has any number of the best-value size, and of each other size up to 500 packs if the shelf has 2 sizes, 40 for 3, 12 for 4, 6 for 5, 4 for 6, 2 for 7 or 8, and 1 for 9 to 12.
 - Of stores or pairs that cost the same, the first by name is the cheapest. No pair is shown unless it's cheaper than every store that prices the whole list.
 - A store that lacks a price is charted last, with a hatched bar for the part that it does price.
 - Stores and staples are retired, and can be restored. No two in use share a name. A retired store is in no comparison. A retired staple takes no reports, but stays on lists and still needs a price, until each owner removes it.

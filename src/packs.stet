@@ -12,7 +12,7 @@ pub fn cheapest_basket(offers: [Offer], needed: Amount) -> Basket? {
   claim if result is some(basket) {
     is_honest(basket, offers, needed.size())
       and beats_each_size(basket.cost, offers, needed.size())
-      and beats_each_mix(basket.cost, offers, needed.size(), mix_limit(offers.size))
+      and beats_each_mix(basket.cost, offers, needed.size(), promised_limit(offers.size))
   }
 
   if offers.is_empty() { return none }
@@ -92,6 +92,21 @@ spec fn beats_size(cost: Usd, offer: Offer, needed: Int) -> Bool {
 
 spec fn beats_each_size(cost: Usd, offers: [Offer], needed: Int) -> Bool {
   every offer in offers { beats_size(cost, offer, needed) }
+}
+
+// NOTES.md promises that a mix may have this many packs of each size. It's kept apart from
+// `mix_limit`, so that a search which tries fewer isn't proved.
+spec fn promised_limit(size_count: Int) -> Int {
+  match size_count {
+    2 => 500
+    3 => 40
+    4 => 12
+    5 => 6
+    6 => 4
+    7 | 8 => 2
+    9..=12 => 1
+    else => 0
+  }
 }
 
 // How many packs of each offer someone might buy.

@@ -40,6 +40,20 @@ test "the largest amount is covered quickly by the smallest packs" {
     >= amount(9_999, :gallon).size()
 }
 
+// The sack is a cent cheaper than its weight in sachets, and every other size is far dearer.
+test "on a shelf of any number of sizes, a mix has as many small packs as NOTES.md promises" {
+  size_count = each(2..=12)
+  promised = [500, 40, 12, 6, 4, 2, 2, 1, 1, 1, 1][size_count - 2]
+  sack_grams = (promised + 1) * 10
+  var shelf = List.filled_by(size_count - 2, i => offer(Hundredths.units(100 + i), :oz, 999.99))
+  shelf.push(offer(Hundredths.units(sack_grams * 100), :g, Usd.units(sack_grams - 1)))
+  shelf.push(offer(10, :g, 0.10))
+
+  cost = Usd.units(1_000 * (sack_grams - 1) + promised * 10)
+  expect bought(shelf, Hundredths.units(sack_grams * 100 + promised), :kg)
+    == "1000 × {sack_grams} g + {promised} × 10 g = {cost}"
+}
+
 type Ounces = Int where 1 <= it <= 40
 type Cents = Int where 1 <= it <= 500
 
