@@ -12,16 +12,25 @@ pub fn cheapest_basket(offers: [Offer], needed: Amount) -> Basket? {
   claim if result is some(basket) {
     is_honest(basket, offers, needed.size())
       and beats_each_size(basket.cost, offers, needed.size())
-      and beats_each_mix(basket.cost, offers, needed.size(), promised_limit(offers.size))
+      and beats_promised_mixes(basket.cost, offers, needed.size())
   }
 
   if offers.is_empty() { return none }
 
   // The best value goes last, where the search takes as many packs as it needs.
-  by_value = offers.sorted_by(
-    offer => (-money.unit_price(offer.price, offer.pack, needed.unit).units, offer.pack.size())
-  )
+  var by_value = offers.list()
+  proof values_are_ordered(offers)
+  by_value.sort_with(goes_before)
+  proof promised_mixes_are_tried(offers, by_value, mix_limit(offers.size))
   search(by_value, needed.size(), mix_limit(offers.size))
+}
+
+// This doesn't compare unit prices, since those are rounded.
+fn goes_before(one: Offer, other: Offer) -> Bool {
+  claim result == is_poorer_value(one, other)
+
+  (size, other_size) = (one.pack.size(), other.pack.size())
+  (i128(other.price.units) * size, size) < (i128(one.price.units) * other_size, other_size)
 }
 
 // How many packs of each size are tried in a mix. It keeps a search to about 3,000 mixes, however
@@ -112,20 +121,34 @@ spec fn promised_limit(size_count: Int) -> Int {
 // How many packs of each offer someone might buy.
 type Mix = Map<Offer, Size>
 
-// No mix with up to `limit` packs of each size covers the amount for less.
-spec fn beats_each_mix(cost: Usd, offers: [Offer], needed: Int, limit: Int) -> Bool {
+// No mix that NOTES.md promises covers the amount for less.
+spec fn beats_promised_mixes(cost: Usd, offers: [Offer], needed: Int) -> Bool {
   every mix: Mix {
-    if is_within(mix, limit) and size_of(mix, offers) >= needed {
+    if is_promised(mix, offers) and size_of(mix, offers) >= needed {
       cost.units <= cents_of(mix, offers)
     }
   }
 }
 
-spec fn packs_in(mix: Mix, offer: Offer) -> Size { mix.get(offer) else 0 }
-
-spec fn is_within(mix: Mix, limit: Int) -> Bool {
-  every _, count in mix { count <= limit }
+// The mix has any number of the best-value size, and no more of the others than is promised.
+spec fn is_promised(mix: Mix, offers: [Offer]) -> Bool {
+  every offer in offers {
+    is_best_value(offer, offers) or packs_in(mix, offer) <= promised_limit(offers.size)
+  }
 }
+
+spec fn is_best_value(offer: Offer, offers: [Offer]) -> Bool {
+  offers.count_of(offer) == 1
+    and every other in offers { other == offer or is_poorer_value(other, offer) }
+}
+
+// It costs more for the same amount, or else it costs the same and is smaller.
+spec fn is_poorer_value(one: Offer, other: Offer) -> Bool {
+  extra = one.price.units * other.pack.size() - other.price.units * one.pack.size()
+  extra > 0 or (extra == 0 and one.pack.size() < other.pack.size())
+}
+
+spec fn packs_in(mix: Mix, offer: Offer) -> Size { mix.get(offer) else 0 }
 
 spec fn size_of(mix: Mix, offers: [Offer]) -> Int {
   offers.sum(offer => packs_in(mix, offer) * offer.pack.size())
@@ -137,11 +160,60 @@ spec fn cents_of(mix: Mix, offers: [Offer]) -> Int {
 
 // ## The proof of the search
 
+// No mix with up to `limit` packs of each size but the last covers the amount for less.
+spec fn beats_each_mix(cost: Usd, offers: [Offer], needed: Int, limit: Int) -> Bool {
+  every mix: Mix {
+    if is_within(mix, offers, limit) and size_of(mix, offers) >= needed {
+      cost.units <= cents_of(mix, offers)
+    }
+  }
+}
+
+spec fn is_within(mix: Mix, offers: [Offer], limit: Int) -> Bool {
+  every at in 0..offers.size - 1 { packs_in(mix, offers[at]) <= limit }
+}
+
+proof fn values_are_ordered(offers: [Offer]) {
+  claim is_strict_weak_order(offers, goes_before)
+
+  prove every a in offers {
+    every b in offers {
+      every c in offers {
+        if is_poorer_value(a, c) { is_poorer_value(a, b) or is_poorer_value(b, c) }
+      }
+    }
+  } by {
+    ratios_are_ordered(
+      a.price.units,
+      a.pack.size(),
+      b.price.units,
+      b.pack.size(),
+      c.price.units,
+      c.pack.size(),
+    )
+  }
+}
+
+proof fn ratios_are_ordered(a: Int, per_a: Int, b: Int, per_b: Int, c: Int, per_c: Int) {
+  require per_a > 0 and per_b > 0 and per_c > 0
+  claim if a * per_b <= b * per_a and b * per_c <= c * per_b { a * per_c <= c * per_a }
+  claim if a * per_b < b * per_a and b * per_c <= c * per_b { a * per_c < c * per_a }
+  claim if a * per_b <= b * per_a and b * per_c < c * per_b { a * per_c < c * per_a }
+}
+
+proof fn promised_mixes_are_tried(offers: [Offer], by_value: [Offer], limit: Size) {
+  require is_permutation(by_value, offers) and by_value.sorted(goes_before)
+  require limit >= promised_limit(offers.size)
+  claim every mix: Mix {
+    if is_promised(mix, offers) { is_within(mix, by_value, limit) }
+  }
+}
+
 // This is `beats_each_mix`, for the mixes that have at least `fewest` of the first pack.
 spec fn beats_mixes_from(fewest: Int, cost: Usd, offers: [Offer], needed: Int, limit: Int) -> Bool {
   offers.size > 0 and every mix: Mix {
     if packs_in(mix, offers[0]) >= fewest
-        and is_within(mix, limit)
+        and is_within(mix, offers, limit)
         and size_of(mix, offers) >= needed {
       cost.units <= cents_of(mix, offers)
     }
@@ -188,7 +260,7 @@ proof fn one_more_count_is_tried(
 
   prove every mix: Mix {
     if packs_in(mix, offers[0]) == count
-        and is_within(mix, limit)
+        and is_within(mix, offers, limit)
         and size_of(mix, offers) >= needed {
       rest.units + count * offers[0].price.units <= cents_of(mix, offers)
     }

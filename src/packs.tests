@@ -54,6 +54,13 @@ test "on a shelf of any number of sizes, a mix has as many small packs as NOTES.
     == "1000 × {sack_grams} g + {promised} × 10 g = {cost}"
 }
 
+// By the ounce, the prices of the two larger packs both round to 2.50¢.
+test "the best-value size is found exactly, whichever unit the list uses" {
+  flour = [offer(1, :lb, 0.60), offer(5, :lb, 2.00), offer(51, :lb, 20.45)]
+  expect bought(flour, 301, :lb) == "50 × 5 lb + 1 × 51 lb = 120.45"
+  expect bought(flour, 4_816, :oz) == "50 × 5 lb + 1 × 51 lb = 120.45"
+}
+
 type Ounces = Int where 1 <= it <= 40
 type Cents = Int where 1 <= it <= 500
 
