@@ -34,6 +34,8 @@ pub fn latest(reports: [Report]) -> List<Report> {
     if is_last_word(reports, at) { result.has(reports[at]) }
   }
 
+  claim result.all_distinct(report => report.pack.size())
+
   var kept = List<Report>()
   for at, report in reports {
     if not is_replaced(reports, at) { kept.push(report) }
@@ -55,17 +57,25 @@ pub fn offers(reports: [Report], now: Moment) -> List<Offer> {
     }
   }
 
+  claim result.all_distinct(offer => offer.pack.size())
+
   latest(reports).filter_map(report => offer_in(report, now))
 }
 
 pub fn offers_at(db: State, store_id: Str, staple_id: Str, now: Moment) -> List<Offer> {
-  offers(db.shelf(store_id, staple_id, since: now - month), now)
+  claim are_on_offer(result, db, store_id, staple_id, now)
+
+  recent = db.shelf(store_id, staple_id, since: now - month)
+  proof each_size_has_a_last_word(recent)
+  offers(recent, now)
 }
 
 fn offer_in(report: Report, now: Moment) -> Offer? {
   if not is_fresh(report.reported_at, now) { return none }
   Offer { pack: report.pack, price: try report.price }
 }
+
+// ## What the claims mean
 
 spec fn is_last_word(reports: [Report], at: Int) -> Bool {
   0 <= at < reports.size and every later in at + 1..reports.size {
@@ -78,4 +88,82 @@ spec fn vouches_for(reports: [Report], at: Int, offer: Offer, now: Moment) -> Bo
     and reports[at].pack == offer.pack
     and reports[at].price == offer.price
     and now - reports[at].reported_at <= 720h
+}
+
+// These are the shelf's recent prices, with one for each size.
+pub spec fn are_on_offer(
+  found: [Offer],
+  db: State,
+  store_id: Str,
+  staple_id: Str,
+  now: Moment,
+) -> Bool {
+  found.all_distinct(offer => offer.pack.size())
+    and (every offer in found { is_recent_price(db, store_id, staple_id, offer, now) })
+    and every offer: Offer {
+      if is_undisputed_price(db, store_id, staple_id, offer, now) { found.has(offer) }
+    }
+}
+
+// A neighbor saw this pack at this price in the last 30 days, and nobody has reported its size
+// there since.
+pub spec fn is_recent_price(
+  db: State,
+  store_id: Str,
+  staple_id: Str,
+  offer: Offer,
+  now: Moment,
+) -> Bool {
+  any report: Report {
+    db.has_report(report)
+      and report.is_of(store_id, staple_id)
+      and shows(report, offer)
+      and now - report.reported_at <= 720h
+      and every other: Report {
+        if db.has_report(other) and is_same_pack(other, report) {
+          other.reported_at <= report.reported_at
+        }
+      }
+  }
+}
+
+// Nor did anyone report otherwise in the same microsecond. The one that was saved last then
+// counts, but a proof can't tell which that is.
+spec fn is_undisputed_price(
+  db: State,
+  store_id: Str,
+  staple_id: Str,
+  offer: Offer,
+  now: Moment,
+) -> Bool {
+  any report: Report {
+    db.has_report(report)
+      and report.is_of(store_id, staple_id)
+      and shows(report, offer)
+      and now - report.reported_at <= 720h
+      and every other: Report {
+        if db.has_report(other) and is_same_pack(other, report) {
+          other.reported_at < report.reported_at or shows(other, offer)
+        }
+      }
+  }
+}
+
+spec fn shows(report: Report, offer: Offer) -> Bool {
+  report.pack == offer.pack and report.price == offer.price
+}
+
+spec fn is_same_pack(one: Report, other: Report) -> Bool {
+  one.is_of(other.store_id, other.staple_id) and one.pack.size() == other.pack.size()
+}
+
+proof fn each_size_has_a_last_word(reports: [Report]) {
+  claim every report in reports {
+    any at in 0..reports.size {
+      is_last_word(reports, at) and reports[at].pack.size() == report.pack.size()
+    }
+  } by {
+    prove reports.find_last_where(it => it.pack.size() == report.pack.size()) is some(at)
+      and is_last_word(reports, at)
+  }
 }

@@ -72,12 +72,54 @@ pub State is store.Tables
 
 // The reports of one staple at one store, oldest first.
 pub fn State.shelf(self, store_id: Str, staple_id: Str, since: Moment) -> List<Report> {
+  claim every found in result {
+    @has_report(found) and found.is_of(store_id, staple_id) and since <= found.reported_at
+  }
+
+  claim every saved: Report {
+    if @has_report(saved) and saved.is_of(store_id, staple_id) and since <= saved.reported_at {
+      result.has(saved)
+    }
+  }
+
+  claim every j in 0..result.size {
+    every i in 0..j { result[i].reported_at <= result[j].reported_at }
+  }
+
+  proof shelf_keys_go_by_time(store_id, staple_id, since)
   @reports
     .all_by(it => it.shelf)
     .under((store_id, staple_id))
     .from((store_id, staple_id, since))
     .values()
 }
+
+pub spec fn State.has_report(self, report: Report) -> Bool {
+  any id: Text { @reports.row(id) == report }
+}
+
+pub spec fn Report.is_of(self, store_id: Str, staple_id: Str) -> Bool {
+  @store_id == store_id and @staple_id == staple_id
+}
+
+type ShelfKey = (Text, Text, Moment)
+
+// The prover doesn't see by itself where a walk starts, if its keys have three parts.
+proof fn shelf_keys_go_by_time(store_id: Text, staple_id: Text, since: Moment) {
+  claim every key: ShelfKey {
+    if key.0 == store_id and key.1 == staple_id {
+      skips((store_id, staple_id, since), key) == (key.2 < since)
+    }
+  } by {
+    earlier_key_is_skipped(store_id, staple_id, since, key.2)
+  }
+}
+
+proof fn earlier_key_is_skipped(store_id: Text, staple_id: Text, since: Moment, time: Moment) {
+  claim skips((store_id, staple_id, since), (store_id, staple_id, time)) == (time < since)
+}
+
+spec fn skips(start: store.Prefix<ShelfKey>, key: ShelfKey) -> Bool { start.follows(key) }
 
 pub const database = saved_state.Database<State>.new()
 
