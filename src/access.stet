@@ -19,6 +19,12 @@ pub fn open_list(user: User, stored: Private<ShoppingList>) -> ShoppingList? {
 
 // Everyone starts with an empty list.
 pub fn own_list(db: State, user: User) -> ShoppingList {
+  claim if db.lists.row(user.id) is some(saved) {
+    saved == Private(user.id, result)
+  } else {
+    result.needs.is_empty()
+  }
+
   stored = db.lists.get(user.id) else return ShoppingList {}
   open_list(user, stored) else panic("State.rules keeps each list under its owner's id")
 }

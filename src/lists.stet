@@ -13,6 +13,8 @@ pub data Item { staple: Staple, amount: Amount, is_in_cart: Bool }
 
 // The user's items, by aisle. A retired staple stays on a list until its owner removes it.
 pub fn items_of(db: State, user: User) -> List<Item> {
+  claim are_items_of(result, access.own_list(db, user), db)
+
   list = access.own_list(db, user)
   staples.all(db).filter_map(staple => {
     Need { amount, is_in_cart } = try list.needs.get(staple.id)
@@ -92,4 +94,19 @@ export mutation empty_cart(user: User, edit db: State, edit tx: Tx) {
   var list = access.own_list(db, user)
   for _, edit need in list.needs { need.is_in_cart = false }
   save(edit db, tx, list)
+}
+
+// ## What the claims mean
+
+// These are the list's items, each once, with its amount and its check mark.
+pub spec fn are_items_of(items: [Item], list: ShoppingList, db: State) -> Bool {
+  items.all_distinct(item => item.staple.id)
+    and (every item in items {
+      list.needs.get(item.staple.id) == Need { amount: item.amount, is_in_cart: item.is_in_cart }
+    })
+    and every id, _ in list.needs {
+      if db.staples.row(id) is not none {
+        any item in items { item.staple.id == id }
+      }
+    }
 }

@@ -35,7 +35,12 @@ pub fn Staple.check_amount(self, amount: Amount) {
 
 // Every staple by aisle and then by name, including those that are retired.
 pub fn all(db: State) -> List<Staple> {
-  var found = db.staples.all().map(row => Staple(row.key(), row.value()))
+  claim result.all_distinct(staple => staple.id)
+  claim every id: Text {
+    (db.staples.row(id) is not none) == any staple in result { staple.id == id }
+  }
+
+  var found = db.staples.all().to_list().map(((id, saved)) => Staple(id, saved))
   text_order.sort_by(edit found, staple => staple.details.name)
   found.sort_by(staple => Int(staple.details.aisle))
   found

@@ -21,12 +21,29 @@ pub fn Store.check_active(self) {
 
 // Every store by name, including those that are retired.
 fn all(db: State) -> List<Store> {
-  var found = db.stores.all().map(row => Store(row.key(), row.value()))
+  claim result.all_distinct(store => store.id)
+  claim every store in result { db.stores.row(store.id)?.is_retired == store.is_retired }
+  claim every id: Text {
+    if db.stores.row(id) is not none {
+      any store in result { store.id == id }
+    }
+  }
+
+  var found = db.stores.all().to_list().map(((id, saved)) => Store(id, saved))
   text_order.sort_by(edit found, store => store.details.name)
   found
 }
 
-pub fn active(db: State) -> List<Store> { all(db).filter(store => not store.is_retired) }
+pub fn active(db: State) -> List<Store> {
+  claim result.all_distinct(store => store.id)
+  claim every id: Text {
+    is_in_use(db, id) == any store in result { store.id == id }
+  }
+
+  all(db).filter(store => not store.is_retired)
+}
+
+pub spec fn is_in_use(db: State, id: Str) -> Bool { db.stores.row(id)?.is_retired == false }
 
 pub fn find(db: State, id: Str) -> Store {
   Store(id, db.stores.get(id) else fail calls.not_found("That store isn't in the price book."))
