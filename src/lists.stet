@@ -23,6 +23,11 @@ pub fn items_of(db: State, user: User) -> List<Item> {
 }
 
 fn save(edit db: State, tx: Tx, take list: ShoppingList) {
+  // Any other item would be left out of the comparison, or have a volume covered by a weight.
+  proved require every id, need in list.needs {
+    suits_a_staple(db, id, need.amount) or is_already_saved(db, id, need.amount)
+  }
+
   db.lists.put(tx.user_id, Private(tx.user_id, list))
 }
 
@@ -109,4 +114,17 @@ pub spec fn are_items_of(items: [Item], list: ShoppingList, db: State) -> Bool {
         any item in items { item.staple.id == id }
       }
     }
+}
+
+spec fn suits_a_staple(db: State, staple_id: Text, amount: Amount) -> Bool {
+  db.staples.row(staple_id) is some(staple) and staple.measure() == amount.unit.measure
+}
+
+// It suited its staple when it was first saved, and `State.rules` keeps that true.
+spec fn is_already_saved(db: State, staple_id: Text, amount: Amount) -> Bool {
+  any owner: Text {
+    any list: ShoppingList {
+      db.lists.row(owner) == Private(owner, list) and list.needs.get(staple_id)?.amount == amount
+    }
+  }
 }
