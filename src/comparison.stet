@@ -30,6 +30,15 @@ pub data Comparison {
 
 // Returns none if the list is empty.
 export query mine(user: User, db: State, now: Now) -> Comparison? {
+  spec list = access.own_list(db, user)
+  claim succeeds and if result is none { lists.are_items_of([], list, db) }
+
+  // There's a line for each item on the saved list, with its packs at each store in use.
+  claim if succeeds and result is some(sent) {
+    lists.are_items_of(sent.lines.map(line => line.item), list, db)
+      and every line in sent.lines { is_priced(line, db, now) }
+  }
+
   compared = stores.active(db)
   lines = lists.items_of(db, user).map(item => Line(db, item, compared, now))
   if lines.is_empty() { return none }
@@ -56,6 +65,15 @@ fn compare(lines: [Line], compared: [Store], least_saving: Saving) -> Comparison
 }
 
 fn Line.new(db: State, item: Item, compared: [Store], now: Moment) -> Line {
+  claim result.item == item
+  claim every store in compared {
+    is_cheapest_at(result.baskets.get(store.id), item, store.id, db, now)
+  }
+
+  claim every id, _ in result.baskets {
+    any store in compared { store.id == id }
+  }
+
   var baskets = Map<Text, Basket>()
   for store in compared {
     offers = shelves.offers_at(db, store.id, item.staple.id, now)
@@ -96,4 +114,29 @@ fn Stop.new(store: Store, trip: Trip, lines: [Line]) -> Stop {
   }
 
   Stop { store, total: picks.sum(pick => pick.basket.cost), picks }
+}
+
+// ## What the claims mean
+
+spec fn is_priced(line: Line, db: State, now: Moment) -> Bool {
+  every store_id: Text {
+    if stores.is_in_use(db, store_id) {
+      is_cheapest_at(line.baskets.get(store_id), line.item, store_id, db, now)
+    } else {
+      not line.baskets.has(store_id)
+    }
+  }
+}
+
+spec fn is_cheapest_at(
+  basket: Basket?,
+  item: Item,
+  store_id: Text,
+  db: State,
+  now: Moment,
+) -> Bool {
+  any offers: List<shelves.Offer> {
+    shelves.are_on_offer(offers, db, store_id, item.staple.id, now)
+      and packs.is_cheapest(basket, offers, item.amount)
+  }
 }

@@ -8,12 +8,7 @@ pub data Basket { purchases: List<Purchase> = [], cost: Usd = 0 }
 
 // Returns none if there's nothing on the shelf.
 pub fn cheapest_basket(offers: [Offer], needed: Amount) -> Basket? {
-  claim (result is none) == offers.is_empty()
-  claim if result is some(basket) {
-    is_honest(basket, offers, needed.size())
-      and beats_each_size(basket.cost, offers, needed.size())
-      and beats_promised_mixes(basket.cost, offers, needed.size())
-  }
+  claim is_cheapest(result, offers, needed)
 
   if offers.is_empty() { return none }
 
@@ -84,6 +79,15 @@ fn Basket.plus(take self, offer: Offer, count: Size) -> Basket {
 }
 
 // ## What the claims mean
+
+pub spec fn is_cheapest(found: Basket?, offers: [Offer], needed: Amount) -> Bool {
+  (found is none) == offers.is_empty()
+    and if found is some(basket) {
+      is_honest(basket, offers, needed.size())
+        and beats_each_size(basket.cost, offers, needed.size())
+        and beats_promised_mixes(basket.cost, offers, needed.size())
+    }
+}
 
 // The basket has enough, all in packs that are on offer, and costs what those add up to.
 spec fn is_honest(basket: Basket, offers: [Offer], needed: Int) -> Bool {
