@@ -1,4 +1,6 @@
 // What a shopper's own list costs at each store, and where to buy it.
+part proofs/comparison
+
 import server/backend { Now, User }
 import ../share/money { Usd }
 import ./access
@@ -39,6 +41,12 @@ export query mine(user: User, db: State, now: Now) -> Comparison? {
       and every line in sent.lines { is_priced(line, db, now) }
   }
 
+  // Each item is bought at exactly one stop, and the stops add up to the total.
+  claim if succeeds and result is some(sent) {
+    (if sent.one_stop is some(route) { buys_each_once(route, sent.lines) })
+      and if sent.two_stops is some(route) { buys_each_once(route, sent.lines) }
+  }
+
   compared = stores.active(db)
   lines = lists.items_of(db, user).map(item => Line(db, item, compared, now))
   if lines.is_empty() { return none }
@@ -46,7 +54,14 @@ export query mine(user: User, db: State, now: Now) -> Comparison? {
 }
 
 fn compare(lines: [Line], compared: [Store], least_saving: Saving) -> Comparison {
+  proved require compared.all_distinct(store => store.id)
+  proved require lines.all_distinct(line => line.item.staple.id)
+  claim identical(result.lines, lines)
+  claim if result.one_stop is some(route) { buys_each_once(route, lines) }
+  claim if result.two_stops is some(route) { buys_each_once(route, lines) }
+
   (items, store_ids) = (lines.map(line => line.costs()), compared.map(store => store.id))
+  proof costs_stand_for_lines(items, lines)
   (alone, paired) = (trips.cheapest_store(items, store_ids), trips.cheapest_pair(items, store_ids))
   verdict = trips.verdict(alone?.total, paired?.total, least_saving)
   costs = compared.map(store => StoreCost(store, lines))
@@ -84,6 +99,8 @@ fn Line.new(db: State, item: Item, compared: [Store], now: Moment) -> Line {
 }
 
 fn Line.costs(self) -> Costs {
+  claim every store_id: Text { result.get(store_id) == @baskets.get(store_id)?.cost }
+
   var costs = Costs()
   for store_id, basket in @baskets { costs[store_id] = basket.cost }
   costs
@@ -100,14 +117,29 @@ fn StoreCost.new(store: Store, lines: [Line]) -> StoreCost {
 
 // The stop where the most is spent comes first.
 fn Route.new(trip: Trip, lines: [Line], compared: [Store]) -> Route {
+  proved require compared.all_distinct(store => store.id)
+  proved require lines.all_distinct(line => line.item.staple.id)
+  proved require every id in trip.bought_at {
+    any store in compared { store.id == id }
+  }
+
+  proved require is_trip_for(trip, lines)
+  claim buys_each_once(result, lines)
+
   visited = compared.filter(store => trip.bought_at.has(store.id))
-  stops = visited.map(store => Stop(store, trip, lines))
-  Route { stops: stops.sorted_by(stop => -stop.total.units), total: trip.total }
+  stops = visited.map(store => Stop(store, trip, lines)).sorted_by(stop => -stop.total.units)
+  proof stops_make_the_trip(stops, trip, lines)
+  Route { stops, total: trip.total }
 }
 
 fn Stop.new(store: Store, trip: Trip, lines: [Line]) -> Stop {
+  proved require lines.all_distinct(line => line.item.staple.id)
+  claim result.store == store and is_stop_of(result, trip, lines)
+
   var picks = List<Pick>()
   for at, line in lines {
+    invariant are_picks_at(store.id, picks, trip, lines, at)
+
     if trip.bought_at[at] != store.id { continue }
     basket = line.baskets.get(store.id) else panic("a trip only buys what has a price")
     picks.push(Pick { item: line.item, basket })
@@ -139,4 +171,32 @@ spec fn is_cheapest_at(
     shelves.are_on_offer(offers, db, store_id, item.staple.id, now)
       and packs.is_cheapest(basket, offers, item.amount)
   }
+}
+
+spec fn buys_each_once(route: Route, lines: [Line]) -> Bool {
+  (every line in lines {
+    route.stops.sum(stop => count_for(stop.picks, line.item.staple.id)) == 1
+  })
+    and (every stop in route.stops { is_receipt(stop, lines) })
+    and route.total.units == route.stops.sum(stop => stop.total.units)
+}
+
+spec fn count_for(picks: [Pick], staple_id: Text) -> Int {
+  picks.count(pick => pick.item.staple.id == staple_id)
+}
+
+// Each pick is a line's item, with that line's packs at this store, and they add up to the total.
+spec fn is_receipt(stop: Stop, lines: [Line]) -> Bool {
+  stop.total.units == stop.picks.sum(pick => pick.basket.cost.units)
+    and every pick in stop.picks { is_from_a_line(pick, stop.store.id, lines) }
+}
+
+spec fn is_from_a_line(pick: Pick, store_id: Text, lines: [Line]) -> Bool {
+  any line in lines {
+    line.item == pick.item and line.baskets.get(store_id) == pick.basket
+  }
+}
+
+spec fn cents_at(line: Line, store_id: Text) -> Int {
+  line.baskets.get(store_id)?.cost.units else 0
 }

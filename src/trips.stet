@@ -129,7 +129,7 @@ spec fn covers(items: [Costs], first: Text, second: Text) -> Bool {
   every costs in items { costs.has(first) or costs.has(second) }
 }
 
-spec fn least_cents(costs: Costs, first: Text, second: Text) -> Int {
+pub spec fn least_cents(costs: Costs, first: Text, second: Text) -> Int {
   (here, there) = (costs.get(first)?.units, costs.get(second)?.units)
   min(here else there else 0, there else here else 0)
 }
@@ -139,7 +139,7 @@ spec fn least_total(items: [Costs], first: Text, second: Text) -> Int {
 }
 
 // Each item is bought at one of the trip's stores that has a price for it, and the lower price.
-spec fn is_sound(trip: Trip, items: [Costs]) -> Bool {
+pub spec fn is_sound(trip: Trip, items: [Costs]) -> Bool {
   trip.total.units == least_total(items, trip.first, trip.second)
     and trip.bought_at.size == items.size
     and every at in 0..items.size {

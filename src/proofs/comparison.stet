@@ -1,0 +1,80 @@
+// The lemmas that take a trip, which only has costs and store ids, to the route that's sent.
+part of comparison
+
+spec fn cents_on(trip: Trip, lines: [Line], at: Int) -> Int {
+  if 0 <= at < min(lines.size, trip.bought_at.size) {
+    cents_at(lines[at], trip.bought_at[at])
+  } else {
+    0
+  }
+}
+
+spec fn is_trip_for(trip: Trip, lines: [Line]) -> Bool {
+  trip.bought_at.size == lines.size
+    and trip.total.units == range_list(0, lines.size).sum(at => cents_on(trip, lines, at))
+}
+
+proof fn costs_stand_for_lines(items: [Costs], lines: [Line]) {
+  require items.size == lines.size
+  require every at in 0..lines.size {
+    every store_id: Text {
+      items[at].get(store_id) == lines[at].baskets.get(store_id)?.cost
+    }
+  }
+
+  claim every trip: Trip {
+    if trips.is_sound(trip, items) { is_trip_for(trip, lines) }
+  } by {
+    prove every at in 0..lines.size {
+      cents_on(trip, lines, at) == trips.least_cents(items[at], trip.first, trip.second)
+    }
+  }
+}
+
+// These are what the trip buys at this store, of the lines that come before `end`.
+spec fn are_picks_at(store_id: Text, picks: [Pick], trip: Trip, lines: [Line], end: Int) -> Bool {
+  (every pick in picks { is_from_a_line(pick, store_id, lines) })
+    and picks.sum(pick => pick.basket.cost.units)
+      == range_list(0, end)
+        .sum(at => if trip.bought_at.get(at) == store_id { cents_on(trip, lines, at) } else { 0 })
+    and every at in 0..lines.size {
+      count_for(picks, lines[at].item.staple.id)
+        == if at < end and trip.bought_at.get(at) == store_id { 1 } else { 0 }
+    }
+}
+
+spec fn is_stop_of(stop: Stop, trip: Trip, lines: [Line]) -> Bool {
+  stop.total.units == stop.picks.sum(pick => pick.basket.cost.units)
+    and are_picks_at(stop.store.id, stop.picks, trip, lines, lines.size)
+}
+
+proof fn stops_make_the_trip(stops: [Stop], trip: Trip, lines: [Line]) {
+  require stops.all_distinct(stop => stop.store.id)
+  require every stop in stops { is_stop_of(stop, trip, lines) }
+  require is_trip_for(trip, lines)
+  require every at in 0..lines.size { visits(stops, trip.bought_at.get(at)) }
+  claim stops.sum(stop => stop.total.units) == trip.total.units
+  claim every line in lines {
+    stops.sum(stop => count_for(stop.picks, line.item.staple.id)) == 1
+  }
+
+  stops_share_the_lines(stops, trip, lines)
+}
+
+spec fn visits(stops: [Stop], store_id: Text?) -> Bool {
+  any stop in stops { store_id == stop.store.id }
+}
+
+proof fn stops_share_the_lines(stops: [Stop], trip: Trip, lines: [Line]) {
+  require stops.all_distinct(stop => stop.store.id)
+  require every stop in stops { is_stop_of(stop, trip, lines) }
+  claim stops.sum(stop => stop.total.units)
+    == range_list(0, lines.size)
+      .sum(at => if visits(stops, trip.bought_at.get(at)) { cents_on(trip, lines, at) } else { 0 })
+  claim every at in 0..lines.size {
+    stops.sum(stop => count_for(stop.picks, lines[at].item.staple.id))
+      == if visits(stops, trip.bought_at.get(at)) { 1 } else { 0 }
+  }
+
+  if stops.size > 0 { stops_share_the_lines(stops[1..], trip, lines) }
+}
