@@ -47,6 +47,19 @@ export query mine(user: User, db: State, now: Now) -> Comparison? {
       and if sent.two_stops is some(route) { buys_each_once(route, sent.lines) }
   }
 
+  // No store or pair is cheaper than the one that's named.
+  claim if succeeds and result is some(sent) {
+    is_cheapest_store(sent.one_stop, sent.lines)
+      and is_cheapest_pair(sent.two_stops, sent.one_stop, sent.lines)
+  }
+
+  // The verdict is on those two routes, and on the least saving that this shopper has saved.
+  claim if succeeds and result is some(sent) {
+    sent.least_saving == list.least_saving
+      and sent.verdict
+        == trips.verdict(sent.one_stop?.total, sent.two_stops?.total, list.least_saving)
+  }
+
   compared = stores.active(db)
   lines = lists.items_of(db, user).map(item => Line(db, item, compared, now))
   if lines.is_empty() { return none }
@@ -56,13 +69,25 @@ export query mine(user: User, db: State, now: Now) -> Comparison? {
 fn compare(lines: [Line], compared: [Store], least_saving: Saving) -> Comparison {
   proved require compared.all_distinct(store => store.id)
   proved require lines.all_distinct(line => line.item.staple.id)
-  claim identical(result.lines, lines)
+  proved require not lines.is_empty()
+  proved require every line in lines {
+    every id, _ in line.baskets {
+      any store in compared { store.id == id }
+    }
+  }
+
+  claim identical(result.lines, lines) and result.least_saving == least_saving
+  claim is_cheapest_store(result.one_stop, lines)
+  claim is_cheapest_pair(result.two_stops, result.one_stop, lines)
+  claim result.verdict
+    == trips.verdict(result.one_stop?.total, result.two_stops?.total, least_saving)
   claim if result.one_stop is some(route) { buys_each_once(route, lines) }
   claim if result.two_stops is some(route) { buys_each_once(route, lines) }
 
   (items, store_ids) = (lines.map(line => line.costs()), compared.map(store => store.id))
   proof costs_stand_for_lines(items, lines)
   (alone, paired) = (trips.cheapest_store(items, store_ids), trips.cheapest_pair(items, store_ids))
+  proof other_stores_are_no_help(items, store_ids, alone, paired)
   verdict = trips.verdict(alone?.total, paired?.total, least_saving)
   costs = compared.map(store => StoreCost(store, lines))
   Comparison {
@@ -124,10 +149,12 @@ fn Route.new(trip: Trip, lines: [Line], compared: [Store]) -> Route {
   }
 
   proved require is_trip_for(trip, lines)
-  claim buys_each_once(result, lines)
+  claim buys_each_once(result, lines) and result.total == trip.total
+  claim result.stops.size == stop_count(trip)
 
   visited = compared.filter(store => trip.bought_at.has(store.id))
   stops = visited.map(store => Stop(store, trip, lines)).sorted_by(stop => -stop.total.units)
+  proof stops_are_counted(stops, trip)
   proof stops_make_the_trip(stops, trip, lines)
   Route { stops, total: trip.total }
 }
@@ -195,6 +222,49 @@ spec fn is_from_a_line(pick: Pick, store_id: Text, lines: [Line]) -> Bool {
   any line in lines {
     line.item == pick.item and line.baskets.get(store_id) == pick.basket
   }
+}
+
+// If any store has a price for everything, the route is one stop, and no such store costs less.
+spec fn is_cheapest_store(found: Route?, lines: [Line]) -> Bool {
+  (if found is some(route) { route.stops.size == 1 }) and every store_id: Text {
+    if covers(lines, store_id, store_id) {
+      costs_at_most(found, least_total(lines, store_id, store_id))
+    }
+  }
+}
+
+// No pair costs less than both routes. A second route has two stops, and beats any one store.
+spec fn is_cheapest_pair(found: Route?, one_stop: Route?, lines: [Line]) -> Bool {
+  (if found is some(route) {
+    route.stops.size == 2 and not costs_at_most(one_stop, route.total.units)
+  })
+    and every first: Text {
+      every second: Text {
+        if covers(lines, first, second) {
+          total = least_total(lines, first, second)
+          costs_at_most(found, total) or costs_at_most(one_stop, total)
+        }
+      }
+    }
+}
+
+spec fn costs_at_most(found: Route?, cents: Int) -> Bool {
+  found is some(route) and route.total.units <= cents
+}
+
+// Between them, these stores have a price for everything. They may be the same store.
+spec fn covers(lines: [Line], first: Text, second: Text) -> Bool {
+  every line in lines { line.baskets.has(first) or line.baskets.has(second) }
+}
+
+spec fn least_total(lines: [Line], first: Text, second: Text) -> Int {
+  lines.sum(line => least_cents(line, first, second))
+}
+
+spec fn least_cents(line: Line, first: Text, second: Text) -> Int {
+  if not line.baskets.has(first) { return cents_at(line, second) }
+  if not line.baskets.has(second) { return cents_at(line, first) }
+  min(cents_at(line, first), cents_at(line, second))
 }
 
 spec fn cents_at(line: Line, store_id: Text) -> Int {

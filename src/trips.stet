@@ -62,6 +62,17 @@ pub fn cheapest_pair(items: [Costs], stores: [Text]) -> Trip? {
     every j in i + 1..stores.size { is_no_worse(result, items, stores[i], stores[j]) }
   }
 
+  claim every first in stores {
+    every second in stores { first == second or is_no_worse(result, items, first, second) }
+  } by {
+    order_is_ignored(items, first, second)
+  }
+
+  // A pair that buys everything at one of its stores costs what that store does alone.
+  claim if result is some(trip) and not uses_both(trip) and trip.bought_at.first() is some(store) {
+    covers(items, store, store) and trip.total.units == least_total(items, store, store)
+  }
+
   // Nor can a pair.
   claim if result is some(trip) {
     every costs in items { costs.has(trip.first) or costs.has(trip.second) }
@@ -125,7 +136,7 @@ pub fn verdict(one_stop: Usd?, two_stops: Usd?, least_saving: Usd) -> Verdict {
 
 // ## What the claims mean
 
-spec fn covers(items: [Costs], first: Text, second: Text) -> Bool {
+pub spec fn covers(items: [Costs], first: Text, second: Text) -> Bool {
   every costs in items { costs.has(first) or costs.has(second) }
 }
 
@@ -134,7 +145,7 @@ pub spec fn least_cents(costs: Costs, first: Text, second: Text) -> Int {
   min(here else there else 0, there else here else 0)
 }
 
-spec fn least_total(items: [Costs], first: Text, second: Text) -> Int {
+pub spec fn least_total(items: [Costs], first: Text, second: Text) -> Int {
   items.sum(costs => least_cents(costs, first, second))
 }
 
@@ -150,10 +161,18 @@ pub spec fn is_sound(trip: Trip, items: [Costs]) -> Bool {
 }
 
 // If these stores cover the list, then a trip was found, and it costs no more than they do.
-spec fn is_no_worse(found: Trip?, items: [Costs], first: Text, second: Text) -> Bool {
+pub spec fn is_no_worse(found: Trip?, items: [Costs], first: Text, second: Text) -> Bool {
   if covers(items, first, second) {
     found is some(trip) and trip.total.units <= least_total(items, first, second)
   } else {
     true
   }
+}
+
+pub spec fn uses_both(trip: Trip) -> Bool {
+  trip.first != trip.second and trip.bought_at.has(trip.first) and trip.bought_at.has(trip.second)
+}
+
+proof fn order_is_ignored(items: [Costs], first: Text, second: Text) {
+  claim least_total(items, first, second) == least_total(items, second, first)
 }

@@ -11,6 +11,7 @@ spec fn cents_on(trip: Trip, lines: [Line], at: Int) -> Int {
 
 spec fn is_trip_for(trip: Trip, lines: [Line]) -> Bool {
   trip.bought_at.size == lines.size
+    and (every id in trip.bought_at { id == trip.first or id == trip.second })
     and trip.total.units == range_list(0, lines.size).sum(at => cents_on(trip, lines, at))
 }
 
@@ -19,6 +20,13 @@ proof fn costs_stand_for_lines(items: [Costs], lines: [Line]) {
   require every at in 0..lines.size {
     every store_id: Text {
       items[at].get(store_id) == lines[at].baskets.get(store_id)?.cost
+    }
+  }
+
+  claim every first: Text {
+    every second: Text {
+      trips.covers(items, first, second) == covers(lines, first, second)
+        and trips.least_total(items, first, second) == least_total(lines, first, second)
     }
   }
 
@@ -77,4 +85,56 @@ proof fn stops_share_the_lines(stops: [Stop], trip: Trip, lines: [Line]) {
   }
 
   if stops.size > 0 { stops_share_the_lines(stops[1..], trip, lines) }
+}
+
+spec fn stop_count(trip: Trip) -> Int {
+  if trip.bought_at.is_empty() { return 0 }
+  if trips.uses_both(trip) { 2 } else { 1 }
+}
+
+proof fn stops_are_counted(stops: [Stop], trip: Trip) {
+  require stops.all_distinct(stop => stop.store.id)
+  require every stop in stops { trip.bought_at.has(stop.store.id) }
+  require every id in trip.bought_at {
+    visits(stops, id) and (id == trip.first or id == trip.second)
+  }
+
+  claim stops.size == stop_count(trip)
+
+  prove if stops.size > 0 { trip.bought_at.has(stops[0].store.id) }
+  prove if stops.size > 1 { trip.bought_at.has(stops[1].store.id) }
+  prove if stops.size > 2 { trip.bought_at.has(stops[2].store.id) }
+}
+
+// Only the stores that were compared have any prices.
+proof fn other_stores_are_no_help(items: [Costs], store_ids: [Text], alone: Trip?, paired: Trip?) {
+  require not items.is_empty()
+  require every costs in items {
+    every id: Text { store_ids.has(id) or not costs.has(id) }
+  }
+
+  require every id in store_ids { trips.is_no_worse(alone, items, id, id) }
+  require every first in store_ids {
+    every second in store_ids {
+      first == second or trips.is_no_worse(paired, items, first, second)
+    }
+  }
+
+  claim every id: Text { trips.is_no_worse(alone, items, id, id) } by {
+    prove store_ids.has(id) or not items[0].has(id)
+  }
+
+  claim every first: Text {
+    every second: Text {
+      trips.is_no_worse(paired, items, first, second)
+        or trips.is_no_worse(alone, items, first, second)
+    }
+  } by {
+    prove trips.is_no_worse(alone, items, first, first)
+      and trips.is_no_worse(alone, items, second, second)
+    prove store_ids.has(first)
+      or trips.least_total(items, first, second) == trips.least_total(items, second, second)
+    prove store_ids.has(second)
+      or trips.least_total(items, first, second) == trips.least_total(items, first, first)
+  }
 }
