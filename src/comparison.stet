@@ -2,12 +2,13 @@
 part proofs/comparison
 
 import server/backend { Now, User }
+import ../share/amounts { Amount }
 import ../share/money { Usd }
 import ./access
 import ./lists { Item, Saving }
 import ./packs { Basket }
 import ./shelves
-import ./state { State }
+import ./state { ShoppingList, State }
 import ./stores { Store }
 import ./trips { Costs, Trip, Verdict }
 
@@ -60,9 +61,25 @@ export query mine(user: User, db: State, now: Now) -> Comparison? {
         == trips.verdict(sent.one_stop?.total, sent.two_stops?.total, list.least_saving)
   }
 
+  // The chart has each store in use once, with its total and all that it lacks a price for.
+  claim if succeeds and result is some(sent) {
+    sent.costs.all_distinct(cost => cost.store.id)
+      and (every id: Text {
+        stores.is_in_use(db, id) == any cost in sent.costs { cost.store.id == id }
+      })
+      and every cost in sent.costs { is_cost_of(cost, sent.lines) }
+  }
+
+  // Nobody who follows a route comes home short, or is sent to a store for an old price.
+  claim if succeeds and result is some(sent) {
+    is_safe_to_follow(sent.one_stop, list, db, now)
+      and is_safe_to_follow(sent.two_stops, list, db, now)
+  }
+
   compared = stores.active(db)
   lines = lists.items_of(db, user).map(item => Line(db, item, compared, now))
   if lines.is_empty() { return none }
+  proof whole_routes_are_safe(lines, list, db, now)
   compare(lines, compared, access.own_list(db, user).least_saving)
 }
 
@@ -77,6 +94,8 @@ fn compare(lines: [Line], compared: [Store], least_saving: Saving) -> Comparison
   }
 
   claim identical(result.lines, lines) and result.least_saving == least_saving
+  claim is_permutation(result.costs.map(cost => cost.store), compared)
+  claim every cost in result.costs { is_cost_of(cost, lines) }
   claim is_cheapest_store(result.one_stop, lines)
   claim is_cheapest_pair(result.two_stops, result.one_stop, lines)
   claim result.verdict
@@ -132,6 +151,8 @@ fn Line.costs(self) -> Costs {
 }
 
 fn StoreCost.new(store: Store, lines: [Line]) -> StoreCost {
+  claim result.store == store and is_cost_of(result, lines)
+
   unpriced = lines.filter(line => not line.baskets.has(store.id))
   StoreCost {
     store,
@@ -198,6 +219,12 @@ spec fn is_cheapest_at(
     shelves.are_on_offer(offers, db, store_id, item.staple.id, now)
       and packs.is_cheapest(basket, offers, item.amount)
   }
+}
+
+spec fn is_cost_of(cost: StoreCost, lines: [Line]) -> Bool {
+  missing = lines.filter(line => not line.baskets.has(cost.store.id))
+  cost.total.units == lines.sum(line => cents_at(line, cost.store.id))
+    and cost.unpriced == missing.map(line => line.item.staple.details.name)
 }
 
 spec fn buys_each_once(route: Route, lines: [Line]) -> Bool {
@@ -269,4 +296,36 @@ spec fn least_cents(line: Line, first: Text, second: Text) -> Int {
 
 spec fn cents_at(line: Line, store_id: Text) -> Int {
   line.baskets.get(store_id)?.cost.units else 0
+}
+
+// This goes by what's saved alone, and not by the comparison's lines.
+spec fn is_safe_to_follow(found: Route?, list: ShoppingList, db: State, now: Moment) -> Bool {
+  route = found else return true
+  every staple_id, need in list.needs {
+    if db.staples.row(staple_id) is not none {
+      any stop in route.stops { supplies(stop, staple_id, need.amount, db, now) }
+    }
+  }
+}
+
+spec fn supplies(stop: Stop, staple_id: Text, needed: Amount, db: State, now: Moment) -> Bool {
+  any pick in stop.picks {
+    pick.item.staple.id == staple_id
+      and is_enough(pick.basket, stop.store.id, staple_id, needed, db, now)
+  }
+}
+
+spec fn is_enough(
+  basket: Basket,
+  store_id: Text,
+  staple_id: Text,
+  needed: Amount,
+  db: State,
+  now: Moment,
+) -> Bool {
+  stores.is_in_use(db, store_id)
+    and basket.purchases.sum(bought => bought.count * bought.offer.pack.size()) >= needed.size()
+    and every bought in basket.purchases {
+      shelves.is_recent_price(db, store_id, staple_id, bought.offer, now)
+    }
 }

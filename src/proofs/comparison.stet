@@ -138,3 +138,36 @@ proof fn other_stores_are_no_help(items: [Costs], store_ids: [Text], alone: Trip
       or trips.least_total(items, first, second) == trips.least_total(items, first, first)
   }
 }
+
+proof fn whole_routes_are_safe(lines: [Line], list: ShoppingList, db: State, now: Moment) {
+  require lists.are_items_of(lines.map(line => line.item), list, db)
+  require every line in lines { is_priced(line, db, now) }
+  claim every route: Route {
+    if buys_each_once(route, lines) { is_safe_to_follow(route, list, db, now) }
+  } by {
+    prove every line in lines {
+      any stop in route.stops {
+        supplies(stop, line.item.staple.id, line.item.amount, db, now)
+      }
+    } by {
+      line_is_supplied(line, route, lines, db, now)
+    }
+  }
+}
+
+proof fn line_is_supplied(line: Line, route: Route, lines: [Line], db: State, now: Moment) {
+  require lines.all_distinct(it => it.item.staple.id) and lines.has(line)
+  require buys_each_once(route, lines) and every other in lines { is_priced(other, db, now) }
+
+  spec id = line.item.staple.id
+  claim any stop in route.stops { supplies(stop, id, line.item.amount, db, now) }
+
+  prove every store_id, basket in line.baskets {
+    is_enough(basket, store_id, id, line.item.amount, db, now)
+  }
+
+  prove any stop in route.stops { count_for(stop.picks, id) > 0 }
+  prove every stop in route.stops {
+    if count_for(stop.picks, id) > 0 { supplies(stop, id, line.item.amount, db, now) }
+  }
+}
