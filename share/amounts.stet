@@ -48,3 +48,19 @@ pub fn Amount.number(self) -> Text {
 }
 
 pub fn Amount.label(self) -> Text { "{@number()} {@unit.label}" }
+
+// Every claim about packs goes by `size`, so this ties that to the units' legal definitions.
+pub proof fn units_convert_exactly(quantity: Quantity, unit: Unit) {
+  claim Amount { quantity, unit }.size() * 100 == quantity.units * one(unit)
+
+  claim one(:lb) == 16 * one(:oz) and one(:kg) == 1_000 * one(:g)
+  claim one(:lb) * 100_000 == 45_359_237 * one(:g)
+
+  claim one(:gallon) == 4 * one(:quart) and one(:quart) == 2 * one(:pint)
+  claim one(:pint) == 16 * one(:fl_oz) and one(:liter) == 1_000 * one(:ml)
+  claim one(:gallon) * 1_000_000 == 3_785_411_784 * one(:ml)
+
+  claim one(:dozen) == 12 * one(:count)
+}
+
+spec fn one(unit: Unit) -> Int { Amount { quantity: 1, unit }.size() }
