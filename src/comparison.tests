@@ -1,7 +1,6 @@
 import calls { Edit }
 import test_tabs { BrowserTab, css }
 import server/scenarios { TestClient, becomes_true, wait }
-import ../share/amounts { Amount, Hundredths }
 import ./account { joined, signed_in }
 import ./main { play }
 import ./reports { report }
@@ -275,88 +274,4 @@ test "a checked box lasts until its amount changes, or all are unchecked" {
     tab.click("Uncheck all")
     expect not tab.is_checked("Eggs in the cart") and tab.count(css(".pick")) == 3
   })
-}
-
-// ## Against a plain model
-
-type Three = Int where 0 <= it <= 2
-type Cents = Int where 1 <= it <= 30
-type Ounces = Int where 1 <= it <= 12
-type DaysAgo = Int where 27 <= it <= 32
-
-// A pack's size is one of `pack_ounces`, and a sighting with no price says that it's gone.
-data Sighted { store: Three, staple: Three, pack: Three, cents: Cents?, days_ago: DaysAgo }
-
-const pack_ounces = [2, 3, 7]
-const today = Moment.epoch() + 24h * 1_000
-
-fn in_ounces(count: Int) -> Amount { amount(Hundredths.units(count * 100), :oz) }
-
-// The least that covers `ounces`, found by trying each pack in turn.
-fn model_cost(sightings: [Sighted], store: Int, staple: Int, ounces: Int) -> Int? {
-  if ounces <= 0 { return 0 }
-  var costs = List<Int>()
-  for pack, size in pack_ounces {
-    same = sightings.filter(it => it.store == store and it.staple == staple and it.pack == pack)
-    latest = same.reversed().min_by(it => it.days_ago) else continue
-    if latest.cents is some(cents) and latest.days_ago <= 30 {
-      costs.push(cents + (model_cost(sightings, store, staple, ounces - size) else never))
-    }
-  }
-
-  costs.min()
-}
-
-fn model_total(sightings: [Sighted], needs: [Ounces], visited: [Int]) -> Int? {
-  var total = 0
-  for staple, ounces in needs {
-    total += try visited.filter_map(store => model_cost(sightings, store, staple, ounces)).min()
-  }
-
-  total
-}
-
-fn real_comparison(sightings: [Sighted], needs: [Ounces]) -> Comparison {
-  var db = State {}
-  for i in 0..3 {
-    db.stores.put("{i}", state.Store { name: "Store {i}", address: "" })
-    db.staples.put("{i}", state.Staple { name: "Staple {i}", aisle: :pantry, usual: in_ounces(1) })
-  }
-
-  for i, sighted in sightings {
-    db.reports.put(i.zero_pad(3), state.Report {
-      store_id: "{sighted.store}",
-      staple_id: "{sighted.staple}",
-      pack: in_ounces(pack_ounces[sighted.pack]),
-      price: if sighted.cents is some(cents) { Usd.units(cents) } else { none },
-      reporter_id: "ann",
-      reported_at: today - 24h * sighted.days_ago,
-    })
-  }
-
-  compared = stores.active(db)
-  lines = List.filled_by(needs.size, i => {
-    item = Item { staple: staples.find(db, "{i}"), amount: in_ounces(needs[i]), is_in_cart: false }
-    Line(db, item, compared, today)
-  })
-
-  compare(lines, compared, least_saving: 0)
-}
-
-test "the cheapest store and pair agree with a plain model, from saved reports on" (
-  sightings: [Sighted; 24],
-  needs: [Ounces; 3],
-) {
-  alone = [[0], [1], [2]].filter_map(visited => model_total(sightings, needs, visited)).min()
-  paired =
-    [[0, 1], [0, 2], [1, 2]].filter_map(visited => model_total(sightings, needs, visited)).min()
-
-  found = real_comparison(sightings, needs)
-  expect found.one_stop?.total.units == alone
-  expect found.two_stops?.total.units == if paired == alone { none } else { paired }
-  if found.one_stop is some(route) { expect found.costs[0].store == route.stops[0].store }
-  if found.two_stops is some(route) {
-    expect route.stops.size == 2 and route.stops.sum(stop => stop.picks.size) == needs.size
-    expect route.stops.sum(stop => stop.total) == route.total
-  }
 }

@@ -1,0 +1,295 @@
+// Compares what `comparison.mine` sends with a slow model of SPEC.md and NOTES.md, in random towns.
+// The model shares no code with the app, not even the sizes of its units.
+import calls { Edit }
+import random { Rng }
+import server/backend
+import server/saved_state
+import ../share/amounts { Amount, Unit }
+import ../share/money { Usd }
+import ./comparison { Comparison, Route }
+import ./lists
+import ./staples { amount }
+import ./state { State }
+import ./trips { Verdict }
+
+// ## A town
+
+// These are in order by name, which isn't the order of their bytes.
+const store_names: List<Text> = ["acme", "Barn", "Éco", "Mart 2", "Mart 10"]
+
+data Good { name: Text, packs: List<Amount>, needs: List<Amount> }
+
+// The first two packs of each are the same size, so a shelf has up to five. No need takes over six
+// packs, so every mix is one that NOTES.md promises.
+const goods: List<Good> = [
+  Good {
+    name: "Eggs",
+    packs: [
+      amount(12, :count), amount(1, :dozen), amount(4, :count), amount(6, :count),
+      amount(18, :count), amount(2.5, :dozen),
+    ],
+    needs: [amount(1, :count), amount(13, :count), amount(1.5, :dozen), amount(22, :count)],
+  },
+  Good {
+    name: "Milk",
+    packs: [
+      amount(1, :quart), amount(2, :pint), amount(1, :liter), amount(1_500, :ml),
+      amount(64, :fl_oz), amount(1, :gallon),
+    ],
+    needs: [amount(946, :ml), amount(947, :ml), amount(2, :liter), amount(1.5, :gallon)],
+  },
+  Good {
+    name: "Rice",
+    packs: [
+      amount(1, :lb), amount(16, :oz), amount(500, :g), amount(2, :lb), amount(1, :kg),
+      amount(5, :lb),
+    ],
+    needs: [amount(453, :g), amount(454, :g), amount(1.5, :kg), amount(96, :oz)],
+  },
+  Good { name: "Tea", packs: [amount(100, :g), amount(0.1, :kg)], needs: [amount(4, :oz)] },
+]
+
+// A sighting with no price says that the pack is gone.
+data Sighted { store: Text, good: Text, pack: Amount, price: Usd?, age: Duration }
+data Wanted { good: Text, amount: Amount, is_in_cart: Bool }
+
+// `open` has the stores that aren't retired, and `sightings` is in the order that they were saved.
+data Town { open: List<Text>, sightings: List<Sighted>, list: List<Wanted>, least_saving: Usd }
+
+fn one_of<T: Copy>(edit rng: Rng, choices: [T]) -> T { choices[rng.below(choices.size)] }
+
+// Prices are a few cents, and there are few ages, so that both often tie.
+fn random_sighting(edit rng: Rng) -> Sighted {
+  good = one_of(edit rng, goods)
+  pack = one_of(edit rng, good.packs)
+  cents = 1 + 2 * size_of(pack) / size_of(good.packs[0]) + rng.below(3)
+  Sighted {
+    store: one_of(edit rng, store_names),
+    good: good.name,
+    pack,
+    price: if rng.chance(0.15) { none } else { Usd.units(cents) },
+    age: one_of(edit rng, [0s, 1ms, 240h, 720h, 720h + 1ms]),
+  }
+}
+
+fn random_town(edit rng: Rng) -> Town {
+  var town = Town { open: [], sightings: [], list: [], least_saving: Usd.units(rng.below(4)) }
+  for name in store_names {
+    if rng.chance(0.8) { town.open.push(name) }
+  }
+
+  for _ in 0..rng.below(120) { town.sightings.push(random_sighting(edit rng)) }
+  for good in goods {
+    if rng.chance(0.25) { continue }
+    needed = one_of(edit rng, good.needs)
+    town.list.push(Wanted { good: good.name, amount: needed, is_in_cart: rng.chance(0.5) })
+  }
+
+  town
+}
+
+// ## The model
+
+data Bar { store: Text, total: Usd, unpriced: List<Text> }
+data Visit { store: Text, goods: List<Text>, total: Usd }
+data Outing { visits: List<Visit>, total: Usd }
+
+data Answer {
+  list: List<Wanted>,
+  chart: List<Bar>,
+  one_stop: Outing?,
+  two_stops: Outing?,
+  verdict: Verdict,
+  least_saving: Usd,
+}
+
+// In nanograms, tenths of a picoliter, or items.
+table unit_size(unit: Unit) -> Int {
+  :g      => 1_000_000_000
+  :kg     => 1_000_000_000_000
+  :oz     => 28_349_523_125
+  :lb     => 453_592_370_000
+  :ml     => 10_000_000_000
+  :liter  => 10_000_000_000_000
+  :fl_oz  => 295_735_295_625
+  :pint   => 4_731_764_730_000
+  :quart  => 9_463_529_460_000
+  :gallon => 37_854_117_840_000
+  :count  => 1
+  :dozen  => 12
+}
+
+fn size_of(measured: Amount) -> Int { measured.quantity.units * unit_size(measured.unit) }
+
+// The least that covers `needed`, found by trying every number of every pack.
+fn least_to_cover(shelf: [(Int, Usd)], needed: Int) -> Usd? {
+  if needed <= 0 { return 0 }
+  (size, price) = try shelf.first()
+  with_one = price + (least_to_cover(shelf, needed - size) else never)
+  min(with_one, least_to_cover(shelf[1..], needed) else with_one)
+}
+
+fn Town.cost(self, wanted: Wanted, store: Str) -> Usd? {
+  var latest = Map<Int, Sighted>()
+  for sighted in @sightings {
+    if sighted.store != store or sighted.good != wanted.good { continue }
+    if latest.get(size_of(sighted.pack)) is some(other) and other.age < sighted.age { continue }
+    latest[size_of(sighted.pack)] = sighted
+  }
+
+  var shelf = List<(Int, Usd)>()
+  for size, sighted in latest {
+    if sighted.price is some(price) and sighted.age <= 24h * 30 { shelf.push((size, price)) }
+  }
+
+  least_to_cover(shelf, size_of(wanted.amount))
+}
+
+fn Town.bar(self, store: Str) -> Bar {
+  unpriced = @list.filter(wanted => @cost(wanted, store) is none).map(wanted => wanted.good)
+  Bar { store, total: @list.sum(wanted => @cost(wanted, store) else 0), unpriced }
+}
+
+// Here and below, `min_by` and `sorted_by` settle a tie by name, since that's the order they get.
+fn Town.outing(self, stores: [Text]) -> Outing? {
+  var visits = stores.map(store => Visit { store, goods: [], total: 0 })
+  for wanted in @list {
+    var choices = List<(Size, Usd)>()
+    for at, store in stores { choices.push((at, @cost(wanted, store) else continue)) }
+    (at, cost) = try choices.min_by(choice => choice.1)
+    visits[at].goods.push(wanted.good)
+    visits[at].total += cost
+  }
+
+  Outing { visits: visits.sorted_by(it => -it.total.units), total: visits.sum(it => it.total) }
+}
+
+fn Town.single_outings(self) -> List<Outing> { @open.filter_map(store => @outing([store])) }
+
+fn Town.paired_outings(self) -> List<Outing> {
+  var outings = List<Outing>()
+  for at, first in @open {
+    for second in @open[at + 1..] { outings.push(@outing([first, second]) else continue) }
+  }
+
+  outings
+}
+
+fn Town.answer(self) -> Answer? {
+  if @list.is_empty() { return none }
+  singles = @single_outings()
+  pairs = @paired_outings().filter(pair => singles.all(single => pair.total < single.total))
+  (one_stop, two_stops) = (singles.min_by(it => it.total), pairs.min_by(it => it.total))
+  verdict: Verdict = match (one_stop?.total, two_stops?.total) {
+    (none, none) => :not_covered
+    (none, some(_)) => :needs_two_stops
+    (some(_), none) => :saves_nothing
+    (some(one), some(two)) if one - two < @least_saving => :not_worth_it(one - two)
+    (some(one), some(two)) => :worth_it(one - two)
+  }
+
+  chart = @open.map(store => @bar(store)).sorted_by(bar => (bar.unpriced.size, bar.total))
+  Answer { list: @list, chart, one_stop, two_stops, verdict, least_saving: @least_saving }
+}
+
+// ## The app
+
+const today = Moment.epoch() + 24h * 1_000
+
+// A store's id is its name, so the ids aren't in order by name.
+fn saved_book(town: Town) -> State {
+  var db = State {}
+  for name in store_names {
+    db.stores.put(name, state.Store { name, address: "", is_retired: not town.open.has(name) })
+  }
+
+  for good in goods {
+    db.staples.put(good.name, state.Staple {
+      name: good.name,
+      aisle: :pantry,
+      usual: good.packs[0],
+    })
+  }
+
+  for at, sighted in town.sightings {
+    db.reports.put(at.zero_pad(3), state.Report {
+      store_id: sighted.store,
+      staple_id: sighted.good,
+      pack: sighted.pack,
+      price: if sighted.price is some(price) { price } else { none },
+      reporter_id: "bo",
+      reported_at: today - sighted.age,
+    })
+  }
+
+  db
+}
+
+fn save_list(edit db: State, owner: Str, town: Town) {
+  user = backend.fake_user(owner)
+  var tx = saved_state.fake_tx(owner, today)
+  _ = lists.set_least_saving(user, edit db, edit tx, Edit.of(5.00, town.least_saving))
+  for wanted in town.list.reversed() {
+    lists.add(user, edit db, edit tx, wanted.good, wanted.amount)
+    lists.set_in_cart(user, edit db, edit tx, wanted.good, wanted.is_in_cart)
+  }
+}
+
+fn Outing.new(route: Route) -> Outing {
+  visits = route.stops.map(stop => Visit {
+    store: stop.store.details.name,
+    goods: stop.picks.map(pick => pick.item.staple.details.name),
+    total: stop.total,
+  })
+
+  Outing { visits, total: route.total }
+}
+
+fn Answer.new(sent: Comparison) -> Answer {
+  Answer {
+    list: sent.lines.map(line => Wanted {
+      good: line.item.staple.details.name,
+      amount: line.item.amount,
+      is_in_cart: line.item.is_in_cart,
+    }),
+    chart: sent.costs.map(cost => Bar {
+      store: cost.store.details.name,
+      total: cost.total,
+      unpriced: cost.unpriced,
+    }),
+    one_stop: sent.one_stop.map(route => Outing(route)),
+    two_stops: sent.two_stops.map(route => Outing(route)),
+    verdict: sent.verdict,
+    least_saving: sent.least_saving,
+  }
+}
+
+test "the comparison of a saved list agrees with a plain model" (seed: u32) {
+  var rng = random.new(seed)
+  town = random_town(edit rng)
+  var db = saved_book(town)
+  save_list(edit db, "ann", town)
+  save_list(edit db, "bo", random_town(edit rng))
+  sent = comparison.mine(backend.fake_user("ann"), db, today)
+  expect sent.map(it => Answer(it)) == town.answer()
+}
+
+fn has_a_tie(outings: [Outing], winner: Outing?) -> Bool {
+  outings.count(outing => outing.total == winner?.total) > 1
+}
+
+test "the random towns have every verdict, and ties for the cheapest store and pair" {
+  towns = List.filled_by(100, seed => {
+    var rng = random.new(seed)
+    random_town(edit rng)
+  })
+
+  verdicts = towns.filter_map(town => town.answer()?.verdict)
+  expect verdicts.has(:not_covered)
+    and verdicts.has(:needs_two_stops)
+    and verdicts.has(:saves_nothing)
+  expect verdicts.has(:not_worth_it(0.01))
+  expect towns.any(town => town.answer()?.verdict == :worth_it(town.least_saving))
+  expect towns.any(town => has_a_tie(town.single_outings(), town.answer()?.one_stop))
+  expect towns.any(town => has_a_tie(town.paired_outings(), town.answer()?.two_stops))
+}
