@@ -1,6 +1,5 @@
 import server/access_test { Customer }
-import server/scenarios { TestClient, anonymous }
-import server/two_worlds
+import server/scenarios { TestClient }
 import ./account { joined, signed_in }
 import ./main { play }
 import ./people { invited }
@@ -10,7 +9,8 @@ import ./stores
 import ./lists
 
 // This fails if a shopper can see or change what's another's, or use what's only for organizers. It
-// finds each export by itself, so list here whatever is meant to be shared.
+// finds each export by itself, so list here whatever is meant to be shared. It lets a `:shared`
+// route send anything, so privacy.tests checks that none gives a secret away.
 test "each route keeps users apart" with scenarios {
   set_time_limit(5m)
   access_test.run(play_with_catalog, set_up_users, [
@@ -24,36 +24,6 @@ test "each route keeps users apart" with scenarios {
     :shared_input("/_calls/*", "store_id"),
     :shared_input("/_calls/*", "staple_id"),
   ])
-}
-
-// The test above lets a `:shared` route send anything. This one plays a scene twice, changing only
-// a secret, and fails if any route then sends an outsider something different.
-test "only organizers can tell what a shopper's email address is" with scenarios {
-  set_time_limit(5m)
-  two_worlds.run(play_with_catalog, worlds => {
-    (admin, (bo, _)) = (signed_in("admin"), invited("bo"))
-    _ = worlds.secretly_either(
-      owner: admin,
-      outsiders: [bo, anonymous()],
-      () => admin.post_call(Server.people.invite("Ann", "ann@example.com", :shopper)),
-      () => admin.post_call(Server.people.invite("Ann", "amy@example.com", :shopper)),
-    )
-  })
-}
-
-test "nobody else can tell what's on a list, not even an admin" with scenarios {
-  set_time_limit(5m)
-  two_worlds.run(play_with_catalog, worlds => {
-    (admin, ann, bo) = (signed_in("admin"), joined("ann"), joined("bo"))
-    (store, staple) = common_store_and_staple(admin)
-    _ = report(bo, store, staple, amount(1, :lb), 1.00)
-    bo.send(Server.lists.add(staple, amount(2, :lb)))
-    _ = worlds.secretly(
-      owner: ann,
-      outsiders: [bo, admin, anonymous()],
-      () => ann.post_call(Server.lists.add(staple, amount(3, :lb))),
-    )
-  })
 }
 
 const only_for_organizers: List<Text> = [
