@@ -1,25 +1,241 @@
-// A proof that the queries which read lists give nothing away. No code calls this.
-import server/backend { Now, User }
+// Proofs that no query or mutation gives away someone else's list. No code calls this. Add each
+// new export to it. The routes for accounts are left to privacy.tests, since they reach the
+// saved data through a port, and not through `db`.
+import calls { Edit }
+import server/backend { Now, Staff, Tx, User }
 import server/private_rows { Private }
+import ../share/amounts { Amount }
+import ./account
 import ./comparison
 import ./lists
+import ./price_book
+import ./reports
+import ./sample
+import ./staples
 import ./state { ShoppingList, State }
+import ./stores
 
-// Whatever someone else puts on their list, the user is sent the same list and the same comparison.
-pub fn lists_are_private(
-  edit db: State,
-  user: User,
-  now: Now,
-  other_id: Text,
-  take theirs: ShoppingList,
-) -> ProofOnly<Bool> fails nothing {
+// Each call is made twice: on any saved data at all, and on the same once `list` is its owner's.
+pub data HiddenList { db: State, tx: Tx, owner_id: Text, list: ShoppingList }
+
+pub type Holds = ProofOnly<Bool>
+
+// ## Queries
+
+pub type Query =
+  | my_list
+  | my_comparison
+  | my_name
+  | stores
+  | staples
+  | history(staple_id: Text)
+  | coverage
+  | overview
+  | at_store(store_id: Text)
+  | of_staple(staple_id: Text)
+
+// Whatever someone else puts on their list, each query sends the user the same reply.
+pub fn queries_hide_lists(theirs: HiddenList, user: User, now: Now, asked: Query) -> Holds
+    fails nothing {
   claim result
 
-  if other_id == user.id { return proof_only(true) }
-  before = outcome(() => (lists.mine(user, db), comparison.mine(user, db, now)))
-  db.lists.put(other_id, Private(other_id, theirs))
-  after = outcome(() => (lists.mine(user, db), comparison.mine(user, db, now)))
-  proof_only(identical(before, after))
+  if theirs.owner_id == user.id { return proof_only(true) }
+  match asked {
+    :my_list => theirs.is_hidden_from(db => lists.mine(user, db))
+    :my_comparison => theirs.is_hidden_from(db => comparison.mine(user, db, now))
+    :my_name => theirs.is_hidden_from(db => account.my_name(user, db))
+    :stores => theirs.is_hidden_from(db => stores.list(user, db))
+    :staples => theirs.is_hidden_from(db => staples.list(user, db))
+    :history(id) => theirs.is_hidden_from(db => reports.history(user, db, id))
+    :coverage => theirs.is_hidden_from(db => price_book.coverage(user, db, now))
+    :overview => theirs.is_hidden_from(db => price_book.overview(user, db, now))
+    :at_store(id) => theirs.is_hidden_from(db => price_book.at_store(user, db, now, id))
+    :of_staple(id) => theirs.is_hidden_from(db => price_book.of_staple(user, db, now, id))
+  }
+}
+
+// ## Mutations
+// Nor does their list change what a mutation replies, or what it saves outside that list. Each has
+// a function of its own, since one proof of them all is too long a search.
+
+pub fn add_item(theirs: HiddenList, user: User, id: Text, amount: Amount) -> Holds fails nothing {
+  claim result
+
+  theirs.stays_in_lists(user, (db, tx) => lists.add(user, edit db, edit tx, id, amount))
+}
+
+pub fn set_amount(theirs: HiddenList, user: User, id: Text, amount: Amount) -> Holds fails nothing {
+  claim result
+
+  theirs.stays_in_lists(user, (db, tx) => lists.set_amount(user, edit db, edit tx, id, amount))
+}
+
+pub fn remove_item(theirs: HiddenList, user: User, id: Text) -> Holds fails nothing {
+  claim result
+
+  theirs.stays_in_lists(user, (db, tx) => lists.remove(user, edit db, edit tx, id))
+}
+
+pub fn set_in_cart(theirs: HiddenList, user: User, id: Text, to: Bool) -> Holds fails nothing {
+  claim result
+
+  theirs.stays_in_lists(user, (db, tx) => lists.set_in_cart(user, edit db, edit tx, id, to))
+}
+
+pub fn empty_cart(theirs: HiddenList, user: User) -> Holds fails nothing {
+  claim result
+
+  theirs.stays_in_lists(user, (db, tx) => lists.empty_cart(user, edit db, edit tx))
+}
+
+pub fn set_least_saving(theirs: HiddenList, user: User, change: Edit<lists.Saving>) -> Holds
+    fails nothing {
+  claim result
+
+  theirs.stays_in_lists(user, (db, tx) => lists.set_least_saving(user, edit db, edit tx, change))
+}
+
+pub fn add_report(theirs: HiddenList, store: Text, staple: Text, seen: reports.Sighting) -> Holds
+    fails nothing {
+  claim result
+
+  theirs.is_kept_by((db, tx) => reports.add(edit db, edit tx, store, staple, seen))
+}
+
+pub fn mark_gone(theirs: HiddenList, store: Text, staple: Text, pack: Amount) -> Holds
+    fails nothing {
+  claim result
+
+  theirs.is_kept_by((db, tx) => reports.mark_gone(edit db, edit tx, store, staple, pack))
+}
+
+pub fn remove_report(theirs: HiddenList, user: User, id: Text) -> Holds fails nothing {
+  claim result
+
+  theirs.is_kept_by((db, _) => reports.remove(user, edit db, id))
+}
+
+pub fn add_store(theirs: HiddenList, staff: Staff, details: stores.Details) -> Holds fails nothing {
+  claim result
+
+  theirs.is_kept_by((db, tx) => stores.add(staff, edit db, edit tx, details))
+}
+
+pub fn update_store(
+  theirs: HiddenList,
+  staff: Staff,
+  id: Text,
+  change: Edit<stores.Details>,
+) -> Holds fails nothing {
+  claim result
+
+  theirs.is_kept_by((db, _) => stores.update(staff, edit db, id, change))
+}
+
+pub fn retire_store(theirs: HiddenList, staff: Staff, id: Text, to: Bool) -> Holds fails nothing {
+  claim result
+
+  theirs.is_kept_by((db, _) => stores.set_retired(staff, edit db, id, to))
+}
+
+pub fn add_staple(theirs: HiddenList, staff: Staff, details: staples.Details) -> Holds
+    fails nothing {
+  claim result
+
+  theirs.is_kept_by((db, tx) => staples.add(staff, edit db, edit tx, details))
+}
+
+pub fn update_staple(
+  theirs: HiddenList,
+  staff: Staff,
+  id: Text,
+  change: Edit<staples.Details>,
+) -> Holds fails nothing {
+  claim result
+
+  theirs.is_kept_by((db, _) => staples.update(staff, edit db, id, change))
+}
+
+pub fn retire_staple(theirs: HiddenList, staff: Staff, id: Text, to: Bool) -> Holds fails nothing {
+  claim result
+
+  theirs.is_kept_by((db, _) => staples.set_retired(staff, edit db, id, to))
+}
+
+// These last two save rows in a loop, where a proof can't compare two runs. So only their replies
+// are proved, and what they save is left to privacy.tests.
+pub fn remove_all_by(theirs: HiddenList, staff: Staff, id: Text) -> Holds fails nothing {
+  claim result
+
+  theirs.is_hidden_from_reply((db, tx) => reports.remove_all_by(staff, edit db, edit tx, id))
+}
+
+pub fn load_sample(theirs: HiddenList, staff: Staff) -> Holds fails nothing {
+  claim result
+
+  theirs.is_hidden_from_reply((db, tx) => sample.load(staff, edit db, edit tx))
+}
+
+// ## Comparing two runs
+
+fn HiddenList.with_the_list(self) -> State {
+  var db = copy @db
+  db.lists.put(@owner_id, Private(@owner_id, @list))
+  db
+}
+
+fn HiddenList.is_hidden_from<T, E>(self, ask: fn(State) -> T fails E) -> Holds {
+  changed = @with_the_list()
+  (reply, other_reply) = (outcome(() => ask(@db)), outcome(() => ask(changed)))
+  proof_only(identical(reply, other_reply))
+}
+
+fn HiddenList.is_kept_by<T, E>(self, send: fn(edit State, edit Tx) -> T fails E) -> Holds {
+  (reply, saved) = run(@db, @tx, send)
+  (other_reply, other_saved) = run(@with_the_list(), @tx, send)
+  proof_only(identical(reply, other_reply) and differ_only_for(@owner_id, saved, other_saved))
+}
+
+// The list may be the user's own. Then the reply may depend on it, but no other table gets a copy.
+fn HiddenList.stays_in_lists<T, E>(
+  self,
+  user: User,
+  send: fn(edit State, edit Tx) -> T fails E,
+) -> Holds {
+  if @owner_id != user.id { return @is_kept_by(send) }
+  (_, saved) = run(@db, @tx, send)
+  proof_only(differ_only_in_lists(saved, @db))
+}
+
+fn HiddenList.is_hidden_from_reply<T, E>(
+  self,
+  send: fn(edit State, edit Tx) -> T fails E,
+) -> Holds {
+  (reply, _) = run(@db, @tx, send)
+  (other_reply, _) = run(@with_the_list(), @tx, send)
+  proof_only(identical(reply, other_reply))
+}
+
+fn run<T, E>(
+  db: State,
+  tx: Tx,
+  send: fn(edit State, edit Tx) -> T fails E,
+) -> (Outcome<T, E>, State) {
+  var saved = copy db, own_tx = copy tx
+
+  // allow(lost-edit): this run is only there to be compared with another.
+  reply = outcome(() => send(edit saved, edit own_tx))
+  (reply, saved)
+}
+
+spec fn differ_only_in_lists(one: State, other: State) -> Bool {
+  identical(one, State { ..other, lists: one.lists })
+}
+
+spec fn differ_only_for(owner_id: Text, one: State, other: State) -> Bool {
+  differ_only_in_lists(one, other) and every id: Text {
+    id == owner_id or identical(one.lists.row(id), other.lists.row(id))
+  }
 }
 
 // A refusal could give something away too.
