@@ -270,6 +270,9 @@ test "the comparison of a saved list agrees with a plain model" (seed: u32) {
   var db = saved_book(town)
   save_list(edit db, "ann", town)
   save_list(edit db, "bo", random_town(edit rng))
+
+  // A retired staple stays on lists, and still needs a price.
+  _ = db.staples.update(one_of(edit rng, goods).name, staple => { staple.is_retired = true })
   sent = comparison.mine(backend.fake_user("ann"), db, today)
   expect sent.map(it => Answer(it)) == town.answer()
 }

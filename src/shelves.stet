@@ -127,7 +127,7 @@ pub spec fn is_recent_price(
   }
 }
 
-// Nor did anyone report otherwise in the same microsecond. The one that was saved last then
+// Nor did anyone report otherwise at the very same moment. The one that was saved last then
 // counts, but a proof can't tell which that is.
 spec fn is_undisputed_price(
   db: State,

@@ -1,3 +1,5 @@
+import server/saved_state
+import ./reports { Sighting }
 import ./staples { amount }
 
 const today = Moment.epoch() + 24h * 1_000
@@ -15,7 +17,7 @@ fn seen(pack: Amount, price: Price?, age: Duration) -> Report {
   }
 }
 
-fn prices(reports: [Report]) -> List<Price> { offers(reports, today).map(offer => offer.price) }
+fn prices(shelf: [Report]) -> List<Price> { offers(shelf, today).map(offer => offer.price) }
 
 test "the latest price of each size counts, even if an earlier one was lower" {
   expect prices([seen(pound, 1.00, 9h), seen(sack, 4.00, 5h), seen(pound, 1.50, 1h)])
@@ -37,6 +39,21 @@ test "a pack that's gone has no price until it's seen again" {
 
 test "a price that's newer than a query's clock counts" {
   expect prices([seen(pound, 1.00, 9h), seen(pound, 1.20, -1s)]) == [1.20]
+}
+
+// The proof of `offers_at` leaves this case open.
+test "of reports made at the same moment, the one that's saved last counts" {
+  var db = State {}, tx = saved_state.fake_tx("ann", today)
+  db.stores.put("mart", state.Store { name: "Mart", address: "" })
+  db.staples.put("rice", state.Staple { name: "Rice", aisle: :pantry, usual: pound })
+  for cents in [100, 300, 200] {
+    sighting = Sighting { pack: pound, price: money.Usd.units(cents) }
+    _ = reports.add(edit db, edit tx, "mart", "rice", sighting)
+  }
+
+  expect offers_at(db, "mart", "rice", today) == [Offer { pack: pound, price: 2.00 }]
+  _ = reports.mark_gone(edit db, edit tx, "mart", "rice", pound)
+  expect offers_at(db, "mart", "rice", today).is_empty()
 }
 
 expect prices([]).is_empty()
