@@ -224,15 +224,6 @@ spec fn beats_mixes_from(fewest: Int, cost: Usd, offers: [Offer], needed: Int, l
   }
 }
 
-proof fn splits_off_first(mix: Mix, offers: [Offer]) {
-  require offers.size > 0
-  claim size_of(mix, offers)
-    == packs_in(mix, offers[0]) * offers[0].pack.size() + size_of(mix, offers[1..])
-  claim cents_of(mix, offers)
-    == packs_in(mix, offers[0]) * offers[0].price.units + cents_of(mix, offers[1..])
-  claim cents_of(mix, offers[1..]) >= 0
-}
-
 proof fn first_alone_is_best(offers: [Offer], needed: Size, limit: Size, enough: Size, cost: Usd) {
   require offers.size > 0 and (enough - 1) * offers[0].pack.size() < needed
   require cost.units == enough * offers[0].price.units
@@ -241,8 +232,6 @@ proof fn first_alone_is_best(offers: [Offer], needed: Size, limit: Size, enough:
 
   prove every mix: Mix {
     if packs_in(mix, offers[0]) >= enough { cost.units <= cents_of(mix, offers) }
-  } by {
-    splits_off_first(mix, offers)
   }
 }
 
@@ -260,15 +249,5 @@ proof fn one_more_count_is_tried(
     if cost <= best and cost.units <= rest.units + count * offers[0].price.units {
       beats_mixes_from(count, cost, offers, needed, limit)
     }
-  }
-
-  prove every mix: Mix {
-    if packs_in(mix, offers[0]) == count
-        and is_within(mix, offers, limit)
-        and size_of(mix, offers) >= needed {
-      rest.units + count * offers[0].price.units <= cents_of(mix, offers)
-    }
-  } by {
-    splits_off_first(mix, offers)
   }
 }

@@ -17,6 +17,7 @@ pub fn plan(items: [Costs], first: Text, second: Text) -> Trip? {
 
   var trip = Trip { first, second, bought_at: [], total: 0 }
   for at, costs in items {
+    // The trip is right for the items so far.
     invariant trip.first == first and trip.second == second and is_sound(trip, items[..at])
 
     (store, cost) = try cheaper_of(costs, first, second)

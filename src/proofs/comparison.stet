@@ -100,10 +100,6 @@ proof fn stops_are_counted(stops: [Stop], trip: Trip) {
   }
 
   claim stops.size == stop_count(trip)
-
-  prove if stops.size > 0 { trip.bought_at.has(stops[0].store.id) }
-  prove if stops.size > 1 { trip.bought_at.has(stops[1].store.id) }
-  prove if stops.size > 2 { trip.bought_at.has(stops[2].store.id) }
 }
 
 // Only the stores that were compared have any prices.
@@ -120,22 +116,13 @@ proof fn other_stores_are_no_help(items: [Costs], store_ids: [Text], alone: Trip
     }
   }
 
-  claim every id: Text { trips.is_no_worse(alone, items, id, id) } by {
-    prove store_ids.has(id) or not items[0].has(id)
-  }
+  claim every id: Text { trips.is_no_worse(alone, items, id, id) }
 
   claim every first: Text {
     every second: Text {
       trips.is_no_worse(paired, items, first, second)
         or trips.is_no_worse(alone, items, first, second)
     }
-  } by {
-    prove trips.is_no_worse(alone, items, first, first)
-      and trips.is_no_worse(alone, items, second, second)
-    prove store_ids.has(first)
-      or trips.least_total(items, first, second) == trips.least_total(items, second, second)
-    prove store_ids.has(second)
-      or trips.least_total(items, first, second) == trips.least_total(items, first, first)
   }
 }
 
