@@ -5,7 +5,7 @@ The brief leaves these open. Each has the answer that the app gives today.
 
 - **How long is "the last month"?** 30 days of 24 hours, counted from when the price was reported.
 - **Does each store of a pair need a price for every item?** No. Each item needs one at either store, so a pair can cover a list that no single store does.
-- **May a cost mix pack sizes?** Yes. 18 eggs can be a pack of 12 and a pack of 6. One item is never split between two stores.
+- **May a cost mix pack sizes?** Yes. 18 eggs can be a pack of 12 and a pack of 6. One item is never split between two stores. The search for a mix has limits (below), so on a shelf of many sizes it can miss the very cheapest.
 - **When is a second stop "worth the trip"?** When it saves at least what the shopper asks of it, which is $5.00 until they change it.
 - **Who is a neighbor?** Anyone who joins with a working email address. An organizer can disable a shopper.
 - **Which currency?** US dollars, with no tax, coupons or multi-buy deals.
@@ -32,13 +32,15 @@ The brief leaves these open. Each has the answer that the app gives today.
 ## Other rules that people will notice
 - Amounts run from 0.1 to 9,999, with up to two decimals, and counted things come in whole numbers. Prices run from $0.01 to $999.99.
 - Units convert exactly, so 16 oz and 1 lb are the same pack, and 453 g doesn't cover 1 lb. Loose produce is reported as a pack, such as 1 lb.
-- Brands aren't told apart. A report is dated when it's sent.
+- Brands aren't told apart. A report is dated when it's sent. Of two with exactly the same time, the one that was saved last is the latest.
 - "Same" reports a price again, so that it counts for another month. "No longer sold" stops a pack counting at once.
 - A price that's too old to count is still shown on its shelf, grayed, until it's 180 days old.
 - When a report is removed, the one before it is the latest again. A staple's page lists its last 200 reports.
 - A disabled person's reports still count, until an organizer removes them, which they can do all at once.
 - A store takes reports of at most 12 sizes of one staple in any month.
 - Each size is tried alone, in any number. A mix has any number of the best-value size, and of each other size up to 500 packs if the shelf has 2 sizes, 40 for 3, 12 for 4, 6 for 5, 4 for 6, 2 for 7 or 8, and 1 for 9 to 12.
+- The best-value size is the one with the lowest exact price for its amount, or the larger in a tie.
+- An item that costs the same at both stores of a pair is bought at the first by name.
 - Of stores or pairs that cost the same, the first by name is the cheapest. No pair is shown unless it's cheaper than every store that prices the whole list.
 - A store that lacks a price is charted last, with a hatched bar for the part that it does price.
 - Stores and staples are retired, and can be restored. No two in use share a name. A retired store is in no comparison. A retired staple takes no reports, but stays on lists and still needs a price, until each owner removes it.

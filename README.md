@@ -14,20 +14,34 @@ Open http://127.0.0.1:8081 and sign in. Under Organize, list your stores and sta
     stet accept    # after a saved type changes
 
 ## What's proved
-- **Lists are private.** Nothing that someone else puts on their list changes the list or the comparison that you're sent (src/privacy.stet). Only one function can open a list, and only for its owner. That no other reply gives one away is only tested.
-- **No mutation breaks the rules on saved data** (src/state.stet). Only its owner changes a list, and only an organizer changes stores and staples. A staple is never deleted, and keeps its measure. Nobody forges, postdates or edits a report, only its reporter or an organizer removes one, and it's of a listed store and staple, in that staple's measure.
-- **Prices are the latest, and recent** (src/shelves.stet). Given a shelf's reports in order, a pack is on offer exactly if the last report of its size has a price and is at most 30 days old. Fetching those reports in order is only tested.
-- **Whole packs cover each amount** (src/packs.stet). They're all on offer, and the cost is their sum. No one size covers it for less, and nor does any mix that keeps each size within the search's own `mix_limit`, which is 40 packs on a shelf of three sizes. Converting between units is only tested.
-- **The cheapest store and pair have a price for everything** (src/trips.stet). Given each item's cost at each store, no other store or pair that prices the whole list costs less, and one is found whenever there is one. Each item is bought where it's cheaper.
-- **A saving is the difference between the two totals,** and a stop is called worth it exactly when it saves something, and at least what the shopper asks.
+The proofs are about the server, and about calls that return. They don't rule out a panic, and they take Stet's word for its store and for who is signed in.
+
+**The comparison that you're sent** (`mine` in src/comparison.stet), whatever is saved:
+- **It has your list.** Each saved item whose staple is in the book is there once, with its amount and check mark, and nothing else is.
+- **Prices are the latest, and recent.** Each pack's price was reported at that store in the last 30 days, and its size hasn't been reported there since. No such price is overlooked, and a retired store has none. If two reports of one size disagree and have exactly the same time, it's only tested that the one saved last counts.
+- **Whole packs cover each amount,** and the cost is their sum. Units convert by their legal definitions (share/amounts.stet).
+- **No one size covers it for less, and nor does any mix that NOTES.md promises.** That's any number of the best-value size, and a limited number of each other, such as 40 on a shelf of three sizes. A mix beyond those limits can be cheaper.
+- **A route buys each item at exactly one stop,** and enough of it, at that store's recent prices. So a store or a pair that lacks a price is never named the cheapest. Each stop's items add up to its total, and the stops add up to the route's.
+- **No store or pair that prices the whole list is cheaper than the one that's named,** going by those costs. A store is named whenever one prices everything. A pair is named exactly when one prices everything for less than any such store, and it has two stops.
+- **The verdict follows from those two routes** (src/trips.stet). With both, the saving is the difference of their totals, and it's worth it exactly if that's at least what you ask. With only a store, a second stop saves nothing. With only a pair, the list takes two stops. With neither, there aren't enough prices.
+- **The chart has each store in use once,** with the total of what it prices, and each item that it doesn't.
+
+**Lists are private** (src/privacy.stet). Only one function can open a list, and only for its owner. Nothing on someone else's list changes your reply or refusal from any route for lists, the comparison, reports, the price book, stores, staples or the sample. None of those copies a list into another table, though for `reports/remove_all_by` and `sample/load` that's only tested. The proof covers the exports that are listed in that file, and says nothing of timing.
+
+**No mutation breaks the rules on saved data** (src/state.stet). Only its owner changes a list, and only an organizer changes stores and staples. A staple is never deleted, and keeps its measure. Nobody forges, postdates or edits a report, only its reporter or an organizer removes one, and it's of a listed store and staple, in that staple's measure. The one function that saves a list is only given new amounts of staples in the book, in their measures (src/lists.stet). All of this is about changes, so it doesn't cover rows that another release saved.
+
+## What's checked as it runs
+Each change is checked against the rules in src/state.stet before it's saved. One of those is only checked, and not proved: that only an organizer sets someone else's name.
 
 ## What's only tested
-- src/comparison.stet, which joins those steps. It's compared with a plain model on generated reports, and run on the built server with 15 stores and 80 staples.
+- Which store or pair wins a tie, the order of the chart, the stops and the items, and the names that they show. src/model.tests compares `comparison.mine` on a saved list with a plain model, in random towns with five stores, five sizes and every unit. The built server is also run with 15 stores and 80 staples.
+- That the routes for accounts give no list away, and that only organizers see email addresses. src/privacy.tests plays each scene twice and compares every route's replies, varying whether there's a list, its staples, an amount, a check mark, the least saving or an address.
+- That each mutation accepts a valid request, and saves what was asked for.
 - Everything on the page. Its figures, tables and bars are read back and compared with answers that were worked out by hand.
-- Unit prices, accounts and each refusal's words, and what happens with lost replies, restarts and people who act at once.
+- The price book's screens and unit prices, accounts and each refusal's words, and what happens with lost replies, restarts and people who act at once.
 
 ## Reading it
-Start at src/state.stet and src/access.stet, and then follow a price through shelves, packs, trips and comparison. share/ has the units and money that both sides use, and the page starts in site/src/app.stet.
+Start at src/state.stet and src/access.stet, and then follow a price through shelves, packs, trips and comparison. Those four end with what their claims mean, and src/proofs/ has the comparison's lemmas. share/ has the units and money that both sides use, and the page starts in site/src/app.stet.
 
 The page uses Stet's look, data_table, dialog, toasts, tabs, menus, combobox and relative_time. Stet has no part for charts, so the bars are our own. Organize has links in place of the tabs widget, since each of its parts is a screen with its own address.
 
