@@ -1,6 +1,8 @@
 import calls { Edit }
 import test_tabs { BrowserTab, css }
 import server/scenarios { TestClient, becomes_true, wait }
+import ../share/amounts { Quantity }
+import ../share/money { Price }
 import ./account { joined, signed_in }
 import ./main { play }
 import ./reports { report }
@@ -115,6 +117,25 @@ test "a store is no longer the cheapest once one of its prices is over a month o
       "Mart | $2.00 for part of it",
       "Barn | No prices",
     ]
+  })
+}
+
+test "a store stays the cheapest when a ninth size is reported there" {
+  play(() => {
+    admin = signed_in("admin")
+    (mart, deli) = (add_store(admin, "Mart"), add_store(admin, "Deli"))
+    soda = add_staple(admin, "Soda", :count)
+    admin.send(Server.lists.add(soda, amount(26, :count)))
+    _ = report(admin, deli, soda, amount(30, :count), 12.49)
+    shelf: List<(Quantity, Price)> = [
+      (1, 1.00), (4, 3.79), (6, 4.99), (8, 5.99), (12, 6.99), (15, 8.49), (18, 8.99), (24, 9.99),
+      (36, 15.99),
+    ]
+
+    for (cans, price) in shelf { _ = report(admin, mart, soda, amount(cans, :count), price) }
+
+    // That's a case of 24, and two single cans.
+    expect chart(admin.open_tab("/")) == ["Mart | Cheapest store | $11.99", "Deli | $12.49"]
   })
 }
 
