@@ -86,6 +86,7 @@ pub spec fn is_cheapest(found: Basket?, offers: [Offer], needed: Amount) -> Bool
       is_honest(basket, offers, needed.size())
         and beats_each_size(basket.cost, offers, needed.size())
         and beats_promised_mixes(basket.cost, offers, needed.size())
+        and if basket.cost <= 200 { is_unbeatable(basket.cost, offers, needed.size()) }
     }
 }
 
@@ -94,6 +95,15 @@ spec fn is_honest(basket: Basket, offers: [Offer], needed: Int) -> Bool {
   basket.purchases.sum(bought => bought.count * bought.offer.pack.size()) >= needed
     and basket.purchases.sum(bought => bought.count * bought.offer.price.units) == basket.cost.units
     and every bought in basket.purchases { bought.count > 0 and offers.has(bought.offer) }
+}
+
+// Whichever packs are taken off the shelf, they don't cover the amount for less.
+spec fn is_unbeatable(cost: Usd, offers: [Offer], needed: Int) -> Bool {
+  every cart: List<Offer> {
+    if cart.all(it => offers.has(it)) and cart.sum(it => it.pack.size()) >= needed {
+      cost.units <= cart.sum(it => it.price.units)
+    }
+  }
 }
 
 // No number of this pack covers the amount for less.

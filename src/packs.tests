@@ -1,3 +1,4 @@
+import random
 import ../share/amounts { Hundredths, Quantity, Unit }
 import ../share/money { Price }
 import ./staples { amount }
@@ -64,10 +65,8 @@ test "the best-value size is found exactly, whichever unit the list uses" {
 type Ounces = Int where 1 <= it <= 40
 type Cents = Int where 1 <= it <= 500
 
-test "the cost agrees with a table that's filled in an ounce at a time" (
-  shelf: [(Ounces, Cents); 3],
-  needed: Ounces,
-) {
+// The shelf has each pack's ounces and cents.
+fn expect_the_least_cost(shelf: [(Int, Int)], needed: Int) {
   var least: List<Int> = [0]
   for ounces in 1..=needed {
     least.push(shelf.map(((size, cents)) => cents + least[max(0, ounces - size)]).min() else never)
@@ -76,4 +75,22 @@ test "the cost agrees with a table that's filled in an ounce at a time" (
   offers = shelf.map(((size, cents)) => offer(Hundredths.units(size * 100), :oz, Usd.units(cents)))
   expect cheapest_basket(offers, amount(Hundredths.units(needed * 100), :oz))?.cost
     == Usd.units(least[needed])
+}
+
+test "the cost agrees with a table that's filled in an ounce at a time" (
+  shelf: [(Ounces, Cents); 3],
+  needed: Ounces,
+) {
+  expect_the_least_cost(shelf.map(((size, cents)) => (Int(size), Int(cents))), needed)
+}
+
+// As in a store, a larger pack costs more, and is usually a better value.
+test "on a shelf of up to twelve sizes, no mix at all is cheaper" (seed: u32) {
+  var rng = random.new(seed)
+  shelf = List.filled_by(1 + rng.below(12), i => {
+    size = 1 + 3 * i + rng.below(3)
+    (size, 50 * size + rng.below(100))
+  })
+
+  expect_the_least_cost(shelf, 1 + rng.below(100))
 }
