@@ -5,7 +5,7 @@ The brief leaves these open. Each has the answer that the app gives today.
 
 - **How long is "the last month"?** 30 days of 24 hours, counted from when the price was reported.
 - **Does each store of a pair need a price for every item?** No. Each item needs one at either store, so a pair can cover a list that no single store does.
-- **May a cost mix pack sizes?** Yes. 18 eggs can be a pack of 12 and a pack of 6. One item is never split between two stores. The search for a mix has limits (below), so on a shelf of many sizes it can miss the very cheapest.
+- **May a cost mix pack sizes?** Yes. 18 eggs can be a pack of 12 and a pack of 6. One item is never split between two stores. An item's cost of up to $200 is the very cheapest. Above that the search has limits (below), and can miss it.
 - **When is a second stop "worth the trip"?** When it saves at least what the shopper asks of it, which is $5.00 until they change it.
 - **Who is a neighbor?** Anyone who joins with a working email address. An organizer can disable a shopper.
 - **Which currency?** US dollars, with no tax, coupons or multi-buy deals.
@@ -38,7 +38,7 @@ The brief leaves these open. Each has the answer that the app gives today.
 - When a report is removed, the one before it is the latest again. A staple's page lists its last 200 reports.
 - A disabled person's reports still count, until an organizer removes them, which they can do all at once.
 - A store takes reports of at most 12 sizes of one staple in any month.
-- Each size is tried alone, in any number. A mix has any number of the best-value size, and of each other size up to 500 packs if the shelf has 2 sizes, 40 for 3, 12 for 4, 6 for 5, 4 for 6, 2 for 7 or 8, and 1 for 9 to 12.
+- For an item that costs over $200, each size is tried alone, in any number. A mix has any number of the best-value size, and of each other size up to 500 packs if the shelf has 2 sizes, 40 for 3, 12 for 4, 6 for 5, 4 for 6, 2 for 7 or 8, and 1 for 9 to 12.
 - The best-value size is the one with the lowest exact price for its amount, or the larger in a tie.
 - An item that costs the same at both stores of a pair is bought at the first by name.
 - Of stores or pairs that cost the same, the first by name is the cheapest. No pair is shown unless it's cheaper than every store that prices the whole list.

@@ -20,7 +20,7 @@ The proofs are about the server, and about calls that return. They don't rule ou
 - **It has your list.** Each saved item whose staple is in the book is there once, with its amount and check mark, and nothing else is.
 - **Prices are the latest, and recent.** Each pack's price was reported at that store in the last 30 days, and its size hasn't been reported there since. No such price is overlooked, and a retired store has none. If two reports of one size disagree and have exactly the same time, it's only tested that the one saved last counts.
 - **Whole packs cover each amount,** and the cost is their sum. Units convert by their legal definitions (share/amounts.stet).
-- **No one size covers it for less, and nor does any mix that NOTES.md promises.** That's any number of the best-value size, and a limited number of each other, such as 40 on a shelf of three sizes. A mix beyond those limits can be cheaper.
+- **If an item is shown at $200 or less, no packs at that store cover it for less.** Above that, no one size does, and nor does any mix within NOTES.md's limits. A mix beyond those can be cheaper.
 - **A route buys each item at exactly one stop,** and enough of it, at that store's recent prices. So a store or a pair that lacks a price is never named the cheapest. Each stop's items add up to its total, and the stops add up to the route's.
 - **No store or pair that prices the whole list is cheaper than the one that's named,** going by those costs. A store is named whenever one prices everything. A pair is named exactly when one prices everything for less than any such store, and it has two stops.
 - **The verdict follows from those two routes** (src/trips.stet). With both, the saving is the difference of their totals, and it's worth it exactly if that's at least what you ask. With only a store, a second stop saves nothing. With only a pair, the list takes two stops. With neither, there aren't enough prices.
@@ -41,7 +41,7 @@ Each change is checked against the rules in src/state.stet before it's saved. On
 - The price book's screens and unit prices, accounts and each refusal's words, and what happens with lost replies, restarts and people who act at once.
 
 ## Reading it
-Start at src/state.stet and src/access.stet, and then follow a price through shelves, packs, trips and comparison. Those four end with what their claims mean, and src/proofs/ has the comparison's lemmas. share/ has the units and money that both sides use, and the page starts in site/src/app.stet.
+Start at src/state.stet and src/access.stet, and then follow a price through shelves, packs, trips and comparison. Those four end with what their claims mean, and src/proofs/ has the comparison's lemmas. packs gets its exact answers from budgets. share/ has the units and money that both sides use, and the page starts in site/src/app.stet.
 
 The page uses Stet's look, data_table, dialog, toasts, tabs, menus, combobox and relative_time. Stet has no part for charts, so the bars are our own. Organize has links in place of the tabs widget, since each of its parts is a screen with its own address.
 

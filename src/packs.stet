@@ -1,7 +1,11 @@
 // The cheapest way to cover an amount with whole packs from one shelf.
 import ../share/amounts { Amount }
 import ../share/money { Usd }
+import ./budgets
 import ./shelves { Offer }
+
+// Up to this cost for one item, the very cheapest packs are found.
+const exact_up_to: Usd = 200
 
 pub data Purchase { offer: Offer, count: Size }
 pub data Basket { purchases: List<Purchase> = [], cost: Usd = 0 }
@@ -11,13 +15,24 @@ pub fn cheapest_basket(offers: [Offer], needed: Amount) -> Basket? {
   claim is_cheapest(result, offers, needed)
 
   if offers.is_empty() { return none }
+  good = good_basket(offers, needed.size())
+  if good.cost > exact_up_to { return good }
+  budgets.cheapest_below(good.cost, offers, needed.size()) else good
+}
+
+// This is quick for any amount, since it tries only some mixes.
+fn good_basket(offers: [Offer], needed: Size) -> Basket {
+  require not offers.is_empty()
+  claim is_honest(result, offers, needed)
+  claim beats_each_size(result.cost, offers, needed)
+  claim beats_promised_mixes(result.cost, offers, needed)
 
   // The best value goes last, where the search takes as many packs as it needs.
   var by_value = offers.list()
   proof values_are_ordered(offers)
   by_value.sort_with(goes_before)
   proof promised_mixes_are_tried(offers, by_value, mix_limit(offers.size))
-  search(by_value, needed.size(), mix_limit(offers.size))
+  search(by_value, needed, mix_limit(offers.size))
 }
 
 // This doesn't compare unit prices, since those are rounded.
@@ -72,8 +87,13 @@ fn search(offers: [Offer], needed: Size, limit: Size) -> Basket {
   best
 }
 
-fn Basket.plus(take self, offer: Offer, count: Size) -> Basket {
-  if count > 0 { @purchases.push(Purchase { offer, count }) }
+pub fn Basket.plus(take self, offer: Offer, count: Size) -> Basket {
+  if @purchases.find_where(bought => bought.offer == offer) is some(at) {
+    @purchases[at].count += count
+  } else if count > 0 {
+    @purchases.push(Purchase { offer, count })
+  }
+
   @cost += offer.price * count
   self
 }
@@ -91,14 +111,14 @@ pub spec fn is_cheapest(found: Basket?, offers: [Offer], needed: Amount) -> Bool
 }
 
 // The basket has enough, all in packs that are on offer, and costs what those add up to.
-spec fn is_honest(basket: Basket, offers: [Offer], needed: Int) -> Bool {
+pub spec fn is_honest(basket: Basket, offers: [Offer], needed: Int) -> Bool {
   basket.purchases.sum(bought => bought.count * bought.offer.pack.size()) >= needed
     and basket.purchases.sum(bought => bought.count * bought.offer.price.units) == basket.cost.units
     and every bought in basket.purchases { bought.count > 0 and offers.has(bought.offer) }
 }
 
 // Whichever packs are taken off the shelf, they don't cover the amount for less.
-spec fn is_unbeatable(cost: Usd, offers: [Offer], needed: Int) -> Bool {
+pub spec fn is_unbeatable(cost: Usd, offers: [Offer], needed: Int) -> Bool {
   every cart: List<Offer> {
     if cart.all(it => offers.has(it)) and cart.sum(it => it.pack.size()) >= needed {
       cost.units <= cart.sum(it => it.price.units)

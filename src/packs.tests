@@ -62,6 +62,13 @@ test "the best-value size is found exactly, whichever unit the list uses" {
   expect bought(flour, 4_816, :oz) == "50 × 5 lb + 1 × 51 lb = 120.45"
 }
 
+// With nine sizes, the quick search finds only the two cases for $200.
+test "a cost of $200 is still made the very cheapest, with a line for each size" {
+  var shelf = List.filled_by(7, i => offer(Hundredths.units(200 + 100 * i), :lb, 999.99))
+  shelf.extend([offer(1, :lb, 10.00), offer(24, :lb, 100.00)])
+  expect bought(shelf, 27, :lb) == "3 × 1 lb + 1 × 24 lb = 130.00"
+}
+
 type Ounces = Int where 1 <= it <= 40
 type Cents = Int where 1 <= it <= 500
 
