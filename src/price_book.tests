@@ -61,6 +61,28 @@ test "a price stops counting after a month, until a neighbor says that it's the 
   })
 }
 
+test "a shelf takes a new price after its old tags are cleared away" {
+  play(() => {
+    ((mart, rice), ann) = (mart_and_rice(), joined("ann"))
+    for pounds in 1..=12 {
+      _ = report(ann, mart, rice, amount(pound.quantity * pounds, :lb), 1.00)
+    }
+
+    wait(24h * 31)
+    tab = joined("bo").open_tab("/stores/{mart}")
+    for pounds in 1..=12 {
+      tab.click("Change {pounds} lb of Rice at Mart")
+      tab.click("No longer sold")
+    }
+
+    tab.click("Add a pack of Rice at Mart")
+    tab.type("Pack size", "1.5")
+    tab.type("Price of one pack ($)", "3")
+    tab.click("Report price")
+    expect tags(tab) == ["$3.00", "1.5 lb", "$2.00/lb"]
+  })
+}
+
 test "a report is saved once, whatever the network does" {
   play(() => {
     ((mart, rice), ann) = (mart_and_rice(), joined("ann"))
