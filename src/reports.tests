@@ -1,5 +1,7 @@
+import random
 import tasks
 import test_tabs
+import server/saved_state
 import server/scenarios { TestClient, anonymous, kill, start }
 import ./account { joined, signed_in }
 import ./main { play }
@@ -78,6 +80,38 @@ test "a shelf with twelve sizes takes new prices, but no more sizes" {
       and e.message.starts_with("12 sizes")
     _ = report(ann, mart, rice, amount(16, :oz), 2.00)
   })
+}
+
+data Sent { id: Text, pack: Amount, has_price: Bool, day: Int }
+
+test "only twelve other sizes with a price this month keep a report out" (seed: u32) {
+  var rng = random.new(seed), db = State {}, sent = List<Sent>(), day = 100
+  db.stores.put("mart", state.Store { name: "Mart", address: "" })
+  db.staples.put("rice", state.Staple { name: "Rice", aisle: :pantry, usual: pound })
+  for _ in 0..5 {
+    day += [1, 15, 30, 31][rng.below(4)]
+    var tx = saved_state.fake_tx("ann", Moment.epoch() + 24h * day)
+    for _ in 0..30 {
+      (pack, has_price) = (amount(pound.quantity * (1 + rng.below(20)), :lb), rng.chance(0.7))
+      others = sent.filter(it => it.has_price and it.day >= day - 30 and it.pack != pack)
+      if not has_price {
+        id = mark_gone(edit db, edit tx, "mart", "rice", pack)
+        sent.push(Sent { id, pack, has_price, day })
+      } else if Set.of(others.map(it => it.pack)).size < 12 {
+        id = add(edit db, edit tx, "mart", "rice", Sighting { pack, price: 1.00 })
+        sent.push(Sent { id, pack, has_price, day })
+      } else {
+        expect add(edit db, edit tx, "mart", "rice", Sighting { pack, price: 1.00 }) fails _
+      }
+
+      // Taking back a "No longer sold" puts a price back, and there has to be room for that.
+      if rng.chance(0.2) {
+        remove(backend.fake_user("ann"), edit db, sent.remove(rng.below(sent.size)).id)
+      }
+
+      expect shelves.offers_at(db, "mart", "rice", tx.now).size <= 12
+    }
+  }
 }
 
 test "neighbors who report at the same moment are all recorded" {
