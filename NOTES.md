@@ -37,7 +37,7 @@ The brief leaves these open. Each has the answer that the app gives today.
 - A price that's too old to count is still shown on its shelf, grayed, until it's 180 days old.
 - When a report is removed, the one before it is the latest again. A staple's page lists its last 200 reports.
 - A disabled person's reports still count, until an organizer removes them, which they can do all at once.
-- A store takes reports of at most 12 sizes of one staple in any month.
+- A store takes prices for at most 12 sizes of one staple in any month. "No longer sold" is always taken, and neither uses nor frees one of those places.
 - For an item that costs over $200, each size is tried alone, in any number. A mix has any number of the best-value size, and of each other size up to 500 packs if the shelf has 2 sizes, 40 for 3, 12 for 4, 6 for 5, 4 for 6, 2 for 7 or 8, and 1 for 9 to 12.
 - The best-value size is the one with the lowest exact price for its amount, or the larger in a tie.
 - An item that costs the same at both stores of a pair is bought at the first by name.

@@ -87,10 +87,12 @@ proof fn shortfall_is_real(most: [Int], offers: [Offer], needed: Int) {
 
 proof fn no_cart_has_more(cart: [Offer], most: [Int], offers: [Offer]) {
   require is_table(most, offers)
+
   spec cents = cart.sum(it => it.price.units)
-  claim cents >= 0 and if cart.all(it => offers.has(it)) and cents < most.size {
-    cart.sum(it => it.pack.size()) <= most[cents]
-  }
+  claim cents >= 0
+    and if cart.all(it => offers.has(it)) and cents < most.size {
+      cart.sum(it => it.pack.size()) <= most[cents]
+    }
 
   if cart.size > 0 { no_cart_has_more(cart[1..], most, offers) }
 }

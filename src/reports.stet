@@ -94,7 +94,7 @@ fn save(
   store.check_active()
   staple.check_active()
   staple.check_amount(pack)
-  check_room(db, store_id, staple_id, pack, tx.now)
+  if price is not none { check_room(db, store_id, staple_id, pack, tx.now) }
 
   id = tx.new_id()
   report = Report { store_id, staple_id, pack, price, reporter_id: tx.user_id, reported_at: tx.now }
@@ -103,12 +103,14 @@ fn save(
 }
 
 // Every list with this staple searches the shelf's sizes, so one prankster could slow them all.
+// A recent price keeps its place even if its pack is marked as gone, since that can be undone.
 fn check_room(db: State, store_id: Str, staple_id: Str, pack: Amount, now: Moment) {
   recent = db.shelf(store_id, staple_id, since: now - shelves.month)
-  sizes = Set.of(recent.map(report => report.pack.size()))
+  sizes =
+    Set.of(recent.filter(report => report.price is not none).map(report => report.pack.size()))
   if sizes.size >= max_sizes and not sizes.has(pack.size()) {
     fail calls.invalid(
-      "{max_sizes} sizes have already been reported here this month. Ask an organizer to remove the wrong ones."
+      "{max_sizes} sizes have already been priced here this month. Ask an organizer to remove the wrong ones."
     )
   }
 }

@@ -17,14 +17,7 @@ pub data Offer { pack: Amount, price: Price }
 
 pub fn is_fresh(reported_at: Moment, now: Moment) -> Bool { now - reported_at <= month }
 
-// 16 oz and 1 lb are the same pack, so a report of one replaces a report of the other.
-fn is_replaced(reports: [Report], at: Size) -> Bool {
-  require at < reports.size
-
-  reports[at + 1..].any(later => later.pack.size() == reports[at].pack.size())
-}
-
-// The last report of each pack size, however old it is.
+// The last report of each pack size, however old it is. 16 oz and 1 lb are the same size.
 pub fn latest(reports: [Report]) -> List<Report> {
   claim every found in result {
     any at in 0..reports.size { found == reports[at] and is_last_word(reports, at) }
@@ -36,9 +29,24 @@ pub fn latest(reports: [Report]) -> List<Report> {
 
   claim result.all_distinct(report => report.pack.size())
 
+  // This doesn't compare each pair of reports, since any number of sizes can be marked as gone.
+  var last_at = Map<Size, Size>()
+  for at, report in reports {
+    invariant every earlier in 0..at {
+      last_at.get(reports[earlier].pack.size()) is some(last)
+        and earlier <= last < at
+        and reports[last].pack.size() == reports[earlier].pack.size()
+    }
+
+    last_at[report.pack.size()] = at
+  }
+
   var kept = List<Report>()
   for at, report in reports {
-    if not is_replaced(reports, at) { kept.push(report) }
+    invariant kept.all_distinct(found => found.pack.size())
+    invariant every found in kept { last_at.get(found.pack.size()) is some(last) and last < at }
+
+    if last_at.get(report.pack.size()) == at { kept.push(report) }
   }
 
   kept
