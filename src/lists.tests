@@ -1,7 +1,7 @@
 import tasks
-import test_tabs { css }
+import test_tabs { css, open_blank_tab }
 import server/scenarios { TestClient, kill, start }
-import ./account { joined, signed_in }
+import ./account { joined, sign_in_by_form, signed_in }
 import ./main { play }
 import ./reports { mart_and_rice }
 import ./staples { add_staple, amount }
@@ -37,6 +37,36 @@ test "a shopper adds staples, changes an amount, removes one and undoes that" wi
     expect saved(ann) == ["1 lb Apples"]
     tab.click("Undo")
     expect saved(ann) == ["1 lb Apples", "2.5 L Whole milk"]
+  })
+}
+
+test "an amount is saved as the shopper writes it, with the unit that they then pick"
+    with test_tabs {
+  (language, typed, unit, expected) =
+    each(("en-US", "1,000", "g", "1000 g Rice"), ("de", "1,5", "kg", "1.5 kg Rice"))
+  play(() => {
+    (_, ann, tab) = (mart_and_rice(), joined("ann"), open_blank_tab())
+    tab.set_language(language)
+    tab.visit("/")
+    sign_in_by_form(tab, "ann", "a-password")
+    tab.click("Add Rice")
+    tab.type("Amount of Rice", typed)
+    tab.type("Unit of Rice", unit)
+    expect saved(ann) == [expected]
+  })
+}
+
+test "no unit is saved with a number that the row no longer shows" with test_tabs {
+  play(() => {
+    (_, ann) = (mart_and_rice(), joined("ann"))
+    tab = ann.open_tab("/")
+    tab.click("Add Rice")
+    tab.type("Amount of Rice", each("500g", "10000", ""))
+    tab.type("Unit of Rice", "g")
+    expect saved(ann) == ["1 lb Rice"]
+    tab.type("Amount of Rice", "500")
+    tab.press("enter")
+    expect saved(ann) == ["500 g Rice"]
   })
 }
 
