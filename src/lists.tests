@@ -1,6 +1,6 @@
 import tasks
 import test_tabs { css, open_blank_tab }
-import server/scenarios { TestClient, kill, start }
+import server/scenarios { TestClient, becomes_true, kill, start, wait }
 import ./account { joined, sign_in_by_form, signed_in }
 import ./main { play }
 import ./reports { mart_and_rice }
@@ -26,6 +26,9 @@ test "a shopper adds staples, changes an amount, removes one and undoes that" wi
     expect tab.value("Amount of Apples") == "1"
 
     tab.type("Amount of Whole milk", "lots")
+    tab.press("tab")
+    expect tab.is_visible("Enter a plain number such as 1.50, with at most 2 decimal places.")
+    tab.type("Amount of Whole milk", "0")
     tab.press("tab")
     expect tab.is_visible("Enter a number from 0.1 to 9,999.")
     tab.type("Amount of Whole milk", "2.5")
@@ -67,6 +70,30 @@ test "no unit is saved with a number that the row no longer shows" with test_tab
     tab.type("Amount of Rice", "500")
     tab.press("enter")
     expect saved(ann) == ["500 g Rice"]
+  })
+}
+
+test "a row ends up showing what's saved, after slow saves, a refusal or another device"
+    with test_tabs {
+  play(() => {
+    (eggs, ann) = (add_staple(signed_in("admin"), "Eggs", :count), joined("ann"))
+    tab = ann.open_tab("/")
+    tab.click("Add Eggs")
+    tab.set_network(:late_request(2s))
+    tab.type("Unit of Eggs", "dozen")
+    tab.type("Amount of Eggs", "1.5")
+    tab.press("enter")
+    tab.set_network(:ok)
+    wait(10s)
+    expect saved(ann) == ["1.5 dozen Eggs"]
+
+    tab.type("Unit of Eggs", "count")
+    expect tab.has_text(css("body"), "Enter a whole number of Eggs.")
+    expect tab.value("Amount of Eggs") == "1.5" and tab.value("Unit of Eggs") == "dozen"
+
+    ann.send(Server.lists.set_amount(eggs, amount(6, :count)))
+    expect becomes_true(10s, () => tab.value("Amount of Eggs") == "6")
+    expect tab.value("Unit of Eggs") == "count"
   })
 }
 

@@ -3,7 +3,6 @@ import icons { Icon }
 import text_search
 import widgets/combobox { Combobox }
 import widgets/toasts
-import ../../share/amounts { Amount, Hundredths, Quantity }
 import ../../src/lists { Item }
 import ../../src/staples { Staple }
 
@@ -61,44 +60,36 @@ view ItemRow(item: Item) {
   // The fields show what's being saved until the server replies. If it refuses, they go back.
   live amount = Server.lists.set_amount.pending_for(@id)?.amount else item.amount
 
-  var mistyped: Text? = none
-
-  fn set_quantity(typed: Str) {
-    if Hundredths.read(typed.trim()) is some(number) and Quantity.of(number) is some(quantity) {
-      @mistyped = none
-      Server.lists.set_amount(@id, Amount { ..@amount, quantity })
-    } else {
-      @mistyped = typed
-    }
-  }
-
-  <li class="item">
-    <span class="name">
-      {@name}
-      if item.staple.is_retired { " " <span class="badge warning">"Retired"</span> }
-    </span>
-    <input
-      aria-label="Amount of {@name}"
-      inputmode="decimal"
-      aria-invalid={@mistyped is not none}
-      value={@mistyped else @amount.number()}
-      on.change={set_quantity(value)}
-    />
-    <select
-      aria-label="Unit of {@name}"
-      value={@amount.unit}
-      on.change={Server.lists.set_amount(@id, Amount { ..@amount, unit: value })}
-    >
-      for unit in item.amount.unit.measure.units() key unit {
-        <option value={unit.name}>{unit.label}</option>
+  // As a form, it reads a number as the app's other fields do, and saves it with the unit beside it.
+  <li>
+    <form
+      class="item"
+      on.submit={
+        Server.lists.set_amount(@id, form)
+        form.reset()
       }
-    </select>
-    <button class="ghost icon" aria-label="Remove {@name}" on.click={remove(item)}>
-      <Icon name={icons.x}/>
-    </button>
-    if @mistyped is not none {
-      <small class="field-error" role="alert">"Enter a number from 0.1 to 9,999."</small>
-    }
+    >
+      <span class="name">
+        {@name}
+        if item.staple.is_retired { " " <span class="badge warning">"Retired"</span> }
+      </span>
+      <input
+        name="quantity"
+        aria-label="Amount of {@name}"
+        inputmode="decimal"
+        autocomplete="off"
+        value={@amount.number()}
+        on.change={form.submit()}
+      />
+      <select name="unit" aria-label="Unit of {@name}" value={@amount.unit} on.change={form.submit()}>
+        for unit in item.amount.unit.measure.units() key unit {
+          <option value={unit.name}>{unit.label}</option>
+        }
+      </select>
+      <button type="button" class="ghost icon" aria-label="Remove {@name}" on.click={remove(item)}>
+        <Icon name={icons.x}/>
+      </button>
+    </form>
   </li>
 }
 
