@@ -296,3 +296,17 @@ test "a checked box lasts until its amount changes, or all are unchecked" {
     expect not tab.is_checked("Eggs in the cart") and tab.count(css(".pick")) == 3
   })
 }
+
+test "a check mark that arrives late doesn't check off a larger amount" {
+  play(() => {
+    town = set_up_town()
+    tab = town.ann.open_tab("/trip")
+    tab.set_network(:late_request(3s))
+    tab.click("Rice in the cart")
+    town.ann.send(Server.lists.set_amount(town.rice, amount(10, :lb)))
+    tab.set_network(:ok)
+    wait(10s)
+    expect not tab.is_checked("Rice in the cart")
+    expect tab.has_text(css("body"), "Your list now has 10 lb of Rice, so it wasn't checked off.")
+  })
+}
