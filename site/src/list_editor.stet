@@ -60,11 +60,13 @@ view ItemRow(item: Item) {
   // The fields show what's being saved until the server replies. If it refuses, they go back.
   live amount = Server.lists.set_amount.pending_for(@id)?.amount else item.amount
 
-  // As a form, it reads a number as the app's other fields do, and saves it with the unit beside it.
+  // A form reads the number as the app's other fields do, and saves it along with its unit.
   <li>
     <form
       class="item"
       on.submit={
+        // allow(form-timing): a form that waited would drop the unit that's picked next.
+        // allow(unchecked-edit): the two fields are one amount, and the last one entered stands.
         Server.lists.set_amount(@id, form)
         form.reset()
       }
@@ -81,7 +83,12 @@ view ItemRow(item: Item) {
         value={@amount.number()}
         on.change={form.submit()}
       />
-      <select name="unit" aria-label="Unit of {@name}" value={@amount.unit} on.change={form.submit()}>
+      <select
+        name="unit"
+        aria-label="Unit of {@name}"
+        value={@amount.unit}
+        on.change={form.submit()}
+      >
         for unit in item.amount.unit.measure.units() key unit {
           <option value={unit.name}>{unit.label}</option>
         }
