@@ -87,8 +87,13 @@ export mutation set_in_cart(
   edit db: State,
   edit tx: Tx,
   staple_id: Text,
+  seen: Amount,
   is_in_cart: Bool,
 ) {
+  // Only the amount that the shopper saw can be checked off.
+  spec listed = access.own_list(old db, user).needs.get(staple_id)
+  claim if succeeds and is_in_cart { listed?.amount == seen }
+
   var list = access.own_list(db, user)
   list.needs[staple_id] = Need { ..need_in(list, staple_id), is_in_cart }
   save(edit db, tx, list)

@@ -231,7 +231,7 @@ fn save_list(edit db: State, owner: Str, town: Town) {
   _ = lists.set_least_saving(user, edit db, edit tx, Edit.of(5.00, town.least_saving))
   for wanted in town.list.reversed() {
     lists.add(user, edit db, edit tx, wanted.good, wanted.amount)
-    lists.set_in_cart(user, edit db, edit tx, wanted.good, wanted.is_in_cart)
+    lists.set_in_cart(user, edit db, edit tx, wanted.good, wanted.amount, wanted.is_in_cart)
   }
 }
 

@@ -76,10 +76,11 @@ pub fn remove_item(theirs: HiddenList, user: User, id: Text) -> Holds fails noth
   theirs.stays_in_lists(user, (db, tx) => lists.remove(user, edit db, edit tx, id))
 }
 
-pub fn set_in_cart(theirs: HiddenList, user: User, id: Text, to: Bool) -> Holds fails nothing {
+pub fn set_in_cart(theirs: HiddenList, user: User, id: Text, seen: Amount, to: Bool) -> Holds
+    fails nothing {
   claim result
 
-  theirs.stays_in_lists(user, (db, tx) => lists.set_in_cart(user, edit db, edit tx, id, to))
+  theirs.stays_in_lists(user, (db, tx) => lists.set_in_cart(user, edit db, edit tx, id, seen, to))
 }
 
 pub fn empty_cart(theirs: HiddenList, user: User) -> Holds fails nothing {

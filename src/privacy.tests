@@ -98,7 +98,7 @@ fn change(secret: Secret, ann: TestClient, listed: (Text, Text), is_first: Bool)
       needed = if is_first { amount(1, :lb) } else { amount(900, :kg) }
       ann.post_call(Server.lists.set_amount(listed.0, needed))
     }
-    :check_mark => ann.post_call(Server.lists.set_in_cart(listed.0, is_first))
+    :check_mark => ann.post_call(Server.lists.set_in_cart(listed.0, amount(3, :lb), is_first))
   }
 }
 

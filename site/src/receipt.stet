@@ -30,7 +30,7 @@ view PickRow(pick: Pick) {
         type="checkbox"
         aria-label="{@name} in the cart"
         checked={@is_in_cart}
-        on.change={Server.lists.set_in_cart(@id, checked)}
+        on.change={Server.lists.set_in_cart(@id, pick.item.amount, checked)}
       />
       <span class="what">
         <span><b>{@name}</b>" "<span class="muted">"({pick.item.amount.label()})"</span></span>
