@@ -44,5 +44,5 @@ The brief leaves these open. Each has the answer that the app gives today.
 - Of stores or pairs that cost the same, the first by name is the cheapest. No pair is shown unless it's cheaper than every store that prices the whole list.
 - A store that lacks a price is charted last, with a hatched bar for the part that it does price.
 - Stores and staples are retired, and can be restored. No two in use share a name. A retired store is in no comparison. A retired staple takes no reports, but stays on lists and still needs a price, until each owner removes it.
-- Changing an item's amount unchecks it on the trip.
+- Changing an item's amount unchecks it on the trip, and a check mark for the old amount that arrives later is refused. If two devices set an amount, the last one stands.
 - Sample reports are in the name of the organizer who loaded them. Retiring the sample's stores takes their prices out of use.

@@ -95,7 +95,13 @@ export mutation set_in_cart(
   claim if succeeds and is_in_cart { listed?.amount == seen }
 
   var list = access.own_list(db, user)
-  list.needs[staple_id] = Need { ..need_in(list, staple_id), is_in_cart }
+  amount = need_in(list, staple_id).amount
+  if is_in_cart and amount != seen {
+    name = staples.find(db, staple_id).details.name
+    fail calls.invalid("Your list now has {amount.label()} of {name}, so it wasn't checked off.")
+  }
+
+  list.needs[staple_id] = Need { amount, is_in_cart }
   save(edit db, tx, list)
 }
 
