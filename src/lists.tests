@@ -36,10 +36,14 @@ test "a shopper adds staples, changes an amount, removes one and undoes that" wi
     expect saved(ann) == ["1 lb Apples", "2.5 L Whole milk"]
     expect not tab.is_visible("Enter a number from 0.1 to 9,999.")
 
+    milk = copy ann.send(Server.lists.mine())[1]
+    ann.send(Server.lists.set_in_cart(milk.staple.id, milk.amount, true))
+    tab.reload()
     tab.click("Remove Whole milk")
     expect saved(ann) == ["1 lb Apples"]
     tab.click("Undo")
     expect saved(ann) == ["1 lb Apples", "2.5 L Whole milk"]
+    expect ann.send(Server.lists.mine())[1].is_in_cart
   })
 }
 
