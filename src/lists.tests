@@ -47,6 +47,23 @@ test "a shopper adds staples, changes an amount, removes one and undoes that" wi
   })
 }
 
+test "undoing a removal leaves every part of any list as it was" with test_tabs {
+  (removed, is_in_cart) = (each(0..2), each(false, true))
+  play(() => {
+    (admin, ann) = (signed_in("admin"), joined("ann"))
+    for at, needed in [amount(1.5, :dozen), amount(750, :g)] {
+      id = add_staple(admin, "Staple {at}", needed.unit)
+      ann.send(Server.lists.add(id, needed))
+      ann.send(Server.lists.set_in_cart(id, needed, is_in_cart == (at == removed)))
+    }
+
+    (before, tab) = (ann.send(Server.lists.mine()), ann.open_tab("/"))
+    tab.click("Remove Staple {removed}")
+    tab.click("Undo")
+    expect ann.send(Server.lists.mine()) == before
+  })
+}
+
 test "an amount is saved as the shopper writes it, with the unit that they then pick"
     with test_tabs {
   (language, typed, unit, expected) =
