@@ -9,6 +9,12 @@ The brief leaves these open. Each has the answer that the app gives today.
 - **When is a second stop "worth the trip"?** When it saves at least what the shopper asks of it, which is $5.00 until they change it.
 - **Who is a neighbor?** Anyone who joins with a working email address. An organizer can disable a shopper.
 - **Which currency?** US dollars, with no tax, coupons or multi-buy deals.
+- **May two people have the same name?** Yes. So a stranger can join as "Ann", and even an organizer can't tell which Ann made a report before disabling one. Names could be unique, or organizers could see each reporter's email address.
+- **Should one person's reports be limited?** They aren't, and each counts at once. A script can send thousands a minute, which slows everyone's saves until an organizer disables it. There could be a daily limit.
+- **Is a history of 200 reports enough?** An older one can still count, but the page offers no way to remove just that one. A new price or "No longer sold" overrides it. The history could have more pages.
+- **Are 12 sizes a month enough?** Meat that's packed by weight can use them up, and a 13th is refused even if the others have sold out. Such packs could be reported by the pound, or a sold-out size could give up its place.
+- **Should a retired staple hold up a list?** It does. Nobody can report it, so within a month a list that has it gets no verdict until its owner removes it. It could be left out of the costs instead.
+- **Should a trip stay fixed once it's begun?** It doesn't. A new report can move an item to another store, even one that's checked off.
 
 ## Who may do what
 - A **visitor** can join or sign in, and sees nothing else.
@@ -24,7 +30,7 @@ The brief leaves these open. Each has the answer that the app gives today.
 5. No store that prices my whole list costs less than the one that's named the cheapest, and the same goes for pairs.
 6. The extra stop's saving is the cheapest store's total less the cheapest pair's.
 7. Only an organizer lists or changes stores and staples.
-8. Nobody reports a price in my name, dates one in the future, or edits a report.
+8. Nobody else reports a price from my account, dates one in the future, or edits a report.
 9. Only I or an organizer can remove my report.
 10. A report is about a store and a staple in the book, in a unit that suits that staple.
 11. A staple is never deleted, and never changes between weight, volume and count, since private lists may have amounts of it.

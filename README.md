@@ -26,9 +26,11 @@ The proofs are about the server, and about calls that return. They don't rule ou
 - **The verdict follows from those two routes** (src/trips.stet). With both, the saving is the difference of their totals, and it's worth it exactly if that's at least what you ask. With only a store, a second stop saves nothing. With only a pair, the list takes two stops. With neither, there aren't enough prices.
 - **The chart has each store in use once,** with the total of what it prices, and each item that it doesn't.
 
+**Checking off an item succeeds only for the amount that's on your list** (src/lists.stet). That the page sends the amount that it shows, and that a new amount unchecks the item, is only tested.
+
 **Lists are private** (src/privacy.stet). Only one function can open a list, and only for its owner. Nothing on someone else's list changes your reply or refusal from any route for lists, the comparison, reports, the price book, stores, staples or the sample. None of those copies a list into another table, though for `reports/remove_all_by` and `sample/load` that's only tested. The proof covers the exports that are listed in that file, and says nothing of timing.
 
-**No mutation breaks the rules on saved data** (src/state.stet). Only its owner changes a list, and only an organizer changes stores and staples. A staple is never deleted, and keeps its measure. Nobody forges, postdates or edits a report, only its reporter or an organizer removes one, and it's of a listed store and staple, in that staple's measure. The one function that saves a list is only given new amounts of staples in the book, in their measures (src/lists.stet). All of this is about changes, so it doesn't cover rows that another release saved.
+**No mutation breaks the rules on saved data** (src/state.stet). Only its owner changes a list, and only an organizer changes stores and staples. A staple is never deleted, and keeps its measure. Nobody makes a report under another's account (though names needn't be unique), postdates one or edits one, only its reporter or an organizer removes one, and it's of a listed store and staple, in that staple's measure. The one function that saves a list is only given new amounts of staples in the book, in their measures (src/lists.stet). All of this is about changes, so it doesn't cover rows that another release saved.
 
 ## What's checked as it runs
 Each change is checked against the rules in src/state.stet before it's saved. One of those is only checked, and not proved: that only an organizer sets someone else's name.
