@@ -108,6 +108,8 @@ action remove(item: Item) {
   if item.staple.is_retired { return }
   if await toasts.show_with_button("{item.staple.details.name} removed.", "Undo") {
     await Server.lists.add(item.staple.id, item.amount)
-    if item.is_in_cart { await Server.lists.set_in_cart(item.staple.id, item.amount, true) }
+    if item.is_in_cart {
+      await Server.lists.set_in_cart(item.staple.id, item.amount, true)
+    }
   }
 }

@@ -149,10 +149,6 @@ proof fn line_is_supplied(line: Line, route: Route, lines: [Line], db: State, no
   spec id = line.item.staple.id
   claim any stop in route.stops { supplies(stop, id, line.item.amount, db, now) }
 
-  prove every store_id, basket in line.baskets {
-    is_enough(basket, store_id, id, line.item.amount, db, now)
-  }
-
   prove any stop in route.stops { count_for(stop.picks, id) > 0 }
   prove every stop in route.stops {
     if count_for(stop.picks, id) > 0 { supplies(stop, id, line.item.amount, db, now) }
