@@ -8,6 +8,8 @@ import ./main { play }
 import ./people { invited }
 import ./staples { add_staple, amount }
 import ./stores { add_store }
+import ./lists
+import ./comparison
 
 with scenarios
 
@@ -79,6 +81,43 @@ test "a shelf with twelve sizes takes new prices, but no more sizes" {
     expect report(ann, mart, rice, amount(13, :lb), 1.00) fails e
       and e.message.starts_with("12 sizes")
     _ = report(ann, mart, rice, amount(16, :oz), 2.00)
+  })
+}
+
+// Mart's shelf of chicken. Ann has priced twelve trays there at $3.00 each, and needs 3 lb.
+data Trays { ann: TestClient, mart: Text, chicken: Text }
+
+// The trays are numbers 1 to 12, and weigh from 1.01 lb to 1.12 lb.
+fn tray(number: Int) -> Amount { amount(amounts.Hundredths.units(100 + number), :lb) }
+
+fn Trays.new() -> Trays {
+  (admin, ann) = (signed_in("admin"), joined("ann"))
+  (mart, chicken) = (add_store(admin, "Mart"), add_staple(admin, "Chicken", :lb))
+  for number in 1..=12 { _ = report(ann, mart, chicken, tray(number), 3.00) }
+  ann.send(Server.lists.add(chicken, amount(3, :lb)))
+  Trays { ann, mart, chicken }
+}
+
+fn Trays.price(self, pack: Amount, price: Price) { _ = report(@ann, @mart, @chicken, pack, price) }
+
+fn Trays.mark_gone(self, pack: Amount) -> Text {
+  @ann.send(Server.reports.mark_gone(@mart, @chicken, pack))
+}
+
+// What Ann is told to buy.
+fn Trays.bought(self) -> Text {
+  route = @ann.send(Server.comparison.mine())?.one_stop else return "nothing"
+  purchases = route.stops[0].picks[0].basket.purchases
+  packs = purchases.map(it => "{it.count} × {it.offer.pack.label()}")
+  "{packs.sorted().join(" + ")} = {route.total}"
+}
+
+test "a shelf whose sizes are all gone takes a new one" {
+  play(() => {
+    shelf = Trays()
+    for number in 1..=12 { _ = shelf.mark_gone(tray(number)) }
+    shelf.price(amount(2, :lb), 6.00)
+    expect shelf.bought() == "2 × 2 lb = 12.00"
   })
 }
 
