@@ -47,6 +47,11 @@ export mutation add(
   staple_id: Text,
   sighting: Sighting,
 ) -> Text {
+  // A price is only refused for room if it's of a new size, and twelve or more count.
+  spec counting = shelves.offers_at(old db, store_id, staple_id, old tx.now)
+  spec has_room = counting.size < 12 or counting.any(it => it.pack.size() == sighting.pack.size())
+  claim succeeds == (is_reportable(old db, store_id, staple_id, sighting.pack) and has_room)
+
   save(edit db, edit tx, store_id, staple_id, sighting.pack, sighting.price)
 }
 
@@ -58,6 +63,8 @@ export mutation mark_gone(
   staple_id: Text,
   pack: Amount,
 ) -> Text {
+  claim succeeds == is_reportable(old db, store_id, staple_id, pack)
+
   save(edit db, edit tx, store_id, staple_id, pack, none)
 }
 
@@ -113,4 +120,15 @@ fn check_room(db: State, store_id: Str, staple_id: Str, pack: Amount, now: Momen
       "{max_sizes} sizes have already been priced here this month. Ask an organizer to remove the wrong ones."
     )
   }
+}
+
+// ## What the claims mean
+
+// The store and the staple are in use, and the pack is one that the staple could come in.
+spec fn is_reportable(db: State, store_id: Text, staple_id: Text, pack: Amount) -> Bool {
+  stores.is_in_use(db, store_id)
+    and db.staples.row(staple_id) is some(staple)
+    and not staple.is_retired
+    and staple.measure() == pack.unit.measure
+    and not pack.splits_an_item()
 }

@@ -121,34 +121,59 @@ test "a shelf whose sizes are all gone takes a new one" {
   })
 }
 
-data Sent { id: Text, pack: Amount, has_price: Bool, day: Int }
+const shelf_is_full = "This shelf is full. Mark a size as no longer sold to make room."
 
-test "only twelve other sizes with a price this month keep a report out" (seed: u32) {
+data Sent { id: Text, pounds: Int, has_price: Bool, day: Int }
+
+// The sizes whose latest report is a price from the last 30 days.
+fn sizes_that_count(sent: [Sent], day: Int) -> List<Int> {
+  List.filled_by(20, i => i + 1).filter(pounds => {
+    sent.last_where(it => it.pounds == pounds) is some(last)
+      and last.has_price
+      and last.day >= day - 30
+  })
+}
+
+test "a change is refused just if it adds a size to twelve or more that count" (seed: u32) {
   var rng = random.new(seed), db = State {}, sent = List<Sent>(), day = 100
   db.stores.put("mart", state.Store { name: "Mart", address: "" })
   db.staples.put("rice", state.Staple { name: "Rice", aisle: :pantry, usual: pound })
   for _ in 0..5 {
     day += [1, 15, 30, 31][rng.below(4)]
     var tx = saved_state.fake_tx("ann", Moment.epoch() + 24h * day)
-    for _ in 0..30 {
-      (pack, has_price) = (amount(pound.quantity * (1 + rng.below(20)), :lb), rng.chance(0.7))
-      others = sent.filter(it => it.has_price and it.day >= day - 30 and it.pack != pack)
-      if not has_price {
+    for _ in 0..50 {
+      (counting, pounds) = (sizes_that_count(sent, day), 1 + rng.below(20))
+      pack = if rng.chance(0.5) {
+        amount(pound.quantity * pounds, :lb)
+      } else {
+        amount(pound.quantity * pounds * 16, :oz)
+      }
+
+      if not sent.is_empty() and rng.chance(0.25) {
+        var rest = copy sent
+        id = rest.remove(sent.size - 1 - rng.below(min(sent.size, 40))).id
+        if counting.size < 12 or sizes_that_count(rest, day).all(it => counting.has(it)) {
+          remove(backend.fake_user("ann"), edit db, id)
+        } else {
+          expect remove(backend.fake_user("ann"), edit db, id) fails calls.CallError(e)
+            and e.message == shelf_is_full
+
+          // Removing all of someone's reports does this anyway, which overfills the shelf.
+          db.reports.remove(id)
+        }
+
+        sent = rest
+      } else if rng.chance(0.3) {
         id = mark_gone(edit db, edit tx, "mart", "rice", pack)
-        sent.push(Sent { id, pack, has_price, day })
-      } else if Set.of(others.map(it => it.pack)).size < 12 {
+        sent.push(Sent { id, pounds, has_price: false, day })
+      } else if counting.size < 12 or counting.has(pounds) {
         id = add(edit db, edit tx, "mart", "rice", Sighting { pack, price: 1.00 })
-        sent.push(Sent { id, pack, has_price, day })
+        sent.push(Sent { id, pounds, has_price: true, day })
       } else {
         expect add(edit db, edit tx, "mart", "rice", Sighting { pack, price: 1.00 }) fails _
       }
 
-      // Taking back a "No longer sold" puts a price back, and there has to be room for that.
-      if rng.chance(0.2) {
-        remove(backend.fake_user("ann"), edit db, sent.remove(rng.below(sent.size)).id)
-      }
-
-      expect shelves.offers_at(db, "mart", "rice", tx.now).size <= 12
+      expect shelves.offers_at(db, "mart", "rice", tx.now).size == sizes_that_count(sent, day).size
     }
   }
 }
