@@ -12,7 +12,6 @@ The brief leaves these open. Each has the answer that the app gives today.
 - **May two people have the same name?** Yes. So a stranger can join as "Ann", and even an organizer can't tell which Ann made a report before disabling one. Names could be unique, or organizers could see each reporter's email address.
 - **Should one person's reports be limited?** They aren't, and each counts at once. A script can send thousands a minute, which slows everyone's saves until an organizer disables it. There could be a daily limit.
 - **Is a history of 200 reports enough?** An older one can still count, but the page offers no way to remove just that one. A new price or "No longer sold" overrides it. The history could have more pages.
-- **Are 12 sizes a month enough?** Meat that's packed by weight can use them up, and a 13th is refused even if the others have sold out. Such packs could be reported by the pound, or a sold-out size could give up its place.
 - **Should a retired staple hold up a list?** It does. Nobody can report it, so within a month a list that has it gets no verdict until its owner removes it. It could be left out of the costs instead.
 - **Should a trip stay fixed once it's begun?** It doesn't. A new report can move an item to another store, even one that's checked off.
 
@@ -34,6 +33,7 @@ The brief leaves these open. Each has the answer that the app gives today.
 9. Only I or an organizer can remove my report.
 10. A report is about a store and a staple in the book, in a unit that suits that staple.
 11. A staple is never deleted, and never changes between weight, volume and count, since private lists may have amounts of it.
+12. A shelf with fewer than 12 sizes that count never refuses a price for lack of room.
 
 ## Other rules that people will notice
 - Amounts run from 0.1 to 9,999, with up to two decimals, and counted things come in whole numbers. Prices run from $0.01 to $999.99.
@@ -43,7 +43,10 @@ The brief leaves these open. Each has the answer that the app gives today.
 - A price that's too old to count is still shown on its shelf, grayed, until it's 180 days old.
 - When a report is removed, the one before it is the latest again. A staple's page lists its last 200 reports.
 - A disabled person's reports still count, until an organizer removes them, which they can do all at once.
-- A store takes prices for at most 12 sizes of one staple in any month. "No longer sold" is always taken, and neither uses nor frees one of those places.
+- A shelf is one staple at one store. A size counts there if its latest report is a price from the last month, so one that's marked gone or has lapsed holds no place.
+- A new price for a size that counts is always taken, and so is "No longer sold". While 12 or more count, a price for any other size is refused, even by "Same": "This shelf is full. Mark a size as no longer sold to make room."
+- Removing one report is refused in those words too, whoever asks, if it would bring a size back while 12 or more count.
+- Removing all of a disabled person's reports is never refused for room. Every price that it brings back counts, even beyond 12.
 - For an item that costs over $200, each size is tried alone, in any number. A mix has any number of the best-value size, and of each other size up to 500 packs if the shelf has 2 sizes, 40 for 3, 12 for 4, 6 for 5, 4 for 6, 2 for 7 or 8, and 1 for 9 to 12.
 - The best-value size is the one with the lowest exact price for its amount, or the larger in a tie.
 - An item that costs the same at both stores of a pair is bought at the first by name.

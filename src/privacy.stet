@@ -110,10 +110,10 @@ pub fn mark_gone(theirs: HiddenList, store: Text, staple: Text, pack: Amount) ->
   theirs.is_kept_by((db, tx) => reports.mark_gone(edit db, edit tx, store, staple, pack))
 }
 
-pub fn remove_report(theirs: HiddenList, user: User, id: Text) -> Holds fails nothing {
+pub fn remove_report(theirs: HiddenList, user: User, now: Now, id: Text) -> Holds fails nothing {
   claim result
 
-  theirs.is_kept_by((db, _) => reports.remove(user, edit db, id))
+  theirs.is_kept_by((db, _) => reports.remove(user, edit db, now, id))
 }
 
 pub fn add_store(theirs: HiddenList, staff: Staff, details: stores.Details) -> Holds fails nothing {

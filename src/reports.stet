@@ -1,6 +1,6 @@
 // Reporting prices, and taking a report back.
 import calls
-import server/backend { Staff, Tx, User }
+import server/backend { Now, Staff, Tx, User }
 import ../share/amounts { Amount }
 import ../share/money { Price }
 import ./access
@@ -11,7 +11,10 @@ import ./state { Report, State }
 import ./stores
 
 const history_size = 200
+
+// Every list with a staple searches its shelves' sizes, so one prankster could slow them all.
 const max_sizes = 12
+const no_room = "This shelf is full. Mark a size as no longer sold to make room."
 
 pub data Sighting { pack: Amount, price: Price }
 
@@ -70,17 +73,21 @@ export mutation mark_gone(
 
 // The pack's previous report then counts again. Reports are never edited, so an id is enough to say
 // which one the person saw.
-export mutation remove(user: User, edit db: State, id: Text) {
+export mutation remove(user: User, edit db: State, now: Now, id: Text) {
   report = db.reports.get(id) else return
   if not access.may_remove(user, report) {
     fail calls.forbidden("Only its reporter or an organizer can remove a report.")
   }
 
+  // If this brings back a size that has no room, failing undoes it.
+  sizes_before = shelves.offers_at(db, report.store_id, report.staple_id, now).size
   db.reports.remove(id)
+  sizes_after = shelves.offers_at(db, report.store_id, report.staple_id, now).size
+  if sizes_before >= max_sizes and sizes_after > sizes_before { fail calls.invalid(no_room) }
 }
 
 // Cleans up after a prankster. They have to be disabled first, so that one slip can't erase a
-// helpful neighbor's work.
+// helpful neighbor's work. Every price that this brings back counts, even on a full shelf.
 export mutation remove_all_by(_: Staff, edit db: State, edit tx: Tx, reporter_id: Text) {
   if tx.members.get(reporter_id)?.disabled != true {
     fail calls.invalid("Disable their account before you remove all their reports.")
@@ -109,16 +116,10 @@ fn save(
   id
 }
 
-// Every list with this staple searches the shelf's sizes, so one prankster could slow them all.
-// A recent price keeps its place even if its pack is marked as gone, since that can be undone.
 fn check_room(db: State, store_id: Str, staple_id: Str, pack: Amount, now: Moment) {
-  recent = db.shelf(store_id, staple_id, since: now - shelves.month)
-  sizes =
-    Set.of(recent.filter(report => report.price is not none).map(report => report.pack.size()))
-  if sizes.size >= max_sizes and not sizes.has(pack.size()) {
-    fail calls.invalid(
-      "{max_sizes} sizes have already been priced here this month. Ask an organizer to remove the wrong ones."
-    )
+  counting = shelves.offers_at(db, store_id, staple_id, now)
+  if counting.size >= max_sizes and not counting.any(offer => offer.pack.size() == pack.size()) {
+    fail calls.invalid(no_room)
   }
 }
 

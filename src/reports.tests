@@ -1,8 +1,8 @@
 import random
 import tasks
-import test_tabs
+import test_tabs { css }
 import server/saved_state
-import server/scenarios { TestClient, anonymous, kill, start }
+import server/scenarios { TestClient, anonymous, kill, start, wait }
 import ./account { joined, signed_in }
 import ./main { play }
 import ./people { invited }
@@ -10,6 +10,7 @@ import ./staples { add_staple, amount }
 import ./stores { add_store }
 import ./lists
 import ./comparison
+import ./price_book
 
 with scenarios
 
@@ -30,6 +31,7 @@ pub fn mart_and_rice() -> (Text, Text) {
 }
 
 const pound = amount(1, :lb)
+const shelf_is_full = "This shelf is full. Mark a size as no longer sold to make room."
 
 test "a report can be removed by just those who are offered that" {
   play(() => {
@@ -78,8 +80,7 @@ test "a shelf with twelve sizes takes new prices, but no more sizes" {
       _ = report(ann, mart, rice, amount(pound.quantity * pounds, :lb), 1.00)
     }
 
-    expect report(ann, mart, rice, amount(13, :lb), 1.00) fails e
-      and e.message.starts_with("12 sizes")
+    expect report(ann, mart, rice, amount(13, :lb), 1.00) fails e and e.message == shelf_is_full
     _ = report(ann, mart, rice, amount(16, :oz), 2.00)
   })
 }
@@ -104,6 +105,12 @@ fn Trays.mark_gone(self, pack: Amount) -> Text {
   @ann.send(Server.reports.mark_gone(@mart, @chicken, pack))
 }
 
+// The tags that aren't grayed, from the smallest.
+fn Trays.counting(self) -> List<Text> {
+  tags = @ann.send(Server.price_book.of_staple(@chicken)).shelves[0].tags
+  tags.filter(tag => tag.is_fresh).map(tag => "{tag.pack.label()} at {tag.price}")
+}
+
 // What Ann is told to buy.
 fn Trays.bought(self) -> Text {
   route = @ann.send(Server.comparison.mine())?.one_stop else return "nothing"
@@ -121,7 +128,101 @@ test "a shelf whose sizes are all gone takes a new one" {
   })
 }
 
-const shelf_is_full = "This shelf is full. Mark a size as no longer sold to make room."
+test "a size that's marked gone gives up its place, and needs one to come back" {
+  play(() => {
+    shelf = Trays()
+    expect shelf.price(amount(2, :lb), 5.00) fails e and e.message == shelf_is_full
+    shelf.price(tray(5), 2.90)
+    gone = shelf.mark_gone(tray(1))
+    shelf.price(amount(2, :lb), 5.00)
+    expect shelf.bought() == "1 × 1.05 lb + 1 × 2 lb = 7.90"
+
+    for person in [copy shelf.ann, invited("olga", :organizer).0] {
+      expect person.send(Server.reports.remove(gone)) fails e and e.message == shelf_is_full
+    }
+
+    expect shelf.ann.send(Server.reports.history(shelf.chicken)).any(past => past.id == gone)
+    expect shelf.price(tray(1), 3.10) fails e and e.message == shelf_is_full
+    _ = shelf.mark_gone(tray(2))
+    shelf.ann.send(Server.reports.remove(gone))
+    expect shelf.counting().size == 12 and shelf.counting()[0] == "1.01 lb at 3.00"
+  })
+}
+
+test "removing all of a prankster's reports brings back every price, even beyond twelve" {
+  play(() => {
+    (shelf, (mal, mal_id), (olga, _)) = (Trays(), invited("mal"), invited("olga", :organizer))
+    _ = mal.send(Server.reports.mark_gone(shelf.mart, shelf.chicken, tray(1)))
+    shelf.price(amount(2, :lb), 5.00)
+    olga.send(Server.people.set_disabled(mal_id, true))
+    olga.send(Server.reports.remove_all_by(mal_id))
+    expect shelf.counting().size == 13 and shelf.bought().ends_with(" + 1 × 2 lb = 8.00")
+
+    for number in [1, 2] {
+      expect shelf.price(amount(5, :lb), 9.00) fails e and e.message == shelf_is_full
+      _ = shelf.mark_gone(tray(number))
+    }
+
+    shelf.price(amount(5, :lb), 9.00)
+  })
+}
+
+test "a price that has lapsed holds no place, and needs one to be the same again" with test_tabs {
+  play(() => {
+    var shelf = Trays()
+    wait(24h * 31)
+    shelf.ann = signed_in("ann")
+    for number in 1..=12 { shelf.price(amount(tray(number).quantity + 1, :lb), 5.00) }
+
+    tab = shelf.ann.open_tab("/stores/{shelf.mart}")
+    tab.click("Same price for 1.01 lb of Chicken at Mart")
+    expect tab.has_text(css("body"), shelf_is_full) and tab.count(css(".tag.stale")) == 12
+  })
+}
+
+test "the page says why, if there's no room to undo, remove or add" with test_tabs {
+  play(() => {
+    shelf = Trays()
+    tab = shelf.ann.open_tab("/prices/{shelf.chicken}")
+    tab.click("Change 1.01 lb of Chicken at Mart")
+    tab.click("No longer sold")
+    shelf.price(amount(2, :lb), 5.00)
+    wait(1s)
+    match each("undo", "remove", "add") {
+      "undo" => tab.click("Undo")
+      "remove" => {
+        tab.click(css("tbody tr:nth-child(2) button"))
+        tab.click("Remove it")
+      }
+      else => {
+        tab.click("Add a pack of Chicken at Mart")
+        tab.type("Pack size", "1.01")
+        tab.type("Price of one pack ($)", "3")
+        tab.click("Report price")
+      }
+    }
+
+    expect tab.has_text(css("body"), shelf_is_full) and shelf.counting()[0] == "1.02 lb at 3.00"
+  })
+}
+
+test "of two new sizes and an undo at the same moment, just one gets the last place" {
+  play(() => {
+    shelf = Trays()
+    gone = shelf.mark_gone(tray(1))
+    simulate(only: [], () => {
+      replies = tasks.map_index(3, i => {
+        if i == 0 { return shelf.ann.post_call(Server.reports.remove(gone)) }
+        sighting = Sighting { pack: tray(12 + i), price: 3.00 }
+        shelf.ann.post_call(Server.reports.add(shelf.mart, shelf.chicken, sighting))
+      })
+
+      expect replies.count(reply => reply.contains(shelf_is_full)) == 2
+    })
+
+    expect shelf.counting().size == 12
+  })
+}
 
 data Sent { id: Text, pounds: Int, has_price: Bool, day: Int }
 
@@ -153,9 +254,9 @@ test "a change is refused just if it adds a size to twelve or more that count" (
         var rest = copy sent
         id = rest.remove(sent.size - 1 - rng.below(min(sent.size, 40))).id
         if counting.size < 12 or sizes_that_count(rest, day).all(it => counting.has(it)) {
-          remove(backend.fake_user("ann"), edit db, id)
+          remove(backend.fake_user("ann"), edit db, tx.now, id)
         } else {
-          expect remove(backend.fake_user("ann"), edit db, id) fails calls.CallError(e)
+          expect remove(backend.fake_user("ann"), edit db, tx.now, id) fails calls.CallError(e)
             and e.message == shelf_is_full
 
           // Removing all of someone's reports does this anyway, which overfills the shelf.
