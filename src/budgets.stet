@@ -9,18 +9,44 @@ pub fn cheapest_below(budget: Usd, offers: [Offer], needed: Size) -> Basket? {
   claim is_unbeatable(result?.cost else budget, offers, needed)
   claim if result is some(basket) { basket.cost < budget and is_honest(basket, offers, needed) }
 
-  var most = List<Int>()
+  // A shelf can have thousands of sizes, so a pack is only used if it holds more than its price
+  // buys in other packs.
+  largest = largest_by_price(offers)
+  var most = List<Int>(), useful = List<Offer>()
   while most.size < budget.units {
-    invariant is_table(most, offers) and every size in most { size < needed }
+    invariant is_table(most, useful) and every size in most { size < needed }
+    invariant every offer in useful { offers.has(offer) }
+    invariant every offer in offers { is_matched(offer, most) }
 
-    next = most_for_a_cent_more(most, offers)
-    proof shortfall_is_real(most, offers, needed)
+    proof shortfall_is_real(most, useful, offers, needed)
+    var next = most_for_a_cent_more(most, useful)
+    if largest.get(most.size) is some(offer) and offer.pack.size() > next {
+      next = offer.pack.size()
+      useful.push(offer)
+    }
+
     most.push(next)
-    if next >= needed { return packs_of_last(most, offers) }
+    if next >= needed { return packs_of_last(most, useful) }
   }
 
-  proof shortfall_is_real(most, offers, needed)
+  proof shortfall_is_real(most, useful, offers, needed)
   none
+}
+
+// The largest pack at each price, by its cents.
+fn largest_by_price(offers: [Offer]) -> Map<Int, Offer> {
+  claim every cents, offer in result { offer.price.units == cents and offers.has(offer) }
+  claim every offer in offers {
+    result.get(offer.price.units) is some(found) and found.pack.size() >= offer.pack.size()
+  }
+
+  var largest = Map<Int, Offer>()
+  for offer in offers {
+    size_so_far = largest.get(offer.price.units)?.pack.size() else 0
+    if offer.pack.size() > size_so_far { largest[offer.price.units] = offer }
+  }
+
+  largest
 }
 
 fn most_for_a_cent_more(most: [Int], offers: [Offer]) -> Int {
@@ -74,25 +100,46 @@ spec fn starting_with(offer: Offer, cents: Int, most: [Int]) -> Int {
   if 0 <= change < most.size { offer.pack.size() + most[change] } else { 0 }
 }
 
-proof fn shortfall_is_real(most: [Int], offers: [Offer], needed: Int) {
-  require is_table(most, offers) and every size in most { size < needed }
+// The table gets at least as much for this pack's price, if it goes that far.
+spec fn is_matched(offer: Offer, most: [Int]) -> Bool {
+  offer.price.units >= most.size or offer.pack.size() <= most[offer.price.units]
+}
+
+proof fn shortfall_is_real(most: [Int], useful: [Offer], offers: [Offer], needed: Int) {
+  require is_table(most, useful) and every size in most { size < needed }
+  require every offer in offers { is_matched(offer, most) }
   claim every cart: List<Offer> {
     if cart.all(it => offers.has(it)) and cart.sum(it => it.pack.size()) >= needed {
       most.size <= cart.sum(it => it.price.units)
     }
   } by {
-    no_cart_has_more(cart, most, offers)
+    no_cart_has_more(cart, most, useful)
   }
 }
 
-proof fn no_cart_has_more(cart: [Offer], most: [Int], offers: [Offer]) {
-  require is_table(most, offers)
+proof fn no_cart_has_more(cart: [Offer], most: [Int], useful: [Offer]) {
+  require is_table(most, useful)
 
   spec cents = cart.sum(it => it.price.units)
   claim cents >= 0
-    and if cart.all(it => offers.has(it)) and cents < most.size {
+    and if cart.all(it => is_matched(it, most)) and cents < most.size {
       cart.sum(it => it.pack.size()) <= most[cents]
     }
 
-  if cart.size > 0 { no_cart_has_more(cart[1..], most, offers) }
+  if cart.size > 0 {
+    no_cart_has_more(cart[1..], most, useful)
+    splitting_buys_no_more(cart[0].price.units, cents - cart[0].price.units, most, useful)
+  }
+}
+
+proof fn splitting_buys_no_more(one: Int, other: Int, most: [Int], useful: [Offer]) {
+  require is_table(most, useful) and one >= 0 and other >= 0
+  claim if one + other < most.size { most[one] + most[other] <= most[one + other] }
+  decreases one + other
+
+  if one + other >= most.size { return }
+  (part, rest) = if most[one] > 0 { (one, other) } else { (other, one) }
+  if most[part] == 0 { return }
+  offer = useful.first_where(it => starting_with(it, part, most) == most[part]) else return
+  splitting_buys_no_more(part - offer.price.units, rest, most, useful)
 }

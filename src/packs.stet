@@ -31,8 +31,9 @@ fn good_basket(offers: [Offer], needed: Size) -> Basket {
   var by_value = offers.list()
   proof values_are_ordered(offers)
   by_value.sort_with(goes_before)
-  proof promised_mixes_are_tried(offers, by_value, mix_limit(offers.size))
-  search(by_value, needed, mix_limit(offers.size))
+  limit = mix_limit(offers.size)
+  proof promised_mixes_are_tried(offers, by_value, limit)
+  if limit == 0 { best_single_size(by_value, needed) } else { search(by_value, needed, limit) }
 }
 
 // This doesn't compare unit prices, since those are rounded.
@@ -56,9 +57,22 @@ table mix_limit(size_count: Size) -> Size {
   else   => 0
 }
 
+// This is for a shelf that's over its limit, which can have any number of sizes. In a tie, the
+// later offer wins.
+fn best_single_size(offers: [Offer], needed: Size) -> Basket {
+  require not offers.is_empty()
+  claim is_honest(result, offers, needed)
+  claim beats_each_size(result.cost, offers, needed)
+  claim beats_each_mix(result.cost, offers, needed, 0)
+
+  proof only_the_last_is_bought(offers)
+  baskets = offers.map(offer => Basket {}.plus(offer, needed.ceil_div(offer.pack.size())))
+  baskets.reversed().min_by(basket => basket.cost) else panic("there's an offer")
+}
+
 // Tries each number of the first pack, and covers what's left with the others.
 fn search(offers: [Offer], needed: Size, limit: Size) -> Basket {
-  require not offers.is_empty()
+  proved require 1 <= offers.size <= 12
   claim terminates
   claim is_honest(result, offers, needed)
   claim beats_each_size(result.cost, offers, needed)
@@ -77,7 +91,7 @@ fn search(offers: [Offer], needed: Size, limit: Size) -> Basket {
     invariant if count == 0 { beats_each_size(best.cost, offers[1..], needed) }
     invariant beats_mixes_from(count, best.cost, offers, needed, limit)
 
-    // allow(deep-input): it goes one deeper for each size, and a shelf has at most twelve.
+    // allow(deep-input): it goes one deeper for each size, and is given at most twelve.
     rest = search(offers[1..], needed - count * size, limit)
     proof one_more_count_is_tried(offers, needed, limit, count, rest.cost, best.cost)
     mix = rest.plus(first, count)
@@ -241,6 +255,20 @@ proof fn promised_mixes_are_tried(offers: [Offer], by_value: [Offer], limit: Siz
   claim every mix: Mix {
     if is_promised(mix, offers) { is_within(mix, by_value, limit) }
   }
+}
+
+proof fn only_the_last_is_bought(offers: [Offer]) {
+  require offers.size > 0
+
+  spec last = offers[offers.size - 1]
+  claim every mix: Mix {
+    if is_within(mix, offers, 0) {
+      size_of(mix, offers) == packs_in(mix, last) * last.pack.size()
+        and cents_of(mix, offers) == packs_in(mix, last) * last.price.units
+    }
+  }
+
+  if offers.size > 1 { only_the_last_is_bought(offers[1..]) }
 }
 
 // This is `beats_each_mix`, for the mixes that have at least `fewest` of the first pack.

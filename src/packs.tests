@@ -35,7 +35,7 @@ test "at the same cost, one large pack beats two small ones" {
 }
 
 test "the largest amount is covered quickly by the smallest packs" {
-  drops = List.filled_by(each(1..=12), i => offer(Hundredths.units(10 + i), :ml, 999.99))
+  drops = List.filled_by(each(1..=13), i => offer(Hundredths.units(10 + i), :ml, 999.99))
   basket = cheapest_basket(drops, amount(9_999, :gallon)) else never
   expect basket.purchases.sum(it => it.count * it.offer.pack.size())
     >= amount(9_999, :gallon).size()
@@ -92,12 +92,33 @@ test "the cost agrees with a table that's filled in an ounce at a time" (
 }
 
 // As in a store, a larger pack costs more, and is usually a better value.
-test "on a shelf of up to twelve sizes, no mix at all is cheaper" (seed: u32) {
-  var rng = random.new(seed)
-  shelf = List.filled_by(1 + rng.below(12), i => {
+fn random_shelf(edit rng: random.Rng, size_count: Size) -> List<(Int, Int)> {
+  List.filled_by(size_count, i => {
     size = 1 + 3 * i + rng.below(3)
     (size, 50 * size + rng.below(100))
   })
+}
 
-  expect_the_least_cost(shelf, 1 + rng.below(100))
+test "on a shelf of up to twelve sizes, no mix at all is cheaper" (seed: u32) {
+  var rng = random.new(seed)
+  size_count = 1 + rng.below(12)
+  expect_the_least_cost(random_shelf(edit rng, size_count), 1 + rng.below(100))
+}
+
+test "on a shelf that's over its limit, no mix at all is cheaper" (seed: u32) {
+  var rng = random.new(seed)
+  size_count = 13 + rng.below(30)
+  expect_the_least_cost(random_shelf(edit rng, size_count), 1 + rng.below(100))
+}
+
+// Each tray costs $1 a pound, up to the highest price, but the 50 lb one is $45.
+test "a shelf of 200,000 sizes is searched quickly" {
+  set_time_limit(8s)
+  var trays = List.filled_by(200_000, i => {
+    offer(Hundredths.units(100 + i), :lb, Usd.units(min(100 + i, 99_999)))
+  })
+
+  trays[4_900].price = 45.00
+  expect cheapest_basket(trays, amount(160, :lb))?.cost == 145.00
+  expect cheapest_basket(trays, amount(9_999, :lb))?.cost == 4_999.95
 }

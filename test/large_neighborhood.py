@@ -1,14 +1,17 @@
 #!/usr/bin/env python3
-"""Fills the built server with a large neighborhood, and prices a list of every staple."""
+"""Fills the built server with a large neighborhood, and prices a list of every staple.
+
+It then does the same with one shelf that's far over its limit."""
 import http.client
 import json
 import os
 import subprocess
 import time
 from concurrent.futures import ThreadPoolExecutor
+from contextlib import contextmanager
 
-STORES, STAPLES = 15, 80
-LOGIN = {"email": "admin@example.com", "password": "a-long-test-password"}
+STORES, STAPLES, TRAYS = 15, 80, 2000
+ADMIN, MAL, PASSWORD = "admin@example.com", "mal@example.com", "a-long-test-password"
 headers = {"content-type": "application/json", "origin": os.environ["URL"]}
 
 
@@ -24,10 +27,12 @@ def call(name, **arguments):
     return json.loads(body or "null")
 
 
-def sign_in():
+def sign_in(email):
+    """Returns the session's cookie."""
     for _ in range(300):
         try:
-            return call("account/sign_in", **LOGIN)
+            call("account/sign_in", email=email, password=PASSWORD)
+            return headers.pop("cookie")
         except ConnectionRefusedError:
             time.sleep(0.1)
     raise SystemExit("The server didn't start.")
@@ -49,25 +54,58 @@ def stock(number, stores):
             call("reports/add", store_id=store, staple_id=staple, sighting=sighting)
 
 
+def compare():
+    started = time.monotonic()
+    compared = call("comparison/mine")
+    print(f"The comparison took {time.monotonic() - started:.3f} s.")
+    return compared
+
+
 def check():
-    sign_in()
+    headers["cookie"] = sign_in(ADMIN)
     stores = [call("stores/add", details={"name": f"Store {n}", "address": ""}) for n in range(STORES)]
     with ThreadPoolExecutor(8) as pool:
         list(pool.map(lambda number: stock(number, stores), range(STAPLES)))
 
-    started = time.monotonic()
-    compared = call("comparison/mine")
-    print(f"The comparison took {time.monotonic() - started:.3f} s.")
+    compared = compare()
     assert compared["one_stop"]["total"] == STAPLES // 2 * (31 + 62)
     assert compared["two_stops"]["total"] == STAPLES * 31
     assert {stop["store"]["id"] for stop in compared["two_stops"]["stops"]} == set(stores[:2])
 
 
-settings = {"ADMIN_EMAIL": LOGIN["email"], "ADMIN_PASSWORD": LOGIN["password"]}
-with open("server.log", "w") as log:
-    server = subprocess.Popen([os.environ["PROGRAM"]], env=os.environ | settings, stdout=log, stderr=log)
-    try:
-        check()
-    finally:
-        server.terminate()
-        server.wait()
+def check_overfull_shelf(mal):
+    """Mal marks each tray gone, and removing Mal's reports brings them all back, at $1 a pound."""
+    admin, store = headers["cookie"], call("stores/list")[0]["id"]
+    chicken = call("staples/add", details={"name": "Chicken", "aisle": "meat", "usual": pounds(1)})
+    call("lists/add", staple_id=chicken, amount=pounds(199.37))
+    for cents in range(101, 101 + TRAYS):
+        sighting = {"pack": pounds(cents / 100), "price": cents / 100}
+        call("reports/add", store_id=store, staple_id=chicken, sighting=sighting)
+        headers["cookie"] = mal
+        call("reports/mark_gone", store_id=store, staple_id=chicken, pack=sighting["pack"])
+        headers["cookie"] = admin
+
+    mal_id = next(person["id"] for person in call("people/list") if person["email"] == MAL)
+    call("people/set_disabled", id=mal_id, is_disabled=True)
+    call("reports/remove_all_by", reporter_id=mal_id)
+    assert round(compare()["one_stop"]["total"] - STAPLES // 2 * (31 + 62), 2) == 199.37
+
+
+@contextmanager
+def running(admin_email):
+    settings = {"ADMIN_EMAIL": admin_email, "ADMIN_PASSWORD": PASSWORD}
+    with open("server.log", "a") as log:
+        server = subprocess.Popen([os.environ["PROGRAM"]], env=os.environ | settings, stdout=log, stderr=log)
+        try:
+            yield
+        finally:
+            server.terminate()
+            server.wait()
+
+
+# There's no mail here, so Mal's account comes from starting the server with that address.
+with running(MAL):
+    mal = sign_in(MAL)
+with running(ADMIN):
+    check()
+    check_overfull_shelf(mal)
