@@ -1,7 +1,8 @@
 import test_tabs { BrowserTab, css }
 import server/scenarios { becomes_true, wait }
-import ./account { joined, signed_in }
+import ./account { joined, joined_as, signed_in }
 import ./main { play }
+import ./people { id_of, invited }
 import ./reports { mart_and_rice, report }
 import ./staples { add_staple, amount }
 import ./stores { add_store }
@@ -140,6 +141,36 @@ test "an organizer removes a wrong report, and the price before it counts again"
     tab.click("Remove bo's report of 1 lb at Mart")
     tab.click("Remove it")
     expect tags(tab) == ["$1.50", "1 lb", "$1.50/lb"]
+  })
+}
+
+// Each report's price and reporter, from the newest.
+fn reporters(tab: BrowserTab) -> List<Text> {
+  tab.texts(css("tbody tr > *")).chunks(6).map(cells => "{cells[2]} by {cells[3]}")
+}
+
+test "an organizer can tell two Anns' reports apart, and a shopper can't" {
+  play(() => {
+    ((mart, rice), (olga, olga_id)) = (mart_and_rice(), invited("olga", :organizer))
+    _ = report(joined_as("Ann", mailbox: "ann"), mart, rice, pound, 1.00)
+    _ = report(joined_as("Ann", mailbox: "other"), mart, rice, pound, 0.01)
+    tab = olga.open_tab("/prices/{rice}")
+    told_apart: List<Text> = ["$0.01 by Ann (other@example.com)", "$1.00 by Ann (ann@example.com)"]
+    expect reporters(tab) == told_apart
+    olga.send(Server.people.set_disabled(id_of(olga, "other"), true))
+    tab.reload()
+    expect reporters(tab) == told_apart
+
+    alike: List<Text> = ["$0.01 by Ann", "$1.00 by Ann"]
+    bos_tab = joined("bo").open_tab("/prices/{rice}")
+    expect reporters(bos_tab) == alike and not bos_tab.received_text().contains("@example.com")
+
+    signed_in("admin").send(Server.people.set_role(olga_id, :shopper))
+    already_sent = tab.received_text().size
+    expect becomes_true(10s, () => reporters(tab) == alike)
+    tab.reload()
+    expect reporters(tab) == alike
+    expect not tab.received_text()[already_sent..].contains("@example.com")
   })
 }
 
