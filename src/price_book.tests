@@ -4,6 +4,7 @@ import ./account { joined, joined_as, signed_in }
 import ./main { play }
 import ./people { id_of, invited }
 import ./reports { mart_and_rice, report }
+import ./roles
 import ./staples { add_staple, amount }
 import ./stores { add_store }
 
@@ -171,6 +172,27 @@ test "an organizer can tell two Anns' reports apart, and a shopper can't" {
     tab.reload()
     expect reporters(tab) == alike
     expect not tab.received_text()[already_sent..].contains("@example.com")
+  })
+}
+
+test "each report leads organizers to its reporter under People, and gives shoppers just a name" {
+  play(() => {
+    ((mart, rice), admin, role) = (mart_and_rice(), signed_in("admin"), each(roles.Role.all))
+    tab = invited("viewer", role).0.open_tab("/prices/{rice}")
+
+    // They all come after the page was opened, and one tries to pass for another.
+    _ = joined_as("Admin (admin@example.com)", mailbox: "mal")
+    for their_role in roles.Role.all { _ = invited("new-{their_role.name}", their_role) }
+    var expected = List<Text>()
+    for person in admin.send(Server.people.list()) {
+      _ = report(signed_in(person.email.cut('@').0), mart, rice, pound, 1.00)
+      if person.name.starts_with("new-") { admin.send(Server.people.set_disabled(person.id, true)) }
+      address = if role is :shopper { "" } else { " ({person.email})" }
+      expected.insert(0, "$1.00 by {person.name}{address}")
+    }
+
+    wait(5s)
+    expect reporters(tab) == expected
   })
 }
 

@@ -3,7 +3,7 @@
 import calls { Edit }
 import server/scenarios { Reply, TestClient, anonymous, checkpoint }
 import server/two_worlds { Worlds }
-import ./account { joined, mailed_code, signed_in }
+import ./account { joined, joined_as, mailed_code, signed_in }
 import ./main { play }
 import ./people { invited }
 import ./reports { report }
@@ -141,6 +141,24 @@ test "only organizers can tell what a shopper's email address is" {
       outsiders: [cast.bo, cast.visitor],
       () => cast.admin.post_call(Server.people.invite("Di", "di@example.com", :shopper)),
       () => cast.admin.post_call(Server.people.invite("Di", "dy@example.com", :shopper)),
+    )
+    cast.send_the_hard_writes()
+  })
+}
+
+test "no shopper can tell which address a report came from, even one who was an organizer" {
+  set_time_limit(5m)
+  two_worlds.run(play, worlds => {
+    (cast, (olga, olga_id)) = (Cast(), invited("olga", :organizer))
+    cast.admin.send(Server.people.set_role(olga_id, :shopper))
+    (di, other_di) = (joined_as("Di", mailbox: "di"), joined_as("Di", mailbox: "dy"))
+    (staple, _) = cast.fill_the_book()
+    store = di.send(Server.stores.list())[0].id
+    _ = worlds.secretly_either(
+      owner: cast.admin,
+      outsiders: [cast.bo, olga, cast.visitor],
+      () => di.post_call(Server.reports.mark_gone(store, staple, amount(1, :lb))),
+      () => other_di.post_call(Server.reports.mark_gone(store, staple, amount(1, :lb))),
     )
     cast.send_the_hard_writes()
   })
