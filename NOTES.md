@@ -9,7 +9,6 @@ The brief leaves these open. Each has the answer that the app gives today.
 - **When is a second stop "worth the trip"?** When it saves at least what the shopper asks of it, which is $5.00 until they change it.
 - **Who is a neighbor?** Anyone who joins with a working email address. An organizer can disable a shopper.
 - **Which currency?** US dollars, with no tax, coupons or multi-buy deals.
-- **May two people have the same name?** Yes. So a stranger can join as "Ann", and even an organizer can't tell which Ann made a report before disabling one. Names could be unique, or organizers could see each reporter's email address.
 - **Should one person's reports be limited?** They aren't, and each counts at once. A script can send thousands a minute, which slows everyone's saves until an organizer disables it. There could be a daily limit.
 - **Is a history of 200 reports enough?** An older one can still count, but the page offers no way to remove just that one. A new price or "No longer sold" overrides it. The history could have more pages.
 - **Should a retired staple hold up a list?** It does. Nobody can report it, so within a month a list that has it gets no verdict until its owner removes it. It could be left out of the costs instead.
@@ -34,6 +33,7 @@ The brief leaves these open. Each has the answer that the app gives today.
 10. A report is about a store and a staple in the book, in a unit that suits that staple.
 11. A staple is never deleted, and never changes between weight, volume and count, since private lists may have amounts of it.
 12. A shelf with fewer than 12 sizes that count never refuses a price for lack of room.
+13. No shopper is ever sent anyone else's email address.
 
 ## Other rules that people will notice
 - Amounts run from 0.1 to 9,999, with up to two decimals, and counted things come in whole numbers. Prices run from $0.01 to $999.99.
@@ -42,6 +42,7 @@ The brief leaves these open. Each has the answer that the app gives today.
 - "Same" reports a price again, so that it counts for another month. "No longer sold" stops a pack counting at once.
 - A price that's too old to count is still shown on its shelf, grayed, until it's 180 days old.
 - When a report is removed, the one before it is the latest again. A staple's page lists its last 200 reports.
+- Two people may share a name. So in a staple's list of reports, organizers and admins see each reporter's email address with the name, even if the reporter is disabled. Shoppers see only the name.
 - A disabled person's reports still count, until an organizer removes them, which they can do all at once.
 - A shelf is one staple at one store. A size counts there if its latest report is a price from the last month, so one that's marked gone or has lapsed holds no place.
 - A new price for a size that counts is always taken, and so is "No longer sold". While 12 or more count, a price for any other size is refused, even by "Same": "This shelf is full. Mark a size as no longer sold to make room."

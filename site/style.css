@@ -39,6 +39,10 @@ mark { padding: .1875rem .375rem; border-radius: 6px; background: var(--tint); c
 /* My trip */
 .receipts { display: grid; grid-template-columns: repeat(auto-fill, minmax(min(24rem, 100%), 1fr)); gap: 1rem; align-items: start }
 
+/* Prices. An address has a line of its own, so that no name can pass for one, and is never cut off. */
+.reporter { overflow-wrap: anywhere }
+.reporter > span { display: block; color: var(--muted-foreground) }
+
 /* Stores */
 .shelf-search { width: min(22rem, 100%) }
 .aisle > h2 { color: var(--primary-text); font-size: .875rem; letter-spacing: .06em; text-transform: uppercase }

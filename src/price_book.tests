@@ -138,7 +138,8 @@ test "an organizer removes a wrong report, and the price before it counts again"
 
     tab = signed_in("admin").open_tab("/prices")
     tab.click("Rice")
-    expect tab.texts(css("tbody tr > *"))[..5] == ["Mart", "1 lb", "$0.15", "bo", "Mar 1, 2027"]
+    expect tab.texts(css("tbody tr > *"))[..5]
+      == ["Mart", "1 lb", "$0.15", "bo (bo@example.com)", "Mar 1, 2027"]
     tab.click("Remove bo's report of 1 lb at Mart")
     tab.click("Remove it")
     expect tags(tab) == ["$1.50", "1 lb", "$1.50/lb"]
@@ -148,6 +149,10 @@ test "an organizer removes a wrong report, and the price before it counts again"
 // Each report's price and reporter, from the newest.
 fn reporters(tab: BrowserTab) -> List<Text> {
   tab.texts(css("tbody tr > *")).chunks(6).map(cells => "{cells[2]} by {cells[3]}")
+}
+
+fn addresses_sent(tab: BrowserTab) -> Int {
+  tab.received_text().split_text("@example.com").list().size - 1
 }
 
 test "an organizer can tell two Anns' reports apart, and a shopper can't" {
@@ -164,14 +169,14 @@ test "an organizer can tell two Anns' reports apart, and a shopper can't" {
 
     alike: List<Text> = ["$0.01 by Ann", "$1.00 by Ann"]
     bos_tab = joined("bo").open_tab("/prices/{rice}")
-    expect reporters(bos_tab) == alike and not bos_tab.received_text().contains("@example.com")
+    expect reporters(bos_tab) == alike and addresses_sent(bos_tab) == 0
 
     signed_in("admin").send(Server.people.set_role(olga_id, :shopper))
-    already_sent = tab.received_text().size
-    expect becomes_true(10s, () => reporters(tab) == alike)
+    already_sent = addresses_sent(tab)
+    _ = report(joined("cy"), mart, rice, pound, 2.00)
+    expect becomes_true(10s, () => reporters(tab) == ["$2.00 by cy"] + alike)
     tab.reload()
-    expect reporters(tab) == alike
-    expect not tab.received_text()[already_sent..].contains("@example.com")
+    expect reporters(tab)[1..] == alike and addresses_sent(tab) == already_sent
   })
 }
 
@@ -193,6 +198,22 @@ test "each report leads organizers to its reporter under People, and gives shopp
 
     wait(5s)
     expect reporters(tab) == expected
+  })
+}
+
+test "a reporter's long address is shown in full on a phone, and can be searched for" {
+  play(() => {
+    (mart, rice) = mart_and_rice()
+    _ = report(joined_as("Ann", mailbox: "ann"), mart, rice, pound, 1.00)
+    _ = report(joined_as("Ann", mailbox: "stranger".repeat(7)), mart, rice, pound, 0.01)
+    tab = signed_in("admin").open_tab("/prices/{rice}")
+    tab.resize(320, 700)
+    expect tab.is_visible("({"stranger".repeat(7)}@example.com)")
+    expect not tab.overflows_horizontally(css("html, tbody tr, tbody td, .reporter > span"))
+    expect tab.bounding_boxes(css(".reporter > span")).all(box => box.x + box.width <= 320.0)
+
+    tab.type(css("input[type=search]"), "stranger@")
+    expect becomes_true(5s, () => reporters(tab).map(row => Text(row[..5])) == ["$0.01"])
   })
 }
 

@@ -29,6 +29,7 @@ pub type Query =
   | stores
   | staples
   | history(staple_id: Text)
+  | reporter_emails(staple_id: Text)
   | coverage
   | overview
   | at_store(store_id: Text)
@@ -47,6 +48,8 @@ pub fn queries_hide_lists(theirs: HiddenList, user: User, now: Now, asked: Query
     :stores => theirs.is_hidden_from(db => stores.list(user, db))
     :staples => theirs.is_hidden_from(db => staples.list(user, db))
     :history(id) => theirs.is_hidden_from(db => reports.history(user, db, id))
+    // This query uses a port, so here is the one read that it makes of our tables.
+    :reporter_emails(id) => theirs.is_hidden_from(db => reports.newest(db, id))
     :coverage => theirs.is_hidden_from(db => price_book.coverage(user, db, now))
     :overview => theirs.is_hidden_from(db => price_book.overview(user, db, now))
     :at_store(id) => theirs.is_hidden_from(db => price_book.at_store(user, db, now, id))

@@ -1,13 +1,14 @@
 // Reporting prices, and taking a report back.
 import calls
-import server/backend { Now, Staff, Tx, User }
+import server/backend { Now, Request, Staff, Tx, User }
 import ../share/amounts { Amount }
 import ../share/money { Price }
 import ./access
 import ./account
+import ./roles { Role }
 import ./shelves
 import ./staples
-import ./state { Report, State }
+import ./state { database, Report, State }
 import ./stores
 
 const history_size = 200
@@ -28,10 +29,13 @@ pub data PastReport {
   may_remove: Bool,
 }
 
-// A staple's newest reports, at every store.
+// A staple's newest reports, at every store, with their ids.
+pub fn newest(db: State, staple_id: Str) -> List<(Text, Report)> {
+  db.reports.all_by(it => it.staple).under(staple_id).reversed().limit(history_size).to_list()
+}
+
 export query history(user: User, db: State, staple_id: Text) -> List<PastReport> {
-  newest = db.reports.all_by(it => it.staple).under(staple_id).reversed().limit(history_size)
-  newest.to_list().map(((id, report)) => PastReport {
+  newest(db, staple_id).map(((id, report)) => PastReport {
     id,
     store: stores.find(db, report.store_id).details.name,
     pack: report.pack,
@@ -40,6 +44,22 @@ export query history(user: User, db: State, staple_id: Text) -> List<PastReport>
     reported_at: report.reported_at,
     may_remove: access.may_remove(user, report),
   })
+}
+
+// The email address behind each report in the history, by the report's id, since two people may
+// share a name. It's apart from `history` because a query that takes `db` can't read accounts.
+export query reporter_emails(user: User, request: Request, staple_id: Text) -> Map<Text, Text> {
+  claim if succeeds and user.role < Role.organizer.rank() { result.is_empty() }
+
+  var emails = Map<Text, Text>()
+  if not access.is_organizer(user) { return emails }
+  shown = database.read(request, db => newest(db, staple_id))
+  accounts = database.members()
+  for (id, report) in shown {
+    if accounts.get(report.reporter_id) is some(reporter) { emails[id] = reporter.name }
+  }
+
+  emails
 }
 
 // Returns the report's id, with which it can be taken back.

@@ -12,6 +12,7 @@ import ./shelf { ShelfRow }
 view StapleScreen(id: Text) at "/prices/{id}" in Shell {
   live found = await Server.price_book.of_staple(id)
   live history = await Server.reports.history(id)
+  live emails = await Server.reports.reporter_emails(id)
 
   <title>{@found.staple.details.name}</title>
   <header>
@@ -26,7 +27,7 @@ view StapleScreen(id: Text) at "/prices/{id}" in Shell {
   </ul>
   <section>
     <h2>"Latest reports"</h2>
-    <History history={@history}/>
+    <History history={@history} emails={@emails}/>
   </section>
 }
 
@@ -36,24 +37,26 @@ data Row {
   pack: Text,
   price: Price?,
   reporter: Text,
+  email: Text?,
   reported_at: Moment,
   may_remove: Bool,
 }
 
 Row is fields.Fields
 
-fn Row.new(report: PastReport) -> Row {
+fn Row.new(report: PastReport, emails: Map<Text, Text>) -> Row {
   PastReport { id, store, pack, price, reporter, reported_at, may_remove } = report
-  Row { id, store, pack: pack.label(), price, reporter, reported_at, may_remove }
+  Row { id, store, pack: pack.label(), price, reporter, email: emails.get(id), reported_at, may_remove }
 }
 
-view History(history: [PastReport]) {
-  live rows = history.map(report => Row(report))
+// `emails` is by report id, and is empty for a shopper.
+view History(history: [PastReport], emails: Map<Text, Text>) {
+  live rows = history.map(report => Row(report, emails))
   live columns = [
     column("store", "Store", filter: true),
     column("pack", "Pack", sortable: false),
     column("price", "Price"),
-    column("reporter", "Reported by"),
+    column("reporter", "Reported by", cell_class: "wrap", also_shows: ["email"]),
     column("reported_at", "Date"),
     data_table.actions_column("Remove", width: 104),
   ]
@@ -63,12 +66,20 @@ view History(history: [PastReport]) {
     view cell(row, field) {
       match field {
         "price" => if row.price is some(price) { {dollars(price)} } else { "No longer sold" }
+        "reporter" => <Reporter row={row}/>
         "reported_at" => "{locale.moment_date(row.reported_at)}"
         "actions" => if row.may_remove { <RemoveButton row={row}/> }
         else => "{@table.cell_text(row, field)}"
       }
     }
   </DataTable>
+}
+
+view Reporter(row: Row) {
+  <span class="reporter">
+    {row.reporter}
+    if row.email is some(email) { " " <span>"({email})"</span> }
+  </span>
 }
 
 view RemoveButton(row: Row) {
