@@ -5,7 +5,7 @@ import ../share/amounts { Quantity }
 import ../share/money { Price }
 import ./account { joined, signed_in }
 import ./main { play }
-import ./reports { report }
+import ./reports { mart_and_rice, report }
 import ./staples { add_staple, amount }
 import ./stores { add_store }
 
@@ -234,6 +234,64 @@ test "an empty book and an empty list each say what to do next" {
     _ = set_up_town()
     tab.reload()
     expect verdict(tab)[0] == "What do you need?" and chart(tab).is_empty()
+  })
+}
+
+// ## Retired staples
+
+const pound = amount(1, :lb)
+const no_verdict = "There aren't enough recent prices to say"
+const oats_is_retired = "Oats has been retired, so nobody can report its price."
+
+fn banner(tab: BrowserTab) -> List<Text> {
+  tab.texts(css(".verdict h2, .verdict p, .verdict button"))
+}
+
+test "a retired staple with no price holds up a list, until its owner takes it off" {
+  play(() => {
+    ((mart, rice), ann, admin) = (mart_and_rice(), joined("ann"), signed_in("admin"))
+    (oats, beans) = (add_staple(admin, "Oats", :lb), add_staple(admin, "Beans", :lb))
+    _ = report(ann, mart, rice, pound, 1.00)
+    for staple in [rice, oats, beans] { ann.send(Server.lists.add(staple, pound)) }
+    admin.send(Server.staples.set_retired(oats, true))
+    tab = ann.open_tab("/")
+    expect banner(tab) == [
+      no_verdict,
+      "No store has a price from the last month for Beans. Report what's missing, or take it off your list.",
+      oats_is_retired,
+      "Take Oats off my list",
+    ]
+    expect chart(tab) == ["Mart | $1.00 for part of it"]
+
+    tab.click("Remove Beans")
+    tab.click(each("My list", "My trip"))
+    expect banner(tab) == [no_verdict, oats_is_retired, "Take Oats off my list"]
+    tab.click("Take Oats off my list")
+    expect banner(tab)[1..] == ["It's $1.00 at Mart."]
+    tab.click("My list")
+    expect chart(tab) == ["Mart | Cheapest store | $1.00"]
+  })
+}
+
+test "a retired staple is costed like any other, until its price lapses" {
+  play(() => {
+    ((mart, rice), ann, admin) = (mart_and_rice(), joined("ann"), signed_in("admin"))
+    oats = add_staple(admin, "Oats", :lb)
+    _ = report(ann, mart, rice, pound, 1.00)
+    _ = report(ann, mart, oats, pound, 2.00)
+    for staple in [rice, oats] { ann.send(Server.lists.add(staple, pound)) }
+    admin.send(Server.staples.set_retired(oats, true))
+    tab = ann.open_tab("/")
+    expect banner(tab)[1..] == ["It's $3.00 at Mart."]
+    expect chart(tab) == ["Mart | Cheapest store | $3.00"]
+    tab.close()
+
+    wait(24h * 31)
+    ann_later = signed_in("ann")
+    _ = report(ann_later, mart, rice, pound, 1.00)
+    later_tab = ann_later.open_tab("/")
+    expect banner(later_tab) == [no_verdict, oats_is_retired, "Take Oats off my list"]
+    expect chart(later_tab) == ["Mart | $1.00 for part of it"]
   })
 }
 
