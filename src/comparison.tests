@@ -295,6 +295,55 @@ test "a retired staple is costed like any other, until its price lapses" {
   })
 }
 
+type Pricing = recent | unreported | gone | at_a_retired_store
+data Listed { is_retired: Bool, pricing: Pricing }
+
+test "all that the banner advises can be done, and then a store is named" (
+  listed: [Listed; 3],
+  is_on_trip: Bool,
+) {
+  set_time_limit(2m)
+  play(() => {
+    ((mart, rice), admin) = (mart_and_rice(), signed_in("admin"))
+    deli = add_store(admin, "Deli")
+    _ = report(admin, mart, rice, pound, 1.00)
+    admin.send(Server.lists.add(rice, pound))
+    names = ["Beans", "Jam", "Oats"]
+    ids = names.map(name => add_staple(admin, name, :lb))
+    for at, id in ids {
+      admin.send(Server.lists.add(id, pound))
+      pricing = listed[at].pricing
+      if pricing is :recent | :gone { _ = report(admin, mart, id, pound, 1.00) }
+      if pricing is :gone { _ = admin.send(Server.reports.mark_gone(mart, id, pound)) }
+      if pricing is :at_a_retired_store { _ = report(admin, deli, id, pound, 1.00) }
+      admin.send(Server.staples.set_retired(id, listed[at].is_retired))
+    }
+
+    admin.send(Server.stores.set_retired(deli, true))
+    tab = admin.open_tab(if is_on_trip { "/trip" } else { "/" })
+    for at, name in names {
+      advice = verdict(tab).filter(sentence => sentence.contains(name))
+      if listed[at].pricing is :recent {
+        expect advice.is_empty()
+        continue
+      }
+
+      expect verdict(tab)[0] == no_verdict
+      if listed[at].is_retired {
+        expect advice == ["{name} has been retired, so nobody can report its price."]
+        tab.click("Take {name} off my list")
+      } else {
+        expect advice.size == 1 and advice[0].contains("Report what's missing")
+        _ = report(admin, mart, ids[at], pound, 1.00)
+        wait(5s)
+      }
+    }
+
+    kept = 1 + listed.count(it => it.pricing is :recent or not it.is_retired)
+    expect banner(tab)[1..] == ["It's ${kept}.00 at Mart."]
+  })
+}
+
 // ## The trip
 
 fn receipt(tab: BrowserTab, number: Int) -> Text {
