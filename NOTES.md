@@ -11,7 +11,6 @@ The brief leaves these open. Each has the answer that the app gives today.
 - **Which currency?** US dollars, with no tax, coupons or multi-buy deals.
 - **Should one person's reports be limited?** They aren't, and each counts at once. A script can send thousands a minute, which slows everyone's saves until an organizer disables it. There could be a daily limit.
 - **Is a history of 200 reports enough?** An older one can still count, but the page offers no way to remove just that one. A new price or "No longer sold" overrides it. The history could have more pages.
-- **Should a retired staple hold up a list?** It does. Nobody can report it, so within a month a list that has it gets no verdict until its owner removes it. It could be left out of the costs instead.
 - **Should a trip stay fixed once it's begun?** It doesn't. A new report can move an item to another store, even one that's checked off.
 
 ## Who may do what
@@ -24,7 +23,7 @@ The brief leaves these open. Each has the answer that the app gives today.
 1. Only I can see or change my shopping list. Organizers and admins can't.
 2. A cost buys whole packs, and enough of them to cover the amount that I need.
 3. A pack costs what was last reported for that size at that store. An older or cheaper report never stands in for it.
-4. A store or a pair with no price from the last month for something on my list is never named the cheapest.
+4. A store or a pair with no price from the last month for something on my list, retired or not, is never named the cheapest.
 5. No store that prices my whole list costs less than the one that's named the cheapest, and the same goes for pairs.
 6. The extra stop's saving is the cheapest store's total less the cheapest pair's.
 7. Only an organizer lists or changes stores and staples.
@@ -54,5 +53,6 @@ The brief leaves these open. Each has the answer that the app gives today.
 - Of stores or pairs that cost the same, the first by name is the cheapest. No pair is shown unless it's cheaper than every store that prices the whole list.
 - A store that lacks a price is charted last, with a hatched bar for the part that it does price.
 - Stores and staples are retired, and can be restored. No two in use share a name. A retired store is in no comparison. A retired staple takes no reports, but stays on lists and still needs a price, until each owner removes it.
+- For each retired item that no store in use has a recent price for, the banner on My list and My trip says that nobody can report it, and has a button that takes it off the list. The banner only asks for reports of staples in use.
 - Changing an item's amount unchecks it on the trip, and a check mark for the old amount that arrives later is refused. If two devices set an amount, the last one stands.
 - Sample reports are in the name of the organizer who loaded them. Retiring the sample's stores takes their prices out of use.

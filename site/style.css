@@ -30,6 +30,10 @@ mark { padding: .1875rem .375rem; border-radius: 6px; background: var(--tint); c
 .verdict > div > h2 { margin: 0 0 .25rem; font-family: var(--font-heading); font-size: clamp(1.375rem, 3vw, 1.875rem); line-height: 1.2 }
 .verdict > div > p { margin: 0 }
 .verdict > div > small { color: var(--muted-foreground) }
+.retired-staple { display: flex; flex-wrap: wrap; align-items: center; gap: .375rem .75rem; margin-top: .375rem; overflow-wrap: anywhere }
+.retired-staple p { margin: 0 }
+.retired-staple button { height: auto; max-width: 100%; padding-block: .5rem; border: 1px solid var(--tag-edge); white-space: normal }
+.retired-staple button:not(:hover) { background: var(--card) }
 .list-and-costs { display: grid; grid-template-columns: minmax(0, 26rem) minmax(0, 1fr); gap: 1rem; align-items: start }
 
 @media (max-width: 56rem) {

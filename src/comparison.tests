@@ -295,6 +295,26 @@ test "a retired staple is costed like any other, until its price lapses" {
   })
 }
 
+test "if a list would take three stops, that's said once its retired staple is off it" {
+  play(() => {
+    admin = signed_in("admin")
+    for name in ["Barn", "Deli", "Mart"] {
+      staple = add_staple(admin, "{name} bread", :lb)
+      _ = report(admin, add_store(admin, name), staple, pound, 1.00)
+      admin.send(Server.lists.add(staple, pound))
+    }
+
+    oats = add_staple(admin, "Oats", :lb)
+    admin.send(Server.lists.add(oats, pound))
+    admin.send(Server.staples.set_retired(oats, true))
+    tab = admin.open_tab("/")
+    expect banner(tab) == [no_verdict, oats_is_retired, "Take Oats off my list"]
+    tab.click("Take Oats off my list")
+    expect banner(tab)
+      == [no_verdict, "No store or pair has a price from the last month for everything."]
+  })
+}
+
 type Pricing = recent | unreported | gone | at_a_retired_store
 data Listed { is_retired: Bool, pricing: Pricing }
 

@@ -4,6 +4,7 @@ import widgets/dialog { Dialog }
 import ../../share/money { dollars }
 import ../../src/comparison { Comparison, Route }
 import ../../src/lists { Saving }
+import ../../src/staples { Staple }
 import ./cost_chart { some_names }
 import ./layout { Field, FormButtons }
 
@@ -12,7 +13,10 @@ pub view VerdictBanner(compared: Comparison, children: view()) {
   <div class="verdict" class.unanswered={compared.verdict is :not_covered}>
     <div>
       <h2 aria-live="polite">{headline(compared)}</h2>
-      <p>{reason(compared)}</p>
+      if reason(compared) is some(why) { <p>{why}</p> }
+      for staple in unpriced_staples(compared) if staple.is_retired {
+        <RetiredStaple staple={staple}/>
+      }
       if compared.verdict is :worth_it(_) | :not_worth_it(_) {
         <LeastSaving saving={compared.least_saving}/>
       }
@@ -31,7 +35,7 @@ fn headline(compared: Comparison) -> Text {
   }
 }
 
-fn reason(compared: Comparison) -> Text {
+fn reason(compared: Comparison) -> Text? {
   match (compared.one_stop, compared.two_stops) {
     (some(alone), some(paired)) => "It's {cost_at(paired)}, or {cost_at(alone)} alone."
     (some(alone), none) => "It's {cost_at(alone)}."
@@ -45,14 +49,30 @@ fn cost_at(route: Route) -> Text {
   "{dollars(route.total)} at {route.stops.map(stop => stop.store.details.name).join(" and ")}"
 }
 
-fn what_is_missing(compared: Comparison) -> Text {
-  unpriced = compared.lines.filter(line => line.baskets.is_empty())
+fn unpriced_staples(compared: Comparison) -> List<Staple> {
+  compared.lines.filter(line => line.baskets.is_empty()).map(line => line.item.staple)
+}
+
+// Returns none if only retired staples lack a price, since each has a sentence of its own.
+fn what_is_missing(compared: Comparison) -> Text? {
+  unpriced = unpriced_staples(compared)
   if unpriced.is_empty() {
     return "No store or pair has a price from the last month for everything."
   }
 
-  names = some_names(unpriced.map(line => line.item.staple.details.name))
+  reportable = unpriced.filter(staple => not staple.is_retired)
+  if reportable.is_empty() { return none }
+  names = some_names(reportable.map(staple => staple.details.name))
   "No store has a price from the last month for {names}. Report what's missing, or take it off your list."
+}
+
+view RetiredStaple(staple: Staple) {
+  <div class="retired-staple">
+    <p>"{staple.details.name} has been retired, so nobody can report its price."</p>
+    <button on.click={await Server.lists.remove(staple.id)}>
+      "Take {staple.details.name} off my list"
+    </button>
+  </div>
 }
 
 view LeastSaving(saving: Saving) {
