@@ -47,7 +47,7 @@ The brief leaves these open. Each has the answer that the app gives today.
 - A new price for a size that counts is always taken, and so is "No longer sold". While 12 or more count, a price for any other size is refused, even by "Same": "This shelf is full. Mark a size as no longer sold to make room."
 - Removing one report is refused in those words too, whoever asks, if it would bring a size back while 12 or more count.
 - Removing all of a disabled person's reports is never refused for room. Every price that it brings back counts, even beyond 12.
-- For an item that costs over $200, each size is tried alone, in any number. A mix has any number of the best-value size, and of each other size up to 500 packs if the shelf has 2 sizes, 40 for 3, 12 for 4, 6 for 5, 4 for 6, 2 for 7 or 8, and 1 for 9 to 12. With more sizes than that, no mix is tried.
+- For an item that costs over $200, each size is tried alone, in any number. A mix has any number of the best-value size, and of each other size up to 500 packs if the shelf has 2 sizes, 40 for 3, 12 for 4, 6 for 5, 4 for 6, 2 for 7 or 8, and 1 for 9 to 12. With more sizes than that, every mix of up to $200 is tried, and a dearer one has just one pack of one other size.
 - The best-value size is the one with the lowest exact price for its amount, or the larger in a tie.
 - An item that costs the same at both stores of a pair is bought at the first by name.
 - Of stores or pairs that cost the same, the first by name is the cheapest. No pair is shown unless it's cheaper than every store that prices the whole list.

@@ -16,8 +16,10 @@ pub fn cheapest_basket(offers: [Offer], needed: Amount) -> Basket? {
 
   if offers.is_empty() { return none }
   good = good_basket(offers, needed.size())
-  if good.cost > exact_up_to { return good }
-  budgets.cheapest_below(good.cost, offers, needed.size()) else good
+
+  // On a shelf that's over its limit, so few mixes were tried that `good` may be far too dear.
+  if good.cost > exact_up_to and mix_limit(offers.size) > 0 { return good }
+  budgets.cheapest_below(min(good.cost, exact_up_to + 0.01), offers, needed.size()) else good
 }
 
 // This is quick for any amount, since it tries only some mixes.
@@ -33,7 +35,7 @@ fn good_basket(offers: [Offer], needed: Size) -> Basket {
   by_value.sort_with(goes_before)
   limit = mix_limit(offers.size)
   proof promised_mixes_are_tried(offers, by_value, limit)
-  if limit == 0 { best_single_size(by_value, needed) } else { search(by_value, needed, limit) }
+  if limit == 0 { search_many_sizes(by_value, needed) } else { search(by_value, needed, limit) }
 }
 
 // This doesn't compare unit prices, since those are rounded.
@@ -57,16 +59,17 @@ table mix_limit(size_count: Size) -> Size {
   else   => 0
 }
 
-// This is for a shelf that's over its limit, which can have any number of sizes. In a tie, the
-// later offer wins.
-fn best_single_size(offers: [Offer], needed: Size) -> Basket {
+// This is for a shelf that's over its limit, which can have any number of sizes. It tries each
+// size alone, and one pack of it with the last size. In a tie, the later size wins.
+fn search_many_sizes(offers: [Offer], needed: Size) -> Basket {
   require not offers.is_empty()
   claim is_honest(result, offers, needed)
   claim beats_each_size(result.cost, offers, needed)
   claim beats_each_mix(result.cost, offers, needed, 0)
 
   proof only_the_last_is_bought(offers)
-  baskets = offers.map(offer => Basket {}.plus(offer, needed.ceil_div(offer.pack.size())))
+  last = offers[offers.size - 1]
+  baskets = offers.map(offer => search([offer, last], needed, 1))
   baskets.reversed().min_by(basket => basket.cost) else panic("there's an offer")
 }
 

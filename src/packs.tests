@@ -69,6 +69,14 @@ test "a cost of $200 is still made the very cheapest, with a line for each size"
   expect bought(shelf, 27, :lb) == "3 × 1 lb + 1 × 24 lb = 130.00"
 }
 
+// Each size alone costs over $200.
+test "sizes are still mixed on a shelf that's over its limit" {
+  var shelf = List.filled_by(11, i => offer(Hundredths.units(200 + 100 * i), :lb, 999.99))
+  shelf.extend([offer(1, :lb, 10.00), offer(24, :lb, 110.00)])
+  expect bought(shelf, 33, :lb) == "9 × 1 lb + 1 × 24 lb = 200.00"
+  expect bought(shelf, 49, :lb) == "2 × 24 lb + 1 × 1 lb = 230.00"
+}
+
 type Ounces = Int where 1 <= it <= 40
 type Cents = Int where 1 <= it <= 500
 
