@@ -1,20 +1,7 @@
 # Notes
 
-## Open questions
-The brief leaves these open. Each has the answer that the app gives today.
-
-- **How long is "the last month"?** 30 days of 24 hours, counted from when the price was reported.
-- **Does each store of a pair need a price for every item?** No. Each item needs one at either store, so a pair can cover a list that no single store does.
-- **May a cost mix pack sizes?** Yes. 18 eggs can be a pack of 12 and a pack of 6. One item is never split between two stores. An item's cost of up to $200 is the very cheapest. Above that the search has limits (below), and can miss it.
-- **When is a second stop "worth the trip"?** When it saves at least what the shopper asks of it, which is $5.00 until they change it.
-- **Who is a neighbor?** Anyone who joins with a working email address. An organizer can disable a shopper.
-- **Which currency?** US dollars, with no tax, coupons or multi-buy deals.
-- **Should one person's reports be limited?** They aren't, and each counts at once. A script can send thousands a minute, which slows everyone's saves until an organizer disables it. There could be a daily limit.
-- **Is a history of 200 reports enough?** An older one can still count, but the page offers no way to remove just that one. A new price or "No longer sold" overrides it. The history could have more pages.
-- **Should a trip stay fixed once it's begun?** It doesn't. A new report can move an item to another store, even one that's checked off.
-
 ## Who may do what
-- A **visitor** can join or sign in, and sees nothing else.
+- A **visitor** can join or sign in, and sees nothing else. Anyone with a working email address may join.
 - A **shopper** sees the stores, the staples and every price report, with its reporter's name. They report prices, take back their own reports, and keep one list.
 - An **organizer** is a shopper who also lists the stores and staples, removes anyone's wrong report, invites and disables shoppers, and can load sample data into an empty book.
 - An **admin** is an organizer who also gives out roles.
@@ -35,20 +22,27 @@ The brief leaves these open. Each has the answer that the app gives today.
 13. No shopper is ever sent anyone else's email address.
 
 ## Other rules that people will notice
+- A month is 30 days of 24 hours, counted from when a price was reported.
+- Prices are plain US dollars, with no tax, coupons or multi-buy deals.
 - Amounts run from 0.1 to 9,999, with up to two decimals, and counted things come in whole numbers. Prices run from $0.01 to $999.99.
 - Units convert exactly, so 16 oz and 1 lb are the same pack, and 453 g doesn't cover 1 lb. Loose produce is reported as a pack, such as 1 lb.
 - Brands aren't told apart. A report is dated when it's sent. Of two with exactly the same time, the one that was saved last is the latest.
+- Each report counts at once, and there's no daily limit on them.
 - "Same" reports a price again, so that it counts for another month. "No longer sold" stops a pack counting at once.
 - A price that's too old to count is still shown on its shelf, grayed, until it's 180 days old.
-- When a report is removed, the one before it is the latest again. A staple's page lists its last 200 reports.
+- When a report is removed, the one before it is the latest again. A staple's page lists its last 200 reports. An older one can still count, and can be overridden but not removed singly on the page.
 - Two people may share a name. So in a staple's list of reports, organizers and admins see each reporter's email address with the name, even if the reporter is disabled. Shoppers see only the name.
 - A disabled person's reports still count, until an organizer removes them, which they can do all at once.
 - A shelf is one staple at one store. A size counts there if its latest report is a price from the last month, so one that's marked gone or has lapsed holds no place.
 - A new price for a size that counts is always taken, and so is "No longer sold". While 12 or more count, a price for any other size is refused, even by "Same": "This shelf is full. Mark a size as no longer sold to make room."
 - Removing one report is refused in those words too, whoever asks, if it would bring a size back while 12 or more count.
 - Removing all of a disabled person's reports is never refused for room. Every price that it brings back counts, even beyond 12.
+- A cost may mix pack sizes, so 18 eggs can be a pack of 12 and a pack of 6. An item's cost of up to $200 is the very cheapest. Above that the search is limited, and can miss it.
 - For an item that costs over $200, each size is tried alone, in any number. A mix has any number of the best-value size, and of each other size up to 500 packs if the shelf has 2 sizes, 40 for 3, 12 for 4, 6 for 5, 4 for 6, 2 for 7 or 8, and 1 for 9 to 12. With more sizes than that, every mix of up to $200 is tried, and a dearer one has just one pack of one other size.
 - The best-value size is the one with the lowest exact price for its amount, or the larger in a tie.
+- A pair needs a price for each item at either store, so it can cover a list that no single store does. One item is never split between two stores.
+- A second stop is worth the trip if it saves at least what the shopper asks of it, which is $5.00 until they change it.
+- The comparison follows the latest prices, so a new report can move an item to another store, even one that's checked off.
 - An item that costs the same at both stores of a pair is bought at the first by name.
 - Of stores or pairs that cost the same, the first by name is the cheapest. No pair is shown unless it's cheaper than every store that prices the whole list.
 - A store that lacks a price is charted last, with a hatched bar for the part that it does price.

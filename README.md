@@ -1,6 +1,6 @@
 # Neighborhood Price Book
 
-Neighbors report the pack sizes and prices that they see on the shelf, and each keeps a private shopping list. The app charts what that list costs at every store, finds the cheapest pair of stores, and says what to buy at each and whether the extra stop is worth the trip. NOTES.md has its rules, and the questions that the brief left open.
+Neighbors report the pack sizes and prices that they see on the shelf, and each keeps a private shopping list. The app charts what that list costs at every store, finds the cheapest pair of stores, and says what to buy at each and whether the extra stop is worth the trip. NOTES.md has its rules.
 
 ## Starting it
 It's written in Stet, and needs Node 22.15 or later to build and test.
@@ -17,10 +17,10 @@ Open http://127.0.0.1:8081 and sign in. Under Organize, list your stores and sta
 The proofs are about the server, and about calls that return. They don't rule out a panic, and they take Stet's word for its store and for who is signed in.
 
 **The comparison that you're sent** (`mine` in src/comparison.stet), whatever is saved:
-- **It has your list.** Each saved item whose staple is in the book is there once, with its amount and check mark, and nothing else is.
+- **It has your list.** Each saved item whose staple is in the book, retired or not, is there once, with its amount and check mark, and nothing else is.
 - **Prices are the latest, and recent.** Each pack's price was reported at that store in the last 30 days, and its size hasn't been reported there since. No such price is overlooked, and a retired store has none. If two reports of one size disagree and have exactly the same time, it's only tested that the one saved last counts.
 - **Whole packs cover each amount,** and the cost is their sum. Units convert by their legal definitions (share/amounts.stet).
-- **If an item is shown at $200 or less, no packs at that store cover it for less.** Above that, no one size does, and nor does any mix within NOTES.md's limits. A mix beyond those can be cheaper.
+- **If an item is shown at $200 or less, no packs at that store cover it for less.** Above that, no one size does, and nor does any mix within NOTES.md's limits. A mix beyond those can be cheaper. On a shelf with over 12 sizes, the mixes that are tried for such an item are only tested.
 - **A route buys each item at exactly one stop,** and enough of it, at that store's recent prices. So a store or a pair that lacks a price is never named the cheapest. Each stop's items add up to its total, and the stops add up to the route's.
 - **No store or pair that prices the whole list is cheaper than the one that's named,** going by those costs. A store is named whenever one prices everything. A pair is named exactly when one prices everything for less than any such store, and it has two stops.
 - **The verdict follows from those two routes** (src/trips.stet). With both, the saving is the difference of their totals, and it's worth it exactly if that's at least what you ask. With only a store, a second stop saves nothing. With only a pair, the list takes two stops. With neither, there aren't enough prices.
@@ -28,7 +28,11 @@ The proofs are about the server, and about calls that return. They don't rule ou
 
 **Checking off an item succeeds only for the amount that's on your list** (src/lists.stet). That the page sends the amount that it shows, and that a new amount unchecks the item, is only tested.
 
-**Lists are private** (src/privacy.stet). Only one function can open a list, and only for its owner. Nothing on someone else's list changes your reply or refusal from any route for lists, the comparison, reports, the price book, stores, staples or the sample. None of those copies a list into another table, though for `reports/remove_all_by` and `sample/load` that's only tested. The proof covers the exports that are listed in that file, and says nothing of timing.
+**A shelf takes a price exactly if its size already counts, or fewer than 12 do** (src/reports.stet), so long as the store and the staple are in use and the pack suits the staple. Such a pack can always be marked "No longer sold". The sizes that count are the latest, recent prices above. When a removal is refused for room is only tested.
+
+**The query for reporters' email addresses sends a shopper none** (src/reports.stet). That no other route sends one, and that organizers get the right ones, is only tested.
+
+**Lists are private** (src/privacy.stet). Only one function can open a list, and only for its owner. Nothing on someone else's list changes your reply or refusal from any route for lists, the comparison, reports, the price book, stores, staples or the sample. None of those copies a list into another table, though for `reports/remove_all_by` and `sample/load` that's only tested. The proof covers the exports that are listed in that file (for `reports/reporter_emails`, just the function that it reads reports with), and says nothing of timing.
 
 **No mutation breaks the rules on saved data** (src/state.stet). Only its owner changes a list, and only an organizer changes stores and staples. A staple is never deleted, and keeps its measure. Nobody makes a report under another's account (though names needn't be unique), postdates one or edits one, only its reporter or an organizer removes one, and it's of a listed store and staple, in that staple's measure. The one function that saves a list is only given new amounts of staples in the book, in their measures (src/lists.stet). All of this is about changes, so it doesn't cover rows that another release saved.
 
@@ -36,8 +40,8 @@ The proofs are about the server, and about calls that return. They don't rule ou
 Each change is checked against the rules in src/state.stet before it's saved. One of those is only checked, and not proved: that only an organizer sets someone else's name.
 
 ## What's only tested
-- Which store or pair wins a tie, the order of the chart, the stops and the items, and the names that they show. src/model.tests compares `comparison.mine` on a saved list with a plain model, in random towns with five stores, five sizes and every unit. The built server is also run with 15 stores and 80 staples.
-- That the routes for accounts give no list away, and that only organizers see email addresses. src/privacy.tests plays each scene twice and compares every route's replies, varying whether there's a list, its staples, an amount, a check mark, the least saving or an address.
+- Which store or pair wins a tie, the order of the chart, the stops and the items, and the names that they show. src/model.tests compares `comparison.mine` on a saved list with a plain model, in random towns with five stores, five sizes and every unit. The built server is also run with 15 stores and 80 staples, and with a shelf of 2,000 sizes.
+- That the routes for accounts give no list away, and that only organizers see email addresses. src/privacy.tests plays each scene twice and compares every route's replies, varying whether there's a list, its staples, an amount, a check mark, the least saving, an address, or which of two namesakes made a report.
 - That each mutation accepts a valid request, and saves what was asked for.
 - Everything on the page. Its figures, tables and bars are read back and compared with answers that were worked out by hand.
 - The price book's screens and unit prices, accounts and each refusal's words, and what happens with lost replies, restarts and people who act at once.
