@@ -46,7 +46,16 @@ Row is fields.Fields
 
 fn Row.new(report: PastReport, emails: Map<Text, Text>) -> Row {
   PastReport { id, store, pack, price, reporter, reported_at, may_remove } = report
-  Row { id, store, pack: pack.label(), price, reporter, email: emails.get(id), reported_at, may_remove }
+  Row {
+    id,
+    store,
+    pack: pack.label(),
+    price,
+    reporter,
+    email: emails.get(id),
+    reported_at,
+    may_remove,
+  }
 }
 
 // `emails` is by report id, and is empty for a shopper.
