@@ -2,7 +2,7 @@
 
 ## Who may do what
 - A **visitor** can join or sign in, and sees nothing else. Anyone with a working email address may join.
-- A **shopper** sees the stores, the staples and every price report, with its reporter's name. They report prices, take back their own reports, and keep one list.
+- A **shopper** sees the stores, the staples and every price report, with its reporter's name. They report prices, take back their own reports, keep one list, and take it on trips.
 - An **organizer** is a shopper who also lists the stores and staples, removes anyone's wrong report, invites and disables shoppers, and can load sample data into an empty book.
 - An **admin** is an organizer who also gives out roles.
 
@@ -20,6 +20,9 @@
 11. A staple is never deleted, and never changes between weight, volume and count, since private lists may have amounts of it.
 12. A shelf with fewer than 12 sizes that count never refuses a price for lack of room.
 13. No shopper is ever sent anyone else's email address.
+14. During a trip, each item on my list is in exactly one place: under "Still needed", or at one of the stores that I started with, in enough whole packs. Nothing unchecked is at a closed stop.
+15. Once I've started, only what I do to my list or trip changes where an item is bought, its packs or its cost. So rule 3 applies as an item is placed, and not afterward.
+16. Only I can see my trips, or tell that I have any. Organizers and admins can't.
 
 ## Other rules that people will notice
 - A month is 30 days of 24 hours, counted from when a price was reported.
@@ -42,11 +45,29 @@
 - The best-value size is the one with the lowest exact price for its amount, or the larger in a tie.
 - A pair needs a price for each item at either store, so it can cover a list that no single store does. One item is never split between two stores.
 - A second stop is worth the trip if it saves at least what the shopper asks of it, which is $5.00 until they change it.
-- The comparison follows the latest prices, so a new report can move an item to another store, even one that's checked off.
+- The comparison follows the latest prices, so a new report can move an item to another store, even one that's checked off. A trip that has started doesn't.
 - An item that costs the same at both stores of a pair is bought at the first by name.
 - Of stores or pairs that cost the same, the first by name is the cheapest. No pair is shown unless it's cheaper than every store that prices the whole list.
 - A store that lacks a price is charted last, with a hatched bar for the part that it does price.
 - Stores and staples are retired, and can be restored. No two in use share a name. A retired store is in no comparison. A retired staple takes no reports, but stays on lists and still needs a price, until each owner removes it.
-- For each retired item that no store in use has a recent price for, the banner on My list and My trip says that nobody can report it, and has a button that takes it off the list. The banner only asks for reports of staples in use.
-- Changing an item's amount unchecks it on the trip, and a check mark for the old amount that arrives later is refused. If two devices set an amount, the last one stands.
+- For each retired item that no store in use has a recent price for, the banner on My list, and on My trip until I start, says that nobody can report it, and has a button that takes it off the list. The banner only asks for reports of staples in use.
+- Until I start a trip, changing an item's amount unchecks it. A check mark for the old amount that arrives later is refused. If two devices set an amount, the last one stands.
 - Sample reports are in the name of the organizer who loaded them. Retiring the sample's stores takes their prices out of use.
+
+## Trips
+- I have one trip at a time, across my devices: "You're already on a trip."
+- "Start this trip" fixes a route's stores, items, amounts, packs and prices, and check marks carry over. If the comparison no longer has a route with just those five, it's refused: "This plan has changed. Look it over and start again." A new name, a check mark, or the same price for the same size in another unit isn't a change.
+- During a trip, My trip shows only that trip, and calls nothing the cheapest. There's no "Uncheck all". My list still compares the latest prices, and links to the trip.
+- Each pack of an unchecked item says "Now $1.50" if its price has changed, or "No recent price" if it no longer counts or its store is retired.
+- An item is placed afresh when I add it, change its amount or press "Not here", and whenever it stands unchecked at a closed stop. No other item moves, not even one that's still needed and now has a price.
+- It goes to the open stop that covers it for least at the latest prices, or the first by name in a tie, and that's its planned cost. Retired stores are skipped, and so is any where I've said "Not here" for it on this trip, even if I've since removed it and added it again.
+- If no stop will do, it's under "Still needed", where it costs nothing and can't be checked. The total says how many items it leaves out.
+- "Done here" closes a stop. Only Undo opens it again.
+- Undo restores the trip to exactly what it was before the latest "Not here" or "Done here", and goes back no further. It's refused once I've changed an item, an amount, a check mark or what I paid, even if I've changed that back. Reports, retirements and time don't stop it.
+- A check mark or a "Not here" from a page that shows the item at a store that it has left is refused. So is any press on a trip that has ended.
+- For a checked item I can type what I paid in all, from $0.00 to $9,999.99, or leave it blank. Totals use that, or else its planned cost. Unchecking forgets it.
+- A checked item can't be removed, and its amount can't be changed: "Uncheck Rice on your trip first." Removing any other takes it off the trip.
+- Nothing on a trip makes a price report.
+- "Finish trip" needs a checked item. Checked items leave my list, and the rest stay. "Cancel trip" asks first, records nothing, and leaves every item on my list, unchecked.
+- "Past trips" has my last 50, newest first, and I can delete any. Each is dated when I finished it, and keeps the names and figures that it had then. Where I typed nothing, what I paid is the planned cost.
+- "Buy again" adds a past trip's bought items in their amounts, and during a trip they're placed like any other. It leaves alone those already listed. Of the rest, it skips retired staples, and says which.
