@@ -22,7 +22,7 @@ pub fn items_of(db: State, user: User) -> List<Item> {
   })
 }
 
-fn save(edit db: State, tx: Tx, take list: ShoppingList) {
+pub fn save(edit db: State, tx: Tx, take list: ShoppingList) {
   // Any other item would be left out of the comparison, or have a volume covered by a weight.
   proved require every id, need in list.needs {
     suits_a_staple(db, id, need.amount) or is_already_saved(db, id, need.amount)

@@ -10,6 +10,7 @@ import ./price_book
 import ./reports
 import ./reset
 import ./sample
+import ./shopping
 import ./staples
 import ./state { database }
 import ./stores
@@ -31,6 +32,7 @@ pub fn add(edit router: backend.Router) {
   reports.add_routes(edit router)
   reset.add_routes(edit router)
   sample.add_routes(edit router)
+  shopping.add_routes(edit router)
   staples.add_routes(edit router)
   stores.add_routes(edit router)
   backend.add_sign_out(edit router, database)

@@ -7,6 +7,7 @@ import server/store
 import ../share/aisles { Aisle }
 import ../share/amounts { Amount, Measure }
 import ../share/money { Price, Usd }
+import ./packs { Basket }
 import ./roles { Role }
 
 // A form shows the message that follows each `where`.
@@ -55,7 +56,21 @@ pub type Saving = Usd where 0 <= it <= 999.99, "Enter an amount from $0 to $999.
 pub data Need { amount: Amount, is_in_cart: Bool = false }
 
 // `needs` is by staple id. `least_saving` is what an extra stop has to save to be worth the trip.
-pub data ShoppingList { needs: Map<Text, Need> = Map(), least_saving: Saving = 5.00 }
+pub data ShoppingList {
+  needs: Map<Text, Need> = Map(),
+  least_saving: Saving = 5.00,
+  trip: ActiveTrip? = none,
+}
+
+// A trip that has been started. `store_ids` are its stops, and never change.
+pub data ActiveTrip { id: Text, store_ids: List<Text>, itinerary: Itinerary }
+
+pub data Itinerary {
+  placed: Map<Text, Placement>,  // by staple id
+}
+
+// Where an item is bought, with its packs at the prices that they had when it was put there.
+pub data Placement { store_id: Text, basket: Basket }
 
 pub type State {
   // By user id. Show these to others, and not email addresses.

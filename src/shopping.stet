@@ -1,0 +1,131 @@
+// The trip that a shopper has started. It's saved with their list, and isn't planned anew.
+import calls
+import server/backend { Now, Tx, User }
+import ../share/amounts { Amount }
+import ../share/money { Price, Usd }
+import ./access
+import ./comparison { Route }
+import ./lists { Item }
+import ./packs { Purchase }
+import ./shelves
+import ./state { ActiveTrip, Itinerary, Placement, ShoppingList, State }
+import ./stores { Store }
+
+// ## Starting
+
+export mutation start(user: User, edit db: State, edit tx: Tx, seen: Route) -> Text {
+  var list = access.own_list(db, user)
+  if list.trip is not none { fail calls.invalid("You're already on a trip.") }
+  route = route_like(seen, comparison.mine(user, db, tx.now))
+    else fail calls.invalid("This plan has changed. Look it over and start again.")
+
+  id = tx.new_id()
+  store_ids = route.stops.map(stop => stop.store.id)
+  list.trip = ActiveTrip { id, store_ids, itinerary: Itinerary { placed: placements_on(route) } }
+  lists.save(edit db, tx, list)
+  id
+}
+
+// What's saved is the server's own route, since `seen` is whatever the browser sent.
+fn route_like(seen: Route, compared: comparison.Comparison?) -> Route? {
+  route = try if seen.stops.size == 1 { compared?.one_stop } else { compared?.two_stops }
+  if terms_of(route) == terms_of(seen) { route } else { none }
+}
+
+// One size of pack on a route. Names, check marks and the order of things are no part of a plan.
+data Term { store_id: Text, staple_id: Text, amount: Amount, size: Size, count: Size, price: Price }
+
+fn terms_of(route: Route) -> Set<Term> {
+  Set.of(route.stops.flat_map(stop => stop.picks.flat_map(pick => terms_for(pick, stop.store.id))))
+}
+
+fn terms_for(pick: comparison.Pick, store_id: Str) -> List<Term> {
+  pick.basket.purchases.map(bought => Term {
+    store_id,
+    staple_id: pick.item.staple.id,
+    amount: pick.item.amount,
+    size: bought.offer.pack.size(),
+    count: bought.count,
+    price: bought.offer.price,
+  })
+}
+
+fn placements_on(route: Route) -> Map<Text, Placement> {
+  var placed = Map<Text, Placement>()
+  for stop in route.stops {
+    for pick in stop.picks {
+      placed[pick.item.staple.id] = Placement { store_id: stop.store.id, basket: pick.basket }
+    }
+  }
+
+  placed
+}
+
+// ## Looking at it
+
+// `price_now` is none if the pack no longer counts, or its store is retired.
+pub data Packs { planned: Purchase, price_now: Price? }
+
+pub data Pick { item: Item, packs: List<Packs>, planned: Usd }
+pub data Stop { store: Store, picks: List<Pick>, total: Usd }
+
+// `spent` is the part of the total that's checked off.
+pub data Trip { id: Text, stops: List<Stop>, spent: Usd, total: Usd }
+
+// Returns none until a trip is started.
+export query mine(user: User, db: State, now: Now) -> Trip? {
+  trip = try access.own_list(db, user).trip
+  items = lists.items_of(db, user)
+  stops = trip.store_ids.map(id => Stop(db, stores.find(db, id), trip.itinerary, items, now))
+  Trip {
+    id: trip.id,
+    spent: stops.sum(stop => total_of(stop.picks.filter(pick => pick.item.is_in_cart))),
+    total: stops.sum(stop => stop.total),
+    stops,
+  }
+}
+
+fn total_of(picks: [Pick]) -> Usd { picks.sum(pick => pick.planned) }
+
+fn Stop.new(db: State, store: Store, itinerary: Itinerary, items: [Item], now: Moment) -> Stop {
+  picks = items.filter_map(item => {
+    placement = try itinerary.placed.get(item.staple.id)
+    if placement.store_id != store.id { return none }
+    offers = if store.is_retired {
+      []
+    } else {
+      shelves.offers_at(db, store.id, item.staple.id, now)
+    }
+
+    some(Pick(item, placement, offers))
+  })
+
+  Stop { store, total: total_of(picks), picks }
+}
+
+fn Pick.new(item: Item, placement: Placement, offers: [shelves.Offer]) -> Pick {
+  Pick {
+    item,
+    packs: placement.basket.purchases.map(planned => Packs {
+      planned,
+      price_now: offers.first_where(offer => offer.pack.size() == planned.offer.pack.size())?.price,
+    }),
+    planned: placement.basket.cost,
+  }
+}
+
+// ## On the way round
+
+// A press names its trip, so that one from an old page can't land on a later trip.
+pub fn trip_in(list: ShoppingList, trip_id: Str) -> ActiveTrip {
+  if list.trip is some(trip) and trip.id == trip_id { return trip }
+  fail calls.invalid("That trip has already ended.")
+}
+
+export mutation cancel(user: User, edit db: State, edit tx: Tx, trip_id: Text) {
+  var list = access.own_list(db, user)
+  _ = trip_in(list, trip_id)
+  list.trip = none
+  for _, edit need in list.needs { need.is_in_cart = false }
+  lists.save(edit db, tx, list)
+}
