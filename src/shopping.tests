@@ -1,13 +1,14 @@
 import calls { Edit }
 import tasks
-import server/scenarios { TestClient }
+import test_tabs { BrowserTab, css }
+import server/scenarios { TestClient, becomes_true, kill, wait }
 import ./account { joined, signed_in }
 import ./main { play }
 import ./reports { report }
 import ./staples { add_staple, amount }
 import ./stores { add_store }
 
-with scenarios
+with scenarios, test_tabs
 
 pub const pound = amount(1, :lb)
 
@@ -63,10 +64,61 @@ pub fn Town.start(self) -> Text { @ann.send(Server.shopping.start(@two_stops()))
 
 pub fn Town.trip(self) -> Trip? { @ann.send(Server.shopping.mine()) }
 
+// Ann's page, just after she has started the two stops.
+pub fn Town.tab_on_trip(self) -> BrowserTab {
+  _ = @start()
+  @ann.open_tab("/trip")
+}
+
+// Each heading, and then each of its items with any news of its price, and its cost.
+pub fn places(tab: BrowserTab) -> Text {
+  tab.texts(css(".receipts h2, .receipts b, .receipts .badge, .receipts .cost")).join(" | ")
+}
+
+pub fn summary(tab: BrowserTab) -> Text { tab.texts(css(".summary p > *")).join(" | ") }
+
 // ## Starting
 
 const plan_has_changed = "This plan has changed. Look it over and start again."
 const already_on_a_trip = "You're already on a trip."
+
+test "case 2: only the plan that Ann sees can be started, and only once" {
+  play(() => {
+    town = set_up_town()
+    (tab, other_tab) = (town.ann.open_tab("/trip"), signed_in("ann").open_tab("/trip?stops=one"))
+    tab.click("Rice in the cart")
+    tab.set_network(:late_request(2s))
+    tab.click("Start this trip")
+    _ = report(town.bo, town.mart, town.coffee, pound, 7.50)
+    tab.set_network(:ok)
+    wait(5s)
+    expect tab.has_text(css("body"), plan_has_changed) and tab.is_visible("Two stops: $11.50")
+
+    _ = report(town.bo, town.barn, town.rice, pound, 1.00)
+    _ = report(town.bo, town.deli, town.beans, pound, 2.50)
+    other_tab.set_network(:late_request(3s))
+    other_tab.click("Start this trip")
+    tab.click("Start this trip")
+    expect summary(tab) == "1 of 3 checked | $2.00 so far | Total $11.50"
+    expect tab.is_checked("Rice in the cart") and not tab.is_visible("Uncheck all")
+
+    other_tab.set_network(:ok)
+    wait(5s)
+    expect other_tab.has_text(css("body"), already_on_a_trip)
+    expect places(other_tab) == "Mart | Coffee | $7.50 | Barn | Beans | $2.00 | Rice | $2.00"
+  })
+}
+
+test "the one stop can be started too" {
+  play(() => {
+    tab = set_up_town().ann.open_tab("/trip")
+    tab.click("One stop: $18.00")
+    tab.click("Start this trip")
+    expect places(tab) == "Barn | Beans | $2.00 | Coffee | $14.00 | Rice | $2.00"
+    expect summary(tab) == "0 of 3 checked | $0.00 so far | Total $18.00"
+    expect tab.count(css(".verdict, table, [role=tab]")) == 0
+  })
+}
 
 type PlanChange = store | added_item | removed_item | amount | pack | price | empty_list
 
@@ -121,6 +173,41 @@ test "of two devices that start at once, only one does" {
       expect replies.count(reply => reply.status() == 200) == 1
       expect replies.count(reply => reply.contains(already_on_a_trip)) == 1
     })
+  })
+}
+
+// ## Shopping
+
+test "case 1: reports, a retirement, a restart and a month move nothing" {
+  play(() => {
+    town = set_up_town()
+    tab = town.tab_on_trip()
+    _ = report(town.bo, town.deli, town.coffee, pound, 1.00)
+    _ = report(town.bo, town.barn, town.rice, pound, 1.50)
+    _ = town.bo.send(Server.reports.mark_gone(town.barn, town.beans, pound))
+    town.admin.send(Server.stores.set_retired(town.mart, true))
+    expected = "Mart | Coffee | No recent price | $7.00"
+      + " | Barn | Beans | No recent price | $2.00 | Rice | Now $1.50 | $2.00"
+    expect becomes_true(10s, () => places(tab) == expected)
+    expect tab.texts(css(".what small, .total strong"))
+      == ["1 × 1 lb at $7.00", "$7.00", "1 × 1 lb at $2.00", "2 × 1 lb at $1.00", "$4.00"]
+    tab.close()
+
+    kill()
+    scenarios.start([])
+    other_tab = signed_in("ann").open_tab("/")
+    expect other_tab.is_visible("It's $7.00 at Deli and Barn, or $10.00 at Deli alone.")
+    other_tab.click("Back to my trip")
+    expect places(other_tab) == expected and summary(other_tab).ends_with("Total $11.00")
+    other_tab.close()
+
+    wait(24h * 31)
+    later_tab = signed_in("ann").open_tab("/trip")
+    expect places(later_tab) == expected.replace("Now $1.50", "No recent price")
+    expect summary(later_tab).ends_with("Total $11.00")
+    later_tab.click("My list")
+    expect later_tab.is_visible("There aren't enough recent prices to say")
+    expect later_tab.count(css(".chart .badge")) == 0
   })
 }
 

@@ -2,6 +2,7 @@
 import icons { Icon }
 import ../../src/comparison
 import ../../src/lists
+import ../../src/shopping
 import ../../src/staples
 import ./cost_chart { CostChart }
 import ./layout { EmptyBook, Shell }
@@ -12,19 +13,28 @@ view ListScreen() at "/" in Shell {
   live items = await Server.lists.mine()
   live catalog = await Server.staples.list()
   live compared = await Server.comparison.mine()
+  live trip = await Server.shopping.mine()
 
   <title>"My list"</title>
   <header>
     <hgroup><h1>"My list"</h1><p><Icon name={icons.lock}/>" Only you can see it."</p></hgroup>
   </header>
+  if @trip is not none {
+    <div class="card row">
+      <p>"You're on a trip, which keeps its own stores and prices. This page has the latest."</p>
+      <a class="button primary end" href="/trip">"Back to my trip"</a>
+    </div>
+  }
   if @catalog.is_empty() {
     <EmptyBook/>
   } else {
     if @compared is some(compared) {
       <VerdictBanner compared={compared}>
-        <a class="button primary" href="/trip">
-          if compared.verdict is :not_covered { "See what's missing" } else { "See what to buy" }
-        </a>
+        if @trip is none {
+          <a class="button primary" href="/trip">
+            if compared.verdict is :not_covered { "See what's missing" } else { "See what to buy" }
+          </a>
+        }
       </VerdictBanner>
     } else {
       <div class="verdict">

@@ -1,20 +1,31 @@
 // What to buy at one store, laid out as its receipt will be.
-import ../../share/money { dollars }
+import ../../share/money { Usd, dollars }
 import ../../src/comparison { Pick, Stop }
 import ../../src/lists
+import ../../src/packs { Purchase }
+import ../../src/stores { Store }
 
 pub view Receipt(stop: Stop) {
+  <ReceiptCard store={stop.store} item_count={stop.picks.size} total={stop.total}>
+    for pick in stop.picks key pick.item.staple.id { <PickRow pick={pick}/> }
+  </ReceiptCard>
+}
+
+// `children` has an `<li>` for each item.
+pub view ReceiptCard(store: Store, item_count: Size, total: Usd, children: view()) {
   <article class="card receipt">
-    <hgroup><h2>{stop.store.details.name}</h2><p>{stop.store.details.address}</p></hgroup>
-    <ul>
-      for pick in stop.picks key pick.item.staple.id { <PickRow pick={pick}/> }
-    </ul>
+    <hgroup><h2>{store.details.name}</h2><p>{store.details.address}</p></hgroup>
+    <ul>children()</ul>
     <p class="total">
-      <span>{stop.picks.size.with_noun("item", "items")}</span>
-      <strong>{dollars(stop.total)}</strong>
+      <span>{item_count.with_noun("item", "items")}</span>
+      <strong>{dollars(total)}</strong>
     </p>
-    <a href="/stores/{stop.store.id}">"See a different price? Report it"</a>
+    <a href="/stores/{store.id}">"See a different price? Report it"</a>
   </article>
+}
+
+pub fn packs_label(bought: Purchase) -> Text {
+  "{bought.count} × {bought.offer.pack.label()} at {dollars(bought.offer.price)}"
 }
 
 view PickRow(pick: Pick) {
@@ -35,9 +46,7 @@ view PickRow(pick: Pick) {
       <span class="what">
         <span><b>{@name}</b>" "<span class="muted">"({pick.item.amount.label()})"</span></span>
         for i, bought in pick.basket.purchases key i {
-          <small>
-            "{bought.count} × {bought.offer.pack.label()} at {dollars(bought.offer.price)}"
-          </small>
+          <small>{packs_label(bought)}</small>
         }
       </span>
       <span class="cost">{dollars(pick.basket.cost)}</span>

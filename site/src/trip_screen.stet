@@ -4,6 +4,8 @@ import widgets/tabs
 import ../../share/money { dollars }
 import ../../src/comparison { Comparison, Route }
 import ../../src/lists
+import ../../src/shopping
+import ./active_trip { ActiveTrip }
 import ./item_costs { ItemCosts }
 import ./layout { Shell }
 import ./receipt { Receipt }
@@ -17,15 +19,18 @@ table Stops | label: Str {
 // `stops` is in the address, so a choice against the verdict lasts through a reload.
 view TripScreen(edit stops: Stops? = none) at "/trip" in Shell {
   live compared = await Server.comparison.mine()
+  live trip = await Server.shopping.mine()
 
   <title>"My trip"</title>
   <header>
     <h1>"My trip"</h1>
-    if @compared is some(compared) and compared.lines.any(line => line.item.is_in_cart) {
+    if @trip is none and @compared is some(compared) and compared.lines.any(line => line.item.is_in_cart) {
       <button on.click={await Server.lists.empty_cart()}>"Uncheck all"</button>
     }
   </header>
-  if @compared is some(compared) {
+  if @trip is some(trip) {
+    <ActiveTrip trip={trip} key={trip.id}/>
+  } else if @compared is some(compared) {
     <VerdictBanner compared={compared}/>
     <Routes compared={compared} chosen={edit @stops}/>
     <section>
@@ -74,5 +79,8 @@ view Routes(compared: Comparison, edit chosen: Stops?) {
     <tabs.Panel id="routes" class="receipts">
       for stop in route.stops key stop.store.id { <Receipt stop={stop}/> }
     </tabs.Panel>
+    <button class="primary start-trip" on.click={_ = await Server.shopping.start(route)}>
+      "Start this trip"
+    </button>
   </div>
 }

@@ -1,0 +1,8 @@
+.summary { position: sticky; top: 0; z-index: 1; display: grid; grid-template-columns: auto auto; gap: .5rem 1rem; padding: .75rem 1rem; border-radius: var(--radius); background: var(--tint); font-variant-numeric: tabular-nums }
+.summary p { display: grid; align-content: start; max-width: none; margin: 0 }
+.summary p + p { text-align: end }
+.summary b { font-size: 1.125rem; font-weight: 600 }
+.summary progress { grid-column: 1 / -1; width: 100% }
+
+.endings { display: grid; gap: .75rem; max-width: 28rem }
+.endings button { min-height: 3rem }

@@ -1,0 +1,43 @@
+// The trip that's under way, as it's used in a store.
+import widgets/dialog
+import ../../share/money { dollars }
+import ../../src/shopping { Trip }
+import ./trip_stop { TripStop }
+
+pub view ActiveTrip(trip: Trip) {
+  <Progress trip={trip}/>
+  <div class="receipts">
+    for stop in trip.stops key stop.store.id { <TripStop stop={stop}/> }
+  </div>
+  <div class="endings">
+    <button on.click={await cancel(trip.id)}>"Cancel trip"</button>
+  </div>
+}
+
+view Progress(trip: Trip) {
+  checked = trip.stops.sum(stop => stop.picks.count(pick => pick.item.is_in_cart))
+  listed = trip.stops.sum(stop => stop.picks.size)
+
+  <div class="summary">
+    <p>
+      <b>"{checked} of {listed} checked"</b>
+      <small>"{dollars(trip.spent)} so far"</small>
+    </p>
+    <p>
+      <b>"Total {dollars(trip.total)}"</b>
+    </p>
+    <progress aria-label="Items checked" value={checked} max={listed}></progress>
+  </div>
+}
+
+fn cancel(trip_id: Text) {
+  if await dialog.confirm(
+    "Cancel this trip?",
+    "Nothing is recorded, and every item stays on your list, unchecked.",
+    accept: "Cancel it",
+    decline: "Keep shopping",
+    is_destructive: true,
+  ) {
+    await Server.shopping.cancel(trip_id)
+  }
+}
