@@ -4,6 +4,7 @@ import server/backend { Tx, User }
 import server/private_rows { Private }
 import ../share/amounts { Amount }
 import ./access
+import ./placing
 import ./staples { Staple }
 import ./state { Need, ShoppingList, State }
 
@@ -35,6 +36,18 @@ fn need_in(list: ShoppingList, staple_id: Str) -> Need {
   list.needs.get(staple_id) else fail calls.invalid("That's no longer on your list.")
 }
 
+// Lists an item, unchecked. During a trip, it's placed afresh.
+pub fn put(edit list: ShoppingList, db: State, staple_id: Text, amount: Amount, now: Moment) {
+  list.needs[staple_id] = Need { amount }
+  if edit list.trip is some(trip) { placing.place(edit trip, db, staple_id, amount, now) }
+}
+
+fn check_not_bought(db: State, list: ShoppingList, staple_id: Str) {
+  if list.trip is not none and list.needs.get(staple_id)?.is_in_cart == true {
+    fail calls.invalid("Uncheck {staples.find(db, staple_id).details.name} on your trip first.")
+  }
+}
+
 export query mine(user: User, db: State) -> List<Item> { items_of(db, user) }
 
 export mutation add(user: User, edit db: State, edit tx: Tx, staple_id: Text, amount: Amount) {
@@ -45,7 +58,7 @@ export mutation add(user: User, edit db: State, edit tx: Tx, staple_id: Text, am
   // If another device has added it meanwhile, the amount that was chosen there stands.
   var list = access.own_list(db, user)
   if list.needs.has(staple_id) { return }
-  list.needs[staple_id] = Need { amount }
+  put(edit list, db, staple_id, amount, tx.now)
   save(edit db, tx, list)
 }
 
@@ -60,13 +73,16 @@ export mutation set_amount(
   staples.find(db, staple_id).check_amount(amount)
   var list = access.own_list(db, user)
   if need_in(list, staple_id).amount == amount { return }
-  list.needs[staple_id] = Need { amount }
+  check_not_bought(db, list, staple_id)
+  put(edit list, db, staple_id, amount, tx.now)
   save(edit db, tx, list)
 }
 
 export mutation remove(user: User, edit db: State, edit tx: Tx, staple_id: Text) {
   var list = access.own_list(db, user)
+  check_not_bought(db, list, staple_id)
   _ = list.needs.swap_remove(staple_id)
+  if edit list.trip is some(trip) { trip.itinerary.placed.swap_remove(staple_id) }
   save(edit db, tx, list)
 }
 
@@ -101,6 +117,11 @@ export mutation set_in_cart(
     fail calls.invalid("Your list now has {amount.label()} of {name}, so it wasn't checked off.")
   }
 
+  if is_in_cart and list.trip is some(trip) and not trip.itinerary.placed.has(staple_id) {
+    name = staples.find(db, staple_id).details.name
+    fail calls.invalid("{name} isn't at any stop of your trip, so it wasn't checked off.")
+  }
+
   list.needs[staple_id] = Need { amount, is_in_cart }
   save(edit db, tx, list)
 }
@@ -108,6 +129,10 @@ export mutation set_in_cart(
 // The list itself stays, for the next trip.
 export mutation empty_cart(user: User, edit db: State, edit tx: Tx) {
   var list = access.own_list(db, user)
+  if list.trip is not none {
+    fail calls.invalid("On a trip, uncheck items one at a time.")
+  }
+
   for _, edit need in list.needs { need.is_in_cart = false }
   save(edit db, tx, list)
 }

@@ -70,7 +70,7 @@ pub data Pick { item: Item, packs: List<Packs>, planned: Usd }
 pub data Stop { store: Store, picks: List<Pick>, total: Usd }
 
 // `spent` is the part of the total that's checked off.
-pub data Trip { id: Text, stops: List<Stop>, spent: Usd, total: Usd }
+pub data Trip { id: Text, stops: List<Stop>, still_needed: List<Item>, spent: Usd, total: Usd }
 
 // Returns none until a trip is started.
 export query mine(user: User, db: State, now: Now) -> Trip? {
@@ -79,6 +79,7 @@ export query mine(user: User, db: State, now: Now) -> Trip? {
   stops = trip.store_ids.map(id => Stop(db, stores.find(db, id), trip.itinerary, items, now))
   Trip {
     id: trip.id,
+    still_needed: items.filter(item => not trip.itinerary.placed.has(item.staple.id)),
     spent: stops.sum(stop => total_of(stop.picks.filter(pick => pick.item.is_in_cart))),
     total: stops.sum(stop => stop.total),
     stops,

@@ -66,7 +66,7 @@ pub data ShoppingList {
 pub data ActiveTrip { id: Text, store_ids: List<Text>, itinerary: Itinerary }
 
 pub data Itinerary {
-  placed: Map<Text, Placement>,  // by staple id
+  placed: Map<Text, Placement>,  // By staple id. Any other item on the list is still needed.
 }
 
 // Where an item is bought, with its packs at the prices that they had when it was put there.

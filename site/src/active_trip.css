@@ -4,5 +4,10 @@
 .summary b { font-size: 1.125rem; font-weight: 600 }
 .summary progress { grid-column: 1 / -1; width: 100% }
 
+.still-needed { background: var(--tag) }
+.still-needed ul { margin: .75rem 0 0; padding: 0; list-style: none }
+.still-needed li { margin: 0; padding-block: .5rem; border-top: 1px dashed var(--tag-edge); overflow-wrap: anywhere }
+.still-needed b { font-weight: 600 }
+
 .endings { display: grid; gap: .75rem; max-width: 28rem }
 .endings button { min-height: 3rem }

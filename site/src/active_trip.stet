@@ -1,6 +1,7 @@
 // The trip that's under way, as it's used in a store.
 import widgets/dialog
 import ../../share/money { dollars }
+import ../../src/lists { Item }
 import ../../src/shopping { Trip }
 import ./trip_stop { TripStop }
 
@@ -8,6 +9,7 @@ pub view ActiveTrip(trip: Trip) {
   <Progress trip={trip}/>
   <div class="receipts">
     for stop in trip.stops key stop.store.id { <TripStop stop={stop}/> }
+    if not trip.still_needed.is_empty() { <StillNeeded items={trip.still_needed}/> }
   </div>
   <div class="endings">
     <button on.click={await cancel(trip.id)}>"Cancel trip"</button>
@@ -16,7 +18,7 @@ pub view ActiveTrip(trip: Trip) {
 
 view Progress(trip: Trip) {
   checked = trip.stops.sum(stop => stop.picks.count(pick => pick.item.is_in_cart))
-  listed = trip.stops.sum(stop => stop.picks.size)
+  listed = trip.stops.sum(stop => stop.picks.size) + trip.still_needed.size
 
   <div class="summary">
     <p>
@@ -25,9 +27,23 @@ view Progress(trip: Trip) {
     </p>
     <p>
       <b>"Total {dollars(trip.total)}"</b>
+      if not trip.still_needed.is_empty() {
+        <small>"Leaves out {trip.still_needed.size.with_noun("item", "items")}"</small>
+      }
     </p>
     <progress aria-label="Items checked" value={checked} max={listed}></progress>
   </div>
+}
+
+view StillNeeded(items: [Item]) {
+  <article class="card still-needed">
+    <hgroup><h2>"Still needed"</h2><p>"These stay on your list for another trip."</p></hgroup>
+    <ul>
+      for item in items key item.staple.id {
+        <li><b>{item.staple.details.name}</b>" "<span class="muted">"({item.amount.label()})"</span></li>
+      }
+    </ul>
+  </article>
 }
 
 fn cancel(trip_id: Text) {

@@ -1,0 +1,75 @@
+import calls { Edit }
+import test_tabs { css }
+import server/scenarios
+import ./main { play }
+import ./reports { report }
+import ./shopping { places, pound, set_up_town, summary }
+import ./staples { amount }
+import ./lists
+
+with scenarios, test_tabs
+
+test "a new item goes to a stop of the trip, or is still needed, and nothing else moves" {
+  play(() => {
+    town = set_up_town()
+    tab = town.tab_on_trip()
+    _ = report(town.bo, town.mart, town.rice, pound, 0.10)
+    for step in ["My list", "Add Oats", "Add Tea"] { tab.click(step) }
+    _ = report(town.bo, town.mart, town.tea, pound, 1.00)
+    tab.click("Back to my trip")
+    expect places(tab)
+      == "Mart | Coffee | $7.00 | Barn | Beans | $2.00 | Oats | $2.00 | Rice | $2.00"
+        + " | Still needed | Tea"
+    expect summary(tab) == "0 of 5 checked | $0.00 so far | Total $13.00 | Leaves out 1 item"
+    expect not tab.is_visible("Tea in the cart")
+    expect town.ann.send(Server.lists.set_in_cart(town.tea, pound, true)) fails e
+      and e.message == "Tea isn't at any stop of your trip, so it wasn't checked off."
+
+    town.ann.send(Server.lists.set_amount(town.tea, amount(1.5, :lb)))
+    tab.reload()
+    expect places(tab).starts_with("Mart | Coffee | $7.00 | Tea | $2.00 | Barn")
+    expect summary(tab).ends_with("Total $15.00") and not tab.is_visible("Still needed")
+  })
+}
+
+test "a tie goes to the first stop by name, unless that's retired" {
+  (barn_name, is_retired, stop_number) =
+    each(("barn", false, 1), ("Zoo", false, 0), ("Barn", true, 0))
+  play(() => {
+    town = set_up_town()
+    _ = town.start()
+    barn = stores.Details { name: "Barn", address: "" }
+    renamed = stores.Details { ..barn, name: barn_name }
+    _ = town.admin.send(Server.stores.update(town.barn, Edit.of(barn, renamed)))
+    town.admin.send(Server.stores.set_retired(town.barn, is_retired))
+    _ = report(town.bo, town.mart, town.oats, pound, 2.00)
+    town.ann.send(Server.lists.add(town.oats, pound))
+    trip = town.trip() else never
+    expect trip.stops[stop_number].picks.any(pick => pick.item.staple.id == town.oats)
+  })
+}
+
+test "a trip has no Uncheck all, even for a page that still shows it" {
+  play(() => {
+    town = set_up_town()
+    town.ann.send(Server.lists.set_in_cart(town.beans, pound, true))
+    _ = town.start()
+    expect town.ann.send(Server.lists.empty_cart()) fails e
+      and e.message == "On a trip, uncheck items one at a time."
+    expect town.trip()?.spent == 2.00
+  })
+}
+
+test "a trip whose list has been emptied can still be found and canceled" {
+  play(() => {
+    tab = set_up_town().tab_on_trip()
+    for step in ["My list", "Remove Rice", "Remove Beans", "Remove Coffee", "Back to my trip"] {
+      tab.click(step)
+    }
+
+    expect places(tab) == "Mart | Barn"
+      and summary(tab) == "0 of 0 checked | $0.00 so far | Total $0.00"
+    for step in ["Cancel trip", "Cancel it"] { tab.click(step) }
+    expect tab.is_visible("Start your list")
+  })
+}
