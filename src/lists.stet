@@ -32,7 +32,7 @@ pub fn save(edit db: State, tx: Tx, take list: ShoppingList) {
   db.lists.put(tx.user_id, Private(tx.user_id, list))
 }
 
-fn need_in(list: ShoppingList, staple_id: Str) -> Need {
+pub fn need_in(list: ShoppingList, staple_id: Str) -> Need {
   list.needs.get(staple_id) else fail calls.invalid("That's no longer on your list.")
 }
 
@@ -42,7 +42,7 @@ pub fn put(edit list: ShoppingList, db: State, staple_id: Text, amount: Amount, 
   if edit list.trip is some(trip) { placing.place(edit trip, db, staple_id, amount, now) }
 }
 
-fn check_not_bought(db: State, list: ShoppingList, staple_id: Str) {
+pub fn check_not_bought(db: State, list: ShoppingList, staple_id: Str) {
   if list.trip is not none and list.needs.get(staple_id)?.is_in_cart == true {
     fail calls.invalid("Uncheck {staples.find(db, staple_id).details.name} on your trip first.")
   }
@@ -98,6 +98,7 @@ export mutation set_least_saving(
   least_saving
 }
 
+// On a trip, `seen_at` is the store where the page shows the item.
 export mutation set_in_cart(
   user: User,
   edit db: State,
@@ -105,25 +106,43 @@ export mutation set_in_cart(
   staple_id: Text,
   seen: Amount,
   is_in_cart: Bool,
+  seen_at: Text? = none,
 ) {
   // Only the amount that the shopper saw can be checked off.
   spec listed = access.own_list(old db, user).needs.get(staple_id)
   claim if succeeds and is_in_cart { listed?.amount == seen }
 
   var list = access.own_list(db, user)
-  amount = need_in(list, staple_id).amount
-  if is_in_cart and amount != seen {
-    name = staples.find(db, staple_id).details.name
+  need = need_in(list, staple_id)
+  if is_in_cart {
+    check_may_check_off(list, staples.find(db, staple_id), seen, seen_at)
+  }
+
+  if need.is_in_cart == is_in_cart { return }
+  list.needs[staple_id] = Need { ..need, is_in_cart }
+  if edit list.trip is some(trip) {
+    if not is_in_cart {
+      placing.put_back(edit trip, db, staple_id, need.amount, tx.now)
+    }
+  }
+
+  save(edit db, tx, list)
+}
+
+fn check_may_check_off(list: ShoppingList, staple: Staple, seen: Amount, seen_at: Text?) {
+  (name, amount) = (staple.details.name, need_in(list, staple.id).amount)
+  if amount != seen {
     fail calls.invalid("Your list now has {amount.label()} of {name}, so it wasn't checked off.")
   }
 
-  if is_in_cart and list.trip is some(trip) and not trip.itinerary.placed.has(staple_id) {
-    name = staples.find(db, staple_id).details.name
+  store_id = list.trip?.itinerary.placed.get(staple.id)?.store_id
+  if list.trip is not none and store_id is none {
     fail calls.invalid("{name} isn't at any stop of your trip, so it wasn't checked off.")
   }
 
-  list.needs[staple_id] = Need { amount, is_in_cart }
-  save(edit db, tx, list)
+  if seen_at is not none and seen_at != store_id {
+    fail calls.invalid("{name} is no longer at that stop, so it wasn't checked off.")
+  }
 }
 
 // The list itself stays, for the next trip.

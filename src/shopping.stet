@@ -7,7 +7,9 @@ import ./access
 import ./comparison { Route }
 import ./lists { Item }
 import ./packs { Purchase }
+import ./placing
 import ./shelves
+import ./staples
 import ./state { ActiveTrip, Itinerary, Placement, ShoppingList, State }
 import ./stores { Store }
 
@@ -67,7 +69,7 @@ fn placements_on(route: Route) -> Map<Text, Placement> {
 pub data Packs { planned: Purchase, price_now: Price? }
 
 pub data Pick { item: Item, packs: List<Packs>, planned: Usd }
-pub data Stop { store: Store, picks: List<Pick>, total: Usd }
+pub data Stop { store: Store, is_closed: Bool, picks: List<Pick>, total: Usd }
 
 // `spent` is the part of the total that's checked off.
 pub data Trip { id: Text, stops: List<Stop>, still_needed: List<Item>, spent: Usd, total: Usd }
@@ -101,7 +103,7 @@ fn Stop.new(db: State, store: Store, itinerary: Itinerary, items: [Item], now: M
     some(Pick(item, placement, offers))
   })
 
-  Stop { store, total: total_of(picks), picks }
+  Stop { store, is_closed: itinerary.closed.has(store.id), total: total_of(picks), picks }
 }
 
 fn Pick.new(item: Item, placement: Placement, offers: [shelves.Offer]) -> Pick {
@@ -121,6 +123,39 @@ fn Pick.new(item: Item, placement: Placement, offers: [shelves.Offer]) -> Pick {
 pub fn trip_in(list: ShoppingList, trip_id: Str) -> ActiveTrip {
   if list.trip is some(trip) and trip.id == trip_id { return trip }
   fail calls.invalid("That trip has already ended.")
+}
+
+// Returns the store that the item has moved to, or none if it's still needed.
+export mutation not_here(
+  user: User,
+  edit db: State,
+  edit tx: Tx,
+  trip_id: Text,
+  store_id: Text,
+  staple_id: Text,
+) -> Store? {
+  list = access.own_list(db, user)
+  var trip = trip_in(list, trip_id)
+  need = lists.need_in(list, staple_id)
+  lists.check_not_bought(db, list, staple_id)
+  if trip.itinerary.placed.get(staple_id)?.store_id != store_id {
+    fail calls.invalid("{staples.find(db, staple_id).details.name} is no longer at that stop.")
+  }
+
+  trip.itinerary.not_here.add((store_id, staple_id))
+  placing.place(edit trip, db, staple_id, need.amount, tx.now)
+  lists.save(edit db, tx, ShoppingList { ..list, trip })
+  trip.itinerary.placed.get(staple_id).map(placement => stores.find(db, placement.store_id))
+}
+
+export mutation done_here(user: User, edit db: State, edit tx: Tx, trip_id: Text, store_id: Text) {
+  list = access.own_list(db, user)
+  var trip = trip_in(list, trip_id)
+  if not trip.store_ids.has(store_id) { fail calls.invalid("That store isn't on your trip.") }
+  if trip.itinerary.closed.has(store_id) { fail calls.invalid("You're already done there.") }
+
+  placing.close(edit trip, db, store_id, list.needs, tx.now)
+  lists.save(edit db, tx, ShoppingList { ..list, trip })
 }
 
 export mutation cancel(user: User, edit db: State, edit tx: Tx, trip_id: Text) {

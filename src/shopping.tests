@@ -211,6 +211,62 @@ test "case 1: reports, a retirement, a restart and a month move nothing" {
   })
 }
 
+test "case 3: Not here moves an item on, and never back" {
+  play(() => {
+    town = set_up_town()
+    (tab, reported) = (town.tab_on_trip(), town.bo.send(Server.reports.history(town.beans)))
+    tab.click("Not here: Beans")
+    expect places(tab) == "Mart | Beans | $5.00 | Coffee | $7.00 | Barn | Rice | $2.00"
+    expect summary(tab).ends_with("Total $14.00") and tab.is_visible("Beans moved to Mart.")
+
+    tab.click("Not here: Beans")
+    expect places(tab) == "Mart | Coffee | $7.00 | Barn | Rice | $2.00 | Still needed | Beans"
+    expect summary(tab).ends_with("Total $9.00 | Leaves out 1 item")
+    expect town.bo.send(Server.reports.history(town.beans)) == reported
+  })
+}
+
+test "case 4: nothing unchecked stays at a closed stop, or goes there" {
+  play(() => {
+    town = set_up_town()
+    tab = town.tab_on_trip()
+    tab.click("Rice in the cart")
+    expect not tab.is_visible("Not here: Rice")
+    tab.click("Done here: Barn")
+    expect places(tab) == "Mart | Beans | $5.00 | Coffee | $7.00 | Barn | Rice | $2.00"
+    expect tab.is_visible("You're done at Barn.") and not tab.is_visible("Done here: Barn")
+
+    for step in ["My list", "Add Oats", "Add Tea", "Back to my trip"] { tab.click(step) }
+    expect places(tab)
+      == "Mart | Beans | $5.00 | Coffee | $7.00 | Oats | $3.00"
+        + " | Barn | Rice | $2.00 | Still needed | Tea"
+    expect summary(tab) == "1 of 5 checked | $2.00 so far | Total $17.00 | Leaves out 1 item"
+
+    tab.click("Not here: Coffee")
+    expect summary(tab).ends_with("Total $10.00 | Leaves out 2 items")
+    tab.click("Rice in the cart")
+    expect places(tab)
+      == "Mart | Beans | $5.00 | Oats | $3.00 | Rice | $8.00"
+        + " | Barn | Still needed | Coffee | Tea"
+    expect summary(tab) == "0 of 5 checked | $0.00 so far | Total $16.00 | Leaves out 2 items"
+  })
+}
+
+test "a press that arrives after its item has moved does nothing at the next store" {
+  button = each("Beans in the cart", "Not here: Beans")
+  play(() => {
+    town = set_up_town()
+    (trip_id, tab) = (town.start(), town.ann.open_tab("/trip"))
+    tab.set_network(:late_request(3s))
+    tab.click(button)
+    _ = town.ann.send(Server.shopping.not_here(trip_id, town.barn, town.beans))
+    moved = town.trip()
+    tab.set_network(:ok)
+    wait(10s)
+    expect tab.has_text(css("body"), "Beans is no longer at that stop") and town.trip() == moved
+  })
+}
+
 test "a press on a trip that has ended doesn't touch the next one" {
   play(() => {
     town = set_up_town()
@@ -218,7 +274,11 @@ test "a press on a trip that has ended doesn't touch the next one" {
     ann.send(Server.shopping.cancel(ended))
     _ = town.start()
     before = town.trip()
-    replies = [ann.post_call(Server.shopping.cancel(ended))]
+    replies = [
+      ann.post_call(Server.shopping.not_here(ended, town.barn, town.beans)),
+      ann.post_call(Server.shopping.done_here(ended, town.barn)),
+      ann.post_call(Server.shopping.cancel(ended)),
+    ]
     expect replies.all(reply => reply.contains("That trip has already ended."))
     expect town.trip() == before
   })

@@ -67,6 +67,8 @@ pub data ActiveTrip { id: Text, store_ids: List<Text>, itinerary: Itinerary }
 
 pub data Itinerary {
   placed: Map<Text, Placement>,  // By staple id. Any other item on the list is still needed.
+  closed: Set<Text> = Set(),  // store ids
+  not_here: Set<(Text, Text)> = Set(),  // a store's id and a staple's
 }
 
 // Where an item is bought, with its packs at the prices that they had when it was put there.

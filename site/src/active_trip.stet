@@ -8,7 +8,7 @@ import ./trip_stop { TripStop }
 pub view ActiveTrip(trip: Trip) {
   <Progress trip={trip}/>
   <div class="receipts">
-    for stop in trip.stops key stop.store.id { <TripStop stop={stop}/> }
+    for stop in trip.stops key stop.store.id { <TripStop trip_id={trip.id} stop={stop}/> }
     if not trip.still_needed.is_empty() { <StillNeeded items={trip.still_needed}/> }
   </div>
   <div class="endings">

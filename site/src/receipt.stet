@@ -12,7 +12,7 @@ pub view Receipt(stop: Stop) {
 }
 
 // `children` has an `<li>` for each item.
-pub view ReceiptCard(store: Store, item_count: Size, total: Usd, children: view()) {
+pub view ReceiptCard(store: Store, item_count: Size, total: Usd, children: view(), buttons: view() = view() {}) {
   <article class="card receipt">
     <hgroup><h2>{store.details.name}</h2><p>{store.details.address}</p></hgroup>
     <ul>children()</ul>
@@ -20,6 +20,7 @@ pub view ReceiptCard(store: Store, item_count: Size, total: Usd, children: view(
       <span>{item_count.with_noun("item", "items")}</span>
       <strong>{dollars(total)}</strong>
     </p>
+    buttons()
     <a href="/stores/{store.id}">"See a different price? Report it"</a>
   </article>
 }

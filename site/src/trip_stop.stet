@@ -1,16 +1,26 @@
 // One stop of the trip that's under way. Its controls are large enough for a thumb.
+import widgets/toasts
 import ../../share/money { dollars }
 import ../../src/lists
 import ../../src/shopping { Packs, Pick, Stop }
 import ./receipt { ReceiptCard, packs_label }
 
-pub view TripStop(stop: Stop) {
+pub view TripStop(trip_id: Text, stop: Stop) {
+  live name = stop.store.details.name
+
   <ReceiptCard store={stop.store} item_count={stop.picks.size} total={stop.total}>
-    for pick in stop.picks key pick.item.staple.id { <PickRow pick={pick}/> }
+    for pick in stop.picks key pick.item.staple.id { <PickRow trip_id={trip_id} store_id={stop.store.id} pick={pick}/> }
+    view buttons() {
+      if stop.is_closed {
+        <p class="status success">"You're done at {@name}."</p>
+      } else {
+        <button class="done" aria-label="Done here: {@name}" on.click={await done_here(trip_id, stop)}>"Done here"</button>
+      }
+    }
   </ReceiptCard>
 }
 
-view PickRow(pick: Pick) {
+view PickRow(trip_id: Text, store_id: Text, pick: Pick) {
   live id = pick.item.staple.id
   live name = pick.item.staple.details.name
 
@@ -23,7 +33,7 @@ view PickRow(pick: Pick) {
         type="checkbox"
         aria-label="{@name} in the cart"
         checked={@is_in_cart}
-        on.change={Server.lists.set_in_cart(@id, pick.item.amount, checked)}
+        on.change={Server.lists.set_in_cart(@id, pick.item.amount, checked, store_id)}
       />
       <span class="what">
         <span><b>{@name}</b>" "<span class="muted">"({pick.item.amount.label()})"</span></span>
@@ -36,10 +46,23 @@ view PickRow(pick: Pick) {
       </span>
     </label>
     <span class="cost">{dollars(pick.planned)}</span>
+    if not @is_in_cart {
+      <button aria-label="Not here: {@name}" on.click={await not_here(trip_id, store_id, pick)}>"Not here"</button>
+    }
   </li>
 }
 
 fn price_news(packs: Packs) -> Text? {
   price = packs.price_now else return "No recent price"
   if price == packs.planned.offer.price { none } else { "Now {dollars(price)}" }
+}
+
+fn not_here(trip_id: Text, store_id: Text, pick: Pick) {
+  moved_to = await Server.shopping.not_here(trip_id, store_id, pick.item.staple.id)
+  toasts.show("{pick.item.staple.details.name} moved to {moved_to?.details.name else "Still needed"}.")
+}
+
+fn done_here(trip_id: Text, stop: Stop) {
+  await Server.shopping.done_here(trip_id, stop.store.id)
+  toasts.show("Done at {stop.store.details.name}.")
 }
