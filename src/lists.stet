@@ -39,7 +39,10 @@ pub fn need_in(list: ShoppingList, staple_id: Str) -> Need {
 // Lists an item, unchecked. During a trip, it's placed afresh.
 pub fn put(edit list: ShoppingList, db: State, staple_id: Text, amount: Amount, now: Moment) {
   list.needs[staple_id] = Need { amount }
-  if edit list.trip is some(trip) { placing.place(edit trip, db, staple_id, amount, now) }
+  if edit list.trip is some(trip) {
+    trip.undo = none
+    placing.place(edit trip, db, staple_id, amount, now)
+  }
 }
 
 pub fn check_not_bought(db: State, list: ShoppingList, staple_id: Str) {
@@ -82,7 +85,11 @@ export mutation remove(user: User, edit db: State, edit tx: Tx, staple_id: Text)
   var list = access.own_list(db, user)
   check_not_bought(db, list, staple_id)
   _ = list.needs.swap_remove(staple_id)
-  if edit list.trip is some(trip) { trip.itinerary.placed.swap_remove(staple_id) }
+  if edit list.trip is some(trip) {
+    trip.undo = none
+    trip.itinerary.placed.swap_remove(staple_id)
+  }
+
   save(edit db, tx, list)
 }
 
@@ -121,6 +128,7 @@ export mutation set_in_cart(
   if need.is_in_cart == is_in_cart { return }
   list.needs[staple_id] = Need { ..need, is_in_cart }
   if edit list.trip is some(trip) {
+    trip.undo = none
     if not is_in_cart {
       placing.put_back(edit trip, db, staple_id, need.amount, tx.now)
     }

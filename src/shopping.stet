@@ -10,7 +10,7 @@ import ./packs { Purchase }
 import ./placing
 import ./shelves
 import ./staples
-import ./state { ActiveTrip, Itinerary, Placement, ShoppingList, State }
+import ./state { ActiveTrip, Itinerary, Placement, Press, ShoppingList, State, Undo }
 import ./stores { Store }
 
 // ## Starting
@@ -70,9 +70,17 @@ pub data Packs { planned: Purchase, price_now: Price? }
 
 pub data Pick { item: Item, packs: List<Packs>, planned: Usd }
 pub data Stop { store: Store, is_closed: Bool, picks: List<Pick>, total: Usd }
+pub data Undoable { id: Text, press: Press }
 
 // `spent` is the part of the total that's checked off.
-pub data Trip { id: Text, stops: List<Stop>, still_needed: List<Item>, spent: Usd, total: Usd }
+pub data Trip {
+  id: Text,
+  stops: List<Stop>,
+  still_needed: List<Item>,
+  spent: Usd,
+  total: Usd,
+  undoable: Undoable?,
+}
 
 // Returns none until a trip is started.
 export query mine(user: User, db: State, now: Now) -> Trip? {
@@ -85,6 +93,7 @@ export query mine(user: User, db: State, now: Now) -> Trip? {
     spent: stops.sum(stop => total_of(stop.picks.filter(pick => pick.item.is_in_cart))),
     total: stops.sum(stop => stop.total),
     stops,
+    undoable: trip.undo.map(kept => Undoable { id: kept.id, press: kept.press }),
   }
 }
 
@@ -119,13 +128,17 @@ fn Pick.new(item: Item, placement: Placement, offers: [shelves.Offer]) -> Pick {
 
 // ## On the way round
 
+const trip_has_ended = "That trip has already ended."
+
 // A press names its trip, so that one from an old page can't land on a later trip.
 pub fn trip_in(list: ShoppingList, trip_id: Str) -> ActiveTrip {
   if list.trip is some(trip) and trip.id == trip_id { return trip }
-  fail calls.invalid("That trip has already ended.")
+  fail calls.invalid(trip_has_ended)
 }
 
-// Returns the store that the item has moved to, or none if it's still needed.
+// `store` is none if the item is now still needed.
+pub data Moved { store: Store?, undo_id: Text }
+
 export mutation not_here(
   user: User,
   edit db: State,
@@ -133,7 +146,7 @@ export mutation not_here(
   trip_id: Text,
   store_id: Text,
   staple_id: Text,
-) -> Store? {
+) -> Moved {
   list = access.own_list(db, user)
   var trip = trip_in(list, trip_id)
   need = lists.need_in(list, staple_id)
@@ -142,20 +155,48 @@ export mutation not_here(
     fail calls.invalid("{staples.find(db, staple_id).details.name} is no longer at that stop.")
   }
 
+  undo_id = keep_for_undo(edit trip, edit tx, :not_here)
   trip.itinerary.not_here.add((store_id, staple_id))
   placing.place(edit trip, db, staple_id, need.amount, tx.now)
   lists.save(edit db, tx, ShoppingList { ..list, trip })
-  trip.itinerary.placed.get(staple_id).map(placement => stores.find(db, placement.store_id))
+  store = trip.itinerary.placed.get(staple_id).map(placement => stores.find(db, placement.store_id))
+  Moved { store, undo_id }
 }
 
-export mutation done_here(user: User, edit db: State, edit tx: Tx, trip_id: Text, store_id: Text) {
+// Returns the id to undo it by.
+export mutation done_here(
+  user: User,
+  edit db: State,
+  edit tx: Tx,
+  trip_id: Text,
+  store_id: Text,
+) -> Text {
   list = access.own_list(db, user)
   var trip = trip_in(list, trip_id)
   if not trip.store_ids.has(store_id) { fail calls.invalid("That store isn't on your trip.") }
   if trip.itinerary.closed.has(store_id) { fail calls.invalid("You're already done there.") }
 
+  undo_id = keep_for_undo(edit trip, edit tx, :done_here)
   placing.close(edit trip, db, store_id, list.needs, tx.now)
   lists.save(edit db, tx, ShoppingList { ..list, trip })
+  undo_id
+}
+
+fn keep_for_undo(edit trip: ActiveTrip, edit tx: Tx, press: Press) -> Text {
+  id = tx.new_id()
+  trip.undo = Undo { id, press, before: trip.itinerary }
+  id
+}
+
+export mutation undo(user: User, edit db: State, edit tx: Tx, undo_id: Text) {
+  list = access.own_list(db, user)
+  trip = list.trip else fail calls.invalid(trip_has_ended)
+  if trip.undo is some(kept) and kept.id == undo_id {
+    restored = ActiveTrip { ..trip, itinerary: kept.before, undo: none }
+    return lists.save(edit db, tx, ShoppingList { ..list, trip: restored })
+  }
+
+  fail calls.invalid("Your trip has changed since, so that can't be undone.")
 }
 
 export mutation cancel(user: User, edit db: State, edit tx: Tx, trip_id: Text) {

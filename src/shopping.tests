@@ -211,7 +211,7 @@ test "case 1: reports, a retirement, a restart and a month move nothing" {
   })
 }
 
-test "case 3: Not here moves an item on, and never back" {
+test "case 3: Not here moves an item on, and only Undo moves it back" {
   play(() => {
     town = set_up_town()
     (tab, reported) = (town.tab_on_trip(), town.bo.send(Server.reports.history(town.beans)))
@@ -223,6 +223,10 @@ test "case 3: Not here moves an item on, and never back" {
     expect places(tab) == "Mart | Coffee | $7.00 | Barn | Rice | $2.00 | Still needed | Beans"
     expect summary(tab).ends_with("Total $9.00 | Leaves out 1 item")
     expect town.bo.send(Server.reports.history(town.beans)) == reported
+
+    _ = report(town.bo, town.mart, town.beans, pound, 6.00)
+    tab.click("Undo")
+    expect places(tab) == "Mart | Beans | Now $6.00 | $5.00 | Coffee | $7.00 | Barn | Rice | $2.00"
   })
 }
 
@@ -241,6 +245,9 @@ test "case 4: nothing unchecked stays at a closed stop, or goes there" {
       == "Mart | Beans | $5.00 | Coffee | $7.00 | Oats | $3.00"
         + " | Barn | Rice | $2.00 | Still needed | Tea"
     expect summary(tab) == "1 of 5 checked | $2.00 so far | Total $17.00 | Leaves out 1 item"
+    expect not tab.is_visible("Undo “Done here”")
+    tab.click("Undo")
+    expect tab.has_text(css("body"), "Your trip has changed since, so that can't be undone.")
 
     tab.click("Not here: Coffee")
     expect summary(tab).ends_with("Total $10.00 | Leaves out 2 items")
@@ -249,6 +256,23 @@ test "case 4: nothing unchecked stays at a closed stop, or goes there" {
       == "Mart | Beans | $5.00 | Oats | $3.00 | Rice | $8.00"
         + " | Barn | Still needed | Coffee | Tea"
     expect summary(tab) == "0 of 5 checked | $0.00 so far | Total $16.00 | Leaves out 2 items"
+  })
+}
+
+test "Undo restores the trip exactly, even after a reload" {
+  (press, subject) = each(("Not here", "Beans"), ("Done here", "Barn"))
+  play(() => {
+    town = set_up_town()
+    tab = town.tab_on_trip()
+    before = town.trip()
+    tab.click("{press}: {subject}")
+    tab.reload()
+    tab.click("Undo “{press}”")
+    expect town.trip() == before
+
+    // Barn is open again, and may be tried for Beans.
+    town.ann.send(Server.lists.set_amount(town.beans, amount(2, :lb)))
+    expect town.trip()?.total == 13.00
   })
 }
 

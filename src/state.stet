@@ -63,11 +63,16 @@ pub data ShoppingList {
 }
 
 // A trip that has been started. `store_ids` are its stops, and never change.
-pub data ActiveTrip { id: Text, store_ids: List<Text>, itinerary: Itinerary }
+pub data ActiveTrip { id: Text, store_ids: List<Text>, itinerary: Itinerary, undo: Undo? = none }
+
+pub type Press = not_here | done_here
+
+// The trip as it was before its latest change, if that can be undone. Any later change drops this.
+pub data Undo { id: Text, press: Press, before: Itinerary }
 
 pub data Itinerary {
-  placed: Map<Text, Placement>,  // By staple id. Any other item on the list is still needed.
-  closed: Set<Text> = Set(),  // store ids
+  placed: Map<Text, Placement>,         // By staple id. Any other item on the list is still needed.
+  closed: Set<Text> = Set(),            // store ids
   not_here: Set<(Text, Text)> = Set(),  // a store's id and a staple's
 }
 

@@ -9,5 +9,5 @@
 .still-needed li { margin: 0; padding-block: .5rem; border-top: 1px dashed var(--tag-edge); overflow-wrap: anywhere }
 .still-needed b { font-weight: 600 }
 
-.endings { display: grid; gap: .75rem; max-width: 28rem }
-.endings button { min-height: 3rem }
+.trip-buttons { display: grid; gap: .75rem; max-width: 28rem }
+.trip-buttons button { min-height: 3rem }

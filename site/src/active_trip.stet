@@ -2,7 +2,7 @@
 import widgets/dialog
 import ../../share/money { dollars }
 import ../../src/lists { Item }
-import ../../src/shopping { Trip }
+import ../../src/shopping { Trip, Undoable }
 import ./trip_stop { TripStop }
 
 pub view ActiveTrip(trip: Trip) {
@@ -11,7 +11,8 @@ pub view ActiveTrip(trip: Trip) {
     for stop in trip.stops key stop.store.id { <TripStop trip_id={trip.id} stop={stop}/> }
     if not trip.still_needed.is_empty() { <StillNeeded items={trip.still_needed}/> }
   </div>
-  <div class="endings">
+  <div class="trip-buttons">
+    if trip.undoable is some(undoable) { <UndoButton undoable={undoable}/> }
     <button on.click={await cancel(trip.id)}>"Cancel trip"</button>
   </div>
 }
@@ -40,10 +41,24 @@ view StillNeeded(items: [Item]) {
     <hgroup><h2>"Still needed"</h2><p>"These stay on your list for another trip."</p></hgroup>
     <ul>
       for item in items key item.staple.id {
-        <li><b>{item.staple.details.name}</b>" "<span class="muted">"({item.amount.label()})"</span></li>
+        <li>
+          <b>{item.staple.details.name}</b>" "<span class="muted">"({item.amount.label()})"</span>
+        </li>
       }
     </ul>
   </article>
+}
+
+// This outlasts the toast, since nothing else opens a stop that was closed by a slip of the thumb.
+view UndoButton(undoable: Undoable) {
+  <button
+    on.click={
+      trip_stop.offer_undo.stop()
+      await Server.shopping.undo(undoable.id)
+    }
+  >
+    if undoable.press is :not_here { "Undo “Not here”" } else { "Undo “Done here”" }
+  </button>
 }
 
 fn cancel(trip_id: Text) {
@@ -55,5 +70,6 @@ fn cancel(trip_id: Text) {
     is_destructive: true,
   ) {
     await Server.shopping.cancel(trip_id)
+    trip_stop.offer_undo.stop()
   }
 }

@@ -12,7 +12,13 @@ pub view Receipt(stop: Stop) {
 }
 
 // `children` has an `<li>` for each item.
-pub view ReceiptCard(store: Store, item_count: Size, total: Usd, children: view(), buttons: view() = view() {}) {
+pub view ReceiptCard(
+  store: Store,
+  item_count: Size,
+  total: Usd,
+  children: view(),
+  buttons: view() = view() {},
+) {
   <article class="card receipt">
     <hgroup><h2>{store.details.name}</h2><p>{store.details.address}</p></hgroup>
     <ul>children()</ul>

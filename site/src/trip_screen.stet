@@ -24,7 +24,9 @@ view TripScreen(edit stops: Stops? = none) at "/trip" in Shell {
   <title>"My trip"</title>
   <header>
     <h1>"My trip"</h1>
-    if @trip is none and @compared is some(compared) and compared.lines.any(line => line.item.is_in_cart) {
+    if @trip is none
+        and @compared is some(compared)
+        and compared.lines.any(line => line.item.is_in_cart) {
       <button on.click={await Server.lists.empty_cart()}>"Uncheck all"</button>
     }
   </header>

@@ -9,12 +9,20 @@ pub view TripStop(trip_id: Text, stop: Stop) {
   live name = stop.store.details.name
 
   <ReceiptCard store={stop.store} item_count={stop.picks.size} total={stop.total}>
-    for pick in stop.picks key pick.item.staple.id { <PickRow trip_id={trip_id} store_id={stop.store.id} pick={pick}/> }
+    for pick in stop.picks key pick.item.staple.id {
+      <PickRow trip_id={trip_id} store_id={stop.store.id} pick={pick}/>
+    }
     view buttons() {
       if stop.is_closed {
         <p class="status success">"You're done at {@name}."</p>
       } else {
-        <button class="done" aria-label="Done here: {@name}" on.click={await done_here(trip_id, stop)}>"Done here"</button>
+        <button
+          class="done"
+          aria-label="Done here: {@name}"
+          on.click={await done_here(trip_id, stop)}
+        >
+          "Done here"
+        </button>
       }
     }
   </ReceiptCard>
@@ -47,7 +55,9 @@ view PickRow(trip_id: Text, store_id: Text, pick: Pick) {
     </label>
     <span class="cost">{dollars(pick.planned)}</span>
     if not @is_in_cart {
-      <button aria-label="Not here: {@name}" on.click={await not_here(trip_id, store_id, pick)}>"Not here"</button>
+      <button aria-label="Not here: {@name}" on.click={await not_here(trip_id, store_id, pick)}>
+        "Not here"
+      </button>
     }
   </li>
 }
@@ -57,12 +67,20 @@ fn price_news(packs: Packs) -> Text? {
   if price == packs.planned.offer.price { none } else { "Now {dollars(price)}" }
 }
 
+// These are outside the row, which may be gone before its toast is.
 fn not_here(trip_id: Text, store_id: Text, pick: Pick) {
-  moved_to = await Server.shopping.not_here(trip_id, store_id, pick.item.staple.id)
-  toasts.show("{pick.item.staple.details.name} moved to {moved_to?.details.name else "Still needed"}.")
+  moved = await Server.shopping.not_here(trip_id, store_id, pick.item.staple.id)
+  place = moved.store?.details.name else "“Still needed”"
+  offer_undo("{pick.item.staple.details.name} moved to {place}.", moved.undo_id)
 }
 
 fn done_here(trip_id: Text, stop: Stop) {
-  await Server.shopping.done_here(trip_id, stop.store.id)
-  toasts.show("Done at {stop.store.details.name}.")
+  undo_id = await Server.shopping.done_here(trip_id, stop.store.id)
+  offer_undo("Done at {stop.store.details.name}.", undo_id)
+}
+
+pub action offer_undo(news: Text, undo_id: Text) {
+  restart if running
+
+  if await toasts.show_with_button(news, "Undo") { Server.shopping.undo(undo_id) }
 }
