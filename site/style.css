@@ -43,6 +43,8 @@ mark { padding: .1875rem .375rem; border-radius: 6px; background: var(--tint); c
 /* My trip */
 .receipts { display: grid; grid-template-columns: repeat(auto-fill, minmax(min(24rem, 100%), 1fr)); gap: 1rem; align-items: start }
 .start-trip { width: min(28rem, 100%); min-height: 3rem }
+.paid-form { max-width: 28rem; margin-inline: auto; overflow-wrap: anywhere }
+.paid-form :is(input, button) { min-height: 2.75rem }
 
 /* Prices. An address has a line of its own, so that no name can pass for one, and is never cut off. */
 .reporter { overflow-wrap: anywhere }

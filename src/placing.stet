@@ -30,9 +30,10 @@ pub fn close(
   }
 }
 
-// Call this when an item is unchecked. It stays where it is, unless that stop is closed.
+// Call this when an item is unchecked. What was paid is forgotten, and it leaves a closed stop.
 pub fn put_back(edit trip: ActiveTrip, db: State, staple_id: Text, amount: Amount, now: Moment) {
-  placement = trip.itinerary.placed.get(staple_id) else return
+  edit placement = trip.itinerary.placed.get(staple_id) else return
+  placement.paid = none
   if trip.itinerary.closed.has(placement.store_id) { place(edit trip, db, staple_id, amount, now) }
 }
 

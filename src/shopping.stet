@@ -1,5 +1,5 @@
 // The trip that a shopper has started. It's saved with their list, and isn't planned anew.
-import calls
+import calls { Edit }
 import server/backend { Now, Tx, User }
 import ../share/amounts { Amount }
 import ../share/money { Price, Usd }
@@ -12,6 +12,8 @@ import ./shelves
 import ./staples
 import ./state { ActiveTrip, Itinerary, Placement, Press, ShoppingList, State, Undo }
 import ./stores { Store }
+
+pub type Paid = state.Paid
 
 // ## Starting
 
@@ -68,7 +70,9 @@ fn placements_on(route: Route) -> Map<Text, Placement> {
 // `price_now` is none if the pack no longer counts, or its store is retired.
 pub data Packs { planned: Purchase, price_now: Price? }
 
-pub data Pick { item: Item, packs: List<Packs>, planned: Usd }
+// `cost` is what was paid, or else what was planned.
+pub data Pick { item: Item, packs: List<Packs>, paid: Paid?, cost: Usd }
+
 pub data Stop { store: Store, is_closed: Bool, picks: List<Pick>, total: Usd }
 pub data Undoable { id: Text, press: Press }
 
@@ -97,7 +101,7 @@ export query mine(user: User, db: State, now: Now) -> Trip? {
   }
 }
 
-fn total_of(picks: [Pick]) -> Usd { picks.sum(pick => pick.planned) }
+fn total_of(picks: [Pick]) -> Usd { picks.sum(pick => pick.cost) }
 
 fn Stop.new(db: State, store: Store, itinerary: Itinerary, items: [Item], now: Moment) -> Stop {
   picks = items.filter_map(item => {
@@ -122,7 +126,8 @@ fn Pick.new(item: Item, placement: Placement, offers: [shelves.Offer]) -> Pick {
       planned,
       price_now: offers.first_where(offer => offer.pack.size() == planned.offer.pack.size())?.price,
     }),
-    planned: placement.basket.cost,
+    paid: placement.paid,
+    cost: placement.cost(),
   }
 }
 
@@ -197,6 +202,29 @@ export mutation undo(user: User, edit db: State, edit tx: Tx, undo_id: Text) {
   }
 
   fail calls.invalid("Your trip has changed since, so that can't be undone.")
+}
+
+export mutation set_paid(
+  user: User,
+  edit db: State,
+  edit tx: Tx,
+  trip_id: Text,
+  staple_id: Text,
+  change: Edit<Paid?>,
+) -> Paid? {
+  list = access.own_list(db, user)
+  var trip = trip_in(list, trip_id)
+  if not lists.need_in(list, staple_id).is_in_cart {
+    fail calls.invalid("Check off {staples.find(db, staple_id).details.name} first.")
+  }
+
+  edit placement = trip.itinerary.placed.get(staple_id) else panic("a checked item is at a stop")
+  paid = change.over(placement.paid)
+  if paid == placement.paid { return paid }
+  placement.paid = paid
+  trip.undo = none
+  lists.save(edit db, tx, ShoppingList { ..list, trip })
+  paid
 }
 
 export mutation cancel(user: User, edit db: State, edit tx: Tx, trip_id: Text) {

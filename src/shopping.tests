@@ -259,6 +259,55 @@ test "case 4: nothing unchecked stays at a closed stop, or goes there" {
   })
 }
 
+pub fn type_paid(tab: BrowserTab, name: Str, typed: Str) {
+  tab.click("What I paid for {name}")
+  tab.type("Paid in all ($)", typed)
+  tab.click("Save")
+}
+
+test "case 5: a checked item stays as it is, and counts for what was paid" {
+  play(() => {
+    town = set_up_town()
+    tab = town.tab_on_trip()
+    tab.click("Rice in the cart")
+    type_paid(tab, "Rice", "2.40")
+    expect summary(tab) == "1 of 3 checked | $2.40 so far | Total $11.40"
+    expect tab.texts(css(".total strong")) == ["$7.00", "$4.40"]
+
+    tab.click("My list")
+    tab.click("Remove Rice")
+    expect tab.has_text(css("body"), "Uncheck Rice on your trip first.")
+    tab.reload()
+    tab.type("Amount of Rice", "3")
+    tab.press("enter")
+    expect tab.has_text(css("body"), "Uncheck Rice on your trip first.")
+    expect tab.value("Amount of Rice") == "2"
+
+    _ = report(town.bo, town.mart, town.rice, amount(3, :lb), 2.50)
+    for step in ["My trip", "Rice in the cart"] { tab.click(step) }
+    expect places(tab) == "Mart | Coffee | $7.00 | Barn | Beans | $2.00 | Rice | $2.00"
+
+    town.ann.send(Server.lists.set_amount(town.rice, amount(3, :lb)))
+    tab.reload()
+    expect places(tab) == "Mart | Coffee | $7.00 | Rice | $2.50 | Barn | Beans | $2.00"
+    expect tab.is_visible("1 × 3 lb at $2.50") and summary(tab).ends_with("Total $11.50")
+
+    for step in ["My list", "Remove Beans", "My trip"] { tab.click(step) }
+    expect summary(tab) == "0 of 2 checked | $0.00 so far | Total $9.50"
+  })
+}
+
+test "what was paid can be anything from nothing to $9,999.99, or be left blank again" {
+  (typed, total) = each(("0", "$9.00"), ("9,999.99", "$10,008.99"), ("", "$11.00"))
+  play(() => {
+    tab = set_up_town().tab_on_trip()
+    tab.click("Rice in the cart")
+    type_paid(tab, "Rice", "2.40")
+    type_paid(tab, "Rice", typed)
+    expect summary(tab).ends_with("Total {total}")
+  })
+}
+
 test "Undo restores the trip exactly, even after a reload" {
   (press, subject) = each(("Not here", "Beans"), ("Done here", "Barn"))
   play(() => {
@@ -301,6 +350,7 @@ test "a press on a trip that has ended doesn't touch the next one" {
     replies = [
       ann.post_call(Server.shopping.not_here(ended, town.barn, town.beans)),
       ann.post_call(Server.shopping.done_here(ended, town.barn)),
+      ann.post_call(Server.shopping.set_paid(ended, town.beans, Edit.of(none, some(1.00)))),
       ann.post_call(Server.shopping.cancel(ended)),
     ]
     expect replies.all(reply => reply.contains("That trip has already ended."))

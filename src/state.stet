@@ -76,8 +76,12 @@ pub data Itinerary {
   not_here: Set<(Text, Text)> = Set(),  // a store's id and a staple's
 }
 
+pub type Paid = Usd where 0 <= it <= 9_999.99, "Enter an amount from $0.00 to $9,999.99."
+
 // Where an item is bought, with its packs at the prices that they had when it was put there.
-pub data Placement { store_id: Text, basket: Basket }
+pub data Placement { store_id: Text, basket: Basket, paid: Paid? = none }
+
+pub fn Placement.cost(self) -> Usd { @paid else @basket.cost }
 
 pub type State {
   // By user id. Show these to others, and not email addresses.

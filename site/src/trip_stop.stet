@@ -3,6 +3,7 @@ import widgets/toasts
 import ../../share/money { dollars }
 import ../../src/lists
 import ../../src/shopping { Packs, Pick, Stop }
+import ./paid_editor { PaidEditor }
 import ./receipt { ReceiptCard, packs_label }
 
 pub view TripStop(trip_id: Text, stop: Stop) {
@@ -31,6 +32,7 @@ pub view TripStop(trip_id: Text, stop: Stop) {
 view PickRow(trip_id: Text, store_id: Text, pick: Pick) {
   live id = pick.item.staple.id
   live name = pick.item.staple.details.name
+  var is_editing = false
 
   // A box is checked at once, since the signal in a store may be weak.
   live is_in_cart = Server.lists.set_in_cart.pending_for(@id)?.is_in_cart else pick.item.is_in_cart
@@ -53,11 +55,18 @@ view PickRow(trip_id: Text, store_id: Text, pick: Pick) {
         }
       </span>
     </label>
-    <span class="cost">{dollars(pick.planned)}</span>
+    <span class="cost">{dollars(pick.cost)}</span>
     if not @is_in_cart {
       <button aria-label="Not here: {@name}" on.click={await not_here(trip_id, store_id, pick)}>
         "Not here"
       </button>
+    } else {
+      <button aria-label="What I paid for {@name}" on.click={@is_editing = true}>
+        "What I paid"
+      </button>
+    }
+    if @is_editing {
+      <PaidEditor trip_id={trip_id} pick={pick} on.close={@is_editing = false}/>
     }
   </li>
 }
