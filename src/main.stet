@@ -18,8 +18,8 @@ import ./privacy
 import ./routes
 import ./state { database }
 
-// No query can read a list except by asking access.open_list, which only opens the user's own.
-claim never uses private_rows.read_as except [access.open_list]
+// No query can read a list or a trip except by asking access.open_own, which only opens the user's.
+claim never uses private_rows.read_as except [access.open_own]
 
 fn main() {
   system.private_file_modes()  // so that this machine's other users can't read what it saves

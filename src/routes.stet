@@ -5,6 +5,7 @@ import ./account
 import ./account_mail
 import ./comparison
 import ./lists
+import ./past_trips
 import ./people
 import ./price_book
 import ./reports
@@ -27,6 +28,7 @@ pub fn add(edit router: backend.Router) {
   account.add_routes(edit router)
   comparison.add_routes(edit router)
   lists.add_routes(edit router)
+  past_trips.add_routes(edit router)
   people.add_routes(edit router)
   price_book.add_routes(edit router)
   reports.add_routes(edit router)

@@ -83,6 +83,18 @@ pub data Placement { store_id: Text, basket: Basket, paid: Paid? = none }
 
 pub fn Placement.cost(self) -> Usd { @paid else @basket.cost }
 
+// A finished trip has its own copy of each name and figure, so nothing in the book can change it.
+pub data PastTrip { id: Text, finished_at: Moment, bought: List<Bought>, not_bought: List<Text> }
+
+pub data Bought {
+  staple_id: Text,
+  name: Text,
+  amount: Amount,
+  store: Text,
+  basket: Basket,
+  paid: Usd,
+}
+
 pub type State {
   // By user id. Show these to others, and not email addresses.
   pub names: store.Table<Text, UserName> = store.Table(),
@@ -92,6 +104,9 @@ pub type State {
 
   // By user id. A whole list is one row, since keys and counts of rows aren't private.
   pub lists: store.Table<Text, Private<ShoppingList>> = store.Table(),
+
+  // By user id too, newest first. They're apart from the list, which is saved at every check mark.
+  pub past_trips: store.Table<Text, Private<List<PastTrip>>> = store.Table(),
 }
 
 pub State is store.Tables
@@ -169,7 +184,7 @@ pub State is saved_state.Stored {
   // nothing is saved. To add a rule, copy one of these, and test it in state.tests.
   fn rules(before: State, after: State, edit tx: saved_state.Tx) {
     // A new table won't compile until it's listed here. Give it a rule, or write `name: _`.
-    State { names, stores, staples, reports, lists } = after
+    State { names, stores, staples, reports, lists, past_trips } = after
 
     is_organizer = tx.role >= Role.organizer.rank()
 
@@ -182,6 +197,13 @@ pub State is saved_state.Stored {
 
     kept_lists = tx.keeps_rule("only its owner changes a list", only_own_list)
     proved require kept_lists
+
+    only_own_trips = past_trips.all_changes(before.past_trips, (user_id, _, new_trips) => {
+      user_id == tx.user_id and (new_trips is none or new_trips?.owner == user_id)
+    })
+
+    kept_trips = tx.keeps_rule("only their owner changes past trips", only_own_trips)
+    proved require kept_trips
 
     same_catalog = stores.all_changes(before.stores, (_, _, _) => false)
       and staples.all_changes(before.staples, (_, _, _) => false)

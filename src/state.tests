@@ -85,3 +85,14 @@ test "only its owner changes a list" {
   )
   expect not is_allowed("ann", current => current.lists.put("ann", bos))
 }
+
+test "only their owner changes past trips" {
+  (anns, bos) = (Private("ann", List<PastTrip>()), Private("bo", List<PastTrip>()))
+  expect is_allowed("ann", current => current.past_trips.put("ann", anns))
+  expect not is_allowed(
+    "bo",
+    Role.admin.rank(),
+    current => current.past_trips.put("ann", each(anns, bos)),
+  )
+  expect not is_allowed("ann", current => current.past_trips.put("ann", bos))
+}

@@ -1,0 +1,101 @@
+// Finishing a trip, and the record that it leaves.
+import calls
+import server/backend { Tx, User }
+import server/private_rows { Private }
+import ../share/amounts { Amount }
+import ../share/money { Usd }
+import ./access
+import ./lists { Item }
+import ./packs { Purchase }
+import ./shopping
+import ./state { ActiveTrip, State }
+import ./stores
+
+const most_kept = 50
+
+pub data Bought {
+  staple_id: Text,
+  name: Text,
+  amount: Amount,
+  store: Text,
+  packs: List<Purchase>,
+  planned: Usd,
+  paid: Usd,
+}
+
+pub data PastTrip {
+  key id: Text,
+  finished_at: Moment,
+  bought: List<Bought>,
+  not_bought: List<Text>,
+  planned: Usd,
+  paid: Usd,
+}
+
+fn Bought.new(saved: state.Bought) -> Bought {
+  state.Bought { staple_id, name, amount, store, basket, paid } = saved
+  Bought { staple_id, name, amount, store, packs: basket.purchases, planned: basket.cost, paid }
+}
+
+fn PastTrip.new(saved: state.PastTrip) -> PastTrip {
+  PastTrip {
+    id: saved.id,
+    finished_at: saved.finished_at,
+    bought: saved.bought.map(item => Bought(item)),
+    not_bought: saved.not_bought,
+    planned: saved.bought.sum(item => item.basket.cost),
+    paid: saved.bought.sum(item => item.paid),
+  }
+}
+
+// The newest comes first.
+export query mine(user: User, db: State) -> List<PastTrip> {
+  access.own_past_trips(db, user).map(saved => PastTrip(saved))
+}
+
+export mutation finish(user: User, edit db: State, edit tx: Tx, trip_id: Text) {
+  var list = access.own_list(db, user)
+  finished = record_of(db, shopping.trip_in(list, trip_id), lists.items_of(db, user), tx.now)
+  if finished.bought.is_empty() {
+    fail calls.invalid("Check off something that you've bought first.")
+  }
+
+  var past = access.own_past_trips(db, user)
+  past.insert(0, finished)
+  past.truncate(most_kept)
+  save(edit db, tx, past)
+
+  list.trip = none
+  list.needs.retain((_, need) => not need.is_in_cart)
+  lists.save(edit db, tx, list)
+}
+
+fn record_of(db: State, trip: ActiveTrip, items: [Item], now: Moment) -> state.PastTrip {
+  bought = items.filter(item => item.is_in_cart).map(item => {
+    placement = trip.itinerary.placed.get(item.staple.id) else panic("a checked item is at a stop")
+    state.Bought {
+      staple_id: item.staple.id,
+      name: item.staple.details.name,
+      amount: item.amount,
+      store: stores.find(db, placement.store_id).details.name,
+      basket: placement.basket,
+      paid: placement.cost(),
+    }
+  })
+
+  left = items.filter(item => not item.is_in_cart)
+  state.PastTrip {
+    id: trip.id,
+    finished_at: now,
+    bought,
+    not_bought: left.map(item => item.staple.details.name),
+  }
+}
+
+export mutation delete(user: User, edit db: State, edit tx: Tx, trip_id: Text) {
+  save(edit db, tx, access.own_past_trips(db, user).filter(trip => trip.id != trip_id))
+}
+
+fn save(edit db: State, tx: Tx, take past: List<state.PastTrip>) {
+  db.past_trips.put(tx.user_id, Private(tx.user_id, past))
+}
