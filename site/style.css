@@ -46,6 +46,11 @@ mark { padding: .1875rem .375rem; border-radius: 6px; background: var(--tint); c
 .paid-form { max-width: 28rem; margin-inline: auto; overflow-wrap: anywhere }
 .paid-form :is(input, button) { min-height: 2.75rem }
 
+/* Past trips */
+.past-trip { min-width: 0 }
+.past-trip > summary > span { display: flex; flex: 1; flex-wrap: wrap; justify-content: space-between; gap: 0 1rem }
+.past-trip > .stack > .row > button { min-height: 2.75rem }
+
 /* Prices. An address has a line of its own, so that no name can pass for one, and is never cut off. */
 .reporter { overflow-wrap: anywhere }
 .reporter > span { display: block; color: var(--muted-foreground) }

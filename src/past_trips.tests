@@ -1,14 +1,70 @@
 import tasks
+import test_tabs { BrowserTab, css }
 import server/scenarios
 import ./account { signed_in }
 import ./main { play }
-import ./shopping { Town, pound, set_up_town }
+import ./shopping { Town, places, pound, set_up_town, summary, type_paid }
 
-with scenarios
+with scenarios, test_tabs
 
 fn listed(town: Town) -> List<Text> {
   town.ann.send(Server.lists.mine()).map(item => {
     "{item.amount.label()} {item.staple.details.name}{if item.is_in_cart { ", checked" } else { "" }}"
+  })
+}
+
+fn record(tab: BrowserTab) -> Text {
+  tab.texts(css("summary > span > *, .past-trip tbody tr > *, .past-trip > .stack > p")).join(" | ")
+}
+
+const rice_and_coffee = "Mar 1, 2027 | $9.80 paid, $9.00 planned"
+  + " | Coffee (1 lb) | Mart | 1 × 1 lb at $7.00 | $7.00 | $7.80"
+  + " | Rice (2 lb) | Barn | 2 × 1 lb at $1.00 | $2.00 | $2.00"
+  + " | Not bought: Beans"
+
+test "case 6: a finished trip shows what was planned and paid, and the rest stays listed" {
+  play(() => {
+    town = set_up_town()
+    tab = town.tab_on_trip()
+    for step in ["Rice in the cart", "Coffee in the cart"] { tab.click(step) }
+    for (typed, refusal) in [
+      ("10,000", "Enter an amount from $0.00 to $9,999.99."),
+      ("-0.01", "Enter an amount from $0.00 to $9,999.99."),
+      ("7.805", "with at most 2 decimal places."),
+    ] {
+      type_paid(tab, "Coffee", typed)
+      expect tab.has_text(css(".field-error"), refusal)
+      tab.click("Cancel")
+    }
+
+    type_paid(tab, "Coffee", "7.80")
+    expect summary(tab) == "2 of 3 checked | $9.80 so far | Total $11.80"
+    tab.set_network(each(:ok, :lost_reply(1)))
+    tab.click("Finish trip")
+    scenarios.wait(10s)
+    expect tab.address() == "/trip/past" and record(tab) == rice_and_coffee
+    expect listed(town) == ["1 lb Beans"]
+  })
+}
+
+test "case 8: a canceled trip leaves nothing behind" {
+  play(() => {
+    town = set_up_town()
+    tab = town.tab_on_trip()
+    expect tab.is_disabled("Finish trip")
+    for step in ["Rice in the cart", "Not here: Beans", "Cancel trip", "Keep shopping"] {
+      tab.click(step)
+    }
+
+    expect summary(tab) == "1 of 3 checked | $2.00 so far | Total $14.00"
+
+    for step in ["Cancel trip", "Cancel it"] { tab.click(step) }
+    expect listed(town) == ["1 lb Beans", "1 lb Coffee", "2 lb Rice"] and not tab.is_visible("Undo")
+    expect tab.texts(css("[role=tab]")) == ["One stop: $18.00", "Two stops: $11.00"]
+    tab.click("Start this trip")
+    expect places(tab) == "Mart | Coffee | $7.00 | Barn | Beans | $2.00 | Rice | $2.00"
+    tab.click("Past trips")
+    expect record(tab) == "" and tab.is_visible("Go to my trip")
   })
 }
 
@@ -44,7 +100,11 @@ test "case 8: the last 50 trips are kept, newest first, and any can be deleted" 
     }
 
     expect ann.send(Server.past_trips.mine()).map(trip => trip.id) == ids[..50]
-    ann.send(Server.past_trips.delete(ids[20]))
+    tab = ann.open_tab("/trip/past")
+    expect tab.count(css(".past-trip")) == 50
+    tab.click(css(".past-trip:nth-child(21) summary"))
+    tab.click(css(".past-trip:nth-child(21) button", text: "Delete"))
+    tab.click("Delete it")
     expect ann.send(Server.past_trips.mine()).map(trip => trip.id) == ids[..20] + ids[21..50]
   })
 }

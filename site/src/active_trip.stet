@@ -1,9 +1,11 @@
 // The trip that's under way, as it's used in a store.
+import router
 import widgets/dialog
 import ../../share/money { dollars }
 import ../../src/lists { Item }
 import ../../src/shopping { Trip, Undoable }
 import ./trip_stop { TripStop }
+import ../../src/past_trips
 
 pub view ActiveTrip(trip: Trip) {
   <Progress trip={trip}/>
@@ -13,12 +15,22 @@ pub view ActiveTrip(trip: Trip) {
   </div>
   <div class="trip-buttons">
     if trip.undoable is some(undoable) { <UndoButton undoable={undoable}/> }
+    <button class="primary" disabled={checked_count(trip) == 0} on.click={await finish(trip.id)}>
+      "Finish trip"
+    </button>
+    if checked_count(trip) == 0 {
+      <small class="muted">"To finish, check off what you've bought."</small>
+    }
     <button on.click={await cancel(trip.id)}>"Cancel trip"</button>
   </div>
 }
 
+fn checked_count(trip: Trip) -> Int {
+  trip.stops.sum(stop => stop.picks.count(pick => pick.item.is_in_cart))
+}
+
 view Progress(trip: Trip) {
-  checked = trip.stops.sum(stop => stop.picks.count(pick => pick.item.is_in_cart))
+  checked = checked_count(trip)
   listed = trip.stops.sum(stop => stop.picks.size) + trip.still_needed.size
 
   <div class="summary">
@@ -59,6 +71,12 @@ view UndoButton(undoable: Undoable) {
   >
     if undoable.press is :not_here { "Undo “Not here”" } else { "Undo “Done here”" }
   </button>
+}
+
+fn finish(trip_id: Text) {
+  await Server.past_trips.finish(trip_id)
+  trip_stop.offer_undo.stop()
+  router.push("/trip/past")
 }
 
 fn cancel(trip_id: Text) {

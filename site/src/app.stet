@@ -7,6 +7,7 @@ import ./layout { Layout }
 import ./list_screen
 import ./organize_staples
 import ./organize_stores
+import ./past_trips_screen
 import ./people_screen
 import ./prices_screen
 import ./reset_screens

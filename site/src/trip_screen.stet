@@ -29,6 +29,7 @@ view TripScreen(edit stops: Stops? = none) at "/trip" in Shell {
         and compared.lines.any(line => line.item.is_in_cart) {
       <button on.click={await Server.lists.empty_cart()}>"Uncheck all"</button>
     }
+    <a class="button" href="/trip/past">"Past trips"</a>
   </header>
   if @trip is some(trip) {
     <ActiveTrip trip={trip} key={trip.id}/>
