@@ -8,6 +8,7 @@ import ./access
 import ./lists { Item }
 import ./packs { Purchase }
 import ./shopping
+import ./staples
 import ./state { ActiveTrip, State }
 import ./stores
 
@@ -90,6 +91,31 @@ fn record_of(db: State, trip: ActiveTrip, items: [Item], now: Moment) -> state.P
     bought,
     not_bought: left.map(item => item.staple.details.name),
   }
+}
+
+// The names are the past trip's. Items that were already listed are in neither.
+pub data Relisted { added: List<Text> = [], retired: List<Text> = [] }
+
+export mutation buy_again(user: User, edit db: State, edit tx: Tx, trip_id: Text) -> Relisted {
+  past = access.own_past_trips(db, user)
+  trip = past.first_where(it => it.id == trip_id)
+    else fail calls.not_found("That trip is no longer kept.")
+
+  var list = access.own_list(db, user), relisted = Relisted {}
+  for item in trip.bought {
+    if list.needs.has(item.staple_id) { continue }
+    staple = staples.find(db, item.staple_id)
+    if staple.is_retired {
+      relisted.retired.push(item.name)
+    } else {
+      staple.check_amount(item.amount)
+      lists.put(edit list, db, item.staple_id, item.amount, tx.now)
+      relisted.added.push(item.name)
+    }
+  }
+
+  lists.save(edit db, tx, list)
+  relisted
 }
 
 export mutation delete(user: User, edit db: State, edit tx: Tx, trip_id: Text) {

@@ -3,7 +3,9 @@ import test_tabs { BrowserTab, css }
 import server/scenarios
 import ./account { signed_in }
 import ./main { play }
+import ./reports { report }
 import ./shopping { Town, places, pound, set_up_town, summary, type_paid }
+import ./staples { amount }
 
 with scenarios, test_tabs
 
@@ -44,6 +46,55 @@ test "case 6: a finished trip shows what was planned and paid, and the rest stay
     scenarios.wait(10s)
     expect tab.address() == "/trip/past" and record(tab) == rice_and_coffee
     expect listed(town) == ["1 lb Beans"]
+  })
+}
+
+// Ann buys the Rice as planned, and pays $7.80 for the Coffee.
+fn buy_rice_and_coffee(town: Town) {
+  trip_id = town.start()
+  town.ann.send(Server.lists.set_in_cart(town.rice, amount(2, :lb), true))
+  town.ann.send(Server.lists.set_in_cart(town.coffee, pound, true))
+  _ = town.ann.send(Server.shopping.set_paid(trip_id, town.coffee, calls.Edit.of(none, some(7.80))))
+  town.ann.send(Server.past_trips.finish(trip_id))
+}
+
+const buy_again_button = "Buy again: Mar 1, 2027"
+
+test "case 7: a past trip never changes, and Buy again skips what's listed or retired" {
+  play(() => {
+    town = set_up_town()
+    buy_rice_and_coffee(town)
+    _ = report(town.bo, town.barn, town.rice, pound, 1.50)
+    town.admin.send(Server.staples.set_retired(town.coffee, true))
+    tab = town.ann.open_tab("/trip/past")
+    expect record(tab) == rice_and_coffee
+
+    tab.click(buy_again_button)
+    expect listed(town) == ["1 lb Beans", "2 lb Rice"]
+      and tab.is_visible("Added Rice to your list.")
+    expect tab.is_visible("Coffee was skipped because it's retired.")
+
+    town.ann.send(Server.lists.set_amount(town.rice, amount(5, :lb)))
+    for step in [buy_again_button, "Delete the trip of Mar 1, 2027", "Delete it"] {
+      tab.click(step)
+    }
+
+    expect record(tab) == "" and listed(town) == ["1 lb Beans", "5 lb Rice"]
+  })
+}
+
+test "during a trip, Buy again places each item that it adds" {
+  play(() => {
+    town = set_up_town()
+    buy_rice_and_coffee(town)
+    tab = town.ann.open_tab("/trip")
+    for step in ["Start this trip", "Past trips", buy_again_button, buy_again_button] {
+      tab.click(step)
+    }
+
+    expect tab.is_visible("All of that is already on your list.")
+    tab.click("My trip")
+    expect places(tab) == "Barn | Beans | $2.00 | Coffee | $14.00 | Rice | $2.00"
   })
 }
 

@@ -4,8 +4,10 @@ import icons { Icon }
 import locale
 import extra/data_table { column }
 import widgets/dialog
+import widgets/toasts
 import ../../share/money { Usd, dollars }
 import ../../src/past_trips { PastTrip }
+import ./cost_chart { some_names }
 import ./layout { Shell }
 import ./receipt { packs_label }
 
@@ -60,6 +62,13 @@ view TripCard(trip: PastTrip, is_newest: Bool) {
         <BoughtItems trip={trip}/>
         if not trip.not_bought.is_empty() { <p>"Not bought: {locale.list(trip.not_bought)}"</p> }
         <div class="row">
+          <button
+            class="primary"
+            aria-label="Buy again: {@date}"
+            on.click={await buy_again(trip.id)}
+          >
+            "Buy again"
+          </button>
           <button aria-label="Delete the trip of {@date}" on.click={await delete()}>
             "Delete"
           </button>
@@ -67,6 +76,19 @@ view TripCard(trip: PastTrip, is_newest: Bool) {
       </div>
     }
   </details>
+}
+
+fn buy_again(trip_id: Text) {
+  past_trips.Relisted { added, retired } = await Server.past_trips.buy_again(trip_id)
+  if not added.is_empty() {
+    toasts.show("Added {some_names(added)} to your list.", kind: :success)
+  } else if retired.is_empty() {
+    toasts.show("All of that is already on your list.")
+  }
+
+  if retired.is_empty() { return }
+  why = if retired.size == 1 { "was skipped because it's" } else { "were skipped because they're" }
+  toasts.show("{locale.list(retired)} {why} retired.", kind: :warning, duration: 15s)
 }
 
 data Row { id: Text, item: Text, store: Text, packs: Text, planned: Usd, paid: Usd }
