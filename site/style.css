@@ -19,6 +19,7 @@ mark { padding: .1875rem .375rem; border-radius: 6px; background: var(--tint); c
 
 /* This keeps a toast clear of the menu at the foot of a phone. */
 .toasts { --toasts-inset: auto 1rem 4.75rem auto }
+:root:has(.trip-buttons) .toast button { min-width: 2.75rem; min-height: 2.75rem }
 
 /* On a phone, a row with a column for each store becomes a card, whose labels are stores' names. */
 .by-store td::before { min-width: 11rem }
@@ -43,6 +44,7 @@ mark { padding: .1875rem .375rem; border-radius: 6px; background: var(--tint); c
 /* My trip */
 .receipts { display: grid; grid-template-columns: repeat(auto-fill, minmax(min(24rem, 100%), 1fr)); gap: 1rem; align-items: start }
 .start-trip { width: min(28rem, 100%); min-height: 3rem }
+:root:has(.trip-buttons) { scroll-padding-top: 9rem }
 .paid-form { max-width: 28rem; margin-inline: auto; overflow-wrap: anywhere }
 .paid-form :is(input, button) { min-height: 2.75rem }
 

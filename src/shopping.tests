@@ -359,3 +359,22 @@ test "a press on a trip that has ended doesn't touch the next one" {
     expect town.trip() == before
   })
 }
+
+test "on a small phone, each button fits a thumb, and the total stays in view" {
+  play(() => {
+    town = set_up_town()
+    long_one = add_staple(town.admin, "W".repeat(40), :lb)
+    _ = report(town.bo, town.barn, long_one, pound, 999.99)
+    town.ann.send(Server.lists.add(long_one, amount(9_999, :lb)))
+    tab = town.tab_on_trip()
+    tab.resize(320, 600)
+    for step in ["Rice in the cart", "Not here: Beans"] { tab.click(step) }
+    expect not tab.overflows_horizontally(css("html, .receipt, .summary"))
+    targets = tab.bounding_boxes(css("main button, .pick > label, .toast button"))
+    expect targets.size == 15 and targets.all(box => box.width >= 44.0 and box.height >= 44.0)
+
+    tab.focus("Cancel trip")
+    (bar, totals) = (tab.bounding_box(css(".shell > header")), tab.bounding_box(css(".summary")))
+    expect totals.y == bar.height
+  })
+}

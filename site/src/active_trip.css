@@ -1,4 +1,5 @@
-.summary { position: sticky; top: 0; z-index: 1; display: grid; grid-template-columns: auto auto; gap: .5rem 1rem; padding: .75rem 1rem; border-radius: var(--radius); background: var(--tint); font-variant-numeric: tabular-nums }
+/* This stays just under the bar at the top of the screen. */
+.summary { position: sticky; top: 3.25rem; z-index: 1; display: grid; grid-template-columns: auto auto; gap: .5rem 1rem; padding: .75rem 1rem; border-radius: var(--radius); background: var(--tint); font-variant-numeric: tabular-nums }
 .summary p { display: grid; align-content: start; max-width: none; margin: 0 }
 .summary p + p { text-align: end }
 .summary b { font-size: 1.125rem; font-weight: 600 }
@@ -11,3 +12,6 @@
 
 .trip-buttons { display: grid; gap: .75rem; max-width: 28rem }
 .trip-buttons button { min-height: 3rem }
+
+/* Finishing can't be undone, so it's kept clear of Undo. */
+.trip-buttons button + .primary { margin-top: 1.25rem }

@@ -1,5 +1,6 @@
 // What to buy at each store, with boxes to tick on the way round.
 import icons { Icon }
+import router
 import widgets/tabs
 import ../../share/money { dollars }
 import ../../src/comparison { Comparison, Route }
@@ -82,7 +83,13 @@ view Routes(compared: Comparison, edit chosen: Stops?) {
     <tabs.Panel id="routes" class="receipts">
       for stop in route.stops key stop.store.id { <Receipt stop={stop}/> }
     </tabs.Panel>
-    <button class="primary start-trip" on.click={_ = await Server.shopping.start(route)}>
+    <button
+      class="primary start-trip"
+      on.click={
+        _ = await Server.shopping.start(route)
+        router.push("/trip")  // This goes back to the top, where the trip begins.
+      }
+    >
       "Start this trip"
     </button>
   </div>

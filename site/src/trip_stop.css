@@ -7,4 +7,4 @@
 .in-cart .what { color: var(--muted-foreground); text-decoration: line-through }
 .cost { font-variant-numeric: tabular-nums; text-align: end }
 .pick > button { grid-column: 2; min-width: 6.5rem; min-height: 2.75rem }
-.done { min-height: 3rem }
+button.done { min-height: 3rem; margin: 0 }
