@@ -84,7 +84,7 @@ export mutation set_amount(
 export mutation remove(user: User, edit db: State, edit tx: Tx, staple_id: Text) {
   var list = access.own_list(db, user)
   check_not_bought(db, list, staple_id)
-  _ = list.needs.swap_remove(staple_id)
+  if list.needs.swap_remove(staple_id) is none { return }
   if edit list.trip is some(trip) {
     trip.undo = none
     trip.itinerary.placed.swap_remove(staple_id)

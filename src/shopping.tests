@@ -212,6 +212,21 @@ test "case 1: reports, a retirement, a restart and a month move nothing" {
   })
 }
 
+test "each size of pack has its own news, until its item is checked" {
+  play(() => {
+    town = set_up_town()
+    _ = report(town.bo, town.barn, town.rice, amount(2, :lb), 1.50)
+    town.ann.send(Server.lists.set_amount(town.rice, amount(3, :lb)))
+    _ = town.start()
+    _ = report(town.bo, town.barn, town.rice, amount(16, :oz), 0.90)
+    tab = town.ann.open_tab("/trip")
+    expect tab.texts(css(".pick:nth-child(2) .what > *"))
+      == ["Rice (3 lb)", "1 × 2 lb at $1.50", "1 × 1 lb at $1.00", "Now $0.90"]
+    tab.click("Rice in the cart")
+    expect not tab.is_visible("Now $0.90")
+  })
+}
+
 test "case 3: Not here moves an item on, and only Undo moves it back" {
   play(() => {
     town = set_up_town()
@@ -323,6 +338,16 @@ test "Undo restores the trip exactly, even after a reload" {
     // Barn is open again, and may be tried for Beans.
     town.ann.send(Server.lists.set_amount(town.beans, amount(2, :lb)))
     expect town.trip()?.total == 13.00
+  })
+}
+
+test "a request that changes nothing leaves Undo possible" {
+  play(() => {
+    town = set_up_town()
+    undo_id = town.ann.send(Server.shopping.done_here(town.start(), town.barn))
+    town.ann.send(Server.lists.remove(town.oats))
+    town.ann.send(Server.shopping.undo(undo_id))
+    expect town.trip()?.total == 11.00
   })
 }
 
