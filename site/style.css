@@ -19,7 +19,7 @@ mark { padding: .1875rem .375rem; border-radius: 6px; background: var(--tint); c
 
 /* This keeps a toast clear of the menu at the foot of a phone. */
 .toasts { --toasts-inset: auto 1rem 4.75rem auto }
-:root:has(.trip-buttons) .toast button { min-width: 2.75rem; min-height: 2.75rem }
+.toasts.for-thumbs button { min-width: 2.75rem; min-height: 2.75rem }
 
 /* On a phone, a row with a column for each store becomes a card, whose labels are stores' names. */
 .by-store td::before { min-width: 11rem }

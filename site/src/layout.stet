@@ -48,7 +48,7 @@ pub view Shell(children: view()) in Layout {
     <main class="flow">children()</main>
   </div>
   <dialog.ConfirmDialog/>
-  <toasts.ToastList/>
+  <toasts.ToastList class={if router.segments().first() == "trip" { "for-thumbs" } else { "" }}/>
 }
 
 view NavLink(section: Str, children: view()) {
