@@ -1,7 +1,7 @@
 #!/usr/bin/env python3
 """Fills the built server with a large neighborhood, and prices a list of every staple.
 
-It then does the same with one shelf that's far over its limit."""
+It takes that list on 51 trips, and then prices it with one shelf that's far over its limit."""
 import http.client
 import json
 import os
@@ -54,11 +54,15 @@ def stock(number, stores):
             call("reports/add", store_id=store, staple_id=staple, sighting=sighting)
 
 
-def compare():
+def timed(name, **arguments):
     started = time.monotonic()
-    compared = call("comparison/mine")
-    print(f"The comparison took {time.monotonic() - started:.3f} s.")
-    return compared
+    reply = call(name, **arguments)
+    print(f"{name} took {time.monotonic() - started:.3f} s.")
+    return reply
+
+
+def compare():
+    return timed("comparison/mine")
 
 
 def check():
@@ -71,6 +75,28 @@ def check():
     assert compared["one_stop"]["total"] == STAPLES // 2 * (31 + 62)
     assert compared["two_stops"]["total"] == STAPLES * 31
     assert {stop["store"]["id"] for stop in compared["two_stops"]["stops"]} == set(stores[:2])
+
+
+def take_trip(route, send):
+    """Closes one stop, buys everything at the other, and lists it all again."""
+    trip = send("shopping/start", seen=route)
+    send("shopping/done_here", trip_id=trip, store_id=route["stops"][0]["store"]["id"])
+    items = [pick["item"] for pick in send("shopping/mine")["stops"][1]["picks"]]
+
+    def check_off(item):
+        call("lists/set_in_cart", staple_id=item["staple"]["id"], seen=item["amount"], is_in_cart=True)
+
+    with ThreadPoolExecutor(8) as pool:
+        list(pool.map(check_off, items))
+    send("past_trips/finish", trip_id=trip)
+    send("past_trips/buy_again", trip_id=trip)
+
+
+def check_trips():
+    route = call("comparison/mine")["two_stops"]
+    for send in [call] * 50 + [timed]:
+        take_trip(route, send)
+    assert [trip["paid"] for trip in timed("past_trips/mine")] == [STAPLES // 2 * (31 + 62)] * 50
 
 
 def check_overfull_shelf(mal):
@@ -108,4 +134,5 @@ with running(MAL):
     mal = sign_in(MAL)
 with running(ADMIN):
     check()
+    check_trips()
     check_overfull_shelf(mal)
