@@ -1,12 +1,16 @@
+import calls { Edit }
 import server/access_test { Customer }
 import server/scenarios { TestClient }
 import ./account { joined, signed_in }
+import ./comparison
+import ./lists
 import ./main { play }
+import ./past_trips
 import ./people { invited }
 import ./reports { mart_and_rice, report }
+import ./shopping
 import ./staples { amount }
 import ./stores
-import ./lists
 
 // This fails if a shopper can see or change what's another's, or use what's only for organizers. It
 // finds each export by itself, so list here whatever is meant to be shared. It lets a `:shared`
@@ -56,6 +60,7 @@ fn set_up_users(name: Str) -> Customer {
   _ = user.send(Server.reports.mark_gone(store, staple, amount(2, :lb)))
   user.send(Server.lists.add(staple, amount(3, :lb)))
   user.send(Server.lists.set_amount(staple, amount(4, :lb)))
+  take_trips(user, store, staple)
   Customer {
     people: [user],
     staff: [copy admin, copy clerk],  // They may see every user's data.
@@ -63,6 +68,25 @@ fn set_up_users(name: Str) -> Customer {
     refused: [(signed_out, "/_calls/account/my_name"), (clerk, only_for_admins)],
     leavers: [(leaver, admin.new_call(Server.people.set_disabled(leaver_id, true)))],
   }
+}
+
+// This uses each route for trips, and leaves one trip finished and another under way.
+fn take_trips(user: TestClient, store: Text, staple: Text) {
+  route = user.send(Server.comparison.mine())?.one_stop else panic("the store has a price")
+  canceled = user.send(Server.shopping.start(route))
+  user.send(
+    Server.shopping.undo(user.send(Server.shopping.not_here(canceled, store, staple)).undo_id)
+  )
+  _ = user.send(Server.shopping.done_here(canceled, store))
+  user.send(Server.shopping.cancel(canceled))
+  user.send(Server.lists.empty_cart())
+
+  finished = user.send(Server.shopping.start(route))
+  user.send(Server.lists.set_in_cart(staple, amount(4, :lb), true, store))
+  _ = user.send(Server.shopping.set_paid(finished, staple, Edit.of(none, some(3.75))))
+  user.send(Server.past_trips.finish(finished))
+  _ = user.send(Server.past_trips.buy_again(finished))
+  _ = user.send(Server.shopping.start(route))
 }
 
 // Runs a scene on a server with one store and one staple, which all its users share.

@@ -1,11 +1,11 @@
 import calls { Edit }
 import test_tabs { css }
 import server/scenarios
+import ./lists
 import ./main { play }
 import ./reports { report }
 import ./shopping { places, pound, set_up_town, summary }
 import ./staples { amount }
-import ./lists
 
 with scenarios, test_tabs
 

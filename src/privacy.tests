@@ -1,14 +1,17 @@
 // Each test plays a scene twice, changing only a secret, and fails if any route then sends an
 // outsider anything different.
 import calls { Edit }
+import test_tabs
 import server/scenarios { Reply, TestClient, anonymous, checkpoint }
 import server/two_worlds { Worlds }
 import ./account { joined, joined_as, mailed_code, signed_in }
 import ./main { play }
+import ./past_trips
 import ./people { invited }
 import ./reports { report }
 import ./reset
 import ./sample
+import ./shopping
 import ./staples { amount }
 import ./stores
 
@@ -53,6 +56,7 @@ fn Cast.send_the_hard_writes(self) {
   @admin.send(Server.reports.remove_all_by(@mal_id))
   expect @admin.send(Server.reports.remove_all_by(@ann_id)) fails _
   expect @admin.send(Server.sample.load()) fails _
+  @bo.send(Server.shopping.cancel(go_shopping(@bo)))
 }
 
 fn ask_to_save(ann: TestClient, saving: lists.Saving) -> Reply {
@@ -129,6 +133,52 @@ test "nobody else can tell an item's amount" {
 test "nobody else can tell whether an item is checked off" {
   set_time_limit(5m)
   two_worlds.run(play, worlds => vary(:check_mark, edit worlds))
+}
+
+// Uses each route for trips, and leaves one trip finished and another under way, whose id it gives.
+fn go_shopping(shopper: TestClient) -> Text {
+  route = shopper.send(Server.comparison.mine())?.one_stop else panic("a store has a price")
+  (store, item) = (route.stops[0].store.id, route.stops[0].picks[0].item)
+  shopper.send(Server.shopping.cancel(shopper.send(Server.shopping.start(route))))
+  trip = shopper.send(Server.shopping.start(route))
+  moved = shopper.send(Server.shopping.not_here(trip, store, item.staple.id))
+  shopper.send(Server.shopping.undo(moved.undo_id))
+  shopper.send(Server.lists.set_in_cart(item.staple.id, item.amount, true))
+  _ = shopper.send(Server.shopping.set_paid(trip, item.staple.id, Edit.of(none, some(7.80))))
+  _ = shopper.send(Server.shopping.done_here(trip, store))
+  shopper.send(Server.past_trips.finish(trip))
+  _ = shopper.send(Server.past_trips.buy_again(trip))
+  shopper.send(Server.shopping.start(route))
+}
+
+test "case 6: nobody else can tell whether a shopper has gone shopping, or only looked" {
+  set_time_limit(5m)
+  two_worlds.run(play, worlds => {
+    cast = Cast()
+    cast.ann.send(Server.lists.add(cast.fill_the_book().0, amount(3, :lb)))
+    _ = worlds.secretly_either(
+      owner: cast.ann,
+      outsiders: cast.outsiders(),
+      () => {
+        _ = go_shopping(cast.ann)
+        cast.ann.post_call(Server.shopping.mine())
+      },
+      () => cast.ann.post_call(Server.lists.mine()),
+    )
+    cast.send_the_hard_writes()
+  })
+}
+
+test "case 6: nothing reaches another person's open page at any step of a trip" with test_tabs {
+  play(() => {
+    town = shopping.set_up_town()
+    tabs = [town.bo.open_tab("/trip"), town.admin.open_tab("/prices/{town.beans}")]
+    scenarios.wait(5s)
+    before = tabs.map(tab => tab.received_text())
+    _ = go_shopping(town.ann)
+    scenarios.wait(5s)
+    expect tabs.map(tab => tab.received_text()) == before
+  })
 }
 
 test "only organizers can tell what a shopper's email address is" {

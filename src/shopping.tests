@@ -4,10 +4,10 @@ import test_tabs { BrowserTab, css }
 import server/scenarios { TestClient, becomes_true, kill, wait }
 import ./account { joined, signed_in }
 import ./main { play }
+import ./past_trips
 import ./reports { report }
 import ./staples { add_staple, amount }
 import ./stores { add_store }
-import ./past_trips
 
 with scenarios, test_tabs
 
