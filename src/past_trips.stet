@@ -9,7 +9,7 @@ import ./lists { Item }
 import ./packs { Purchase }
 import ./shopping
 import ./staples
-import ./state { ActiveTrip, State }
+import ./state { ActiveTrip, ShoppingList, State }
 import ./stores
 
 const most_kept = 50
@@ -101,21 +101,31 @@ export mutation buy_again(user: User, edit db: State, edit tx: Tx, trip_id: Text
   trip = past.first_where(it => it.id == trip_id)
     else fail calls.not_found("That trip is no longer kept.")
 
-  var list = access.own_list(db, user), relisted = Relisted {}
-  for item in trip.bought {
+  (list, relisted) = with_items(access.own_list(db, user), db, trip.bought, tx.now)
+  lists.save(edit db, tx, list)
+  relisted
+}
+
+fn with_items(
+  take list: ShoppingList,
+  db: State,
+  bought: [state.Bought],
+  now: Moment,
+) -> (ShoppingList, Relisted) {
+  var relisted = Relisted {}
+  for item in bought {
     if list.needs.has(item.staple_id) { continue }
     staple = staples.find(db, item.staple_id)
     if staple.is_retired {
       relisted.retired.push(item.name)
     } else {
       staple.check_amount(item.amount)
-      lists.put(edit list, db, item.staple_id, item.amount, tx.now)
+      lists.put(edit list, db, item.staple_id, item.amount, now)
       relisted.added.push(item.name)
     }
   }
 
-  lists.save(edit db, tx, list)
-  relisted
+  (list, relisted)
 }
 
 export mutation delete(user: User, edit db: State, edit tx: Tx, trip_id: Text) {

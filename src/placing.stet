@@ -15,19 +15,21 @@ pub fn place(edit trip: ActiveTrip, db: State, staple_id: Text, amount: Amount, 
 }
 
 // Closes a stop, and places afresh each item that's unchecked there.
-pub fn close(
-  edit trip: ActiveTrip,
+pub fn with_stop_closed(
+  take trip: ActiveTrip,
   db: State,
   store_id: Text,
   needs: Map<Text, Need>,
   now: Moment,
-) {
+) -> ActiveTrip {
   trip.itinerary.closed.add(store_id)
   for staple_id, need in needs {
     if not need.is_in_cart and trip.itinerary.placed.get(staple_id)?.store_id == store_id {
       place(edit trip, db, staple_id, need.amount, now)
     }
   }
+
+  trip
 }
 
 // Call this when an item is unchecked. What was paid is forgotten, and it leaves a closed stop.

@@ -1,6 +1,6 @@
-// Proofs that no query or mutation gives away someone else's list. No code calls this. Add each
-// new export to it. The routes for accounts are left to privacy.tests, since they reach the
-// saved data through a port, and not through `db`.
+// Proofs that no query or mutation gives away someone else's list or trips. No code calls this.
+// Add each new export to it. The routes for accounts are left to privacy.tests, since they reach
+// the saved data through a port, and not through `db`.
 import calls { Edit }
 import server/backend { Now, Staff, Tx, User }
 import server/private_rows { Private }
@@ -8,15 +8,18 @@ import ../share/amounts { Amount }
 import ./account
 import ./comparison
 import ./lists
+import ./past_trips
 import ./price_book
 import ./reports
 import ./sample
+import ./shopping
 import ./staples
-import ./state { ShoppingList, State }
+import ./state { PastTrip, ShoppingList, State }
 import ./stores
 
 // Each call is made twice: on any saved data at all, and on the same once `list` is its owner's.
-pub data HiddenList { db: State, tx: Tx, owner_id: Text, list: ShoppingList }
+// That includes any trip that's under way, and `past` is their finished ones.
+pub data HiddenList { db: State, tx: Tx, owner_id: Text, list: ShoppingList, past: List<PastTrip> }
 
 pub type Holds = ProofOnly<Bool>
 
@@ -25,6 +28,7 @@ pub type Holds = ProofOnly<Bool>
 pub type Query =
   | my_list
   | my_comparison
+  | my_past_trips
   | my_name
   | stores
   | staples
@@ -44,6 +48,7 @@ pub fn queries_hide_lists(theirs: HiddenList, user: User, now: Now, asked: Query
   match asked {
     :my_list => theirs.is_hidden_from(db => lists.mine(user, db))
     :my_comparison => theirs.is_hidden_from(db => comparison.mine(user, db, now))
+    :my_past_trips => theirs.is_hidden_from(db => past_trips.mine(user, db))
     :my_name => theirs.is_hidden_from(db => account.my_name(user, db))
     :stores => theirs.is_hidden_from(db => stores.list(user, db))
     :staples => theirs.is_hidden_from(db => staples.list(user, db))
@@ -55,6 +60,14 @@ pub fn queries_hide_lists(theirs: HiddenList, user: User, now: Now, asked: Query
     :at_store(id) => theirs.is_hidden_from(db => price_book.at_store(user, db, now, id))
     :of_staple(id) => theirs.is_hidden_from(db => price_book.of_staple(user, db, now, id))
   }
+}
+
+// This query is proved by itself, since it makes that search too long.
+pub fn my_trip(theirs: HiddenList, user: User, now: Now) -> Holds fails nothing {
+  claim result
+
+  if theirs.owner_id == user.id { return proof_only(true) }
+  theirs.is_hidden_from(db => shopping.mine(user, db, now))
 }
 
 // ## Mutations
@@ -79,11 +92,20 @@ pub fn remove_item(theirs: HiddenList, user: User, id: Text) -> Holds fails noth
   theirs.stays_in_lists(user, (db, tx) => lists.remove(user, edit db, edit tx, id))
 }
 
-pub fn set_in_cart(theirs: HiddenList, user: User, id: Text, seen: Amount, to: Bool) -> Holds
-    fails nothing {
+pub fn set_in_cart(
+  theirs: HiddenList,
+  user: User,
+  id: Text,
+  seen: Amount,
+  to: Bool,
+  at: Text?,
+) -> Holds fails nothing {
   claim result
 
-  theirs.stays_in_lists(user, (db, tx) => lists.set_in_cart(user, edit db, edit tx, id, seen, to))
+  theirs.stays_in_lists(
+    user,
+    (db, tx) => lists.set_in_cart(user, edit db, edit tx, id, seen, to, at),
+  )
 }
 
 pub fn empty_cart(theirs: HiddenList, user: User) -> Holds fails nothing {
@@ -97,6 +119,73 @@ pub fn set_least_saving(theirs: HiddenList, user: User, change: Edit<lists.Savin
   claim result
 
   theirs.stays_in_lists(user, (db, tx) => lists.set_least_saving(user, edit db, edit tx, change))
+}
+
+pub fn start_trip(theirs: HiddenList, user: User, seen: comparison.Route) -> Holds fails nothing {
+  claim result
+
+  theirs.stays_in_lists(user, (db, tx) => shopping.start(user, edit db, edit tx, seen))
+}
+
+pub fn not_here(theirs: HiddenList, user: User, trip: Text, store: Text, staple: Text) -> Holds
+    fails nothing {
+  claim result
+
+  theirs.stays_in_lists(
+    user,
+    (db, tx) => shopping.not_here(user, edit db, edit tx, trip, store, staple),
+  )
+}
+
+pub fn done_here(theirs: HiddenList, user: User, trip: Text, store: Text) -> Holds fails nothing {
+  claim result
+
+  theirs.stays_in_lists(user, (db, tx) => shopping.done_here(user, edit db, edit tx, trip, store))
+}
+
+pub fn undo(theirs: HiddenList, user: User, id: Text) -> Holds fails nothing {
+  claim result
+
+  theirs.stays_in_lists(user, (db, tx) => shopping.undo(user, edit db, edit tx, id))
+}
+
+pub fn set_paid(
+  theirs: HiddenList,
+  user: User,
+  trip: Text,
+  id: Text,
+  change: Edit<shopping.Paid?>,
+) -> Holds fails nothing {
+  claim result
+
+  theirs.stays_in_lists(
+    user,
+    (db, tx) => shopping.set_paid(user, edit db, edit tx, trip, id, change),
+  )
+}
+
+pub fn cancel_trip(theirs: HiddenList, user: User, id: Text) -> Holds fails nothing {
+  claim result
+
+  theirs.stays_in_lists(user, (db, tx) => shopping.cancel(user, edit db, edit tx, id))
+}
+
+pub fn buy_again(theirs: HiddenList, user: User, id: Text) -> Holds fails nothing {
+  claim result
+
+  theirs.stays_in_lists(user, (db, tx) => past_trips.buy_again(user, edit db, edit tx, id))
+}
+
+pub fn finish_trip(theirs: HiddenList, user: User, id: Text) -> Holds fails nothing {
+  claim result
+
+  theirs.stays_private(user, (db, tx) => past_trips.finish(user, edit db, edit tx, id))
+}
+
+pub fn delete_trip(theirs: HiddenList, user: User, id: Text) -> Holds fails nothing {
+  claim result
+
+  theirs.stays_private(user, (db, tx) => past_trips.delete(user, edit db, edit tx, id))
 }
 
 pub fn add_report(theirs: HiddenList, store: Text, staple: Text, seen: reports.Sighting) -> Holds
@@ -185,6 +274,7 @@ pub fn load_sample(theirs: HiddenList, staff: Staff) -> Holds fails nothing {
 fn HiddenList.with_the_list(self) -> State {
   var db = copy @db
   db.lists.put(@owner_id, Private(@owner_id, @list))
+  db.past_trips.put(@owner_id, Private(@owner_id, @past))
   db
 }
 
@@ -209,6 +299,17 @@ fn HiddenList.stays_in_lists<T, E>(
   if @owner_id != user.id { return @is_kept_by(send) }
   (_, saved) = run(@db, @tx, send)
   proof_only(differ_only_in_lists(saved, @db))
+}
+
+// The same, for a mutation that may save past trips too.
+fn HiddenList.stays_private<T, E>(
+  self,
+  user: User,
+  send: fn(edit State, edit Tx) -> T fails E,
+) -> Holds {
+  if @owner_id != user.id { return @is_kept_by(send) }
+  (_, saved) = run(@db, @tx, send)
+  proof_only(differ_only_in_private(saved, @db))
 }
 
 fn HiddenList.is_hidden_from_reply<T, E>(
@@ -236,9 +337,15 @@ spec fn differ_only_in_lists(one: State, other: State) -> Bool {
   identical(one, State { ..other, lists: one.lists })
 }
 
+spec fn differ_only_in_private(one: State, other: State) -> Bool {
+  identical(one, State { ..other, lists: one.lists, past_trips: one.past_trips })
+}
+
 spec fn differ_only_for(owner_id: Text, one: State, other: State) -> Bool {
-  differ_only_in_lists(one, other) and every id: Text {
-    id == owner_id or identical(one.lists.row(id), other.lists.row(id))
+  differ_only_in_private(one, other) and every id: Text {
+    id == owner_id
+      or (identical(one.lists.row(id), other.lists.row(id))
+        and identical(one.past_trips.row(id), other.past_trips.row(id)))
   }
 }
 

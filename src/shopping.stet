@@ -20,7 +20,7 @@ pub type Paid = state.Paid
 export mutation start(user: User, edit db: State, edit tx: Tx, seen: Route) -> Text {
   var list = access.own_list(db, user)
   if list.trip is not none { fail calls.invalid("You're already on a trip.") }
-  route = route_like(seen, comparison.mine(user, db, tx.now))
+  route = route_like(seen, db, user, tx.now)
     else fail calls.invalid("This plan has changed. Look it over and start again.")
 
   id = tx.new_id()
@@ -31,7 +31,8 @@ export mutation start(user: User, edit db: State, edit tx: Tx, seen: Route) -> T
 }
 
 // What's saved is the server's own route, since `seen` is whatever the browser sent.
-fn route_like(seen: Route, compared: comparison.Comparison?) -> Route? {
+fn route_like(seen: Route, db: State, user: User, now: Moment) -> Route? {
+  compared = comparison.mine(user, db, now)
   route = try if seen.stops.size == 1 { compared?.one_stop } else { compared?.two_stops }
   if terms_of(route) == terms_of(seen) { route } else { none }
 }
@@ -182,7 +183,7 @@ export mutation done_here(
   if trip.itinerary.closed.has(store_id) { fail calls.invalid("You're already done there.") }
 
   undo_id = keep_for_undo(edit trip, edit tx, :done_here)
-  placing.close(edit trip, db, store_id, list.needs, tx.now)
+  trip = placing.with_stop_closed(trip, db, store_id, list.needs, tx.now)
   lists.save(edit db, tx, ShoppingList { ..list, trip })
   undo_id
 }
