@@ -231,6 +231,7 @@ spec fn buys_each_once(route: Route, lines: [Line]) -> Bool {
   (every line in lines {
     route.stops.sum(stop => count_for(stop.picks, line.item.staple.id)) == 1
   })
+    and route.stops.all_distinct(stop => stop.store.id)
     and (every stop in route.stops { is_receipt(stop, lines) })
     and route.total.units == route.stops.sum(stop => stop.total.units)
 }

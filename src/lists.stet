@@ -29,6 +29,9 @@ pub fn save(edit db: State, tx: Tx, take list: ShoppingList) {
     suits_a_staple(db, id, need.amount) or is_already_saved(db, id, need.amount)
   }
 
+  // No mutation leaves a list at odds with its trip. One that has no trip is sound to begin with.
+  proved require if are_all_sound(db) { is_sound_in(db, list) }
+
   db.lists.put(tx.user_id, Private(tx.user_id, list))
 }
 
@@ -190,4 +193,16 @@ spec fn is_already_saved(db: State, staple_id: Text, amount: Amount) -> Bool {
       db.lists.row(owner) == Private(owner, list) and list.needs.get(staple_id)?.amount == amount
     }
   }
+}
+
+pub spec fn are_all_sound(db: State) -> Bool {
+  every owner: Text {
+    every list: ShoppingList {
+      if db.lists.row(owner) == Private(owner, list) { is_sound_in(db, list) }
+    }
+  }
+}
+
+spec fn is_sound_in(db: State, list: ShoppingList) -> Bool {
+  placing.is_sound(list) and every id, _ in list.needs { db.staples.row(id) is not none }
 }

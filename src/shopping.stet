@@ -32,8 +32,18 @@ export mutation start(user: User, edit db: State, edit tx: Tx, seen: Route) -> T
 
 // What's saved is the server's own route, since `seen` is whatever the browser sent.
 fn route_like(seen: Route, db: State, user: User, now: Moment) -> Route? {
-  compared = comparison.mine(user, db, now)
-  route = try if seen.stops.size == 1 { compared?.one_stop } else { compared?.two_stops }
+  claim if succeeds and result is some(route) { is_route_for(route, access.own_list(db, user), db) }
+
+  compared = try comparison.mine(user, db, now)
+  prove every line in compared.lines {
+    every _, basket in line.baskets { placing.covers(basket, line.item.amount) }
+  }
+
+  route = try if seen.stops.size == 1 { compared.one_stop } else { compared.two_stops }
+  prove every stop in route.stops {
+    every pick in stop.picks { placing.covers(pick.basket, pick.item.amount) }
+  }
+
   if terms_of(route) == terms_of(seen) { route } else { none }
 }
 
@@ -56,6 +66,11 @@ fn terms_for(pick: comparison.Pick, store_id: Str) -> List<Term> {
 }
 
 fn placements_on(route: Route) -> Map<Text, Placement> {
+  claim every id, placement in result { is_on(route, id, placement) }
+  claim every stop in route.stops {
+    every pick in stop.picks { result.has(pick.item.staple.id) }
+  }
+
   var placed = Map<Text, Placement>()
   for stop in route.stops {
     for pick in stop.picks {
@@ -89,9 +104,16 @@ pub data Trip {
 
 // Returns none until a trip is started.
 export query mine(user: User, db: State, now: Now) -> Trip? {
+  spec saved = access.own_list(db, user).trip
+  claim if succeeds { (result is none) == (saved is none) }
+  claim if succeeds and result is some(sent) and saved is some(kept) {
+    shows(sent, kept, lists.items_of(db, user))
+  }
+
   trip = try access.own_list(db, user).trip
   items = lists.items_of(db, user)
-  stops = trip.store_ids.map(id => Stop(db, stores.find(db, id), trip.itinerary, items, now))
+  visited = trip.store_ids.map(id => stores.find(db, id))
+  stops = visited.map(store => Stop(db, store, trip.itinerary, items, now))
   Trip {
     id: trip.id,
     still_needed: items.filter(item => not trip.itinerary.placed.has(item.staple.id)),
@@ -105,6 +127,8 @@ export query mine(user: User, db: State, now: Now) -> Trip? {
 fn total_of(picks: [Pick]) -> Usd { picks.sum(pick => pick.cost) }
 
 fn Stop.new(db: State, store: Store, itinerary: Itinerary, items: [Item], now: Moment) -> Stop {
+  claim result.store == store and shows_stop(result, itinerary, items)
+
   picks = items.filter_map(item => {
     placement = try itinerary.placed.get(item.staple.id)
     if placement.store_id != store.id { return none }
@@ -234,4 +258,56 @@ export mutation cancel(user: User, edit db: State, edit tx: Tx, trip_id: Text) {
   list.trip = none
   for _, edit need in list.needs { need.is_in_cart = false }
   lists.save(edit db, tx, list)
+}
+
+// ## What the claims mean
+
+spec fn is_route_for(route: Route, list: ShoppingList, db: State) -> Bool {
+  route.stops.all_distinct(stop => stop.store.id)
+    and (every stop in route.stops {
+      every pick in stop.picks {
+        list.needs.get(pick.item.staple.id) is some(need)
+          and placing.covers(pick.basket, need.amount)
+      }
+    })
+    and every id, _ in list.needs {
+      if db.staples.row(id) is not none {
+        any stop in route.stops {
+          any pick in stop.picks { pick.item.staple.id == id }
+        }
+      }
+    }
+}
+
+spec fn is_on(route: Route, staple_id: Text, placement: Placement) -> Bool {
+  any stop in route.stops {
+    any pick in stop.picks {
+      pick.item.staple.id == staple_id
+        and placement == Placement { store_id: stop.store.id, basket: pick.basket }
+    }
+  }
+}
+
+// Each item is shown once, where it's saved and with its saved packs, whatever the book says now.
+spec fn shows(sent: Trip, saved: ActiveTrip, items: [Item]) -> Bool {
+  sent.stops.map(stop => stop.store.id) == saved.store_ids
+    and (every stop in sent.stops { shows_stop(stop, saved.itinerary, items) })
+    and sent.still_needed == items.filter(item => not saved.itinerary.placed.has(item.staple.id))
+    and sent.total.units == sent.stops.sum(stop => stop.total.units)
+}
+
+spec fn shows_stop(stop: Stop, saved: Itinerary, items: [Item]) -> Bool {
+  stop.picks.map(pick => pick.item)
+      == items.filter(item => saved.placed.get(item.staple.id)?.store_id == stop.store.id)
+    and (every pick in stop.picks {
+      saved.placed.get(pick.item.staple.id) is some(placement) and shows_pick(pick, placement)
+    })
+    and stop.is_closed == saved.closed.has(stop.store.id)
+    and stop.total.units == stop.picks.sum(pick => pick.cost.units)
+}
+
+spec fn shows_pick(pick: Pick, saved: Placement) -> Bool {
+  pick.packs.map(it => it.planned) == saved.basket.purchases
+    and pick.paid == saved.paid
+    and pick.cost.units == (saved.paid?.units else saved.basket.cost.units)
 }
