@@ -57,6 +57,10 @@ pub fn check_not_bought(db: State, list: ShoppingList, staple_id: Str) {
 export query mine(user: User, db: State) -> List<Item> { items_of(db, user) }
 
 export mutation add(user: User, edit db: State, edit tx: Tx, staple_id: Text, amount: Amount) {
+  claim before save(_, _, saved) {
+    placing.moves_no_other(access.own_list(old db, user), saved, staple_id)
+  }
+
   staple = staples.find(db, staple_id)
   staple.check_active()
   staple.check_amount(amount)
@@ -76,6 +80,10 @@ export mutation set_amount(
   staple_id: Text,
   amount: Amount,
 ) {
+  claim before save(_, _, saved) {
+    placing.moves_no_other(access.own_list(old db, user), saved, staple_id)
+  }
+
   staples.find(db, staple_id).check_amount(amount)
   var list = access.own_list(db, user)
   if need_in(list, staple_id).amount == amount { return }
@@ -85,6 +93,10 @@ export mutation set_amount(
 }
 
 export mutation remove(user: User, edit db: State, edit tx: Tx, staple_id: Text) {
+  claim before save(_, _, saved) {
+    placing.moves_no_other(access.own_list(old db, user), saved, staple_id)
+  }
+
   var list = access.own_list(db, user)
   check_not_bought(db, list, staple_id)
   if list.needs.swap_remove(staple_id) is none { return }
@@ -118,6 +130,10 @@ export mutation set_in_cart(
   is_in_cart: Bool,
   seen_at: Text? = none,
 ) {
+  claim before save(_, _, saved) {
+    placing.moves_no_other(access.own_list(old db, user), saved, staple_id)
+  }
+
   // Only the amount that the shopper saw can be checked off.
   spec listed = access.own_list(old db, user).needs.get(staple_id)
   claim if succeeds and is_in_cart { listed?.amount == seen }

@@ -55,6 +55,18 @@ export query mine(user: User, db: State) -> List<PastTrip> {
 }
 
 export mutation finish(user: User, edit db: State, edit tx: Tx, trip_id: Text) {
+  // Checked items leave the list, and the rest stay as they are.
+  spec listed = access.own_list(old db, user).needs
+  claim before lists.save(_, _, saved) {
+    saved.trip is none and every id: Text {
+      if listed.get(id)?.is_in_cart == true {
+        not saved.needs.has(id)
+      } else {
+        saved.needs.get(id) == listed.get(id)
+      }
+    }
+  }
+
   var list = access.own_list(db, user)
   finished = record_of(db, shopping.trip_in(list, trip_id), lists.items_of(db, user), tx.now)
   if finished.bought.is_empty() {

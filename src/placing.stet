@@ -126,7 +126,15 @@ pub spec fn covers(basket: packs.Basket, amount: Amount) -> Bool {
   basket.purchases.sum(bought => bought.count * bought.offer.pack.size()) >= amount.size()
 }
 
-pub spec fn moves_only(before: ActiveTrip, after: ActiveTrip, staple_id: Text) -> Bool {
+// The trip keeps its stops, and every other item keeps its store, its packs and its cost.
+pub spec fn moves_no_other(before: ShoppingList, after: ShoppingList, staple_id: Text) -> Bool {
+  was = before.trip else return after.trip is none
+  after.trip is some(trip) and trip.store_ids == was.store_ids and every id: Text {
+    id == staple_id or trip.itinerary.placed.get(id) == was.itinerary.placed.get(id)
+  }
+}
+
+spec fn moves_only(before: ActiveTrip, after: ActiveTrip, staple_id: Text) -> Bool {
   differ_only_in_places(before, after) and every id: Text {
     id == staple_id or identical(after.itinerary.placed.get(id), before.itinerary.placed.get(id))
   }

@@ -177,6 +177,15 @@ export mutation not_here(
   store_id: Text,
   staple_id: Text,
 ) -> Moved {
+  claim before lists.save(_, _, saved) {
+    placing.moves_no_other(access.own_list(old db, user), saved, staple_id)
+  }
+
+  // Nobody is told to look again where they didn't find it.
+  claim before lists.save(_, _, saved) {
+    saved.trip?.itinerary.placed.get(staple_id)?.store_id != store_id
+  }
+
   list = access.own_list(db, user)
   var trip = trip_in(list, trip_id)
   need = lists.need_in(list, staple_id)
@@ -237,6 +246,10 @@ export mutation set_paid(
   staple_id: Text,
   change: Edit<Paid?>,
 ) -> Paid? {
+  claim before lists.save(_, _, saved) {
+    placing.moves_no_other(access.own_list(old db, user), saved, staple_id)
+  }
+
   list = access.own_list(db, user)
   var trip = trip_in(list, trip_id)
   if not lists.need_in(list, staple_id).is_in_cart {
