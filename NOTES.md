@@ -64,10 +64,11 @@
 - If no stop will do, it's under "Still needed", where it costs nothing and can't be checked. The total says how many items it leaves out.
 - "Done here" closes a stop. Only Undo opens it again.
 - Undo restores the trip to exactly what it was before the latest "Not here" or "Done here", and goes back no further. It's refused once I've changed an item, an amount, a check mark or what I paid, even if I've changed that back. Reports, retirements and time don't stop it.
-- A check mark or a "Not here" from a page that shows the item at a store that it has left is refused. So is any press on a trip that has ended.
+- A check mark or a "Not here" from a trip's page that shows the item at a stop that it has left is refused. So are "Not here", "Done here", Undo, what I paid, "Finish trip" and "Cancel trip", once that trip has ended.
+- Stops stay in the route's order. Undo is in a toast, and at the foot of My trip for as long as it would work.
 - For a checked item I can type what I paid in all, from $0.00 to $9,999.99, or leave it blank. Totals use that, or else its planned cost. Unchecking forgets it.
 - A checked item can't be removed, and its amount can't be changed: "Uncheck Rice on your trip first." Removing any other takes it off the trip.
 - Nothing on a trip makes a price report.
-- "Finish trip" needs a checked item. Checked items leave my list, and the rest stay. "Cancel trip" asks first, records nothing, and leaves every item on my list, unchecked.
+- "Finish trip" needs a checked item. Checked items leave my list, whichever device checked them, and the rest stay. "Cancel trip" asks first, records nothing, and leaves every item on my list, unchecked.
 - "Past trips" has my last 50, newest first, and I can delete any. Each is dated when I finished it, and keeps the names and figures that it had then. Where I typed nothing, what I paid is the planned cost.
 - "Buy again" adds a past trip's bought items in their amounts, and during a trip they're placed like any other. It leaves alone those already listed. Of the rest, it skips retired staples, and says which.

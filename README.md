@@ -1,6 +1,6 @@
 # Neighborhood Price Book
 
-Neighbors report the pack sizes and prices that they see on the shelf, and each keeps a private shopping list. The app charts what that list costs at every store, finds the cheapest pair of stores, and says what to buy at each and whether the extra stop is worth the trip. NOTES.md has its rules.
+Neighbors report the pack sizes and prices that they see on the shelf, and each keeps a private shopping list. The app charts what that list costs at every store, finds the cheapest pair of stores, and says what to buy at each and whether the extra stop is worth the trip. A shopper can then start that trip, which stays put while they shop, and is kept with what they paid once they finish. NOTES.md has its rules.
 
 ## Starting it
 It's written in Stet, and needs Node 22.15 or later to build and test.
@@ -28,28 +28,36 @@ The proofs are about the server, and about calls that return. They don't rule ou
 
 **Checking off an item succeeds only for the amount that's on your list** (src/lists.stet). That the page sends the amount that it shows, and that a new amount unchecks the item, is only tested.
 
+**A trip that you've started:**
+- **Your list always fits it** (`save` in src/lists.stet, the one function that saves a list or its trip). An item is either at one of the trip's stops, in enough whole packs, or still needed and unchecked. Nothing unchecked is at a closed stop or has an amount paid, and nothing is on the trip that isn't on your list. If that's true of what's saved, as it is before any trip, then each mutation keeps it true, Undo included.
+- **You're sent it as it's saved** (`mine` in src/shopping.stet), whatever the reports, the retirements or the time. Each item is at its saved stop with its saved packs, or under "Still needed". It counts for what you paid, or else its planned cost, and those add up to each stop's total and the trip's.
+- **Placing an item finds the stop that covers it for least** (src/placing.stet), with packs and prices as in the comparison. That's among the open stops that aren't retired, and where you haven't said "Not here" for it. It's still needed only if none of those has a price. When an item is placed, and who wins a tie, are only tested.
+- **No other item moves.** Adding, removing, checking or unchecking an item, changing its amount, typing what you paid and "Not here" all keep the trip's stores, and every other item's store, packs and cost. Closing a stop moves only what's unchecked there. "Not here" never leaves its item at that store.
+- **Finishing takes just the checked items off your list** (src/past_trips.stet).
+
 **A shelf takes a price exactly if its size already counts, or fewer than 12 do** (src/reports.stet), so long as the store and the staple are in use and the pack suits the staple. Such a pack can always be marked "No longer sold". The sizes that count are the latest, recent prices above. When a removal is refused for room is only tested.
 
 **The query for reporters' email addresses sends a shopper none** (src/reports.stet). That no other route sends one, and that organizers get the right ones, is only tested.
 
-**Lists are private** (src/privacy.stet). Only one function can open a list, and only for its owner. Nothing on someone else's list changes your reply or refusal from any route for lists, the comparison, reports, the price book, stores, staples or the sample. None of those copies a list into another table, though for `reports/remove_all_by` and `sample/load` that's only tested. The proof covers the exports that are listed in that file (for `reports/reporter_emails`, just the function that it reads reports with), and says nothing of timing.
+**Lists and trips are private** (src/privacy.stet). Only one function can open a list, a trip or past trips, and only for their owner. Nothing in someone else's, nor whether they have any, changes your reply or refusal from any route for lists, trips, the comparison, reports, the price book, stores, staples or the sample. None of those copies them into a table that isn't private, though for `reports/remove_all_by` and `sample/load` that's only tested. The proof covers the exports that are listed in that file (for `reports/reporter_emails`, just the function that it reads reports with), and says nothing of timing.
 
-**No mutation breaks the rules on saved data** (src/state.stet). Only its owner changes a list, and only an organizer changes stores and staples. A staple is never deleted, and keeps its measure. Nobody makes a report under another's account (though names needn't be unique), postdates one or edits one, only its reporter or an organizer removes one, and it's of a listed store and staple, in that staple's measure. The one function that saves a list is only given new amounts of staples in the book, in their measures (src/lists.stet). All of this is about changes, so it doesn't cover rows that another release saved.
+**No mutation breaks the rules on saved data** (src/state.stet). Only their owner changes a list, a trip or past trips, and only an organizer changes stores and staples. A staple is never deleted, and keeps its measure. Nobody makes a report under another's account (though names needn't be unique), postdates one or edits one, only its reporter or an organizer removes one, and it's of a listed store and staple, in that staple's measure. The one function that saves a list is only given new amounts of staples in the book, in their measures (src/lists.stet). All of this is about changes, so it doesn't cover rows that another release saved.
 
 ## What's checked as it runs
 Each change is checked against the rules in src/state.stet before it's saved. One of those is only checked, and not proved: that only an organizer sets someone else's name.
 
 ## What's only tested
 - Which store or pair wins a tie, the order of the chart, the stops and the items, and the names that they show. src/model.tests compares `comparison.mine` on a saved list with a plain model, in random towns with five stores, five sizes and every unit. The built server is also run with 15 stores and 80 staples, and with a shelf of 2,000 sizes.
-- That the routes for accounts give no list away, and that only organizers see email addresses. src/privacy.tests plays each scene twice and compares every route's replies, varying whether there's a list, its staples, an amount, a check mark, the least saving, an address, or which of two namesakes made a report.
+- The rest of a trip: that it starts as the plan that you saw, each refusal, "Now $1.50", the amount so far, that Undo is exact, canceling, what a past trip records, the limit of 50 and "Buy again". src/trip_model.tests compares most of that with a plain model, over random steps. The built server also takes 80 items on 51 trips.
+- That the routes for accounts give no list or trip away, and that only organizers see email addresses. src/privacy.tests plays each scene twice and compares every route's replies, varying whether there's a list, its staples, an amount, a check mark, the least saving, whether its owner has gone shopping, an address, or which of two namesakes made a report.
 - That each mutation accepts a valid request, and saves what was asked for.
 - Everything on the page. Its figures, tables and bars are read back and compared with answers that were worked out by hand.
 - The price book's screens and unit prices, accounts and each refusal's words, and what happens with lost replies, restarts and people who act at once.
 
 ## Reading it
-Start at src/state.stet and src/access.stet, and then follow a price through shelves, packs, trips and comparison. Those four end with what their claims mean, and src/proofs/ has the comparison's lemmas. packs gets its exact answers from budgets. share/ has the units and money that both sides use, and the page starts in site/src/app.stet.
+Start at src/state.stet and src/access.stet, and then follow a price through shelves, packs, trips and comparison. Those four end with what their claims mean, and src/proofs/ has the comparison's lemmas. packs gets its exact answers from budgets. trips only chooses a route. A trip that has started is in shopping and placing, and a finished one in past_trips. share/ has the units and money that both sides use, and the page starts in site/src/app.stet.
 
-The page uses Stet's look, data_table, dialog, toasts, tabs, menus, combobox and relative_time. Stet has no part for charts, so the bars are our own. Organize has links in place of the tabs widget, since each of its parts is a screen with its own address.
+The page uses Stet's look, data_table, dialog, toasts, tabs, menus, combobox and relative_time. Stet has no part for charts, so the bars are our own. Organize has links in place of the tabs widget, since each of its parts is a screen with its own address. A stop's items are a checklist and not a data_table, whose cards would take several lines for each on a phone.
 
 ## Putting it online
 Stet's pages are experimental.
@@ -57,6 +65,6 @@ Stet's pages are experimental.
 For a hosting service, run `stet release --verify --target x86_64-linux-gnu` and then `stet deploy docker`, which adds a Dockerfile and out/backup. Ship everything in out/, and give it these settings. `stet doc DEPLOY BACKUPS` has the rest.
 - HOST=0.0.0.0 serves other machines, and PORT is 8080 by default. HOSTS lists the names that people call it by, separated by commas, such as notes.example.com or a router's nas.lan or nas.fritz.box. The server refuses any other, apart from an address or a local name such as localhost.
 - STET_BEHIND_PROXY=https says that a proxy in front of it handles TLS. With no proxy, as on a local network, set it to `none`. Passwords and cookies then travel unencrypted.
-- DATA is the folder that it saves in, which has to be on a disk that lasts. After the first start, set DATA_THERE=1, so that it won't start empty if that disk is missing. Back it up with `out/backup --from FOLDER --to NEW_FOLDER`, and never with cp.
+- DATA is the folder that it saves in, which has to be on a disk that lasts. After the first start, set DATA_THERE=1, so that it won't start empty if that disk is missing. Back it up with `out/backup --from FOLDER --to NEW_FOLDER`, and never with cp. A release from before trips won't open what this one has saved, so back up before you upgrade.
 - ADMIN_EMAIL and ADMIN_PASSWORD add an admin. Use an address that's yours, since its mail can reset the password. If no admin can sign in, a new address adds another.
 - SMTP is the mail relay's HOST:PORT, and SMTP_LOGIN is user:password@HOST if it needs a login. MAIL_FROM is the sender's address, and SITE_URL is where a mail's links lead.
