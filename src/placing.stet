@@ -17,6 +17,20 @@ pub fn place(edit trip: ActiveTrip, db: State, staple_id: Text, amount: Amount, 
   }
 }
 
+// Places an item afresh, and never again at this store.
+pub fn with_item_missing(
+  take trip: ActiveTrip,
+  db: State,
+  store_id: Text,
+  staple_id: Text,
+  amount: Amount,
+  now: Moment,
+) -> ActiveTrip {
+  trip.itinerary.not_here.add((store_id, staple_id))
+  place(edit trip, db, staple_id, amount, now)
+  trip
+}
+
 // Closes a stop, and places afresh each item that's unchecked there.
 pub fn with_stop_closed(
   take trip: ActiveTrip,

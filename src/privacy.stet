@@ -124,12 +124,6 @@ pub fn set_least_saving(theirs: HiddenList, user: User, change: Edit<lists.Savin
 pub fn start_trip(theirs: HiddenList, user: User, seen: comparison.Route) -> Holds fails nothing {
   claim result
 
-  // Both runs start from the same comparison. Without this step, the search is a long one.
-  if theirs.owner_id != user.id {
-    same_plan = queries_hide_lists(theirs, user, theirs.tx.now, :my_comparison)
-    prove same_plan
-  }
-
   theirs.stays_in_lists(user, (db, tx) => shopping.start(user, edit db, edit tx, seen))
 }
 

@@ -195,8 +195,7 @@ export mutation not_here(
   }
 
   undo_id = keep_for_undo(edit trip, edit tx, :not_here)
-  trip.itinerary.not_here.add((store_id, staple_id))
-  placing.place(edit trip, db, staple_id, need.amount, tx.now)
+  trip = placing.with_item_missing(trip, db, store_id, staple_id, need.amount, tx.now)
   lists.save(edit db, tx, ShoppingList { ..list, trip })
   store = trip.itinerary.placed.get(staple_id).map(placement => stores.find(db, placement.store_id))
   Moved { store, undo_id }
