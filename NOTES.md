@@ -1,5 +1,8 @@
 # Notes
 
+## Open question
+- Can a store be named the cheapest if it has no price for an item that's marked for later? SPEC.md says never for "a listed item", and a marked item stays listed. But the ticket that added marks has the chart, the routes and the saving go by the other items. So today it can: no store's total has that item, and the banner says that it's left out.
+
 ## Who may do what
 - A **visitor** can join or sign in, and sees nothing else. Anyone with a working email address may join.
 - A **shopper** sees the stores, the staples and every price report, with its reporter's name. They report prices, take back their own reports, keep one list, and take it on trips.
@@ -10,8 +13,8 @@
 1. Only I can see or change my shopping list. Organizers and admins can't.
 2. A cost buys whole packs, and enough of them to cover the amount that I need.
 3. A pack costs what was last reported for that size at that store. An older or cheaper report never stands in for it.
-4. A store or a pair with no price from the last month for something on my list, retired or not, is never named the cheapest.
-5. No store that prices my whole list costs less than the one that's named the cheapest, and the same goes for pairs.
+4. A store or a pair with no price from the last month for something on my list, retired or not, is never named the cheapest, unless I've marked that item for later.
+5. No store that prices all my unmarked items costs less than the one that's named the cheapest, and the same goes for pairs.
 6. The extra stop's saving is the cheapest store's total less the cheapest pair's.
 7. Only an organizer lists or changes stores and staples.
 8. Nobody else reports a price from my account, dates one in the future, or edits a report.
@@ -23,6 +26,8 @@
 14. During a trip, each item on my list is in exactly one place: under "Still needed", or at one of the stores that I started with, in enough whole packs. Nothing unchecked is at a closed stop.
 15. Once I've started, only what I do to my list or trip changes where an item is bought, its packs or its cost. So rule 3 applies as an item is placed, and not afterward.
 16. Only I can see my trips, or tell that I have any. Organizers and admins can't.
+17. An item that's marked for later adds nothing to the cost of my list or of the trip that I'm on, and is at no stop.
+18. Only I mark or unmark an item. Doing so never takes it off my list or changes its amount, and on a trip it moves no other item.
 
 ## Other rules that people will notice
 - A month is 30 days of 24 hours, counted from when a price was reported.
@@ -49,26 +54,35 @@
 - An item that costs the same at both stores of a pair is bought at the first by name.
 - Of stores or pairs that cost the same, the first by name is the cheapest. No pair is shown unless it's cheaper than every store that prices the whole list.
 - A store that lacks a price is charted last, with a hatched bar for the part that it does price.
-- Stores and staples are retired, and can be restored. No two in use share a name. A retired store is in no comparison. A retired staple takes no reports, but stays on lists and still needs a price, until each owner removes it.
-- For each retired item that no store in use has a recent price for, the banner on My list, and on My trip until I start, says that nobody can report it, and has a button that takes it off the list. The banner only asks for reports of staples in use.
+- Stores and staples are retired, and can be restored. No two in use share a name. A retired store is in no comparison. A retired staple takes no reports, but stays on lists and still needs a price, until each owner removes it or marks it for later.
+- For each unmarked, retired item that no store in use has a recent price for, the banner on My list, and on My trip until I start, says that nobody can report it, and has a button that takes it off the list. The banner only asks for reports of staples in use.
 - Until I start a trip, changing an item's amount unchecks it. A check mark for the old amount that arrives later is refused. If two devices set an amount, the last one stands.
 - Sample reports are in the name of the organizer who loaded them. Retiring the sample's stores takes their prices out of use.
+
+## Buying later
+- "Buy later" leaves an item in its place on My list, marked "Later", until I press "Buy now". The mark lasts through a new amount, finishing, canceling and "Buy again". Lists that were saved before there were marks have none.
+- Removing an item forgets its mark, so it's unmarked if I add it again. The removal's Undo brings it back as it was, still marked.
+- The chart, "Item by item", the routes and the saving go by the unmarked items. The banner adds "Leaves out 1 item for later."
+- If every item is marked, the banner says only "Everything on your list is for later." There's no chart and no route, so no trip can be started. One that's under way goes on.
+- Marking an item unchecks it. Checking it off is refused, whatever amount or stop the page showed: "Rice is marked for later."
+- On a trip, a marked item is under "Still needed", marked "Later", and has "Buy now" there too. It's one of the items that the total leaves out, and a past trip has it as not bought.
+- Marking an item that's already marked changes nothing, and nor does "Buy now" for one that isn't.
 
 ## Trips
 - I have one trip at a time, across my devices: "You're already on a trip."
 - "Start this trip" fixes a route's stores, items, amounts, packs and prices, and check marks carry over. If the comparison no longer has a route with just those five, it's refused: "This plan has changed. Look it over and start again." A new name, a check mark, or the same price for the same size in another unit isn't a change.
 - During a trip, My trip shows only that trip, and calls nothing the cheapest. There's no "Uncheck all". My list still compares the latest prices, and links to the trip.
 - Each pack of an unchecked item says "Now $1.50" if its price has changed, or "No recent price" if it no longer counts or its store is retired.
-- An item is placed afresh when I add it, change its amount or press "Not here", and whenever it stands unchecked at a closed stop. No other item moves, not even one that's still needed and now has a price.
+- An unmarked item is placed afresh when I add it, change its amount, or press "Not here" or "Buy now", and whenever it stands unchecked at a closed stop. No other item moves, not even one that's still needed and now has a price.
 - It goes to the open stop that covers it for least at the latest prices, or the first by name in a tie, and that's its planned cost. Retired stores are skipped, and so is any where I've said "Not here" for it on this trip, even if I've since removed it and added it again.
 - If no stop will do, it's under "Still needed", where it costs nothing and can't be checked. The total says how many items it leaves out.
 - "Done here" closes a stop. Only Undo opens it again.
-- Undo restores the trip to exactly what it was before the latest "Not here" or "Done here", and goes back no further. It's refused once I've changed an item, an amount, a check mark or what I paid, even if I've changed that back. Reports, retirements and time don't stop it.
+- Undo restores the trip to exactly what it was before the latest "Not here" or "Done here", and goes back no further. It's refused once I've changed an item, an amount, a check mark, a mark for later or what I paid, even if I've changed that back. Reports, retirements and time don't stop it.
 - A check mark or a "Not here" from a trip's page that shows the item at a stop that it has left is refused. So are "Not here", "Done here", Undo, what I paid, "Finish trip" and "Cancel trip", once that trip has ended.
 - Stops stay in the route's order. Undo is in a toast, and at the foot of My trip for as long as it would work.
-- For a checked item I can type what I paid in all, from $0.00 to $9,999.99, or leave it blank. Totals use that, or else its planned cost. Unchecking forgets it.
-- A checked item can't be removed, and its amount can't be changed: "Uncheck Rice on your trip first." Removing any other takes it off the trip.
+- For a checked item I can type what I paid in all, from $0.00 to $9,999.99, or leave it blank. Totals use that, or else its planned cost. Unchecking forgets it. No toast covers that field or its buttons.
+- A checked item can't be removed or marked for later, and its amount can't be changed: "Uncheck Rice on your trip first." Removing any other takes it off the trip.
 - Nothing on a trip makes a price report.
 - "Finish trip" needs a checked item. Checked items leave my list, whichever device checked them, and the rest stay. "Cancel trip" asks first, records nothing, and leaves every item on my list, unchecked.
-- "Past trips" has my last 50, newest first, and I can delete any. Each is dated when I finished it, and keeps the names and figures that it had then. Where I typed nothing, what I paid is the planned cost.
+- "Past trips" has my last 50, newest first, and I can delete any. Each is dated when I finished it, and keeps the names and figures that it had then. Where I typed nothing, what I paid is the planned cost. On a phone, each item takes two lines, unless its names or packs are too long to fit.
 - "Buy again" adds a past trip's bought items in their amounts, and during a trip they're placed like any other. It leaves alone those already listed. Of the rest, it skips retired staples, and says which.
