@@ -60,6 +60,7 @@ fn set_up_users(name: Str) -> Customer {
   _ = user.send(Server.reports.mark_gone(store, staple, amount(2, :lb)))
   user.send(Server.lists.add(staple, amount(3, :lb)))
   user.send(Server.lists.set_amount(staple, amount(4, :lb)))
+  for to in [true, false] { user.send(Server.lists.set_for_later(staple, to)) }
   take_trips(user, store, staple)
   Customer {
     people: [user],

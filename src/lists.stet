@@ -10,7 +10,7 @@ import ./state { Need, ShoppingList, State }
 
 pub type Saving = state.Saving
 
-pub data Item { staple: Staple, amount: Amount, is_in_cart: Bool }
+pub data Item { staple: Staple, amount: Amount, is_in_cart: Bool, is_for_later: Bool }
 
 // The user's items, by aisle. A retired staple stays on a list until its owner removes it.
 pub fn items_of(db: State, user: User) -> List<Item> {
@@ -18,8 +18,8 @@ pub fn items_of(db: State, user: User) -> List<Item> {
 
   list = access.own_list(db, user)
   staples.all(db).filter_map(staple => {
-    Need { amount, is_in_cart } = try list.needs.get(staple.id)
-    some(Item { staple, amount, is_in_cart })
+    Need { amount, is_in_cart, is_for_later } = try list.needs.get(staple.id)
+    some(Item { staple, amount, is_in_cart, is_for_later })
   })
 }
 
@@ -39,12 +39,23 @@ pub fn need_in(list: ShoppingList, staple_id: Str) -> Need {
   list.needs.get(staple_id) else fail calls.invalid("That's no longer on your list.")
 }
 
-// Lists an item, unchecked. During a trip, it's placed afresh.
-pub fn put(edit list: ShoppingList, db: State, staple_id: Text, amount: Amount, now: Moment) {
-  list.needs[staple_id] = Need { amount }
+// Lists an item, unchecked. During a trip, it's placed afresh, or at no stop if it's for later.
+pub fn put(
+  edit list: ShoppingList,
+  db: State,
+  staple_id: Text,
+  amount: Amount,
+  now: Moment,
+  is_for_later: Bool = false,
+) {
+  list.needs[staple_id] = Need { amount, is_for_later }
   if edit list.trip is some(trip) {
     trip.undo = none
-    placing.place(edit trip, db, staple_id, amount, now)
+    if is_for_later {
+      trip.itinerary.placed.swap_remove(staple_id)
+    } else {
+      placing.place(edit trip, db, staple_id, amount, now)
+    }
   }
 }
 
@@ -86,9 +97,25 @@ export mutation set_amount(
 
   staples.find(db, staple_id).check_amount(amount)
   var list = access.own_list(db, user)
-  if need_in(list, staple_id).amount == amount { return }
+  need = need_in(list, staple_id)
+  if need.amount == amount { return }
   check_not_bought(db, list, staple_id)
-  put(edit list, db, staple_id, amount, tx.now)
+  put(edit list, db, staple_id, amount, tx.now, need.is_for_later)
+  save(edit db, tx, list)
+}
+
+export mutation set_for_later(
+  user: User,
+  edit db: State,
+  edit tx: Tx,
+  staple_id: Text,
+  is_for_later: Bool,
+) {
+  var list = access.own_list(db, user)
+  need = need_in(list, staple_id)
+  if need.is_for_later == is_for_later { return }
+  check_not_bought(db, list, staple_id)
+  put(edit list, db, staple_id, need.amount, tx.now, is_for_later)
   save(edit db, tx, list)
 }
 
@@ -157,7 +184,9 @@ export mutation set_in_cart(
 }
 
 fn check_may_check_off(list: ShoppingList, staple: Staple, seen: Amount, seen_at: Text?) {
-  (name, amount) = (staple.details.name, need_in(list, staple.id).amount)
+  name = staple.details.name
+  Need { amount, is_for_later, .. } = need_in(list, staple.id)
+  if is_for_later { fail calls.invalid("{name} is marked for later.") }
   if amount != seen {
     fail calls.invalid("Your list now has {amount.label()} of {name}, so it wasn't checked off.")
   }
@@ -185,11 +214,15 @@ export mutation empty_cart(user: User, edit db: State, edit tx: Tx) {
 
 // ## What the claims mean
 
-// These are the list's items, each once, with its amount and its check mark.
+// These are the list's items, each once, with its amount and its marks.
 pub spec fn are_items_of(items: [Item], list: ShoppingList, db: State) -> Bool {
   items.all_distinct(item => item.staple.id)
     and (every item in items {
-      list.needs.get(item.staple.id) == Need { amount: item.amount, is_in_cart: item.is_in_cart }
+      list.needs.get(item.staple.id) == Need {
+        amount: item.amount,
+        is_in_cart: item.is_in_cart,
+        is_for_later: item.is_for_later,
+      }
     })
     and every id, _ in list.needs {
       if db.staples.row(id) is not none {

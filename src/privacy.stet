@@ -86,6 +86,12 @@ pub fn set_amount(theirs: HiddenList, user: User, id: Text, amount: Amount) -> H
   theirs.stays_in_lists(user, (db, tx) => lists.set_amount(user, edit db, edit tx, id, amount))
 }
 
+pub fn set_for_later(theirs: HiddenList, user: User, id: Text, to: Bool) -> Holds fails nothing {
+  claim result
+
+  theirs.stays_in_lists(user, (db, tx) => lists.set_for_later(user, edit db, edit tx, id, to))
+}
+
 pub fn remove_item(theirs: HiddenList, user: User, id: Text) -> Holds fails nothing {
   claim result
 

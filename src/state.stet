@@ -53,7 +53,7 @@ pub ReportIndexes is store.Indexes<Text, Report> {
 
 pub type Saving = Usd where 0 <= it <= 999.99, "Enter an amount from $0 to $999.99."
 
-pub data Need { amount: Amount, is_in_cart: Bool = false }
+pub data Need { amount: Amount, is_in_cart: Bool = false, is_for_later: Bool = false }
 
 // `needs` is by staple id. `least_saving` is what an extra stop has to save to be worth the trip.
 pub data ShoppingList {

@@ -4,6 +4,8 @@
 .item input, .item select { width: 100%; min-width: 0 }
 .item input { text-align: end }
 .item :global(.field-error) { grid-area: 2 / 1 / auto / -1 }
+.about { display: grid; justify-items: start }
+.about > button { min-height: 1.5rem; font-size: .875em }
 .name { overflow-wrap: anywhere }
 .suggestions { --gap: .375rem }
 .suggestions:empty { display: none }

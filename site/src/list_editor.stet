@@ -71,10 +71,14 @@ view ItemRow(item: Item) {
         form.reset()
       }
     >
-      <span class="name">
-        {@name}
-        if item.staple.is_retired { " " <span class="badge warning">"Retired"</span> }
-      </span>
+      <div class="about">
+        <span class="name">
+          {@name}
+          if item.staple.is_retired { " " <span class="badge warning">"Retired"</span> }
+          if item.is_for_later { " " <span class="badge">"Later"</span> }
+        </span>
+        <LaterButton item={item} class="link"/>
+      </div>
       <input
         name="quantity"
         aria-label="Amount of {@name}"
@@ -98,6 +102,19 @@ view ItemRow(item: Item) {
       </button>
     </form>
   </li>
+}
+
+pub view LaterButton(item: Item, ...button) {
+  live label = if item.is_for_later { "Buy now" } else { "Buy later" }
+
+  <button
+    type="button"
+    aria-label="{@label}: {item.staple.details.name}"
+    on.click={await Server.lists.set_for_later(item.staple.id, not item.is_for_later)}
+    ...
+  >
+    {@label}
+  </button>
 }
 
 // This is outside the row, which is gone before its toast is.
