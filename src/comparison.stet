@@ -29,16 +29,17 @@ pub data Comparison {
   two_stops: Route?,  // This is none if no pair is cheaper than one store.
   verdict: Verdict,
   least_saving: Saving,
+  later_count: Size,  // The items that are marked for later are in none of the above.
 }
 
-// Returns none if the list is empty.
+// Returns none if the list is empty, or all of it is for later.
 export query mine(user: User, db: State, now: Now) -> Comparison? {
   spec list = access.own_list(db, user)
-  claim succeeds and if result is none { lists.are_items_of([], list, db) }
+  claim succeeds and if result is none { lists.are_items_for_now([], list, db) }
 
-  // There's a line for each item on the saved list, with its packs at each store in use.
+  // There's a line for each unmarked item on the saved list, with its packs at each store in use.
   claim if succeeds and result is some(sent) {
-    lists.are_items_of(sent.lines.map(line => line.item), list, db)
+    lists.are_items_for_now(sent.lines.map(line => line.item), list, db)
       and every line in sent.lines { is_priced(line, db, now) }
   }
 
@@ -77,13 +78,19 @@ export query mine(user: User, db: State, now: Now) -> Comparison? {
   }
 
   compared = stores.active(db)
-  lines = lists.items_of(db, user).map(item => Line(db, item, compared, now))
+  lines = lists.items_for_now(db, user).map(item => Line(db, item, compared, now))
   if lines.is_empty() { return none }
   proof whole_routes_are_safe(lines, list, db, now)
-  compare(lines, compared, access.own_list(db, user).least_saving)
+  ShoppingList { needs, least_saving, .. } = access.own_list(db, user)
+  compare(lines, compared, least_saving, later_count: needs.count((_, need) => need.is_for_later))
 }
 
-fn compare(lines: [Line], compared: [Store], least_saving: Saving) -> Comparison {
+fn compare(
+  lines: [Line],
+  compared: [Store],
+  least_saving: Saving,
+  later_count: Size,
+) -> Comparison {
   proved require compared.all_distinct(store => store.id)
   proved require lines.all_distinct(line => line.item.staple.id)
   proved require not lines.is_empty()
@@ -120,6 +127,7 @@ fn compare(lines: [Line], compared: [Store], least_saving: Saving) -> Comparison
     },
     verdict,
     least_saving,
+    later_count,
   }
 }
 
@@ -303,7 +311,7 @@ spec fn cents_at(line: Line, store_id: Text) -> Int {
 spec fn is_safe_to_follow(found: Route?, list: ShoppingList, db: State, now: Moment) -> Bool {
   route = found else return true
   every staple_id, need in list.needs {
-    if db.staples.row(staple_id) is not none {
+    if db.staples.row(staple_id) is not none and not need.is_for_later {
       any stop in route.stops { supplies(stop, staple_id, need.amount, db, now) }
     }
   }

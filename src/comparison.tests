@@ -54,7 +54,7 @@ fn set_up_town() -> Town {
 // ## The chart
 
 // Each bar's name, badge and total.
-fn chart(tab: BrowserTab) -> List<Text> {
+pub fn chart(tab: BrowserTab) -> List<Text> {
   List.filled_by(tab.count(css(".chart li")), i => {
     tab.texts(css(".chart li:nth-child({i + 1}) p > *")).join(" | ")
   })
@@ -177,7 +177,7 @@ test "a long list of missing prices is cut short" {
 
 // ## The verdict
 
-fn verdict(tab: BrowserTab) -> List<Text> { tab.texts(css(".verdict h2, .verdict p")) }
+pub fn verdict(tab: BrowserTab) -> List<Text> { tab.texts(css(".verdict h2, .verdict p")) }
 
 test "whether a stop is worth it depends on what the shopper asks of it" {
   play(() => {

@@ -23,6 +23,13 @@ pub fn items_of(db: State, user: User) -> List<Item> {
   })
 }
 
+// Those that aren't marked for later.
+pub fn items_for_now(db: State, user: User) -> List<Item> {
+  claim are_items_for_now(result, access.own_list(db, user), db)
+
+  items_of(db, user).filter(item => not item.is_for_later)
+}
+
 pub fn save(edit db: State, tx: Tx, take list: ShoppingList) {
   // Any other item would be left out of the comparison, or have a volume covered by a weight.
   proved require every id, need in list.needs {
@@ -217,18 +224,28 @@ export mutation empty_cart(user: User, edit db: State, edit tx: Tx) {
 // These are the list's items, each once, with its amount and its marks.
 pub spec fn are_items_of(items: [Item], list: ShoppingList, db: State) -> Bool {
   items.all_distinct(item => item.staple.id)
-    and (every item in items {
-      list.needs.get(item.staple.id) == Need {
-        amount: item.amount,
-        is_in_cart: item.is_in_cart,
-        is_for_later: item.is_for_later,
-      }
-    })
+    and (every item in items { is_item_of(item, list) })
     and every id, _ in list.needs {
       if db.staples.row(id) is not none {
         any item in items { item.staple.id == id }
       }
     }
+}
+
+// The same, for just the items that aren't marked for later.
+pub spec fn are_items_for_now(items: [Item], list: ShoppingList, db: State) -> Bool {
+  items.all_distinct(item => item.staple.id)
+    and (every item in items { is_item_of(item, list) and not item.is_for_later })
+    and every id, need in list.needs {
+      if db.staples.row(id) is not none and not need.is_for_later {
+        any item in items { item.staple.id == id }
+      }
+    }
+}
+
+spec fn is_item_of(item: Item, list: ShoppingList) -> Bool {
+  Item { staple, amount, is_in_cart, is_for_later } = item
+  list.needs.get(staple.id) == Need { amount, is_in_cart, is_for_later }
 }
 
 spec fn suits_a_staple(db: State, staple_id: Text, amount: Amount) -> Bool {

@@ -54,7 +54,14 @@ data Sighted { store: Text, good: Text, pack: Amount, price: Usd?, age: Duration
 data Wanted { good: Text, amount: Amount, is_in_cart: Bool }
 
 // `open` has the stores that aren't retired, and `sightings` is in the order that they were saved.
-data Town { open: List<Text>, sightings: List<Sighted>, list: List<Wanted>, least_saving: Usd }
+// The items that are marked for later are in `later`, and not in `list`.
+data Town {
+  open: List<Text>,
+  sightings: List<Sighted>,
+  list: List<Wanted>,
+  later: List<Wanted> = [],
+  least_saving: Usd,
+}
 
 fn one_of<T: Copy>(edit rng: Rng, choices: [T]) -> T { choices[rng.below(choices.size)] }
 
@@ -85,6 +92,11 @@ fn random_town(edit rng: Rng) -> Town {
     town.list.push(Wanted { good: good.name, amount: needed, is_in_cart: rng.chance(0.5) })
   }
 
+  for good in goods {
+    if town.list.any(wanted => wanted.good == good.name) or rng.chance(0.3) { continue }
+    town.later.push(Wanted { good: good.name, amount: good.needs[0], is_in_cart: rng.chance(0.5) })
+  }
+
   town
 }
 
@@ -101,6 +113,7 @@ data Answer {
   two_stops: Outing?,
   verdict: Verdict,
   least_saving: Usd,
+  later_count: Size,
 }
 
 // In nanograms, tenths of a picoliter, or items.
@@ -189,7 +202,15 @@ fn Town.answer(self) -> Answer? {
   }
 
   chart = @open.map(store => @bar(store)).sorted_by(bar => (bar.unpriced.size, bar.total))
-  Answer { list: @list, chart, one_stop, two_stops, verdict, least_saving: @least_saving }
+  Answer {
+    list: @list,
+    chart,
+    one_stop,
+    two_stops,
+    verdict,
+    least_saving: @least_saving,
+    later_count: @later.size,
+  }
 }
 
 // ## The app
@@ -229,9 +250,13 @@ fn save_list(edit db: State, owner: Str, town: Town) {
   user = backend.fake_user(owner)
   var tx = saved_state.fake_tx(owner, today)
   _ = lists.set_least_saving(user, edit db, edit tx, Edit.of(5.00, town.least_saving))
-  for wanted in town.list.reversed() {
+  for wanted in town.later + town.list.reversed() {
     lists.add(user, edit db, edit tx, wanted.good, wanted.amount)
     lists.set_in_cart(user, edit db, edit tx, wanted.good, wanted.amount, wanted.is_in_cart)
+  }
+
+  for wanted in town.later {
+    lists.set_for_later(user, edit db, edit tx, wanted.good, true)
   }
 }
 
@@ -261,6 +286,7 @@ fn Answer.new(sent: Comparison) -> Answer {
     two_stops: sent.two_stops.map(route => Outing(route)),
     verdict: sent.verdict,
     least_saving: sent.least_saving,
+    later_count: sent.later_count,
   }
 }
 

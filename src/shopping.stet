@@ -282,8 +282,8 @@ spec fn is_route_for(route: Route, list: ShoppingList, db: State) -> Bool {
           and placing.covers(pick.basket, need.amount)
       }
     })
-    and every id, _ in list.needs {
-      if db.staples.row(id) is not none {
+    and every id, need in list.needs {
+      if db.staples.row(id) is not none and not need.is_for_later {
         any stop in route.stops {
           any pick in stop.picks { pick.item.staple.id == id }
         }

@@ -80,7 +80,7 @@ pub fn summary(tab: BrowserTab) -> Text { tab.texts(css(".summary p > *")).join(
 
 // ## Starting
 
-const plan_has_changed = "This plan has changed. Look it over and start again."
+pub const plan_has_changed = "This plan has changed. Look it over and start again."
 const already_on_a_trip = "You're already on a trip."
 
 test "case 2: only the plan that Ann sees can be started, and only once" {

@@ -7,7 +7,7 @@ import ../../src/staples
 import ./cost_chart { CostChart }
 import ./layout { EmptyBook, Shell }
 import ./list_editor { ListEditor }
-import ./verdict { VerdictBanner }
+import ./verdict { AllForLaterBanner, VerdictBanner }
 
 view ListScreen() at "/" in Shell {
   live items = await Server.lists.mine()
@@ -36,6 +36,8 @@ view ListScreen() at "/" in Shell {
           </a>
         }
       </VerdictBanner>
+    } else if @items.any(item => item.is_for_later) {
+      <AllForLaterBanner/>
     } else {
       <div class="verdict">
         <div>

@@ -10,7 +10,7 @@ import ./active_trip { ActiveTrip }
 import ./item_costs { ItemCosts }
 import ./layout { Shell }
 import ./receipt { Receipt }
-import ./verdict { VerdictBanner }
+import ./verdict { AllForLaterBanner, VerdictBanner }
 
 table Stops | label: Str {
   one       | "One stop"
@@ -19,6 +19,7 @@ table Stops | label: Str {
 
 // `stops` is in the address, so a choice against the verdict lasts through a reload.
 view TripScreen(edit stops: Stops? = none) at "/trip" in Shell {
+  live items = await Server.lists.mine()
   live compared = await Server.comparison.mine()
   live trip = await Server.shopping.mine()
 
@@ -41,6 +42,8 @@ view TripScreen(edit stops: Stops? = none) at "/trip" in Shell {
       <h2>"Item by item"</h2>
       <ItemCosts compared={compared}/>
     </section>
+  } else if @items.any(item => item.is_for_later) {
+    <AllForLaterBanner/>
   } else {
     <div class="empty">
       <Icon name={icons.route}/>

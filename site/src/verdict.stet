@@ -14,6 +14,9 @@ pub view VerdictBanner(compared: Comparison, children: view()) {
     <div>
       <h2 aria-live="polite">{headline(compared)}</h2>
       if reason(compared) is some(why) { <p>{why}</p> }
+      if compared.later_count > 0 {
+        <p>"Leaves out {compared.later_count.with_noun("item", "items")} for later."</p>
+      }
       for staple in unpriced_staples(compared) if staple.is_retired {
         <RetiredStaple staple={staple}/>
       }
@@ -23,6 +26,10 @@ pub view VerdictBanner(compared: Comparison, children: view()) {
     </div>
     children()
   </div>
+}
+
+pub view AllForLaterBanner() {
+  <div class="verdict"><div><h2>"Everything on your list is for later."</h2></div></div>
 }
 
 fn headline(compared: Comparison) -> Text {

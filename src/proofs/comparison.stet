@@ -127,7 +127,7 @@ proof fn other_stores_are_no_help(items: [Costs], store_ids: [Text], alone: Trip
 }
 
 proof fn whole_routes_are_safe(lines: [Line], list: ShoppingList, db: State, now: Moment) {
-  require lists.are_items_of(lines.map(line => line.item), list, db)
+  require lists.are_items_for_now(lines.map(line => line.item), list, db)
   require every line in lines { is_priced(line, db, now) }
   claim every route: Route {
     if buys_each_once(route, lines) { is_safe_to_follow(route, list, db, now) }
