@@ -1,12 +1,14 @@
 // Marking an item for later, on the list, in the comparison and on a trip.
+import tasks
 import test_tabs { BrowserTab, css }
 import server/scenarios { kill, wait }
 import ./account { signed_in }
 import ./comparison { chart, verdict }
 import ./lists
 import ./main { play }
-import ./shopping { Town, pound, set_up_town }
+import ./shopping { Town, places, pound, set_up_town, summary }
 import ./staples { amount }
+import ./past_trips { buy_again_button, record }
 import ./reports
 
 with scenarios, test_tabs
@@ -168,5 +170,112 @@ test "a marked item needs no price, whether or not it's retired" {
 
     tab.click("Buy now: Tea")
     expect verdict(tab)[0] == "There aren't enough recent prices to say"
+  })
+}
+
+// ## Trips
+
+const rice_is_bought = "Uncheck Rice on your trip first."
+const cannot_undo = "Your trip has changed since, so that can't be undone."
+
+test "case 4: a marked item is still needed, whatever its amount, until Buy now places it" {
+  screen = each("My list", "My trip")
+  play(() => {
+    town = set_up_town()
+    tab = signed_in("ann").open_tab("/trip")
+    tab.set_network(:late_request(2s))
+    tab.click("Start this trip")
+    town.ann.send(Server.lists.set_for_later(town.beans, true))
+    tab.set_network(:ok)
+    wait(5s)
+    expect tab.has_text(css("body"), shopping.plan_has_changed)
+
+    for step in ["Two stops: $9.00", "Start this trip"] { tab.click(step) }
+    without_beans = "Mart | Coffee | $7.00 | Barn | Rice | $2.00 | Still needed | Beans | Later"
+    expect places(tab) == without_beans
+    tab.click("My list")
+    type_amount(tab, "Beans", "2")
+    tab.click("My trip")
+    expect places(tab) == without_beans and tab.has_text(css(".still-needed"), "(2 lb)")
+    expect summary(tab) == "0 of 3 checked | $0.00 so far | Total $9.00 | Leaves out 1 item"
+
+    for step in [screen, "Buy now: Beans", "My trip"] { tab.click(step) }
+    expect places(tab) == "Mart | Coffee | $7.00 | Barn | Beans | $4.00 | Rice | $2.00"
+    expect summary(tab).ends_with("Total $13.00")
+  })
+}
+
+test "cases 5 and 6: marking moves no other item, and lasts through the trip's end and Buy again" {
+  play(() => {
+    town = set_up_town()
+    tab = town.tab_on_trip()
+    for step in ["Rice in the cart", "My list", "Buy later: Rice"] { tab.click(step) }
+    expect tab.has_text(css("body"), rice_is_bought)
+
+    for step in ["My trip", "Not here: Beans", "My list", "Buy later: Coffee", "My trip", "Undo"] {
+      tab.click(step)
+    }
+
+    expect tab.has_text(css("body"), cannot_undo)
+    expect places(tab)
+      == "Mart | Beans | $5.00 | Barn | Rice | $2.00 | Still needed | Coffee | Later"
+    expect summary(tab) == "1 of 3 checked | $2.00 so far | Total $7.00 | Leaves out 1 item"
+
+    tab.click("Finish trip")
+    expect record(tab)
+      == "Mar 1, 2027 | $2.00 paid, $2.00 planned"
+        + " | Rice (2 lb) | Barn | 2 × 1 lb at $1.00 | $2.00 | $2.00 | Not bought: Beans and Coffee"
+    tab.click("My list")
+    expect listed(town) == ["1 lb Beans", "1 lb Coffee, later"]
+    expect verdict(tab)[1..] == ["It's $2.00 at Barn.", leaves_out_one]
+
+    for step in ["Add Rice", "Buy later: Rice", "My trip", "Past trips", buy_again_button] {
+      tab.click(step)
+    }
+
+    both_marked: List<Text> = ["1 lb Beans", "1 lb Coffee, later", "1 lb Rice, later"]
+    expect listed(town) == both_marked
+    for step in ["My trip", "Start this trip"] { tab.click(step) }
+    expect summary(tab).ends_with("Total $2.00 | Leaves out 2 items")
+    for step in ["Cancel trip", "Cancel it"] { tab.click(step) }
+    expect town.trip() is none and listed(town) == both_marked
+  })
+}
+
+test "marking or unmarking stops Undo, unless the item was that way already" {
+  (was_marked, is_marked) = (each(false, true), each(false, true))
+  play(() => {
+    town = set_up_town()
+    (ann, trip_id) = (town.ann, town.start())
+
+    // Neither stop has Tea, so it's still needed either way.
+    ann.send(Server.lists.add(town.tea, pound))
+    ann.send(Server.lists.set_for_later(town.tea, was_marked))
+    undo_id = ann.send(Server.shopping.done_here(trip_id, town.barn))
+    ann.send(Server.lists.set_for_later(town.tea, is_marked))
+    expect ann.post_call(Server.shopping.undo(undo_id)).contains(cannot_undo)
+      == (was_marked != is_marked)
+    expect town.trip()?.stops[1].is_closed == (was_marked != is_marked)
+  })
+}
+
+test "if one device marks an item as another checks it off on a trip, only one of them does" {
+  play(() => {
+    town = set_up_town()
+    (_, phone) = (town.start(), signed_in("ann"))
+    simulate(only: [], () => {
+      replies = tasks.map_index(2, i => if i == 0 {
+        town.ann.post_call(Server.lists.set_for_later(town.rice, true))
+      } else {
+        phone.post_call(Server.lists.set_in_cart(town.rice, amount(2, :lb), true, town.barn))
+      })
+
+      if replies[0].contains(rice_is_bought) {
+        expect listed(town)[2] == "2 lb Rice, checked" and town.trip()?.total == 11.00
+      } else {
+        expect replies[1].contains(rice_is_marked)
+        expect listed(town)[2] == "2 lb Rice, later" and town.trip()?.total == 9.00
+      }
+    })
   })
 }

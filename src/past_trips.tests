@@ -15,7 +15,7 @@ fn listed(town: Town) -> List<Text> {
   })
 }
 
-fn record(tab: BrowserTab) -> Text {
+pub fn record(tab: BrowserTab) -> Text {
   tab.texts(css("summary > span > *, .past-trip tbody tr > *, .past-trip > .stack > p")).join(" | ")
 }
 
@@ -58,7 +58,7 @@ fn buy_rice_and_coffee(town: Town) {
   town.ann.send(Server.past_trips.finish(trip_id))
 }
 
-const buy_again_button = "Buy again: Mar 1, 2027"
+pub const buy_again_button = "Buy again: Mar 1, 2027"
 
 test "case 7: a past trip never changes, and Buy again skips what's listed or retired" {
   play(() => {

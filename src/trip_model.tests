@@ -24,6 +24,7 @@ type Step =
   | set_amount(good: Text, pounds: Int)
   | remove(good: Text)
   | mark(good: Text, is_checked: Bool)
+  | set_for_later(good: Text, is_for_later: Bool)
   | pay(good: Text, cents: Int?)
   | not_here(store: Text, good: Text)
   | done_here(store: Text)
@@ -36,7 +37,7 @@ type Step =
 fn random_step(edit rng: Rng) -> Step {
   (store, good) = (store_names[rng.below(3)], goods[rng.below(4)])
   cents = if rng.chance(0.15) { none } else { some(1 + rng.below(3)) }
-  match rng.below(44) {
+  match rng.below(49) {
     0..=7 => :report(store, good, cents)
     8 => :retire_store(store, rng.chance(0.3))
     9 => :retire_good(good, rng.chance(0.3))
@@ -51,6 +52,7 @@ fn random_step(edit rng: Rng) -> Step {
     39..=40 => :start
     41 => :cancel
     42 => :finish
+    43..=47 => :set_for_later(good, rng.chance(0.4))
     else => :buy_again
   }
 }
@@ -60,6 +62,7 @@ fn random_step(edit rng: Rng) -> Step {
 data Entry {
   pounds: Int,
   is_checked: Bool = false,
+  is_for_later: Bool = false,
   store: Text? = none,
   planned: Int = 0,
   paid: Int? = none,
@@ -87,6 +90,11 @@ fn Model.price(self, store: Text, good: Text) -> Int? {
 }
 
 fn Model.place(edit self, good: Text, pounds: Int) {
+  if @mine.entries.get(good)?.is_for_later == true {
+    @mine.entries[good] = Entry { pounds, is_for_later: true }
+    return
+  }
+
   var entry = Entry { pounds }
   for store in store_names {
     if not @mine.stops.has(store) or @mine.closed.has(store) or @mine.not_here.has((store, good)) {
@@ -139,11 +147,19 @@ fn Model.apply(edit self, step: Step, offered: [Text]) -> Bool {
     :mark(good, is_checked) => {
       entry = entries.get(good) else return false
       if is_on_trip and is_checked and entry.store is none { return false }
+      if is_checked and entry.is_for_later { return false }
       @mine.entries[good] = Entry {
         ..entry,
         is_checked,
         paid: if is_checked { entry.paid } else { none },
       }
+    }
+    :set_for_later(good, is_for_later) => {
+      entry = entries.get(good) else return false
+      if is_for_later and is_on_trip and entry.is_checked { return false }
+      if entry.is_for_later == is_for_later { return true }
+      @mine.entries[good] = Entry { pounds: entry.pounds, is_for_later }
+      @place(good, entry.pounds)
     }
     :pay(good, paid) => {
       entry = entries.get(good) else return false
@@ -171,7 +187,7 @@ fn Model.apply(edit self, step: Step, offered: [Text]) -> Bool {
     }
     :cancel => {
       if not is_on_trip { return false }
-      @mine = Mine {}
+      @mine = Mine { entries }
       for good, entry in entries { @place(good, entry.pounds) }
     }
     :finish => return is_on_trip and @finish(entries)
@@ -188,11 +204,12 @@ fn Model.apply(edit self, step: Step, offered: [Text]) -> Bool {
 
 fn Model.finish(edit self, entries: Map<Text, Entry>) -> Bool {
   if not entries.any((_, entry) => entry.is_checked) { return false }
-  @mine = Mine {}
+  @mine = Mine { entries }
   var bought = Map<Text, Entry>()
   for good, entry in entries {
     if entry.is_checked {
       bought[good] = Entry { ..entry, paid: entry.paid else entry.planned }
+      @mine.entries.swap_remove(good)
     } else {
       @place(good, entry.pounds)
     }
@@ -249,6 +266,7 @@ fn App.apply(edit self, step: Step) {
       seen = in_pounds(@entries().get(good)?.pounds else 1)
       lists.set_in_cart(ann, edit @db, edit tx, good, seen, to)
     }
+    :set_for_later(good, to) => lists.set_for_later(ann, edit @db, edit tx, good, to)
     :pay(good, cents) => {
       change = Edit.of(as_paid(@entries().get(good)?.paid), as_paid(cents))
       _ = shopping.set_paid(ann, edit @db, edit tx, trip_id, good, change)
@@ -278,7 +296,11 @@ fn App.accepts(edit self, step: Step) -> Bool {
 fn as_paid(cents: Int?) -> shopping.Paid? { Usd.units(try cents) }
 
 fn Entry.new(item: lists.Item) -> Entry {
-  Entry { pounds: item.amount.quantity.units / 100, is_checked: item.is_in_cart }
+  Entry {
+    pounds: item.amount.quantity.units / 100,
+    is_checked: item.is_in_cart,
+    is_for_later: item.is_for_later,
+  }
 }
 
 fn App.entries(self) -> Map<Text, Entry> {

@@ -4,6 +4,7 @@ import widgets/dialog
 import ../../share/money { dollars }
 import ../../src/lists { Item }
 import ../../src/shopping { Trip, Undoable }
+import ./list_editor { LaterButton }
 import ./trip_stop { TripStop }
 import ../../src/past_trips
 
@@ -54,7 +55,11 @@ view StillNeeded(items: [Item]) {
     <ul>
       for item in items key item.staple.id {
         <li>
-          <b>{item.staple.details.name}</b>" "<span class="muted">"({item.amount.label()})"</span>
+          <span>
+            <b>{item.staple.details.name}</b>" "<span class="muted">"({item.amount.label()})"</span>
+            if item.is_for_later { " " <span class="badge">"Later"</span> }
+          </span>
+          if item.is_for_later { <LaterButton item={item}/> }
         </li>
       }
     </ul>
