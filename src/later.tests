@@ -67,6 +67,18 @@ test "marking an item unchecks it, and then no amount of it can be checked off" 
   })
 }
 
+test "undoing a removal brings an item back marked, unless it has been added again" {
+  play(() => {
+    town = set_up_town()
+    tab = town.ann.open_tab("/")
+    for step in ["Buy later: Rice", "Remove Rice", "Undo"] { tab.click(step) }
+    expect listed(town)[2] == "2 lb Rice, later"
+
+    for step in ["Remove Rice", "Add Rice", "Undo"] { tab.click(step) }
+    expect listed(town)[2] == "1 lb Rice"
+  })
+}
+
 test "nobody else marks or unmarks Ann's items" {
   play(() => {
     town = set_up_town()

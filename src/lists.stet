@@ -74,7 +74,16 @@ pub fn check_not_bought(db: State, list: ShoppingList, staple_id: Str) {
 
 export query mine(user: User, db: State) -> List<Item> { items_of(db, user) }
 
-export mutation add(user: User, edit db: State, edit tx: Tx, staple_id: Text, amount: Amount) {
+// Undoing a removal passes `is_for_later`, so that a marked item is never at a stop on its way
+// back.
+export mutation add(
+  user: User,
+  edit db: State,
+  edit tx: Tx,
+  staple_id: Text,
+  amount: Amount,
+  is_for_later: Bool = false,
+) {
   claim before save(_, _, saved) {
     placing.moves_no_other(access.own_list(old db, user), saved, staple_id)
   }
@@ -86,7 +95,7 @@ export mutation add(user: User, edit db: State, edit tx: Tx, staple_id: Text, am
   // If another device has added it meanwhile, the amount that was chosen there stands.
   var list = access.own_list(db, user)
   if list.needs.has(staple_id) { return }
-  put(edit list, db, staple_id, amount, tx.now)
+  put(edit list, db, staple_id, amount, tx.now, is_for_later)
   save(edit db, tx, list)
 }
 

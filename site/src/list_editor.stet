@@ -124,7 +124,7 @@ action remove(item: Item) {
   await Server.lists.remove(item.staple.id)
   if item.staple.is_retired { return }
   if await toasts.show_with_button("{item.staple.details.name} removed.", "Undo") {
-    await Server.lists.add(item.staple.id, item.amount)
+    await Server.lists.add(item.staple.id, item.amount, item.is_for_later)
     if item.is_in_cart {
       await Server.lists.set_in_cart(item.staple.id, item.amount, true)
     }
