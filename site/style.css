@@ -21,6 +21,9 @@ mark { padding: .1875rem .375rem; border-radius: 6px; background: var(--tint); c
 .toasts { --toasts-inset: auto 1rem 4.75rem auto }
 .toasts.for-thumbs button { min-width: 2.75rem; min-height: 2.75rem }
 
+/* An open dialog holds the toasts. This one is at the foot of the screen, so they go to the top. */
+.paid-sheet .toasts { --toasts-inset: 1rem 1rem auto auto }
+
 /* On a phone, a row with a column for each store becomes a card, whose labels are stores' names. */
 .by-store td::before { min-width: 11rem }
 

@@ -403,3 +403,23 @@ test "on a small phone, each button fits a thumb, and the total stays in view" {
     expect totals.y == bar.height
   })
 }
+
+// The shorter screen is what a keyboard leaves. With a weak signal, the toast comes second.
+test "on a phone, the Undo toast never covers the form for what was paid" {
+  (height, has_weak_signal) = each((800, false), (800, true), (420, false))
+  play(() => {
+    tab = set_up_town().tab_on_trip()
+    tab.resize(390, height)
+    tab.click("Rice in the cart")
+    if has_weak_signal { tab.set_network(:late_request(1s)) }
+    for step in ["Not here: Beans", "What I paid for Rice"] { tab.click(step) }
+    tab.set_network(:ok)
+    wait(3s)
+    expect tab.is_visible("Undo")
+    expect not tab.bounding_box(css(".toast")).overlaps(tab.bounding_box(css(".paid-form")))
+
+    tab.type("Paid in all ($)", "2.40")
+    tab.click("Save")
+    expect summary(tab) == "1 of 3 checked | $2.40 so far | Total $14.40"
+  })
+}

@@ -8,7 +8,7 @@ pub view PaidEditor(trip_id: Text, pick: Pick, on.close) {
   live staple = pick.item.staple
   var draft = Draft.of(pick.paid)
 
-  <Sheet side={:bottom} aria-label="What I paid" on.close={on.close()}>
+  <Sheet side={:bottom} class="paid-sheet" aria-label="What I paid" on.close={on.close()}>
     <form
       class="paid-form"
       edits={edit @draft}
