@@ -56,6 +56,19 @@ mark { padding: .1875rem .375rem; border-radius: 6px; background: var(--tint); c
 .past-trip > summary > span { display: flex; flex: 1; flex-wrap: wrap; justify-content: space-between; gap: 0 1rem }
 .past-trip > .stack > .row > button { min-height: 2.75rem }
 
+/* At this width the rows become cards. Each has its item and store, and below them its packs and costs. */
+@media (max-width: 48rem) {
+  .bought tbody tr { display: flex; flex-flow: row wrap; align-items: baseline; justify-content: end; gap: 0 .625rem; padding-block: .5rem }
+  .bought tbody tr > * { display: block; flex: initial; min-width: 0; margin: 0; padding: 0; overflow-wrap: anywhere }
+  .bought tbody td::before { content: none }
+  .bought tbody tr::before { content: ""; flex-basis: 100%; order: 1; height: 0; margin: 0 }
+  .bought tbody tr > :nth-child(n + 3) { order: 2; font-size: .8125rem }
+  .bought tbody tr > :is(:first-child, :nth-child(3)) { flex: auto }
+  .bought td.planned { color: var(--muted-foreground) }
+  .bought td.planned::after { content: " planned" }
+  .bought td.paid::after { content: " paid" }
+}
+
 /* Prices. An address has a line of its own, so that no name can pass for one, and is never cut off. */
 .reporter { overflow-wrap: anywhere }
 .reporter > span { display: block; color: var(--muted-foreground) }

@@ -159,3 +159,21 @@ test "case 8: the last 50 trips are kept, newest first, and any can be deleted" 
     expect ann.send(Server.past_trips.mine()).map(trip => trip.id) == ids[..20] + ids[21..50]
   })
 }
+
+test "on a phone, a past trip takes two lines for each item" {
+  play(() => {
+    tab = set_up_town().tab_on_trip()
+    tab.resize(390, 800)
+    for step in ["Rice in the cart", "Not here: Beans"] { tab.click(step) }
+    type_paid(tab, "Rice", "2.40")
+    tab.click("Finish trip")
+    cells = css(".bought tbody tr > *")
+    expect tab.texts(cells) == ["Rice (2 lb)", "Barn", "2 × 1 lb at $1.00", "$2.00", "$2.40"]
+
+    // A line is about 20 pixels high.
+    boxes = tab.bounding_boxes(cells)
+    expect boxes.map(box => ((box.y - boxes[0].y) / 20.0).round()) == [0.0, 0.0, 1.0, 1.0, 1.0]
+    expect boxes.all(box => box.height < 30.0)
+    expect not tab.overflows_horizontally(css("html, .bought"))
+  })
+}

@@ -108,12 +108,12 @@ view BoughtItems(trip: PastTrip) {
     column("item", "Item", cell_class: "wrap"),
     column("store", "Store", cell_class: "wrap"),
     column("packs", "Packs", sortable: false, cell_class: "wrap"),
-    column("planned", "Planned"),
-    column("paid", "Paid"),
+    column("planned", "Planned", cell_class: "planned"),
+    column("paid", "Paid", cell_class: "paid"),
   ]
   live table = data_table.table(@rows, row => row.id, @columns)
 
-  <data_table.Table table={@table} label="What you bought">
+  <data_table.Table table={@table} label="What you bought" class="bought">
     view cell(row, field) {
       match field {
         "planned" => "{dollars(row.planned)}"
