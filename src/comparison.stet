@@ -77,6 +77,13 @@ export query mine(user: User, db: State, now: Now) -> Comparison? {
       and is_safe_to_follow(sent.two_stops, list, db, now)
   }
 
+  // Nobody is sent to buy what they've put off, and they're told how many items that leaves out.
+  claim if succeeds and result is some(sent) {
+    buys_nothing_for_later(sent.one_stop, list)
+      and buys_nothing_for_later(sent.two_stops, list)
+      and sent.later_count == list.needs.values().count(need => need.is_for_later)
+  }
+
   compared = stores.active(db)
   lines = lists.items_for_now(db, user).map(item => Line(db, item, compared, now))
   if lines.is_empty() { return none }
@@ -101,6 +108,7 @@ fn compare(
   }
 
   claim identical(result.lines, lines) and result.least_saving == least_saving
+  claim result.later_count == later_count
   claim is_permutation(result.costs.map(cost => cost.store), compared)
   claim every cost in result.costs { is_cost_of(cost, lines) }
   claim is_cheapest_store(result.one_stop, lines)
@@ -305,6 +313,13 @@ spec fn least_cents(line: Line, first: Text, second: Text) -> Int {
 
 spec fn cents_at(line: Line, store_id: Text) -> Int {
   line.baskets.get(store_id)?.cost.units else 0
+}
+
+spec fn buys_nothing_for_later(found: Route?, list: ShoppingList) -> Bool {
+  route = found else return true
+  every stop in route.stops {
+    every pick in stop.picks { list.needs.get(pick.item.staple.id)?.is_for_later == false }
+  }
 }
 
 // This goes by what's saved alone, and not by the comparison's lines.

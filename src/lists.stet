@@ -36,7 +36,8 @@ pub fn save(edit db: State, tx: Tx, take list: ShoppingList) {
     suits_a_staple(db, id, need.amount) or is_already_saved(db, id, need.amount)
   }
 
-  // No mutation leaves a list at odds with its trip. One that has no trip is sound to begin with.
+  // No mutation leaves a list at odds with its trip, or an item both checked and for later. A list
+  // with no trip and nothing for later is sound to begin with.
   proved require if are_all_sound(db) { is_sound_in(db, list) }
 
   db.lists.put(tx.user_id, Private(tx.user_id, list))
@@ -74,8 +75,7 @@ pub fn check_not_bought(db: State, list: ShoppingList, staple_id: Str) {
 
 export query mine(user: User, db: State) -> List<Item> { items_of(db, user) }
 
-// Undoing a removal passes `is_for_later`, so that a marked item is never at a stop on its way
-// back.
+// Undoing a removal passes `is_for_later`, so that a marked item doesn't come back at a stop.
 export mutation add(
   user: User,
   edit db: State,
@@ -127,6 +127,19 @@ export mutation set_for_later(
   staple_id: Text,
   is_for_later: Bool,
 ) {
+  spec listed = access.own_list(old db, user)
+  claim before save(_, _, saved) { placing.moves_no_other(listed, saved, staple_id) }
+  claim before save(_, _, saved) {
+    saved.needs.get(staple_id)?.is_for_later == is_for_later and every id: Text {
+      id == staple_id or saved.needs.get(id) == listed.needs.get(id)
+    }
+  }
+
+  // Nobody has to remember an item or its amount.
+  claim before save(_, _, saved) {
+    every id: Text { saved.needs.get(id)?.amount == listed.needs.get(id)?.amount }
+  }
+
   var list = access.own_list(db, user)
   need = need_in(list, staple_id)
   if need.is_for_later == is_for_later { return }
@@ -279,5 +292,7 @@ pub spec fn are_all_sound(db: State) -> Bool {
 }
 
 spec fn is_sound_in(db: State, list: ShoppingList) -> Bool {
-  placing.is_sound(list) and every id, _ in list.needs { db.staples.row(id) is not none }
+  placing.is_sound(list) and every id, need in list.needs {
+    db.staples.row(id) is not none and not (need.is_for_later and need.is_in_cart)
+  }
 }

@@ -60,7 +60,7 @@ pub fn with_stop_closed(
       if not _rest.has(id)
           and needs.get(id)?.is_in_cart == false
           and before.itinerary.placed.get(id)?.store_id == store_id {
-        item_fits(trip.itinerary, trip.store_ids, needs, id)
+        needs.get(id)?.is_for_later == true or item_fits(trip.itinerary, trip.store_ids, needs, id)
       } else {
         identical(trip.itinerary.placed.get(id), before.itinerary.placed.get(id))
       }
@@ -120,7 +120,8 @@ pub spec fn fits(itinerary: Itinerary, store_ids: [Text], needs: Map<Text, Need>
   every id: Text { item_fits(itinerary, store_ids, needs, id) }
 }
 
-// An item at a stop is on the list, in enough packs. One that's still needed isn't checked.
+// An item at a stop is on the list, in enough packs, and isn't for later. One that's still needed
+// isn't checked.
 spec fn item_fits(
   itinerary: Itinerary,
   store_ids: [Text],
@@ -129,6 +130,7 @@ spec fn item_fits(
 ) -> Bool {
   placement = itinerary.placed.get(id) else return needs.get(id)?.is_in_cart != true
   needs.get(id) is some(need)
+    and not need.is_for_later
     and store_ids.has(placement.store_id)
     and covers(placement.basket, need.amount)
     and if not need.is_in_cart {

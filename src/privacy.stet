@@ -74,7 +74,8 @@ pub fn my_trip(theirs: HiddenList, user: User, now: Now) -> Holds fails nothing 
 // Nor does their list change what a mutation replies, or what it saves outside that list. Each has
 // a function of its own, since one proof of them all is too long a search.
 
-pub fn add_item(theirs: HiddenList, user: User, id: Text, amount: Amount, later: Bool) -> Holds fails nothing {
+pub fn add_item(theirs: HiddenList, user: User, id: Text, amount: Amount, later: Bool) -> Holds
+    fails nothing {
   claim result
 
   theirs.stays_in_lists(user, (db, tx) => lists.add(user, edit db, edit tx, id, amount, later))

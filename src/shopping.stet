@@ -110,6 +110,13 @@ export query mine(user: User, db: State, now: Now) -> Trip? {
     shows(sent, kept, lists.items_of(db, user))
   }
 
+  // Nobody is sent to buy what they've put off.
+  claim if succeeds and result is some(sent) and placing.is_sound(access.own_list(db, user)) {
+    every stop in sent.stops {
+      every pick in stop.picks { not pick.item.is_for_later }
+    }
+  }
+
   trip = try access.own_list(db, user).trip
   items = lists.items_of(db, user)
   visited = trip.store_ids.map(id => stores.find(db, id))
@@ -279,6 +286,7 @@ spec fn is_route_for(route: Route, list: ShoppingList, db: State) -> Bool {
     and (every stop in route.stops {
       every pick in stop.picks {
         list.needs.get(pick.item.staple.id) is some(need)
+          and not need.is_for_later
           and placing.covers(pick.basket, need.amount)
       }
     })
