@@ -93,7 +93,7 @@ test "nobody else can tell a shopper's least saving, even by loading the sample"
   })
 }
 
-type Secret = staple | amount | check_mark
+type Secret = staple | amount | check_mark | later
 
 fn change(secret: Secret, ann: TestClient, listed: (Text, Text), is_first: Bool) -> Reply {
   match secret {
@@ -103,6 +103,7 @@ fn change(secret: Secret, ann: TestClient, listed: (Text, Text), is_first: Bool)
       ann.post_call(Server.lists.set_amount(listed.0, needed))
     }
     :check_mark => ann.post_call(Server.lists.set_in_cart(listed.0, amount(3, :lb), is_first))
+    :later => ann.post_call(Server.lists.set_for_later(listed.0, is_first))
   }
 }
 
@@ -119,7 +120,7 @@ fn vary(secret: Secret, edit worlds: Worlds) {
   cast.send_the_hard_writes()
 }
 
-// These are three tests, so that they run side by side.
+// These are four tests, so that they run side by side.
 test "nobody else can tell which staple is on a list" {
   set_time_limit(5m)
   two_worlds.run(play, worlds => vary(:staple, edit worlds))
@@ -133,6 +134,11 @@ test "nobody else can tell an item's amount" {
 test "nobody else can tell whether an item is checked off" {
   set_time_limit(5m)
   two_worlds.run(play, worlds => vary(:check_mark, edit worlds))
+}
+
+test "nobody else can tell whether an item is marked for later" {
+  set_time_limit(5m)
+  two_worlds.run(play, worlds => vary(:later, edit worlds))
 }
 
 // Uses each route for trips, and leaves one trip finished and another under way, whose id it gives.
