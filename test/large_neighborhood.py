@@ -1,7 +1,8 @@
 #!/usr/bin/env python3
 """Fills the built server with a large neighborhood, and prices a list of every staple.
 
-It takes that list on 51 trips, and then prices it with one shelf that's far over its limit."""
+It takes that list on 51 trips, marks it all for later and back on one more, and then prices it with
+one shelf that's far over its limit."""
 import http.client
 import json
 import os
@@ -99,6 +100,28 @@ def check_trips():
     assert [trip["paid"] for trip in timed("past_trips/mine")] == [STAPLES // 2 * (31 + 62)] * 50
 
 
+def check_later():
+    """Marks each stop's items in turn, eight at a time, and then unmarks them."""
+    route = call("comparison/mine")["two_stops"]
+    trip = call("shopping/start", seen=route)
+    started = call("shopping/mine")
+    first, second = ([pick["item"]["staple"]["id"] for pick in stop["picks"]] for stop in route["stops"])
+
+    def set_for_later(staples, to):
+        with ThreadPoolExecutor(8) as pool:
+            list(pool.map(lambda staple: call("lists/set_for_later", staple_id=staple, is_for_later=to), staples))
+
+    set_for_later(first, True)
+    compared = compare()
+    assert compared["later_count"] == STAPLES // 2
+    assert compared["one_stop"]["total"] == call("shopping/mine")["total"] == STAPLES // 2 * 31
+    set_for_later(second, True)
+    assert compare() is None and call("shopping/mine")["total"] == 0
+    set_for_later(first + second, False)
+    assert call("shopping/mine") == started
+    call("shopping/cancel", trip_id=trip)
+
+
 def check_overfull_shelf(mal):
     """Mal marks each tray gone, and removing Mal's reports brings them all back, at $1 a pound."""
     admin, store = headers["cookie"], call("stores/list")[0]["id"]
@@ -135,4 +158,5 @@ with running(MAL):
 with running(ADMIN):
     check()
     check_trips()
+    check_later()
     check_overfull_shelf(mal)
