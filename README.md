@@ -1,6 +1,6 @@
 # Neighborhood Price Book
 
-Neighbors report the pack sizes and prices that they see on the shelf, and each keeps a private shopping list. The app charts what that list costs at every store, finds the cheapest pair of stores, and says what to buy at each and whether the extra stop is worth the trip. A shopper can then start that trip, which stays put while they shop, and is kept with what they paid once they finish. NOTES.md has its rules.
+Neighbors report the pack sizes and prices that they see on the shelf, and each keeps a private shopping list. The app charts what that list costs at every store, finds the cheapest pair of stores, and says what to buy at each and whether the extra stop is worth the trip. An item that can wait is marked for later, and is left out of all that. A shopper can then start that trip, which stays put while they shop, and is kept with what they paid once they finish. NOTES.md has its rules.
 
 ## Starting it
 It's written in Stet, and needs Node 22.15 or later to build and test.
@@ -17,7 +17,7 @@ Open http://127.0.0.1:8081 and sign in. Under Organize, list your stores and sta
 The proofs are about the server, and about calls that return. They don't rule out a panic, and they take Stet's word for its store and for who is signed in.
 
 **The comparison that you're sent** (`mine` in src/comparison.stet), whatever is saved:
-- **It has your list.** Each saved item whose staple is in the book, retired or not, is there once, with its amount and check mark, and nothing else is.
+- **It has your list, less what's marked for later.** Each unmarked item whose staple is in the book, retired or not, is there once, with its amount and check mark, and nothing else is. So a marked item is in no total and on no route, and you're told how many there are. If all are marked, there's no comparison. The lines below are about the unmarked items.
 - **Prices are the latest, and recent.** Each pack's price was reported at that store in the last 30 days, and its size hasn't been reported there since. No such price is overlooked, and a retired store has none. If two reports of one size disagree and have exactly the same time, it's only tested that the one saved last counts.
 - **Whole packs cover each amount,** and the cost is their sum. Units convert by their legal definitions (share/amounts.stet).
 - **If an item is shown at $200 or less, no packs at that store cover it for less.** Above that, no one size does, and nor does any mix within NOTES.md's limits. A mix beyond those can be cheaper. On a shelf with over 12 sizes, the mixes that are tried for such an item are only tested.
@@ -28,11 +28,13 @@ The proofs are about the server, and about calls that return. They don't rule ou
 
 **Checking off an item succeeds only for the amount that's on your list** (src/lists.stet). That the page sends the amount that it shows, and that a new amount unchecks the item, is only tested.
 
+**Marking or unmarking an item keeps every item on your list, in its amount,** and changes no other item's marks (src/lists.stet). No mutation leaves an item both marked and checked. That a mark lasts through a new amount, canceling and "Buy again" is only tested.
+
 **A trip that you've started:**
-- **Your list always fits it** (`save` in src/lists.stet, the one function that saves a list or its trip). An item is either at one of the trip's stops, in enough whole packs, or still needed and unchecked. Nothing unchecked is at a closed stop or has an amount paid, and nothing is on the trip that isn't on your list. If that's true of what's saved, as it is before any trip, then each mutation keeps it true, Undo included.
+- **Your list always fits it** (`save` in src/lists.stet, the one function that saves a list or its trip). An item is either at one of the trip's stops, in enough whole packs, or still needed and unchecked. One that's marked for later is always still needed, so it adds nothing to the total. Nothing unchecked is at a closed stop or has an amount paid, and nothing is on the trip that isn't on your list. If that's true of what's saved, as it is before any trip, then each mutation keeps it true, Undo included.
 - **You're sent it as it's saved** (`mine` in src/shopping.stet), whatever the reports, the retirements or the time. Each item is at its saved stop with its saved packs, or under "Still needed". It counts for what you paid, or else its planned cost, and those add up to each stop's total and the trip's.
 - **Placing an item finds the stop that covers it for least** (src/placing.stet), with packs and prices as in the comparison. That's among the open stops that aren't retired, and where you haven't said "Not here" for it. It's still needed only if none of those has a price. When an item is placed, and who wins a tie, are only tested.
-- **No other item moves.** Adding, removing, checking or unchecking an item, changing its amount, typing what you paid and "Not here" all keep the trip's stores, and every other item's store, packs and cost. Closing a stop moves only what's unchecked there. "Not here" never leaves its item at that store.
+- **No other item moves.** Adding, removing, checking, unchecking, marking or unmarking an item, changing its amount, typing what you paid and "Not here" all keep the trip's stores, and every other item's store, packs and cost. Closing a stop moves only what's unchecked there. "Not here" never leaves its item at that store.
 - **Finishing takes just the checked items off your list** (src/past_trips.stet).
 
 **A shelf takes a price exactly if its size already counts, or fewer than 12 do** (src/reports.stet), so long as the store and the staple are in use and the pack suits the staple. Such a pack can always be marked "No longer sold". The sizes that count are the latest, recent prices above. When a removal is refused for room is only tested.
@@ -48,8 +50,8 @@ Each change is checked against the rules in src/state.stet before it's saved. On
 
 ## What's only tested
 - Which store or pair wins a tie, the order of the chart, the stops and the items, and the names that they show. src/model.tests compares `comparison.mine` on a saved list with a plain model, in random towns with five stores, five sizes and every unit. The built server is also run with 15 stores and 80 staples, and with a shelf of 2,000 sizes.
-- The rest of a trip: that it starts as the plan that you saw, each refusal, "Now $1.50", the amount so far, that Undo is exact, canceling, what a past trip records, the limit of 50 and "Buy again". src/trip_model.tests compares most of that with a plain model, over random steps. The built server also takes 80 items on 51 trips.
-- That the routes for accounts give no list or trip away, and that only organizers see email addresses. src/privacy.tests plays each scene twice and compares every route's replies, varying whether there's a list, its staples, an amount, a check mark, the least saving, whether its owner has gone shopping, an address, or which of two namesakes made a report.
+- The rest of a trip: that it starts as the plan that you saw, each refusal, "Now $1.50", the amount so far, that Undo is exact and which changes stop it, canceling, what a past trip records, the limit of 50 and "Buy again". src/trip_model.tests compares most of that with a plain model, over random steps. The built server also takes 80 items on 51 trips, and marks them all for later on another.
+- That the routes for accounts give no list or trip away, and that only organizers see email addresses. src/privacy.tests plays each scene twice and compares every route's replies, varying whether there's a list, its staples, an amount, a check mark, a mark for later, the least saving, whether its owner has gone shopping, an address, or which of two namesakes made a report.
 - That each mutation accepts a valid request, and saves what was asked for.
 - Everything on the page. Its figures, tables and bars are read back and compared with answers that were worked out by hand.
 - The price book's screens and unit prices, accounts and each refusal's words, and what happens with lost replies, restarts and people who act at once.
@@ -57,7 +59,7 @@ Each change is checked against the rules in src/state.stet before it's saved. On
 ## Reading it
 Start at src/state.stet and src/access.stet, and then follow a price through shelves, packs, trips and comparison. Those four end with what their claims mean, and src/proofs/ has the comparison's lemmas. packs gets its exact answers from budgets. trips only chooses a route. A trip that has started is in shopping and placing, and a finished one in past_trips. share/ has the units and money that both sides use, and the page starts in site/src/app.stet.
 
-The page uses Stet's look, data_table, dialog, toasts, tabs, menus, combobox and relative_time. Stet has no part for charts, so the bars are our own. Organize has links in place of the tabs widget, since each of its parts is a screen with its own address. A stop's items are a checklist and not a data_table, whose cards would take several lines for each on a phone.
+The page uses Stet's look, data_table, dialog, toasts, tabs, menus, combobox and relative_time. Stet has no part for charts, so the bars are our own. Organize has links in place of the tabs widget, since each of its parts is a screen with its own address. A stop's items are a checklist and not a data_table, whose cards would take several lines for each on a phone. A past trip is a data_table, whose cards site/style.css cuts to two lines.
 
 ## Putting it online
 Stet's pages are experimental.
@@ -65,6 +67,6 @@ Stet's pages are experimental.
 For a hosting service, run `stet release --verify --target x86_64-linux-gnu` and then `stet deploy docker`, which adds a Dockerfile and out/backup. Ship everything in out/, and give it these settings. `stet doc DEPLOY BACKUPS` has the rest.
 - HOST=0.0.0.0 serves other machines, and PORT is 8080 by default. HOSTS lists the names that people call it by, separated by commas, such as notes.example.com or a router's nas.lan or nas.fritz.box. The server refuses any other, apart from an address or a local name such as localhost.
 - STET_BEHIND_PROXY=https says that a proxy in front of it handles TLS. With no proxy, as on a local network, set it to `none`. Passwords and cookies then travel unencrypted.
-- DATA is the folder that it saves in, which has to be on a disk that lasts. After the first start, set DATA_THERE=1, so that it won't start empty if that disk is missing. Back it up with `out/backup --from FOLDER --to NEW_FOLDER`, and never with cp. A release from before trips won't open what this one has saved, so back up before you upgrade.
+- DATA is the folder that it saves in, which has to be on a disk that lasts. After the first start, set DATA_THERE=1, so that it won't start empty if that disk is missing. Back it up with `out/backup --from FOLDER --to NEW_FOLDER`, and never with cp. A release from before "Buy later" won't open what this one has saved, so back up before you upgrade.
 - ADMIN_EMAIL and ADMIN_PASSWORD add an admin. Use an address that's yours, since its mail can reset the password. If no admin can sign in, a new address adds another.
 - SMTP is the mail relay's HOST:PORT, and SMTP_LOGIN is user:password@HOST if it needs a login. MAIL_FROM is the sender's address, and SITE_URL is where a mail's links lead.
