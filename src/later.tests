@@ -25,7 +25,7 @@ fn listed(town: Town) -> List<Text> {
 }
 
 // Each row of My list, with its badges and its button.
-fn rows(tab: BrowserTab) -> Text { tab.texts(css(".item .about > *")).join(" | ") }
+fn rows(tab: BrowserTab) -> Text { tab.texts(css(".item .name, .item .link")).join(" | ") }
 
 fn type_amount(tab: BrowserTab, name: Str, typed: Str) {
   tab.type("Amount of {name}", typed)

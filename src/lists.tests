@@ -94,6 +94,20 @@ test "no unit is saved with a number that the row no longer shows" with test_tab
   })
 }
 
+test "a message about an amount doesn't move the button that's being pressed" with test_tabs {
+  play(() => {
+    signed_in("admin").send(Server.sample.load())
+    tab = joined("ann").open_tab("/")
+    tab.resize(each(390, 1_280), 800)
+    for name in ["Apples", "Butter"] { tab.click("Add {name}") }
+    height = tab.bounding_box(css(".items")).height
+    tab.type("Amount of Apples", "lots")
+    tab.click("Buy later: Butter")
+    expect tab.count(css(".field-error")) == 1 and tab.is_visible("Buy now: Butter")
+    expect tab.bounding_box(css(".items")).height == height
+  })
+}
+
 test "a row ends up showing what's saved, after slow saves, a refusal or another device"
     with test_tabs {
   play(() => {

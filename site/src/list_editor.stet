@@ -71,14 +71,11 @@ view ItemRow(item: Item) {
         form.reset()
       }
     >
-      <div class="about">
-        <span class="name">
-          {@name}
-          if item.staple.is_retired { " " <span class="badge warning">"Retired"</span> }
-          if item.is_for_later { " " <span class="badge">"Later"</span> }
-        </span>
-        <LaterButton item={item} class="link"/>
-      </div>
+      <span class="name">
+        {@name}
+        if item.staple.is_retired { " " <span class="badge warning">"Retired"</span> }
+        if item.is_for_later { " " <span class="badge">"Later"</span> }
+      </span>
       <input
         name="quantity"
         aria-label="Amount of {@name}"
@@ -100,6 +97,7 @@ view ItemRow(item: Item) {
       <button type="button" class="ghost icon" aria-label="Remove {@name}" on.click={remove(item)}>
         <Icon name={icons.x}/>
       </button>
+      <LaterButton item={item} class="link"/>
     </form>
   </li>
 }
