@@ -14,36 +14,36 @@ Open http://127.0.0.1:8081 and sign in. Under Organize, list your stores and sta
     stet accept    # after a saved type changes
 
 ## What's proved
-The proofs are about the server, and about calls that return. They don't rule out a panic, and they take Stet's word for its store and for who is signed in.
+The proofs are about the server, so they don't cover what the page shows, or a press that never reaches the server. They don't rule out a panic, and they take Stet's word for its store and for who is signed in.
 
 **The comparison that you're sent** (`mine` in src/comparison.stet), whatever is saved:
 - **It has your list, less what's marked for later.** Each unmarked item whose staple is in the book, retired or not, is there once, with its amount and check mark, and nothing else is. So a marked item is in no total and on no route, and you're told how many there are. If all are marked, there's no comparison. The lines below are about the unmarked items.
 - **Prices are the latest, and recent.** Each pack's price was reported at that store in the last 30 days, and its size hasn't been reported there since. No such price is overlooked, and a retired store has none. If two reports of one size disagree and have exactly the same time, it's only tested that the one saved last counts.
 - **Whole packs cover each amount,** and the cost is their sum. Units convert by their legal definitions (share/amounts.stet).
-- **If an item is shown at $200 or less, no packs at that store cover it for less.** Above that, no one size does, and nor does any mix within NOTES.md's limits. A mix beyond those can be cheaper. On a shelf with over 12 sizes, the mixes that are tried for such an item are only tested.
+- **If an item is shown at $200 or less, no packs at that store cover it for less.** Above that, no one size does, and nor does any mix within NOTES.md's limits. A mix beyond those can be cheaper, and then the wrong store can be named the cheapest. On a shelf with over 12 sizes, those mixes are only tested.
 - **A route buys each item at exactly one stop,** and enough of it, at that store's recent prices. So a store or a pair that lacks a price is never named the cheapest. Each stop's items add up to its total, and the stops add up to the route's.
 - **No store or pair that prices the whole list is cheaper than the one that's named,** going by those costs. A store is named whenever one prices everything. A pair is named exactly when one prices everything for less than any such store, and it has two stops.
-- **The verdict follows from those two routes** (src/trips.stet). With both, the saving is the difference of their totals, and it's worth it exactly if that's at least what you ask. With only a store, a second stop saves nothing. With only a pair, the list takes two stops. With neither, there aren't enough prices.
+- **Whether a second stop is worth it follows from that store and that pair** (src/trips.stet). With both, the saving is the difference of their totals, and it's worth it exactly if that's at least what you ask a stop to save. With only a store, a second stop saves nothing. With only a pair, the list takes two stops. With neither, there aren't enough prices.
 - **The chart has each store in use once,** with the total of what it prices, and each item that it doesn't.
 
-**Checking off an item succeeds only for the amount that's on your list** (src/lists.stet). That the page sends the amount that it shows, and that a new amount unchecks the item, is only tested.
+**Changes to your list and your trip.** These proofs are about the new list that a change works out. That it's then saved just so, and that nothing else overwrites it, is only tested (`save` in src/lists.stet).
+- **You can only check off the amount that's on your list** (src/lists.stet). That the page sends the amount that it shows, and that a new amount unchecks the item, is only tested.
+- **"Buy later" and "Buy now" keep every item on your list, in its amount,** and mark or uncheck no other. No item is ever both marked and checked. That a mark lasts through a new amount, canceling and "Buy again" is only tested.
+- **On a trip, each item is at one of your stops, in enough whole packs, or else still needed and unchecked.** One that's marked for later is always still needed, so it adds nothing to the total. Nothing unchecked is at a closed stop or has an amount paid, and nothing is on the trip that isn't on your list. Every change keeps all of this true, Undo included.
+- **When an item needs a stop, it goes to the one that covers it for least** (src/placing.stet), with packs and prices as in the comparison. That leaves out closed stops, retired stores, and any where you've said "Not here" for it. It's still needed only if none of the rest has a price. It's only tested when this happens, who wins a tie, and that the trip remembers your closed stops and earlier "Not here"s.
+- **Changing one item moves no other.** Adding, removing, checking, unchecking, marking or unmarking an item, changing its amount, typing what you paid and "Not here" all keep the trip's stores, and every other item's store, packs and cost. "Not here" never leaves its item at that store.
+- **Closing a stop moves only what's unchecked there.** That "Done here" closes the stop that you pressed, and does nothing more, is only tested.
+- **Finishing takes just the checked items off your list** (src/past_trips.stet), going by the check marks that have reached the server.
 
-**Marking or unmarking an item keeps every item on your list, in its amount,** and changes no other item's marks (src/lists.stet). No mutation leaves an item both marked and checked. That a mark lasts through a new amount, canceling and "Buy again" is only tested.
+**A trip that you've started is sent to you as it's saved** (`mine` in src/shopping.stet), whatever has been reported or retired since, and however much time has passed. Each item is at its saved stop with its saved packs, or under "Still needed". It counts for what you paid, or else its planned cost, and those add up to each stop's total and the trip's.
 
-**A trip that you've started:**
-- **Your list always fits it** (`save` in src/lists.stet, the one function that saves a list or its trip). An item is either at one of the trip's stops, in enough whole packs, or still needed and unchecked. One that's marked for later is always still needed, so it adds nothing to the total. Nothing unchecked is at a closed stop or has an amount paid, and nothing is on the trip that isn't on your list. If that's true of what's saved, as it is before any trip, then each mutation keeps it true, Undo included.
-- **You're sent it as it's saved** (`mine` in src/shopping.stet), whatever the reports, the retirements or the time. Each item is at its saved stop with its saved packs, or under "Still needed". It counts for what you paid, or else its planned cost, and those add up to each stop's total and the trip's.
-- **Placing an item finds the stop that covers it for least** (src/placing.stet), with packs and prices as in the comparison. That's among the open stops that aren't retired, and where you haven't said "Not here" for it. It's still needed only if none of those has a price. When an item is placed, and who wins a tie, are only tested.
-- **No other item moves.** Adding, removing, checking, unchecking, marking or unmarking an item, changing its amount, typing what you paid and "Not here" all keep the trip's stores, and every other item's store, packs and cost. Closing a stop moves only what's unchecked there. "Not here" never leaves its item at that store.
-- **Finishing takes just the checked items off your list** (src/past_trips.stet).
-
-**A shelf takes a price exactly if its size already counts, or fewer than 12 do** (src/reports.stet), so long as the store and the staple are in use and the pack suits the staple. Such a pack can always be marked "No longer sold". The sizes that count are the latest, recent prices above. When a removal is refused for room is only tested.
+**A store can have recent prices for up to 12 sizes of a staple** before a new size is refused (src/reports.stet). A price for a size that already has one is always taken, and so is "No longer sold". The only other refusals are of a store or a staple that isn't in use, and of a pack that doesn't suit the staple. Refusing to remove a report, for lack of room, is only tested.
 
 **The query for reporters' email addresses sends a shopper none** (src/reports.stet). That no other route sends one, and that organizers get the right ones, is only tested.
 
-**Lists and trips are private** (src/privacy.stet). Only one function can open a list, a trip or past trips, and only for their owner. Nothing in someone else's, nor whether they have any, changes your reply or refusal from any route for lists, trips, the comparison, reports, the price book, stores, staples or the sample. None of those copies them into a table that isn't private, though for `reports/remove_all_by` and `sample/load` that's only tested. The proof covers the exports that are listed in that file (for `reports/reporter_emails`, just the function that it reads reports with), and says nothing of timing.
+**Lists and trips are private** (src/privacy.stet). Only one function can open a list, a trip or past trips, and only for their owner. Whatever someone else has on theirs, and whether they have any, you get the same answer to every request about lists, trips, the comparison, reports, the price book, stores, staples or the sample. No such request copies them anywhere that isn't private, though for `reports/remove_all_by` and `sample/load` that's only tested. The proof covers the requests that are listed in that file (for `reports/reporter_emails`, just the function that it reads reports with), and says nothing of timing.
 
-**No mutation breaks the rules on saved data** (src/state.stet). Only their owner changes a list, a trip or past trips, and only an organizer changes stores and staples. A staple is never deleted, and keeps its measure. Nobody makes a report under another's account (though names needn't be unique), postdates one or edits one, only its reporter or an organizer removes one, and it's of a listed store and staple, in that staple's measure. The one function that saves a list is only given new amounts of staples in the book, in their measures (src/lists.stet). All of this is about changes, so it doesn't cover rows that another release saved.
+**No change breaks the rules on saved data** (src/state.stet). Only their owner changes a list, a trip or past trips, and only an organizer changes stores and staples. A staple is never deleted, and keeps its measure. Nobody makes a report under another's account (though names needn't be unique), postdates one or edits one, only its reporter or an organizer removes one, and it's of a listed store and staple, in that staple's measure. A new amount on a list is of a staple in the book, in its measure (as given to `save` in src/lists.stet). All of this is about changes, so it doesn't cover rows that another release saved.
 
 ## What's checked as it runs
 Each change is checked against the rules in src/state.stet before it's saved. One of those is only checked, and not proved: that only an organizer sets someone else's name.
