@@ -14,7 +14,7 @@ Open http://127.0.0.1:8081 and sign in. Under Organize, list your stores and sta
     stet accept    # after a saved type changes
 
 ## What's proved
-The proofs are about the server, so they don't cover what the page shows, or a press that never reaches the server. They don't rule out a panic, and they take Stet's word for its store and for who is signed in.
+The proofs are about the server, so they don't cover what the page shows, or a press that never reaches the server. They don't rule out a panic or a call that never ends, and they take Stet's word for its store and for who is signed in.
 
 **The comparison that you're sent** (`mine` in src/comparison.stet), whatever is saved:
 - **It has your list, less what's marked for later.** Each unmarked item whose staple is in the book, retired or not, is there once, with its amount and check mark, and nothing else is. So a marked item is in no total and on no route, and you're told how many there are. If all are marked, there's no comparison. The lines below are about the unmarked items.
@@ -26,11 +26,11 @@ The proofs are about the server, so they don't cover what the page shows, or a p
 - **Whether a second stop is worth it follows from that store and that pair** (src/trips.stet). With both, the saving is the difference of their totals, and it's worth it exactly if that's at least what you ask a stop to save. With only a store, a second stop saves nothing. With only a pair, the list takes two stops. With neither, there aren't enough prices.
 - **The chart has each store in use once,** with the total of what it prices, and each item that it doesn't.
 
-**Changes to your list and your trip.** These proofs are about the new list that a change works out. That it's then saved just so, and that nothing else overwrites it, is only tested (`save` in src/lists.stet).
+**Changes to your list and your trip.** These proofs are about the new list that a change works out, if the saved ones followed these rules, as an empty list does. That it's then saved just so, and that nothing else overwrites it, is only tested (`save` in src/lists.stet).
 - **You can only check off the amount that's on your list** (src/lists.stet). That the page sends the amount that it shows, and that a new amount unchecks the item, is only tested.
 - **"Buy later" and "Buy now" keep every item on your list, in its amount,** and mark or uncheck no other. No item is ever both marked and checked. That a mark lasts through a new amount, canceling and "Buy again" is only tested.
 - **On a trip, each item is at one of your stops, in enough whole packs, or else still needed and unchecked.** One that's marked for later is always still needed, so it adds nothing to the total. Nothing unchecked is at a closed stop or has an amount paid, and nothing is on the trip that isn't on your list. Every change keeps all of this true, Undo included.
-- **When an item needs a stop, it goes to the one that covers it for least** (src/placing.stet), with packs and prices as in the comparison. That leaves out closed stops, retired stores, and any where you've said "Not here" for it. It's still needed only if none of the rest has a price. It's only tested when this happens, who wins a tie, and that the trip remembers your closed stops and earlier "Not here"s.
+- **When an item needs a stop, it goes to the one that covers it for least** (src/placing.stet), with packs and prices as in the comparison. That leaves out closed stops, retired stores, and any where you've said "Not here" for it. It's still needed only if none of the rest has a price. Three things are only tested: which changes make an item need a stop, who wins a tie, and that the trip remembers your closed stops and each "Not here".
 - **Changing one item moves no other.** Adding, removing, checking, unchecking, marking or unmarking an item, changing its amount, typing what you paid and "Not here" all keep the trip's stores, and every other item's store, packs and cost. "Not here" never leaves its item at that store.
 - **Closing a stop moves only what's unchecked there.** That "Done here" closes the stop that you pressed, and does nothing more, is only tested.
 - **Finishing takes just the checked items off your list** (src/past_trips.stet), going by the check marks that have reached the server.
