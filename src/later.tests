@@ -1,15 +1,17 @@
 // Marking an item for later, on the list, in the comparison and on a trip.
 import tasks
 import test_tabs { BrowserTab, css }
-import server/scenarios { kill, wait }
+import server/scenarios { becomes_true, kill, wait }
 import ./account { signed_in }
 import ./comparison { chart, verdict }
 import ./lists
 import ./main { play }
 import ./shopping { Town, places, pound, set_up_town, summary }
-import ./staples { amount }
+import ./staples { add_staple, amount }
 import ./past_trips { buy_again_button, record }
-import ./reports
+import ./reports { report }
+import ./price_book
+import ./sample
 
 with scenarios, test_tabs
 
@@ -168,7 +170,7 @@ test "case 3: with everything marked there's no chart and no route, and removing
   })
 }
 
-test "a marked item needs no price, whether or not it's retired" {
+test "the routes need no price for a marked item, whether or not it's retired" {
   is_retired = each(false, true)
   play(() => {
     town = set_up_town()
@@ -182,6 +184,136 @@ test "a marked item needs no price, whether or not it's retired" {
 
     tab.click("Buy now: Tea")
     expect verdict(tab)[0] == "There aren't enough recent prices to say"
+  })
+}
+
+// ## Naming the cheapest
+
+const both_are_named: List<Text> = [
+  "Mart + Barn | Cheapest pair | $11.00",
+  "Barn | Cheapest store | $18.00",
+  "Mart | $20.00",
+  "Deli | $21.00",
+]
+
+const neither_is_named: List<Text> = [
+  "Mart + Barn | $11.00",
+  "Barn | $18.00",
+  "Mart | $20.00",
+  "Deli | $21.00",
+]
+
+fn add_for_later(town: Town, staple_id: Text) {
+  town.ann.send(Server.lists.add(staple_id, pound))
+  town.ann.send(Server.lists.set_for_later(staple_id, true))
+}
+
+// What each bar says that it has no price for.
+fn lacking(tab: BrowserTab) -> List<Text> {
+  List.filled_by(tab.count(css(".chart li")), i => {
+    notes = tab.texts(css(".chart li:nth-child({i + 1}) small"))
+    notes.filter_map(note => note.strip_prefix("No recent price for ").map(it => Text(it))).join("")
+  })
+}
+
+test "a route with no price for a marked item is offered, but nothing is named the cheapest" {
+  (route, total) = each(("One stop", "$18.00"), ("Two stops", "$11.00"))
+  play(() => {
+    tab = set_up_town().ann.open_tab("/")
+    for step in ["Add Tea", "Buy later: Tea"] { tab.click(step) }
+    expect chart(tab) == neither_is_named and tab.count(css(".chart .cheapest")) == 0
+    expect lacking(tab) == ["Tea (for later)", "Tea (for later)", "", ""]
+    expect verdict(tab) == [
+      "Worth the trip: a second stop saves $7.00",
+      "It's $11.00 at Mart and Barn, or $18.00 at Barn alone.",
+      leaves_out_one,
+    ]
+
+    for step in ["My trip", "{route}: {total}", "Start this trip"] { tab.click(step) }
+    expect summary(tab).ends_with("Total {total} | Leaves out 1 item")
+  })
+}
+
+test "on the sample, no store is the cheapest once Ground coffee is marked" {
+  play(() => {
+    admin = signed_in("admin")
+    admin.send(Server.sample.load())
+    for staple in admin.send(Server.staples.list()) {
+      admin.send(Server.lists.add(staple.id, staple.details.usual))
+    }
+
+    tab = admin.open_tab("/")
+    tab.click("Buy later: Ground coffee")
+    expect chart(tab)[1..3] == ["Bargain Barn | $46.13", "Northside Foods | $49.17"]
+    expect lacking(tab)[1..3] == ["Ground coffee (for later)", ""]
+    expect not tab.is_visible("Cheapest store")
+  })
+}
+
+test "a pair needs a marked item's price at either store, and it lapses like any other" {
+  play(() => {
+    town = set_up_town()
+    add_for_later(town, town.tea)
+    _ = report(town.bo, town.mart, town.tea, pound, 5.00)
+    tab = town.ann.open_tab("/")
+    expect chart(tab) == both_are_named[..1] + neither_is_named[1..]
+    expect lacking(tab) == ["", "Tea (for later)", "", ""]
+
+    _ = report(town.bo, town.barn, town.tea, pound, 5.00)
+    expect becomes_true(10s, () => chart(tab) == both_are_named)
+    expect lacking(tab) == ["", "", "", ""]
+    tab.close()
+
+    wait(24h * 20)
+    bo = signed_in("bo")
+    for id in [town.rice, town.beans, town.coffee] {
+      for shelf in bo.send(Server.price_book.of_staple(id)).shelves {
+        for tag in shelf.tags { _ = report(bo, shelf.store.id, id, tag.pack, tag.price) }
+      }
+    }
+
+    wait(24h * 11)
+    expect chart(signed_in("ann").open_tab("/")) == neither_is_named
+  })
+}
+
+test "a marked item that nobody prices holds back both badges, retired or not, until it's removed" {
+  is_retired = each(false, true)
+  play(() => {
+    town = set_up_town()
+    salt = add_staple(town.admin, "Salt", :lb)
+    add_for_later(town, salt)
+    town.admin.send(Server.staples.set_retired(salt, is_retired))
+    tab = town.ann.open_tab("/")
+    expect chart(tab) == neither_is_named
+    expect lacking(tab) == ["Salt (for later)", "Salt (for later)", "", ""]
+    tab.click("Remove Salt")
+    expect chart(tab) == both_are_named and lacking(tab) == ["", "", "", ""]
+  })
+}
+
+test "a bar names several marked items as other bars do, and leaves out those that it prices" {
+  play(() => {
+    town = set_up_town()
+    for id in [town.oats, town.tea] { add_for_later(town, id) }
+    for (name, expected) in [
+      ("Salt", "Salt and Tea (for later)"),
+      ("Jam", "Jam, Salt, and Tea (for later)"),
+      ("Yeast", "Jam, Salt, and 2 more (for later)"),
+    ] {
+      add_for_later(town, add_staple(town.admin, name, :lb))
+      expect lacking(town.ann.open_tab("/")) == [expected, expected, "", ""]
+    }
+  })
+}
+
+test "the badge doesn't pass to a store that costs the same, and does price the marked item" {
+  play(() => {
+    town = set_up_town()
+    add_for_later(town, town.tea)
+    _ = report(town.bo, town.deli, town.coffee, pound, 9.00)
+    expect chart(town.ann.open_tab("/"))
+      == ["Mart + Barn | $11.00", "Barn | $18.00", "Deli | $18.00", "Mart | $20.00"]
   })
 }
 
