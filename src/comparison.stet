@@ -8,6 +8,7 @@ import ./access
 import ./lists { Item, Saving }
 import ./packs { Basket }
 import ./shelves
+import ./staples { Staple }
 import ./state { ShoppingList, State }
 import ./stores { Store }
 import ./trips { Costs, Trip, Verdict }
@@ -30,6 +31,11 @@ pub data Comparison {
   verdict: Verdict,
   least_saving: Saving,
   later_count: Size,  // The items that are marked for later are in none of the above.
+
+  // Those of them that none of a route's stores has a price for. If there are any, the route is
+  // still offered, but isn't named the cheapest, and nor is another in its place.
+  one_stop_lacks: List<Staple> = [],
+  two_stops_lacks: List<Staple> = [],
 }
 
 // Returns none if the list is empty, or all of it is for later.
@@ -75,6 +81,18 @@ export query mine(user: User, db: State, now: Now) -> Comparison? {
   claim if succeeds and result is some(sent) {
     is_safe_to_follow(sent.one_stop, list, db, now)
       and is_safe_to_follow(sent.two_stops, list, db, now)
+  }
+
+  // Nothing is named the cheapest without a recent price for all that's listed, marked or not.
+  claim if succeeds and result is some(sent) {
+    (if sent.one_stop_lacks.is_empty() { prices_whole_list(sent.one_stop, list, db, now) })
+      and if sent.two_stops_lacks.is_empty() { prices_whole_list(sent.two_stops, list, db, now) }
+  }
+
+  // And a route only loses that name for a marked item that it really has no price for.
+  claim if succeeds and result is some(sent) {
+    lacks_each(sent.one_stop, sent.one_stop_lacks, list, db, now)
+      and lacks_each(sent.two_stops, sent.two_stops_lacks, list, db, now)
   }
 
   // Nobody is sent to buy what they've put off, and they're told how many items that leaves out.
@@ -322,7 +340,30 @@ spec fn buys_nothing_for_later(found: Route?, list: ShoppingList) -> Bool {
   }
 }
 
-// This goes by what's saved alone, and not by the comparison's lines.
+// These three go by what's saved alone, and not by the comparison's lines.
+spec fn prices_whole_list(found: Route?, list: ShoppingList, db: State, now: Moment) -> Bool {
+  route = found else return true
+  every staple_id, _ in list.needs {
+    if db.staples.row(staple_id) is not none {
+      any stop in route.stops { has_recent_price(stop.store.id, staple_id, db, now) }
+    }
+  }
+}
+
+spec fn lacks_each(
+  found: Route?,
+  lacked: [Staple],
+  list: ShoppingList,
+  db: State,
+  now: Moment,
+) -> Bool {
+  route = found else return lacked.is_empty()
+  every staple in lacked {
+    list.needs.get(staple.id)?.is_for_later == true
+      and every stop in route.stops { shelves.are_on_offer([], db, stop.store.id, staple.id, now) }
+  }
+}
+
 spec fn is_safe_to_follow(found: Route?, list: ShoppingList, db: State, now: Moment) -> Bool {
   route = found else return true
   every staple_id, need in list.needs {
@@ -330,6 +371,10 @@ spec fn is_safe_to_follow(found: Route?, list: ShoppingList, db: State, now: Mom
       any stop in route.stops { supplies(stop, staple_id, need.amount, db, now) }
     }
   }
+}
+
+spec fn has_recent_price(store_id: Text, staple_id: Text, db: State, now: Moment) -> Bool {
+  any offer: shelves.Offer { shelves.is_recent_price(db, store_id, staple_id, offer, now) }
 }
 
 spec fn supplies(stop: Stop, staple_id: Text, needed: Amount, db: State, now: Moment) -> Bool {

@@ -114,6 +114,8 @@ data Answer {
   verdict: Verdict,
   least_saving: Usd,
   later_count: Size,
+  one_stop_lacks: List<Text>,
+  two_stops_lacks: List<Text>,
 }
 
 // In nanograms, tenths of a picoliter, or items.
@@ -188,6 +190,14 @@ fn Town.paired_outings(self) -> List<Outing> {
   outings
 }
 
+// What keeps an outing from being named the cheapest.
+fn Town.lacks(self, found: Outing?) -> List<Text> {
+  outing = found else return []
+  (@list + @later)
+    .filter(wanted => outing.visits.all(visit => @cost(wanted, visit.store) is none))
+    .map(wanted => wanted.good)
+}
+
 fn Town.answer(self) -> Answer? {
   if @list.is_empty() { return none }
   singles = @single_outings()
@@ -210,6 +220,8 @@ fn Town.answer(self) -> Answer? {
     verdict,
     least_saving: @least_saving,
     later_count: @later.size,
+    one_stop_lacks: @lacks(one_stop),
+    two_stops_lacks: @lacks(two_stops),
   }
 }
 
@@ -287,6 +299,8 @@ fn Answer.new(sent: Comparison) -> Answer {
     verdict: sent.verdict,
     least_saving: sent.least_saving,
     later_count: sent.later_count,
+    one_stop_lacks: sent.one_stop_lacks.map(staple => staple.details.name),
+    two_stops_lacks: sent.two_stops_lacks.map(staple => staple.details.name),
   }
 }
 
@@ -307,7 +321,7 @@ fn has_a_tie(outings: [Outing], winner: Outing?) -> Bool {
   outings.count(outing => outing.total == winner?.total) > 1
 }
 
-test "the random towns have every verdict, and ties for the cheapest store and pair" {
+test "the random towns have every verdict, ties, and routes with and without a marked item's price" {
   towns = List.filled_by(100, seed => {
     var rng = random.new(seed)
     random_town(edit rng)
@@ -321,4 +335,10 @@ test "the random towns have every verdict, and ties for the cheapest store and p
   expect towns.any(town => town.answer()?.verdict == :worth_it(town.least_saving))
   expect towns.any(town => has_a_tie(town.single_outings(), town.answer()?.one_stop))
   expect towns.any(town => has_a_tie(town.paired_outings(), town.answer()?.two_stops))
+
+  answers = towns.filter_map(town => town.answer()).filter(answer => answer.later_count > 0)
+  for is_named in [false, true] {
+    expect answers.any(it => it.one_stop is not none and it.one_stop_lacks.is_empty() == is_named)
+    expect answers.any(it => it.two_stops is not none and it.two_stops_lacks.is_empty() == is_named)
+  }
 }

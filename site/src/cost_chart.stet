@@ -2,20 +2,28 @@
 import locale
 import ../../share/money { Usd, dollars }
 import ../../src/comparison { Comparison, Route, StoreCost }
+import ../../src/staples { Staple }
 
 const most_names = 3
 
 pub view CostChart(compared: Comparison) {
   live longest =
     max(compared.costs.map(cost => cost.total).max() else 0, compared.two_stops?.total else 0)
-  live cheapest_id = compared.one_stop?.stops.first()?.store.id
+  live one_stop_id = compared.one_stop?.stops.first()?.store.id
 
   <div class="card stack costs">
     <h2>"What your list costs"</h2>
     <ul class="chart">
-      if compared.two_stops is some(route) { <PairBar route={route} longest={@longest}/> }
+      if compared.two_stops is some(route) {
+        <PairBar route={route} lacks={compared.two_stops_lacks} longest={@longest}/>
+      }
       for cost in compared.costs key cost.store.id {
-        <StoreBar cost={cost} is_cheapest={cost.store.id == @cheapest_id} longest={@longest}/>
+        <StoreBar
+          cost={cost}
+          is_one_stop={cost.store.id == @one_stop_id}
+          lacks={compared.one_stop_lacks}
+          longest={@longest}
+        />
       }
     </ul>
     <small class="muted">
@@ -24,11 +32,11 @@ pub view CostChart(compared: Comparison) {
   </div>
 }
 
-view PairBar(route: Route, longest: Usd) {
+view PairBar(route: Route, lacks: [Staple], longest: Usd) {
   <li class="pair">
     <p>
       <span class="name">{route.stops.map(stop => stop.store.details.name).join(" + ")}</span>
-      <span class="badge success">"Cheapest pair"</span>
+      if lacks.is_empty() { <span class="badge success">"Cheapest pair"</span> }
       <strong>{dollars(route.total)}</strong>
     </p>
     <div class="track">
@@ -37,16 +45,19 @@ view PairBar(route: Route, longest: Usd) {
     <small>
       {route.stops.map(stop => "{dollars(stop.total)} at {stop.store.details.name}").join(", ")}
     </small>
+    <NoPriceForLater lacks={lacks}/>
   </li>
 }
 
-view StoreBar(cost: StoreCost, is_cheapest: Bool, longest: Usd) {
+// `lacks` is about the route with one stop, which may be at another store.
+view StoreBar(cost: StoreCost, is_one_stop: Bool, lacks: [Staple], longest: Usd) {
+  live is_cheapest = is_one_stop and lacks.is_empty()
   live is_partial = not cost.unpriced.is_empty()
 
-  <li class.cheapest={is_cheapest} class.partial={@is_partial}>
+  <li class.cheapest={@is_cheapest} class.partial={@is_partial}>
     <p>
       <a class="name" href="/stores/{cost.store.id}">{cost.store.details.name}</a>
-      if is_cheapest { <span class="badge">"Cheapest store"</span> }
+      if @is_cheapest { <span class="badge">"Cheapest store"</span> }
       <strong>
         if cost.total == 0 {
           "No prices"
@@ -61,7 +72,16 @@ view StoreBar(cost: StoreCost, is_cheapest: Bool, longest: Usd) {
     if @is_partial {
       <small>"No recent price for {some_names(cost.unpriced)}"</small>
     }
+    if is_one_stop { <NoPriceForLater lacks={lacks}/> }
   </li>
+}
+
+view NoPriceForLater(lacks: [Staple]) {
+  if lacks.is_empty() { return }
+
+  names = some_names(lacks.map(staple => staple.details.name))
+
+  <small>"No recent price for {names} (for later)"</small>
 }
 
 view Bar(amount: Usd, longest: Usd) {
