@@ -1,8 +1,5 @@
 # Notes
 
-## Open question
-- Can a store be named the cheapest if it has no price for an item that's marked for later? SPEC.md says never for "a listed item", and a marked item stays listed. But the ticket that added marks has the chart, the routes and the saving go by the other items. So today it can: no store's total has that item, and the banner says that it's left out.
-
 ## Who may do what
 - A **visitor** can join or sign in, and sees nothing else. Anyone with a working email address may join.
 - A **shopper** sees the stores, the staples and every price report, with its reporter's name. They report prices, take back their own reports, keep one list, and take it on trips.
@@ -13,9 +10,9 @@
 1. Only I can see or change my shopping list. Organizers and admins can't.
 2. A cost buys whole packs, and enough of them to cover the amount that I need.
 3. A pack costs what was last reported for that size at that store. An older or cheaper report never stands in for it.
-4. A store or a pair with no price from the last month for something on my list, retired or not, is never named the cheapest, unless I've marked that item for later.
-5. No store that prices all my unmarked items costs less than the one that's named the cheapest, and the same goes for pairs.
-6. The extra stop's saving is the cheapest store's total less the cheapest pair's.
+4. A store or a pair with no price from the last month for something on my list, retired or not, is never named the cheapest.
+5. No store that prices all my unmarked items costs less for them than the one-stop route does, and no pair less than the cheaper route. Only a route's store or pair is ever named the cheapest.
+6. The extra stop's saving is the one-stop route's total less the two-stop route's.
 7. Only an organizer lists or changes stores and staples.
 8. Nobody else reports a price from my account, dates one in the future, or edits a report.
 9. Only I or an organizer can remove my report.
@@ -52,9 +49,9 @@
 - A second stop is worth the trip if it saves at least what the shopper asks of it, which is $5.00 until they change it.
 - The comparison follows the latest prices, so a new report can move an item to another store, even one that's checked off. A trip that has started doesn't.
 - An item that costs the same at both stores of a pair is bought at the first by name.
-- Of stores or pairs that cost the same, the first by name is the cheapest. No pair is shown unless it's cheaper than every store that prices the whole list.
-- A store that lacks a price is charted last, with a hatched bar for the part that it does price.
-- Stores and staples are retired, and can be restored. No two in use share a name. A retired store is in no comparison. A retired staple takes no reports, but stays on lists and still needs a price, until each owner removes it or marks it for later.
+- Of stores or pairs that cost the same, the first by name gets the route. No pair is shown unless it's cheaper than every store that prices all the unmarked items.
+- A store that lacks a price for an unmarked item is charted last, with a hatched bar for the part that it does price.
+- Stores and staples are retired, and can be restored. No two in use share a name. A retired store is in no comparison. A retired staple takes no reports, but stays on lists and still needs a price, until each owner removes it. Marking it for later brings back the routes, but not their badges.
 - For each unmarked, retired item that no store in use has a recent price for, the banner on My list, and on My trip until I start, says that nobody can report it, and has a button that takes it off the list. The banner only asks for reports of staples in use.
 - Until I start a trip, changing an item's amount unchecks it. A check mark for the old amount that arrives later is refused. If two devices set an amount, the last one stands.
 - Sample reports are in the name of the organizer who loaded them. Retiring the sample's stores takes their prices out of use.
@@ -63,6 +60,7 @@
 - "Buy later" leaves an item in its place on My list, marked "Later", until I press "Buy now". The mark lasts through a new amount, finishing, canceling and "Buy again". Lists that were saved before there were marks have none.
 - Removing an item forgets its mark, so it's unmarked if I add it again. The removal's Undo brings it back as it was, still marked.
 - The chart, "Item by item", the routes and the saving go by the unmarked items. The banner adds "Leaves out 1 item for later."
+- A marked item is still listed, so rule 4 covers it. If none of a route's stores has a recent price for one, the route is still offered and can be started. Its bar has no badge, and says "No recent price for Tea (for later)". The badge passes to no other store or pair, even one that costs the same, and no other bar names marked items.
 - If every item is marked, the banner says only "Everything on your list is for later." There's no chart and no route, so no trip can be started. One that's under way goes on.
 - Marking an item unchecks it. Checking it off is refused, whatever amount or stop the page showed: "Rice is marked for later."
 - On a trip, a marked item is under "Still needed", marked "Later", and has "Buy now" there too. It's one of the items that the total leaves out, and a past trip has it as not bought.

@@ -107,7 +107,41 @@ export query mine(user: User, db: State, now: Now) -> Comparison? {
   if lines.is_empty() { return none }
   proof whole_routes_are_safe(lines, list, db, now)
   ShoppingList { needs, least_saving, .. } = access.own_list(db, user)
-  compare(lines, compared, least_saving, later_count: needs.count((_, need) => need.is_for_later))
+  later_count = needs.count((_, need) => need.is_for_later)
+  for_now = compare(lines, compared, least_saving, later_count)
+  later = lists.staples_for_later(db, user)
+  Comparison {
+    ..for_now,
+    one_stop_lacks: lacking(for_now.one_stop, later, db, now),
+    two_stops_lacks: lacking(for_now.two_stops, later, db, now),
+  }
+}
+
+// The wanted staples that none of the route's stores has a price for.
+fn lacking(found: Route?, wanted: [Staple], db: State, now: Moment) -> List<Staple> {
+  claim every list: ShoppingList {
+    if lists.are_staples_for_later(wanted, list, db) {
+      lacks_each(found, result, list, db, now)
+        and if result.is_empty() and is_safe_to_follow(found, list, db, now) {
+          prices_whole_list(found, list, db, now)
+        }
+    }
+  }
+
+  route = found else return []
+  wanted.filter(
+    staple => not route.stops.any(stop => is_on_shelf(stop.store.id, staple.id, db, now))
+  )
+}
+
+fn is_on_shelf(store_id: Text, staple_id: Text, db: State, now: Moment) -> Bool {
+  claim if result {
+    has_recent_price(store_id, staple_id, db, now)
+  } else {
+    shelves.are_on_offer([], db, store_id, staple_id, now)
+  }
+
+  not shelves.offers_at(db, store_id, staple_id, now).is_empty()
 }
 
 fn compare(

@@ -30,6 +30,12 @@ pub fn items_for_now(db: State, user: User) -> List<Item> {
   items_of(db, user).filter(item => not item.is_for_later)
 }
 
+pub fn staples_for_later(db: State, user: User) -> List<Staple> {
+  claim are_staples_for_later(result, access.own_list(db, user), db)
+
+  items_of(db, user).filter(item => item.is_for_later).map(item => item.staple)
+}
+
 pub fn save(edit db: State, tx: Tx, take list: ShoppingList) {
   // Any other item would be left out of the comparison, or have a volume covered by a weight.
   proved require every id, need in list.needs {
@@ -261,6 +267,15 @@ pub spec fn are_items_for_now(items: [Item], list: ShoppingList, db: State) -> B
     and every id, need in list.needs {
       if db.staples.row(id) is not none and not need.is_for_later {
         any item in items { item.staple.id == id }
+      }
+    }
+}
+
+pub spec fn are_staples_for_later(found: [Staple], list: ShoppingList, db: State) -> Bool {
+  (every staple in found { list.needs.get(staple.id)?.is_for_later == true })
+    and every id, need in list.needs {
+      if db.staples.row(id) is not none and need.is_for_later {
+        any staple in found { staple.id == id }
       }
     }
 }
