@@ -1,6 +1,6 @@
 import tasks
 import test_tabs { BrowserTab, css }
-import server/scenarios
+import server/scenarios { becomes_true, wait }
 import ./account { signed_in }
 import ./main { play }
 import ./reports { report }
@@ -135,6 +135,95 @@ test "a trip that's finished on two devices at once is recorded once" {
 
     expect town.ann.send(Server.past_trips.mine()).map(trip => trip.paid) == [7.00]
     expect town.trip() is none and listed(town) == ["1 lb Beans", "2 lb Rice"]
+  })
+}
+
+const marks_have_changed = "Your check marks have changed. Look them over and finish again."
+
+fn checked_on(tab: BrowserTab) -> List<Text> {
+  ["Beans", "Coffee", "Rice"]
+    .filter(name => tab.is_checked("{name} in the cart"))
+    .map(it => Text(it))
+}
+
+// Each past trip's bought items, and what was paid.
+fn finished(town: Town) -> List<Text> {
+  town.ann.send(Server.past_trips.mine()).map(trip => {
+    "{trip.bought.map(item => item.name).join(" and ")} for {trip.paid}"
+  })
+}
+
+// Ann presses Coffee's box as her signal goes, and "Finish trip" halfway through the outage.
+fn finish_in_an_outage(tab: BrowserTab, outage: Duration) {
+  tab.set_network(:offline)
+  tab.click("Coffee in the cart")
+  wait(outage / 2)
+  tab.click("Finish trip")
+  wait(outage / 2)
+  tab.set_network(:ok)
+  wait(20s)
+}
+
+test "a trip isn't finished without a check mark that was lost, but a slow one counts" {
+  outage = each(40s, 20s)
+  play(() => {
+    town = set_up_town()
+    tab = town.tab_on_trip()
+    tab.click("Rice in the cart")
+    finish_in_an_outage(tab, outage)
+    if outage == 40s {
+      expect finished(town).is_empty() and tab.has_text(css("body"), marks_have_changed)
+      expect checked_on(tab) == ["Rice"]
+      for step in ["Coffee in the cart", "Finish trip"] { tab.click(step) }
+    }
+
+    expect finished(town) == ["Coffee and Rice for 9.00"] and listed(town) == ["1 lb Beans"]
+    expect tab.address() == "/trip/past" and not tab.has_text(css("body"), marks_have_changed)
+  })
+}
+
+test "nor is it finished after an uncheck was lost, but another device's check mark counts" {
+  play(() => {
+    town = set_up_town()
+    tab = town.tab_on_trip()
+    for step in ["Rice in the cart", "Coffee in the cart"] { tab.click(step) }
+    finish_in_an_outage(tab, 40s)
+    expect finished(town).is_empty() and tab.has_text(css("body"), marks_have_changed)
+    expect checked_on(tab) == ["Coffee", "Rice"]
+
+    tab.click("Coffee in the cart")
+    signed_in("ann").open_tab("/trip").click("Beans in the cart")
+    expect becomes_true(10s, () => checked_on(tab) == ["Beans", "Rice"])
+    tab.click("Finish trip")
+    expect finished(town) == ["Beans and Rice for 4.00"] and listed(town) == ["1 lb Coffee"]
+  })
+}
+
+test "a trip can be finished while its only check mark is on its way" {
+  play(() => {
+    town = set_up_town()
+    tab = town.tab_on_trip()
+    tab.set_network(:late_request(1s))
+    tab.click("Coffee in the cart")
+    expect tab.is_enabled("Finish trip") and town.trip()?.spent == 0
+    tab.click("Finish trip")
+    wait(5s)
+    expect finished(town) == ["Coffee for 7.00"]
+  })
+}
+
+test "a check mark for another amount isn't the one that Ann saw" {
+  play(() => {
+    town = set_up_town()
+    tab = town.tab_on_trip()
+    tab.click("Coffee in the cart")
+    tab.set_network(:late_request(1s))
+    tab.click("Finish trip")
+    town.ann.send(Server.lists.set_in_cart(town.coffee, pound, false))
+    town.ann.send(Server.lists.set_amount(town.coffee, amount(5, :lb)))
+    town.ann.send(Server.lists.set_in_cart(town.coffee, amount(5, :lb), true))
+    wait(5s)
+    expect finished(town).is_empty() and tab.has_text(css("body"), marks_have_changed)
   })
 }
 
