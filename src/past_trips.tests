@@ -1,6 +1,8 @@
+import random
 import tasks
 import test_tabs { BrowserTab, css }
 import server/scenarios { becomes_true, wait }
+import ../share/amounts { Amount }
 import ./account { signed_in }
 import ./main { play }
 import ./reports { report }
@@ -224,6 +226,55 @@ test "a check mark for another amount isn't the one that Ann saw" {
     town.ann.send(Server.lists.set_in_cart(town.coffee, amount(5, :lb), true))
     wait(5s)
     expect finished(town).is_empty() and tab.has_text(css("body"), marks_have_changed)
+  })
+}
+
+// Each box is pressed on Ann's page or on another device, while her signal comes and goes.
+fn shop_at_random(town: Town, tab: BrowserTab, edit rng: random.Rng) {
+  boxes: List<(Text, Text, Amount)> = [
+    ("Beans", town.beans, pound),
+    ("Coffee", town.coffee, pound),
+    ("Rice", town.rice, amount(2, :lb)),
+  ]
+
+  phone = signed_in("ann")
+  for _ in 0..8 {
+    (name, id, needed) = boxes[rng.below(3)]
+    match rng.below(8) {
+      0..=2 => tab.click("{name} in the cart")
+      3 => phone.send(Server.lists.set_in_cart(id, needed, rng.chance(0.6)))
+      4 => tab.set_network(:offline)
+      5 => tab.set_network(
+        if rng.chance(0.5) { :late_request(1s) } else { :late_reply(1s) },
+        optional: true,
+      )
+      else => wait(1s * rng.below(25))
+    }
+  }
+}
+
+test "whatever the network does, a trip has as bought just what Ann saw checked" (seed: u32) {
+  set_time_limit(2m)
+  play(() => {
+    var rng = random.new(seed)
+    town = set_up_town()
+    tab = town.tab_on_trip()
+    shop_at_random(town, tab, edit rng)
+    seen = checked_on(tab)
+    may_finish = tab.is_enabled("Finish trip")
+    if may_finish { tab.click("Finish trip") }
+    wait(1s * rng.below(25))
+    tab.set_network(:ok)
+    wait(1m)
+    expect may_finish != seen.is_empty()
+    if not may_finish { return }
+    if town.ann.send(Server.past_trips.mine()) is [trip] {
+      expect trip.bought.map(item => item.name) == seen
+    } else {
+      saved = town.ann.send(Server.lists.mine()).filter(item => item.is_in_cart)
+      expect checked_on(tab) == saved.map(item => item.staple.details.name)
+      expect checked_on(tab) != seen and tab.has_text(css("body"), marks_have_changed)
+    }
   })
 }
 
