@@ -25,6 +25,7 @@
 16. Only I can see my trips, or tell that I have any. Organizers and admins can't.
 17. An item that's marked for later adds nothing to the cost of my list or of the trip that I'm on, and is at no stop.
 18. Only I mark or unmark an item. Doing so never takes it off my list or changes its amount, and on a trip it moves no other item.
+19. A finished trip has as bought exactly the items that I saw checked when I pressed "Finish trip".
 
 ## Other rules that people will notice
 - A month is 30 days of 24 hours, counted from when a price was reported.
@@ -81,6 +82,8 @@
 - For a checked item I can type what I paid in all, from $0.00 to $9,999.99, or leave it blank. Totals use that, or else its planned cost. Unchecking forgets it. No toast covers that field or its buttons.
 - A checked item can't be removed or marked for later, and its amount can't be changed: "Uncheck Rice on your trip first." Removing any other takes it off the trip.
 - Nothing on a trip makes a price report.
-- "Finish trip" needs a checked item. Checked items leave my list, whichever device checked them, and the rest stay. "Cancel trip" asks first, records nothing, and leaves every item on my list, unchecked.
+- "Finish trip" goes by the boxes that my page shows, and needs one that's checked. Check marks that are only slow count, and so do another device's once my page shows them. Checked items leave my list, and the rest stay.
+- If the saved check marks differ from those, or are for other amounts, finishing is refused: "Your check marks have changed. Look them over and finish again." The trip stays open, and shows what's saved.
+- "Cancel trip" asks first, records nothing, and leaves every item on my list, unchecked.
 - "Past trips" has my last 50, newest first, and I can delete any. Each is dated when I finished it, and keeps the names and figures that it had then. Where I typed nothing, what I paid is the planned cost. On a phone, each item takes two lines, unless its names or packs are too long to fit.
 - "Buy again" adds a past trip's bought items in their amounts, and during a trip they're placed like any other. It leaves alone those already listed. Of the rest, it skips retired staples, and says which.

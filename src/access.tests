@@ -85,7 +85,7 @@ fn take_trips(user: TestClient, store: Text, staple: Text) {
   finished = user.send(Server.shopping.start(route))
   user.send(Server.lists.set_in_cart(staple, amount(4, :lb), true, store))
   _ = user.send(Server.shopping.set_paid(finished, staple, Edit.of(none, some(3.75))))
-  user.send(Server.past_trips.finish(finished))
+  user.send(Server.past_trips.finish(finished, past_trips.check_marks(user)))
   _ = user.send(Server.past_trips.buy_again(finished))
   _ = user.send(Server.shopping.start(route))
 }

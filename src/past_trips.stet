@@ -54,7 +54,14 @@ export query mine(user: User, db: State) -> List<PastTrip> {
   access.own_past_trips(db, user).map(saved => PastTrip(saved))
 }
 
-export mutation finish(user: User, edit db: State, edit tx: Tx, trip_id: Text) {
+// `seen` has the amount of each item that the page showed as checked, by staple id.
+export mutation finish(
+  user: User,
+  edit db: State,
+  edit tx: Tx,
+  trip_id: Text,
+  seen: Map<Text, Amount>,
+) {
   // Checked items leave the list, and the rest stay as they are.
   spec listed = access.own_list(old db, user).needs
   claim before lists.save(_, _, saved) {
@@ -67,8 +74,17 @@ export mutation finish(user: User, edit db: State, edit tx: Tx, trip_id: Text) {
     }
   }
 
+  // The trip is recorded with just the items that the shopper saw checked, in those amounts.
+  claim before save(_, _, past) {
+    past.first() is some(newest) and newest.id == trip_id and has_bought_just(newest, seen)
+  }
+
   var list = access.own_list(db, user)
   finished = record_of(db, shopping.trip_in(list, trip_id), lists.items_of(db, user), tx.now)
+  if Map.of(finished.bought, item => (item.staple_id, item.amount)) != seen {
+    fail calls.invalid("Your check marks have changed. Look them over and finish again.")
+  }
+
   if finished.bought.is_empty() {
     fail calls.invalid("Check off something that you've bought first.")
   }
@@ -146,4 +162,12 @@ export mutation delete(user: User, edit db: State, edit tx: Tx, trip_id: Text) {
 
 fn save(edit db: State, tx: Tx, take past: List<state.PastTrip>) {
   db.past_trips.put(tx.user_id, Private(tx.user_id, past))
+}
+
+// ## What the claims mean
+
+spec fn has_bought_just(trip: state.PastTrip, seen: Map<Text, Amount>) -> Bool {
+  (every item in trip.bought { seen.get(item.staple_id) == item.amount }) and every id, _ in seen {
+    any item in trip.bought { item.staple_id == id }
+  }
 }

@@ -1,7 +1,7 @@
 import random
 import tasks
 import test_tabs { BrowserTab, css }
-import server/scenarios { becomes_true, wait }
+import server/scenarios { TestClient, becomes_true, wait }
 import ../share/amounts { Amount }
 import ./account { signed_in }
 import ./main { play }
@@ -10,6 +10,12 @@ import ./shopping { Town, places, pound, set_up_town, summary, type_paid }
 import ./staples { amount }
 
 with scenarios, test_tabs
+
+// What an up-to-date page sends with "Finish trip".
+pub fn check_marks(shopper: TestClient) -> Map<Text, Amount> {
+  checked = shopper.send(Server.lists.mine()).filter(item => item.is_in_cart)
+  Map.of(checked, item => (item.staple.id, item.amount))
+}
 
 fn listed(town: Town) -> List<Text> {
   town.ann.send(Server.lists.mine()).map(item => {
@@ -57,7 +63,7 @@ fn buy_rice_and_coffee(town: Town) {
   town.ann.send(Server.lists.set_in_cart(town.rice, amount(2, :lb), true))
   town.ann.send(Server.lists.set_in_cart(town.coffee, pound, true))
   _ = town.ann.send(Server.shopping.set_paid(trip_id, town.coffee, calls.Edit.of(none, some(7.80))))
-  town.ann.send(Server.past_trips.finish(trip_id))
+  town.ann.send(Server.past_trips.finish(trip_id, check_marks(town.ann)))
 }
 
 pub const buy_again_button = "Buy again: Mar 1, 2027"
@@ -125,12 +131,14 @@ test "a trip that's finished on two devices at once is recorded once" {
   play(() => {
     town = set_up_town()
     (trip_id, devices) = (town.start(), [copy town.ann, signed_in("ann")])
-    expect town.ann.send(Server.past_trips.finish(trip_id)) fails e
+    expect town.ann.send(Server.past_trips.finish(trip_id, Map())) fails e
       and e.message == "Check off something that you've bought first."
 
     town.ann.send(Server.lists.set_in_cart(town.coffee, pound, true))
+    seen = check_marks(town.ann)
     simulate(only: [], () => {
-      replies = tasks.map_index(2, i => devices[i].post_call(Server.past_trips.finish(trip_id)))
+      replies =
+        tasks.map_index(2, i => devices[i].post_call(Server.past_trips.finish(trip_id, seen)))
       expect replies.count(reply => reply.status() == 200) == 1
       expect replies.count(reply => reply.contains("That trip has already ended.")) == 1
     })
@@ -286,7 +294,7 @@ test "case 8: the last 50 trips are kept, newest first, and any can be deleted" 
     for _ in 0..51 {
       ids.insert(0, town.start())
       ann.send(Server.lists.set_in_cart(town.coffee, pound, true))
-      ann.send(Server.past_trips.finish(ids[0]))
+      ann.send(Server.past_trips.finish(ids[0], check_marks(ann)))
       ann.send(Server.lists.add(town.coffee, pound))
     }
 

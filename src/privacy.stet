@@ -183,10 +183,10 @@ pub fn buy_again(theirs: HiddenList, user: User, id: Text) -> Holds fails nothin
   theirs.stays_in_lists(user, (db, tx) => past_trips.buy_again(user, edit db, edit tx, id))
 }
 
-pub fn finish_trip(theirs: HiddenList, user: User, id: Text) -> Holds fails nothing {
+pub fn finish_trip(theirs: HiddenList, user: User, id: Text, seen: Map<Text, Amount>) -> Holds fails nothing {
   claim result
 
-  theirs.stays_private(user, (db, tx) => past_trips.finish(user, edit db, edit tx, id))
+  theirs.stays_private(user, (db, tx) => past_trips.finish(user, edit db, edit tx, id, seen))
 }
 
 pub fn delete_trip(theirs: HiddenList, user: User, id: Text) -> Holds fails nothing {

@@ -152,7 +152,7 @@ fn go_shopping(shopper: TestClient) -> Text {
   shopper.send(Server.lists.set_in_cart(item.staple.id, item.amount, true))
   _ = shopper.send(Server.shopping.set_paid(trip, item.staple.id, Edit.of(none, some(7.80))))
   _ = shopper.send(Server.shopping.done_here(trip, store))
-  shopper.send(Server.past_trips.finish(trip))
+  shopper.send(Server.past_trips.finish(trip, past_trips.check_marks(shopper)))
   _ = shopper.send(Server.past_trips.buy_again(trip))
   shopper.send(Server.shopping.start(route))
 }

@@ -377,7 +377,7 @@ test "a press on a trip that has ended doesn't touch the next one" {
       ann.post_call(Server.shopping.not_here(ended, town.barn, town.beans)),
       ann.post_call(Server.shopping.done_here(ended, town.barn)),
       ann.post_call(Server.shopping.set_paid(ended, town.beans, Edit.of(none, some(1.00)))),
-      ann.post_call(Server.past_trips.finish(ended)),
+      ann.post_call(Server.past_trips.finish(ended, Map())),
       ann.post_call(Server.shopping.cancel(ended)),
     ]
     expect replies.all(reply => reply.contains("That trip has already ended."))

@@ -31,13 +31,13 @@ type Step =
   | undo
   | start
   | cancel
-  | finish
+  | finish(misread: Text?)  // The page shows this item's box wrongly.
   | buy_again
 
 fn random_step(edit rng: Rng) -> Step {
   (store, good) = (store_names[rng.below(3)], goods[rng.below(4)])
   cents = if rng.chance(0.15) { none } else { some(1 + rng.below(3)) }
-  match rng.below(49) {
+  match rng.below(50) {
     0..=7 => :report(store, good, cents)
     8 => :retire_store(store, rng.chance(0.3))
     9 => :retire_good(good, rng.chance(0.3))
@@ -51,7 +51,8 @@ fn random_step(edit rng: Rng) -> Step {
     34..=38 => :undo
     39..=40 => :start
     41 => :cancel
-    42 => :finish
+    42 => :finish(none)
+    48 => :finish(good)
     43..=47 => :set_for_later(good, rng.chance(0.4))
     else => :buy_again
   }
@@ -190,7 +191,7 @@ fn Model.apply(edit self, step: Step, offered: [Text]) -> Bool {
       @mine = Mine { entries }
       for good, entry in entries { @place(good, entry.pounds) }
     }
-    :finish => return is_on_trip and @finish(entries)
+    :finish(misread) => return is_on_trip and misread is none and @finish(entries)
     :buy_again => {
       (bought, _) = copy (@past.first() else return false)
       for good, entry in bought {
@@ -280,7 +281,12 @@ fn App.apply(edit self, step: Step) {
       _ = shopping.start(ann, edit @db, edit tx, seen)
     }
     :cancel => shopping.cancel(ann, edit @db, edit tx, trip_id)
-    :finish => past_trips.finish(ann, edit @db, edit tx, trip_id)
+    :finish(misread) => {
+      entries = @entries()
+      ticked = goods.filter(good => (entries.get(good)?.is_checked == true) != (misread == good))
+      seen = Map.of(ticked, good => (good, in_pounds(entries.get(good)?.pounds else 1)))
+      past_trips.finish(ann, edit @db, edit tx, trip_id, seen)
+    }
     :buy_again => {
       newest = Text(past_trips.mine(ann, @db).first()?.id else "")
       _ = past_trips.buy_again(ann, edit @db, edit tx, newest)

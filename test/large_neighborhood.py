@@ -89,7 +89,7 @@ def take_trip(route, send):
 
     with ThreadPoolExecutor(8) as pool:
         list(pool.map(check_off, items))
-    send("past_trips/finish", trip_id=trip)
+    send("past_trips/finish", trip_id=trip, seen={item["staple"]["id"]: item["amount"] for item in items})
     send("past_trips/buy_again", trip_id=trip)
 
 

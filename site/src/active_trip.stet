@@ -1,14 +1,17 @@
 // The trip that's under way, as it's used in a store.
 import router
 import widgets/dialog
+import ../../share/amounts { Amount }
 import ../../share/money { dollars }
 import ../../src/lists { Item }
 import ../../src/shopping { Trip, Undoable }
 import ./list_editor { LaterButton }
-import ./trip_stop { TripStop }
+import ./trip_stop { TripStop, shows_checked }
 import ../../src/past_trips
 
 pub view ActiveTrip(trip: Trip) {
+  live seen = check_marks_shown(trip)
+
   <Progress trip={trip}/>
   <div class="receipts">
     for stop in trip.stops key stop.store.id { <TripStop trip_id={trip.id} stop={stop}/> }
@@ -16,22 +19,24 @@ pub view ActiveTrip(trip: Trip) {
   </div>
   <div class="trip-buttons">
     if trip.undoable is some(undoable) { <UndoButton undoable={undoable}/> }
-    <button class="primary" disabled={checked_count(trip) == 0} on.click={await finish(trip.id)}>
+    <button class="primary" disabled={@seen.is_empty()} on.click={await finish(trip.id, @seen)}>
       "Finish trip"
     </button>
-    if checked_count(trip) == 0 {
+    if @seen.is_empty() {
       <small class="muted">"To finish, check off what you've bought."</small>
     }
     <button on.click={await cancel(trip.id)}>"Cancel trip"</button>
   </div>
 }
 
-fn checked_count(trip: Trip) -> Int {
-  trip.stops.sum(stop => stop.picks.count(pick => pick.item.is_in_cart))
+// These include any that are still on their way, and might yet be lost.
+fn check_marks_shown(trip: Trip) -> Map<Text, Amount> {
+  items = trip.stops.flat_map(stop => stop.picks.map(pick => pick.item))
+  Map.of(items.filter(item => shows_checked(item)), item => (item.staple.id, item.amount))
 }
 
 view Progress(trip: Trip) {
-  checked = checked_count(trip)
+  checked = trip.stops.sum(stop => stop.picks.count(pick => pick.item.is_in_cart))
   listed = trip.stops.sum(stop => stop.picks.size) + trip.still_needed.size
 
   <div class="summary">
@@ -78,8 +83,8 @@ view UndoButton(undoable: Undoable) {
   </button>
 }
 
-fn finish(trip_id: Text) {
-  await Server.past_trips.finish(trip_id)
+fn finish(trip_id: Text, seen: Map<Text, Amount>) {
+  await Server.past_trips.finish(trip_id, seen)
   trip_stop.offer_undo.stop()
   router.push("/trip/past")
 }

@@ -1,7 +1,7 @@
 // One stop of the trip that's under way. Its controls are large enough for a thumb.
 import widgets/toasts
 import ../../share/money { dollars }
-import ../../src/lists
+import ../../src/lists { Item }
 import ../../src/shopping { Packs, Pick, Stop }
 import ./paid_editor { PaidEditor }
 import ./receipt { ReceiptCard, packs_label }
@@ -29,13 +29,16 @@ pub view TripStop(trip_id: Text, stop: Stop) {
   </ReceiptCard>
 }
 
+// A box is checked at once, since the signal in a store may be weak.
+pub fn shows_checked(item: Item) -> Bool {
+  Server.lists.set_in_cart.pending_for(item.staple.id)?.is_in_cart else item.is_in_cart
+}
+
 view PickRow(trip_id: Text, store_id: Text, pick: Pick) {
   live id = pick.item.staple.id
   live name = pick.item.staple.details.name
+  live is_in_cart = shows_checked(pick.item)
   var is_editing = false
-
-  // A box is checked at once, since the signal in a store may be weak.
-  live is_in_cart = Server.lists.set_in_cart.pending_for(@id)?.is_in_cart else pick.item.is_in_cart
 
   <li class="pick" class.in-cart={@is_in_cart}>
     <label>
