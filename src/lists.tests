@@ -1,5 +1,5 @@
 import tasks
-import test_tabs { css, open_blank_tab }
+import test_tabs { BrowserTab, css, open_blank_tab }
 import server/scenarios { TestClient, becomes_true, kill, start, wait }
 import ./account { joined, sign_in_by_form, signed_in }
 import ./main { play }
@@ -91,6 +91,79 @@ test "no unit is saved with a number that the row no longer shows" with test_tab
     tab.type("Amount of Rice", "500")
     tab.press("enter")
     expect saved(ann) == ["500 g Rice"]
+  })
+}
+
+const half_an_egg = "Enter a whole number of Large eggs."
+
+// Everything that the page is warning of, at a field or anywhere else.
+fn messages(tab: BrowserTab) -> List<Text> {
+  tab.texts(css(".field-error, .form-error, #notices > *"))
+}
+
+fn amount_shown(tab: BrowserTab, name: Str) -> Text {
+  "{tab.value("Amount of {name}")} {tab.value("Unit of {name}")}"
+}
+
+// Returns Ann, and her page with 12 ct of the sample's eggs.
+fn needing_eggs() -> (TestClient, BrowserTab) {
+  signed_in("admin").send(Server.sample.load())
+  ann = joined("ann")
+  tab = ann.open_tab("/")
+  tab.type("Add a staple", "Large eggs")
+  tab.press("enter")
+  (ann, tab)
+}
+
+test "a number that doesn't suit its unit waits for the unit that's picked next" with test_tabs {
+  ((typed, cost), is_slow) = (each(("1.5", "$5.08"), ("0.5", "$1.89")), each(false, true))
+  play(() => {
+    (ann, tab) = needing_eggs()
+    if is_slow { tab.set_network(:late_reply(1.5s)) }
+    tab.type("Amount of Large eggs", typed)
+    tab.press("tab")
+    wait(1s)
+    expect amount_shown(tab, "Large eggs") == "{typed} count" and messages(tab) == [half_an_egg]
+    expect saved(ann) == ["12 ct Large eggs"]
+
+    tab.type("Unit of Large eggs", "dozen")
+    wait(5s)
+    expect saved(ann) == ["{typed} dozen Large eggs"] and messages(tab).is_empty()
+    expect tab.is_visible("It's {cost} at Northside Foods.")
+  })
+}
+
+test "a number that suits neither unit isn't saved, even by coming back to the page"
+    with test_tabs {
+  way_back = each("reload", "back", "link")
+  play(() => {
+    (ann, tab) = needing_eggs()
+    tab.type("Amount of Large eggs", "1.3")
+    tab.type("Unit of Large eggs", "dozen")
+    expect amount_shown(tab, "Large eggs") == "1.3 dozen" and messages(tab) == [half_an_egg]
+
+    if way_back != "reload" { tab.click("Prices") }
+    match way_back {
+      "reload" => tab.reload()
+      "back" => tab.back()
+      else => tab.click("My list")
+    }
+
+    wait(5s)
+    expect saved(ann) == ["12 ct Large eggs"]
+    if way_back == "reload" { expect amount_shown(tab, "Large eggs") == "12 count" }
+  })
+}
+
+test "a unit that doesn't suit its number waits for the number that's typed next" with test_tabs {
+  play(() => {
+    (ann, tab) = needing_eggs()
+    tab.type("Unit of Large eggs", "dozen")
+    tab.type("Amount of Large eggs", "1.5")
+    tab.type("Unit of Large eggs", "count")
+    tab.type("Amount of Large eggs", "18")
+    tab.press("enter")
+    expect saved(ann) == ["18 ct Large eggs"] and messages(tab).is_empty()
   })
 }
 
