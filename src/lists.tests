@@ -1,3 +1,4 @@
+import random
 import tasks
 import test_tabs { BrowserTab, css, open_blank_tab }
 import server/scenarios { TestClient, becomes_true, kill, start, wait }
@@ -164,6 +165,56 @@ test "a unit that doesn't suit its number waits for the number that's typed next
     tab.type("Amount of Large eggs", "18")
     tab.press("enter")
     expect saved(ann) == ["18 ct Large eggs"] and messages(tab).is_empty()
+  })
+}
+
+// Each number, with the units in which it's a whole number of eggs.
+const numbers: List<(Text, List<Text>)> = [
+  ("12", ["count", "dozen"]),
+  ("3", ["count", "dozen"]),
+  ("1.5", ["dozen"]),
+  ("0.25", ["dozen"]),
+  ("1.3", []),
+  ("0", []),
+  ("lots", []),
+]
+
+test "a row keeps what's entered in any order, and saves the last number and unit that suited" (
+  seed: u32,
+) with test_tabs {
+  set_time_limit(2m)
+  play(() => {
+    var rng = random.new(seed), number = 0, unit = "count", expected = "12 ct Large eggs"
+    (ann, tab) = needing_eggs()
+    for _ in 0..8 {
+      if rng.chance(0.4) {
+        tab.set_network(
+          if rng.chance(0.5) { :late_request(1.5s) } else { :late_reply(1.5s) },
+          optional: true,
+        )
+      }
+
+      if rng.chance(0.6) {
+        number = rng.below(numbers.size)
+        tab.type("Amount of Large eggs", numbers[number].0)
+        tab.press(if rng.chance(0.5) { "enter" } else { "tab" })
+      } else {
+        unit = if unit == "count" { "dozen" } else { "count" }
+        tab.type("Unit of Large eggs", unit)
+      }
+
+      (typed, suits) = (numbers[number].0, numbers[number].1.has(unit))
+      if suits {
+        expected = "{typed} {unit.replace("count", "ct")} Large eggs"
+      }
+
+      wait(1s * rng.below(3))
+      expect amount_shown(tab, "Large eggs") == "{typed} {unit}"
+      expect tab.count(css(".field-error")) == if suits { 0 } else { 1 }
+    }
+
+    wait(20s)
+    expect saved(ann) == [expected] and messages(tab) == tab.texts(css(".field-error"))
   })
 }
 
