@@ -54,6 +54,7 @@
 - A store that lacks a price for an unmarked item is charted last, with a hatched bar for the part that it does price.
 - Stores and staples are retired, and can be restored. No two in use share a name. A retired store is in no comparison. A retired staple takes no reports, but stays on lists and still needs a price, until each owner removes it. Marking it for later brings back the routes, but not their badges.
 - For each unmarked, retired item that no store in use has a recent price for, the banner on My list, and on My trip until I start, says that nobody can report it, and has a button that takes it off the list. The banner only asks for reports of staples in use.
+- On My list, a number and a unit that don't suit stay in their fields, unsaved, with the reason. Changing either one saves both, if they then suit, and the message goes. A reload shows what's saved.
 - Until I start a trip, changing an item's amount unchecks it. A check mark for the old amount that arrives later is refused. If two devices set an amount, the last one stands.
 - Sample reports are in the name of the organizer who loaded them. Retiring the sample's stores takes their prices out of use.
 

@@ -41,6 +41,8 @@ pub fn Amount.size(self) -> ExactSize { @quantity.units * @unit.size }
 // Half a dozen is fine, but half an egg isn't.
 pub fn Amount.splits_an_item(self) -> Bool { @unit.measure == :count and @size() % 100 != 0 }
 
+pub fn whole_number_message(staple_name: Str) -> Text { "Enter a whole number of {staple_name}." }
+
 // The quantity with no needless zeros, as in "1.5".
 pub fn Amount.number(self) -> Text {
   digits = @quantity.text()

@@ -168,6 +168,46 @@ test "a unit that doesn't suit its number waits for the number that's typed next
   })
 }
 
+test "Back doesn't save a refused number with the unit that the row had before" with test_tabs {
+  play(() => {
+    (ann, tab) = needing_eggs()
+    tab.type("Amount of Large eggs", "1.5")
+    tab.type("Unit of Large eggs", "dozen")
+    tab.reload()
+    tab.type("Unit of Large eggs", "count")
+    tab.type("Amount of Large eggs", "0.5")
+    tab.click("Prices")
+    tab.back()
+    wait(5s)
+    expect saved(ann) == ["1.5 dozen Large eggs"]
+  })
+}
+
+test "a refused number and its message go when their item is removed" with test_tabs {
+  play(() => {
+    (ann, tab) = needing_eggs()
+    tab.type("Amount of Large eggs", "1.5")
+    for step in ["Remove Large eggs", "Undo"] { tab.click(step) }
+    expect saved(ann) == ["12 ct Large eggs"] and messages(tab).is_empty()
+  })
+}
+
+test "leaving a row that's saved sends nothing, so another device's amount stands" with test_tabs {
+  play(() => {
+    (ann, tab) = needing_eggs()
+    tab.type("Amount of Large eggs", "1.5")
+    tab.type("Unit of Large eggs", "dozen")
+    tab.focus("Amount of Large eggs")
+    eggs = ann.send(Server.lists.mine())[0].staple.id
+    tab.set_network(:offline)
+    ann.send(Server.lists.set_amount(eggs, amount(6, :count)))
+    tab.press("tab")
+    tab.set_network(:ok)
+    wait(10s)
+    expect saved(ann) == ["6 ct Large eggs"]
+  })
+}
+
 // Each number, with the units in which it's a whole number of eggs.
 const numbers: List<(Text, List<Text>)> = [
   ("12", ["count", "dozen"]),
@@ -248,7 +288,7 @@ test "a row ends up showing what's saved, after slow saves, a refusal or another
 
     tab.type("Unit of Eggs", "count")
     expect tab.has_text(css("body"), "Enter a whole number of Eggs.")
-    expect tab.value("Amount of Eggs") == "1.5" and tab.value("Unit of Eggs") == "dozen"
+    expect tab.value("Amount of Eggs") == "1.5" and tab.value("Unit of Eggs") == "count"
 
     ann.send(Server.lists.set_amount(eggs, amount(6, :count)))
     expect becomes_true(10s, () => tab.value("Amount of Eggs") == "6")

@@ -29,7 +29,7 @@ pub fn Staple.check_amount(self, amount: Amount) {
   }
 
   if amount.splits_an_item() {
-    fail calls.invalid("Enter a whole number of {@details.name}.")
+    fail calls.invalid(amounts.whole_number_message(@details.name))
   }
 }
 

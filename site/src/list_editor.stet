@@ -1,8 +1,10 @@
 // Adding staples to one's own list, and saying how much of each is needed.
+import calls
 import icons { Icon }
 import text_search
 import widgets/combobox { Combobox }
 import widgets/toasts
+import ../../share/amounts { Amount }
 import ../../src/lists { Item }
 import ../../src/staples { Staple }
 
@@ -60,16 +62,21 @@ view ItemRow(item: Item) {
   // The fields show what's being saved until the server replies. If it refuses, they go back.
   live amount = Server.lists.set_amount.pending_for(@id)?.amount else item.amount
 
-  // A form reads the number as the app's other fields do, and saves it along with its unit.
+  // Typing clears a field's message, and there's no change event if it ends at the same text.
+  var is_unsaved = false
+
+  // A form reads the number as the app's other fields do, and saves it along with its unit. It
+  // isn't stored, so a reload shows what's saved.
   <li>
     <form
       class="item"
+      data-never-store=""
       on.submit={
-        // allow(form-timing): a form that waited would drop the unit that's picked next.
-        // allow(unchecked-edit): the two fields are one amount, and the last one entered stands.
-        Server.lists.set_amount(@id, form)
+        @is_unsaved = true
+        save_amount(@id, suitable(@name, form))
         form.reset()
       }
+      on.reset={@is_unsaved = false}
     >
       <span class="name">
         {@name}
@@ -83,6 +90,7 @@ view ItemRow(item: Item) {
         autocomplete="off"
         value={@amount.number()}
         on.change={form.submit()}
+        on.blur={if @is_unsaved { form.submit() }}
       />
       <select
         name="unit"
@@ -94,12 +102,38 @@ view ItemRow(item: Item) {
           <option value={unit.name}>{unit.label}</option>
         }
       </select>
-      <button type="button" class="ghost icon" aria-label="Remove {@name}" on.click={remove(item)}>
+      <button
+        type="button"
+        class="ghost icon"
+        aria-label="Remove {@name}"
+        on.click={
+          form.reset()  // Otherwise a refused number's message would outlast the row.
+          remove(item)
+        }
+      >
         <Icon name={icons.x}/>
       </button>
       <LaterButton item={item} class="link"/>
     </form>
   </li>
+}
+
+// The server would refuse this too, but by then the row has been reset. Here both fields keep what
+// was entered, so that changing either one can make it right.
+fn suitable(name: Str, amount: Amount) -> Amount {
+  if amount.splits_an_item() {
+    fail calls.invalid(amounts.whole_number_message(name), field: "quantity")
+  }
+
+  amount
+}
+
+// This is apart from the form. If that waited, it would drop the unit that's picked next, and if it
+// made the call, a slow reply would clear the message about a number that was typed since.
+action save_amount(id: Text, amount: Amount) {
+  overlap if running
+
+  await Server.lists.set_amount(id, amount)
 }
 
 pub view LaterButton(item: Item, ...button) {
