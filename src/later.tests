@@ -93,6 +93,68 @@ test "nobody else marks or unmarks Ann's items" {
   })
 }
 
+// ## Undoing a removal
+
+fn remove_and_undo(tab: BrowserTab, name: Str) {
+  tab.click("Remove {name}")
+  expect becomes_true(1m, () => tab.is_visible("Undo"))
+  tab.click("Undo")
+  wait(10s)
+}
+
+test "Undo brings back an amount that was typed just before the removal" {
+  is_slow = each(false, true)
+  play(() => {
+    town = set_up_town()
+    tab = town.ann.open_tab("/")
+    tab.type("Amount of Rice", "5")
+    if is_slow {
+      tab.set_network(:late_reply(1.5s))
+      tab.press("enter")
+    }
+
+    remove_and_undo(tab, "Rice")
+    expect listed(town)[2] == "5 lb Rice"
+    expect verdict(tab)[1] == "It's $14.00 at Barn and Mart, or $21.00 at Barn alone."
+  })
+}
+
+test "Undo brings back a mark that was still on its way" {
+  play(() => {
+    town = set_up_town()
+    tab = town.ann.open_tab("/")
+    tab.set_network(:late_request(1s))
+    tab.click("Buy later: Rice")
+    remove_and_undo(tab, "Rice")
+    expect listed(town)[2] == "2 lb Rice, later"
+    expect verdict(tab)[1] == "It's $9.00 at Mart and Barn, or $12.00 at Mart alone."
+  })
+}
+
+test "Undo doesn't bring back a change that was refused" {
+  play(() => {
+    town = set_up_town()
+    _ = town.start()
+    town.ann.send(Server.lists.set_in_cart(town.rice, amount(2, :lb), true))
+    tab = town.ann.open_tab("/")
+    tab.set_network(:late_reply(1.5s))
+    type_amount(tab, "Rice", "5")
+    town.ann.send(Server.lists.set_in_cart(town.rice, amount(2, :lb), false))
+    remove_and_undo(tab, "Rice")
+    expect listed(town)[2] == "2 lb Rice"
+  })
+}
+
+test "Undo doesn't check off an item that has been added again" {
+  play(() => {
+    town = set_up_town()
+    town.ann.send(Server.lists.set_in_cart(town.beans, pound, true))
+    tab = town.ann.open_tab("/")
+    for step in ["Remove Beans", "Add Beans", "Undo"] { tab.click(step) }
+    expect listed(town)[0] == "1 lb Beans"
+  })
+}
+
 // ## The comparison
 
 const one_stop_is_enough = "One stop is enough: a second saves nothing"
