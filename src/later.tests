@@ -155,6 +155,66 @@ test "Undo doesn't check off an item that has been added again" {
   })
 }
 
+type Start = plain | checked | marked
+type Entry = nothing | typed | entered | unit | refused
+type Signal = good | late_request | late_reply | lost_request | lost_reply | outage
+
+fn enter(tab: BrowserTab, entry: Entry) {
+  match entry {
+    :nothing => {}
+    :typed => tab.type("Amount of Rice", "5")
+    :entered => type_amount(tab, "Rice", "3")
+    :unit => tab.type("Unit of Rice", "kg")
+    :refused => type_amount(tab, "Rice", "0")
+  }
+}
+
+fn set_signal(tab: BrowserTab, signal: Signal) {
+  match signal {
+    :good => {}
+    :late_request => tab.set_network(:late_request(1.5s))
+    :late_reply => tab.set_network(:late_reply(1.5s))
+    :lost_request => tab.set_network(:lost_request(2))
+    :lost_reply => tab.set_network(:lost_reply(2))
+    :outage => tab.set_network(:offline)
+  }
+}
+
+// Bo has the same Rice and does the same to it, on a good network, but never removes it.
+test "after any changes, on any network, a removal and its Undo leave no trace" (
+  start: Start,
+  entries: [Entry; 2],
+  presses_later: Bool,
+  signal: Signal,
+) {
+  set_time_limit(2m)
+  play(() => {
+    town = set_up_town()
+    town.bo.send(Server.lists.add(town.rice, amount(2, :lb)))
+    tabs = [copy town.bo, copy town.ann].map(shopper => {
+      shopper.send(Server.lists.set_in_cart(town.rice, amount(2, :lb), start is :checked))
+      shopper.send(Server.lists.set_for_later(town.rice, start is :marked))
+      shopper.open_tab("/")
+    })
+
+    set_signal(tabs[1], signal)
+    for tab in tabs {
+      enter(tab, entries[0])
+      if presses_later { tab.click(css(".items li:last-child .link")) }
+      enter(tab, entries[1])
+    }
+
+    tabs[0].press("tab")
+    tabs[1].click("Remove Rice")
+    wait(3s)
+    tabs[1].set_network(:ok)
+    expect becomes_true(1m, () => tabs[1].is_visible("Undo"))
+    tabs[1].click("Undo")
+    wait(10s)
+    expect town.ann.send(Server.lists.mine())[2..] == town.bo.send(Server.lists.mine())
+  })
+}
+
 // ## The comparison
 
 const one_stop_is_enough = "One stop is enough: a second saves nothing"
