@@ -1,5 +1,8 @@
 # Notes
 
+## Open question
+- During a trip, should undoing a removal also bring back the item's old stop and planned cost? Today it brings back what My list shows and the check mark, and the item is placed afresh like any that's added. That's only different if a price, a store or a stop has changed since it was last placed.
+
 ## Who may do what
 - A **visitor** can join or sign in, and sees nothing else. Anyone with a working email address may join.
 - A **shopper** sees the stores, the staples and every price report, with its reporter's name. They report prices, take back their own reports, keep one list, and take it on trips.
@@ -26,6 +29,7 @@
 17. An item that's marked for later adds nothing to the cost of my list or of the trip that I'm on, and is at no stop.
 18. Only I mark or unmark an item. Doing so never takes it off my list or changes its amount, and on a trip it moves no other item.
 19. A finished trip has as bought exactly the items that I saw checked when I pressed "Finish trip".
+20. Undoing a removal brings back exactly what I removed: its amount, its check mark and its mark for later.
 
 ## Other rules that people will notice
 - A month is 30 days of 24 hours, counted from when a price was reported.
@@ -56,6 +60,7 @@
 - For each unmarked, retired item that no store in use has a recent price for, the banner on My list, and on My trip until I start, says that nobody can report it, and has a button that takes it off the list. The banner only asks for reports of staples in use.
 - On My list, a number and a unit that don't suit stay in their fields, unsaved, with the reason. Changing either one saves both, if they then suit, and the message goes. A reload shows what's saved.
 - Until I start a trip, changing an item's amount unchecks it. A check mark for the old amount that arrives later is refused. If two devices set an amount, the last one stands.
+- A removal's Undo has the item as it was after everything that I did before removing it, however slow the network. A change that was refused, or that the page gave up on and said so, doesn't count. If the item has been added again, Undo leaves that one alone. A retired staple can't be brought back.
 - Sample reports are in the name of the organizer who loaded them. Retiring the sample's stores takes their prices out of use.
 
 ## Buying later
@@ -73,9 +78,9 @@
 - "Start this trip" fixes a route's stores, items, amounts, packs and prices, and check marks carry over. If the comparison no longer has a route with just those five, it's refused: "This plan has changed. Look it over and start again." A new name, a check mark, or the same price for the same size in another unit isn't a change.
 - During a trip, My trip shows only that trip, and calls nothing the cheapest. There's no "Uncheck all". My list still compares the latest prices, and links to the trip.
 - Each pack of an unchecked item says "Now $1.50" if its price has changed, or "No recent price" if it no longer counts or its store is retired.
-- An unmarked item is placed afresh when I add it, change its amount, or press "Not here" or "Buy now", and whenever it stands unchecked at a closed stop. No other item moves, not even one that's still needed and now has a price.
+- An unmarked item is placed afresh when I add it, undo its removal, change its amount, or press "Not here" or "Buy now", and whenever it stands unchecked at a closed stop. No other item moves, not even one that's still needed and now has a price.
 - It goes to the open stop that covers it for least at the latest prices, or the first by name in a tie, and that's its planned cost. Retired stores are skipped, and so is any where I've said "Not here" for it on this trip, even if I've since removed it and added it again.
-- If no stop will do, it's under "Still needed", where it costs nothing and can't be checked. The total says how many items it leaves out.
+- If no stop will do, it's under "Still needed", where it costs nothing and can't be checked, even by undoing a removal from before the trip. The total says how many items it leaves out.
 - "Done here" closes a stop. Only Undo opens it again.
 - Undo restores the trip to exactly what it was before the latest "Not here" or "Done here", and goes back no further. It's refused once I've changed an item, an amount, a check mark, a mark for later or what I paid, even if I've changed that back. Reports, retirements and time don't stop it.
 - A check mark or a "Not here" from a trip's page that shows the item at a stop that it has left is refused. So are "Not here", "Done here", Undo, what I paid, "Finish trip" and "Cancel trip", once that trip has ended.

@@ -61,6 +61,8 @@ fn set_up_users(name: Str) -> Customer {
   user.send(Server.lists.add(staple, amount(3, :lb)))
   user.send(Server.lists.set_amount(staple, amount(4, :lb)))
   for to in [true, false] { user.send(Server.lists.set_for_later(staple, to)) }
+  removed = user.send(Server.lists.remove(staple)) else panic("it was listed")
+  user.send(Server.lists.restore(staple, removed))
   take_trips(user, store, staple)
   Customer {
     people: [user],

@@ -138,7 +138,9 @@ test "Undo doesn't bring back a change that was refused" {
     town.ann.send(Server.lists.set_in_cart(town.rice, amount(2, :lb), true))
     tab = town.ann.open_tab("/")
     tab.set_network(:late_reply(1.5s))
-    type_amount(tab, "Rice", "5")
+    tab.type("Amount of Rice", "5")
+    tab.press("tab")
+    wait(500ms)  // By now it has been refused, but the page hasn't heard.
     town.ann.send(Server.lists.set_in_cart(town.rice, amount(2, :lb), false))
     remove_and_undo(tab, "Rice")
     expect listed(town)[2] == "2 lb Rice"

@@ -6,8 +6,9 @@ import ../share/amounts { Amount }
 import ./access
 import ./placing
 import ./staples { Staple }
-import ./state { Need, ShoppingList, State }
+import ./state { ShoppingList, State }
 
+pub type Need = state.Need
 pub type Saving = state.Saving
 
 pub data Item { staple: Staple, amount: Amount, is_in_cart: Bool, is_for_later: Bool }
@@ -81,27 +82,41 @@ pub fn check_not_bought(db: State, list: ShoppingList, staple_id: Str) {
 
 export query mine(user: User, db: State) -> List<Item> { items_of(db, user) }
 
-// Undoing a removal passes `is_for_later`, so that a marked item doesn't come back at a stop.
-export mutation add(
-  user: User,
-  edit db: State,
-  edit tx: Tx,
-  staple_id: Text,
-  amount: Amount,
-  is_for_later: Bool = false,
-) {
+export mutation add(user: User, edit db: State, edit tx: Tx, staple_id: Text, amount: Amount) {
   claim before save(_, _, saved) {
     placing.moves_no_other(access.own_list(old db, user), saved, staple_id)
   }
 
+  add_need(user, edit db, tx, staple_id, Need { amount })
+}
+
+// Undoes a removal, given what `remove` returned. It's one change, so no part of it can be lost.
+export mutation restore(user: User, edit db: State, edit tx: Tx, staple_id: Text, need: Need) {
+  spec listed = access.own_list(old db, user)
+  claim before save(_, _, saved) { placing.moves_no_other(listed, saved, staple_id) }
+  claim if succeeds { (save called) == not listed.needs.has(staple_id) }
+  claim before save(_, _, saved) {
+    is_back(need, saved, staple_id) and every id: Text {
+      id == staple_id or saved.needs.get(id) == listed.needs.get(id)
+    }
+  }
+
+  add_need(user, edit db, tx, staple_id, need)
+}
+
+fn add_need(user: User, edit db: State, tx: Tx, staple_id: Text, need: Need) {
   staple = staples.find(db, staple_id)
   staple.check_active()
-  staple.check_amount(amount)
+  staple.check_amount(need.amount)
 
   // If another device has added it meanwhile, the amount that was chosen there stands.
   var list = access.own_list(db, user)
   if list.needs.has(staple_id) { return }
-  put(edit list, db, staple_id, amount, tx.now, is_for_later)
+  put(edit list, db, staple_id, need.amount, tx.now, need.is_for_later)
+
+  // Its check mark comes back too, if it may have one.
+  is_at_no_stop = list.trip is some(trip) and not trip.itinerary.placed.has(staple_id)
+  if not need.is_for_later and not is_at_no_stop { list.needs[staple_id] = need }
   save(edit db, tx, list)
 }
 
@@ -154,20 +169,23 @@ export mutation set_for_later(
   save(edit db, tx, list)
 }
 
-export mutation remove(user: User, edit db: State, edit tx: Tx, staple_id: Text) {
+// Returns what was removed, which a page with changes on their way can't know by itself.
+export mutation remove(user: User, edit db: State, edit tx: Tx, staple_id: Text) -> Need? {
+  claim if succeeds { result == access.own_list(old db, user).needs.get(staple_id) }
   claim before save(_, _, saved) {
     placing.moves_no_other(access.own_list(old db, user), saved, staple_id)
   }
 
   var list = access.own_list(db, user)
   check_not_bought(db, list, staple_id)
-  if list.needs.swap_remove(staple_id) is none { return }
+  removed = try list.needs.swap_remove(staple_id)
   if edit list.trip is some(trip) {
     trip.undo = none
     trip.itinerary.placed.swap_remove(staple_id)
   }
 
   save(edit db, tx, list)
+  removed
 }
 
 export mutation set_least_saving(
@@ -283,6 +301,16 @@ pub spec fn are_staples_for_later(found: [Staple], list: ShoppingList, db: State
 spec fn is_item_of(item: Item, list: ShoppingList) -> Bool {
   Item { staple, amount, is_in_cart, is_for_later } = item
   list.needs.get(staple.id) == Need { amount, is_in_cart, is_for_later }
+}
+
+// An item is back as it was, but for a check mark that it may not have: one that's for later, or is
+// still needed on a trip, is never checked.
+spec fn is_back(removed: Need, list: ShoppingList, staple_id: Text) -> Bool {
+  if removed.is_for_later or list.trip?.itinerary.placed.has(staple_id) == false {
+    list.needs.get(staple_id) == Need { ..removed, is_in_cart: false }
+  } else {
+    list.needs.get(staple_id) == removed
+  }
 }
 
 spec fn suits_a_staple(db: State, staple_id: Text, amount: Amount) -> Bool {

@@ -302,7 +302,7 @@ test "each shopper has their own list, which lasts through a restart" {
     ann.send(Server.lists.add(rice, amount(3, :lb)))
     expect bo.send(Server.lists.set_amount(rice, amount(9, :lb))) fails e
       and e.message == "That's no longer on your list."
-    bo.send(Server.lists.remove(rice))
+    expect bo.send(Server.lists.remove(rice)) is none
     bo.send(Server.lists.add(rice, amount(1, :kg)))
     kill()
     start([])

@@ -74,11 +74,17 @@ pub fn my_trip(theirs: HiddenList, user: User, now: Now) -> Holds fails nothing 
 // Nor does their list change what a mutation replies, or what it saves outside that list. Each has
 // a function of its own, since one proof of them all is too long a search.
 
-pub fn add_item(theirs: HiddenList, user: User, id: Text, amount: Amount, later: Bool) -> Holds
+pub fn add_item(theirs: HiddenList, user: User, id: Text, amount: Amount) -> Holds fails nothing {
+  claim result
+
+  theirs.stays_in_lists(user, (db, tx) => lists.add(user, edit db, edit tx, id, amount))
+}
+
+pub fn restore_item(theirs: HiddenList, user: User, id: Text, need: lists.Need) -> Holds
     fails nothing {
   claim result
 
-  theirs.stays_in_lists(user, (db, tx) => lists.add(user, edit db, edit tx, id, amount, later))
+  theirs.stays_in_lists(user, (db, tx) => lists.restore(user, edit db, edit tx, id, need))
 }
 
 pub fn set_amount(theirs: HiddenList, user: User, id: Text, amount: Amount) -> Holds fails nothing {
@@ -183,7 +189,8 @@ pub fn buy_again(theirs: HiddenList, user: User, id: Text) -> Holds fails nothin
   theirs.stays_in_lists(user, (db, tx) => past_trips.buy_again(user, edit db, edit tx, id))
 }
 
-pub fn finish_trip(theirs: HiddenList, user: User, id: Text, seen: Map<Text, Amount>) -> Holds fails nothing {
+pub fn finish_trip(theirs: HiddenList, user: User, id: Text, seen: Map<Text, Amount>) -> Holds
+    fails nothing {
   claim result
 
   theirs.stays_private(user, (db, tx) => past_trips.finish(user, edit db, edit tx, id, seen))

@@ -131,7 +131,7 @@ test "a start is refused if any part of the plan has changed, even at the same t
     match change {
       :store => _ = report(town.bo, town.deli, town.coffee, pound, 7.00)
       :added_item => ann.send(Server.lists.add(town.oats, pound))
-      :removed_item => ann.send(Server.lists.remove(town.beans))
+      :removed_item => _ = ann.send(Server.lists.remove(town.beans))
       :amount => ann.send(Server.lists.set_amount(town.rice, amount(1.5, :lb)))
       :pack => {
         _ = town.bo.send(Server.reports.mark_gone(town.barn, town.beans, pound))
@@ -142,7 +142,7 @@ test "a start is refused if any part of the plan has changed, even at the same t
         _ = report(town.bo, town.barn, town.beans, pound, 2.50)
       }
       :empty_list => for id in [town.rice, town.beans, town.coffee] {
-        ann.send(Server.lists.remove(id))
+        _ = ann.send(Server.lists.remove(id))
       }
     }
 
@@ -345,7 +345,7 @@ test "a request that changes nothing leaves Undo possible" {
   play(() => {
     town = set_up_town()
     undo_id = town.ann.send(Server.shopping.done_here(town.start(), town.barn))
-    town.ann.send(Server.lists.remove(town.oats))
+    _ = town.ann.send(Server.lists.remove(town.oats))
     town.ann.send(Server.shopping.undo(undo_id))
     expect town.trip()?.total == 11.00
   })

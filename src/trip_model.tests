@@ -23,6 +23,7 @@ type Step =
   | add(good: Text, pounds: Int)
   | set_amount(good: Text, pounds: Int)
   | remove(good: Text)
+  | restore  // Undoes the latest removal, however long ago that was.
   | mark(good: Text, is_checked: Bool)
   | set_for_later(good: Text, is_for_later: Bool)
   | pay(good: Text, cents: Int?)
@@ -37,7 +38,7 @@ type Step =
 fn random_step(edit rng: Rng) -> Step {
   (store, good) = (store_names[rng.below(3)], goods[rng.below(4)])
   cents = if rng.chance(0.15) { none } else { some(1 + rng.below(3)) }
-  match rng.below(50) {
+  match rng.below(52) {
     0..=7 => :report(store, good, cents)
     8 => :retire_store(store, rng.chance(0.3))
     9 => :retire_good(good, rng.chance(0.3))
@@ -54,6 +55,7 @@ fn random_step(edit rng: Rng) -> Step {
     42 => :finish(none)
     48 => :finish(good)
     43..=47 => :set_for_later(good, rng.chance(0.4))
+    49..=50 => :restore
     else => :buy_again
   }
 }
@@ -83,6 +85,7 @@ data Model {
   retired: Set<Text> = Set(),
   mine: Mine = Mine {},
   undone: Mine? = none,
+  removed: (Text, Entry)? = none,
   past: List<(Map<Text, Entry>, List<Text>)> = [],
 }
 
@@ -143,7 +146,15 @@ fn Model.apply(edit self, step: Step, offered: [Text]) -> Bool {
     }
     :remove(good) => {
       if is_on_trip and entries.get(good)?.is_checked == true { return false }
-      @mine.entries.swap_remove(good)
+      if @mine.entries.swap_remove(good) is some(entry) { @removed = (good, entry) }
+    }
+    :restore => {
+      (good, entry) = copy (@removed else return true)
+      if @retired.has(good) { return false }
+      if entries.has(good) { return true }
+      @mine.entries[good] = entry
+      @place(good, entry.pounds)
+      _ = @apply(:mark(good, entry.is_checked), [])
     }
     :mark(good, is_checked) => {
       entry = entries.get(good) else return false
@@ -222,7 +233,12 @@ fn Model.finish(edit self, entries: Map<Text, Entry>) -> Bool {
 
 // ## The app
 
-data App { db: State = State {}, now: Moment = Moment.epoch() + 24h * 1_000, undo_id: Text = "" }
+data App {
+  db: State = State {},
+  now: Moment = Moment.epoch() + 24h * 1_000,
+  undo_id: Text = "",
+  removed: (Text, lists.Need)? = none,
+}
 
 fn in_pounds(pounds: Int) -> Amount {
   Amount { quantity: Hundredths.units(100 * pounds), unit: :lb }
@@ -262,7 +278,12 @@ fn App.apply(edit self, step: Step) {
     :retire_good(id, to) => _ = @db.staples.update(id, staple => { staple.is_retired = to })
     :add(good, pounds) => lists.add(ann, edit @db, edit tx, good, in_pounds(pounds))
     :set_amount(good, pounds) => lists.set_amount(ann, edit @db, edit tx, good, in_pounds(pounds))
-    :remove(good) => lists.remove(ann, edit @db, edit tx, good)
+    :remove(good) => if lists.remove(ann, edit @db, edit tx, good) is some(need) {
+      @removed = (good, need)
+    }
+    :restore => if copy @removed is some((good, need)) {
+      lists.restore(ann, edit @db, edit tx, good, need)
+    }
     :mark(good, to) => {
       seen = in_pounds(@entries().get(good)?.pounds else 1)
       lists.set_in_cart(ann, edit @db, edit tx, good, seen, to)

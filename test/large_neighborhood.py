@@ -122,6 +122,13 @@ def check_later():
     call("shopping/cancel", trip_id=trip)
 
 
+def check_undoing_a_removal():
+    listed = call("lists/mine")
+    staple = listed[0]["staple"]["id"]
+    timed("lists/restore", staple_id=staple, need=timed("lists/remove", staple_id=staple))
+    assert call("lists/mine") == listed
+
+
 def check_overfull_shelf(mal):
     """Mal marks each tray gone, and removing Mal's reports brings them all back, at $1 a pound."""
     admin, store = headers["cookie"], call("stores/list")[0]["id"]
@@ -159,4 +166,5 @@ with running(ADMIN):
     check()
     check_trips()
     check_later()
+    check_undoing_a_removal()
     check_overfull_shelf(mal)

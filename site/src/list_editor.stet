@@ -108,7 +108,7 @@ view ItemRow(item: Item) {
         aria-label="Remove {@name}"
         on.click={
           form.reset()  // Otherwise a refused number's message would outlast the row.
-          remove(item)
+          remove(item.staple)
         }
       >
         <Icon name={icons.x}/>
@@ -150,15 +150,12 @@ pub view LaterButton(item: Item, ...button) {
 }
 
 // This is outside the row, which is gone before its toast is.
-action remove(item: Item) {
+action remove(staple: Staple) {
   overlap if running
 
-  await Server.lists.remove(item.staple.id)
-  if item.staple.is_retired { return }
-  if await toasts.show_with_button("{item.staple.details.name} removed.", "Undo") {
-    await Server.lists.add(item.staple.id, item.amount, item.is_for_later)
-    if item.is_in_cart {
-      await Server.lists.set_in_cart(item.staple.id, item.amount, true)
-    }
+  removed = (await Server.lists.remove(staple.id)) else return
+  if staple.is_retired { return }
+  if await toasts.show_with_button("{staple.details.name} removed.", "Undo") {
+    await Server.lists.restore(staple.id, removed)
   }
 }

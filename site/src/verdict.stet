@@ -76,7 +76,7 @@ fn what_is_missing(compared: Comparison) -> Text? {
 view RetiredStaple(staple: Staple) {
   <div class="retired-staple">
     <p>"{staple.details.name} has been retired, so nobody can report its price."</p>
-    <button on.click={await Server.lists.remove(staple.id)}>
+    <button on.click={_ = await Server.lists.remove(staple.id)}>
       "Take {staple.details.name} off my list"
     </button>
   </div>
