@@ -1,6 +1,6 @@
-import test_tabs { open_tab }
+import test_tabs { BrowserTab, css, open_tab }
 import server/scenarios { TestClient, anonymous, checkpoint }
-import ./account { mailed_code, signed_in }
+import ./account { joined_as, mailed_code, signed_in }
 import ./main { play }
 import ./people
 import ./reset
@@ -36,6 +36,61 @@ test "an admin invites an organizer, demotes them, and disables them" with scena
     expect ann.send(Server.people.list()) fails e and e.kind is :forbidden
     office.click("Disable ann@example.com")
     expect ann.send(Server.people.list()) fails e and e.kind is :signed_out
+  })
+}
+
+// U+202E reverses the text that follows it.
+const false_name = "Ann (ann@example.com)\u{202E}"
+
+fn mals_role() -> Role? {
+  everyone = signed_in("admin").send(Server.people.list())
+  everyone.first_where(person => person.email == "mal@example.com")?.role
+}
+
+fn question(tab: BrowserTab) -> List<Text> { tab.texts(css("dialog h2")) }
+
+// Nothing else in the row is level with it.
+fn has_its_own_line(tab: BrowserTab, address: Str) -> Bool {
+  line = tab.bounding_box(css(".list li > div > *", text: address))
+  level = tab.bounding_boxes(css(".list li > div > *"))
+    .filter(box => { box.y < line.y + line.height and line.y < box.y + box.height })
+
+  level == [line]
+}
+
+test "a stranger's address has a line of its own" with scenarios, test_tabs {
+  width = each(1_280, 390)
+  play(() => {
+    _ = joined_as(false_name, mailbox: "mal")
+    tab = signed_in("admin").open_tab("/organize/people")
+    tab.resize(width, 800)
+    expect tab.is_visible("mal@example.com") and has_its_own_line(tab, "mal@example.com")
+  })
+}
+
+test "a new role, or removing someone's reports, is asked about by address"
+    with scenarios, test_tabs {
+  play(() => {
+    _ = joined_as(false_name, mailbox: "mal")
+    tab = signed_in("admin").open_tab("/organize/people")
+    for (role, article) in [(Role.admin, "an"), (Role.organizer, "an"), (Role.shopper, "a")] {
+      before = mals_role()
+      tab.click("Make mal@example.com {role.name}")
+      expect mals_role() == before
+        and question(tab) == ["Make mal@example.com {article} {role.name}?"]
+      tab.click("Cancel")
+      expect mals_role() == before
+      for step in ["Make mal@example.com {role.name}", "Change their role"] { tab.click(step) }
+      expect mals_role() == role
+    }
+
+    for step in ["Disable mal@example.com", "Remove the reports of mal@example.com"] {
+      tab.click(step)
+    }
+
+    expect question(tab) == ["Remove every price that mal@example.com has reported?"]
+    tab.click("Remove them")
+    expect tab.is_visible("The reports of mal@example.com have been removed.")
   })
 }
 
