@@ -94,6 +94,50 @@ test "a new role, or removing someone's reports, is asked about by address"
   })
 }
 
+// These can turn text around, break or fill a line, pile up over the next one, or pass for an
+// address.
+table Trick | text: Str {
+  override  | "\u{202E}"
+  isolate   | "\u{2067}"
+  escape    | "\u{2069}\u{202C}\u{202E}"
+  hebrew    | "\u{5D0}\u{5D1} "
+  new_line  | "\n\u{2029}"
+  wide      | "WWWWWWWWWWWWWWWWWWWWWWWW"
+  piled     | "a\u{30D}\u{30D}\u{30D}\u{30D}\u{30D}\u{30D}\u{30D}\u{30D}\u{30D}\u{30D}"
+  address   | " ann@example.com "
+}
+
+test "no name is refused, changes its row's address or gets into a question" (
+  tricks: [Trick; 4],
+  is_on_phone: Bool,
+) with scenarios, test_tabs {
+  set_time_limit(5m)
+  play(() => {
+    _ = joined_as("Ann" + tricks.map(trick => trick.text).join(""), mailbox: "mal")
+    _ = joined_as("Ann", mailbox: "lam")
+    tab = signed_in("admin").open_tab("/organize/people")
+    tab.resize(if is_on_phone { 390 } else { 1_280 }, 800)
+    expect tab.is_visible("mal@example.com") and has_its_own_line(tab, "mal@example.com")
+    expect not tab.overflows_horizontally(css("html, .list li, .list li > div > *"))
+
+    // It's drawn like an honest neighbor's address, which has the same letters.
+    boxes = ["mal", "lam"].map(
+      it => tab.bounding_box(css(".list li > div > *", text: "{it}@example.com"))
+    )
+    expect boxes[0].x == boxes[1].x and boxes[0].height == boxes[1].height
+
+    tab.click("Disable mal@example.com")
+    for button in ["Make mal@example.com admin", "Remove the reports of mal@example.com"] {
+      tab.click(button)
+      expect tab.has_text(css("dialog"), " mal@example.com ")
+        and not tab.has_text(css("dialog"), "Ann")
+      tab.click("Cancel")
+    }
+
+    expect mals_role() == :shopper
+  })
+}
+
 test "organizers can't give a role, or change their equals or an admin" with scenarios {
   play(() => {
     ((ann, _), _) = (invited("ann", :organizer), invited("bo", :organizer))
