@@ -42,6 +42,7 @@
 - A price that's too old to count is still shown on its shelf, grayed, until it's 180 days old.
 - When a report is removed, the one before it is the latest again. A staple's page lists its last 200 reports. An older one can still count, and can be overridden but not removed singly on the page.
 - Two people may share a name. So in a staple's list of reports, organizers and admins see each reporter's email address with the name, even if the reporter is disabled. Shoppers see only the name.
+- On People, each row begins with its address, on a line of its own that no name can change. No name is refused for what it holds. Changing someone's role, or removing all their reports, asks first, by address alone: "Make mal@example.com an admin?"
 - A disabled person's reports still count, until an organizer removes them, which they can do all at once.
 - A shelf is one staple at one store. A size counts there if its latest report is a price from the last month, so one that's marked gone or has lapsed holds no place.
 - A new price for a size that counts is always taken, and so is "No longer sold". While 12 or more count, a price for any other size is refused, even by "Same": "This shelf is full. Mark a size as no longer sold to make room."

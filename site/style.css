@@ -95,6 +95,15 @@ mark { padding: .1875rem .375rem; border-radius: 6px; background: var(--tint); c
 .sign-in-again::backdrop { background: var(--background) }
 fieldset[name=code] { display: contents }
 
+/* People. An address comes first and is never cut off. A name is clipped, since its accents can pile up over other lines. */
+.person > *, dialog h2, .toast { overflow-wrap: anywhere }
+.person > .address { font-weight: 600 }
+.person-name { overflow: hidden }
+
+@media (max-width: 48rem) {
+  .list > li > .person { flex-basis: 100% }
+}
+
 /* Organizing */
 .subnav { display: flex; gap: 1.5rem; border-bottom: 1px solid var(--border) }
 .subnav a { padding-block: .5rem; color: var(--muted-foreground); font-weight: 500; text-decoration: none }

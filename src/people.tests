@@ -33,6 +33,7 @@ test "an admin invites an organizer, demotes them, and disables them" with scena
     ann = signed_in("ann")
     expect ann.send(Server.people.list()).size == 2
     office.click("Make ann@example.com shopper")
+    office.click("Change their role")
     expect ann.send(Server.people.list()) fails e and e.kind is :forbidden
     office.click("Disable ann@example.com")
     expect ann.send(Server.people.list()) fails e and e.kind is :signed_out
@@ -91,6 +92,26 @@ test "a new role, or removing someone's reports, is asked about by address"
     expect question(tab) == ["Remove every price that mal@example.com has reported?"]
     tab.click("Remove them")
     expect tab.is_visible("The reports of mal@example.com have been removed.")
+  })
+}
+
+test "on a phone, a long address is shown in full wherever it's named" with scenarios, test_tabs {
+  play(() => {
+    _ = joined_as("Ann", mailbox: "stranger".repeat(7))
+    (tab, address) =
+      (signed_in("admin").open_tab("/organize/people"), "{"stranger".repeat(7)}@example.com")
+    tab.resize(390, 800)
+    for step in [
+      "Disable {address}",
+      "Remove the reports of {address}",
+      "Remove them",
+      "Make {address} admin",
+    ] {
+      tab.click(step)
+    }
+
+    expect question(tab) == ["Make {address} an admin?"] and tab.has_text(css(".toast"), address)
+    expect not tab.overflows_horizontally(css("html, .address, dialog, dialog h2, .toast"))
   })
 }
 

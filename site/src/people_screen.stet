@@ -43,8 +43,9 @@ view PeopleScreen() at "/organize/people" in Organize {
 
 view PersonRow(person: Person, is_admin: Bool) {
   <li tabindex="-1">
-    <div>
-      "{person.name} ({person.email})"
+    <div class="person">
+      <div class="address" dir="ltr">{person.email}</div>
+      <div class="person-name">{person.name}</div>
       <small>
         {person.role.name}
         if person.is_invited { ", invited" }
@@ -52,12 +53,7 @@ view PersonRow(person: Person, is_admin: Bool) {
     </div>
     if person.may_change {
       for role in Role.all.filter(it => is_admin and it != person.role) key role {
-        <button
-          aria-label="Make {person.email} {role.name}"
-          on.click={await Server.people.set_role(person.id, role)}
-        >
-          "Make {role.name}"
-        </button>
+        <MakeRole person={person} role={role}/>
       }
       verb = if person.is_disabled { "Enable" } else { "Disable" }
       <button
@@ -79,11 +75,32 @@ view PersonRow(person: Person, is_admin: Bool) {
   </li>
 }
 
+// These two ask by address alone, since anyone can choose a name that passes for a neighbor.
+view MakeRole(person: Person, role: Role) {
+  <button
+    aria-label="Make {person.email} {role.name}"
+    on.click={
+      question = "Make {person.email} {with_article(role)}?"
+      if await dialog.confirm(question, accept: "Change their role") {
+        await Server.people.set_role(person.id, role)
+      }
+    }
+  >
+    "Make {role.name}"
+  </button>
+}
+
+table with_article(role: Role) -> Str {
+  :shopper   => "a shopper"
+  :organizer => "an organizer"
+  :admin     => "an admin"
+}
+
 view RemoveReports(person: Person) {
   <button
     aria-label="Remove the reports of {person.email}"
     on.click={
-      question = "Remove every price that {person.name} has reported?"
+      question = "Remove every price that {person.email} has reported?"
       if await dialog.confirm(
         question,
         "This can't be undone.",
@@ -91,7 +108,7 @@ view RemoveReports(person: Person) {
         is_destructive: true,
       ) {
         await Server.reports.remove_all_by(person.id)
-        toasts.show("{person.name}'s reports have been removed.")
+        toasts.show("The reports of {person.email} have been removed.")
       }
     }
   >
