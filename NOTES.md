@@ -86,7 +86,7 @@
 - Undo restores the trip to exactly what it was before the latest "Not here" or "Done here", and goes back no further. It's refused once I've changed an item, an amount, a check mark, a mark for later or what I paid, even if I've changed that back. Reports, retirements and time don't stop it.
 - A check mark or a "Not here" from a trip's page that shows the item at a stop that it has left is refused. So are "Not here", "Done here", Undo, what I paid, "Finish trip" and "Cancel trip", once that trip has ended.
 - Stops stay in the route's order. Undo is in a toast, and at the foot of My trip for as long as it would work.
-- For a checked item I can type what I paid in all, from $0.00 to $9,999.99, or leave it blank. Totals use that, or else its planned cost. Unchecking forgets it. No toast covers that field or its buttons.
+- For a checked item I can type what I paid in all, from $0.00 to $9,999.99, or leave it blank. Totals use that, or else its planned cost. Unchecking forgets it. No toast covers that field or its buttons, though a refusal's message can.
 - A checked item can't be removed or marked for later, and its amount can't be changed: "Uncheck Rice on your trip first." Removing any other takes it off the trip.
 - Nothing on a trip makes a price report.
 - "Finish trip" goes by the boxes that my page shows, and needs one that's checked. Check marks that are only slow count, and so do another device's once my page shows them. Checked items leave my list, and the rest stay.

@@ -1,6 +1,6 @@
 # Neighborhood Price Book
 
-Neighbors report the pack sizes and prices that they see on the shelf, and each keeps a private shopping list. The app charts what that list costs at every store, finds the cheapest pair of stores, and says what to buy at each and whether the extra stop is worth the trip. An item that can wait is marked for later, and is left out of all that. A shopper can then start that trip, which stays put while they shop, and is kept with what they paid once they finish. NOTES.md has its rules.
+Neighbors report the pack sizes and prices that they see on the shelf, and each keeps a private shopping list. The app charts what that list costs at every store, finds the cheapest pair of stores, and says what to buy at each and whether the extra stop is worth the trip. An item that can wait is marked for later, and is left out of the totals and routes, though nothing is named the cheapest without a price for it. A shopper can then start that trip, which stays put while they shop, and is kept with what they paid once they finish. NOTES.md has its rules.
 
 ## Starting it
 It's written in Stet, and needs Node 22.15 or later to build and test.
@@ -13,16 +13,26 @@ Open http://127.0.0.1:8081 and sign in. Under Organize, list your stores and sta
     stet test --thorough --scripts
     stet accept    # after a saved type changes
 
+## Known limits
+- **Above $200 for one item, the search for packs is limited,** so a dearer store can be named the cheapest, with no warning. For such an item, look at the shelves on its page under Prices.
+- **False reports count at once,** and anyone may join. One can steer everyone's comparison, or several can fill a shelf. Report the right price or "No longer sold", which also works on a report that's too far back to be listed. An organizer can disable the reporter and remove all their reports, and share/joining.stet can require an invitation.
+- **A retired staple's wrong price still counts,** until it lapses, and no screen removes that one report. An organizer can restore the staple, remove the report and retire it again.
+- **A delayed uncheck from an earlier trip can land on the next one,** if another device started that meanwhile. Check the item again.
+- **On a phone, a refusal's message can cover the field for what you paid.** Dismiss it first.
+- **Reloading while the Undo toast of a report, "Same", "Not here" or "Done here" shows gives a needless warning** that the change may not have been saved. It was. Wait for the toast to go, or ignore the warning.
+- **Searching a staple's reports doesn't find "$0.12" or "No longer sold".** Leave out the dollar sign, and sort by price to bring the "No longer sold" rows together.
+
 ## What's proved
 The proofs are about the server, so they don't cover what the page shows, or a press that never reaches the server. They don't rule out a panic or a call that never ends, and they take Stet's word for its store and for who is signed in.
 
 **The comparison that you're sent** (`mine` in src/comparison.stet), whatever is saved:
-- **It has your list, less what's marked for later.** Each unmarked item whose staple is in the book, retired or not, is there once, with its amount and check mark, and nothing else is. So a marked item is in no total and on no route, and you're told how many there are. If all are marked, there's no comparison. The lines below are about the unmarked items.
+- **It has your list, less what's marked for later.** Each unmarked item whose staple is in the book, retired or not, is there once, with its amount and check mark, and nothing else is. So a marked item is in no total and on no route, and you're told how many there are. If all are marked, there's no comparison. The lines below are about the unmarked items, apart from the next.
+- **A store or a pair is only sent as the cheapest if it has a recent price for everything on your list, marked or not.** A pair needs one at either store. Otherwise its route comes with marked items that it really has no price for. That it names all of those, and that the page badges just the routes that come with none, is only tested.
 - **Prices are the latest, and recent.** Each pack's price was reported at that store in the last 30 days, and its size hasn't been reported there since. No such price is overlooked, and a retired store has none. If two reports of one size disagree and have exactly the same time, it's only tested that the one saved last counts.
 - **Whole packs cover each amount,** and the cost is their sum. Units convert by their legal definitions (share/amounts.stet).
-- **If an item is shown at $200 or less, no packs at that store cover it for less.** Above that, no one size does, and nor does any mix within NOTES.md's limits. A mix beyond those can be cheaper, and then the wrong store can be named the cheapest. On a shelf with over 12 sizes, those mixes are only tested.
-- **A route buys each item at exactly one stop,** and enough of it, at that store's recent prices. So a store or a pair that lacks a price is never named the cheapest. Each stop's items add up to its total, and the stops add up to the route's.
-- **No store or pair that prices the whole list is cheaper than the one that's named,** going by those costs. A store is named whenever one prices everything. A pair is named exactly when one prices everything for less than any such store, and it has two stops.
+- **If an item is shown at $200 or less, no packs at that store cover it for less.** Above that, no one size does, and nor does any mix within NOTES.md's limits. A mix beyond those can be cheaper, and then the route can go to the wrong store. On a shelf with over 12 sizes, those mixes are only tested.
+- **A route buys each item at exactly one stop,** and enough of it, at that store's recent prices. Each stop's items add up to its total, and the stops add up to the route's.
+- **No store that prices every item is cheaper than the route with one stop, and no such pair is cheaper than both routes,** going by those costs. There's a route with one stop whenever a store prices everything. There's one with two exactly when a pair prices everything for less than any such store.
 - **Whether a second stop is worth it follows from that store and that pair** (src/trips.stet). With both, the saving is the difference of their totals, and it's worth it exactly if that's at least what you ask a stop to save. With only a store, a second stop saves nothing. With only a pair, the list takes two stops. With neither, there aren't enough prices.
 - **The chart has each store in use once,** with the total of what it prices, and each item that it doesn't.
 
@@ -31,9 +41,10 @@ The proofs are about the server, so they don't cover what the page shows, or a p
 - **"Buy later" and "Buy now" keep every item on your list, in its amount,** and mark or uncheck no other. No item is ever both marked and checked. That a mark lasts through a new amount, canceling and "Buy again" is only tested.
 - **On a trip, each item is at one of your stops, in enough whole packs, or else still needed and unchecked.** One that's marked for later is always still needed, so it adds nothing to the total. Nothing unchecked is at a closed stop or has an amount paid, and nothing is on the trip that isn't on your list. Every change keeps all of this true, Undo included.
 - **When an item needs a stop, it goes to the one that covers it for least** (src/placing.stet), with packs and prices as in the comparison. That leaves out closed stops, retired stores, and any where you've said "Not here" for it. It's still needed only if none of the rest has a price. Three things are only tested: which changes make an item need a stop, who wins a tie, and that the trip remembers your closed stops and each "Not here".
-- **Changing one item moves no other.** Adding, removing, checking, unchecking, marking or unmarking an item, changing its amount, typing what you paid and "Not here" all keep the trip's stores, and every other item's store, packs and cost. "Not here" never leaves its item at that store.
+- **Changing one item moves no other.** Adding, removing, restoring, checking, unchecking, marking or unmarking an item, changing its amount, typing what you paid and "Not here" all keep the trip's stores, and every other item's store, packs and cost. "Not here" never leaves its item at that store.
 - **Closing a stop moves only what's unchecked there.** That "Done here" closes the stop that you pressed, and does nothing more, is only tested.
-- **Finishing takes just the checked items off your list** (src/past_trips.stet), going by the check marks that have reached the server.
+- **Undoing a removal brings back what was removed** (src/lists.stet). Removing an item answers with its saved amount, check mark and mark for later. Restoring that answer lists the item with just those, and changes no other, unless it has been listed again. The exception is that it comes back unchecked if no stop of a trip has it. That the page passes the answer back, and that a valid Undo isn't refused, is only tested.
+- **A finished trip has as bought just the items that "Finish trip" sent as checked,** in those amounts, and just the checked items leave your list (src/past_trips.stet). That's checked on every call, by refusing any other. That the page sends the boxes that it shows, and that matching ones aren't refused, is only tested.
 
 **A trip that you've started is sent to you as it's saved** (`mine` in src/shopping.stet), whatever has been reported or retired since, and however much time has passed. Each item is at its saved stop with its saved packs, or under "Still needed". It counts for what you paid, or else its planned cost, and those add up to each stop's total and the trip's.
 
@@ -53,7 +64,7 @@ Each change is checked against the rules in src/state.stet before it's saved. On
 - The rest of a trip: that it starts as the plan that you saw, each refusal, "Now $1.50", the amount so far, that Undo is exact and which changes stop it, canceling, what a past trip records, the limit of 50 and "Buy again". src/trip_model.tests compares most of that with a plain model, over random steps. The built server also takes 80 items on 51 trips, and marks them all for later on another.
 - That the routes for accounts give no list or trip away, and that only organizers see email addresses. src/privacy.tests plays each scene twice and compares every route's replies, varying whether there's a list, its staples, an amount, a check mark, a mark for later, the least saving, whether its owner has gone shopping, an address, or which of two namesakes made a report.
 - That each mutation accepts a valid request, and saves what was asked for.
-- Everything on the page. Its figures, tables and bars are read back and compared with answers that were worked out by hand.
+- Everything on the page. Its figures, tables and bars are read back and compared with answers that were worked out by hand. Random scenes also check that a finished trip follows the boxes that showed, that a row saves the number and unit that were entered, and that a removal's Undo loses no change, all on bad networks, and that no name disturbs an address on People.
 - The price book's screens and unit prices, accounts and each refusal's words, and what happens with lost replies, restarts and people who act at once.
 
 ## Reading it

@@ -55,7 +55,7 @@ export query mine(user: User, db: State, now: Now) -> Comparison? {
       and if sent.two_stops is some(route) { buys_each_once(route, sent.lines) }
   }
 
-  // No store or pair is cheaper than the one that's named.
+  // No store or pair is cheaper than the routes that are offered.
   claim if succeeds and result is some(sent) {
     is_cheapest_store(sent.one_stop, sent.lines)
       and is_cheapest_pair(sent.two_stops, sent.one_stop, sent.lines)

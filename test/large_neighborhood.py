@@ -113,7 +113,7 @@ def check_later():
 
     set_for_later(first, True)
     compared = compare()
-    assert compared["later_count"] == STAPLES // 2
+    assert compared["later_count"] == STAPLES // 2 and compared["one_stop_lacks"] == []
     assert compared["one_stop"]["total"] == call("shopping/mine")["total"] == STAPLES // 2 * 31
     set_for_later(second, True)
     assert compare() is None and call("shopping/mine")["total"] == 0
