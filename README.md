@@ -2,12 +2,18 @@
 
 Neighbors report the pack sizes and prices that they see on the shelf, and each keeps a private shopping list. The app charts what that list costs at every store, finds the cheapest pair of stores, and says what to buy at each and whether the extra stop is worth the trip. An item that can wait is marked for later, and is left out of the totals and routes, though nothing is named the cheapest without a price for it. A shopper can then start that trip, which stays put while they shop, and is kept with what they paid once they finish. NOTES.md has its rules.
 
+## Who may do what
+- A **visitor** can join or sign in, and sees nothing else. Anyone with a working email address may join.
+- A **shopper** sees the stores, the staples and every price report, with its reporter's name. They report prices, take back their own reports, keep one list, and take it on trips.
+- An **organizer** is a shopper who also lists the stores and staples, removes anyone's wrong report, invites and disables shoppers, and can load sample data into an empty book.
+- An **admin** is an organizer who also gives out roles. Admins can demote or disable each other.
+
 ## Starting it
 It's written in Stet, and needs Node 22.15 or later to build and test.
 
     ADMIN_EMAIL=you@example.com ADMIN_PASSWORD=… stet run --watch
 
-Open http://127.0.0.1:8081 and sign in. Under Organize, list your stores and staples or load the sample, and make other people organizers. Neighbors join with a mailed code, which `stet run` prints. Admins can demote or disable each other. The server also starts with no settings, but then has no organizer.
+Open http://127.0.0.1:8081 and sign in. Under Organize, list your stores and staples or load the sample, and make other people organizers. Neighbors join with a mailed code, which `stet run` prints. The server also starts with no settings, but then has no organizer.
 
     stet prove --thorough
     stet test --thorough --scripts
