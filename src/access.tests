@@ -1,15 +1,16 @@
 import calls { Edit }
 import server/access_test { Customer }
 import server/scenarios { TestClient }
-import ./account { joined, signed_in }
 import ./comparison
+import ./helpers/book { amount, mart_and_rice, report }
+import ./helpers/users { invited, joined, signed_in }
 import ./lists
 import ./main { play }
 import ./past_trips
-import ./people { invited }
-import ./reports { mart_and_rice, report }
+import ./people
+import ./reports
 import ./shopping
-import ./staples { amount }
+import ./staples
 import ./stores
 
 // This fails if a shopper can see or change what's another's, or use what's only for organizers. It

@@ -3,11 +3,12 @@ import test_tabs { BrowserTab, css }
 import server/scenarios { TestClient, becomes_true, wait }
 import ../share/amounts { Quantity }
 import ../share/money { Price }
-import ./account { joined, signed_in }
+import ./helpers/book { add_staple, add_store, amount, mart_and_rice, pound, report }
+import ./helpers/users { joined, signed_in }
 import ./main { play }
-import ./reports { mart_and_rice, report }
-import ./staples { add_staple, amount }
-import ./stores { add_store }
+import ./reports
+import ./staples
+import ./stores
 
 with scenarios, test_tabs
 
@@ -239,7 +240,6 @@ test "an empty book and an empty list each say what to do next" {
 
 // ## Retired staples
 
-const pound = amount(1, :lb)
 const no_verdict = "There aren't enough recent prices to say"
 const oats_is_retired = "Oats has been retired, so nobody can report its price."
 

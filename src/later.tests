@@ -2,16 +2,17 @@
 import tasks
 import test_tabs { BrowserTab, css }
 import server/scenarios { becomes_true, kill, wait }
-import ./account { signed_in }
 import ./comparison { chart, verdict }
+import ./helpers/book { add_staple, amount, pound, report }
+import ./helpers/users { signed_in }
 import ./lists
 import ./main { play }
-import ./shopping { Town, places, pound, set_up_town, summary }
-import ./staples { add_staple, amount }
 import ./past_trips { buy_again_button, record }
-import ./reports { report }
 import ./price_book
+import ./reports
 import ./sample
+import ./shopping { Town, places, set_up_town, summary }
+import ./staples
 
 with scenarios, test_tabs
 

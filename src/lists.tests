@@ -2,11 +2,11 @@ import random
 import tasks
 import test_tabs { BrowserTab, css, open_blank_tab }
 import server/scenarios { TestClient, becomes_true, kill, start, wait }
-import ./account { joined, sign_in_by_form, signed_in }
+import ./helpers/book { add_staple, amount, mart_and_rice }
+import ./helpers/users { joined, sign_in_by_form, signed_in }
 import ./main { play }
-import ./reports { mart_and_rice }
-import ./staples { add_staple, amount }
 import ./sample
+import ./staples
 
 with scenarios
 

@@ -1,7 +1,7 @@
 // Scenes run the real main on a simulated network, disk and clock.
 import test_tabs { css }
 import server/scenarios
-import ./account { joined, signed_in }
+import ./helpers/users { joined, signed_in }
 import ./sample
 
 // Starts the server and runs a scene. Put any settings that the server needs here, as in "LIMIT=5".

@@ -7,8 +7,8 @@ import server/saved_state
 import ../share/amounts { Amount, Unit }
 import ../share/money { Usd }
 import ./comparison { Comparison, Route }
+import ./helpers/book { amount, today }
 import ./lists
-import ./staples { amount }
 import ./state { State }
 import ./trips { Verdict }
 
@@ -226,8 +226,6 @@ fn Town.answer(self) -> Answer? {
 }
 
 // ## The app
-
-const today = Moment.epoch() + 24h * 1_000
 
 // A store's id is its name, so the ids aren't in order by name.
 fn saved_book(town: Town) -> State {

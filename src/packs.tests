@@ -1,7 +1,7 @@
 import random
 import ../share/amounts { Hundredths, Quantity, Unit }
 import ../share/money { Price }
-import ./staples { amount }
+import ./helpers/book { amount }
 
 fn offer(quantity: Quantity, unit: Unit, price: Price) -> Offer {
   Offer { pack: amount(quantity, unit), price }

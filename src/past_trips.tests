@@ -3,11 +3,11 @@ import tasks
 import test_tabs { BrowserTab, css }
 import server/scenarios { TestClient, becomes_true, wait }
 import ../share/amounts { Amount }
-import ./account { signed_in }
+import ./helpers/book { amount, pound, report }
+import ./helpers/users { signed_in }
 import ./main { play }
-import ./reports { report }
-import ./shopping { Town, places, pound, set_up_town, summary, type_paid }
-import ./staples { amount }
+import ./shopping { Town, places, set_up_town, summary, type_paid }
+import ./staples
 
 with scenarios, test_tabs
 

@@ -1,11 +1,10 @@
 import calls { Edit }
-import test_tabs { css }
+import test_tabs
 import server/scenarios
+import ./helpers/book { amount, pound, report }
 import ./lists
 import ./main { play }
-import ./reports { report }
-import ./shopping { places, pound, set_up_town, summary }
-import ./staples { amount }
+import ./shopping { places, set_up_town, summary }
 
 with scenarios, test_tabs
 

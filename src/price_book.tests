@@ -1,16 +1,15 @@
 import test_tabs { BrowserTab, css }
 import server/scenarios { becomes_true, wait }
-import ./account { joined, joined_as, signed_in }
+import ./helpers/book { add_staple, add_store, amount, in_pounds, mart_and_rice, pound, report }
+import ./helpers/users { id_of, invited, joined, joined_as, signed_in }
 import ./main { play }
-import ./people { id_of, invited }
-import ./reports { mart_and_rice, report }
+import ./people
+import ./reports
 import ./roles
-import ./staples { add_staple, amount }
-import ./stores { add_store }
+import ./staples
+import ./stores
 
 with scenarios, test_tabs
-
-const pound = amount(1, :lb)
 
 fn tags(tab: BrowserTab) -> List<Text> {
   tab.texts(css(".tag .price, .tag .pack, .tag .unit-price"))
@@ -66,9 +65,7 @@ test "a price stops counting after a month, until a neighbor says that it's the 
 test "a shelf takes a new price after its old tags are cleared away" {
   play(() => {
     ((mart, rice), ann) = (mart_and_rice(), joined("ann"))
-    for pounds in 1..=12 {
-      _ = report(ann, mart, rice, amount(pound.quantity * pounds, :lb), 1.00)
-    }
+    for pounds in 1..=12 { _ = report(ann, mart, rice, in_pounds(pounds), 1.00) }
 
     wait(24h * 31)
     tab = joined("bo").open_tab("/stores/{mart}")

@@ -4,15 +4,16 @@ import calls { Edit }
 import test_tabs
 import server/scenarios { Reply, TestClient, anonymous, checkpoint }
 import server/two_worlds { Worlds }
-import ./account { joined, joined_as, mailed_code, signed_in }
+import ./helpers/book { amount, report }
+import ./helpers/users { invited, joined, joined_as, mailed_code, signed_in }
 import ./main { play }
 import ./past_trips
-import ./people { invited }
-import ./reports { report }
+import ./people
+import ./reports
 import ./reset
 import ./sample
 import ./shopping
-import ./staples { amount }
+import ./staples
 import ./stores
 
 with scenarios

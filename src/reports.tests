@@ -3,34 +3,18 @@ import tasks
 import test_tabs { css }
 import server/saved_state
 import server/scenarios { TestClient, anonymous, kill, start, wait }
-import ./account { joined, signed_in }
-import ./main { play }
-import ./people { invited }
-import ./staples { add_staple, amount }
-import ./stores { add_store }
-import ./lists
 import ./comparison
+import ./helpers/book { add_staple, add_store, amount, in_pounds, mart_and_rice, pound, report }
+import ./helpers/users { invited, joined, signed_in }
+import ./lists
+import ./main { play }
+import ./people
 import ./price_book
+import ./staples
+import ./stores
 
 with scenarios
 
-pub fn report(
-  shopper: TestClient,
-  store_id: Str,
-  staple_id: Str,
-  pack: Amount,
-  price: Price,
-) -> Text {
-  shopper.send(Server.reports.add(store_id, staple_id, Sighting { pack, price }))
-}
-
-// Lists one store and one staple, and returns their ids.
-pub fn mart_and_rice() -> (Text, Text) {
-  admin = signed_in("admin")
-  (add_store(admin, "Mart"), add_staple(admin, "Rice", :lb))
-}
-
-const pound = amount(1, :lb)
 const shelf_is_full = "This shelf is full. Mark a size as no longer sold to make room."
 
 test "a report can be removed by just those who are offered that" {
@@ -76,9 +60,7 @@ test "a report that makes no sense is refused, with the reason" {
 test "a shelf with twelve sizes takes new prices, but no more sizes" {
   play(() => {
     ((mart, rice), ann) = (mart_and_rice(), joined("ann"))
-    for pounds in 1..=12 {
-      _ = report(ann, mart, rice, amount(pound.quantity * pounds, :lb), 1.00)
-    }
+    for pounds in 1..=12 { _ = report(ann, mart, rice, in_pounds(pounds), 1.00) }
 
     expect report(ann, mart, rice, amount(13, :lb), 1.00) fails e and e.message == shelf_is_full
     _ = report(ann, mart, rice, amount(16, :oz), 2.00)
@@ -245,7 +227,7 @@ test "a change is refused just if it adds a size to twelve or more that count" (
     for _ in 0..50 {
       (counting, pounds) = (sizes_that_count(sent, day), 1 + rng.below(20))
       pack = if rng.chance(0.5) {
-        amount(pound.quantity * pounds, :lb)
+        in_pounds(pounds)
       } else {
         amount(pound.quantity * pounds * 16, :oz)
       }

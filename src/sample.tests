@@ -1,6 +1,6 @@
 import test_tabs { css }
 import server/scenarios
-import ./account { joined, signed_in }
+import ./helpers/users { joined, signed_in }
 import ./main { play }
 
 test "an organizer can load the sample, but only into an empty book" with scenarios, test_tabs {

@@ -1,9 +1,7 @@
 import server/saved_state
+import ./helpers/book { amount, pound, today }
 import ./reports { Sighting }
-import ./staples { amount }
 
-const today = Moment.epoch() + 24h * 1_000
-const pound = amount(1, :lb)
 const sack = amount(5, :lb)
 
 fn seen(pack: Amount, price: Price?, age: Duration) -> Report {

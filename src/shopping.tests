@@ -2,16 +2,15 @@ import calls { Edit }
 import tasks
 import test_tabs { BrowserTab, css }
 import server/scenarios { TestClient, becomes_true, kill, wait }
-import ./account { joined, signed_in }
+import ./helpers/book { add_staple, add_store, amount, pound, report }
+import ./helpers/users { joined, signed_in }
 import ./main { play }
 import ./past_trips
-import ./reports { report }
-import ./staples { add_staple, amount }
-import ./stores { add_store }
+import ./reports
+import ./staples
+import ./stores
 
 with scenarios, test_tabs
-
-pub const pound = amount(1, :lb)
 
 pub data Town {
   admin: TestClient,

@@ -1,16 +1,10 @@
 import test_tabs { css }
-import server/scenarios { TestClient }
-import ../share/amounts { Quantity, Unit }
-import ./account { joined, signed_in }
+import server/scenarios
+import ./helpers/book { add_staple, amount }
+import ./helpers/users { joined, signed_in }
 import ./main { play }
 
 with scenarios
-
-pub fn amount(quantity: Quantity, unit: Unit) -> Amount { Amount { quantity, unit } }
-
-pub fn add_staple(organizer: TestClient, name: Str, unit: Unit, aisle: Aisle = :pantry) -> Text {
-  organizer.send(Server.staples.add(Details { name, aisle, usual: amount(1, unit) }))
-}
 
 const rice = Details { name: "Rice", aisle: :pantry, usual: amount(1, :lb) }
 

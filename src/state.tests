@@ -1,8 +1,8 @@
 // These tests break each rule in `State.rules` on purpose. The mutations never do, so nothing else
 // would notice if a rule were weakened or removed. The same works for a rule that you add.
+import ./helpers/book { amount, pound }
 
-const pound = Amount { quantity: 1, unit: :lb }
-const liter = Amount { quantity: 1, unit: :liter }
+const liter = amount(1, :liter)
 const rice = Staple { name: "Rice", aisle: :pantry, usual: pound }
 
 const anns_report = Report {

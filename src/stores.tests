@@ -1,12 +1,8 @@
 import test_tabs { css, open_tab }
-import server/scenarios { TestClient, anonymous }
-import ./account { join_by_form, joined, signed_in }
+import server/scenarios { anonymous }
+import ./helpers/book { add_store }
+import ./helpers/users { invited, join_by_form, joined, signed_in }
 import ./main { play }
-import ./people { invited }
-
-pub fn add_store(organizer: TestClient, name: Str) -> Text {
-  organizer.send(Server.stores.add(Details { name, address: "" }))
-}
 
 test "a newcomer sees the stores by name, until they sign out" with scenarios, test_tabs {
   play(() => {

@@ -4,9 +4,9 @@ import calls { Edit }
 import random { Rng }
 import server/backend
 import server/saved_state
-import ../share/amounts { Amount, Hundredths }
 import ../share/money { Usd }
 import ./comparison
+import ./helpers/book { in_pounds, report, today }
 import ./lists
 import ./past_trips
 import ./shopping
@@ -235,13 +235,9 @@ fn Model.finish(edit self, entries: Map<Text, Entry>) -> Bool {
 
 data App {
   db: State = State {},
-  now: Moment = Moment.epoch() + 24h * 1_000,
+  now: Moment = today,
   undo_id: Text = "",
   removed: (Text, lists.Need)? = none,
-}
-
-fn in_pounds(pounds: Int) -> Amount {
-  Amount { quantity: Hundredths.units(100 * pounds), unit: :lb }
 }
 
 fn App.new() -> App {
