@@ -1,15 +1,13 @@
 import calls { Edit }
 import server/access_test { Customer }
 import server/scenarios { TestClient }
-import ./comparison
 import ./helpers/book { amount, mart_and_rice, report }
+import ./helpers/shoppers { go_shopping }
 import ./helpers/users { invited, joined, signed_in }
 import ./lists
 import ./main { play }
-import ./past_trips
 import ./people
 import ./reports
-import ./shopping
 import ./staples
 import ./stores
 
@@ -64,7 +62,7 @@ fn set_up_users(name: Str) -> Customer {
   for to in [true, false] { user.send(Server.lists.set_for_later(staple, to)) }
   removed = user.send(Server.lists.remove(staple)) else panic("it was listed")
   user.send(Server.lists.restore(staple, removed))
-  take_trips(user, store, staple)
+  _ = go_shopping(user)
   Customer {
     people: [user],
     staff: [copy admin, copy clerk],  // They may see every user's data.
@@ -72,25 +70,6 @@ fn set_up_users(name: Str) -> Customer {
     refused: [(signed_out, "/_calls/account/my_name"), (clerk, only_for_admins)],
     leavers: [(leaver, admin.new_call(Server.people.set_disabled(leaver_id, true)))],
   }
-}
-
-// This uses each route for trips, and leaves one trip finished and another under way.
-fn take_trips(user: TestClient, store: Text, staple: Text) {
-  route = user.send(Server.comparison.mine())?.one_stop else panic("the store has a price")
-  canceled = user.send(Server.shopping.start(route))
-  user.send(
-    Server.shopping.undo(user.send(Server.shopping.not_here(canceled, store, staple)).undo_id)
-  )
-  _ = user.send(Server.shopping.done_here(canceled, store))
-  user.send(Server.shopping.cancel(canceled))
-  user.send(Server.lists.empty_cart())
-
-  finished = user.send(Server.shopping.start(route))
-  user.send(Server.lists.set_in_cart(staple, amount(4, :lb), true, store))
-  _ = user.send(Server.shopping.set_paid(finished, staple, Edit.of(none, some(3.75))))
-  user.send(Server.past_trips.finish(finished, past_trips.check_marks(user)))
-  _ = user.send(Server.past_trips.buy_again(finished))
-  _ = user.send(Server.shopping.start(route))
 }
 
 // Runs a scene on a server with one store and one staple, which all its users share.

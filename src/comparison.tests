@@ -4,6 +4,7 @@ import server/scenarios { TestClient, becomes_true, wait }
 import ../share/amounts { Quantity }
 import ../share/money { Price }
 import ./helpers/book { add_staple, add_store, amount, mart_and_rice, pound, report }
+import ./helpers/screens { banner, chart }
 import ./helpers/users { joined, signed_in }
 import ./main { play }
 import ./reports
@@ -12,7 +13,7 @@ import ./stores
 
 with scenarios, test_tabs
 
-data Town {
+data MixedPacks {
   ann: TestClient,
   barn: Text,
   deli: Text,
@@ -22,15 +23,15 @@ data Town {
   rice: Text,
 }
 
-// Ann needs 18 eggs, a gallon of milk and 3 lb of rice. The Mart is the cheapest store, but isn't
-// in the cheapest pair.
+// Unlike the town's, these shelves have packs of several sizes and units. Ann needs 18 eggs, a
+// gallon of milk and 3 lb of rice. The Mart is the cheapest store, but isn't in the cheapest pair.
 //
 //           Barn              Deli                     Mart
 //   Eggs    no price          3.00 + 2.00 = 5.00       2 × 3.50 = 7.00
 //   Milk    2.50              2 × 3.00 = 6.00          4.00
 //   Rice    2 × 0.75 = 1.50   3 × 3.00 = 9.00          5.00
 //   Total   4.00              20.00                    16.00
-fn set_up_town() -> Town {
+fn MixedPacks.new() -> MixedPacks {
   (admin, ann) = (signed_in("admin"), joined("ann"))
   (mart, barn, deli) =
     (add_store(admin, "Mart"), add_store(admin, "Barn"), add_store(admin, "Deli"))
@@ -49,21 +50,14 @@ fn set_up_town() -> Town {
   ann.send(Server.lists.add(rice, amount(3, :lb)))
   ann.send(Server.lists.add(eggs, amount(18, :count)))
   ann.send(Server.lists.add(milk, amount(1, :gallon)))
-  Town { ann, barn, deli, mart, eggs, milk, rice }
+  MixedPacks { ann, barn, deli, mart, eggs, milk, rice }
 }
 
 // ## The chart
 
-// Each bar's name, badge and total.
-pub fn chart(tab: BrowserTab) -> List<Text> {
-  List.filled_by(tab.count(css(".chart li")), i => {
-    tab.texts(css(".chart li:nth-child({i + 1}) p > *")).join(" | ")
-  })
-}
-
 test "the chart has each store's cost in whole packs, drawn to scale" {
   play(() => {
-    tab = set_up_town().ann.open_tab("/")
+    tab = MixedPacks().ann.open_tab("/")
     expect chart(tab) == [
       "Deli + Barn | Cheapest pair | $9.00",
       "Mart | Cheapest store | $16.00",
@@ -82,14 +76,14 @@ test "the chart has each store's cost in whole packs, drawn to scale" {
 
 test "the chart follows a changed amount, and a neighbor's higher price" {
   play(() => {
-    town = set_up_town()
-    tab = town.ann.open_tab("/")
+    mixed = MixedPacks()
+    tab = mixed.ann.open_tab("/")
     tab.type("Amount of Rice", "5.5")
     tab.press("tab")
     expect chart(tab)[..2]
       == ["Deli + Barn | Cheapest pair | $9.75", "Mart | Cheapest store | $21.00"]
 
-    _ = report(joined("bo"), town.mart, town.rice, amount(80, :oz), 9.50)
+    _ = report(joined("bo"), mixed.mart, mixed.rice, amount(80, :oz), 9.50)
     expect becomes_true(
       10s,
       () => chart(tab)[1..3] == ["Deli | Cheapest store | $29.00", "Mart | $30.00"],
@@ -99,16 +93,16 @@ test "the chart follows a changed amount, and a neighbor's higher price" {
 
 test "a store is no longer the cheapest once one of its prices is over a month old" {
   play(() => {
-    town = set_up_town()
+    mixed = MixedPacks()
     wait(24h * 30 - 5m)
     ann = signed_in("ann")
     expect ann.send(Server.comparison.mine())?.verdict == :worth_it(7.00)
-    for staple in [(town.milk, amount(1, :gallon)), (town.rice, amount(3, :lb))] {
-      _ = report(ann, town.mart, staple.0, staple.1, 1.00)
-      _ = report(ann, town.deli, staple.0, staple.1, 6.00)
+    for staple in [(mixed.milk, amount(1, :gallon)), (mixed.rice, amount(3, :lb))] {
+      _ = report(ann, mixed.mart, staple.0, staple.1, 1.00)
+      _ = report(ann, mixed.deli, staple.0, staple.1, 6.00)
     }
 
-    _ = report(ann, town.deli, town.eggs, amount(12, :count), 4.00)
+    _ = report(ann, mixed.deli, mixed.eggs, amount(12, :count), 4.00)
     tab = ann.open_tab("/")
     expect chart(tab).has("Mart | Cheapest store | $9.00")
     wait(6m)
@@ -142,10 +136,10 @@ test "a store stays the cheapest when a ninth size is reported there" {
 
 test "a retired store leaves the chart, but a retired staple is still counted" {
   play(() => {
-    (town, admin) = (set_up_town(), signed_in("admin"))
-    admin.send(Server.stores.set_retired(town.barn, true))
-    admin.send(Server.staples.set_retired(town.rice, true))
-    tab = town.ann.open_tab("/")
+    (mixed, admin) = (MixedPacks(), signed_in("admin"))
+    admin.send(Server.stores.set_retired(mixed.barn, true))
+    admin.send(Server.staples.set_retired(mixed.rice, true))
+    tab = mixed.ann.open_tab("/")
     expect chart(tab)
       == ["Mart + Deli | Cheapest pair | $14.00", "Mart | Cheapest store | $16.00", "Deli | $20.00"]
     expect tab.is_visible("Retired")
@@ -154,9 +148,9 @@ test "a retired store leaves the chart, but a retired staple is still counted" {
 
 test "the page shows the largest cost that an item can have" {
   play(() => {
-    (town, admin) = (set_up_town(), signed_in("admin"))
+    (mixed, admin) = (MixedPacks(), signed_in("admin"))
     oil = add_staple(admin, "Oil", :gallon)
-    _ = report(admin, town.mart, oil, amount(0.1, :ml), 999.99)
+    _ = report(admin, mixed.mart, oil, amount(0.1, :ml), 999.99)
     admin.send(Server.lists.add(oil, amount(9_999, :gallon)))
 
     // That takes 378,503,325 packs.
@@ -166,24 +160,22 @@ test "the page shows the largest cost that an item can have" {
 
 test "a long list of missing prices is cut short" {
   play(() => {
-    (town, admin) = (set_up_town(), signed_in("admin"))
+    (mixed, admin) = (MixedPacks(), signed_in("admin"))
     for name in ["Jam", "Oats", "Tea"] {
-      town.ann.send(Server.lists.add(add_staple(admin, name, :oz), amount(1, :oz)))
+      mixed.ann.send(Server.lists.add(add_staple(admin, name, :oz), amount(1, :oz)))
     }
 
-    expect town.ann.open_tab("/").texts(css(".chart small"))[1..]
+    expect mixed.ann.open_tab("/").texts(css(".chart small"))[1..]
       == ["No recent price for Jam, Oats, and Tea", "No recent price for Eggs, Jam, and 2 more"]
   })
 }
 
 // ## The verdict
 
-pub fn verdict(tab: BrowserTab) -> List<Text> { tab.texts(css(".verdict h2, .verdict p")) }
-
 test "whether a stop is worth it depends on what the shopper asks of it" {
   play(() => {
-    tab = set_up_town().ann.open_tab("/")
-    expect verdict(tab) == [
+    tab = MixedPacks().ann.open_tab("/")
+    expect banner(tab) == [
       "Worth the trip: a second stop saves $7.00",
       "It's $9.00 at Deli and Barn, or $16.00 at Mart alone.",
     ]
@@ -194,27 +186,27 @@ test "whether a stop is worth it depends on what the shopper asks of it" {
     expect tab.is_visible("Enter an amount from $0 to $999.99.")
     tab.type("It has to save at least ($)", "7.01")
     tab.click("Save")
-    expect verdict(tab)[0] == "Not worth the trip: a second stop saves only $7.00"
+    expect banner(tab)[0] == "Not worth the trip: a second stop saves only $7.00"
     expect tab.has_text(css(".verdict"), "at least $7.01.")
   })
 }
 
 test "no pair is named if one store is as cheap" {
   play(() => {
-    tab = set_up_town().ann.open_tab("/")
+    tab = MixedPacks().ann.open_tab("/")
     tab.click("Remove Eggs")
-    expect verdict(tab) == ["One stop is enough: a second saves nothing", "It's $4.00 at Barn."]
+    expect banner(tab) == ["One stop is enough: a second saves nothing", "It's $4.00 at Barn."]
     expect chart(tab) == ["Barn | Cheapest store | $4.00", "Mart | $9.00", "Deli | $15.00"]
   })
 }
 
 test "as packs go, first no store is the cheapest, and then no pair" {
   play(() => {
-    Town { ann, deli, mart, eggs, milk, .. } = set_up_town()
+    MixedPacks { ann, deli, mart, eggs, milk, .. } = MixedPacks()
     _ = ann.send(Server.reports.mark_gone(mart, eggs, amount(12, :count)))
     _ = ann.send(Server.reports.mark_gone(deli, milk, amount(2, :liter)))
     tab = ann.open_tab("/")
-    expect verdict(tab) == [
+    expect banner(tab) == [
       "This list takes two stops",
       "It's $9.00 at Deli and Barn. No one store has a recent price for everything.",
     ]
@@ -223,7 +215,7 @@ test "as packs go, first no store is the cheapest, and then no pair" {
     _ = ann.send(Server.reports.mark_gone(deli, eggs, amount(12, :count)))
     _ = ann.send(Server.reports.mark_gone(deli, eggs, amount(6, :count)))
     tab.reload()
-    expect verdict(tab)[1].starts_with("No store has a price from the last month for Eggs.")
+    expect banner(tab)[1].starts_with("No store has a price from the last month for Eggs.")
     expect tab.count(css(".chart .badge")) == 0
   })
 }
@@ -232,9 +224,9 @@ test "an empty book and an empty list each say what to do next" {
   play(() => {
     tab = joined("bo").open_tab("/")
     expect tab.is_visible("An organizer has to list some stores and staples first.")
-    _ = set_up_town()
+    _ = MixedPacks()
     tab.reload()
-    expect verdict(tab)[0] == "What do you need?" and chart(tab).is_empty()
+    expect banner(tab)[0] == "What do you need?" and chart(tab).is_empty()
   })
 }
 
@@ -243,7 +235,7 @@ test "an empty book and an empty list each say what to do next" {
 const no_verdict = "There aren't enough recent prices to say"
 const oats_is_retired = "Oats has been retired, so nobody can report its price."
 
-fn banner(tab: BrowserTab) -> List<Text> {
+fn banner_and_buttons(tab: BrowserTab) -> List<Text> {
   tab.texts(css(".verdict h2, .verdict p, .verdict button"))
 }
 
@@ -255,7 +247,7 @@ test "a retired staple with no price holds up a list, until its owner takes it o
     for staple in [rice, oats, beans] { ann.send(Server.lists.add(staple, pound)) }
     admin.send(Server.staples.set_retired(oats, true))
     tab = ann.open_tab("/")
-    expect banner(tab) == [
+    expect banner_and_buttons(tab) == [
       no_verdict,
       "No store has a price from the last month for Beans. Report what's missing, or take it off your list.",
       oats_is_retired,
@@ -265,9 +257,9 @@ test "a retired staple with no price holds up a list, until its owner takes it o
 
     tab.click("Remove Beans")
     tab.click(each("My list", "My trip"))
-    expect banner(tab) == [no_verdict, oats_is_retired, "Take Oats off my list"]
+    expect banner_and_buttons(tab) == [no_verdict, oats_is_retired, "Take Oats off my list"]
     tab.click("Take Oats off my list")
-    expect banner(tab)[1..] == ["It's $1.00 at Mart."]
+    expect banner_and_buttons(tab)[1..] == ["It's $1.00 at Mart."]
     tab.click("My list")
     expect chart(tab) == ["Mart | Cheapest store | $1.00"]
   })
@@ -282,7 +274,7 @@ test "a retired staple is costed like any other, until its price lapses" {
     for staple in [rice, oats] { ann.send(Server.lists.add(staple, pound)) }
     admin.send(Server.staples.set_retired(oats, true))
     tab = ann.open_tab("/")
-    expect banner(tab)[1..] == ["It's $3.00 at Mart."]
+    expect banner_and_buttons(tab)[1..] == ["It's $3.00 at Mart."]
     expect chart(tab) == ["Mart | Cheapest store | $3.00"]
     tab.close()
 
@@ -290,7 +282,7 @@ test "a retired staple is costed like any other, until its price lapses" {
     ann_later = signed_in("ann")
     _ = report(ann_later, mart, rice, pound, 1.00)
     later_tab = ann_later.open_tab("/")
-    expect banner(later_tab) == [no_verdict, oats_is_retired, "Take Oats off my list"]
+    expect banner_and_buttons(later_tab) == [no_verdict, oats_is_retired, "Take Oats off my list"]
     expect chart(later_tab) == ["Mart | $1.00 for part of it"]
   })
 }
@@ -308,9 +300,9 @@ test "if a list would take three stops, that's said once its retired staple is o
     admin.send(Server.lists.add(oats, pound))
     admin.send(Server.staples.set_retired(oats, true))
     tab = admin.open_tab("/")
-    expect banner(tab) == [no_verdict, oats_is_retired, "Take Oats off my list"]
+    expect banner_and_buttons(tab) == [no_verdict, oats_is_retired, "Take Oats off my list"]
     tab.click("Take Oats off my list")
-    expect banner(tab)
+    expect banner_and_buttons(tab)
       == [no_verdict, "No store or pair has a price from the last month for everything."]
   })
 }
@@ -342,13 +334,13 @@ test "all that the banner advises can be done, and then a store is named" (
     admin.send(Server.stores.set_retired(deli, true))
     tab = admin.open_tab(if is_on_trip { "/trip" } else { "/" })
     for at, name in names {
-      advice = verdict(tab).filter(sentence => sentence.contains(name))
+      advice = banner(tab).filter(sentence => sentence.contains(name))
       if listed[at].pricing is :recent {
         expect advice.is_empty()
         continue
       }
 
-      expect verdict(tab)[0] == no_verdict
+      expect banner(tab)[0] == no_verdict
       if listed[at].is_retired {
         expect advice == ["{name} has been retired, so nobody can report its price."]
         tab.click("Take {name} off my list")
@@ -360,7 +352,7 @@ test "all that the banner advises can be done, and then a store is named" (
     }
 
     kept = 1 + listed.count(it => it.pricing is :recent or not it.is_retired)
-    expect banner(tab)[1..] == ["It's ${kept}.00 at Mart."]
+    expect banner_and_buttons(tab)[1..] == ["It's ${kept}.00 at Mart."]
   })
 }
 
@@ -373,7 +365,7 @@ fn receipt(tab: BrowserTab, number: Int) -> Text {
 
 test "the trip says which packs to buy at each stop" {
   play(() => {
-    tab = set_up_town().ann.open_tab("/")
+    tab = MixedPacks().ann.open_tab("/")
     tab.click("See what to buy")
     expect tab.texts(css("[role=tab]")) == ["One stop: $16.00", "Two stops: $9.00"]
     expect receipt(tab, 1)
@@ -391,7 +383,7 @@ test "the trip says which packs to buy at each stop" {
 
 test "the trip has one stop at first if the second isn't worth it" {
   play(() => {
-    ann = set_up_town().ann
+    ann = MixedPacks().ann
     _ = ann.send(Server.lists.set_least_saving(Edit.of(5.00, 10.00)))
     expect ann.open_tab("/trip").texts(css(".receipt h2")) == ["Mart"]
   })
@@ -399,7 +391,7 @@ test "the trip has one stop at first if the second isn't worth it" {
 
 test "the table has each item's cost at each store" {
   play(() => {
-    tab = set_up_town().ann.open_tab("/trip")
+    tab = MixedPacks().ann.open_tab("/trip")
     expect tab.texts(css("tr > *")).chunks(5).map(cells => cells.join(" | ")) == [
       "Staple | You need | Mart | Deli | Barn",
       "Eggs | 18 ct | $7.00 | $5.00 | No price",
@@ -412,11 +404,11 @@ test "the table has each item's cost at each store" {
 
 test "a checked box lasts until its amount changes, or all are unchecked" {
   play(() => {
-    town = set_up_town()
-    tab = town.ann.open_tab("/trip")
+    mixed = MixedPacks()
+    tab = mixed.ann.open_tab("/trip")
     tab.click("Eggs in the cart")
     tab.click("Rice in the cart")
-    town.ann.send(Server.lists.set_amount(town.rice, amount(4, :lb)))
+    mixed.ann.send(Server.lists.set_amount(mixed.rice, amount(4, :lb)))
     tab.reload()
     expect tab.texts(css(".in-cart b")) == ["Eggs"] and tab.is_checked("Eggs in the cart")
     tab.click("Uncheck all")
@@ -426,11 +418,11 @@ test "a checked box lasts until its amount changes, or all are unchecked" {
 
 test "a check mark that arrives late doesn't check off a larger amount" {
   play(() => {
-    town = set_up_town()
-    tab = town.ann.open_tab("/trip")
+    mixed = MixedPacks()
+    tab = mixed.ann.open_tab("/trip")
     tab.set_network(:late_request(3s))
     tab.click("Rice in the cart")
-    town.ann.send(Server.lists.set_amount(town.rice, amount(10, :lb)))
+    mixed.ann.send(Server.lists.set_amount(mixed.rice, amount(10, :lb)))
     tab.set_network(:ok)
     wait(10s)
     expect not tab.is_checked("Rice in the cart")

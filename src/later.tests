@@ -2,38 +2,29 @@
 import tasks
 import test_tabs { BrowserTab, css }
 import server/scenarios { becomes_true, kill, wait }
-import ./comparison { chart, verdict }
+import ./comparison
 import ./helpers/book { add_staple, amount, pound, report }
+import ./helpers/screens {
+  banner, buy_again_button, cannot_undo, chart, places, plan_has_changed, record, rice_is_bought,
+  summary, type_amount,
+}
+import ./helpers/shoppers { listed }
+import ./helpers/town { set_up_town }
 import ./helpers/users { signed_in }
 import ./lists
 import ./main { play }
-import ./past_trips { buy_again_button, record }
 import ./price_book
 import ./reports
 import ./sample
-import ./shopping { Town, places, set_up_town, summary }
+import ./shopping
 import ./staples
 
 with scenarios, test_tabs
 
 const rice_is_marked = "Rice is marked for later."
 
-fn listed(town: Town) -> List<Text> {
-  town.ann.send(Server.lists.mine()).map(item => {
-    var line = "{item.amount.label()} {item.staple.details.name}"
-    if item.is_in_cart { line += ", checked" }
-    if item.is_for_later { line += ", later" }
-    line
-  })
-}
-
 // Each row of My list, with its badges and its button.
 fn rows(tab: BrowserTab) -> Text { tab.texts(css(".item .name, .item .link")).join(" | ") }
-
-fn type_amount(tab: BrowserTab, name: Str, typed: Str) {
-  tab.type("Amount of {name}", typed)
-  tab.press("enter")
-}
 
 // ## The list
 
@@ -44,11 +35,11 @@ test "a marked item keeps its place, and its mark lasts until Buy now" {
     tab.click("Buy later: Coffee")
     type_amount(tab, "Coffee", "2")
     expect rows(tab) == "Beans | Buy later | Coffee Later | Buy now | Rice | Buy later"
-    expect listed(town) == ["1 lb Beans", "2 lb Coffee, later", "2 lb Rice"]
+    expect listed(town.ann) == ["1 lb Beans", "2 lb Coffee, later", "2 lb Rice"]
 
     tab.click("Buy now: Coffee")
     expect rows(tab) == "Beans | Buy later | Coffee | Buy later | Rice | Buy later"
-    expect listed(town) == ["1 lb Beans", "2 lb Coffee", "2 lb Rice"]
+    expect listed(town.ann) == ["1 lb Beans", "2 lb Coffee", "2 lb Rice"]
   })
 }
 
@@ -57,7 +48,7 @@ test "marking an item unchecks it, and then no amount of it can be checked off" 
     town = set_up_town()
     town.ann.send(Server.lists.set_in_cart(town.rice, amount(2, :lb), true))
     town.ann.send(Server.lists.set_for_later(town.rice, false))
-    expect listed(town)[2] == "2 lb Rice, checked"
+    expect listed(town.ann)[2] == "2 lb Rice, checked"
 
     town.ann.send(Server.lists.set_for_later(town.rice, true))
     for seen in [amount(2, :lb), pound] {
@@ -66,7 +57,7 @@ test "marking an item unchecks it, and then no amount of it can be checked off" 
     }
 
     town.ann.send(Server.lists.empty_cart())
-    expect listed(town)[2] == "2 lb Rice, later"
+    expect listed(town.ann)[2] == "2 lb Rice, later"
   })
 }
 
@@ -75,10 +66,10 @@ test "undoing a removal brings an item back marked, unless it has been added aga
     town = set_up_town()
     tab = town.ann.open_tab("/")
     for step in ["Buy later: Rice", "Remove Rice", "Undo"] { tab.click(step) }
-    expect listed(town)[2] == "2 lb Rice, later"
+    expect listed(town.ann)[2] == "2 lb Rice, later"
 
     for step in ["Remove Rice", "Add Rice", "Undo"] { tab.click(step) }
-    expect listed(town)[2] == "1 lb Rice"
+    expect listed(town.ann)[2] == "1 lb Rice"
   })
 }
 
@@ -90,7 +81,7 @@ test "nobody else marks or unmarks Ann's items" {
     town.bo.send(Server.lists.set_for_later(town.rice, true))
     expect town.admin.send(Server.lists.set_for_later(town.beans, false)) fails e
       and e.message == "That's no longer on your list."
-    expect listed(town) == ["1 lb Beans, later", "1 lb Coffee", "2 lb Rice"]
+    expect listed(town.ann) == ["1 lb Beans, later", "1 lb Coffee", "2 lb Rice"]
   })
 }
 
@@ -115,8 +106,8 @@ test "Undo brings back an amount that was typed just before the removal" {
     }
 
     remove_and_undo(tab, "Rice")
-    expect listed(town)[2] == "5 lb Rice"
-    expect verdict(tab)[1] == "It's $14.00 at Barn and Mart, or $21.00 at Barn alone."
+    expect listed(town.ann)[2] == "5 lb Rice"
+    expect banner(tab)[1] == "It's $14.00 at Barn and Mart, or $21.00 at Barn alone."
   })
 }
 
@@ -127,8 +118,8 @@ test "Undo brings back a mark that was still on its way" {
     tab.set_network(:late_request(1s))
     tab.click("Buy later: Rice")
     remove_and_undo(tab, "Rice")
-    expect listed(town)[2] == "2 lb Rice, later"
-    expect verdict(tab)[1] == "It's $9.00 at Mart and Barn, or $12.00 at Mart alone."
+    expect listed(town.ann)[2] == "2 lb Rice, later"
+    expect banner(tab)[1] == "It's $9.00 at Mart and Barn, or $12.00 at Mart alone."
   })
 }
 
@@ -144,7 +135,7 @@ test "Undo doesn't bring back a change that was refused" {
     wait(500ms)  // By now it has been refused, but the page hasn't heard.
     town.ann.send(Server.lists.set_in_cart(town.rice, amount(2, :lb), false))
     remove_and_undo(tab, "Rice")
-    expect listed(town)[2] == "2 lb Rice"
+    expect listed(town.ann)[2] == "2 lb Rice"
   })
 }
 
@@ -154,7 +145,7 @@ test "Undo doesn't check off an item that has been added again" {
     town.ann.send(Server.lists.set_in_cart(town.beans, pound, true))
     tab = town.ann.open_tab("/")
     for step in ["Remove Beans", "Add Beans", "Undo"] { tab.click(step) }
-    expect listed(town)[0] == "1 lb Beans"
+    expect listed(town.ann)[0] == "1 lb Beans"
   })
 }
 
@@ -229,21 +220,21 @@ test "case 1: the comparison goes by the other items, on any device and after a 
     tab = set_up_town().ann.open_tab("/")
     tab.click("Buy later: Coffee")
     bars: List<Text> = ["Barn | Cheapest store | $4.00", "Deli | $9.00", "Mart | $13.00"]
-    banner: List<Text> = [one_stop_is_enough, "It's $4.00 at Barn.", leaves_out_one]
-    expect chart(tab) == bars and verdict(tab) == banner
+    sentences: List<Text> = [one_stop_is_enough, "It's $4.00 at Barn.", leaves_out_one]
+    expect chart(tab) == bars and banner(tab) == sentences
     tab.click("My trip")
-    expect tab.texts(css(".by-store a")) == ["Beans", "Rice"] and verdict(tab) == banner
+    expect tab.texts(css(".by-store a")) == ["Beans", "Rice"] and banner(tab) == sentences
     tab.close()
 
     kill()
     scenarios.start([])
     other_tab = signed_in("ann").open_tab("/")
-    expect chart(other_tab) == bars and verdict(other_tab) == banner
+    expect chart(other_tab) == bars and banner(other_tab) == sentences
     type_amount(other_tab, "Coffee", "2")
-    expect chart(other_tab) == bars and verdict(other_tab) == banner
+    expect chart(other_tab) == bars and banner(other_tab) == sentences
 
     other_tab.click("Buy now: Coffee")
-    expect verdict(other_tab) == [
+    expect banner(other_tab) == [
       "Worth the trip: a second stop saves $9.00",
       "It's $18.00 at Mart and Barn, or $27.00 at Mart alone.",
     ]
@@ -257,7 +248,7 @@ test "case 2: a check mark that arrives after its item was marked is refused" {
     other_tab.set_network(:late_request(5s))
     other_tab.click("Rice in the cart")
     for step in ["Rice in the cart", "My list", "Buy later: Rice"] { tab.click(step) }
-    expect verdict(tab) == [
+    expect banner(tab) == [
       "Not worth the trip: a second stop saves only $3.00",
       "It's $9.00 at Mart and Barn, or $12.00 at Mart alone.",
       leaves_out_one,
@@ -268,8 +259,8 @@ test "case 2: a check mark that arrives after its item was marked is refused" {
     expect other_tab.has_text(css("body"), rice_is_marked)
 
     tab.click("Buy now: Rice")
-    expect listed(town) == ["1 lb Beans", "1 lb Coffee", "2 lb Rice"]
-    expect verdict(tab)[0] == "Worth the trip: a second stop saves $7.00"
+    expect listed(town.ann) == ["1 lb Beans", "1 lb Coffee", "2 lb Rice"]
+    expect banner(tab)[0] == "Worth the trip: a second stop saves $7.00"
   })
 }
 
@@ -285,13 +276,12 @@ test "case 3: with everything marked there's no chart and no route, and removing
     }
 
     for route in [seen, comparison.Route { stops: [], total: 0 }] {
-      expect town.ann.send(Server.shopping.start(route)) fails e
-        and e.message == shopping.plan_has_changed
+      expect town.ann.send(Server.shopping.start(route)) fails e and e.message == plan_has_changed
     }
 
     for step in ["Remove Beans", "Add Beans"] { tab.click(step) }
-    expect listed(town) == ["1 lb Beans", "1 lb Coffee, later", "2 lb Rice, later"]
-    expect verdict(tab)[1..] == ["It's $2.00 at Barn.", "Leaves out 2 items for later."]
+    expect listed(town.ann) == ["1 lb Beans", "1 lb Coffee, later", "2 lb Rice, later"]
+    expect banner(tab)[1..] == ["It's $2.00 at Barn.", "Leaves out 2 items for later."]
   })
 }
 
@@ -304,11 +294,11 @@ test "the routes need no price for a marked item, whether or not it's retired" {
     town.admin.send(Server.staples.set_retired(town.tea, is_retired))
     tab = town.ann.open_tab("/")
     tab.click("Buy later: Tea")
-    expect verdict(tab)[1..]
+    expect banner(tab)[1..]
       == ["It's $11.00 at Mart and Barn, or $18.00 at Barn alone.", leaves_out_one]
 
     tab.click("Buy now: Tea")
-    expect verdict(tab)[0] == "There aren't enough recent prices to say"
+    expect banner(tab)[0] == "There aren't enough recent prices to say"
   })
 }
 
@@ -328,11 +318,6 @@ const neither_is_named: List<Text> = [
   "Deli | $21.00",
 ]
 
-fn add_for_later(town: Town, staple_id: Text) {
-  town.ann.send(Server.lists.add(staple_id, pound))
-  town.ann.send(Server.lists.set_for_later(staple_id, true))
-}
-
 // What each bar says that it has no price for.
 fn lacking(tab: BrowserTab) -> List<Text> {
   List.filled_by(tab.count(css(".chart li")), i => {
@@ -348,7 +333,7 @@ test "a route with no price for a marked item is offered, but nothing is named t
     for step in ["Add Tea", "Buy later: Tea"] { tab.click(step) }
     expect chart(tab) == neither_is_named and tab.count(css(".chart .cheapest")) == 0
     expect lacking(tab) == ["Tea (for later)", "Tea (for later)", "", ""]
-    expect verdict(tab) == [
+    expect banner(tab) == [
       "Worth the trip: a second stop saves $7.00",
       "It's $11.00 at Mart and Barn, or $18.00 at Barn alone.",
       leaves_out_one,
@@ -378,7 +363,7 @@ test "on the sample, no store is the cheapest once Ground coffee is marked" {
 test "a pair needs a marked item's price at either store, and it lapses like any other" {
   play(() => {
     town = set_up_town()
-    add_for_later(town, town.tea)
+    town.add_for_later(town.tea)
     _ = report(town.bo, town.mart, town.tea, pound, 5.00)
     tab = town.ann.open_tab("/")
     expect chart(tab) == both_are_named[..1] + neither_is_named[1..]
@@ -407,7 +392,7 @@ test "a marked item that nobody prices holds back both badges, retired or not, u
   play(() => {
     town = set_up_town()
     salt = add_staple(town.admin, "Salt", :lb)
-    add_for_later(town, salt)
+    town.add_for_later(salt)
     town.admin.send(Server.staples.set_retired(salt, is_retired))
     tab = town.ann.open_tab("/")
     expect chart(tab) == neither_is_named
@@ -420,13 +405,13 @@ test "a marked item that nobody prices holds back both badges, retired or not, u
 test "a bar names several marked items as other bars do, and leaves out those that it prices" {
   play(() => {
     town = set_up_town()
-    for id in [town.oats, town.tea] { add_for_later(town, id) }
+    for id in [town.oats, town.tea] { town.add_for_later(id) }
     for (name, expected) in [
       ("Salt", "Salt and Tea (for later)"),
       ("Jam", "Jam, Salt, and Tea (for later)"),
       ("Yeast", "Jam, Salt, and 2 more (for later)"),
     ] {
-      add_for_later(town, add_staple(town.admin, name, :lb))
+      town.add_for_later(add_staple(town.admin, name, :lb))
       expect lacking(town.ann.open_tab("/")) == [expected, expected, "", ""]
     }
   })
@@ -435,7 +420,7 @@ test "a bar names several marked items as other bars do, and leaves out those th
 test "the badge doesn't pass to a store that costs the same, and does price the marked item" {
   play(() => {
     town = set_up_town()
-    add_for_later(town, town.tea)
+    town.add_for_later(town.tea)
     _ = report(town.bo, town.deli, town.coffee, pound, 9.00)
     expect chart(town.ann.open_tab("/"))
       == ["Mart + Barn | $11.00", "Barn | $18.00", "Deli | $18.00", "Mart | $20.00"]
@@ -443,9 +428,6 @@ test "the badge doesn't pass to a store that costs the same, and does price the 
 }
 
 // ## Trips
-
-const rice_is_bought = "Uncheck Rice on your trip first."
-const cannot_undo = "Your trip has changed since, so that can't be undone."
 
 test "case 4: a marked item is still needed, whatever its amount, until Buy now places it" {
   screen = each("My list", "My trip")
@@ -457,7 +439,7 @@ test "case 4: a marked item is still needed, whatever its amount, until Buy now 
     town.ann.send(Server.lists.set_for_later(town.beans, true))
     tab.set_network(:ok)
     wait(5s)
-    expect tab.has_text(css("body"), shopping.plan_has_changed)
+    expect tab.has_text(css("body"), plan_has_changed)
 
     for step in ["Two stops: $9.00", "Start this trip"] { tab.click(step) }
     without_beans = "Mart | Coffee | $7.00 | Barn | Rice | $2.00 | Still needed | Beans | Later"
@@ -495,19 +477,19 @@ test "cases 5 and 6: marking moves no other item, and lasts through the trip's e
       == "Mar 1, 2027 | $2.00 paid, $2.00 planned"
         + " | Rice (2 lb) | Barn | 2 × 1 lb at $1.00 | $2.00 | $2.00 | Not bought: Beans and Coffee"
     tab.click("My list")
-    expect listed(town) == ["1 lb Beans", "1 lb Coffee, later"]
-    expect verdict(tab)[1..] == ["It's $2.00 at Barn.", leaves_out_one]
+    expect listed(town.ann) == ["1 lb Beans", "1 lb Coffee, later"]
+    expect banner(tab)[1..] == ["It's $2.00 at Barn.", leaves_out_one]
 
     for step in ["Add Rice", "Buy later: Rice", "My trip", "Past trips", buy_again_button] {
       tab.click(step)
     }
 
     both_marked: List<Text> = ["1 lb Beans", "1 lb Coffee, later", "1 lb Rice, later"]
-    expect listed(town) == both_marked
+    expect listed(town.ann) == both_marked
     for step in ["My trip", "Start this trip"] { tab.click(step) }
     expect summary(tab).ends_with("Total $2.00 | Leaves out 2 items")
     for step in ["Cancel trip", "Cancel it"] { tab.click(step) }
-    expect town.trip() is none and listed(town) == both_marked
+    expect town.trip() is none and listed(town.ann) == both_marked
   })
 }
 
@@ -540,10 +522,10 @@ test "if one device marks an item as another checks it off on a trip, only one o
       })
 
       if replies[0].contains(rice_is_bought) {
-        expect listed(town)[2] == "2 lb Rice, checked" and town.trip()?.total == 11.00
+        expect listed(town.ann)[2] == "2 lb Rice, checked" and town.trip()?.total == 11.00
       } else {
         expect replies[1].contains(rice_is_marked)
-        expect listed(town)[2] == "2 lb Rice, later" and town.trip()?.total == 9.00
+        expect listed(town.ann)[2] == "2 lb Rice, later" and town.trip()?.total == 9.00
       }
     })
   })

@@ -3,16 +3,13 @@ import tasks
 import test_tabs { BrowserTab, css, open_blank_tab }
 import server/scenarios { TestClient, becomes_true, kill, start, wait }
 import ./helpers/book { add_staple, amount, mart_and_rice }
+import ./helpers/shoppers { listed }
 import ./helpers/users { joined, sign_in_by_form, signed_in }
 import ./main { play }
 import ./sample
 import ./staples
 
 with scenarios
-
-fn saved(shopper: TestClient) -> List<Text> {
-  shopper.send(Server.lists.mine()).map(item => "{item.amount.label()} {item.staple.details.name}")
-}
 
 test "a shopper adds staples, changes an amount, removes one and undoes that" with test_tabs {
   play(() => {
@@ -34,17 +31,16 @@ test "a shopper adds staples, changes an amount, removes one and undoes that" wi
     expect tab.is_visible("Enter a number from 0.1 to 9,999.")
     tab.type("Amount of Whole milk", "2.5")
     tab.type("Unit of Whole milk", "liter")
-    expect saved(ann) == ["1 lb Apples", "2.5 L Whole milk"]
+    expect listed(ann) == ["1 lb Apples", "2.5 L Whole milk"]
     expect not tab.is_visible("Enter a number from 0.1 to 9,999.")
 
     milk = copy ann.send(Server.lists.mine())[1]
     ann.send(Server.lists.set_in_cart(milk.staple.id, milk.amount, true))
     tab.reload()
     tab.click("Remove Whole milk")
-    expect saved(ann) == ["1 lb Apples"]
+    expect listed(ann) == ["1 lb Apples"]
     tab.click("Undo")
-    expect saved(ann) == ["1 lb Apples", "2.5 L Whole milk"]
-    expect ann.send(Server.lists.mine())[1].is_in_cart
+    expect listed(ann) == ["1 lb Apples", "2.5 L Whole milk, checked"]
   })
 }
 
@@ -77,7 +73,7 @@ test "an amount is saved as the shopper writes it, with the unit that they then 
     tab.click("Add Rice")
     tab.type("Amount of Rice", typed)
     tab.type("Unit of Rice", unit)
-    expect saved(ann) == [expected]
+    expect listed(ann) == [expected]
   })
 }
 
@@ -88,10 +84,10 @@ test "no unit is saved with a number that the row no longer shows" with test_tab
     tab.click("Add Rice")
     tab.type("Amount of Rice", each("500g", "10000", ""))
     tab.type("Unit of Rice", "g")
-    expect saved(ann) == ["1 lb Rice"]
+    expect listed(ann) == ["1 lb Rice"]
     tab.type("Amount of Rice", "500")
     tab.press("enter")
-    expect saved(ann) == ["500 g Rice"]
+    expect listed(ann) == ["500 g Rice"]
   })
 }
 
@@ -125,11 +121,11 @@ test "a number that doesn't suit its unit waits for the unit that's picked next"
     tab.press("tab")
     wait(1s)
     expect amount_shown(tab, "Large eggs") == "{typed} count" and messages(tab) == [half_an_egg]
-    expect saved(ann) == ["12 ct Large eggs"]
+    expect listed(ann) == ["12 ct Large eggs"]
 
     tab.type("Unit of Large eggs", "dozen")
     wait(5s)
-    expect saved(ann) == ["{typed} dozen Large eggs"] and messages(tab).is_empty()
+    expect listed(ann) == ["{typed} dozen Large eggs"] and messages(tab).is_empty()
     expect tab.is_visible("It's {cost} at Northside Foods.")
   })
 }
@@ -151,7 +147,7 @@ test "a number that suits neither unit isn't saved, even by coming back to the p
     }
 
     wait(5s)
-    expect saved(ann) == ["12 ct Large eggs"]
+    expect listed(ann) == ["12 ct Large eggs"]
     if way_back == "reload" { expect amount_shown(tab, "Large eggs") == "12 count" }
   })
 }
@@ -164,7 +160,7 @@ test "a unit that doesn't suit its number waits for the number that's typed next
     tab.type("Unit of Large eggs", "count")
     tab.type("Amount of Large eggs", "18")
     tab.press("enter")
-    expect saved(ann) == ["18 ct Large eggs"] and messages(tab).is_empty()
+    expect listed(ann) == ["18 ct Large eggs"] and messages(tab).is_empty()
   })
 }
 
@@ -179,7 +175,7 @@ test "Back doesn't save a refused number with the unit that the row had before" 
     tab.click("Prices")
     tab.back()
     wait(5s)
-    expect saved(ann) == ["1.5 dozen Large eggs"]
+    expect listed(ann) == ["1.5 dozen Large eggs"]
   })
 }
 
@@ -188,7 +184,7 @@ test "a refused number and its message go when their item is removed" with test_
     (ann, tab) = needing_eggs()
     tab.type("Amount of Large eggs", "1.5")
     for step in ["Remove Large eggs", "Undo"] { tab.click(step) }
-    expect saved(ann) == ["12 ct Large eggs"] and messages(tab).is_empty()
+    expect listed(ann) == ["12 ct Large eggs"] and messages(tab).is_empty()
   })
 }
 
@@ -204,7 +200,7 @@ test "leaving a row that's saved sends nothing, so another device's amount stand
     tab.press("tab")
     tab.set_network(:ok)
     wait(10s)
-    expect saved(ann) == ["6 ct Large eggs"]
+    expect listed(ann) == ["6 ct Large eggs"]
   })
 }
 
@@ -254,7 +250,7 @@ test "a row keeps what's entered in any order, and saves the last number and uni
     }
 
     wait(20s)
-    expect saved(ann) == [expected] and messages(tab) == tab.texts(css(".field-error"))
+    expect listed(ann) == [expected] and messages(tab) == tab.texts(css(".field-error"))
   })
 }
 
@@ -284,7 +280,7 @@ test "a row ends up showing what's saved, after slow saves, a refusal or another
     tab.press("enter")
     tab.set_network(:ok)
     wait(10s)
-    expect saved(ann) == ["1.5 dozen Eggs"]
+    expect listed(ann) == ["1.5 dozen Eggs"]
 
     tab.type("Unit of Eggs", "count")
     expect tab.has_text(css("body"), "Enter a whole number of Eggs.")
@@ -306,9 +302,9 @@ test "each shopper has their own list, which lasts through a restart" {
     bo.send(Server.lists.add(rice, amount(1, :kg)))
     kill()
     start([])
-    expect saved(ann) == ["3 lb Rice"]
-      and saved(bo) == ["1 kg Rice"]
-      and saved(signed_in("admin")).is_empty()
+    expect listed(ann) == ["3 lb Rice"]
+      and listed(bo) == ["1 kg Rice"]
+      and listed(signed_in("admin")).is_empty()
   })
 }
 
@@ -324,7 +320,7 @@ test "a list takes no amount in the wrong measure, and no retired staple" {
     signed_in("admin").send(Server.staples.set_retired(rice, true))
     expect joined("bo").send(Server.lists.add(rice, amount(1, :lb))) fails e
       and e.message == "An organizer has retired Rice."
-    expect saved(ann) == ["3 lb Rice"]
+    expect listed(ann) == ["3 lb Rice"]
   })
 }
 
@@ -338,6 +334,6 @@ test "two devices can add at once, and adding again doesn't change an amount" {
     })
 
     ann.send(Server.lists.add(ids[0], amount(1, :lb)))
-    expect saved(ann) == ["3 lb Oats", "3 lb Rice"]
+    expect listed(ann) == ["3 lb Oats", "3 lb Rice"]
   })
 }

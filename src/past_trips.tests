@@ -1,31 +1,18 @@
 import random
 import tasks
 import test_tabs { BrowserTab, css }
-import server/scenarios { TestClient, becomes_true, wait }
+import server/scenarios { becomes_true, wait }
 import ../share/amounts { Amount }
 import ./helpers/book { amount, pound, report }
+import ./helpers/screens { buy_again_button, places, record, summary, type_paid }
+import ./helpers/shoppers { check_marks, listed }
+import ./helpers/town { Town, set_up_town }
 import ./helpers/users { signed_in }
 import ./main { play }
-import ./shopping { Town, places, set_up_town, summary, type_paid }
+import ./shopping
 import ./staples
 
 with scenarios, test_tabs
-
-// What an up-to-date page sends with "Finish trip".
-pub fn check_marks(shopper: TestClient) -> Map<Text, Amount> {
-  checked = shopper.send(Server.lists.mine()).filter(item => item.is_in_cart)
-  Map.of(checked, item => (item.staple.id, item.amount))
-}
-
-fn listed(town: Town) -> List<Text> {
-  town.ann.send(Server.lists.mine()).map(item => {
-    "{item.amount.label()} {item.staple.details.name}{if item.is_in_cart { ", checked" } else { "" }}"
-  })
-}
-
-pub fn record(tab: BrowserTab) -> Text {
-  tab.texts(css("summary > span > *, .past-trip tbody tr > *, .past-trip > .stack > p")).join(" | ")
-}
 
 const rice_and_coffee = "Mar 1, 2027 | $9.80 paid, $9.00 planned"
   + " | Coffee (1 lb) | Mart | 1 × 1 lb at $7.00 | $7.00 | $7.80"
@@ -53,7 +40,7 @@ test "case 6: a finished trip shows what was planned and paid, and the rest stay
     tab.click("Finish trip")
     scenarios.wait(10s)
     expect tab.address() == "/trip/past" and record(tab) == rice_and_coffee
-    expect listed(town) == ["1 lb Beans"]
+    expect listed(town.ann) == ["1 lb Beans"]
   })
 }
 
@@ -66,8 +53,6 @@ fn buy_rice_and_coffee(town: Town) {
   town.ann.send(Server.past_trips.finish(trip_id, check_marks(town.ann)))
 }
 
-pub const buy_again_button = "Buy again: Mar 1, 2027"
-
 test "case 7: a past trip never changes, and Buy again skips what's listed or retired" {
   play(() => {
     town = set_up_town()
@@ -78,7 +63,7 @@ test "case 7: a past trip never changes, and Buy again skips what's listed or re
     expect record(tab) == rice_and_coffee
 
     tab.click(buy_again_button)
-    expect listed(town) == ["1 lb Beans", "2 lb Rice"]
+    expect listed(town.ann) == ["1 lb Beans", "2 lb Rice"]
       and tab.is_visible("Added Rice to your list.")
     expect tab.is_visible("Coffee was skipped because it's retired.")
 
@@ -87,7 +72,7 @@ test "case 7: a past trip never changes, and Buy again skips what's listed or re
       tab.click(step)
     }
 
-    expect record(tab) == "" and listed(town) == ["1 lb Beans", "5 lb Rice"]
+    expect record(tab) == "" and listed(town.ann) == ["1 lb Beans", "5 lb Rice"]
   })
 }
 
@@ -118,7 +103,8 @@ test "case 8: a canceled trip leaves nothing behind" {
     expect summary(tab) == "1 of 3 checked | $2.00 so far | Total $14.00"
 
     for step in ["Cancel trip", "Cancel it"] { tab.click(step) }
-    expect listed(town) == ["1 lb Beans", "1 lb Coffee", "2 lb Rice"] and not tab.is_visible("Undo")
+    expect listed(town.ann) == ["1 lb Beans", "1 lb Coffee", "2 lb Rice"]
+      and not tab.is_visible("Undo")
     expect tab.texts(css("[role=tab]")) == ["One stop: $18.00", "Two stops: $11.00"]
     tab.click("Start this trip")
     expect places(tab) == "Mart | Coffee | $7.00 | Barn | Beans | $2.00 | Rice | $2.00"
@@ -144,7 +130,7 @@ test "a trip that's finished on two devices at once is recorded once" {
     })
 
     expect town.ann.send(Server.past_trips.mine()).map(trip => trip.paid) == [7.00]
-    expect town.trip() is none and listed(town) == ["1 lb Beans", "2 lb Rice"]
+    expect town.trip() is none and listed(town.ann) == ["1 lb Beans", "2 lb Rice"]
   })
 }
 
@@ -187,7 +173,7 @@ test "a trip isn't finished without a check mark that was lost, but a slow one c
       for step in ["Coffee in the cart", "Finish trip"] { tab.click(step) }
     }
 
-    expect finished(town) == ["Coffee and Rice for 9.00"] and listed(town) == ["1 lb Beans"]
+    expect finished(town) == ["Coffee and Rice for 9.00"] and listed(town.ann) == ["1 lb Beans"]
     expect tab.address() == "/trip/past" and not tab.has_text(css("body"), marks_have_changed)
   })
 }
@@ -205,7 +191,7 @@ test "nor is it finished after an uncheck was lost, but another device's check m
     signed_in("ann").open_tab("/trip").click("Beans in the cart")
     expect becomes_true(10s, () => checked_on(tab) == ["Beans", "Rice"])
     tab.click("Finish trip")
-    expect finished(town) == ["Beans and Rice for 4.00"] and listed(town) == ["1 lb Coffee"]
+    expect finished(town) == ["Beans and Rice for 4.00"] and listed(town.ann) == ["1 lb Coffee"]
   })
 }
 

@@ -2,9 +2,10 @@ import calls { Edit }
 import test_tabs
 import server/scenarios
 import ./helpers/book { amount, pound, report }
+import ./helpers/screens { places, summary }
+import ./helpers/town { set_up_town }
 import ./lists
 import ./main { play }
-import ./shopping { places, set_up_town, summary }
 
 with scenarios, test_tabs
 

@@ -5,9 +5,10 @@ import test_tabs
 import server/scenarios { Reply, TestClient, anonymous, checkpoint }
 import server/two_worlds { Worlds }
 import ./helpers/book { amount, report }
+import ./helpers/shoppers { go_shopping }
+import ./helpers/town { set_up_town }
 import ./helpers/users { invited, joined, joined_as, mailed_code, signed_in }
 import ./main { play }
-import ./past_trips
 import ./people
 import ./reports
 import ./reset
@@ -142,22 +143,6 @@ test "nobody else can tell whether an item is marked for later" {
   two_worlds.run(play, worlds => vary(:later, edit worlds))
 }
 
-// Uses each route for trips, and leaves one trip finished and another under way, whose id it gives.
-fn go_shopping(shopper: TestClient) -> Text {
-  route = shopper.send(Server.comparison.mine())?.one_stop else panic("a store has a price")
-  (store, item) = (route.stops[0].store.id, route.stops[0].picks[0].item)
-  shopper.send(Server.shopping.cancel(shopper.send(Server.shopping.start(route))))
-  trip = shopper.send(Server.shopping.start(route))
-  moved = shopper.send(Server.shopping.not_here(trip, store, item.staple.id))
-  shopper.send(Server.shopping.undo(moved.undo_id))
-  shopper.send(Server.lists.set_in_cart(item.staple.id, item.amount, true))
-  _ = shopper.send(Server.shopping.set_paid(trip, item.staple.id, Edit.of(none, some(7.80))))
-  _ = shopper.send(Server.shopping.done_here(trip, store))
-  shopper.send(Server.past_trips.finish(trip, past_trips.check_marks(shopper)))
-  _ = shopper.send(Server.past_trips.buy_again(trip))
-  shopper.send(Server.shopping.start(route))
-}
-
 test "case 6: nobody else can tell whether a shopper has gone shopping, or only looked" {
   set_time_limit(5m)
   two_worlds.run(play, worlds => {
@@ -178,7 +163,7 @@ test "case 6: nobody else can tell whether a shopper has gone shopping, or only 
 
 test "case 6: nothing reaches another person's open page at any step of a trip" with test_tabs {
   play(() => {
-    town = shopping.set_up_town()
+    town = set_up_town()
     tabs = [town.bo.open_tab("/trip"), town.admin.open_tab("/prices/{town.beans}")]
     scenarios.wait(5s)
     before = tabs.map(tab => tab.received_text())

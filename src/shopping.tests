@@ -1,9 +1,13 @@
 import calls { Edit }
 import tasks
-import test_tabs { BrowserTab, css }
-import server/scenarios { TestClient, becomes_true, kill, wait }
-import ./helpers/book { add_staple, add_store, amount, pound, report }
-import ./helpers/users { joined, signed_in }
+import test_tabs { css }
+import server/scenarios { becomes_true, kill, wait }
+import ./helpers/book { add_staple, amount, pound, report }
+import ./helpers/screens {
+  cannot_undo, places, plan_has_changed, rice_is_bought, summary, type_paid,
+}
+import ./helpers/town { set_up_town }
+import ./helpers/users { signed_in }
 import ./main { play }
 import ./past_trips
 import ./reports
@@ -12,74 +16,8 @@ import ./stores
 
 with scenarios, test_tabs
 
-pub data Town {
-  admin: TestClient,
-  ann: TestClient,
-  bo: TestClient,
-  barn: Text,
-  deli: Text,
-  mart: Text,
-  rice: Text,
-  beans: Text,
-  coffee: Text,
-  oats: Text,
-  tea: Text,
-}
-
-// Ann needs 2 lb of Rice, and a pound each of Beans and Coffee. That's $18 at Barn, or $11 if she
-// buys the Coffee at Mart.
-pub fn set_up_town() -> Town {
-  (admin, ann, bo) = (signed_in("admin"), joined("ann"), joined("bo"))
-  (mart, deli, barn) =
-    (add_store(admin, "Mart"), add_store(admin, "Deli"), add_store(admin, "Barn"))
-  shelves: List<(Text, List<Price?>)> = [
-    ("Rice", [1, 3, 4]),
-    ("Beans", [2, 3, 5]),
-    ("Coffee", [14, 12, 7]),
-    ("Oats", [2, 1, 3]),
-    ("Tea", [none, 4, none]),
-  ]
-
-  ids = shelves.map(((name, prices)) => {
-    id = add_staple(admin, name, :lb)
-    for at, store in [barn, deli, mart] {
-      if prices[at] is some(price) { _ = report(bo, store, id, pound, price) }
-    }
-
-    id
-  })
-
-  [rice, beans, coffee, oats, tea] = ids else never
-  ann.send(Server.lists.add(rice, amount(2, :lb)))
-  for id in [beans, coffee] { ann.send(Server.lists.add(id, pound)) }
-  Town { admin, ann, bo, barn, deli, mart, rice, beans, coffee, oats, tea }
-}
-
-pub fn Town.two_stops(self) -> Route {
-  @ann.send(Server.comparison.mine())?.two_stops else panic("no pair is offered")
-}
-
-// Returns the trip's id.
-pub fn Town.start(self) -> Text { @ann.send(Server.shopping.start(@two_stops())) }
-
-pub fn Town.trip(self) -> Trip? { @ann.send(Server.shopping.mine()) }
-
-// Ann's page, just after she has started the two stops.
-pub fn Town.tab_on_trip(self) -> BrowserTab {
-  _ = @start()
-  @ann.open_tab("/trip")
-}
-
-// Each heading, and then each of its items with any news of its price, and its cost.
-pub fn places(tab: BrowserTab) -> Text {
-  tab.texts(css(".receipts h2, .receipts b, .receipts .badge, .receipts .cost")).join(" | ")
-}
-
-pub fn summary(tab: BrowserTab) -> Text { tab.texts(css(".summary p > *")).join(" | ") }
-
 // ## Starting
 
-pub const plan_has_changed = "This plan has changed. Look it over and start again."
 const already_on_a_trip = "You're already on a trip."
 
 test "case 2: only the plan that Ann sees can be started, and only once" {
@@ -262,7 +200,7 @@ test "case 4: nothing unchecked stays at a closed stop, or goes there" {
     expect summary(tab) == "1 of 5 checked | $2.00 so far | Total $17.00 | Leaves out 1 item"
     expect not tab.is_visible("Undo “Done here”")
     tab.click("Undo")
-    expect tab.has_text(css("body"), "Your trip has changed since, so that can't be undone.")
+    expect tab.has_text(css("body"), cannot_undo)
 
     tab.click("Not here: Coffee")
     expect summary(tab).ends_with("Total $10.00 | Leaves out 2 items")
@@ -272,12 +210,6 @@ test "case 4: nothing unchecked stays at a closed stop, or goes there" {
         + " | Barn | Still needed | Coffee | Tea"
     expect summary(tab) == "0 of 5 checked | $0.00 so far | Total $16.00 | Leaves out 2 items"
   })
-}
-
-pub fn type_paid(tab: BrowserTab, name: Str, typed: Str) {
-  tab.click("What I paid for {name}")
-  tab.type("Paid in all ($)", typed)
-  tab.click("Save")
 }
 
 test "case 5: a checked item stays as it is, and counts for what was paid" {
@@ -291,11 +223,11 @@ test "case 5: a checked item stays as it is, and counts for what was paid" {
 
     tab.click("My list")
     tab.click("Remove Rice")
-    expect tab.has_text(css("body"), "Uncheck Rice on your trip first.")
+    expect tab.has_text(css("body"), rice_is_bought)
     tab.reload()
     tab.type("Amount of Rice", "3")
     tab.press("enter")
-    expect tab.has_text(css("body"), "Uncheck Rice on your trip first.")
+    expect tab.has_text(css("body"), rice_is_bought)
     expect tab.value("Amount of Rice") == "2"
 
     _ = report(town.bo, town.mart, town.rice, amount(3, :lb), 2.50)
