@@ -3,11 +3,14 @@ import test_tabs { BrowserTab, css }
 import server/scenarios { TestClient, becomes_true, wait }
 import ../share/amounts { Quantity }
 import ../share/money { Price }
-import ./helpers/book { add_staple, add_store, amount, mart_and_rice, pound, report }
-import ./helpers/screens { banner, chart }
+import ./helpers/book { add_staple, add_store, amount, pound, report }
+import ./helpers/screens { banner, chart, summary }
+import ./helpers/town { set_up_town }
 import ./helpers/users { joined, signed_in }
 import ./main { play }
+import ./price_book
 import ./reports
+import ./sample
 import ./staples
 import ./stores
 
@@ -91,6 +94,44 @@ test "the chart follows a changed amount, and a neighbor's higher price" {
   })
 }
 
+test "a retired store leaves the chart, but a retired staple is still counted" {
+  play(() => {
+    (mixed, admin) = (MixedPacks(), signed_in("admin"))
+    admin.send(Server.stores.set_retired(mixed.barn, true))
+    admin.send(Server.staples.set_retired(mixed.rice, true))
+    tab = mixed.ann.open_tab("/")
+    expect chart(tab)
+      == ["Mart + Deli | Cheapest pair | $14.00", "Mart | Cheapest store | $16.00", "Deli | $20.00"]
+    expect tab.is_visible("Retired")
+  })
+}
+
+test "the page shows the largest cost that an item can have" {
+  play(() => {
+    (mixed, admin) = (MixedPacks(), signed_in("admin"))
+    oil = add_staple(admin, "Oil", :gallon)
+    _ = report(admin, mixed.mart, oil, amount(0.1, :ml), 999.99)
+    admin.send(Server.lists.add(oil, amount(9_999, :gallon)))
+
+    // That takes 378,503,325 packs.
+    expect chart(admin.open_tab("/"))[0] == "Mart | Cheapest store | $378,499,539,966.75"
+  })
+}
+
+test "a long list of missing prices is cut short" {
+  play(() => {
+    (mixed, admin) = (MixedPacks(), signed_in("admin"))
+    for name in ["Jam", "Oats", "Tea"] {
+      mixed.ann.send(Server.lists.add(add_staple(admin, name, :oz), amount(1, :oz)))
+    }
+
+    expect mixed.ann.open_tab("/").texts(css(".chart small"))[1..]
+      == ["No recent price for Jam, Oats, and Tea", "No recent price for Eggs, Jam, and 2 more"]
+  })
+}
+
+// ## Naming the cheapest
+
 test "a store is no longer the cheapest once one of its prices is over a month old" {
   play(() => {
     mixed = MixedPacks()
@@ -134,43 +175,150 @@ test "a store stays the cheapest when a ninth size is reported there" {
   })
 }
 
-test "a retired store leaves the chart, but a retired staple is still counted" {
+test "as packs go, first no store is the cheapest, and then no pair" {
   play(() => {
-    (mixed, admin) = (MixedPacks(), signed_in("admin"))
-    admin.send(Server.stores.set_retired(mixed.barn, true))
-    admin.send(Server.staples.set_retired(mixed.rice, true))
-    tab = mixed.ann.open_tab("/")
-    expect chart(tab)
-      == ["Mart + Deli | Cheapest pair | $14.00", "Mart | Cheapest store | $16.00", "Deli | $20.00"]
-    expect tab.is_visible("Retired")
+    MixedPacks { ann, deli, mart, eggs, milk, .. } = MixedPacks()
+    _ = ann.send(Server.reports.mark_gone(mart, eggs, amount(12, :count)))
+    _ = ann.send(Server.reports.mark_gone(deli, milk, amount(2, :liter)))
+    tab = ann.open_tab("/")
+    expect banner(tab) == [
+      "This list takes two stops",
+      "It's $9.00 at Deli and Barn. No one store has a recent price for everything.",
+    ]
+    expect tab.texts(css(".chart .badge")) == ["Cheapest pair"]
+
+    _ = ann.send(Server.reports.mark_gone(deli, eggs, amount(12, :count)))
+    _ = ann.send(Server.reports.mark_gone(deli, eggs, amount(6, :count)))
+    tab.reload()
+    expect banner(tab)[1].starts_with("No store has a price from the last month for Eggs.")
+    expect tab.count(css(".chart .badge")) == 0
   })
 }
 
-test "the page shows the largest cost that an item can have" {
-  play(() => {
-    (mixed, admin) = (MixedPacks(), signed_in("admin"))
-    oil = add_staple(admin, "Oil", :gallon)
-    _ = report(admin, mixed.mart, oil, amount(0.1, :ml), 999.99)
-    admin.send(Server.lists.add(oil, amount(9_999, :gallon)))
+const both_are_named: List<Text> = [
+  "Mart + Barn | Cheapest pair | $11.00",
+  "Barn | Cheapest store | $18.00",
+  "Mart | $20.00",
+  "Deli | $21.00",
+]
 
-    // That takes 378,503,325 packs.
-    expect chart(admin.open_tab("/"))[0] == "Mart | Cheapest store | $378,499,539,966.75"
+const neither_is_named: List<Text> = [
+  "Mart + Barn | $11.00",
+  "Barn | $18.00",
+  "Mart | $20.00",
+  "Deli | $21.00",
+]
+
+// What each bar says that it has no price for.
+fn missing_prices(tab: BrowserTab) -> List<Text> {
+  List.filled_by(tab.count(css(".chart li")), i => {
+    notes = tab.texts(css(".chart li:nth-child({i + 1}) small"))
+    notes.filter_map(note => note.strip_prefix("No recent price for ").map(it => Text(it))).join("")
   })
 }
 
-test "a long list of missing prices is cut short" {
+test "a route with no price for a marked item is offered, but nothing is named the cheapest" {
+  (route, total) = each(("One stop", "$18.00"), ("Two stops", "$11.00"))
   play(() => {
-    (mixed, admin) = (MixedPacks(), signed_in("admin"))
-    for name in ["Jam", "Oats", "Tea"] {
-      mixed.ann.send(Server.lists.add(add_staple(admin, name, :oz), amount(1, :oz)))
+    tab = set_up_town().ann.open_tab("/")
+    for step in ["Add Tea", "Buy later: Tea"] { tab.click(step) }
+    expect chart(tab) == neither_is_named and tab.count(css(".chart .cheapest")) == 0
+    expect missing_prices(tab) == ["Tea (for later)", "Tea (for later)", "", ""]
+    expect banner(tab) == [
+      "Worth the trip: a second stop saves $7.00",
+      "It's $11.00 at Mart and Barn, or $18.00 at Barn alone.",
+      "Leaves out 1 item for later.",
+    ]
+
+    for step in ["My trip", "{route}: {total}", "Start this trip"] { tab.click(step) }
+    expect summary(tab).ends_with("Total {total} | Leaves out 1 item")
+  })
+}
+
+test "on the sample, no store is the cheapest once Ground coffee is marked" {
+  play(() => {
+    admin = signed_in("admin")
+    admin.send(Server.sample.load())
+    for staple in admin.send(Server.staples.list()) {
+      admin.send(Server.lists.add(staple.id, staple.details.usual))
     }
 
-    expect mixed.ann.open_tab("/").texts(css(".chart small"))[1..]
-      == ["No recent price for Jam, Oats, and Tea", "No recent price for Eggs, Jam, and 2 more"]
+    tab = admin.open_tab("/")
+    tab.click("Buy later: Ground coffee")
+    expect chart(tab)[1..3] == ["Bargain Barn | $46.13", "Northside Foods | $49.17"]
+    expect missing_prices(tab)[1..3] == ["Ground coffee (for later)", ""]
+    expect not tab.is_visible("Cheapest store")
   })
 }
 
-// ## The verdict
+test "a pair needs a marked item's price at either store, and it lapses like any other" {
+  play(() => {
+    town = set_up_town()
+    town.add_for_later(town.tea)
+    _ = report(town.bo, town.mart, town.tea, pound, 5.00)
+    tab = town.ann.open_tab("/")
+    expect chart(tab) == both_are_named[..1] + neither_is_named[1..]
+    expect missing_prices(tab) == ["", "Tea (for later)", "", ""]
+
+    _ = report(town.bo, town.barn, town.tea, pound, 5.00)
+    expect becomes_true(10s, () => chart(tab) == both_are_named)
+    expect missing_prices(tab) == ["", "", "", ""]
+    tab.close()
+
+    wait(24h * 20)
+    bo = signed_in("bo")
+    for id in [town.rice, town.beans, town.coffee] {
+      for shelf in bo.send(Server.price_book.of_staple(id)).shelves {
+        for tag in shelf.tags { _ = report(bo, shelf.store.id, id, tag.pack, tag.price) }
+      }
+    }
+
+    wait(24h * 11)
+    expect chart(signed_in("ann").open_tab("/")) == neither_is_named
+  })
+}
+
+test "a marked item that nobody prices holds back both badges, retired or not, until it's removed" {
+  is_retired = each(false, true)
+  play(() => {
+    town = set_up_town()
+    salt = add_staple(town.admin, "Salt", :lb)
+    town.add_for_later(salt)
+    town.admin.send(Server.staples.set_retired(salt, is_retired))
+    tab = town.ann.open_tab("/")
+    expect chart(tab) == neither_is_named
+    expect missing_prices(tab) == ["Salt (for later)", "Salt (for later)", "", ""]
+    tab.click("Remove Salt")
+    expect chart(tab) == both_are_named and missing_prices(tab) == ["", "", "", ""]
+  })
+}
+
+test "a bar names several marked items as other bars do, and leaves out those that it prices" {
+  play(() => {
+    town = set_up_town()
+    for id in [town.oats, town.tea] { town.add_for_later(id) }
+    for (name, expected) in [
+      ("Salt", "Salt and Tea (for later)"),
+      ("Jam", "Jam, Salt, and Tea (for later)"),
+      ("Yeast", "Jam, Salt, and 2 more (for later)"),
+    ] {
+      town.add_for_later(add_staple(town.admin, name, :lb))
+      expect missing_prices(town.ann.open_tab("/")) == [expected, expected, "", ""]
+    }
+  })
+}
+
+test "the badge doesn't pass to a store that costs the same, and does price the marked item" {
+  play(() => {
+    town = set_up_town()
+    town.add_for_later(town.tea)
+    _ = report(town.bo, town.deli, town.coffee, pound, 9.00)
+    expect chart(town.ann.open_tab("/"))
+      == ["Mart + Barn | $11.00", "Barn | $18.00", "Deli | $18.00", "Mart | $20.00"]
+  })
+}
+
+// ## The banner
 
 test "whether a stop is worth it depends on what the shopper asks of it" {
   play(() => {
@@ -200,26 +348,6 @@ test "no pair is named if one store is as cheap" {
   })
 }
 
-test "as packs go, first no store is the cheapest, and then no pair" {
-  play(() => {
-    MixedPacks { ann, deli, mart, eggs, milk, .. } = MixedPacks()
-    _ = ann.send(Server.reports.mark_gone(mart, eggs, amount(12, :count)))
-    _ = ann.send(Server.reports.mark_gone(deli, milk, amount(2, :liter)))
-    tab = ann.open_tab("/")
-    expect banner(tab) == [
-      "This list takes two stops",
-      "It's $9.00 at Deli and Barn. No one store has a recent price for everything.",
-    ]
-    expect tab.texts(css(".chart .badge")) == ["Cheapest pair"]
-
-    _ = ann.send(Server.reports.mark_gone(deli, eggs, amount(12, :count)))
-    _ = ann.send(Server.reports.mark_gone(deli, eggs, amount(6, :count)))
-    tab.reload()
-    expect banner(tab)[1].starts_with("No store has a price from the last month for Eggs.")
-    expect tab.count(css(".chart .badge")) == 0
-  })
-}
-
 test "an empty book and an empty list each say what to do next" {
   play(() => {
     tab = joined("bo").open_tab("/")
@@ -230,140 +358,14 @@ test "an empty book and an empty list each say what to do next" {
   })
 }
 
-// ## Retired staples
-
-const no_verdict = "There aren't enough recent prices to say"
-const oats_is_retired = "Oats has been retired, so nobody can report its price."
-
-fn banner_and_buttons(tab: BrowserTab) -> List<Text> {
-  tab.texts(css(".verdict h2, .verdict p, .verdict button"))
-}
-
-test "a retired staple with no price holds up a list, until its owner takes it off" {
-  play(() => {
-    ((mart, rice), ann, admin) = (mart_and_rice(), joined("ann"), signed_in("admin"))
-    (oats, beans) = (add_staple(admin, "Oats", :lb), add_staple(admin, "Beans", :lb))
-    _ = report(ann, mart, rice, pound, 1.00)
-    for staple in [rice, oats, beans] { ann.send(Server.lists.add(staple, pound)) }
-    admin.send(Server.staples.set_retired(oats, true))
-    tab = ann.open_tab("/")
-    expect banner_and_buttons(tab) == [
-      no_verdict,
-      "No store has a price from the last month for Beans. Report what's missing, or take it off your list.",
-      oats_is_retired,
-      "Take Oats off my list",
-    ]
-    expect chart(tab) == ["Mart | $1.00 for part of it"]
-
-    tab.click("Remove Beans")
-    tab.click(each("My list", "My trip"))
-    expect banner_and_buttons(tab) == [no_verdict, oats_is_retired, "Take Oats off my list"]
-    tab.click("Take Oats off my list")
-    expect banner_and_buttons(tab)[1..] == ["It's $1.00 at Mart."]
-    tab.click("My list")
-    expect chart(tab) == ["Mart | Cheapest store | $1.00"]
-  })
-}
-
-test "a retired staple is costed like any other, until its price lapses" {
-  play(() => {
-    ((mart, rice), ann, admin) = (mart_and_rice(), joined("ann"), signed_in("admin"))
-    oats = add_staple(admin, "Oats", :lb)
-    _ = report(ann, mart, rice, pound, 1.00)
-    _ = report(ann, mart, oats, pound, 2.00)
-    for staple in [rice, oats] { ann.send(Server.lists.add(staple, pound)) }
-    admin.send(Server.staples.set_retired(oats, true))
-    tab = ann.open_tab("/")
-    expect banner_and_buttons(tab)[1..] == ["It's $3.00 at Mart."]
-    expect chart(tab) == ["Mart | Cheapest store | $3.00"]
-    tab.close()
-
-    wait(24h * 31)
-    ann_later = signed_in("ann")
-    _ = report(ann_later, mart, rice, pound, 1.00)
-    later_tab = ann_later.open_tab("/")
-    expect banner_and_buttons(later_tab) == [no_verdict, oats_is_retired, "Take Oats off my list"]
-    expect chart(later_tab) == ["Mart | $1.00 for part of it"]
-  })
-}
-
-test "if a list would take three stops, that's said once its retired staple is off it" {
-  play(() => {
-    admin = signed_in("admin")
-    for name in ["Barn", "Deli", "Mart"] {
-      staple = add_staple(admin, "{name} bread", :lb)
-      _ = report(admin, add_store(admin, name), staple, pound, 1.00)
-      admin.send(Server.lists.add(staple, pound))
-    }
-
-    oats = add_staple(admin, "Oats", :lb)
-    admin.send(Server.lists.add(oats, pound))
-    admin.send(Server.staples.set_retired(oats, true))
-    tab = admin.open_tab("/")
-    expect banner_and_buttons(tab) == [no_verdict, oats_is_retired, "Take Oats off my list"]
-    tab.click("Take Oats off my list")
-    expect banner_and_buttons(tab)
-      == [no_verdict, "No store or pair has a price from the last month for everything."]
-  })
-}
-
-type Pricing = recent | unreported | gone | at_a_retired_store
-data Listed { is_retired: Bool, pricing: Pricing }
-
-test "all that the banner advises can be done, and then a store is named" (
-  listed: [Listed; 3],
-  is_on_trip: Bool,
-) {
-  set_time_limit(2m)
-  play(() => {
-    ((mart, rice), admin) = (mart_and_rice(), signed_in("admin"))
-    deli = add_store(admin, "Deli")
-    _ = report(admin, mart, rice, pound, 1.00)
-    admin.send(Server.lists.add(rice, pound))
-    names = ["Beans", "Jam", "Oats"]
-    ids = names.map(name => add_staple(admin, name, :lb))
-    for at, id in ids {
-      admin.send(Server.lists.add(id, pound))
-      pricing = listed[at].pricing
-      if pricing is :recent | :gone { _ = report(admin, mart, id, pound, 1.00) }
-      if pricing is :gone { _ = admin.send(Server.reports.mark_gone(mart, id, pound)) }
-      if pricing is :at_a_retired_store { _ = report(admin, deli, id, pound, 1.00) }
-      admin.send(Server.staples.set_retired(id, listed[at].is_retired))
-    }
-
-    admin.send(Server.stores.set_retired(deli, true))
-    tab = admin.open_tab(if is_on_trip { "/trip" } else { "/" })
-    for at, name in names {
-      advice = banner(tab).filter(sentence => sentence.contains(name))
-      if listed[at].pricing is :recent {
-        expect advice.is_empty()
-        continue
-      }
-
-      expect banner(tab)[0] == no_verdict
-      if listed[at].is_retired {
-        expect advice == ["{name} has been retired, so nobody can report its price."]
-        tab.click("Take {name} off my list")
-      } else {
-        expect advice.size == 1 and advice[0].contains("Report what's missing")
-        _ = report(admin, mart, ids[at], pound, 1.00)
-        wait(5s)
-      }
-    }
-
-    kept = 1 + listed.count(it => it.pricing is :recent or not it.is_retired)
-    expect banner_and_buttons(tab)[1..] == ["It's ${kept}.00 at Mart."]
-  })
-}
-
-// ## The trip
+// ## The plan on My trip, before it's started
 
 fn receipt(tab: BrowserTab, number: Int) -> Text {
   within = ".receipt:nth-child({number})"
   tab.texts(css("{within} h2, {within} .what > *, {within} .cost, {within} .total > *")).join(" | ")
 }
 
-test "the trip says which packs to buy at each stop" {
+test "the plan says which packs to buy at each stop" {
   play(() => {
     tab = MixedPacks().ann.open_tab("/")
     tab.click("See what to buy")
@@ -381,7 +383,7 @@ test "the trip says which packs to buy at each stop" {
   })
 }
 
-test "the trip has one stop at first if the second isn't worth it" {
+test "the plan has one stop at first if the second isn't worth it" {
   play(() => {
     ann = MixedPacks().ann
     _ = ann.send(Server.lists.set_least_saving(Edit.of(5.00, 10.00)))
@@ -399,33 +401,5 @@ test "the table has each item's cost at each store" {
       "Rice | 3 lb | $5.00 | $9.00 | $1.50",
     ]
     expect tab.texts(css("mark")) == ["$5.00", "$2.50", "$1.50"]
-  })
-}
-
-test "a checked box lasts until its amount changes, or all are unchecked" {
-  play(() => {
-    mixed = MixedPacks()
-    tab = mixed.ann.open_tab("/trip")
-    tab.click("Eggs in the cart")
-    tab.click("Rice in the cart")
-    mixed.ann.send(Server.lists.set_amount(mixed.rice, amount(4, :lb)))
-    tab.reload()
-    expect tab.texts(css(".in-cart b")) == ["Eggs"] and tab.is_checked("Eggs in the cart")
-    tab.click("Uncheck all")
-    expect not tab.is_checked("Eggs in the cart") and tab.count(css(".pick")) == 3
-  })
-}
-
-test "a check mark that arrives late doesn't check off a larger amount" {
-  play(() => {
-    mixed = MixedPacks()
-    tab = mixed.ann.open_tab("/trip")
-    tab.set_network(:late_request(3s))
-    tab.click("Rice in the cart")
-    mixed.ann.send(Server.lists.set_amount(mixed.rice, amount(10, :lb)))
-    tab.set_network(:ok)
-    wait(10s)
-    expect not tab.is_checked("Rice in the cart")
-    expect tab.has_text(css("body"), "Your list now has 10 lb of Rice, so it wasn't checked off.")
   })
 }

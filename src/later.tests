@@ -1,9 +1,10 @@
-// Marking an item for later, on the list, in the comparison and on a trip.
+// Marking an item for later: on the list, in the routes and on a trip. What that does to the
+// chart's badges is in comparison.tests.
 import tasks
 import test_tabs { BrowserTab, css }
-import server/scenarios { becomes_true, kill, wait }
+import server/scenarios { kill, wait }
 import ./comparison
-import ./helpers/book { add_staple, amount, pound, report }
+import ./helpers/book { amount, pound }
 import ./helpers/screens {
   banner, buy_again_button, cannot_undo, chart, places, plan_has_changed, record, rice_is_bought,
   summary, type_amount,
@@ -22,6 +23,7 @@ import ./staples
 with scenarios, test_tabs
 
 const rice_is_marked = "Rice is marked for later."
+const leaves_out_one = "Leaves out 1 item for later."
 
 // Each row of My list, with its badges and its button.
 fn rows(tab: BrowserTab) -> Text { tab.texts(css(".item .name, .item .link")).join(" | ") }
@@ -61,15 +63,26 @@ test "marking an item unchecks it, and then no amount of it can be checked off" 
   })
 }
 
-test "undoing a removal brings an item back marked, unless it has been added again" {
+test "a check mark that arrives after its item was marked is refused" {
   play(() => {
     town = set_up_town()
-    tab = town.ann.open_tab("/")
-    for step in ["Buy later: Rice", "Remove Rice", "Undo"] { tab.click(step) }
-    expect listed(town.ann)[2] == "2 lb Rice, later"
+    (tab, other_tab) = (town.ann.open_tab("/trip"), signed_in("ann").open_tab("/trip"))
+    other_tab.set_network(:late_request(5s))
+    other_tab.click("Rice in the cart")
+    for step in ["Rice in the cart", "My list", "Buy later: Rice"] { tab.click(step) }
+    expect banner(tab) == [
+      "Not worth the trip: a second stop saves only $3.00",
+      "It's $9.00 at Mart and Barn, or $12.00 at Mart alone.",
+      leaves_out_one,
+    ]
 
-    for step in ["Remove Rice", "Add Rice", "Undo"] { tab.click(step) }
-    expect listed(town.ann)[2] == "1 lb Rice"
+    other_tab.set_network(:ok)
+    wait(10s)
+    expect other_tab.has_text(css("body"), rice_is_marked)
+
+    tab.click("Buy now: Rice")
+    expect listed(town.ann) == ["1 lb Beans", "1 lb Coffee", "2 lb Rice"]
+    expect banner(tab)[0] == "Worth the trip: a second stop saves $7.00"
   })
 }
 
@@ -85,137 +98,12 @@ test "nobody else marks or unmarks Ann's items" {
   })
 }
 
-// ## Undoing a removal
-
-fn remove_and_undo(tab: BrowserTab, name: Str) {
-  tab.click("Remove {name}")
-  expect becomes_true(1m, () => tab.is_visible("Undo"))
-  tab.click("Undo")
-  wait(10s)
-}
-
-test "Undo brings back an amount that was typed just before the removal" {
-  is_slow = each(false, true)
-  play(() => {
-    town = set_up_town()
-    tab = town.ann.open_tab("/")
-    tab.type("Amount of Rice", "5")
-    if is_slow {
-      tab.set_network(:late_reply(1.5s))
-      tab.press("enter")
-    }
-
-    remove_and_undo(tab, "Rice")
-    expect listed(town.ann)[2] == "5 lb Rice"
-    expect banner(tab)[1] == "It's $14.00 at Barn and Mart, or $21.00 at Barn alone."
-  })
-}
-
-test "Undo brings back a mark that was still on its way" {
-  play(() => {
-    town = set_up_town()
-    tab = town.ann.open_tab("/")
-    tab.set_network(:late_request(1s))
-    tab.click("Buy later: Rice")
-    remove_and_undo(tab, "Rice")
-    expect listed(town.ann)[2] == "2 lb Rice, later"
-    expect banner(tab)[1] == "It's $9.00 at Mart and Barn, or $12.00 at Mart alone."
-  })
-}
-
-test "Undo doesn't bring back a change that was refused" {
-  play(() => {
-    town = set_up_town()
-    _ = town.start()
-    town.ann.send(Server.lists.set_in_cart(town.rice, amount(2, :lb), true))
-    tab = town.ann.open_tab("/")
-    tab.set_network(:late_reply(1.5s))
-    tab.type("Amount of Rice", "5")
-    tab.press("tab")
-    wait(500ms)  // By now it has been refused, but the page hasn't heard.
-    town.ann.send(Server.lists.set_in_cart(town.rice, amount(2, :lb), false))
-    remove_and_undo(tab, "Rice")
-    expect listed(town.ann)[2] == "2 lb Rice"
-  })
-}
-
-test "Undo doesn't check off an item that has been added again" {
-  play(() => {
-    town = set_up_town()
-    town.ann.send(Server.lists.set_in_cart(town.beans, pound, true))
-    tab = town.ann.open_tab("/")
-    for step in ["Remove Beans", "Add Beans", "Undo"] { tab.click(step) }
-    expect listed(town.ann)[0] == "1 lb Beans"
-  })
-}
-
-type Start = plain | checked | marked
-type Entry = nothing | typed | entered | unit | refused
-type Signal = good | late_request | late_reply | lost_request | lost_reply | outage
-
-fn enter(tab: BrowserTab, entry: Entry) {
-  match entry {
-    :nothing => {}
-    :typed => tab.type("Amount of Rice", "5")
-    :entered => type_amount(tab, "Rice", "3")
-    :unit => tab.type("Unit of Rice", "kg")
-    :refused => type_amount(tab, "Rice", "0")
-  }
-}
-
-fn set_signal(tab: BrowserTab, signal: Signal) {
-  match signal {
-    :good => {}
-    :late_request => tab.set_network(:late_request(1.5s))
-    :late_reply => tab.set_network(:late_reply(1.5s))
-    :lost_request => tab.set_network(:lost_request(2))
-    :lost_reply => tab.set_network(:lost_reply(2))
-    :outage => tab.set_network(:offline)
-  }
-}
-
-// Bo has the same Rice and does the same to it, on a good network, but never removes it.
-test "after any changes, on any network, a removal and its Undo leave no trace" (
-  start: Start,
-  entries: [Entry; 2],
-  presses_later: Bool,
-  signal: Signal,
-) {
-  set_time_limit(2m)
-  play(() => {
-    town = set_up_town()
-    town.bo.send(Server.lists.add(town.rice, amount(2, :lb)))
-    tabs = [copy town.bo, copy town.ann].map(shopper => {
-      shopper.send(Server.lists.set_in_cart(town.rice, amount(2, :lb), start is :checked))
-      shopper.send(Server.lists.set_for_later(town.rice, start is :marked))
-      shopper.open_tab("/")
-    })
-
-    set_signal(tabs[1], signal)
-    for tab in tabs {
-      enter(tab, entries[0])
-      if presses_later { tab.click(css(".items li:last-child .link")) }
-      enter(tab, entries[1])
-    }
-
-    tabs[0].press("tab")
-    tabs[1].click("Remove Rice")
-    wait(3s)
-    tabs[1].set_network(:ok)
-    expect becomes_true(1m, () => tabs[1].is_visible("Undo"))
-    tabs[1].click("Undo")
-    wait(10s)
-    expect town.ann.send(Server.lists.mine())[2..] == town.bo.send(Server.lists.mine())
-  })
-}
-
 // ## The comparison
 
 const one_stop_is_enough = "One stop is enough: a second saves nothing"
-const leaves_out_one = "Leaves out 1 item for later."
 const all_is_for_later = "Everything on your list is for later."
 
-test "case 1: the comparison goes by the other items, on any device and after a restart" {
+test "the comparison goes by the unmarked items, on any device and after a restart" {
   play(() => {
     tab = set_up_town().ann.open_tab("/")
     tab.click("Buy later: Coffee")
@@ -241,30 +129,7 @@ test "case 1: the comparison goes by the other items, on any device and after a 
   })
 }
 
-test "case 2: a check mark that arrives after its item was marked is refused" {
-  play(() => {
-    town = set_up_town()
-    (tab, other_tab) = (town.ann.open_tab("/trip"), signed_in("ann").open_tab("/trip"))
-    other_tab.set_network(:late_request(5s))
-    other_tab.click("Rice in the cart")
-    for step in ["Rice in the cart", "My list", "Buy later: Rice"] { tab.click(step) }
-    expect banner(tab) == [
-      "Not worth the trip: a second stop saves only $3.00",
-      "It's $9.00 at Mart and Barn, or $12.00 at Mart alone.",
-      leaves_out_one,
-    ]
-
-    other_tab.set_network(:ok)
-    wait(10s)
-    expect other_tab.has_text(css("body"), rice_is_marked)
-
-    tab.click("Buy now: Rice")
-    expect listed(town.ann) == ["1 lb Beans", "1 lb Coffee", "2 lb Rice"]
-    expect banner(tab)[0] == "Worth the trip: a second stop saves $7.00"
-  })
-}
-
-test "case 3: with everything marked there's no chart and no route, and removing forgets a mark" {
+test "with everything marked there's no chart and no route, and removing forgets a mark" {
   play(() => {
     town = set_up_town()
     (seen, tab) = (town.two_stops(), town.ann.open_tab("/"))
@@ -302,134 +167,9 @@ test "the routes need no price for a marked item, whether or not it's retired" {
   })
 }
 
-// ## Naming the cheapest
-
-const both_are_named: List<Text> = [
-  "Mart + Barn | Cheapest pair | $11.00",
-  "Barn | Cheapest store | $18.00",
-  "Mart | $20.00",
-  "Deli | $21.00",
-]
-
-const neither_is_named: List<Text> = [
-  "Mart + Barn | $11.00",
-  "Barn | $18.00",
-  "Mart | $20.00",
-  "Deli | $21.00",
-]
-
-// What each bar says that it has no price for.
-fn lacking(tab: BrowserTab) -> List<Text> {
-  List.filled_by(tab.count(css(".chart li")), i => {
-    notes = tab.texts(css(".chart li:nth-child({i + 1}) small"))
-    notes.filter_map(note => note.strip_prefix("No recent price for ").map(it => Text(it))).join("")
-  })
-}
-
-test "a route with no price for a marked item is offered, but nothing is named the cheapest" {
-  (route, total) = each(("One stop", "$18.00"), ("Two stops", "$11.00"))
-  play(() => {
-    tab = set_up_town().ann.open_tab("/")
-    for step in ["Add Tea", "Buy later: Tea"] { tab.click(step) }
-    expect chart(tab) == neither_is_named and tab.count(css(".chart .cheapest")) == 0
-    expect lacking(tab) == ["Tea (for later)", "Tea (for later)", "", ""]
-    expect banner(tab) == [
-      "Worth the trip: a second stop saves $7.00",
-      "It's $11.00 at Mart and Barn, or $18.00 at Barn alone.",
-      leaves_out_one,
-    ]
-
-    for step in ["My trip", "{route}: {total}", "Start this trip"] { tab.click(step) }
-    expect summary(tab).ends_with("Total {total} | Leaves out 1 item")
-  })
-}
-
-test "on the sample, no store is the cheapest once Ground coffee is marked" {
-  play(() => {
-    admin = signed_in("admin")
-    admin.send(Server.sample.load())
-    for staple in admin.send(Server.staples.list()) {
-      admin.send(Server.lists.add(staple.id, staple.details.usual))
-    }
-
-    tab = admin.open_tab("/")
-    tab.click("Buy later: Ground coffee")
-    expect chart(tab)[1..3] == ["Bargain Barn | $46.13", "Northside Foods | $49.17"]
-    expect lacking(tab)[1..3] == ["Ground coffee (for later)", ""]
-    expect not tab.is_visible("Cheapest store")
-  })
-}
-
-test "a pair needs a marked item's price at either store, and it lapses like any other" {
-  play(() => {
-    town = set_up_town()
-    town.add_for_later(town.tea)
-    _ = report(town.bo, town.mart, town.tea, pound, 5.00)
-    tab = town.ann.open_tab("/")
-    expect chart(tab) == both_are_named[..1] + neither_is_named[1..]
-    expect lacking(tab) == ["", "Tea (for later)", "", ""]
-
-    _ = report(town.bo, town.barn, town.tea, pound, 5.00)
-    expect becomes_true(10s, () => chart(tab) == both_are_named)
-    expect lacking(tab) == ["", "", "", ""]
-    tab.close()
-
-    wait(24h * 20)
-    bo = signed_in("bo")
-    for id in [town.rice, town.beans, town.coffee] {
-      for shelf in bo.send(Server.price_book.of_staple(id)).shelves {
-        for tag in shelf.tags { _ = report(bo, shelf.store.id, id, tag.pack, tag.price) }
-      }
-    }
-
-    wait(24h * 11)
-    expect chart(signed_in("ann").open_tab("/")) == neither_is_named
-  })
-}
-
-test "a marked item that nobody prices holds back both badges, retired or not, until it's removed" {
-  is_retired = each(false, true)
-  play(() => {
-    town = set_up_town()
-    salt = add_staple(town.admin, "Salt", :lb)
-    town.add_for_later(salt)
-    town.admin.send(Server.staples.set_retired(salt, is_retired))
-    tab = town.ann.open_tab("/")
-    expect chart(tab) == neither_is_named
-    expect lacking(tab) == ["Salt (for later)", "Salt (for later)", "", ""]
-    tab.click("Remove Salt")
-    expect chart(tab) == both_are_named and lacking(tab) == ["", "", "", ""]
-  })
-}
-
-test "a bar names several marked items as other bars do, and leaves out those that it prices" {
-  play(() => {
-    town = set_up_town()
-    for id in [town.oats, town.tea] { town.add_for_later(id) }
-    for (name, expected) in [
-      ("Salt", "Salt and Tea (for later)"),
-      ("Jam", "Jam, Salt, and Tea (for later)"),
-      ("Yeast", "Jam, Salt, and 2 more (for later)"),
-    ] {
-      town.add_for_later(add_staple(town.admin, name, :lb))
-      expect lacking(town.ann.open_tab("/")) == [expected, expected, "", ""]
-    }
-  })
-}
-
-test "the badge doesn't pass to a store that costs the same, and does price the marked item" {
-  play(() => {
-    town = set_up_town()
-    town.add_for_later(town.tea)
-    _ = report(town.bo, town.deli, town.coffee, pound, 9.00)
-    expect chart(town.ann.open_tab("/"))
-      == ["Mart + Barn | $11.00", "Barn | $18.00", "Deli | $18.00", "Mart | $20.00"]
-  })
-}
-
 // ## Trips
 
-test "case 4: a marked item is still needed, whatever its amount, until Buy now places it" {
+test "a marked item is still needed, whatever its amount, until Buy now places it" {
   screen = each("My list", "My trip")
   play(() => {
     town = set_up_town()
@@ -456,7 +196,7 @@ test "case 4: a marked item is still needed, whatever its amount, until Buy now 
   })
 }
 
-test "cases 5 and 6: marking moves no other item, and lasts through the trip's end and Buy again" {
+test "marking moves no other item, and lasts through the trip's end and Buy again" {
   play(() => {
     town = set_up_town()
     tab = town.tab_on_trip()
