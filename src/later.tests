@@ -14,9 +14,7 @@ import ./helpers/town { set_up_town }
 import ./helpers/users { signed_in }
 import ./lists
 import ./main { play }
-import ./price_book
 import ./reports
-import ./sample
 import ./shopping
 import ./staples
 
@@ -230,23 +228,6 @@ test "marking moves no other item, and lasts through the trip's end and Buy agai
     expect summary(tab).ends_with("Total $2.00 | Leaves out 2 items")
     for step in ["Cancel trip", "Cancel it"] { tab.click(step) }
     expect town.trip() is none and listed(town.ann) == both_marked
-  })
-}
-
-test "marking or unmarking stops Undo, unless the item was that way already" {
-  (was_marked, is_marked) = (each(false, true), each(false, true))
-  play(() => {
-    town = set_up_town()
-    (ann, trip_id) = (town.ann, town.start())
-
-    // Neither stop has Tea, so it's still needed either way.
-    ann.send(Server.lists.add(town.tea, pound))
-    ann.send(Server.lists.set_for_later(town.tea, was_marked))
-    undo_id = ann.send(Server.shopping.done_here(trip_id, town.barn))
-    ann.send(Server.lists.set_for_later(town.tea, is_marked))
-    expect ann.post_call(Server.shopping.undo(undo_id)).contains(cannot_undo)
-      == (was_marked != is_marked)
-    expect town.trip()?.stops[1].is_closed == (was_marked != is_marked)
   })
 }
 

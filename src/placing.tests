@@ -48,28 +48,3 @@ test "a tie goes to the first stop by name, unless that's retired" {
     expect trip.stops[stop_number].picks.any(pick => pick.item.staple.id == town.oats)
   })
 }
-
-test "a trip has no Uncheck all, even for a page that still shows it" {
-  play(() => {
-    town = set_up_town()
-    town.ann.send(Server.lists.set_in_cart(town.beans, pound, true))
-    _ = town.start()
-    expect town.ann.send(Server.lists.empty_cart()) fails e
-      and e.message == "On a trip, uncheck items one at a time."
-    expect town.trip()?.spent == 2.00
-  })
-}
-
-test "a trip whose list has been emptied can still be found and canceled" {
-  play(() => {
-    tab = set_up_town().tab_on_trip()
-    for step in ["My list", "Remove Rice", "Remove Beans", "Remove Coffee", "Back to my trip"] {
-      tab.click(step)
-    }
-
-    expect places(tab) == "Mart | Barn"
-      and summary(tab) == "0 of 0 checked | $0.00 so far | Total $0.00"
-    for step in ["Cancel trip", "Cancel it"] { tab.click(step) }
-    expect tab.is_visible("Start your list")
-  })
-}

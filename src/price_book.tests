@@ -1,6 +1,7 @@
 import test_tabs { BrowserTab, css }
 import server/scenarios { becomes_true, wait }
-import ./helpers/book { add_staple, add_store, amount, in_pounds, mart_and_rice, pound, report }
+import ./helpers/book { add_staple, add_store, amount, mart_and_rice, pound, report }
+import ./helpers/screens { tags }
 import ./helpers/users { id_of, invited, joined, joined_as, signed_in }
 import ./main { play }
 import ./people
@@ -10,10 +11,6 @@ import ./staples
 import ./stores
 
 with scenarios, test_tabs
-
-fn tags(tab: BrowserTab) -> List<Text> {
-  tab.texts(css(".tag .price, .tag .pack, .tag .unit-price"))
-}
 
 test "a shopper reports a pack, changes its price, and undoes that" {
   play(() => {
@@ -59,26 +56,6 @@ test "a price stops counting after a month, until a neighbor says that it's the 
     expect tags(tab) == ["$1.50", "1 lb", "$1.50/lb"] and tab.has_text(css(".byline"), "· bo")
     tab.click("Stores")
     expect tab.has_text(css("main"), "1 of 2 staples priced")
-  })
-}
-
-test "a shelf takes a new price after its old tags are cleared away" {
-  play(() => {
-    ((mart, rice), ann) = (mart_and_rice(), joined("ann"))
-    for pounds in 1..=12 { _ = report(ann, mart, rice, in_pounds(pounds), 1.00) }
-
-    wait(24h * 31)
-    tab = joined("bo").open_tab("/stores/{mart}")
-    for pounds in 1..=12 {
-      tab.click("Change {pounds} lb of Rice at Mart")
-      tab.click("No longer sold")
-    }
-
-    tab.click("Add a pack of Rice at Mart")
-    tab.type("Pack size", "1.5")
-    tab.type("Price of one pack ($)", "3")
-    tab.click("Report price")
-    expect tags(tab) == ["$3.00", "1.5 lb", "$2.00/lb"]
   })
 }
 

@@ -143,7 +143,7 @@ test "nobody else can tell whether an item is marked for later" {
   two_worlds.run(play, worlds => vary(:later, edit worlds))
 }
 
-test "case 6: nobody else can tell whether a shopper has gone shopping, or only looked" {
+test "nobody else can tell whether a shopper has gone shopping, or only looked" {
   set_time_limit(5m)
   two_worlds.run(play, worlds => {
     cast = Cast()
@@ -161,7 +161,7 @@ test "case 6: nobody else can tell whether a shopper has gone shopping, or only 
   })
 }
 
-test "case 6: nothing reaches another person's open page at any step of a trip" with test_tabs {
+test "nothing reaches another person's open page at any step of a trip" with test_tabs {
   play(() => {
     town = set_up_town()
     tabs = [town.bo.open_tab("/trip"), town.admin.open_tab("/prices/{town.beans}")]

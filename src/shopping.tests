@@ -4,10 +4,12 @@ import test_tabs { css }
 import server/scenarios { becomes_true, kill, wait }
 import ./helpers/book { add_staple, amount, pound, report }
 import ./helpers/screens {
-  cannot_undo, places, plan_has_changed, rice_is_bought, summary, type_paid,
+  cannot_undo, places, plan_has_changed, record, rice_is_bought, summary, type_paid,
 }
+import ./helpers/shoppers { listed }
 import ./helpers/town { set_up_town }
 import ./helpers/users { signed_in }
+import ./lists
 import ./main { play }
 import ./past_trips
 import ./reports
@@ -20,7 +22,7 @@ with scenarios, test_tabs
 
 const already_on_a_trip = "You're already on a trip."
 
-test "case 2: only the plan that Ann sees can be started, and only once" {
+test "only the plan that Ann sees can be started, and only once" {
   play(() => {
     town = set_up_town()
     (tab, other_tab) = (town.ann.open_tab("/trip"), signed_in("ann").open_tab("/trip?stops=one"))
@@ -114,9 +116,9 @@ test "of two devices that start at once, only one does" {
   })
 }
 
-// ## Shopping
+// ## Prices that change during a trip
 
-test "case 1: reports, a retirement, a restart and a month move nothing" {
+test "reports, a retirement, a restart and a month move nothing" {
   play(() => {
     town = set_up_town()
     tab = town.tab_on_trip()
@@ -164,7 +166,9 @@ test "each size of pack has its own news, until its item is checked" {
   })
 }
 
-test "case 3: Not here moves an item on, and only Undo moves it back" {
+// ## "Not here", "Done here" and their Undo
+
+test "Not here moves an item on, and only Undo moves it back" {
   play(() => {
     town = set_up_town()
     (tab, reported) = (town.tab_on_trip(), town.bo.send(Server.reports.history(town.beans)))
@@ -183,7 +187,7 @@ test "case 3: Not here moves an item on, and only Undo moves it back" {
   })
 }
 
-test "case 4: nothing unchecked stays at a closed stop, or goes there" {
+test "nothing unchecked stays at a closed stop, or goes there" {
   play(() => {
     town = set_up_town()
     tab = town.tab_on_trip()
@@ -212,7 +216,64 @@ test "case 4: nothing unchecked stays at a closed stop, or goes there" {
   })
 }
 
-test "case 5: a checked item stays as it is, and counts for what was paid" {
+test "Undo restores the trip exactly, even after a reload" {
+  (press, subject) = each(("Not here", "Beans"), ("Done here", "Barn"))
+  play(() => {
+    town = set_up_town()
+    tab = town.tab_on_trip()
+    before = town.trip()
+    tab.click("{press}: {subject}")
+    tab.reload()
+    tab.click("Undo “{press}”")
+    expect town.trip() == before
+
+    // Barn is open again, and may be tried for Beans.
+    town.ann.send(Server.lists.set_amount(town.beans, amount(2, :lb)))
+    expect town.trip()?.total == 13.00
+  })
+}
+
+test "a request that changes nothing leaves Undo possible" {
+  play(() => {
+    town = set_up_town()
+    undo_id = town.ann.send(Server.shopping.done_here(town.start(), town.barn))
+    _ = town.ann.send(Server.lists.remove(town.oats))
+    town.ann.send(Server.shopping.undo(undo_id))
+    expect town.trip()?.total == 11.00
+  })
+}
+
+test "marking or unmarking stops Undo, unless the item was that way already" {
+  (was_marked, is_marked) = (each(false, true), each(false, true))
+  play(() => {
+    town = set_up_town()
+    (ann, trip_id) = (town.ann, town.start())
+
+    // Neither stop has Tea, so it's still needed either way.
+    ann.send(Server.lists.add(town.tea, pound))
+    ann.send(Server.lists.set_for_later(town.tea, was_marked))
+    undo_id = ann.send(Server.shopping.done_here(trip_id, town.barn))
+    ann.send(Server.lists.set_for_later(town.tea, is_marked))
+    expect ann.post_call(Server.shopping.undo(undo_id)).contains(cannot_undo)
+      == (was_marked != is_marked)
+    expect town.trip()?.stops[1].is_closed == (was_marked != is_marked)
+  })
+}
+
+// ## Checked items, and what was paid
+
+test "a trip has no Uncheck all, even for a page that still shows it" {
+  play(() => {
+    town = set_up_town()
+    town.ann.send(Server.lists.set_in_cart(town.beans, pound, true))
+    _ = town.start()
+    expect town.ann.send(Server.lists.empty_cart()) fails e
+      and e.message == "On a trip, uncheck items one at a time."
+    expect town.trip()?.spent == 2.00
+  })
+}
+
+test "a checked item stays as it is, and counts for what was paid" {
   play(() => {
     town = set_up_town()
     tab = town.tab_on_trip()
@@ -255,32 +316,7 @@ test "what was paid can be anything from nothing to $9,999.99, or be left blank 
   })
 }
 
-test "Undo restores the trip exactly, even after a reload" {
-  (press, subject) = each(("Not here", "Beans"), ("Done here", "Barn"))
-  play(() => {
-    town = set_up_town()
-    tab = town.tab_on_trip()
-    before = town.trip()
-    tab.click("{press}: {subject}")
-    tab.reload()
-    tab.click("Undo “{press}”")
-    expect town.trip() == before
-
-    // Barn is open again, and may be tried for Beans.
-    town.ann.send(Server.lists.set_amount(town.beans, amount(2, :lb)))
-    expect town.trip()?.total == 13.00
-  })
-}
-
-test "a request that changes nothing leaves Undo possible" {
-  play(() => {
-    town = set_up_town()
-    undo_id = town.ann.send(Server.shopping.done_here(town.start(), town.barn))
-    _ = town.ann.send(Server.lists.remove(town.oats))
-    town.ann.send(Server.shopping.undo(undo_id))
-    expect town.trip()?.total == 11.00
-  })
-}
+// ## Presses that arrive late
 
 test "a press that arrives after its item has moved does nothing at the next store" {
   button = each("Beans in the cart", "Not here: Beans")
@@ -315,6 +351,46 @@ test "a press on a trip that has ended doesn't touch the next one" {
     expect town.trip() == before
   })
 }
+
+// ## Canceling
+
+test "a canceled trip leaves nothing behind" {
+  play(() => {
+    town = set_up_town()
+    tab = town.tab_on_trip()
+    expect tab.is_disabled("Finish trip")
+    for step in ["Rice in the cart", "Not here: Beans", "Cancel trip", "Keep shopping"] {
+      tab.click(step)
+    }
+
+    expect summary(tab) == "1 of 3 checked | $2.00 so far | Total $14.00"
+
+    for step in ["Cancel trip", "Cancel it"] { tab.click(step) }
+    expect listed(town.ann) == ["1 lb Beans", "1 lb Coffee", "2 lb Rice"]
+      and not tab.is_visible("Undo")
+    expect tab.texts(css("[role=tab]")) == ["One stop: $18.00", "Two stops: $11.00"]
+    tab.click("Start this trip")
+    expect places(tab) == "Mart | Coffee | $7.00 | Barn | Beans | $2.00 | Rice | $2.00"
+    tab.click("Past trips")
+    expect record(tab) == "" and tab.is_visible("Go to my trip")
+  })
+}
+
+test "a trip whose list has been emptied can still be found and canceled" {
+  play(() => {
+    tab = set_up_town().tab_on_trip()
+    for step in ["My list", "Remove Rice", "Remove Beans", "Remove Coffee", "Back to my trip"] {
+      tab.click(step)
+    }
+
+    expect places(tab) == "Mart | Barn"
+      and summary(tab) == "0 of 0 checked | $0.00 so far | Total $0.00"
+    for step in ["Cancel trip", "Cancel it"] { tab.click(step) }
+    expect tab.is_visible("Start your list")
+  })
+}
+
+// ## On a phone
 
 test "on a small phone, each button fits a thumb, and the total stays in view" {
   play(() => {

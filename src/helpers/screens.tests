@@ -44,3 +44,10 @@ pub fn record(tab: BrowserTab) -> Text {
 }
 
 pub const buy_again_button = "Buy again: Mar 1, 2027"
+
+// ## Prices
+
+// Each tag's price, pack and unit price.
+pub fn tags(tab: BrowserTab) -> List<Text> {
+  tab.texts(css(".tag .price, .tag .pack, .tag .unit-price"))
+}
