@@ -308,6 +308,29 @@ test "a bar names several marked items as other bars do, and leaves out those th
   })
 }
 
+test "only a route's own bar names a marked item, and a tie between pairs goes by name" {
+  play(() => {
+    town = set_up_town()
+    town.ann.send(Server.lists.add(town.tea, pound))
+    tab = town.ann.open_tab("/")
+    expect banner(tab) == [
+      "Worth the trip: a second stop saves $5.00",
+      "It's $20.00 at Deli and Barn, or $25.00 at Deli alone.",
+    ]
+    expect tab.texts(css(".chart .badge")) == ["Cheapest pair", "Cheapest store"]
+
+    town.add_for_later(add_staple(town.admin, "Salt", :lb))
+    tab.reload()
+    expect chart(tab) == [
+      "Deli + Barn | $20.00",
+      "Deli | $25.00",
+      "Barn | $18.00 for part of it",
+      "Mart | $20.00 for part of it",
+    ]
+    expect missing_prices(tab) == ["Salt (for later)", "Salt (for later)", "Tea", "Tea"]
+  })
+}
+
 test "the badge doesn't pass to a store that costs the same, and does price the marked item" {
   play(() => {
     town = set_up_town()

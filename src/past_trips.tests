@@ -116,6 +116,18 @@ test "a past trip never changes, and Buy again skips what's listed or retired" {
   })
 }
 
+test "if all that was bought is retired, Buy again says only that" {
+  play(() => {
+    town = set_up_town()
+    buy_rice_and_coffee(town)
+    for id in [town.rice, town.coffee] { town.admin.send(Server.staples.set_retired(id, true)) }
+    tab = town.ann.open_tab("/trip/past")
+    tab.click(buy_again_button)
+    expect tab.texts(css(".toast")) == ["Coffee and Rice were skipped because they're retired. ×"]
+    expect listed(town.ann) == ["1 lb Beans"]
+  })
+}
+
 test "during a trip, Buy again places each item that it adds" {
   play(() => {
     town = set_up_town()

@@ -1,5 +1,7 @@
 import test_tabs { BrowserTab, css }
 import server/scenarios { anonymous, checkpoint }
+import ./helpers/shoppers { listed }
+import ./helpers/town { set_up_town }
 import ./helpers/users { id_of, invited, joined_as, mailed_code, signed_in }
 import ./main { play }
 import ./people
@@ -154,6 +156,32 @@ test "organizers can't give a role, or change their equals or an admin" with sce
     for person in ann.send(Server.people.list()) {
       expect ann.send(Server.people.set_disabled(person.id, true)) fails e and e.kind is :forbidden
     }
+  })
+}
+
+test "someone who is disabled and then enabled signs in again, and has their list"
+    with scenarios, test_tabs {
+  play(() => {
+    town = set_up_town()
+    tab = town.admin.open_tab("/organize/people")
+    for step in ["Disable ann@example.com", "Enable ann@example.com"] {
+      tab.click(step)
+      expect listed(town.ann) fails e and e.kind is :signed_out
+    }
+
+    expect listed(signed_in("ann")) == ["1 lb Beans", "1 lb Coffee", "2 lb Rice"]
+  })
+}
+
+test "an invitation has a row until it's deleted" with scenarios, test_tabs {
+  play(() => {
+    tab = signed_in("admin").open_tab("/organize/people")
+    tab.type("Their name", "Cy")
+    tab.type("Their email", "cy@example.com")
+    tab.click("Invite")
+    expect tab.texts(css(".person > *"))[3..] == ["cy@example.com", "Cy", "shopper, invited"]
+    tab.click("Delete cy@example.com")
+    expect tab.texts(css(".address")) == ["admin@example.com"]
   })
 }
 

@@ -2,6 +2,7 @@ import test_tabs { BrowserTab, css }
 import server/scenarios { becomes_true, wait }
 import ./helpers/book { add_staple, add_store, amount, mart_and_rice, pound, report }
 import ./helpers/screens { tags }
+import ./helpers/town { set_up_town }
 import ./helpers/users { id_of, invited, joined, joined_as, signed_in }
 import ./main { play }
 import ./people
@@ -11,6 +12,11 @@ import ./staples
 import ./stores
 
 with scenarios, test_tabs
+
+// Each report's price and reporter, from the newest.
+fn reporters(tab: BrowserTab) -> List<Text> {
+  tab.texts(css("tbody tr > *")).chunks(6).map(cells => "{cells[2]} by {cells[3]}")
+}
 
 test "a shopper reports a pack, changes its price, and undoes that" {
   play(() => {
@@ -56,6 +62,20 @@ test "a price stops counting after a month, until a neighbor says that it's the 
     expect tags(tab) == ["$1.50", "1 lb", "$1.50/lb"] and tab.has_text(css(".byline"), "· bo")
     tab.click("Stores")
     expect tab.has_text(css("main"), "1 of 2 staples priced")
+  })
+}
+
+test "an old price leaves its shelf after 180 days, but stays among the reports" {
+  play(() => {
+    tea = set_up_town().tea
+    wait(24h * 179)
+    tab = signed_in("ann").open_tab("/prices/{tea}")
+    expect tags(tab) == ["$4.00", "1 lb", "Too old to count"]
+    tab.close()
+
+    wait(24h * 2)
+    later_tab = signed_in("ann").open_tab("/prices/{tea}")
+    expect tags(later_tab).is_empty() and reporters(later_tab) == ["$4.00 by bo"]
   })
 }
 
@@ -118,11 +138,6 @@ test "an organizer removes a wrong report, and the price before it counts again"
     tab.click("Remove it")
     expect tags(tab) == ["$1.50", "1 lb", "$1.50/lb"]
   })
-}
-
-// Each report's price and reporter, from the newest.
-fn reporters(tab: BrowserTab) -> List<Text> {
-  tab.texts(css("tbody tr > *")).chunks(6).map(cells => "{cells[2]} by {cells[3]}")
 }
 
 fn addresses_sent(tab: BrowserTab) -> Int {

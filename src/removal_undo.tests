@@ -1,8 +1,8 @@
 // Removing an item from a list, and undoing that.
 import test_tabs { BrowserTab, css }
 import server/scenarios { becomes_true, wait }
-import ./helpers/book { add_staple, amount, pound }
-import ./helpers/screens { banner, type_amount }
+import ./helpers/book { add_staple, amount, pound, report }
+import ./helpers/screens { banner, places, summary, type_amount }
 import ./helpers/shoppers { listed }
 import ./helpers/town { set_up_town }
 import ./helpers/users { joined, signed_in }
@@ -54,6 +54,21 @@ test "Undo doesn't check off an item that has been added again" {
     tab = town.ann.open_tab("/")
     for step in ["Remove Beans", "Add Beans", "Undo"] { tab.click(step) }
     expect listed(town.ann)[0] == "1 lb Beans"
+  })
+}
+
+test "during a trip, Undo places the item afresh, and moves no other" {
+  play(() => {
+    town = set_up_town()
+    tab = town.tab_on_trip()
+    _ = report(town.bo, town.mart, town.beans, pound, 1.00)
+    _ = report(town.bo, town.mart, town.rice, pound, 0.50)
+    tab.reload()
+    expect places(tab) == "Mart | Coffee | $7.00 | Barn | Beans | $2.00 | Rice | $2.00"
+
+    for step in ["My list", "Remove Beans", "Undo", "My trip"] { tab.click(step) }
+    expect places(tab) == "Mart | Beans | $1.00 | Coffee | $7.00 | Barn | Rice | $2.00"
+    expect summary(tab).ends_with("Total $10.00")
   })
 }
 

@@ -1,7 +1,9 @@
 import tasks
 import test_tabs
 import server/scenarios { anonymous, kill, start }
+import ./comparison
 import ./helpers/book { add_staple, amount, mart_and_rice, pound, report }
+import ./helpers/town { set_up_town }
 import ./helpers/users { invited, joined, signed_in }
 import ./main { play }
 import ./staples
@@ -46,6 +48,16 @@ test "a report that makes no sense is refused, with the reason" {
     admin.send(Server.stores.set_retired(mart, true))
     expect report(ann, mart, eggs, amount(1, :dozen), 1.00) fails e
       and e.message == "An organizer has retired Mart."
+  })
+}
+
+test "a staple lists its last 200 reports, and an older one still counts" {
+  play(() => {
+    town = set_up_town()
+    ids = List.filled_by(200, _ => report(town.bo, town.mart, town.rice, pound, 4.00))
+    expect town.ann.send(Server.reports.history(town.rice)).map(past => past.id) == ids.reversed()
+    compared = town.ann.send(Server.comparison.mine())
+    expect compared?.one_stop?.total == 18.00 and compared?.two_stops?.total == 11.00
   })
 }
 

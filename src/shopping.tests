@@ -1,6 +1,6 @@
 import calls { Edit }
 import tasks
-import test_tabs { css }
+import test_tabs { BrowserTab, css }
 import server/scenarios { becomes_true, kill, wait }
 import ./helpers/book { add_staple, amount, pound, report }
 import ./helpers/screens {
@@ -261,6 +261,22 @@ test "marking or unmarking stops Undo, unless the item was that way already" {
 }
 
 // ## Checked items, and what was paid
+
+// What's in an `.in-cart` is struck through.
+test "an item's cost is part of its checkbox on the plan, but not on the trip" {
+  play(() => {
+    (tab, cost) = (set_up_town().ann.open_tab("/trip"), css(".cost", text: "$7.00"))
+    tab.click(cost)
+    expect tab.is_checked("Coffee in the cart")
+    expect tab.texts(css(".in-cart b, .in-cart > .cost")) == ["Coffee", "$7.00"]
+
+    tab.click("Start this trip")
+    expect summary(tab).starts_with("1 of 3 checked")
+    expect tab.texts(css(".in-cart b, label .cost")) == ["Coffee"]
+    tab.click(cost)
+    expect tab.is_checked("Coffee in the cart") and summary(tab).starts_with("1 of 3 checked")
+  })
+}
 
 test "a trip has no Uncheck all, even for a page that still shows it" {
   play(() => {
