@@ -39,7 +39,7 @@ The proofs are about the server, so they don't cover what the page shows, or a p
 - **If an item is shown at $200 or less, no packs at that store cover it for less.** Above that, no one size does, and nor does any mix within NOTES.md's limits. A mix beyond those can be cheaper, and then the route can go to the wrong store. On a shelf with over 12 sizes, those mixes are only tested.
 - **A route buys each item at exactly one stop,** and enough of it, at that store's recent prices. Each stop's items add up to its total, and the stops add up to the route's.
 - **No store that prices every item is cheaper than the route with one stop, and no such pair is cheaper than both routes,** going by those costs. There's a route with one stop whenever a store prices everything. There's one with two exactly when a pair prices everything for less than any such store.
-- **Whether a second stop is worth it follows from that store and that pair** (src/trips.stet). With both, the saving is the difference of their totals, and it's worth it exactly if that's at least what you ask a stop to save. With only a store, a second stop saves nothing. With only a pair, the list takes two stops. With neither, there aren't enough prices.
+- **Whether a second stop is worth it follows from that store and that pair** (src/route_choice.stet). With both, the saving is the difference of their totals, and it's worth it exactly if that's at least what you ask a stop to save. With only a store, a second stop saves nothing. With only a pair, the list takes two stops. With neither, there aren't enough prices.
 - **The chart has each store in use once,** with the total of what it prices, and each item that it doesn't.
 
 **Changes to your list and your trip.** These proofs are about the new list that a change works out, if the saved ones followed these rules, as an empty list does. That it's then saved just so, and that nothing else overwrites it, is only tested (`save` in src/lists.stet).
@@ -66,7 +66,7 @@ The proofs are about the server, so they don't cover what the page shows, or a p
 Each change is checked against the rules in src/state.stet before it's saved. One of those is only checked, and not proved: that only an organizer sets someone else's name.
 
 ## What's only tested
-- Which store or pair wins a tie, the order of the chart, the stops and the items, and the names that they show. src/model.tests compares `comparison.mine` on a saved list with a plain model, in random towns with five stores, five sizes and every unit. The built server is also run with 15 stores and 80 staples, and with a shelf of 2,000 sizes.
+- Which store or pair wins a tie, the order of the chart, the stops and the items, and the names that they show. src/comparison_model.tests compares `comparison.mine` on a saved list with a plain model, in random towns with five stores, five sizes and every unit. The built server is also run with 15 stores and 80 staples, and with a shelf of 2,000 sizes.
 - The rest of a trip: that it starts as the plan that you saw, each refusal, "Now $1.50", the amount so far, that Undo is exact and which changes stop it, canceling, what a past trip records, the limit of 50 and "Buy again". src/trip_model.tests compares most of that with a plain model, over random steps. The built server also takes 80 items on 51 trips, and marks them all for later on another.
 - That the routes for accounts give no list or trip away, and that only organizers see email addresses. src/privacy.tests plays each scene twice and compares every route's replies, varying whether there's a list, its staples, an amount, a check mark, a mark for later, the least saving, whether its owner has gone shopping, an address, or which of two namesakes made a report.
 - That each mutation accepts a valid request, and saves what was asked for.
@@ -74,7 +74,7 @@ Each change is checked against the rules in src/state.stet before it's saved. On
 - The price book's screens and unit prices, accounts and each refusal's words, and what happens with lost replies, restarts and people who act at once.
 
 ## Reading it
-Start at src/state.stet and src/access.stet, and then follow a price through shelves, packs, trips and comparison. Those four end with what their claims mean, and src/proofs/ has the comparison's lemmas. packs gets its exact answers from budgets. trips only chooses a route. A trip that has started is in shopping and placing, and a finished one in past_trips. share/ has the units and money that both sides use, and the page starts in site/src/app.stet.
+Start at src/state.stet and src/access.stet, and then follow a price through shelves, packs, route_choice and comparison. Those four end with what their claims mean, and src/proofs/ has the comparison's lemmas. packs gets its exact answers from budgets. A trip that has started is in shopping and placing, and a finished one in past_trips. share/ has the units and money that both sides use, and the page starts in site/src/app.stet.
 
 The page uses Stet's look, data_table, dialog, toasts, tabs, menus, combobox and relative_time. Stet has no part for charts, so the bars are our own. Organize has links in place of the tabs widget, since each of its parts is a screen with its own address. A stop's items are a checklist and not a data_table, whose cards would take several lines for each on a phone. A past trip is a data_table, whose cards site/style.css cuts to two lines.
 

@@ -7,11 +7,11 @@ import ../share/money { Usd }
 import ./access
 import ./lists { Item, Saving }
 import ./packs { Basket }
+import ./route_choice { Choice, Costs, Verdict }
 import ./shelves
 import ./staples { Staple }
 import ./state { ShoppingList, State }
 import ./stores { Store }
-import ./trips { Costs, Trip, Verdict }
 
 // `baskets` is by store id, and leaves out the stores with no price from the last month.
 pub data Line { item: Item, baskets: Map<Text, Basket> }
@@ -19,9 +19,10 @@ pub data Line { item: Item, baskets: Map<Text, Basket> }
 // `total` leaves out the items that are named in `unpriced`.
 pub data StoreCost { store: Store, total: Usd, unpriced: List<Text> }
 
-pub data Pick { item: Item, basket: Basket }
-pub data Stop { store: Store, picks: List<Pick>, total: Usd }
-pub data Route { stops: List<Stop>, total: Usd }
+// A route is only a plan, which follows the latest prices. Starting it makes a `shopping.Trip`.
+pub data PlannedPick { item: Item, basket: Basket }
+pub data PlannedStop { store: Store, picks: List<PlannedPick>, total: Usd }
+pub data Route { stops: List<PlannedStop>, total: Usd }
 
 pub data Comparison {
   lines: List<Line>,
@@ -65,7 +66,7 @@ export query mine(user: User, db: State, now: Now) -> Comparison? {
   claim if succeeds and result is some(sent) {
     sent.least_saving == list.least_saving
       and sent.verdict
-        == trips.verdict(sent.one_stop?.total, sent.two_stops?.total, list.least_saving)
+        == route_choice.verdict(sent.one_stop?.total, sent.two_stops?.total, list.least_saving)
   }
 
   // The chart has each store in use once, with its total and all that it lacks a price for.
@@ -166,24 +167,25 @@ fn compare(
   claim is_cheapest_store(result.one_stop, lines)
   claim is_cheapest_pair(result.two_stops, result.one_stop, lines)
   claim result.verdict
-    == trips.verdict(result.one_stop?.total, result.two_stops?.total, least_saving)
+    == route_choice.verdict(result.one_stop?.total, result.two_stops?.total, least_saving)
   claim if result.one_stop is some(route) { buys_each_once(route, lines) }
   claim if result.two_stops is some(route) { buys_each_once(route, lines) }
 
   (items, store_ids) = (lines.map(line => line.costs()), compared.map(store => store.id))
   proof costs_stand_for_lines(items, lines)
-  (alone, paired) = (trips.cheapest_store(items, store_ids), trips.cheapest_pair(items, store_ids))
+  (alone, paired) =
+    (route_choice.cheapest_store(items, store_ids), route_choice.cheapest_pair(items, store_ids))
   proof other_stores_are_no_help(items, store_ids, alone, paired)
-  verdict = trips.verdict(alone?.total, paired?.total, least_saving)
+  verdict = route_choice.verdict(alone?.total, paired?.total, least_saving)
   costs = compared.map(store => StoreCost(store, lines))
   Comparison {
     lines,
     costs: costs.sorted_by(cost => (cost.unpriced.size, cost.total)),
-    one_stop: alone.map(trip => Route(trip, lines, compared)),
+    one_stop: alone.map(choice => Route(choice, lines, compared)),
     two_stops: if verdict is :saves_nothing {
       none
     } else {
-      paired.map(trip => Route(trip, lines, compared))
+      paired.map(choice => Route(choice, lines, compared))
     },
     verdict,
     least_saving,
@@ -230,38 +232,39 @@ fn StoreCost.new(store: Store, lines: [Line]) -> StoreCost {
 }
 
 // The stop where the most is spent comes first.
-fn Route.new(trip: Trip, lines: [Line], compared: [Store]) -> Route {
+fn Route.new(choice: Choice, lines: [Line], compared: [Store]) -> Route {
   proved require compared.all_distinct(store => store.id)
   proved require lines.all_distinct(line => line.item.staple.id)
-  proved require every id in trip.bought_at {
+  proved require every id in choice.bought_at {
     any store in compared { store.id == id }
   }
 
-  proved require is_trip_for(trip, lines)
-  claim buys_each_once(result, lines) and result.total == trip.total
-  claim result.stops.size == stop_count(trip)
+  proved require is_choice_for(choice, lines)
+  claim buys_each_once(result, lines) and result.total == choice.total
+  claim result.stops.size == stop_count(choice)
 
-  visited = compared.filter(store => trip.bought_at.has(store.id))
-  stops = visited.map(store => Stop(store, trip, lines)).sorted_by(stop => -stop.total.units)
-  proof stops_are_counted(stops, trip)
-  proof stops_make_the_trip(stops, trip, lines)
-  Route { stops, total: trip.total }
+  visited = compared.filter(store => choice.bought_at.has(store.id))
+  stops =
+    visited.map(store => PlannedStop(store, choice, lines)).sorted_by(stop => -stop.total.units)
+  proof stops_are_counted(stops, choice)
+  proof stops_make_the_choice(stops, choice, lines)
+  Route { stops, total: choice.total }
 }
 
-fn Stop.new(store: Store, trip: Trip, lines: [Line]) -> Stop {
+fn PlannedStop.new(store: Store, choice: Choice, lines: [Line]) -> PlannedStop {
   proved require lines.all_distinct(line => line.item.staple.id)
-  claim result.store == store and is_stop_of(result, trip, lines)
+  claim result.store == store and is_stop_of(result, choice, lines)
 
-  var picks = List<Pick>()
+  var picks = List<PlannedPick>()
   for at, line in lines {
-    invariant are_picks_at(store.id, picks, trip, lines, at)
+    invariant are_picks_at(store.id, picks, choice, lines, at)
 
-    if trip.bought_at[at] != store.id { continue }
-    basket = line.baskets.get(store.id) else panic("a trip only buys what has a price")
-    picks.push(Pick { item: line.item, basket })
+    if choice.bought_at[at] != store.id { continue }
+    basket = line.baskets.get(store.id) else panic("a choice only buys what has a price")
+    picks.push(PlannedPick { item: line.item, basket })
   }
 
-  Stop { store, total: picks.sum(pick => pick.basket.cost), picks }
+  PlannedStop { store, total: picks.sum(pick => pick.basket.cost), picks }
 }
 
 // ## What the claims mean
@@ -304,17 +307,17 @@ spec fn buys_each_once(route: Route, lines: [Line]) -> Bool {
     and route.total.units == route.stops.sum(stop => stop.total.units)
 }
 
-spec fn count_for(picks: [Pick], staple_id: Text) -> Int {
+spec fn count_for(picks: [PlannedPick], staple_id: Text) -> Int {
   picks.count(pick => pick.item.staple.id == staple_id)
 }
 
 // Each pick is a line's item, with that line's packs at this store, and they add up to the total.
-spec fn is_receipt(stop: Stop, lines: [Line]) -> Bool {
+spec fn is_receipt(stop: PlannedStop, lines: [Line]) -> Bool {
   stop.total.units == stop.picks.sum(pick => pick.basket.cost.units)
     and every pick in stop.picks { is_from_a_line(pick, stop.store.id, lines) }
 }
 
-spec fn is_from_a_line(pick: Pick, store_id: Text, lines: [Line]) -> Bool {
+spec fn is_from_a_line(pick: PlannedPick, store_id: Text, lines: [Line]) -> Bool {
   any line in lines {
     line.item == pick.item and line.baskets.get(store_id) == pick.basket
   }
@@ -323,7 +326,7 @@ spec fn is_from_a_line(pick: Pick, store_id: Text, lines: [Line]) -> Bool {
 // If any store has a price for everything, the route is one stop, and no such store costs less.
 spec fn is_cheapest_store(found: Route?, lines: [Line]) -> Bool {
   (if found is some(route) { route.stops.size == 1 }) and every store_id: Text {
-    if covers(lines, store_id, store_id) {
+    if have_every_price(lines, store_id, store_id) {
       costs_at_most(found, least_total(lines, store_id, store_id))
     }
   }
@@ -336,7 +339,7 @@ spec fn is_cheapest_pair(found: Route?, one_stop: Route?, lines: [Line]) -> Bool
   })
     and every first: Text {
       every second: Text {
-        if covers(lines, first, second) {
+        if have_every_price(lines, first, second) {
           total = least_total(lines, first, second)
           costs_at_most(found, total) or costs_at_most(one_stop, total)
         }
@@ -349,7 +352,7 @@ spec fn costs_at_most(found: Route?, cents: Int) -> Bool {
 }
 
 // Between them, these stores have a price for everything. They may be the same store.
-spec fn covers(lines: [Line], first: Text, second: Text) -> Bool {
+spec fn have_every_price(lines: [Line], first: Text, second: Text) -> Bool {
   every line in lines { line.baskets.has(first) or line.baskets.has(second) }
 }
 
@@ -411,7 +414,13 @@ spec fn has_recent_price(store_id: Text, staple_id: Text, db: State, now: Moment
   any offer: shelves.Offer { shelves.is_recent_price(db, store_id, staple_id, offer, now) }
 }
 
-spec fn supplies(stop: Stop, staple_id: Text, needed: Amount, db: State, now: Moment) -> Bool {
+spec fn supplies(
+  stop: PlannedStop,
+  staple_id: Text,
+  needed: Amount,
+  db: State,
+  now: Moment,
+) -> Bool {
   any pick in stop.picks {
     pick.item.staple.id == staple_id
       and is_enough(pick.basket, stop.store.id, staple_id, needed, db, now)

@@ -335,7 +335,7 @@ pub spec fn are_all_sound(db: State) -> Bool {
 }
 
 spec fn is_sound_in(db: State, list: ShoppingList) -> Bool {
-  placing.is_sound(list) and every id, need in list.needs {
+  placing.fits_its_trip(list) and every id, need in list.needs {
     db.staples.row(id) is not none and not (need.is_for_later and need.is_in_cart)
   }
 }

@@ -109,7 +109,7 @@ fn may_try(trip: ActiveTrip, store_id: Text, staple_id: Text) -> Bool {
 // ## What the claims mean
 
 // The list fits its trip, and would after an Undo too.
-pub spec fn is_sound(list: ShoppingList) -> Bool {
+pub spec fn fits_its_trip(list: ShoppingList) -> Bool {
   trip = list.trip else return true
   trip.store_ids.all_distinct(id => id)
     and fits(trip.itinerary, trip.store_ids, list.needs)

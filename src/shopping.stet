@@ -4,7 +4,7 @@ import server/backend { Now, Tx, User }
 import ../share/amounts { Amount }
 import ../share/money { Price, Usd }
 import ./access
-import ./comparison { Route }
+import ./comparison { PlannedPick, Route }
 import ./lists { Item }
 import ./packs { Purchase }
 import ./placing
@@ -54,7 +54,7 @@ fn terms_of(route: Route) -> Set<Term> {
   Set.of(route.stops.flat_map(stop => stop.picks.flat_map(pick => terms_for(pick, stop.store.id))))
 }
 
-fn terms_for(pick: comparison.Pick, store_id: Str) -> List<Term> {
+fn terms_for(pick: PlannedPick, store_id: Str) -> List<Term> {
   pick.basket.purchases.map(bought => Term {
     store_id,
     staple_id: pick.item.staple.id,
@@ -87,15 +87,15 @@ fn placements_on(route: Route) -> Map<Text, Placement> {
 pub data Packs { planned: Purchase, price_now: Price? }
 
 // `cost` is what was paid, or else what was planned.
-pub data Pick { item: Item, packs: List<Packs>, paid: Paid?, cost: Usd }
+pub data TripPick { item: Item, packs: List<Packs>, paid: Paid?, cost: Usd }
 
-pub data Stop { store: Store, is_closed: Bool, picks: List<Pick>, total: Usd }
+pub data TripStop { store: Store, is_closed: Bool, picks: List<TripPick>, total: Usd }
 pub data Undoable { id: Text, press: Press }
 
 // `spent` is the part of the total that's checked off.
 pub data Trip {
   id: Text,
-  stops: List<Stop>,
+  stops: List<TripStop>,
   still_needed: List<Item>,
   spent: Usd,
   total: Usd,
@@ -111,7 +111,7 @@ export query mine(user: User, db: State, now: Now) -> Trip? {
   }
 
   // Nobody is sent to buy what they've put off.
-  claim if succeeds and result is some(sent) and placing.is_sound(access.own_list(db, user)) {
+  claim if succeeds and result is some(sent) and placing.fits_its_trip(access.own_list(db, user)) {
     every stop in sent.stops {
       every pick in stop.picks { not pick.item.is_for_later }
     }
@@ -120,7 +120,7 @@ export query mine(user: User, db: State, now: Now) -> Trip? {
   trip = try access.own_list(db, user).trip
   items = lists.items_of(db, user)
   visited = trip.store_ids.map(id => stores.find(db, id))
-  stops = visited.map(store => Stop(db, store, trip.itinerary, items, now))
+  stops = visited.map(store => TripStop(db, store, trip.itinerary, items, now))
   Trip {
     id: trip.id,
     still_needed: items.filter(item => not trip.itinerary.placed.has(item.staple.id)),
@@ -131,9 +131,15 @@ export query mine(user: User, db: State, now: Now) -> Trip? {
   }
 }
 
-fn total_of(picks: [Pick]) -> Usd { picks.sum(pick => pick.cost) }
+fn total_of(picks: [TripPick]) -> Usd { picks.sum(pick => pick.cost) }
 
-fn Stop.new(db: State, store: Store, itinerary: Itinerary, items: [Item], now: Moment) -> Stop {
+fn TripStop.new(
+  db: State,
+  store: Store,
+  itinerary: Itinerary,
+  items: [Item],
+  now: Moment,
+) -> TripStop {
   claim result.store == store and shows_stop(result, itinerary, items)
 
   picks = items.filter_map(item => {
@@ -145,14 +151,14 @@ fn Stop.new(db: State, store: Store, itinerary: Itinerary, items: [Item], now: M
       shelves.offers_at(db, store.id, item.staple.id, now)
     }
 
-    some(Pick(item, placement, offers))
+    some(TripPick(item, placement, offers))
   })
 
-  Stop { store, is_closed: itinerary.closed.has(store.id), total: total_of(picks), picks }
+  TripStop { store, is_closed: itinerary.closed.has(store.id), total: total_of(picks), picks }
 }
 
-fn Pick.new(item: Item, placement: Placement, offers: [shelves.Offer]) -> Pick {
-  Pick {
+fn TripPick.new(item: Item, placement: Placement, offers: [shelves.Offer]) -> TripPick {
+  TripPick {
     item,
     packs: placement.basket.purchases.map(planned => Packs {
       planned,
@@ -316,7 +322,7 @@ spec fn shows(sent: Trip, saved: ActiveTrip, items: [Item]) -> Bool {
     and sent.total.units == sent.stops.sum(stop => stop.total.units)
 }
 
-spec fn shows_stop(stop: Stop, saved: Itinerary, items: [Item]) -> Bool {
+spec fn shows_stop(stop: TripStop, saved: Itinerary, items: [Item]) -> Bool {
   stop.picks.map(pick => pick.item)
       == items.filter(item => saved.placed.get(item.staple.id)?.store_id == stop.store.id)
     and (every pick in stop.picks {
@@ -326,7 +332,7 @@ spec fn shows_stop(stop: Stop, saved: Itinerary, items: [Item]) -> Bool {
     and stop.total.units == stop.picks.sum(pick => pick.cost.units)
 }
 
-spec fn shows_pick(pick: Pick, saved: Placement) -> Bool {
+spec fn shows_pick(pick: TripPick, saved: Placement) -> Bool {
   pick.packs.map(it => it.planned) == saved.basket.purchases
     and pick.paid == saved.paid
     and pick.cost.units == (saved.paid?.units else saved.basket.cost.units)

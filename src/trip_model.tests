@@ -1,5 +1,6 @@
 // Takes random steps in the app and in a plain model of NOTES.md's rules for trips, and compares
-// the two after each. Every pack is one pound, since model.tests covers the choice of packs.
+// the two after each. Every pack is one pound, since comparison_model.tests checks the choice
+// of packs.
 import calls { Edit }
 import random { Rng }
 import server/backend
@@ -24,7 +25,7 @@ type Step =
   | set_amount(good: Text, pounds: Int)
   | remove(good: Text)
   | restore  // Undoes the latest removal, however long ago that was.
-  | mark(good: Text, is_checked: Bool)
+  | set_checked(good: Text, is_checked: Bool)
   | set_for_later(good: Text, is_for_later: Bool)
   | pay(good: Text, cents: Int?)
   | not_here(store: Text, good: Text)
@@ -45,7 +46,7 @@ fn random_step(edit rng: Rng) -> Step {
     10..=14 => :add(good, 1 + rng.below(2))
     15..=17 => :set_amount(good, 1 + rng.below(2))
     18..=19 => :remove(good)
-    20..=24 => :mark(good, rng.chance(0.5))
+    20..=24 => :set_checked(good, rng.chance(0.5))
     25..=27 => :pay(good, cents.map(it => it - 1))
     28..=31 => :not_here(store, good)
     32..=33 => :done_here(store)
@@ -154,9 +155,9 @@ fn Model.apply(edit self, step: Step, offered: [Text]) -> Bool {
       if entries.has(good) { return true }
       @mine.entries[good] = entry
       @place(good, entry.pounds)
-      _ = @apply(:mark(good, entry.is_checked), [])
+      _ = @apply(:set_checked(good, entry.is_checked), [])
     }
-    :mark(good, is_checked) => {
+    :set_checked(good, is_checked) => {
       entry = entries.get(good) else return false
       if is_on_trip and is_checked and entry.store is none { return false }
       if is_checked and entry.is_for_later { return false }
@@ -194,7 +195,7 @@ fn Model.apply(edit self, step: Step, offered: [Text]) -> Bool {
       @mine.stops = offered
       for good, entry in entries {
         @place(good, entry.pounds)
-        _ = @apply(:mark(good, entry.is_checked), [])
+        _ = @apply(:set_checked(good, entry.is_checked), [])
       }
     }
     :cancel => {
@@ -280,7 +281,7 @@ fn App.apply(edit self, step: Step) {
     :restore => if copy @removed is some((good, need)) {
       lists.restore(ann, edit @db, edit tx, good, need)
     }
-    :mark(good, to) => {
+    :set_checked(good, to) => {
       seen = in_pounds(@entries().get(good)?.pounds else 1)
       lists.set_in_cart(ann, edit @db, edit tx, good, seen, to)
     }
@@ -300,8 +301,8 @@ fn App.apply(edit self, step: Step) {
     :cancel => shopping.cancel(ann, edit @db, edit tx, trip_id)
     :finish(misread) => {
       entries = @entries()
-      ticked = goods.filter(good => (entries.get(good)?.is_checked == true) != (misread == good))
-      seen = Map.of(ticked, good => (good, in_pounds(entries.get(good)?.pounds else 1)))
+      checked = goods.filter(good => (entries.get(good)?.is_checked == true) != (misread == good))
+      seen = Map.of(checked, good => (good, in_pounds(entries.get(good)?.pounds else 1)))
       past_trips.finish(ann, edit @db, edit tx, trip_id, seen)
     }
     :buy_again => {

@@ -6,7 +6,7 @@ import ../../share/money { dollars }
 import ../../src/lists { Item }
 import ../../src/shopping { Trip, Undoable }
 import ./list_editor { LaterButton }
-import ./trip_stop { TripStop, shows_checked }
+import ./trip_stop { TripReceipt, shows_checked }
 import ../../src/past_trips
 
 pub view ActiveTrip(trip: Trip) {
@@ -14,7 +14,7 @@ pub view ActiveTrip(trip: Trip) {
 
   <Progress trip={trip}/>
   <div class="receipts">
-    for stop in trip.stops key stop.store.id { <TripStop trip_id={trip.id} stop={stop}/> }
+    for stop in trip.stops key stop.store.id { <TripReceipt trip_id={trip.id} stop={stop}/> }
     if not trip.still_needed.is_empty() { <StillNeeded items={trip.still_needed}/> }
   </div>
   <div class="trip-buttons">

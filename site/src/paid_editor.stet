@@ -1,10 +1,10 @@
 // Typing what a checked item came to. It's at the foot of the screen, where a thumb can reach it.
 import editing { Draft }
 import widgets/dialog { Sheet }
-import ../../src/shopping { Pick }
+import ../../src/shopping { TripPick }
 import ./layout { Field, FormButtons }
 
-pub view PaidEditor(trip_id: Text, pick: Pick, on.close) {
+pub view PaidEditor(trip_id: Text, pick: TripPick, on.close) {
   live staple = pick.item.staple
   var draft = Draft.of(pick.paid)
 

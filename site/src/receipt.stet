@@ -1,13 +1,13 @@
-// What to buy at one store, laid out as its receipt will be.
+// What the plan has for one store, laid out as its receipt will be.
 import ../../share/money { Usd, dollars }
-import ../../src/comparison { Pick, Stop }
+import ../../src/comparison { PlannedPick, PlannedStop }
 import ../../src/lists
 import ../../src/packs { Purchase }
 import ../../src/stores { Store }
 
-pub view Receipt(stop: Stop) {
+pub view Receipt(stop: PlannedStop) {
   <ReceiptCard store={stop.store} item_count={stop.picks.size} total={stop.total}>
-    for pick in stop.picks key pick.item.staple.id { <PickRow pick={pick}/> }
+    for pick in stop.picks key pick.item.staple.id { <PlannedRow pick={pick}/> }
   </ReceiptCard>
 }
 
@@ -35,7 +35,7 @@ pub fn packs_label(bought: Purchase) -> Text {
   "{bought.count} × {bought.offer.pack.label()} at {dollars(bought.offer.price)}"
 }
 
-view PickRow(pick: Pick) {
+view PlannedRow(pick: PlannedPick) {
   live id = pick.item.staple.id
   live name = pick.item.staple.details.name
 

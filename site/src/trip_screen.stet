@@ -1,4 +1,4 @@
-// What to buy at each store, with boxes to tick on the way round.
+// My trip: the plan of what to buy at each store, or the trip itself once it has been started.
 import icons { Icon }
 import router
 import widgets/tabs

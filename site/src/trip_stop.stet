@@ -2,16 +2,16 @@
 import widgets/toasts
 import ../../share/money { dollars }
 import ../../src/lists { Item }
-import ../../src/shopping { Packs, Pick, Stop }
+import ../../src/shopping { Packs, TripPick, TripStop }
 import ./paid_editor { PaidEditor }
 import ./receipt { ReceiptCard, packs_label }
 
-pub view TripStop(trip_id: Text, stop: Stop) {
+pub view TripReceipt(trip_id: Text, stop: TripStop) {
   live name = stop.store.details.name
 
   <ReceiptCard store={stop.store} item_count={stop.picks.size} total={stop.total}>
     for pick in stop.picks key pick.item.staple.id {
-      <PickRow trip_id={trip_id} store_id={stop.store.id} pick={pick}/>
+      <TripRow trip_id={trip_id} store_id={stop.store.id} pick={pick}/>
     }
     view buttons() {
       if stop.is_closed {
@@ -34,7 +34,7 @@ pub fn shows_checked(item: Item) -> Bool {
   Server.lists.set_in_cart.pending_for(item.staple.id)?.is_in_cart else item.is_in_cart
 }
 
-view PickRow(trip_id: Text, store_id: Text, pick: Pick) {
+view TripRow(trip_id: Text, store_id: Text, pick: TripPick) {
   live id = pick.item.staple.id
   live name = pick.item.staple.details.name
   live is_in_cart = shows_checked(pick.item)
@@ -80,13 +80,13 @@ fn price_news(packs: Packs) -> Text? {
 }
 
 // These are outside the row, which may be gone before its toast is.
-fn not_here(trip_id: Text, store_id: Text, pick: Pick) {
+fn not_here(trip_id: Text, store_id: Text, pick: TripPick) {
   moved = await Server.shopping.not_here(trip_id, store_id, pick.item.staple.id)
   place = moved.store?.details.name else "“Still needed”"
   offer_undo("{pick.item.staple.details.name} moved to {place}.", moved.undo_id)
 }
 
-fn done_here(trip_id: Text, stop: Stop) {
+fn done_here(trip_id: Text, stop: TripStop) {
   undo_id = await Server.shopping.done_here(trip_id, stop.store.id)
   offer_undo("Done at {stop.store.details.name}.", undo_id)
 }

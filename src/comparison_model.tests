@@ -9,8 +9,8 @@ import ../share/money { Usd }
 import ./comparison { Comparison, Route }
 import ./helpers/book { amount, today }
 import ./lists
+import ./route_choice { Verdict }
 import ./state { State }
-import ./trips { Verdict }
 
 // ## A town
 
@@ -55,7 +55,7 @@ data Wanted { good: Text, amount: Amount, is_in_cart: Bool }
 
 // `open` has the stores that aren't retired, and `sightings` is in the order that they were saved.
 // The items that are marked for later are in `later`, and not in `list`.
-data Town {
+data ModelTown {
   open: List<Text>,
   sightings: List<Sighted>,
   list: List<Wanted>,
@@ -79,8 +79,8 @@ fn random_sighting(edit rng: Rng) -> Sighted {
   }
 }
 
-fn random_town(edit rng: Rng) -> Town {
-  var town = Town { open: [], sightings: [], list: [], least_saving: Usd.units(rng.below(4)) }
+fn random_town(edit rng: Rng) -> ModelTown {
+  var town = ModelTown { open: [], sightings: [], list: [], least_saving: Usd.units(rng.below(4)) }
   for name in store_names {
     if rng.chance(0.8) { town.open.push(name) }
   }
@@ -144,7 +144,7 @@ fn least_to_cover(shelf: [(Int, Usd)], needed: Int) -> Usd? {
   min(with_one, least_to_cover(shelf[1..], needed) else with_one)
 }
 
-fn Town.cost(self, wanted: Wanted, store: Str) -> Usd? {
+fn ModelTown.cost(self, wanted: Wanted, store: Str) -> Usd? {
   var latest = Map<Int, Sighted>()
   for sighted in @sightings {
     if sighted.store != store or sighted.good != wanted.good { continue }
@@ -160,13 +160,13 @@ fn Town.cost(self, wanted: Wanted, store: Str) -> Usd? {
   least_to_cover(shelf, size_of(wanted.amount))
 }
 
-fn Town.bar(self, store: Str) -> Bar {
+fn ModelTown.bar(self, store: Str) -> Bar {
   unpriced = @list.filter(wanted => @cost(wanted, store) is none).map(wanted => wanted.good)
   Bar { store, total: @list.sum(wanted => @cost(wanted, store) else 0), unpriced }
 }
 
 // Here and below, `min_by` and `sorted_by` settle a tie by name, since that's the order they get.
-fn Town.outing(self, stores: [Text]) -> Outing? {
+fn ModelTown.outing(self, stores: [Text]) -> Outing? {
   var visits = stores.map(store => Visit { store, goods: [], total: 0 })
   for wanted in @list {
     var choices = List<(Size, Usd)>()
@@ -179,9 +179,9 @@ fn Town.outing(self, stores: [Text]) -> Outing? {
   Outing { visits: visits.sorted_by(it => -it.total.units), total: visits.sum(it => it.total) }
 }
 
-fn Town.single_outings(self) -> List<Outing> { @open.filter_map(store => @outing([store])) }
+fn ModelTown.single_outings(self) -> List<Outing> { @open.filter_map(store => @outing([store])) }
 
-fn Town.paired_outings(self) -> List<Outing> {
+fn ModelTown.paired_outings(self) -> List<Outing> {
   var outings = List<Outing>()
   for at, first in @open {
     for second in @open[at + 1..] { outings.push(@outing([first, second]) else continue) }
@@ -191,14 +191,14 @@ fn Town.paired_outings(self) -> List<Outing> {
 }
 
 // What keeps an outing from being named the cheapest.
-fn Town.lacks(self, found: Outing?) -> List<Text> {
+fn ModelTown.lacks(self, found: Outing?) -> List<Text> {
   outing = found else return []
   (@list + @later)
     .filter(wanted => outing.visits.all(visit => @cost(wanted, visit.store) is none))
     .map(wanted => wanted.good)
 }
 
-fn Town.answer(self) -> Answer? {
+fn ModelTown.answer(self) -> Answer? {
   if @list.is_empty() { return none }
   singles = @single_outings()
   pairs = @paired_outings().filter(pair => singles.all(single => pair.total < single.total))
@@ -228,7 +228,7 @@ fn Town.answer(self) -> Answer? {
 // ## The app
 
 // A store's id is its name, so the ids aren't in order by name.
-fn saved_book(town: Town) -> State {
+fn saved_book(town: ModelTown) -> State {
   var db = State {}
   for name in store_names {
     db.stores.put(name, state.Store { name, address: "", is_retired: not town.open.has(name) })
@@ -256,7 +256,7 @@ fn saved_book(town: Town) -> State {
   db
 }
 
-fn save_list(edit db: State, owner: Str, town: Town) {
+fn save_list(edit db: State, owner: Str, town: ModelTown) {
   user = backend.fake_user(owner)
   var tx = saved_state.fake_tx(owner, today)
   _ = lists.set_least_saving(user, edit db, edit tx, Edit.of(5.00, town.least_saving))

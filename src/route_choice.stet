@@ -1,31 +1,33 @@
-// Choosing where to shop: the cheapest store, the cheapest pair, and whether the extra stop pays.
+// Choosing a route's stores: the cheapest one, the cheapest pair, and whether the extra stop pays.
 import ../share/money { Usd }
 
 // What one item of a list costs, by store id. A store with no price from the last month is absent.
 pub type Costs = Map<Text, Usd>
 
-// A visit to two stores, or to one if they're the same. `bought_at` has the store for each item.
-pub data Trip { first: Text, second: Text, bought_at: List<Text>, total: Usd }
+// Two stores, or one if they're the same. `bought_at` has the store for each item.
+pub data Choice { first: Text, second: Text, bought_at: List<Text>, total: Usd }
 
 // Buys each item wherever it's cheaper, or at the first store in a tie. Returns none if neither
 // store has a price for some item.
-pub fn plan(items: [Costs], first: Text, second: Text) -> Trip? {
-  claim (result is not none) == covers(items, first, second)
-  claim if result is some(trip) {
-    trip.first == first and trip.second == second and is_sound(trip, items)
+pub fn choose_between(items: [Costs], first: Text, second: Text) -> Choice? {
+  claim (result is not none) == have_every_price(items, first, second)
+  claim if result is some(choice) {
+    choice.first == first and choice.second == second and buys_each_for_least(choice, items)
   }
 
-  var trip = Trip { first, second, bought_at: [], total: 0 }
+  var choice = Choice { first, second, bought_at: [], total: 0 }
   for at, costs in items {
-    // The trip is right for the items so far.
-    invariant trip.first == first and trip.second == second and is_sound(trip, items[..at])
+    // The choice is right for the items so far.
+    invariant choice.first == first
+      and choice.second == second
+      and buys_each_for_least(choice, items[..at])
 
     (store, cost) = try cheaper_of(costs, first, second)
-    trip.bought_at.push(store)
-    trip.total += cost
+    choice.bought_at.push(store)
+    choice.total += cost
   }
 
-  trip
+  choice
 }
 
 fn cheaper_of(costs: Costs, first: Text, second: Text) -> (Text, Usd)? {
@@ -38,25 +40,27 @@ fn cheaper_of(costs: Costs, first: Text, second: Text) -> (Text, Usd)? {
 }
 
 // In a tie, the earlier store wins.
-pub fn cheapest_store(items: [Costs], stores: [Text]) -> Trip? {
-  claim if result is some(trip) {
-    trip.first == trip.second and stores.has(trip.first) and is_sound(trip, items)
+pub fn cheapest_store(items: [Costs], stores: [Text]) -> Choice? {
+  claim if result is some(choice) {
+    choice.first == choice.second
+      and stores.has(choice.first)
+      and buys_each_for_least(choice, items)
   }
 
   claim every store in stores { is_no_worse(result, items, store, store) }
 
   // A store can't win by having no price for something.
-  claim if result is some(trip) {
-    every costs in items { costs.has(trip.first) }
+  claim if result is some(choice) {
+    every costs in items { costs.has(choice.first) }
   }
 
-  stores.filter_map(store => plan(items, store, store)).min_by(trip => trip.total)
+  stores.filter_map(store => choose_between(items, store, store)).min_by(choice => choice.total)
 }
 
 // In a tie, the pair with the earlier stores wins.
-pub fn cheapest_pair(items: [Costs], stores: [Text]) -> Trip? {
-  claim if result is some(trip) {
-    stores.has(trip.first) and stores.has(trip.second) and is_sound(trip, items)
+pub fn cheapest_pair(items: [Costs], stores: [Text]) -> Choice? {
+  claim if result is some(choice) {
+    stores.has(choice.first) and stores.has(choice.second) and buys_each_for_least(choice, items)
   }
 
   claim every i in 0..stores.size {
@@ -70,21 +74,23 @@ pub fn cheapest_pair(items: [Costs], stores: [Text]) -> Trip? {
   }
 
   // A pair that buys everything at one of its stores costs what that store does alone.
-  claim if result is some(trip) and not uses_both(trip) and trip.bought_at.first() is some(store) {
-    covers(items, store, store) and trip.total.units == least_total(items, store, store)
+  claim if result is some(choice)
+      and not uses_both(choice)
+      and choice.bought_at.first() is some(store) {
+    have_every_price(items, store, store) and choice.total.units == least_total(items, store, store)
   }
 
-  // Nor can a pair.
-  claim if result is some(trip) {
-    every costs in items { costs.has(trip.first) or costs.has(trip.second) }
+  // A pair can't win by having no price for something.
+  claim if result is some(choice) {
+    every costs in items { costs.has(choice.first) or costs.has(choice.second) }
   }
 
-  var best: Trip? = none
+  var best: Choice? = none
   for i in 0..stores.size {
     for j in i + 1..stores.size {
-      trip = plan(items, stores[i], stores[j]) else continue
-      if best is some(earlier) and earlier.total <= trip.total { continue }
-      best = trip
+      choice = choose_between(items, stores[i], stores[j]) else continue
+      if best is some(earlier) and earlier.total <= choice.total { continue }
+      best = choice
     }
   }
 
@@ -137,7 +143,8 @@ pub fn verdict(one_stop: Usd?, two_stops: Usd?, least_saving: Usd) -> Verdict {
 
 // ## What the claims mean
 
-pub spec fn covers(items: [Costs], first: Text, second: Text) -> Bool {
+// Between them, these stores have a price for everything.
+pub spec fn have_every_price(items: [Costs], first: Text, second: Text) -> Bool {
   every costs in items { costs.has(first) or costs.has(second) }
 }
 
@@ -150,28 +157,30 @@ pub spec fn least_total(items: [Costs], first: Text, second: Text) -> Int {
   items.sum(costs => least_cents(costs, first, second))
 }
 
-// Each item is bought at one of the trip's stores that has a price for it, and the lower price.
-pub spec fn is_sound(trip: Trip, items: [Costs]) -> Bool {
-  trip.total.units == least_total(items, trip.first, trip.second)
-    and trip.bought_at.size == items.size
+// Each item is bought at one of the choice's stores that has a price for it, and the lower price.
+pub spec fn buys_each_for_least(choice: Choice, items: [Costs]) -> Bool {
+  choice.total.units == least_total(items, choice.first, choice.second)
+    and choice.bought_at.size == items.size
     and every at in 0..items.size {
-      (trip.bought_at[at] == trip.first or trip.bought_at[at] == trip.second)
-        and items[at].get(trip.bought_at[at])?.units
-          == least_cents(items[at], trip.first, trip.second)
+      (choice.bought_at[at] == choice.first or choice.bought_at[at] == choice.second)
+        and items[at].get(choice.bought_at[at])?.units
+          == least_cents(items[at], choice.first, choice.second)
     }
 }
 
-// If these stores cover the list, then a trip was found, and it costs no more than they do.
-pub spec fn is_no_worse(found: Trip?, items: [Costs], first: Text, second: Text) -> Bool {
-  if covers(items, first, second) {
-    found is some(trip) and trip.total.units <= least_total(items, first, second)
+// If these stores price the whole list, then a choice was found, and it costs no more than they do.
+pub spec fn is_no_worse(found: Choice?, items: [Costs], first: Text, second: Text) -> Bool {
+  if have_every_price(items, first, second) {
+    found is some(choice) and choice.total.units <= least_total(items, first, second)
   } else {
     true
   }
 }
 
-pub spec fn uses_both(trip: Trip) -> Bool {
-  trip.first != trip.second and trip.bought_at.has(trip.first) and trip.bought_at.has(trip.second)
+pub spec fn uses_both(choice: Choice) -> Bool {
+  choice.first != choice.second
+    and choice.bought_at.has(choice.first)
+    and choice.bought_at.has(choice.second)
 }
 
 proof fn order_is_ignored(items: [Costs], first: Text, second: Text) {

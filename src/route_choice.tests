@@ -9,9 +9,9 @@ fn row(costs: [Usd?]) -> Costs {
 test "a store that lacks a price isn't the cheapest, but can be half of the cheapest pair" {
   items = [row([1.00, 5.00, 6.00]), row([none, 5.00, 4.50])]
   expect cheapest_store(items, names)
-    == Trip { first: "b", second: "b", bought_at: ["b", "b"], total: 10.00 }
+    == Choice { first: "b", second: "b", bought_at: ["b", "b"], total: 10.00 }
   expect cheapest_pair(items, names)
-    == Trip { first: "a", second: "c", bought_at: ["a", "c"], total: 5.50 }
+    == Choice { first: "a", second: "c", bought_at: ["a", "c"], total: 5.50 }
 }
 
 test "nothing is the cheapest if a list takes three stores" {
@@ -28,7 +28,7 @@ test "ties go to the earlier stores" {
   items = [row([2.00, 2.00, 2.00])]
   expect cheapest_store(items, names)?.first == "a"
   expect cheapest_pair(items, names)
-    == Trip { first: "a", second: "b", bought_at: ["a"], total: 2.00 }
+    == Choice { first: "a", second: "b", bought_at: ["a"], total: 2.00 }
 }
 
 test "a stop is worth it once it saves what the shopper asks" {
