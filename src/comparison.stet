@@ -19,10 +19,17 @@ pub data Line { item: Item, baskets: Map<Text, Basket> }
 // `total` leaves out the items that are named in `unpriced`.
 pub data StoreCost { store: Store, total: Usd, unpriced: List<Text> }
 
-// A route is only a plan, which follows the latest prices. Starting it makes a `shopping.Trip`.
 pub data PlannedPick { item: Item, basket: Basket }
 pub data PlannedStop { store: Store, picks: List<PlannedPick>, total: Usd }
-pub data Route { stops: List<PlannedStop>, total: Usd }
+
+// A route is only a plan, which follows the latest prices. Starting it makes a `shopping.Trip`.
+pub data Route { stops: List<PlannedStop>, total: Usd, standing: Standing }
+
+// Whether a route is named the cheapest. If it isn't, it's still offered, and nothing else is named
+// in its place.
+pub type Standing =
+  | cheapest
+  | lacks(later: List<Staple>)  // None of its stores has a price for these marked items.
 
 pub data Comparison {
   lines: List<Line>,
@@ -31,12 +38,7 @@ pub data Comparison {
   two_stops: Route?,  // This is none if no pair is cheaper than one store.
   verdict: Verdict,
   least_saving: Saving,
-  later_count: Size,  // The items that are marked for later are in none of the above.
-
-  // Those of them that none of a route's stores has a price for. If there are any, the route is
-  // still offered, but isn't named the cheapest, and nor is another in its place.
-  one_stop_lacks: List<Staple> = [],
-  two_stops_lacks: List<Staple> = [],
+  later_count: Size,  // The items that are marked for later are in no line, cost or stop.
 }
 
 // Returns none if the list is empty, or all of it is for later.
@@ -86,14 +88,16 @@ export query mine(user: User, db: State, now: Now) -> Comparison? {
 
   // Nothing is named the cheapest without a recent price for all that's listed, marked or not.
   claim if succeeds and result is some(sent) {
-    (if sent.one_stop_lacks.is_empty() { prices_whole_list(sent.one_stop, list, db, now) })
-      and if sent.two_stops_lacks.is_empty() { prices_whole_list(sent.two_stops, list, db, now) }
+    (if sent.one_stop?.standing == :cheapest { prices_whole_list(sent.one_stop, list, db, now) })
+      and if sent.two_stops?.standing == :cheapest {
+        prices_whole_list(sent.two_stops, list, db, now)
+      }
   }
 
   // And a route only loses that name for a marked item that it really has no price for.
   claim if succeeds and result is some(sent) {
-    lacks_each(sent.one_stop, sent.one_stop_lacks, list, db, now)
-      and lacks_each(sent.two_stops, sent.two_stops_lacks, list, db, now)
+    lacks_what_it_says(sent.one_stop, list, db, now)
+      and lacks_what_it_says(sent.two_stops, list, db, now)
   }
 
   // Nobody is sent to buy what they've put off, and they're told how many items that leaves out.
@@ -108,49 +112,27 @@ export query mine(user: User, db: State, now: Now) -> Comparison? {
   if lines.is_empty() { return none }
   proof whole_routes_are_safe(lines, list, db, now)
   ShoppingList { needs, least_saving, .. } = access.own_list(db, user)
-  later_count = needs.count((_, need) => need.is_for_later)
-  for_now = compare(lines, compared, least_saving, later_count)
   later = lists.staples_for_later(db, user)
+  (one_stop, two_stops) = cheapest_routes(lines, compared, later, db, now)
   Comparison {
-    ..for_now,
-    one_stop_lacks: lacking(for_now.one_stop, later, db, now),
-    two_stops_lacks: lacking(for_now.two_stops, later, db, now),
+    costs: store_costs(lines, compared),
+    verdict: route_choice.verdict(one_stop?.total, two_stops?.total, least_saving),
+    lines,
+    one_stop,
+    two_stops,
+    least_saving,
+    later_count: needs.count((_, need) => need.is_for_later),
   }
 }
 
-// The wanted staples that none of the route's stores has a price for.
-fn lacking(found: Route?, wanted: [Staple], db: State, now: Moment) -> List<Staple> {
-  claim every list: ShoppingList {
-    if lists.are_staples_for_later(wanted, list, db) {
-      lacks_each(found, result, list, db, now)
-        and if result.is_empty() and is_safe_to_follow(found, list, db, now) {
-          prices_whole_list(found, list, db, now)
-        }
-    }
-  }
-
-  route = found else return []
-  wanted.filter(
-    staple => not route.stops.any(stop => is_on_shelf(stop.store.id, staple.id, db, now))
-  )
-}
-
-fn is_on_shelf(store_id: Text, staple_id: Text, db: State, now: Moment) -> Bool {
-  claim if result {
-    has_recent_price(store_id, staple_id, db, now)
-  } else {
-    shelves.are_on_offer([], db, store_id, staple_id, now)
-  }
-
-  not shelves.offers_at(db, store_id, staple_id, now).is_empty()
-}
-
-fn compare(
+// The route with one stop, and the one with two. The staples in `later` only affect their standing.
+fn cheapest_routes(
   lines: [Line],
   compared: [Store],
-  least_saving: Saving,
-  later_count: Size,
-) -> Comparison {
+  later: [Staple],
+  db: State,
+  now: Moment,
+) -> (Route?, Route?) {
   proved require compared.all_distinct(store => store.id)
   proved require lines.all_distinct(line => line.item.staple.id)
   proved require not lines.is_empty()
@@ -160,37 +142,31 @@ fn compare(
     }
   }
 
-  claim identical(result.lines, lines) and result.least_saving == least_saving
-  claim result.later_count == later_count
-  claim is_permutation(result.costs.map(cost => cost.store), compared)
-  claim every cost in result.costs { is_cost_of(cost, lines) }
-  claim is_cheapest_store(result.one_stop, lines)
-  claim is_cheapest_pair(result.two_stops, result.one_stop, lines)
-  claim result.verdict
-    == route_choice.verdict(result.one_stop?.total, result.two_stops?.total, least_saving)
-  claim if result.one_stop is some(route) { buys_each_once(route, lines) }
-  claim if result.two_stops is some(route) { buys_each_once(route, lines) }
+  claim is_cheapest_store(result.0, lines)
+  claim is_cheapest_pair(result.1, result.0, lines)
+  claim if result.0 is some(route) { buys_each_once(route, lines) }
+  claim if result.1 is some(route) { buys_each_once(route, lines) }
+  claim if result.0 is some(route) { is_standing_of(route.standing, route.stops, later, db, now) }
+  claim if result.1 is some(route) { is_standing_of(route.standing, route.stops, later, db, now) }
 
   (items, store_ids) = (lines.map(line => line.costs()), compared.map(store => store.id))
   proof costs_stand_for_lines(items, lines)
-  (alone, paired) =
-    (route_choice.cheapest_store(items, store_ids), route_choice.cheapest_pair(items, store_ids))
+  alone = route_choice.cheapest_store(items, store_ids)
+  paired = route_choice.cheapest_pair(items, store_ids)
   proof other_stores_are_no_help(items, store_ids, alone, paired)
-  verdict = route_choice.verdict(alone?.total, paired?.total, least_saving)
-  costs = compared.map(store => StoreCost(store, lines))
-  Comparison {
-    lines,
-    costs: costs.sorted_by(cost => (cost.unpriced.size, cost.total)),
-    one_stop: alone.map(choice => Route(choice, lines, compared)),
-    two_stops: if verdict is :saves_nothing {
-      none
-    } else {
-      paired.map(choice => Route(choice, lines, compared))
-    },
-    verdict,
-    least_saving,
-    later_count,
+  one_stop = alone.map(choice => Route(choice, lines, compared, later, db, now))
+  if alone is some(store) and paired is some(pair) and store.total <= pair.total {
+    return (one_stop, none)
   }
+
+  (one_stop, paired.map(choice => Route(choice, lines, compared, later, db, now)))
+}
+
+fn store_costs(lines: [Line], compared: [Store]) -> List<StoreCost> {
+  claim is_permutation(result.map(cost => cost.store), compared)
+  claim every cost in result { is_cost_of(cost, lines) }
+
+  compared.map(store => StoreCost(store, lines)).sorted_by(cost => (cost.unpriced.size, cost.total))
 }
 
 fn Line.new(db: State, item: Item, compared: [Store], now: Moment) -> Line {
@@ -232,7 +208,14 @@ fn StoreCost.new(store: Store, lines: [Line]) -> StoreCost {
 }
 
 // The stop where the most is spent comes first.
-fn Route.new(choice: Choice, lines: [Line], compared: [Store]) -> Route {
+fn Route.new(
+  choice: Choice,
+  lines: [Line],
+  compared: [Store],
+  later: [Staple],
+  db: State,
+  now: Moment,
+) -> Route {
   proved require compared.all_distinct(store => store.id)
   proved require lines.all_distinct(line => line.item.staple.id)
   proved require every id in choice.bought_at {
@@ -242,13 +225,32 @@ fn Route.new(choice: Choice, lines: [Line], compared: [Store]) -> Route {
   proved require is_choice_for(choice, lines)
   claim buys_each_once(result, lines) and result.total == choice.total
   claim result.stops.size == stop_count(choice)
+  claim is_standing_of(result.standing, result.stops, later, db, now)
 
   visited = compared.filter(store => choice.bought_at.has(store.id))
   stops =
     visited.map(store => PlannedStop(store, choice, lines)).sorted_by(stop => -stop.total.units)
   proof stops_are_counted(stops, choice)
   proof stops_make_the_choice(stops, choice, lines)
-  Route { stops, total: choice.total }
+  Route { standing: standing_of(stops, later, db, now), stops, total: choice.total }
+}
+
+fn standing_of(stops: [PlannedStop], later: [Staple], db: State, now: Moment) -> Standing {
+  claim is_standing_of(result, stops, later, db, now)
+
+  lacked =
+    later.filter(staple => not stops.any(stop => is_on_shelf(stop.store.id, staple.id, db, now)))
+  if lacked.is_empty() { :cheapest } else { :lacks(lacked) }
+}
+
+fn is_on_shelf(store_id: Text, staple_id: Text, db: State, now: Moment) -> Bool {
+  claim if result {
+    has_recent_price(store_id, staple_id, db, now)
+  } else {
+    shelves.are_on_offer([], db, store_id, staple_id, now)
+  }
+
+  not shelves.offers_at(db, store_id, staple_id, now).is_empty()
 }
 
 fn PlannedStop.new(store: Store, choice: Choice, lines: [Line]) -> PlannedStop {
@@ -377,6 +379,24 @@ spec fn buys_nothing_for_later(found: Route?, list: ShoppingList) -> Bool {
   }
 }
 
+spec fn is_standing_of(
+  standing: Standing,
+  stops: [PlannedStop],
+  later: [Staple],
+  db: State,
+  now: Moment,
+) -> Bool {
+  match standing {
+    :cheapest => every staple in later {
+      any stop in stops { has_recent_price(stop.store.id, staple.id, db, now) }
+    }
+    :lacks(lacked) => not lacked.is_empty() and every staple in lacked {
+      later.has(staple)
+        and every stop in stops { shelves.are_on_offer([], db, stop.store.id, staple.id, now) }
+    }
+  }
+}
+
 // These three go by what's saved alone, and not by the comparison's lines.
 spec fn prices_whole_list(found: Route?, list: ShoppingList, db: State, now: Moment) -> Bool {
   route = found else return true
@@ -387,15 +407,10 @@ spec fn prices_whole_list(found: Route?, list: ShoppingList, db: State, now: Mom
   }
 }
 
-spec fn lacks_each(
-  found: Route?,
-  lacked: [Staple],
-  list: ShoppingList,
-  db: State,
-  now: Moment,
-) -> Bool {
-  route = found else return lacked.is_empty()
-  every staple in lacked {
+spec fn lacks_what_it_says(found: Route?, list: ShoppingList, db: State, now: Moment) -> Bool {
+  route = found else return true
+  :lacks(lacked) = route.standing else return true
+  not lacked.is_empty() and every staple in lacked {
     list.needs.get(staple.id)?.is_for_later == true
       and every stop in route.stops { shelves.are_on_offer([], db, stop.store.id, staple.id, now) }
   }

@@ -280,6 +280,15 @@ fn Outing.new(route: Route) -> Outing {
   Outing { visits, total: route.total }
 }
 
+fn lacked_by(route: Route?) -> List<Text> {
+  if route?.standing is some(:lacks(later)) {
+    expect not later.is_empty()
+    return later.map(staple => staple.details.name)
+  }
+
+  []
+}
+
 fn Answer.new(sent: Comparison) -> Answer {
   Answer {
     list: sent.lines.map(line => Wanted {
@@ -297,8 +306,8 @@ fn Answer.new(sent: Comparison) -> Answer {
     verdict: sent.verdict,
     least_saving: sent.least_saving,
     later_count: sent.later_count,
-    one_stop_lacks: sent.one_stop_lacks.map(staple => staple.details.name),
-    two_stops_lacks: sent.two_stops_lacks.map(staple => staple.details.name),
+    one_stop_lacks: lacked_by(sent.one_stop),
+    two_stops_lacks: lacked_by(sent.two_stops),
   }
 }
 

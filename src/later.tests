@@ -138,7 +138,7 @@ test "with everything marked there's no chart and no route, and removing forgets
       expect tab.count(css(".costs, .receipt, .start-trip, .empty, table")) == 0
     }
 
-    for route in [seen, comparison.Route { stops: [], total: 0 }] {
+    for route in [seen, comparison.Route { stops: [], total: 0, standing: :cheapest }] {
       expect town.ann.send(Server.shopping.start(route)) fails e and e.message == plan_has_changed
     }
 

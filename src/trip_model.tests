@@ -295,7 +295,7 @@ fn App.apply(edit self, step: Step) {
     :done_here(store) => @undo_id = shopping.done_here(ann, edit @db, edit tx, trip_id, store)
     :undo => shopping.undo(ann, edit @db, edit tx, @undo_id)
     :start => {
-      seen = @route() else comparison.Route { stops: [], total: 0 }
+      seen = @route() else comparison.Route { stops: [], total: 0, standing: :cheapest }
       _ = shopping.start(ann, edit @db, edit tx, seen)
     }
     :cancel => shopping.cancel(ann, edit @db, edit tx, trip_id)

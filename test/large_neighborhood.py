@@ -15,7 +15,6 @@ STORES, STAPLES, TRAYS = 15, 80, 2000
 ADMIN, MAL, PASSWORD = "admin@example.com", "mal@example.com", "a-long-test-password"
 headers = {"content-type": "application/json", "origin": os.environ["URL"]}
 
-
 def call(name, **arguments):
     connection = http.client.HTTPConnection("127.0.0.1", int(os.environ["PORT"]), timeout=60)
     connection.request("POST", f"/_calls/{name}", json.dumps(arguments), headers)
@@ -27,7 +26,6 @@ def call(name, **arguments):
         headers["cookie"] = cookie.split(";")[0]
     return json.loads(body or "null")
 
-
 def sign_in(email):
     """Returns the session's cookie."""
     for _ in range(300):
@@ -38,10 +36,8 @@ def sign_in(email):
             time.sleep(0.1)
     raise SystemExit("The server didn't start.")
 
-
 def pounds(quantity):
     return {"quantity": quantity, "unit": "lb"}
-
 
 def stock(number, stores):
     """Lists 101 lb of a staple. That costs $62, or $31 at one of the first two stores."""
@@ -54,17 +50,14 @@ def stock(number, stores):
             sighting = {"pack": pounds(size), "price": price * share}
             call("reports/add", store_id=store, staple_id=staple, sighting=sighting)
 
-
 def timed(name, **arguments):
     started = time.monotonic()
     reply = call(name, **arguments)
     print(f"{name} took {time.monotonic() - started:.3f} s.")
     return reply
 
-
 def compare():
     return timed("comparison/mine")
-
 
 def check():
     headers["cookie"] = sign_in(ADMIN)
@@ -76,7 +69,6 @@ def check():
     assert compared["one_stop"]["total"] == STAPLES // 2 * (31 + 62)
     assert compared["two_stops"]["total"] == STAPLES * 31
     assert {stop["store"]["id"] for stop in compared["two_stops"]["stops"]} == set(stores[:2])
-
 
 def take_trip(route, send):
     """Closes one stop, buys everything at the other, and lists it all again."""
@@ -92,13 +84,11 @@ def take_trip(route, send):
     send("past_trips/finish", trip_id=trip, seen={item["staple"]["id"]: item["amount"] for item in items})
     send("past_trips/buy_again", trip_id=trip)
 
-
 def check_trips():
     route = call("comparison/mine")["two_stops"]
     for send in [call] * 50 + [timed]:
         take_trip(route, send)
     assert [trip["paid"] for trip in timed("past_trips/mine")] == [STAPLES // 2 * (31 + 62)] * 50
-
 
 def check_later():
     """Marks each stop's items in turn, eight at a time, and then unmarks them."""
@@ -113,7 +103,7 @@ def check_later():
 
     set_for_later(first, True)
     compared = compare()
-    assert compared["later_count"] == STAPLES // 2 and compared["one_stop_lacks"] == []
+    assert compared["later_count"] == STAPLES // 2 and compared["one_stop"]["standing"] == "cheapest"
     assert compared["one_stop"]["total"] == call("shopping/mine")["total"] == STAPLES // 2 * 31
     set_for_later(second, True)
     assert compare() is None and call("shopping/mine")["total"] == 0
@@ -121,13 +111,11 @@ def check_later():
     assert call("shopping/mine") == started
     call("shopping/cancel", trip_id=trip)
 
-
 def check_undoing_a_removal():
     listed = call("lists/mine")
     staple = listed[0]["staple"]["id"]
     timed("lists/restore", staple_id=staple, need=timed("lists/remove", staple_id=staple))
     assert call("lists/mine") == listed
-
 
 def check_overfull_shelf(mal):
     """Mal marks each tray gone, and removing Mal's reports brings them all back, at $1 a pound."""
@@ -146,7 +134,6 @@ def check_overfull_shelf(mal):
     call("reports/remove_all_by", reporter_id=mal_id)
     assert round(compare()["one_stop"]["total"] - STAPLES // 2 * (31 + 62), 2) == 199.37
 
-
 @contextmanager
 def running(admin_email):
     settings = {"ADMIN_EMAIL": admin_email, "ADMIN_PASSWORD": PASSWORD}
@@ -157,7 +144,6 @@ def running(admin_email):
         finally:
             server.terminate()
             server.wait()
-
 
 # There's no mail here, so Mal's account comes from starting the server with that address.
 with running(MAL):

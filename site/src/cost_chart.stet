@@ -1,7 +1,7 @@
 // A bar for what the list costs at each store, and one for the cheapest pair.
 import locale
 import ../../share/money { Usd, dollars }
-import ../../src/comparison { Comparison, Route, StoreCost }
+import ../../src/comparison { Comparison, Route, Standing, StoreCost }
 import ../../src/staples { Staple }
 
 const most_names = 3
@@ -9,21 +9,15 @@ const most_names = 3
 pub view CostChart(compared: Comparison) {
   live longest =
     max(compared.costs.map(cost => cost.total).max() else 0, compared.two_stops?.total else 0)
-  live one_stop_id = compared.one_stop?.stops.first()?.store.id
 
   <div class="card stack costs">
     <h2>"What your list costs"</h2>
     <ul class="chart">
       if compared.two_stops is some(route) {
-        <PairBar route={route} lacks={compared.two_stops_lacks} longest={@longest}/>
+        <PairBar route={route} longest={@longest}/>
       }
       for cost in compared.costs key cost.store.id {
-        <StoreBar
-          cost={cost}
-          is_one_stop={cost.store.id == @one_stop_id}
-          lacks={compared.one_stop_lacks}
-          longest={@longest}
-        />
+        <StoreBar cost={cost} standing={standing_at(cost.store.id, compared)} longest={@longest}/>
       }
     </ul>
     <small class="muted">
@@ -32,11 +26,17 @@ pub view CostChart(compared: Comparison) {
   </div>
 }
 
-view PairBar(route: Route, lacks: [Staple], longest: Usd) {
+// Only the store with the one-stop route has a standing.
+fn standing_at(store_id: Str, compared: Comparison) -> Standing? {
+  route = try compared.one_stop
+  if route.stops.first()?.store.id == store_id { route.standing } else { none }
+}
+
+view PairBar(route: Route, longest: Usd) {
   <li class="pair">
     <p>
       <span class="name">{route.stops.map(stop => stop.store.details.name).join(" + ")}</span>
-      if lacks.is_empty() { <span class="badge success">"Cheapest pair"</span> }
+      if route.standing is :cheapest { <span class="badge success">"Cheapest pair"</span> }
       <strong>{dollars(route.total)}</strong>
     </p>
     <div class="track">
@@ -45,13 +45,12 @@ view PairBar(route: Route, lacks: [Staple], longest: Usd) {
     <small>
       {route.stops.map(stop => "{dollars(stop.total)} at {stop.store.details.name}").join(", ")}
     </small>
-    <NoPriceForLater lacks={lacks}/>
+    if route.standing is :lacks(later) { <NoPriceForLater later={later}/> }
   </li>
 }
 
-// `lacks` is about the route with one stop, which may be at another store.
-view StoreBar(cost: StoreCost, is_one_stop: Bool, lacks: [Staple], longest: Usd) {
-  live is_cheapest = is_one_stop and lacks.is_empty()
+view StoreBar(cost: StoreCost, standing: Standing?, longest: Usd) {
+  live is_cheapest = standing is some(:cheapest)
   live is_partial = not cost.unpriced.is_empty()
 
   <li class.cheapest={@is_cheapest} class.partial={@is_partial}>
@@ -72,14 +71,12 @@ view StoreBar(cost: StoreCost, is_one_stop: Bool, lacks: [Staple], longest: Usd)
     if @is_partial {
       <small>"No recent price for {some_names(cost.unpriced)}"</small>
     }
-    if is_one_stop { <NoPriceForLater lacks={lacks}/> }
+    if standing is some(:lacks(later)) { <NoPriceForLater later={later}/> }
   </li>
 }
 
-view NoPriceForLater(lacks: [Staple]) {
-  if lacks.is_empty() { return }
-
-  names = some_names(lacks.map(staple => staple.details.name))
+view NoPriceForLater(later: [Staple]) {
+  names = some_names(later.map(staple => staple.details.name))
 
   <small>"No recent price for {names} (for later)"</small>
 }
