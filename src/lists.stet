@@ -6,7 +6,7 @@ import ../share/amounts { Amount }
 import ./access
 import ./placing
 import ./staples { Staple }
-import ./state { ShoppingList, State }
+import ./state { ShoppingList, State, Undo }
 
 pub type Need = state.Need
 pub type Saving = state.Saving
@@ -37,7 +37,9 @@ pub fn staples_for_later(db: State, user: User) -> List<Staple> {
   items_of(db, user).filter(item => item.is_for_later).map(item => item.staple)
 }
 
-pub fn save(edit db: State, tx: Tx, take list: ShoppingList) {
+// Saving ends the chance to undo a trip's last press, unless it's given an `undo` to keep. So a
+// mutation that changes nothing returns without saving.
+pub fn save(edit db: State, tx: Tx, take list: ShoppingList, take undo: Undo? = none) {
   // Any other item would be left out of the comparison, or have a volume covered by a weight.
   proved require every id, need in list.needs {
     suits_a_staple(db, id, need.amount) or is_already_saved(db, id, need.amount)
@@ -45,33 +47,29 @@ pub fn save(edit db: State, tx: Tx, take list: ShoppingList) {
 
   // No mutation leaves a list at odds with its trip, or an item both checked and for later. A list
   // with no trip and nothing for later is sound to begin with.
-  proved require if are_all_sound(db) { is_sound_in(db, list) }
+  proved require if are_all_sound(db) { is_sound_in(db, with_undo(list, undo)) }
 
-  db.lists.put(tx.user_id, Private(tx.user_id, list))
+  db.lists.put(tx.user_id, Private(tx.user_id, with_undo(list, undo)))
+}
+
+fn with_undo(take list: ShoppingList, take undo: Undo?) -> ShoppingList {
+  if edit list.trip is some(trip) { trip.undo = undo }
+  list
 }
 
 pub fn need_in(list: ShoppingList, staple_id: Str) -> Need {
   list.needs.get(staple_id) else fail calls.invalid("That's no longer on your list.")
 }
 
-// Lists an item, unchecked. During a trip, it's placed afresh, or at no stop if it's for later.
-pub fn put(
-  edit list: ShoppingList,
-  db: State,
-  staple_id: Text,
-  amount: Amount,
-  now: Moment,
-  is_for_later: Bool = false,
-) {
-  list.needs[staple_id] = Need { amount, is_for_later }
-  if edit list.trip is some(trip) {
-    trip.undo = none
-    if is_for_later {
-      trip.itinerary.placed.swap_remove(staple_id)
-    } else {
-      placing.place(edit trip, db, staple_id, amount, now)
-    }
-  }
+// Lists or changes one item, or with none removes it. Any trip that's under way follows suit.
+pub fn set_need(edit list: ShoppingList, db: State, staple_id: Text, need: Need?, now: Moment) {
+  was = list.needs.get(staple_id)
+  if edit list.trip is some(trip) { placing.follow(edit trip, db, staple_id, was, need, now) }
+  if need is some(kept) { list.needs[staple_id] = kept } else { list.needs.swap_remove(staple_id) }
+}
+
+pub fn uncheck_all(edit list: ShoppingList) {
+  for _, edit need in list.needs { need.is_in_cart = false }
 }
 
 pub fn check_not_bought(db: State, list: ShoppingList, staple_id: Str) {
@@ -87,7 +85,13 @@ export mutation add(user: User, edit db: State, edit tx: Tx, staple_id: Text, am
     placing.moves_no_other(access.own_list(old db, user), saved, staple_id)
   }
 
-  add_need(user, edit db, tx, staple_id, Need { amount })
+  check_may_list(db, staple_id, amount)
+
+  // If another device has added it meanwhile, the amount that was chosen there stands.
+  var list = access.own_list(db, user)
+  if list.needs.has(staple_id) { return }
+  set_need(edit list, db, staple_id, Need { amount }, tx.now)
+  save(edit db, tx, list)
 }
 
 // Undoes a removal, given what `remove` returned. It's one change, so no part of it can be lost.
@@ -101,23 +105,27 @@ export mutation restore(user: User, edit db: State, edit tx: Tx, staple_id: Text
     }
   }
 
-  add_need(user, edit db, tx, staple_id, need)
-}
-
-fn add_need(user: User, edit db: State, tx: Tx, staple_id: Text, need: Need) {
-  staple = staples.find(db, staple_id)
-  staple.check_active()
-  staple.check_amount(need.amount)
-
-  // If another device has added it meanwhile, the amount that was chosen there stands.
+  check_may_list(db, staple_id, need.amount)
   var list = access.own_list(db, user)
   if list.needs.has(staple_id) { return }
-  put(edit list, db, staple_id, need.amount, tx.now, need.is_for_later)
 
-  // Its check mark comes back too, if it may have one.
-  is_at_no_stop = list.trip is some(trip) and not trip.itinerary.placed.has(staple_id)
-  if not need.is_for_later and not is_at_no_stop { list.needs[staple_id] = need }
+  // Whether it may be checked depends on where it's placed, so its check mark comes back second.
+  set_need(edit list, db, staple_id, Need { ..need, is_in_cart: false }, tx.now)
+  if need.is_in_cart and not need.is_for_later and not is_still_needed(list, staple_id) {
+    set_need(edit list, db, staple_id, need, tx.now)
+  }
+
   save(edit db, tx, list)
+}
+
+fn check_may_list(db: State, staple_id: Str, amount: Amount) {
+  staple = staples.find(db, staple_id)
+  staple.check_active()
+  staple.check_amount(amount)
+}
+
+fn is_still_needed(list: ShoppingList, staple_id: Str) -> Bool {
+  list.trip is some(trip) and not trip.itinerary.placed.has(staple_id)
 }
 
 // This takes the item out of the cart, since what's there may no longer be enough.
@@ -137,7 +145,7 @@ export mutation set_amount(
   need = need_in(list, staple_id)
   if need.amount == amount { return }
   check_not_bought(db, list, staple_id)
-  put(edit list, db, staple_id, amount, tx.now, need.is_for_later)
+  set_need(edit list, db, staple_id, Need { ..need, amount, is_in_cart: false }, tx.now)
   save(edit db, tx, list)
 }
 
@@ -165,7 +173,7 @@ export mutation set_for_later(
   need = need_in(list, staple_id)
   if need.is_for_later == is_for_later { return }
   check_not_bought(db, list, staple_id)
-  put(edit list, db, staple_id, need.amount, tx.now, is_for_later)
+  set_need(edit list, db, staple_id, Need { ..need, is_for_later, is_in_cart: false }, tx.now)
   save(edit db, tx, list)
 }
 
@@ -178,12 +186,8 @@ export mutation remove(user: User, edit db: State, edit tx: Tx, staple_id: Text)
 
   var list = access.own_list(db, user)
   check_not_bought(db, list, staple_id)
-  removed = try list.needs.swap_remove(staple_id)
-  if edit list.trip is some(trip) {
-    trip.undo = none
-    trip.itinerary.placed.swap_remove(staple_id)
-  }
-
+  removed = try list.needs.get(staple_id)
+  set_need(edit list, db, staple_id, none, tx.now)
   save(edit db, tx, list)
   removed
 }
@@ -196,7 +200,9 @@ export mutation set_least_saving(
 ) -> Saving {
   list = access.own_list(db, user)
   least_saving = change.over(list.least_saving)
-  save(edit db, tx, ShoppingList { ..list, least_saving })
+
+  // This is no change to the trip.
+  save(edit db, tx, ShoppingList { ..list, least_saving }, undo: list.trip?.undo)
   least_saving
 }
 
@@ -225,14 +231,7 @@ export mutation set_in_cart(
   }
 
   if need.is_in_cart == is_in_cart { return }
-  list.needs[staple_id] = Need { ..need, is_in_cart }
-  if edit list.trip is some(trip) {
-    trip.undo = none
-    if not is_in_cart {
-      placing.put_back(edit trip, db, staple_id, need.amount, tx.now)
-    }
-  }
-
+  set_need(edit list, db, staple_id, Need { ..need, is_in_cart }, tx.now)
   save(edit db, tx, list)
 }
 
@@ -244,12 +243,11 @@ fn check_may_check_off(list: ShoppingList, staple: Staple, seen: Amount, seen_at
     fail calls.invalid("Your list now has {amount.label()} of {name}, so it wasn't checked off.")
   }
 
-  store_id = list.trip?.itinerary.placed.get(staple.id)?.store_id
-  if list.trip is not none and store_id is none {
+  if is_still_needed(list, staple.id) {
     fail calls.invalid("{name} isn't at any stop of your trip, so it wasn't checked off.")
   }
 
-  if seen_at is not none and seen_at != store_id {
+  if seen_at is not none and seen_at != list.trip?.itinerary.placed.get(staple.id)?.store_id {
     fail calls.invalid("{name} is no longer at that stop, so it wasn't checked off.")
   }
 }
@@ -261,7 +259,7 @@ export mutation empty_cart(user: User, edit db: State, edit tx: Tx) {
     fail calls.invalid("On a trip, uncheck items one at a time.")
   }
 
-  for _, edit need in list.needs { need.is_in_cart = false }
+  uncheck_all(edit list)
   save(edit db, tx, list)
 }
 

@@ -5,7 +5,7 @@ import server/private_rows { Private }
 import ../share/amounts { Amount }
 import ../share/money { Usd }
 import ./access
-import ./lists { Item }
+import ./lists { Item, Need }
 import ./packs { Purchase }
 import ./shopping
 import ./staples
@@ -130,7 +130,7 @@ export mutation buy_again(user: User, edit db: State, edit tx: Tx, trip_id: Text
     else fail calls.not_found("That trip is no longer kept.")
 
   (list, relisted) = with_items(access.own_list(db, user), db, trip.bought, tx.now)
-  lists.save(edit db, tx, list)
+  if not relisted.added.is_empty() { lists.save(edit db, tx, list) }
   relisted
 }
 
@@ -148,7 +148,7 @@ fn with_items(
       relisted.retired.push(item.name)
     } else {
       staple.check_amount(item.amount)
-      lists.put(edit list, db, item.staple_id, item.amount, now)
+      lists.set_need(edit list, db, item.staple_id, Need { amount: item.amount }, now)
       relisted.added.push(item.name)
     }
   }

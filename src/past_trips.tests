@@ -4,6 +4,7 @@ import ./helpers/book { amount, pound, report }
 import ./helpers/screens { buy_again_button, places, record, summary, type_paid }
 import ./helpers/shoppers { check_marks, listed }
 import ./helpers/town { Town, set_up_town }
+import ./comparison
 import ./main { play }
 import ./shopping
 import ./staples
@@ -125,6 +126,21 @@ test "if all that was bought is retired, Buy again says only that" {
     tab.click(buy_again_button)
     expect tab.texts(css(".toast")) == ["Coffee and Rice were skipped because they're retired. ×"]
     expect listed(town.ann) == ["1 lb Beans"]
+  })
+}
+
+test "Buy again stops a trip's Undo only if it adds something" {
+  play(() => {
+    town = set_up_town()
+    buy_rice_and_coffee(town)
+    (ann, past_id) = (town.ann, copy town.ann.send(Server.past_trips.mine())[0].id)
+    route = ann.send(Server.comparison.mine())?.one_stop else panic("Barn has Beans")
+    trip_id = ann.send(Server.shopping.start(route))
+    for (missing, will_add) in [(town.beans, true), (town.rice, false)] {
+      _ = ann.send(Server.shopping.not_here(trip_id, town.barn, missing))
+      _ = ann.send(Server.past_trips.buy_again(past_id))
+      expect (town.trip()?.undoable is none) == will_add
+    }
   })
 }
 

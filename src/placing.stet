@@ -5,8 +5,33 @@ import ./shelves
 import ./state { ActiveTrip, Itinerary, Need, Placement, ShoppingList, State }
 import ./stores
 
+// What a change to one item of the list does to its trip. None means that the item isn't listed.
+pub fn follow(
+  edit trip: ActiveTrip,
+  db: State,
+  staple_id: Text,
+  was: Need?,
+  need: Need?,
+  now: Moment,
+) {
+  to_buy = amount_to_buy(need) else {
+    trip.itinerary.placed.swap_remove(staple_id)
+    return
+  }
+
+  if amount_to_buy(was) != to_buy {
+    place(edit trip, db, staple_id, to_buy, now)
+  } else if need?.is_in_cart == false {
+    put_back(edit trip, db, staple_id, to_buy, now)
+  }
+}
+
+fn amount_to_buy(need: Need?) -> Amount? {
+  if need is some(listed) and not listed.is_for_later { listed.amount } else { none }
+}
+
 // Puts the item at the stop that now covers it for least. If no stop will do, it's still needed.
-pub fn place(edit trip: ActiveTrip, db: State, staple_id: Text, amount: Amount, now: Moment) {
+fn place(edit trip: ActiveTrip, db: State, staple_id: Text, amount: Amount, now: Moment) {
   claim moves_only(old trip, trip, staple_id)
   claim is_best(trip.itinerary.placed.get(staple_id), old trip, db, staple_id, amount, now)
 
@@ -74,8 +99,8 @@ pub fn with_stop_closed(
   trip
 }
 
-// Call this when an item is unchecked. What was paid is forgotten, and it leaves a closed stop.
-pub fn put_back(edit trip: ActiveTrip, db: State, staple_id: Text, amount: Amount, now: Moment) {
+// For an item that's unchecked. What was paid is forgotten, and it leaves a closed stop.
+fn put_back(edit trip: ActiveTrip, db: State, staple_id: Text, amount: Amount, now: Moment) {
   edit placement = trip.itinerary.placed.get(staple_id) else return
   placement.paid = none
   if trip.itinerary.closed.has(placement.store_id) { place(edit trip, db, staple_id, amount, now) }

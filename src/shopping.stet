@@ -207,11 +207,11 @@ export mutation not_here(
     fail calls.invalid("{staples.find(db, staple_id).details.name} is no longer at that stop.")
   }
 
-  undo_id = keep_for_undo(edit trip, edit tx, :not_here)
+  kept = Undo { id: tx.new_id(), press: :not_here, before: trip.itinerary }
   trip = placing.with_item_missing(trip, db, store_id, staple_id, need.amount, tx.now)
-  lists.save(edit db, tx, ShoppingList { ..list, trip })
+  lists.save(edit db, tx, ShoppingList { ..list, trip }, undo: kept)
   store = trip.itinerary.placed.get(staple_id).map(placement => stores.find(db, placement.store_id))
-  Moved { store, undo_id }
+  Moved { store, undo_id: kept.id }
 }
 
 // Returns the id to undo it by.
@@ -227,23 +227,17 @@ export mutation done_here(
   if not trip.store_ids.has(store_id) { fail calls.invalid("That store isn't on your trip.") }
   if trip.itinerary.closed.has(store_id) { fail calls.invalid("You're already done there.") }
 
-  undo_id = keep_for_undo(edit trip, edit tx, :done_here)
+  kept = Undo { id: tx.new_id(), press: :done_here, before: trip.itinerary }
   trip = placing.with_stop_closed(trip, db, store_id, list.needs, tx.now)
-  lists.save(edit db, tx, ShoppingList { ..list, trip })
-  undo_id
-}
-
-fn keep_for_undo(edit trip: ActiveTrip, edit tx: Tx, press: Press) -> Text {
-  id = tx.new_id()
-  trip.undo = Undo { id, press, before: trip.itinerary }
-  id
+  lists.save(edit db, tx, ShoppingList { ..list, trip }, undo: kept)
+  kept.id
 }
 
 export mutation undo(user: User, edit db: State, edit tx: Tx, undo_id: Text) {
   list = access.own_list(db, user)
   trip = list.trip else fail calls.invalid(trip_has_ended)
   if trip.undo is some(kept) and kept.id == undo_id {
-    restored = ActiveTrip { ..trip, itinerary: kept.before, undo: none }
+    restored = ActiveTrip { ..trip, itinerary: kept.before }
     return lists.save(edit db, tx, ShoppingList { ..list, trip: restored })
   }
 
@@ -272,7 +266,6 @@ export mutation set_paid(
   paid = change.over(placement.paid)
   if paid == placement.paid { return paid }
   placement.paid = paid
-  trip.undo = none
   lists.save(edit db, tx, ShoppingList { ..list, trip })
   paid
 }
@@ -281,7 +274,7 @@ export mutation cancel(user: User, edit db: State, edit tx: Tx, trip_id: Text) {
   var list = access.own_list(db, user)
   _ = trip_in(list, trip_id)
   list.trip = none
-  for _, edit need in list.needs { need.is_in_cart = false }
+  lists.uncheck_all(edit list)
   lists.save(edit db, tx, list)
 }
 

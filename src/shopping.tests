@@ -233,6 +233,16 @@ test "Undo restores the trip exactly, even after a reload" {
   })
 }
 
+test "a new least saving leaves Undo possible" {
+  play(() => {
+    town = set_up_town()
+    undo_id = town.ann.send(Server.shopping.done_here(town.start(), town.barn))
+    _ = town.ann.send(Server.lists.set_least_saving(Edit.of(5.00, 10.00)))
+    town.ann.send(Server.shopping.undo(undo_id))
+    expect town.trip()?.total == 11.00
+  })
+}
+
 test "a request that changes nothing leaves Undo possible" {
   play(() => {
     town = set_up_town()

@@ -67,7 +67,8 @@ pub data ActiveTrip { id: Text, store_ids: List<Text>, itinerary: Itinerary, und
 
 pub type Press = not_here | done_here
 
-// The trip as it was before its latest change, if that can be undone. Any later change drops this.
+// The trip as it was before its latest change, if that can be undone. `lists.save` drops this at
+// any later change.
 pub data Undo { id: Text, press: Press, before: Itinerary }
 
 pub data Itinerary {
