@@ -278,11 +278,11 @@ test "an item's cost is part of its checkbox on the plan, but not on the trip" {
     (tab, cost) = (set_up_town().ann.open_tab("/trip"), css(".cost", text: "$7.00"))
     tab.click(cost)
     expect tab.is_checked("Coffee in the cart")
-    expect tab.texts(css(".in-cart b, .in-cart > .cost")) == ["Coffee", "$7.00"]
+    expect tab.texts(css(".in-cart b, .in-cart .cost")) == ["Coffee", "$7.00"]
 
     tab.click("Start this trip")
     expect summary(tab).starts_with("1 of 3 checked")
-    expect tab.texts(css(".in-cart b, label .cost")) == ["Coffee"]
+    expect tab.texts(css(".in-cart b, .in-cart .cost")) == ["Coffee"]
     tab.click(cost)
     expect tab.is_checked("Coffee in the cart") and summary(tab).starts_with("1 of 3 checked")
   })

@@ -8,7 +8,6 @@
 .still-needed { background: var(--tag) }
 .still-needed ul { margin: .75rem 0 0; padding: 0; list-style: none }
 .still-needed li { display: flex; align-items: center; justify-content: space-between; gap: .75rem; margin: 0; padding-block: .5rem; border-top: 1px dashed var(--tag-edge); overflow-wrap: anywhere }
-.still-needed b { font-weight: 600 }
 .still-needed :global(button) { flex: none; min-width: 6.5rem; min-height: 2.75rem; border: 1px solid var(--tag-edge) }
 
 .trip-buttons { display: grid; gap: .75rem; max-width: 28rem }

@@ -5,9 +5,10 @@ import ../../share/amounts { Amount }
 import ../../share/money { dollars }
 import ../../src/lists { Item }
 import ../../src/shopping { Trip, Undoable }
-import ./list_editor { LaterButton }
-import ./trip_stop { TripReceipt, shows_checked }
 import ../../src/past_trips
+import ./check_off { NameAndAmount, shows_checked }
+import ./list_editor { LaterButton }
+import ./trip_stop { TripReceipt }
 
 pub view ActiveTrip(trip: Trip) {
   live seen = check_marks_shown(trip)
@@ -61,7 +62,7 @@ view StillNeeded(items: [Item]) {
       for item in items key item.staple.id {
         <li>
           <span>
-            <b>{item.staple.details.name}</b>" "<span class="muted">"({item.amount.label()})"</span>
+            <NameAndAmount item={item}/>
             if item.is_for_later { " " <span class="badge">"Later"</span> }
           </span>
           if item.is_for_later { <LaterButton item={item}/> }

@@ -2,13 +2,9 @@
 .receipt + .receipt { border-top-color: var(--second-stop) }
 hgroup { margin: 0 }
 ul { margin: 0; padding: 0; list-style: none }
-li { margin: 0; border-top: 1px dashed var(--border) }
+ul > :global(li) { margin: 0; border-top: 1px dashed var(--border) }
 
-.pick { display: flex; align-items: start; gap: .75rem; width: 100%; padding-block: .5rem; font-size: 1em; cursor: pointer }
-.what { display: grid; flex: 1; overflow-wrap: anywhere }
-.what b { font-weight: 600 }
-.what small { font-size: .9em }
-.in-cart .what, .in-cart .cost { color: var(--muted-foreground); text-decoration: line-through }
+.pick { padding-block: .5rem }
 .cost, .total { font-variant-numeric: tabular-nums }
 
 .total { display: flex; align-items: baseline; justify-content: space-between; max-width: none; margin: 0; padding-top: .625rem; border-top: 2px solid var(--foreground) }

@@ -1,9 +1,9 @@
 // What the plan has for one store, laid out as its receipt will be.
 import ../../share/money { Usd, dollars }
 import ../../src/comparison { PlannedPick, PlannedStop }
-import ../../src/lists
 import ../../src/packs { Purchase }
 import ../../src/stores { Store }
+import ./check_off { CheckOff }
 
 pub view Receipt(stop: PlannedStop) {
   <ReceiptCard store={stop.store} item_count={stop.picks.size} total={stop.total}>
@@ -36,27 +36,10 @@ pub fn packs_label(bought: Purchase) -> Text {
 }
 
 view PlannedRow(pick: PlannedPick) {
-  live id = pick.item.staple.id
-  live name = pick.item.staple.details.name
-
-  // A box is checked at once, since the signal in a store may be weak.
-  live is_in_cart = Server.lists.set_in_cart.pending_for(@id)?.is_in_cart else pick.item.is_in_cart
-
   <li>
-    <label class="pick" class.in-cart={@is_in_cart}>
-      <input
-        type="checkbox"
-        aria-label="{@name} in the cart"
-        checked={@is_in_cart}
-        on.change={Server.lists.set_in_cart(@id, pick.item.amount, checked)}
-      />
-      <span class="what">
-        <span><b>{@name}</b>" "<span class="muted">"({pick.item.amount.label()})"</span></span>
-        for i, bought in pick.basket.purchases key i {
-          <small>{packs_label(bought)}</small>
-        }
-      </span>
-      <span class="cost">{dollars(pick.basket.cost)}</span>
-    </label>
+    <CheckOff class="pick" item={pick.item}>
+      for i, bought in pick.basket.purchases key i { <small>{packs_label(bought)}</small> }
+      view beside() { <span class="cost">{dollars(pick.basket.cost)}</span> }
+    </CheckOff>
   </li>
 }

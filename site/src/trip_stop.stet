@@ -1,8 +1,8 @@
 // One stop of the trip that's under way. Its controls are large enough for a thumb.
 import widgets/toasts
 import ../../share/money { dollars }
-import ../../src/lists { Item }
 import ../../src/shopping { Packs, TripPick, TripStop }
+import ./check_off { CheckOff, shows_checked }
 import ./paid_editor { PaidEditor }
 import ./receipt { ReceiptCard, packs_label }
 
@@ -29,35 +29,20 @@ pub view TripReceipt(trip_id: Text, stop: TripStop) {
   </ReceiptCard>
 }
 
-// A box is checked at once, since the signal in a store may be weak.
-pub fn shows_checked(item: Item) -> Bool {
-  Server.lists.set_in_cart.pending_for(item.staple.id)?.is_in_cart else item.is_in_cart
-}
-
 view TripRow(trip_id: Text, store_id: Text, pick: TripPick) {
-  live id = pick.item.staple.id
   live name = pick.item.staple.details.name
   live is_in_cart = shows_checked(pick.item)
   var is_editing = false
 
-  <li class="pick" class.in-cart={@is_in_cart}>
-    <label>
-      <input
-        type="checkbox"
-        aria-label="{@name} in the cart"
-        checked={@is_in_cart}
-        on.change={Server.lists.set_in_cart(@id, pick.item.amount, checked, store_id)}
-      />
-      <span class="what">
-        <span><b>{@name}</b>" "<span class="muted">"({pick.item.amount.label()})"</span></span>
-        for i, packs in pick.packs key i {
-          <small>{packs_label(packs.planned)}</small>
-          if not @is_in_cart and price_news(packs) is some(news) {
-            <span class="badge warning">{news}</span>
-          }
+  <li class="pick">
+    <CheckOff class="check-off" item={pick.item} seen_at={store_id}>
+      for i, packs in pick.packs key i {
+        <small>{packs_label(packs.planned)}</small>
+        if not @is_in_cart and price_news(packs) is some(news) {
+          <span class="badge warning">{news}</span>
         }
-      </span>
-    </label>
+      }
+    </CheckOff>
     <span class="cost">{dollars(pick.cost)}</span>
     if not @is_in_cart {
       <button aria-label="Not here: {@name}" on.click={await not_here(trip_id, store_id, pick)}>
