@@ -17,6 +17,9 @@ mark { padding: .1875rem .375rem; border-radius: 6px; background: var(--tint); c
 .short-form { max-width: 28rem }
 .field-pair { display: grid; grid-template-columns: 1fr 7rem; gap: .75rem; align-items: start }
 
+/* A question or a message may have a long name or address in it, which is never cut off. */
+dialog h2, .toast { overflow-wrap: anywhere }
+
 /* This keeps a toast clear of the menu at the foot of a phone. */
 .toasts { --toasts-inset: auto 1rem 4.75rem auto }
 .toasts.for-thumbs button { min-width: 2.75rem; min-height: 2.75rem }
@@ -96,7 +99,7 @@ mark { padding: .1875rem .375rem; border-radius: 6px; background: var(--tint); c
 fieldset[name=code] { display: contents }
 
 /* People. An address comes first and is never cut off. A name is clipped, since its accents can pile up over other lines. */
-.person > *, dialog h2, .toast { overflow-wrap: anywhere }
+.person > * { overflow-wrap: anywhere }
 .person > .address { font-weight: 600 }
 .person-name { overflow: hidden }
 

@@ -1,10 +1,8 @@
 // A bar for what the list costs at each store, and one for the cheapest pair.
-import locale
 import ../../share/money { Usd, dollars }
 import ../../src/comparison { Comparison, Route, Standing, StoreCost }
 import ../../src/staples { Staple }
-
-const most_names = 3
+import ./wording { some_names }
 
 pub view CostChart(compared: Comparison) {
   live longest =
@@ -87,11 +85,4 @@ view Bar(amount: Usd, longest: Usd) {
   percent = (F64(amount.units) / F64(longest.units) * 1_000.0).round() / 10.0
 
   <div class="bar" style.width="{percent}%"></div>
-}
-
-// As in "Rice, Oats, and 4 more".
-pub fn some_names(names: [Text]) -> Text {
-  if names.size <= most_names { return locale.list(names) }
-  shown = names[..most_names - 1]
-  locale.list(shown + ["{names.size - shown.size} more"])
 }

@@ -7,9 +7,8 @@ import widgets/dialog
 import widgets/toasts
 import ../../share/money { Usd, dollars }
 import ../../src/past_trips { PastTrip }
-import ./cost_chart { some_names }
 import ./layout { Shell }
-import ./receipt { packs_label }
+import ./wording { packs_label, some_names }
 
 view PastTripsScreen() at "/trip/past" in Shell {
   live trips = await Server.past_trips.mine()

@@ -1,9 +1,9 @@
 // What the plan has for one store, laid out as its receipt will be.
 import ../../share/money { Usd, dollars }
 import ../../src/comparison { PlannedPick, PlannedStop }
-import ../../src/packs { Purchase }
 import ../../src/stores { Store }
 import ./check_off { CheckOff }
+import ./wording { packs_label }
 
 pub view Receipt(stop: PlannedStop) {
   <ReceiptCard store={stop.store} item_count={stop.picks.size} total={stop.total}>
@@ -29,10 +29,6 @@ pub view ReceiptCard(
     buttons()
     <a href="/stores/{store.id}">"See a different price? Report it"</a>
   </article>
-}
-
-pub fn packs_label(bought: Purchase) -> Text {
-  "{bought.count} × {bought.offer.pack.label()} at {dollars(bought.offer.price)}"
 }
 
 view PlannedRow(pick: PlannedPick) {

@@ -4,7 +4,8 @@ import ../../share/money { dollars }
 import ../../src/shopping { Packs, TripPick, TripStop }
 import ./check_off { CheckOff, shows_checked }
 import ./paid_editor { PaidEditor }
-import ./receipt { ReceiptCard, packs_label }
+import ./receipt { ReceiptCard }
+import ./wording { packs_label }
 
 pub view TripReceipt(trip_id: Text, stop: TripStop) {
   live name = stop.store.details.name

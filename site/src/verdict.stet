@@ -5,8 +5,8 @@ import ../../share/money { dollars }
 import ../../src/comparison { Comparison, Route }
 import ../../src/lists { Saving }
 import ../../src/staples { Staple }
-import ./cost_chart { some_names }
 import ./layout { Field, FormButtons }
+import ./wording { some_names }
 
 // `children` is drawn at the end, for a link to the next step.
 pub view VerdictBanner(compared: Comparison, children: view()) {
