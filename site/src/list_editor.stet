@@ -55,28 +55,29 @@ view StaplePicker(unlisted: [Staple]) {
   </Combobox>
 }
 
+// A row submits its number and its unit together, when either one changes or Enter is pressed.
+// - If they suit, they're sent, and the form is reset. Its fields then show what's being saved
+//   until the server replies, and after that what's saved, so a refusal puts them back.
+// - If they don't, nothing is sent or reset. Both fields keep what was entered, with the reason, so
+//   that changing either one can make it right. Until then, leaving the number submits it again,
+//   since typing clears the reason, and isn't a change if it ends at the same text.
+// What's entered isn't stored on the device, so a reload shows what's saved.
 view ItemRow(item: Item) {
   live id = item.staple.id
   live name = item.staple.details.name
-
-  // The fields show what's being saved until the server replies. If it refuses, they go back.
   live amount = Server.lists.set_amount.pending_for(@id)?.amount else item.amount
+  var has_unsent_change = false
 
-  // Typing clears a field's message, and there's no change event if it ends at the same text.
-  var is_unsaved = false
-
-  // A form reads the number as the app's other fields do, and saves it along with its unit. It
-  // isn't stored, so a reload shows what's saved.
   <li>
     <form
       class="item"
       data-never-store=""
       on.submit={
-        @is_unsaved = true
-        save_amount(@id, suitable(@name, form))
+        entered = refuse_unless_whole(@name, form)
+        send_amount(@id, entered)
         form.reset()
       }
-      on.reset={@is_unsaved = false}
+      on.reset={@has_unsent_change = false}
     >
       <span class="name">
         {@name}
@@ -89,14 +90,20 @@ view ItemRow(item: Item) {
         inputmode="decimal"
         autocomplete="off"
         value={@amount.number()}
-        on.change={form.submit()}
-        on.blur={if @is_unsaved { form.submit() }}
+        on.change={
+          @has_unsent_change = true
+          form.submit()
+        }
+        on.blur={if @has_unsent_change { form.submit() }}
       />
       <select
         name="unit"
         aria-label="Unit of {@name}"
         value={@amount.unit}
-        on.change={form.submit()}
+        on.change={
+          @has_unsent_change = true
+          form.submit()
+        }
       >
         for unit in item.amount.unit.measure.units() key unit {
           <option value={unit.name}>{unit.label}</option>
@@ -118,9 +125,8 @@ view ItemRow(item: Item) {
   </li>
 }
 
-// The server would refuse this too, but by then the row has been reset. Here both fields keep what
-// was entered, so that changing either one can make it right.
-fn suitable(name: Str, amount: Amount) -> Amount {
+// The server would refuse half an egg too, but only after the row had been reset.
+fn refuse_unless_whole(name: Str, amount: Amount) -> Amount {
   if amount.splits_an_item() {
     fail calls.invalid(amounts.whole_number_message(name), field: "quantity")
   }
@@ -130,7 +136,7 @@ fn suitable(name: Str, amount: Amount) -> Amount {
 
 // This is apart from the form. If that waited, it would drop the unit that's picked next, and if it
 // made the call, a slow reply would clear the message about a number that was typed since.
-action save_amount(id: Text, amount: Amount) {
+action send_amount(id: Text, amount: Amount) {
   overlap if running
 
   await Server.lists.set_amount(id, amount)
